@@ -1,0 +1,54 @@
+// Builds small recordings for the tests of the rules.
+import ./herd { Animal, Herd, Track }
+import ./recording { Frame, Millimeters, Point, PointId, Recording }
+
+// A fragment that starts at (x, y) and moves by (dx, dy) in each frame. They're all in meters.
+pub fn walk(
+  fragment: Str,
+  first: Frame,
+  last: Frame,
+  x: F64,
+  y: F64,
+  dx: F64 = 0.0,
+  dy: F64 = 0.0,
+) -> List<Point> {
+  List.filled_by(last - first + 1, i => Point {
+    frame: first + i,
+    x: millimeters(x + dx * F64(i)),
+    y: millimeters(y + dy * F64(i)),
+    fragment,
+  })
+}
+
+fn millimeters(meters: F64) -> Millimeters {
+  (meters * 1000.0).round().to_int() else panic("too far")
+}
+
+// A herd of these fragments, all in the pile, that was filmed at one frame a second.
+pub fn herd_of(fragments: [List<Point>]) -> Herd {
+  Herd(Frozen.of(Recording.of(fragments.flatten(), 1) else panic("there are no points")))
+}
+
+pub fn point_of(herd: Herd, fragment: Str, frame: Frame) -> PointId {
+  herd.recording.points.find_where(point => point.fragment == fragment and point.frame == frame)
+    else panic("there's no such point")
+}
+
+// The track that a fragment's point is on.
+pub fn track_of(herd: Herd, fragment: Str, frame: Frame) -> Track {
+  herd.tracks[point_of(herd, fragment, frame)]
+}
+
+// A track's points, each as its fragment and its frame, as in "a0 a1 b2".
+pub fn spelled(herd: Herd, track: Track) -> Text {
+  var words = List<Text>()
+  for id, point in herd.recording.points {
+    if herd.tracks[id] == track { words.push("{point.fragment}{point.frame}") }
+  }
+
+  words.join(" ")
+}
+
+pub fn name(edit herd: Herd, track: Track, text: Str) {
+  herd.set_animal(track, Animal { number: u32(herd.animals.size), name: text })
+}

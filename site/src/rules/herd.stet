@@ -1,0 +1,136 @@
+// Who is who. Every point of a recording is on one track, and a track is either an animal or a
+// loose piece in the unassigned pile. Only this module can change a herd.
+import ./recording { Frame, Point, PointId, Recording }
+
+part edits
+
+pub type Track = Int
+
+// `number` gives an animal its color and its place among the lanes.
+pub data Animal { number: u32, name: Text }
+
+// The step from one point to a later one, which the biologist may confirm or forbid.
+pub data Join { from: PointId, to: PointId }
+
+pub type Herd {
+  pub readonly recording: Frozen<Recording>,
+  pub readonly tracks: List<Track>,  // The track that each point is on.
+  pub readonly animals: Map<Track, Animal> = Map(),
+  pub readonly confirmed: List<Join> = [],
+  pub readonly forbidden: List<Join> = [],
+  next_track: Track,
+}
+  // Every point is on exactly one track.
+  claim @tracks.size == @recording.points.size
+  // No track is in two places in one frame.
+  claim has_no_clash(@recording.points, @tracks)
+  // The two ends of a confirmed join are on one track, and those of a forbidden join never are.
+  claim every join in @confirmed { is_made(@tracks, join) }
+  claim every join in @forbidden { is_unmade(@tracks, join) }
+  claim every track in @tracks { track < @next_track }
+  claim every track, _ in @animals { track < @next_track }
+
+spec fn has_no_clash(points: [Point], tracks: [Track]) -> Bool {
+  every i in 0..tracks.size {
+    every j in 0..tracks.size {
+      if i != j and tracks[i] == tracks[j] { points[i].frame != points[j].frame }
+    }
+  }
+}
+
+fn is_made(tracks: [Track], join: Join) -> Bool {
+  join.from < tracks.size and join.to < tracks.size and tracks[join.from] == tracks[join.to]
+}
+
+fn is_unmade(tracks: [Track], join: Join) -> Bool {
+  join.from < tracks.size and join.to < tracks.size and tracks[join.from] != tracks[join.to]
+}
+
+// Makes a track of each of the tracker's fragments, all in the pile. If a fragment has two points
+// in one frame, the second gets a track of its own, and so does a point that has no fragment.
+pub fn Herd.new(take recording: Frozen<Recording>) -> Herd {
+  claim result.recording == old recording
+
+  var tracks = List<Track>(), next_track = 0
+  var numbers = Map<Text, Track>(), taken = Set<(Track, Int)>()
+  for id, point in recording.points {
+    invariant tracks.size == id and has_no_clash(recording.points, tracks)
+    invariant every earlier, track in tracks {
+      track < next_track and taken.has((track, recording.points[earlier].frame))
+    }
+
+    known = numbers.get(point.fragment) else next_track
+    track = if point.fragment == "" or taken.has((known, point.frame)) { next_track } else { known }
+    if not numbers.has(point.fragment) { numbers[point.fragment] = track }
+    next_track = max(next_track, track + 1)
+    taken.add((track, point.frame))
+    tracks.push(track)
+  }
+
+  Herd { recording, tracks, next_track }
+}
+
+pub fn Herd.point(self, id: PointId) -> read Point { @recording.points[id] }
+pub fn Herd.is_animal(self, track: Track) -> Bool { @animals.has(track) }
+
+// A track's last point before a frame.
+pub fn Herd.last_before(self, track: Track, frame: Frame) -> PointId? {
+  for id in reverse 0..@tracks.size {
+    if @tracks[id] == track and @point(id).frame < frame { return id }
+  }
+
+  none
+}
+
+// A track's first point in a frame or after it, which is where its tail begins.
+pub fn Herd.first_from(self, track: Track, frame: Frame) -> PointId? {
+  for id in 0..@tracks.size {
+    if @tracks[id] == track and @point(id).frame >= frame { return id }
+  }
+
+  none
+}
+
+// The step from where one track was last seen before a frame, to where another is next seen.
+pub fn Herd.step_across(self, from: Track, to: Track, frame: Frame) -> Join? {
+  Join { from: try @last_before(from, frame), to: try @first_from(to, frame) }
+}
+
+// Records that a step within a track is right as it is.
+pub fn Herd.confirm(edit self, join: Join) {
+  claim identical(self, Herd { ..old self, confirmed: @confirmed })
+  claim @confirmed.has(join) == is_made(@tracks, join)
+  claim every other in old @confirmed { @confirmed.has(other) }
+
+  if is_made(@tracks, join) and not @confirmed.has(join) { @confirmed.push(join) }
+}
+
+// Records that two points on different tracks are different animals.
+pub fn Herd.forbid(edit self, join: Join) {
+  claim identical(self, Herd { ..old self, forbidden: @forbidden })
+  claim @forbidden.has(join) == is_unmade(@tracks, join)
+  claim every other in old @forbidden { @forbidden.has(other) }
+
+  if is_unmade(@tracks, join) and not @forbidden.has(join) { @forbidden.push(join) }
+}
+
+pub fn Herd.allow(edit self, join: Join) {
+  claim identical(self, Herd { ..old self, forbidden: @forbidden })
+  claim @forbidden == (old @forbidden).filter(other => other != join)
+
+  @forbidden.retain(other => other != join)
+}
+
+// Makes a track an animal, or renames the one that it is.
+pub fn Herd.set_animal(edit self, track: Track, take animal: Animal) {
+  claim identical(self, Herd { ..old self, animals: @animals })
+
+  if @tracks.has(track) { @animals[track] = animal }
+}
+
+pub fn Herd.send_to_pile(edit self, track: Track) {
+  claim identical(self, Herd { ..old self, animals: @animals })
+  claim not @is_animal(track)
+
+  _ = @animals.swap_remove(track)
+}
