@@ -1,4 +1,5 @@
 // What the tracker saw. Nothing that the biologist does changes a recording.
+import ./vector { Vector }
 
 pub type Frame = Int where 0 <= it <= 1_000_000_000
 
@@ -14,10 +15,17 @@ pub type FrameRate = Thousandths
 // One sighting of one animal. `fragment` is the tracker's own name for what it was following.
 pub data Point { frame: Frame, x: Millimeters, y: Millimeters, fragment: Text }
 
+pub fn Point.place(self) -> Vector { Vector { x: F64(@x), y: F64(@y) } / 1000.0 }
+
 // A point's position in its recording's list.
 pub type PointId = Size
 
-pub type Recording { pub readonly points: List<Point>, pub readonly rate: FrameRate }
+pub type Recording {
+  pub readonly points: List<Point>,
+  pub readonly rate: FrameRate,
+  pub readonly stride: Int,  // The usual number of frames from one sighting to the next.
+  pub readonly pace: Int,    // A brisk speed for these animals, in millimeters a second.
+}
   claim @points.size > 0
   claim every later in 0..@points.size {
     every earlier in 0..later { @points[earlier].frame <= @points[later].frame }
@@ -30,8 +38,49 @@ pub fn Recording.of(take points: List<Point>, rate: FrameRate) -> Recording? {
 
   if points.is_empty() { return none }
   points.sort_by(point => point.frame)
-  Recording { points, rate }
+  (stride, pace) = (usual_stride(points), brisk_pace(points, rate))
+  Recording { points, rate, stride, pace }
 }
 
 pub fn Recording.first_frame(self) -> Frame { @points[0].frame }
 pub fn Recording.last_frame(self) -> Frame { @points[@points.size - 1].frame }
+
+pub fn Recording.seconds(self, frames: Int) -> F64 { F64(frames) / to_float(@rate) }
+
+pub fn Recording.frames(self, seconds: F64) -> Int {
+  (seconds * to_float(@rate)).round().to_int_clamped()
+}
+
+// The number of frames over which a heading is judged. That's a second, unless sightings are rarer.
+pub fn Recording.beat(self) -> Int { max(@stride, @frames(1.0)) }
+
+pub fn to_float(number: Thousandths) -> F64 { F64(number.units) / 1000.0 }
+
+// Some trackers report only every fifth frame, say, and the frames between aren't gaps.
+fn usual_stride(points: [Point]) -> Int {
+  var strides = List<Int>()
+  for i in 1..points.size {
+    if points[i].frame > points[i - 1].frame { strides.push(points[i].frame - points[i - 1].frame) }
+  }
+
+  strides.sort()
+  strides.get((strides.size - 1) / 2) else 1
+}
+
+// The speed that's passed a fifth of the time. It's measured over a second or more, so that the
+// tracker's jitter doesn't count. Everything that judges a join is scaled by it, so the same code
+// suits ants and antelope.
+fn brisk_pace(points: [Point], rate: FrameRate) -> Int {
+  var speeds = List<Int>(), anchors = Map<Text, Point>()
+  for point in points {
+    if point.fragment == "" { continue }
+    edit anchor = anchors.get_or_insert(point.fragment, point)
+    seconds = F64(point.frame - anchor.frame) / to_float(rate)
+    if seconds < 1.0 { continue }
+    speeds.push((1000.0 * anchor.place().distance_to(point.place()) / seconds).to_int_clamped())
+    anchor = point
+  }
+
+  speeds.sort()
+  max(1, speeds.get(speeds.size * 4 / 5) else 1000)
+}

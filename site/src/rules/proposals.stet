@@ -1,0 +1,154 @@
+// The joins that the page proposes. `is_proposable` is the rule for what may be proposed, and the
+// rest of this file only chooses among the joins that pass it.
+import ./fit { End }
+import ./herd { Herd, Join, Track, is_between }
+import ./paths { paths_of }
+import ./recording { PointId, Thousandths, to_float }
+import ./speed { TopSpeed, is_reachable }
+
+part rivals
+
+// In seconds.
+pub type LongestGap = Thousandths where 0.001 <= it <= 86_400, "Give from 0.001 to 86,400 seconds."
+
+pub data Limits { top_speed: TopSpeed, longest_gap: LongestGap }
+
+pub table Verdict | label: Str {
+  clear           | "Clear"
+  close_call      | "Close call"
+  long_shot       | "Long shot"
+}
+
+// `rivals` are the other joins, for either end, that fit nearly as well.
+pub data Proposal { join: Join, surprise: F64, turn: F64?, rivals: List<Join> = [] }
+
+const most_clear_surprise = 6.5
+const most_surprise = 16.0
+
+pub fn Proposal.verdict(self) -> Verdict {
+  if not @rivals.is_empty() { return :close_call }
+  if @surprise <= most_clear_surprise { :clear } else { :long_shot }
+}
+
+// A join may be proposed only from the end of one track to the start of another, so it can't come
+// between the ends of a confirmed join.
+pub spec fn is_proposable(herd: Herd, join: Join, top_speed: TopSpeed) -> Bool {
+  is_last(herd.tracks, join.from)
+    and is_first(herd.tracks, join.to)
+    and is_reachable(herd.point(join.from), herd.point(join.to), herd.recording.rate, top_speed)
+    and not are_kept_apart(herd, herd.tracks[join.from], herd.tracks[join.to])
+}
+
+spec fn is_last(tracks: [Track], id: PointId) -> Bool {
+  id < tracks.size and every later in id + 1..tracks.size { tracks[later] != tracks[id] }
+}
+
+spec fn is_first(tracks: [Track], id: PointId) -> Bool {
+  id < tracks.size and every earlier in 0..id { tracks[earlier] != tracks[id] }
+}
+
+// Whether she has said that two tracks are different animals, by forbidding a join between any of
+// their points, or by giving each its own lane.
+fn are_kept_apart(herd: Herd, a: Track, b: Track) -> Bool {
+  (herd.is_animal(a) and herd.is_animal(b))
+    or herd.forbidden.any(join => is_between(herd.tracks, join, a, b))
+}
+
+// The best join for each loose end, in order of time. No end is in two of them.
+pub fn propose(herd: Herd, limits: Limits) -> List<Proposal> {
+  claim every proposal in result { is_proposable(herd, proposal.join, limits.top_speed) }
+
+  var all = candidates(herd, limits)
+  all.sort_by(proposal => proposal.surprise.ordered_bits())
+  contests = Contests(herd, all)
+
+  var chosen = List<Proposal>(), left = Set<PointId>(), reached = Set<PointId>()
+  for best in all {
+    if left.has(best.join.from) or reached.has(best.join.to) { continue }
+    left.add(best.join.from)
+    reached.add(best.join.to)
+    chosen.push(Proposal { ..best, rivals: contests.rivals_of(herd, best) })
+  }
+
+  chosen.sort_by(proposal => proposal.join.from)
+  chosen
+}
+
+fn candidates(herd: Herd, limits: Limits) -> List<Proposal> {
+  claim every proposal in result { is_proposable(herd, proposal.join, limits.top_speed) }
+
+  (stops, starts) = loose_ends(herd)
+  longest_gap = herd.recording.frames(to_float(limits.longest_gap))
+  var found = List<Proposal>()
+  for stop in stops {
+    frame = herd.point(stop.id).frame
+    for i in starts.partition_point(start => herd.point(start.id).frame <= frame)..starts.size {
+      if herd.point(starts[i].id).frame - frame > longest_gap { break }
+      if candidate(herd, stop, starts[i], limits.top_speed) is some(proposal) {
+        found.push(proposal)
+      }
+    }
+  }
+
+  found
+}
+
+fn candidate(herd: Herd, stop: End, start: End, top_speed: TopSpeed) -> Proposal? {
+  proved require is_last(herd.tracks, stop.id) and is_first(herd.tracks, start.id)
+  claim if result is some(proposal) { is_proposable(herd, proposal.join, top_speed) }
+
+  recording = herd.recording
+  surprise = fit.surprise(recording, stop, start)
+  if surprise > most_surprise { return none }
+  if not is_reachable(herd.point(stop.id), herd.point(start.id), recording.rate, top_speed) {
+    return none
+  }
+
+  if are_kept_apart(herd, herd.tracks[stop.id], herd.tracks[start.id]) { return none }
+  Proposal {
+    join: Join { from: stop.id, to: start.id },
+    surprise,
+    turn: fit.turn(recording, stop, start),
+  }
+}
+
+// Where each track stops, and where each starts, the earliest first.
+fn loose_ends(herd: Herd) -> (List<End>, List<End>) {
+  claim every stop in result.0 { is_last(herd.tracks, stop.id) }
+  claim every start in result.1 { is_first(herd.tracks, start.id) }
+
+  var stops = List<End>(), starts = List<End>()
+  for _, path in paths_of(herd) {
+    stops.push(fit.leaving(herd.recording, path))
+    starts.push(fit.arriving(herd.recording, path))
+  }
+
+  starts.sort_by(start => start.id)
+  (stops, starts)
+}
+
+// Makes a join that was proposed. It's tested again, since the herd may have changed: two joins
+// that are each allowed may together link the ends of a forbidden one.
+pub fn accept(edit herd: Herd, join: Join, top_speed: TopSpeed) -> ignorable Bool {
+  claim result == is_proposable(old herd, join, top_speed)
+  claim if result {
+    herd.tracks[join.from] == herd.tracks[join.to]
+  } else {
+    identical(herd, old herd)
+  }
+
+  // None of her rulings is lost, and no animal loses its lane or its name.
+  claim every ruling in (old herd).confirmed { herd.confirmed.has(ruling) }
+  claim every ruling in (old herd).forbidden { herd.forbidden.has(ruling) }
+  claim every track, animal in (old herd).animals { herd.animals.get(track) == animal }
+
+  (a, b) =
+    (herd.tracks.get(join.from) else return false, herd.tracks.get(join.to) else return false)
+  if not is_reachable(herd.point(join.from), herd.point(join.to), herd.recording.rate, top_speed) {
+    return false
+  }
+
+  if herd.tracks[join.from + 1..].has(a) or herd.tracks[..join.to].has(b) { return false }
+  if are_kept_apart(herd, a, b) { return false }
+  herd.join(a, b) is not none
+}

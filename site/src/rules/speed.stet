@@ -1,0 +1,25 @@
+// The top speed, which is tested in whole numbers, so that rounding can't let a join through.
+import ./recording { FrameRate, Point, Thousandths }
+
+// In meters a second.
+pub type TopSpeed = Thousandths where 0.001 <= it <= 1000, "Give a speed from 0.001 to 1,000."
+
+// Whether an animal could get from one point to a later one without passing the top speed.
+pub fn is_reachable(from: Point, to: Point, rate: FrameRate, top_speed: TopSpeed) -> Bool {
+  claim never panics
+  claim result == (from.frame < to.frame and keeps_to(from, to, rate, top_speed))
+
+  (dx, dy) = (i128(to.x - from.x), i128(to.y - from.y))
+  reach = i128(top_speed.units) * (to.frame - from.frame) * 1000
+  per_frame = i128(rate.units)
+  from.frame < to.frame and (dx * dx + dy * dy) * (per_frame * per_frame) <= reach * reach
+}
+
+// This is distance ≤ speed × frames ÷ rate, with both sides multiplied by the rate and squared.
+// Distances are in millimeters, and `units` are thousandths.
+spec fn keeps_to(from: Point, to: Point, rate: FrameRate, top_speed: TopSpeed) -> Bool {
+  squared(to.x - from.x) * squared(rate.units) + squared(to.y - from.y) * squared(rate.units)
+    <= squared(top_speed.units * (to.frame - from.frame) * 1000)
+}
+
+spec fn squared(n: Int) -> Int { n * n }

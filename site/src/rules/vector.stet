@@ -1,0 +1,7 @@
+// A place in meters or a velocity in meters a second. As in a video, y points down.
+pub data Vector { x: F64 = 0.0, y: F64 = 0.0 }
+pub Vector is vector
+
+pub fn Vector.length(self) -> F64 { (@x * @x + @y * @y).sqrt() }
+pub fn Vector.distance_to(self, other: Vector) -> F64 { (other - self).length() }
+pub fn Vector.degrees(self) -> F64 { @y.atan2(@x).to_degrees() }
