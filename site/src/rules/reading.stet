@@ -1,0 +1,195 @@
+// Reads a tracker's table of timed positions.
+import csv
+import ./recording { Frame, FrameRate, Millimeters, Point, Recording, Thousandths, to_float }
+
+// Past these, each edit would keep her waiting.
+const most_points = 200_000
+const most_fragments = 5000
+
+// How many of the table's units make a meter, as when positions are in pixels.
+pub type Scale = Thousandths where 0.001 <= it <= 1_000_000, "Give from 0.001 to 1,000,000 units."
+
+// `blank_rows` counts those with no position, which trackers write while an animal is lost.
+pub data Reading { recording: Recording, fragments: Int, blank_rows: Int }
+
+// The message is a sentence for the person who pasted the table.
+pub data Unreadable { message: Text }
+
+type Timing = frames(column: Size) | seconds(column: Size)
+type Columns { timing: Timing, fragment: Size, x: Size, y: Size }
+
+// Either every row with a position becomes a point, or this fails and says which line is at fault.
+pub fn read(text: Str, rate: FrameRate, scale: Scale) -> Reading fails Unreadable {
+  separator = csv.guess_separator(text)
+  repaired = csv.repair(text, separator)
+  var rows = csv.reader(repaired, separator)
+  var sheet: Sheet? = none
+  while next_row(edit rows) {
+    if rows.row.all(cell => cell.is_blank()) { continue }
+    if sheet is none {
+      has_header = rows.row.count(cell => cell.trim().to_float() is not none) < 2
+      columns = if has_header { columns_named(rows.row) } else { usual_columns(rows.row) }
+      sheet = Sheet {
+        columns,
+        rate,
+        scale,
+        width: rows.row.size,
+        has_decimal_commas: separator != ',',
+      }
+
+      if has_header { continue }
+    }
+
+    if edit sheet is some(started) {
+      started.add(rows.row) catch e { fail Unreadable { message: "Line {rows.line}: {e.message}" } }
+    }
+  }
+
+  (sheet else fail no_positions).finish()
+}
+
+const no_positions = Unreadable { message: "There are no positions here yet." }
+
+fn next_row(edit rows: csv.Reader) -> Bool fails Unreadable {
+  rows.next() catch e {
+    fail Unreadable { message: "Line {e.line}: {e.kind.message()}." }
+  }
+}
+
+fn usual_columns(row: [Text]) -> Columns fails Unreadable {
+  if row.size != 4 {
+    fail Unreadable { message: "Add a first line that names the columns, such as frame,id,x,y." }
+  }
+
+  Columns { timing: :frames(0), fragment: 1, x: 2, y: 3 }
+}
+
+fn columns_named(header: [Text]) -> Columns fails Unreadable {
+  names = header.map(plain_name)
+  timing: Timing = if find_column(names, "frame frames frame_idx frame_index") is some(column) {
+    :frames(column)
+  } else {
+    :seconds(find_column(names, "time seconds t time_s") else fail missing("frame or time"))
+  }
+
+  Columns {
+    timing,
+    fragment: find_column(names, "id track track_id tracklet animal individual identity fragment")
+      else fail missing("id"),
+    x: find_column(names, "x pos_x position_x x_m") else fail missing("x"),
+    y: find_column(names, "y pos_y position_y y_m") else fail missing("y"),
+  }
+}
+
+// "Track ID" becomes "track_id", and "X (px)" becomes "x".
+fn plain_name(heading: Text) -> Text { heading.cut('(').0.trim().lower_ascii().replace(" ", "_") }
+
+fn find_column(names: [Text], choices: Str) -> Size? {
+  for choice in choices.words() {
+    if names.find_where(name => name == choice) is some(column) { return column }
+  }
+
+  none
+}
+
+fn missing(name: Str) -> Unreadable {
+  Unreadable { message: "The first line has to name a column {name}, as in frame,id,x,y." }
+}
+
+// A table that has been read as far as some row.
+type Sheet {
+  columns: Columns,
+  width: Size,
+  rate: FrameRate,
+  scale: Scale,
+  has_decimal_commas: Bool,
+  points: List<Point> = [],
+  blank_rows: Int = 0,
+  times: Map<(Text, Int), F64> = Map(),  // The time that each fragment has in each frame.
+}
+
+fn Sheet.add(edit self, row: [Text]) fails Unreadable {
+  // A stray separator would shift the cells, and put the animal somewhere else.
+  if row.size != @width {
+    fail Unreadable {
+      message: "it has {row.size.with_noun("cell", "cells")}, and the first line has {@width}.",
+    }
+  }
+
+  (x, y) = (row[@columns.x], row[@columns.y])
+  if is_missing(x) and is_missing(y) {
+    @blank_rows += 1
+    return
+  }
+
+  if @points.size == most_points {
+    fail Unreadable { message: "the page can't take more than {most_points.with_commas()} points." }
+  }
+
+  fragment: Text = row[@columns.fragment].trim()
+  frame = match @columns.timing {
+    :frames(column) => @frame_numbered(row[column])
+    :seconds(column) => @frame_timed(row[column], fragment)
+  }
+
+  @points.push(Point { frame, x: @coordinate(x), y: @coordinate(y), fragment })
+}
+
+fn is_missing(cell: Str) -> Bool { cell.trim().lower_ascii() is "" | "na" | "nan" | "null" }
+
+fn Sheet.number(self, cell: Str) -> F64 fails Unreadable {
+  digits: Text = if @has_decimal_commas { cell.trim().replace(",", ".") } else { cell.trim() }
+  if digits.to_float() is some(number) and number.is_finite() { return number }
+  fail Unreadable { message: "“{cell.first_bytes(30)}” isn't a number." }
+}
+
+fn Sheet.coordinate(self, cell: Str) -> Millimeters fails Unreadable {
+  Millimeters.of((@number(cell) * 1000.0 / to_float(@scale)).round().to_int_clamped())
+    else fail Unreadable { message: "a position can't be more than 10,000 km from zero." }
+}
+
+fn Sheet.frame_numbered(self, cell: Str) -> Frame fails Unreadable {
+  number = @number(cell)
+  if number == number.round() and Frame.of(number.to_int_clamped()) is some(frame) { return frame }
+  fail Unreadable {
+    message: "a frame has to be a whole number from 0 to a billion. For seconds, name the column time.",
+  }
+}
+
+fn Sheet.frame_timed(edit self, cell: Str, fragment: Str) -> Frame fails Unreadable {
+  seconds = @number(cell)
+  frame = Frame.of((seconds * to_float(@rate)).round().to_int_clamped())
+    else fail Unreadable { message: "a time has to be in seconds from the start of the recording." }
+  if fragment != "" and @times.get_or_insert((fragment, frame), seconds) != seconds {
+    fail Unreadable {
+      message: "two of one fragment's times fall in one frame. Raise the frames a second.",
+    }
+  }
+
+  frame
+}
+
+fn Sheet.finish(take self) -> Reading fails Unreadable {
+  fragments = count_fragments(@points)
+  if fragments > most_fragments {
+    fail Unreadable {
+      message: "There are {fragments.with_commas()} fragments, and the page can take {most_fragments.with_commas()}.",
+    }
+  }
+
+  blank_rows = @blank_rows
+  Reading { recording: Recording.of(@points, @rate) else fail no_positions, fragments, blank_rows }
+}
+
+// As in a new herd, a point with no fragment, or a fragment's second point in a frame, counts as a
+// fragment of its own.
+fn count_fragments(points: [Point]) -> Int {
+  var names = Set<Text>(), sightings = Set<(Text, Int)>()
+  for point in points {
+    if point.fragment == "" { continue }
+    names.add(point.fragment)
+    sightings.add((point.fragment, point.frame))
+  }
+
+  names.size + points.size - sightings.size
+}

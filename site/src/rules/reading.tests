@@ -1,0 +1,62 @@
+import ./herd { Herd }
+
+fn points(text: Str, rate: FrameRate = 10, scale: Scale = 1) -> List<Text> {
+  read(text, rate, scale).recording.points.map(it => "{it.frame} {it.fragment} {it.x} {it.y}")
+}
+
+fn complaint(text: Str) -> Text {
+  _ = read(text, 10, 1) catch e { return e.message }
+  "none"
+}
+
+expect points("frame,id,x,y\n1,a,1.5,-2\n0,b,0.0014,3\n") == ["0 b 1 3000", "1 a 1500 -2000"]
+expect points("Y (m),Track ID,note,X (m),Frame\r\n2,7,ok,1,3.0") == ["3 7 1000 2000"]
+expect points("0,a,1,2\n1,a,3,4") == ["0 a 1000 2000", "1 a 3000 4000"]
+expect points("time\tid\tx\ty\n0.3\ta\t1\t2") == ["3 a 1000 2000"]
+expect points("time;id;x;y\n0,5;a;1,25;2") == ["5 a 1250 2000"]
+expect points("\u{feff}frame, id, x, y\n\n,,,\n 2, a, 50, 25", scale: 100) == ["2 a 500 250"]
+expect points("frame,id,x,y\n0,a,712345.678,9876543.21") == ["0 a 712345678 9876543210"]
+
+test "rows with no position are counted, and aren't points" {
+  reading = read("frame,id,x,y\n0,a,1,1\n1,a,NaN,NaN\n2,a,,\n3,a,2,2", 10, 1)
+  expect reading.recording.points.size == 2 and reading.blank_rows == 2
+}
+
+test "a mistake is reported with its line" {
+  expect complaint("frame,id,x,y\n0,a,1,1\n\n1,a,east,1") == "Line 4: “east” isn't a number."
+  expect complaint("frame,id,x,y\n0,a,1,") == "Line 2: “” isn't a number."
+  expect complaint("frame,id,x,y\n0,a,1,5,2,5")
+    == "Line 2: it has 6 cells, and the first line has 4."
+  expect complaint("frame,id,x,y\n0,\"a,1,1") == "Line 2: a quote isn't closed."
+  expect complaint("frame,id,x,y\n0,a,1e99,1").starts_with("Line 2: a position can't be")
+  expect complaint("frame,id,x,y\n0.5,a,1,1").starts_with("Line 2: a frame has to be")
+  expect complaint("frame,id,x,y\n-1,a,1,1").starts_with("Line 2: a frame has to be")
+  expect complaint("time,id,x,y\n1799000000,a,1,1").starts_with("Line 2: a time has to be")
+  expect complaint("time,id,x,y\n0,a,1,1\n0.04,a,1,1").starts_with("Line 3: two of one fragment's")
+}
+
+test "a table needs its columns, and a position" {
+  expect complaint("frame,x,y\n0,1,1")
+    == "The first line has to name a column id, as in frame,id,x,y."
+  expect complaint("0,a,1,1,1").starts_with("Add a first line")
+  expect complaint("") == no_positions.message and complaint("frame,id,x,y") == no_positions.message
+}
+
+test "too many fragments are refused" {
+  rows = List.filled_by(5001, i => "{i},f{i},0,0")
+  expect complaint(rows[..5000].join("\n")) == "none"
+  expect complaint(rows.join("\n")) == "There are 5,001 fragments, and the page can take 5,000."
+}
+
+type Few = Int where 0 <= it <= 3
+
+test "every row becomes a point, even one that's repeated" (rows: List<(Few, Few, i32, i32)>) {
+  if rows.is_empty() { return }
+  expected = rows.map(((frame, id, x, y)) => Point { frame, x, y, fragment: "a".repeat(id) })
+  text = expected.map(it => "{it.frame},{it.fragment},{it.x},{it.y}").join("\n")
+  reading = read("frame,id,x,y\n{text}", 10, 1000)
+  expect reading.recording.points == expected.sorted_by(point => point.frame)
+  expect reading.fragments == Set.of(Herd(Frozen.of(reading.recording)).tracks).size
+}
+
+test "any text is read or refused" (text: Text) { _ = complaint(text) }
