@@ -52,3 +52,13 @@ pub fn spelled(herd: Herd, track: Track) -> Text {
 pub fn name(edit herd: Herd, track: Track, text: Str) {
   herd.set_animal(track, Animal { number: u32(herd.animals.size), name: text })
 }
+
+// Two animals cross in an X between frames 4 and 5, where the tracker takes each for the other.
+pub fn muddled_cross() -> Herd {
+  herd_of([
+    walk("a", 0, 4, 0.0, 0.0, dx: 1.0, dy: 0.5),
+    walk("a", 5, 9, 5.0, 2.0, dx: 1.0, dy: -0.5),
+    walk("b", 0, 4, 0.0, 4.5, dx: 1.0, dy: -0.5),
+    walk("b", 5, 9, 5.0, 2.5, dx: 1.0, dy: 0.5),
+  ])
+}

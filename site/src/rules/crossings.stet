@@ -1,0 +1,152 @@
+// Finds where two tracks pass close together, and would run more smoothly with their tails swapped.
+import ./fit { End }
+import ./herd { Herd, Join, Track }
+import ./paths { Path, count_before }
+import ./recording { Frame, PointId, Recording }
+import ./speed { TopSpeed, is_reachable }
+
+// The steps that two tracks take into the same frame. `gain` is how much less surprising the steps
+// would be if each went to the other's point.
+pub data Crossing { a: Join, b: Join, gain: F64 }
+
+const least_gain = -0.5
+const least_likely_gain = 1.5
+
+pub fn Crossing.is_likely_swap(self) -> Bool { @gain >= least_likely_gain }
+pub fn Crossing.frame(self, herd: Herd) -> Frame { herd.point(@a.to).frame }
+
+// The two joins that a swap would make.
+pub fn Crossing.swapped(self) -> [Join; 2] {
+  [Join { from: @a.from, to: @b.to }, Join { from: @b.from, to: @a.to }]
+}
+
+// A swap is two proposed joins, so it's held to the same rules. Both keep to the top speed, and it
+// neither parts the ends of a confirmed join nor brings together those of a forbidden one.
+pub fn is_swappable(herd: Herd, crossing: Crossing, top_speed: TopSpeed) -> Bool {
+  (a, b, frame) = (herd.tracks[crossing.a.to], herd.tracks[crossing.b.to], crossing.frame(herd))
+  herd.step_across(a, b, frame) == crossing.swapped()[0]
+    and herd.step_across(b, a, frame) == crossing.swapped()[1]
+    and crossing.swapped().all(
+      join => is_reachable(
+        herd.point(join.from),
+        herd.point(join.to),
+        herd.recording.rate,
+        top_speed,
+      )
+    )
+    and herd.confirmed.all(
+      join => track_after(herd, join.from, a, b, frame) == track_after(herd, join.to, a, b, frame)
+    )
+    and herd.forbidden.all(
+      join => track_after(herd, join.from, a, b, frame) != track_after(herd, join.to, a, b, frame)
+    )
+}
+
+// The track that a point would be on after a swap.
+fn track_after(herd: Herd, id: PointId, a: Track, b: Track, frame: Frame) -> Track {
+  track = herd.tracks[id]
+  if herd.point(id).frame < frame {
+    track
+  } else if track == a {
+    b
+  } else if track == b {
+    a
+  } else {
+    track
+  }
+}
+
+// The crossings that she hasn't yet ruled on, in order of time.
+pub fn doubtful(herd: Herd, paths: Map<Track, Path>, top_speed: TopSpeed) -> List<Crossing> {
+  claim every crossing in result { is_swappable(herd, crossing, top_speed) }
+
+  best_of_each_encounter(herd, paths)
+    .filter(crossing => crossing.gain >= least_gain and not is_settled(herd, crossing))
+    .filter(crossing => is_swappable(herd, crossing, top_speed))
+}
+
+// Two animals stay close for several frames, and only the likeliest of those is worth asking about.
+fn best_of_each_encounter(herd: Herd, paths: Map<Track, Path>) -> List<Crossing> {
+  var found = List<Crossing>()
+
+  // Each pair's place in `found`, and its last frame.
+  var latest = Map<(Track, Track), (Size, Int)>()
+  for (p, q) in near_points(herd.recording) {
+    crossing = crossing_at(herd, paths, p, q) else continue
+    (a, b, frame) = (herd.tracks[p], herd.tracks[q], herd.point(p).frame)
+    pair = (min(a, b), max(a, b))
+    if latest.get(pair) is some((place, last)) and frame - last <= herd.recording.beat() {
+      if crossing.gain > found[place].gain { found[place] = crossing }
+      latest[pair] = (place, frame)
+    } else {
+      latest[pair] = (found.size, frame)
+      found.push(crossing)
+    }
+  }
+
+  found.sorted_by(crossing => crossing.a.to)
+}
+
+// The pairs of points that are in one frame, and less than a beat's brisk walk apart.
+fn near_points(recording: Recording) -> List<(PointId, PointId)> {
+  points = recording.points
+  range = F64(recording.pace) * recording.seconds(recording.beat())
+  var pairs = List<(PointId, PointId)>()
+  for p, point in points {
+    for q in p + 1..points.size {
+      if points[q].frame != point.frame { break }
+      (dx, dy) = (F64(points[q].x - point.x), F64(points[q].y - point.y))
+      if dx * dx + dy * dy < range * range { pairs.push((p, q)) }
+    }
+  }
+
+  pairs
+}
+
+fn crossing_at(herd: Herd, paths: Map<Track, Path>, p: PointId, q: PointId) -> Crossing? {
+  recording = herd.recording
+  (a_head, a_tail) = try ends_at(recording, paths[herd.tracks[p]], herd.point(p).frame)
+  (b_head, b_tail) = try ends_at(recording, paths[herd.tracks[q]], herd.point(q).frame)
+  kept = fit.surprise(recording, a_head, a_tail) + fit.surprise(recording, b_head, b_tail)
+  swapped = fit.surprise(recording, a_head, b_tail) + fit.surprise(recording, b_head, a_tail)
+  Crossing {
+    a: Join { from: a_head.id, to: p },
+    b: Join { from: b_head.id, to: q },
+    gain: kept - swapped,
+  }
+}
+
+// The two ends that a path would have if it were cut before one of its points.
+fn ends_at(recording: Recording, path: [PointId], frame: Frame) -> (End, End)? {
+  at = count_before(recording, path, frame)
+  if at == 0 { return none }
+  (fit.leaving(recording, path[..at]), fit.arriving(recording, path[at..]))
+}
+
+// She has ruled on a crossing if both tracks have a confirmed join that ends within a beat of it.
+// That needn't be at the very frame, since she may have swapped the tails by hand.
+fn is_settled(herd: Herd, crossing: Crossing) -> Bool {
+  frame = crossing.frame(herd)
+  [crossing.a.to, crossing.b.to].all(
+    id => herd.confirmed.any(
+      join => herd.tracks[join.to] == herd.tracks[id]
+        and (herd.point(join.to).frame - frame).abs() <= herd.recording.beat()
+    )
+  )
+}
+
+// Makes a swap that was proposed, unless the herd has changed so that it no longer would be.
+pub fn swap(edit herd: Herd, crossing: Crossing, top_speed: TopSpeed) -> ignorable Bool {
+  claim if result { is_swappable(old herd, crossing, top_speed) } else { identical(herd, old herd) }
+  claim every ruling in (old herd).confirmed { herd.confirmed.has(ruling) }
+  claim every ruling in (old herd).forbidden { herd.forbidden.has(ruling) }
+
+  if not is_swappable(herd, crossing, top_speed) { return false }
+  herd.swap_tails(herd.tracks[crossing.a.to], herd.tracks[crossing.b.to], crossing.frame(herd))
+}
+
+// Confirms that the tracker got a crossing right.
+pub fn keep(edit herd: Herd, crossing: Crossing) {
+  herd.confirm(crossing.a)
+  herd.confirm(crossing.b)
+}

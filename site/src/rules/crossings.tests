@@ -1,0 +1,44 @@
+import ./helpers { herd_of, muddled_cross, point_of, spelled, walk }
+import ./paths { paths_of }
+
+fn found(herd: Herd, top_speed: TopSpeed = 5) -> List<Crossing> {
+  doubtful(herd, paths_of(herd), top_speed)
+}
+
+test "two tracks that bounce off each other are found, and swapped to run straight" {
+  var herd = muddled_cross()
+  [crossing] = found(herd) else panic("they cross once")
+  expect crossing.frame(herd) == 5 and crossing.is_likely_swap()
+  expect swap(edit herd, crossing, 5)
+  expect spelled(herd, 0) == "a0 a1 a2 a3 a4 b5 b6 b7 b8 b9"
+  expect found(herd).is_empty()
+  expect not swap(edit herd, crossing, 5)
+}
+
+test "two tracks that cross and carry straight on aren't doubted" {
+  herd = herd_of([
+    walk("a", 0, 9, 0.0, 0.0, dx: 1.0, dy: 0.5),
+    walk("b", 0, 9, 0.0, 4.5, dx: 1.0, dy: -0.5),
+  ])
+  expect found(herd).is_empty()
+}
+
+test "a crossing that she has kept isn't asked about again" {
+  var herd = muddled_cross()
+  crossing = found(herd)[0]
+  keep(edit herd, crossing)
+  expect found(herd).is_empty() and not swap(edit herd, crossing, 5)
+  expect herd.tracks == muddled_cross().tracks
+}
+
+test "a swap isn't proposed if it would pass the top speed" {
+  expect found(muddled_cross(), top_speed: 1.119).size == 1
+  expect found(muddled_cross(), top_speed: 1.118).is_empty()
+}
+
+test "a swap isn't proposed against a ruling, however far off its ends are" {
+  var confirmed = muddled_cross(), forbidden = muddled_cross()
+  confirmed.confirm(Join { from: point_of(confirmed, "a", 0), to: point_of(confirmed, "a", 9) })
+  forbidden.forbid(Join { from: point_of(forbidden, "a", 0), to: point_of(forbidden, "b", 9) })
+  expect found(confirmed).is_empty() and found(forbidden).is_empty()
+}
