@@ -1,6 +1,6 @@
 // Builds small recordings for the tests of the rules.
 import ./herd { Animal, Herd, Track }
-import ./recording { Frame, Millimeters, Point, PointId, Recording }
+import ./recording { Frame, Point, PointId, Recording, millimeters }
 
 // A fragment that starts at (x, y) and moves by (dx, dy) in each frame. They're all in meters.
 pub fn walk(
@@ -18,10 +18,6 @@ pub fn walk(
     y: millimeters(y + dy * F64(i)),
     fragment,
   })
-}
-
-fn millimeters(meters: F64) -> Millimeters {
-  (meters * 1000.0).round().to_int() else panic("too far")
 }
 
 // A herd of these fragments, all in the pile, that was filmed at one frame a second.

@@ -7,6 +7,10 @@ pub type Frame = Int where 0 <= it <= 1_000_000_000
 // UTM coordinates.
 pub type Millimeters = Int where -10_000_000_000 <= it <= 10_000_000_000
 
+pub fn millimeters(meters: F64) -> Millimeters {
+  (meters * 1000.0).round().to_int_clamped(-10_000_000_000, 10_000_000_000)
+}
+
 pub type Thousandths = Decimal(3)
 
 pub type FrameRate = Thousandths
@@ -20,11 +24,15 @@ pub fn Point.place(self) -> Vector { Vector { x: F64(@x), y: F64(@y) } / 1000.0 
 // A point's position in its recording's list.
 pub type PointId = Size
 
+pub type Stride = Int where it >= 1
+
+pub data Span { first: Frame, last: Frame }
+
 pub type Recording {
   pub readonly points: List<Point>,
   pub readonly rate: FrameRate,
-  pub readonly stride: Int,  // The usual number of frames from one sighting to the next.
-  pub readonly pace: Int,    // A brisk speed for these animals, in millimeters a second.
+  pub readonly stride: Stride,  // The usual number of frames from one sighting to the next.
+  pub readonly pace: Int,       // A brisk speed for these animals, in millimeters a second.
 }
   claim @points.size > 0
   claim every later in 0..@points.size {
@@ -54,10 +62,27 @@ pub fn Recording.frames(self, seconds: F64) -> Int {
 // The number of frames over which a heading is judged. That's a second, unless sightings are rarer.
 pub fn Recording.beat(self) -> Int { max(@stride, @frames(1.0)) }
 
+// The frames from the first of some points to the last.
+pub fn Recording.span_of(self, ids: [PointId]) -> Span {
+  Span { first: @points[ids[0]].frame, last: @points[ids[ids.size - 1]].frame }
+}
+
+// The top left and bottom right corners of the ground that was walked on.
+pub fn Recording.bounds(self) -> (Vector, Vector) {
+  var low = @points[0].place(), high = @points[0].place()
+  for point in @points {
+    place = point.place()
+    low = Vector { x: min(low.x, place.x), y: min(low.y, place.y) }
+    high = Vector { x: max(high.x, place.x), y: max(high.y, place.y) }
+  }
+
+  (low, high)
+}
+
 pub fn to_float(number: Thousandths) -> F64 { F64(number.units) / 1000.0 }
 
 // Some trackers report only every fifth frame, say, and the frames between aren't gaps.
-fn usual_stride(points: [Point]) -> Int {
+fn usual_stride(points: [Point]) -> Stride {
   var strides = List<Int>()
   for i in 1..points.size {
     if points[i].frame > points[i - 1].frame { strides.push(points[i].frame - points[i - 1].frame) }

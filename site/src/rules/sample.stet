@@ -2,7 +2,7 @@
 // the page opens with, and since the truth is known, tests can score the page's proposals by it.
 import math { tau }
 import random
-import ./recording { Point, Recording }
+import ./recording { Point, Recording, millimeters }
 import ./vector { Vector }
 
 pub const seed = 1
@@ -64,8 +64,7 @@ pub fn film(from_seed: Int = seed) -> Sample {
 }
 
 fn sighting(frame: Int, place: Vector, fragment: Int) -> Point {
-  (x, y) = ((place.x * 1000.0).to_int_clamped(), (place.y * 1000.0).to_int_clamped())
-  Point { frame, x, y, fragment: "{fragment}" }
+  Point { frame, x: millimeters(place.x), y: millimeters(place.y), fragment: "{fragment}" }
 }
 
 // A tracker also picks up things that aren't in the herd, and those belong in the pile.

@@ -1,0 +1,85 @@
+// The water hole, and the time that an animal spends at it.
+import ./recording { Millimeters, Point, PointId, Recording, Span, millimeters }
+import ./vector { Vector }
+
+pub type Radius = Int where 1 <= it <= 1_000_000_000
+
+// An animal is at the water while it's in this circle, or on its edge.
+pub data WaterHole { x: Millimeters, y: Millimeters, radius: Radius }
+
+pub fn WaterHole.around(center: Vector, meters: F64) -> WaterHole {
+  WaterHole {
+    x: millimeters(center.x),
+    y: millimeters(center.y),
+    radius: (meters * 1000.0).round().to_int_clamped(1, 1_000_000_000),
+  }
+}
+
+pub fn WaterHole.center(self) -> Vector { Vector { x: F64(@x), y: F64(@y) } / 1000.0 }
+pub fn WaterHole.meters(self) -> F64 { F64(@radius) / 1000.0 }
+
+pub fn WaterHole.contains(self, point: Point) -> Bool {
+  claim never panics
+
+  (dx, dy) = (point.x - @x, point.y - @y)
+  -@radius <= dx <= @radius and -@radius <= dy <= @radius and dx * dx + dy * dy <= @radius * @radius
+}
+
+// `unseen` is the part of `frames` for which the tracker had lost the animal.
+pub data Stay { frames: Int = 0, unseen: Int = 0 }
+
+// The time from one sighting to the next counts if both are at the water.
+pub fn stay(recording: Recording, path: [PointId], water: WaterHole) -> Stay {
+  // No moment is counted twice, so she's never told that an animal drank for longer than it was
+  // tracked.
+  claim if is_in_order(recording, path) and path.size > 0 {
+    0
+      <= result.unseen
+      <= result.frames
+      <= recording.points[path[path.size - 1]].frame - recording.points[path[0]].frame
+  }
+
+  var total = Stay {}
+  for i in 1..path.size {
+    invariant if is_in_order(recording, path) and path.size > 0 {
+      0
+        <= total.unseen
+        <= total.frames
+        <= recording.points[path[i - 1]].frame - recording.points[path[0]].frame
+    }
+
+    frames = frames_in_step(recording.points[path[i - 1]], recording.points[path[i]], water)
+    total.frames += frames
+    total.unseen += max(0, frames - recording.stride)
+  }
+
+  total
+}
+
+spec fn is_in_order(recording: Recording, path: [PointId]) -> Bool {
+  every i in 0..path.size {
+    path[i] < recording.points.size and (i == 0 or path[i - 1] < path[i])
+  }
+}
+
+fn frames_in_step(from: Point, to: Point, water: WaterHole) -> Int {
+  if water.contains(from) and water.contains(to) { to.frame - from.frame } else { 0 }
+}
+
+// Each unbroken run of sightings at the water.
+pub fn visits(recording: Recording, path: [PointId], water: WaterHole) -> List<Span> {
+  path
+    .chunks_by(id => water.contains(recording.points[id]))
+    .filter(run => run.size > 1 and water.contains(recording.points[run[0]]))
+    .map(run => recording.span_of(run))
+}
+
+// A first guess for a pasted recording: the water is where the sightings are thickest.
+pub fn guess(recording: Recording) -> WaterHole {
+  (low, high) = recording.bounds()
+  radius = max(high.x - low.x, high.y - low.y) / 8.0
+  places = recording.points.map(point => point.place())
+  spots = places.chunks(places.size.ceil_div(100)).list().map(chunk => chunk[0])
+  busiest = spots.max_by(spot => places.count(place => place.distance_to(spot) < radius)) else low
+  WaterHole.around(busiest, radius)
+}
