@@ -1,0 +1,93 @@
+// All the work on one recording. It's one value, so it's undone and saved as a whole.
+import unicode
+import ./herd { Animal, Herd, Track }
+import ./paths { paths_of }
+import ./proposals { Limits, LongestGap }
+import ./recording { Recording, Thousandths }
+import ./sample
+import ./water { WaterHole }
+
+// Only the sample has scenery to draw.
+pub data Study { herd: Herd, water: WaterHole, limits: Limits, is_sample: Bool = false }
+
+pub fn Study.new(take recording: Recording) -> Study {
+  (hole, limits) = (water.guess(recording), first_limits(recording))
+  var herd = Herd(Frozen.of(recording))
+  for track in first_animals(herd) { add_animal(edit herd, track) }
+  Study { herd, water: hole, limits }
+}
+
+pub fn Study.sample() -> Study {
+  hole = WaterHole.around(sample.pond.center, sample.pond.radius + 1.4)
+  Study { ..Study(sample.film().recording), water: hole, is_sample: true }
+}
+
+// These are only a start, since she knows her animals.
+fn first_limits(recording: Recording) -> Limits {
+  speed = round_up(3 * min(recording.pace, 300_000))
+  gap = (10_000.0 * recording.seconds(recording.beat())).to_int_clamped(1, 80_000_000)
+  Limits {
+    top_speed: Thousandths.units(speed),
+    longest_gap: Thousandths.units(round_up(gap - gap / 100)),
+  }
+}
+
+// Rounds up to one significant digit.
+fn round_up(number: Int) -> Int {
+  unit = 10.pow("{number}".size - 1)
+  number.ceil_div(unit) * unit
+}
+
+// Tracks that are seen together are different animals, so a crowded frame gives the first lanes.
+// The most crowded of all are passed over, since they tend to have a bird or a shadow in them, and
+// so are frames that have a very short track.
+fn first_animals(herd: Herd) -> List<Track> {
+  lengths = Map.of(paths_of(herd).values(), path => (herd.tracks[path[0]], path.size))
+  ids = List.filled_by(herd.tracks.size, id => id)
+  frames = ids.chunks_by(id => herd.point(id).frame)
+  crowd = frames.map(frame => frame.size).sorted()[frames.size * 19 / 20]
+  best = frames
+      .filter(frame => frame.size == crowd)
+      .max_by(frame => frame.map(id => lengths[herd.tracks[id]]).min() else 0)
+    else panic("some frame has that many points")
+  best.map(id => herd.tracks[id])
+}
+
+const names: List<Text> = [
+  "Asha", "Bahati", "Chiku", "Dalila", "Enzi", "Faraji", "Gimbi", "Hodari", "Imara", "Jabari",
+  "Kito", "Lulu", "Moyo", "Neema", "Onyo", "Pili",
+]
+
+// Gives a track from the pile a lane, with the first number and name that aren't in use.
+pub fn add_animal(edit herd: Herd, track: Track) {
+  if herd.is_animal(track) { return }
+  var number: u32 = 0
+  while herd.animals.any(
+    (_, animal) => animal.number == number or animal.name == name_for(number)
+  ) {
+    number += 1
+  }
+
+  herd.set_animal(track, Animal { number, name: name_for(number) })
+}
+
+fn name_for(number: u32) -> Text { names.get(number) else "Animal {number + 1}" }
+
+pub type NameRefusal = blank | taken
+
+// Names have to differ, since the exported paths are told apart by them.
+pub fn rename(edit herd: Herd, track: Track, typed: Str) fails NameRefusal {
+  number = herd.animals.get(track)?.number else return
+  name = unicode.trim(typed)
+  if name.is_empty() { fail NameRefusal.blank }
+  if herd.animals.any((other, animal) => other != track and animal.name == name) {
+    fail NameRefusal.taken
+  }
+
+  herd.set_animal(track, Animal { number, name })
+}
+
+// The animals' tracks, in the order of their lanes.
+pub fn lanes(herd: Herd) -> List<Track> {
+  herd.animals.keys().sorted_by(track => herd.animals[track].number)
+}

@@ -1,0 +1,31 @@
+import ./helpers { herd_of, walk }
+import ./recording { FrameRate, Point }
+
+fn lane_names(herd: Herd) -> List<Text> { lanes(herd).map(track => herd.animals[track].name) }
+
+test "the sample opens with a lane for each zebra" {
+  study = Study.sample()
+  expect lane_names(study.herd) == names[..8]
+  expect study.limits == Limits { top_speed: 5, longest_gap: 10 }
+}
+
+test "a passing bird doesn't get a lane" {
+  herd =
+    herd_of([walk("bird", 0, 1, 5.0, 5.0), walk("a", 0, 99, 0.0, 0.0), walk("b", 0, 99, 0.0, 1.0)])
+  expect lanes(Study(herd.recording.value).herd) == [1, 2]
+}
+
+test "any recording makes a study with a lane" (points: List<Point>, rate: FrameRate) {
+  study = Study(Recording.of(points, rate) else return)
+  expect not study.herd.animals.is_empty()
+}
+
+test "names are never blank, and never shared" {
+  var herd = herd_of([walk("a", 0, 1, 0.0, 0.0), walk("b", 0, 1, 0.0, 1.0)])
+  add_animal(edit herd, 0)
+  rename(edit herd, 0, " Bahati ")
+  add_animal(edit herd, 1)
+  expect lane_names(herd) == ["Bahati", "Chiku"]
+  expect rename(edit herd, 1, "Bahati") fails NameRefusal.taken
+  expect rename(edit herd, 1, " ") fails NameRefusal.blank
+}
