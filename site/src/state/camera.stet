@@ -1,0 +1,34 @@
+// Which part of the ground the map shows.
+import extra/gestures { Motion, Placement }
+import ../rules/projection { Projection, middle }
+import ../rules/vector { Vector }
+import ./session
+
+pub const least_zoom = 0.5
+pub const most_zoom = 200.0
+
+pub var placement = Placement {}
+pub live ground = Projection(session.recording)
+
+// The picture's units in a meter, at this zoom.
+pub live scale = @ground.scale * @placement.scale
+
+// Where a place on the ground is drawn.
+pub fn spot_of(place: Vector) -> Vector {
+  Vector { x: @placement.x, y: @placement.y } + @ground.to_picture(place) * @placement.scale
+}
+
+// Takes a gesture in screen pixels, on a map of this size.
+pub fn follow(motion: Motion, element: Vector) {
+  at = projection.from_screen(Vector { x: motion.x, y: motion.y }, element)
+  pixels = projection.pixels_per_unit(element)
+  scaled = Motion { ..motion, x: at.x, y: at.y, dx: motion.dx / pixels, dy: motion.dy / pixels }
+  @placement.follow(scaled, min_scale: least_zoom, max_scale: most_zoom)
+}
+
+pub fn zoom(times: F64) {
+  motion = Motion { x: middle.x, y: middle.y, scale: times }
+  @placement.follow(motion, min_scale: least_zoom, max_scale: most_zoom)
+}
+
+pub fn show_all() { @placement = Placement {} }

@@ -1,0 +1,45 @@
+// The playhead.
+import ../rules/recording { Frame }
+import ./session
+
+// The sample opens with the herd on its way to the water.
+var position = if session.current.is_sample { 150.0 } else { 0.0 }
+pub var is_playing = false
+pub var speed = 2
+
+live first = F64(session.recording.first_frame())
+live last = F64(session.recording.last_frame())
+
+// The moment has a fraction, so that the replay is smooth even at a few frames a second.
+pub live moment = @position.clamp(@first, @last)
+pub live frame: Frame = @moment.floor().to_int_clamped(0, 1_000_000_000)
+
+pub fn seek(to: Int) {
+  @is_playing = false
+  @position = F64(to).clamp(@first, @last)
+}
+
+pub fn step(strides: Int) { seek(@frame + strides * session.recording.stride) }
+pub fn set_speed(times: Int) { @speed = times }
+
+pub fn toggle() {
+  if @is_playing { return seek(@frame) }
+  if @moment == @last { @position = @first }
+  @is_playing = true
+}
+
+task play {
+  run while @is_playing
+
+  var before = await Window.next_frame()
+  while @moment < @last {
+    now = await Window.next_frame()
+
+    // A hidden tab gets no frames, so a long gap counts as a short one.
+    seconds = min(now - before, 250.0) / 1000.0
+    @position = @moment + F64(@speed) * seconds / session.recording.seconds(1)
+    before = now
+  }
+
+  @is_playing = false
+}

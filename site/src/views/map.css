@@ -1,0 +1,18 @@
+.map {
+  position: relative;
+  height: 100%;
+  overflow: hidden;
+  background: radial-gradient(ellipse at center, transparent 45%, rgb(110 75 20 / 0.16)), var(--sand);
+}
+
+svg { display: block; width: 100%; height: 100%; touch-action: none; user-select: none; cursor: grab }
+
+.grid-note {
+  position: absolute;
+  inset: auto auto 8px 12px;
+  margin: 0;
+  color: var(--ink);
+  font-size: 12px;
+  opacity: 0.7;
+  pointer-events: none;
+}

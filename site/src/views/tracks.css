@@ -1,0 +1,29 @@
+polyline {
+  fill: none;
+  stroke: var(--coat);
+  stroke-linecap: round;
+  stroke-linejoin: round;
+  vector-effect: non-scaling-stroke;
+}
+
+.trail { stroke-width: 2.5; opacity: 0.65 }
+.marker { cursor: pointer }
+.body { fill: var(--coat); stroke: var(--sand); stroke-width: 2; paint-order: stroke }
+.stripes { fill: none; stroke: var(--sand); stroke-width: 1.2; stroke-linecap: round }
+.unseen .body { fill: var(--sand); fill-opacity: 0.7; stroke: var(--coat); stroke-width: 1.3; stroke-dasharray: 2.5 2; paint-order: normal }
+.unseen .stripes { display: none }
+
+text {
+  fill: color-mix(in oklab, var(--coat) 70%, var(--ink));
+  stroke: var(--sand);
+  stroke-width: 3;
+  stroke-linejoin: round;
+  paint-order: stroke;
+  font-size: 11px;
+  font-weight: 650;
+  text-anchor: middle;
+}
+
+@media (max-width: 560px) {
+  .sized { scale: 1.8 }
+}

@@ -1,0 +1,61 @@
+// The animals on the map, and the trails behind them.
+import ../rules/herd { Track }
+import ../rules/replay { Pose }
+import ../rules/wording
+import ../state/camera
+import ../state/playback
+import ../state/session
+import ./coats { coat }
+
+const trail_beats = 8
+
+data Figure { key track: Track, pose: Pose, label: Text }
+
+// The tracks that are under way at the playhead.
+live figures = session.paths.filter_map((track, path) => {
+  pose = try replay.pose_at(session.recording, path, playback.moment)
+  Figure { track, pose, label: wording.label(session.herd, path[0]) }
+})
+
+fn trail(figure: Figure) -> Text {
+  path = session.paths.get(figure.track) else return ""
+  from = playback.frame - trail_beats * session.recording.beat()
+  recent = replay.between(session.recording, path, from, playback.frame)
+  "{camera.ground.line(session.recording, recent)} {camera.ground.spot(figure.pose.place)}"
+}
+
+pub view Trails() {
+  for figure in @figures {
+    <polyline class="trail coat-{coat(figure.track)}" points={trail(figure)}/>
+  }
+}
+
+pub view Markers() {
+  for figure in @figures {
+    spot = camera.spot_of(figure.pose.place)
+    <g
+      class="marker coat-{coat(figure.track)}"
+      class.unseen={not figure.pose.is_seen}
+      transform="translate({spot.x.round_to(1)} {spot.y.round_to(1)})"
+    >
+      <g class="sized">
+        <Body degrees={figure.pose.degrees}/>
+        <text y="-14">{figure.label}</text>
+      </g>
+    </g>
+  }
+}
+
+// An animal from above, which faces right until it's turned.
+view Body(degrees: F64) {
+  <g transform="rotate({degrees.round()})">
+    <path
+      class="body"
+      d="M -11 0 C -11 -6 -4 -5.2 1 -4.6 C 4 -4.4 5.5 -2.4 8 -2 L 8 -4.2 L 10 -2.2 C 16 -2 16 2 10 2.2 L 8 4.2 L 8 2 C 5.5 2.4 4 4.4 1 4.6 C -4 5.2 -11 6 -11 0 Z"
+    />
+    <path
+      class="stripes"
+      d="M -6.5 -3.4 q 1.6 3.4 0 6.8 M -2.8 -3.6 q 1.4 3.6 0 7.2 M 1 -3.2 q 1 3.2 0 6.4"
+    />
+  </g>
+}

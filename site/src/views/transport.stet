@@ -1,0 +1,42 @@
+// The controls of the replay.
+import icons { Icon }
+import ../rules/wording
+import ../state/playback
+import ../state/session
+
+pub view Transport() {
+  <div class="transport" role="group" aria-label="Replay">
+    <button
+      class="icon play"
+      aria-label={if playback.is_playing { "Pause" } else { "Play" }}
+      on.click={playback.toggle()}
+    >
+      <Icon name={if playback.is_playing { icons.pause } else { icons.play }}/>
+    </button>
+    <button class="ghost icon" aria-label="Step back" on.click={playback.step(-1)}>
+      <Icon name={icons.chevron_left}/>
+    </button>
+    <button class="ghost icon" aria-label="Step forward" on.click={playback.step(1)}>
+      <Icon name={icons.chevron_right}/>
+    </button>
+    <p class="clock">
+      <strong>{wording.time_of(session.recording, playback.frame)}</strong>
+      <small>"frame {playback.frame}"</small>
+    </p>
+    <input
+      type="range"
+      aria-label="Frame"
+      min={session.recording.first_frame()}
+      max={session.recording.last_frame()}
+      value={Int(playback.frame)}
+      on.input={playback.seek(value)}
+    />
+    <select
+      aria-label="Speed of the replay"
+      value={playback.speed}
+      on.change={playback.set_speed(value)}
+    >
+      for times in [1, 2, 4, 16, 64] { <option value="{times}">"{times}×"</option> }
+    </select>
+  </div>
+}
