@@ -42,4 +42,5 @@
 }
 
 .top h1 { margin: 0; font-size: 1.25rem; white-space: nowrap }
-.stage { grid-area: stage; display: grid; grid-template-rows: minmax(0, 1fr) auto; min-width: 0 }
+.stage { grid-area: stage; min-width: 0; min-height: 0 }
+.timeline { display: grid; grid-template: auto minmax(0, 1fr) / minmax(0, 1fr); height: 100% }

@@ -1,14 +1,25 @@
 // Mending Animal Tracks. rules/ has the pure code and its claims, state/ has what the page knows,
 // and views/ draws it.
+import extra/panes { Pane, Panes }
+import ./views/lanes
 import ./views/map
 import ./views/transport
+
+const layout = [Pane { label: "Map", least: 160 }, Pane { label: "Lanes", size: 330, least: 110 }]
 
 view Page() {
   <div class="app">
     <header class="top"><h1>"Mending Animal Tracks"</h1></header>
     <main class="stage">
-      <map.Overhead/>
-      <transport.Transport/>
+      <Panes panes={layout} is_stacked={true}>
+        view pane(index) {
+          if index == 0 {
+            <map.Overhead/>
+          } else {
+            <div class="timeline"><transport.Transport/><lanes.Lanes/></div>
+          }
+        }
+      </Panes>
     </main>
   </div>
 }

@@ -25,3 +25,32 @@ test "the replay stops at the end, and then plays from the start" {
   tab.click("Play")
   expect tab.value("Frame") == "0"
 }
+
+test "the sample has a lane for each zebra, and every other fragment is in the pile" {
+  tab = open_tab("/")
+  expect tab.texts(css(".name")).join(" ") == "Asha Bahati Chiku Dalila Enzi Faraji Gimbi Hodari"
+  expect tab.is_visible("217 fragments") and tab.count(css(".grip")) == 217
+  tab.click("Chiku")
+  expect tab.count(css(".lane.selected.coat-3")) == 1 and tab.count(css(".chosen.coat-3")) == 1
+}
+
+test "dragging along the lanes scrubs, until the pointer is let go" {
+  tab = open_tab("/")
+  width = tab.bounding_box(css(".window")).width
+  tab.point_at(css(".window"), width * 90.5 / 901.0, 10.0)
+  tab.pointer_down()
+  expect tab.value("Frame") == "90"
+  tab.point_at(css(".window"), width * 450.5 / 901.0, 10.0)
+  tab.pointer_up()
+  tab.point_at(css(".window"), 0.0, 10.0)
+  expect tab.value("Frame") == "450"
+}
+
+test "stretched lanes follow the playhead" {
+  tab = open_tab("/")
+  tab.type("Frame", "0")
+  expect tab.texts(css(".ruler span")) == ["0:00", "0:30", "1:00", "1:30", "2:00", "2:30", "3:00"]
+  for _ in 0..3 { tab.click("Stretch the lanes") }
+  tab.type("Frame", "600")
+  expect tab.texts(css(".ruler span")) == ["1:50", "1:55", "2:00", "2:05", "2:10"]
+}

@@ -91,3 +91,15 @@ pub fn rename(edit herd: Herd, track: Track, typed: Str) fails NameRefusal {
 pub fn lanes(herd: Herd) -> List<Track> {
   herd.animals.keys().sorted_by(track => herd.animals[track].number)
 }
+
+// A good frame to open at, since as many animals as may be are in sight.
+pub fn Study.opening_frame(self) -> Int {
+  var first = Int(@herd.recording.first_frame()), last = Int(@herd.recording.last_frame())
+  for track, path in paths_of(@herd) {
+    if not @herd.is_animal(track) { continue }
+    span = @herd.recording.span_of(path)
+    (first, last) = (max(first, span.first), min(last, span.last))
+  }
+
+  (first + last) / 2
+}

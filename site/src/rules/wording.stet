@@ -10,6 +10,11 @@ pub fn clock(seconds: F64) -> Text {
   if hours == 0 { "{minutes}:{rest}" } else { "{hours}:{minutes.zero_pad(2)}:{rest}" }
 }
 
+pub fn short_clock(seconds: F64) -> Text {
+  full = clock(seconds)
+  full.strip_suffix(".0") else full
+}
+
 pub fn time_of(recording: Recording, frames: Int) -> Text { clock(recording.seconds(frames)) }
 
 pub fn length(meters: F64) -> Text {

@@ -2,8 +2,7 @@
 import ../rules/recording { Frame }
 import ./session
 
-// The sample opens with the herd on its way to the water.
-var position = if session.current.is_sample { 150.0 } else { 0.0 }
+var position = F64(session.current.opening_frame())
 pub var is_playing = false
 pub var speed = 2
 

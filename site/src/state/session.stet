@@ -1,9 +1,19 @@
 // The study that's open, and what follows from it.
+import ../rules/herd { Track }
 import ../rules/paths { paths_of }
+import ../rules/strips { strips_of }
 import ../rules/study { Study }
+import ../rules/wording
 
 pub var current = Study.sample()
 
 pub live herd = @current.herd
 pub live recording = @current.herd.recording
+pub live limits = @current.limits
 pub live paths = paths_of(@herd)
+pub live strips = strips_of(@herd, @paths, @limits.top_speed)
+pub live lanes = study.lanes(@herd).filter_map(track => @strips.get(track))
+pub live pile = @strips.values().filter(strip => not @herd.is_animal(strip.track))
+pub live pile_points = @pile.sum(strip => @paths[strip.track].size)
+
+pub fn label(track: Track) -> Text { wording.label(@herd, (@paths.get(track) else return "")[0]) }

@@ -5,13 +5,24 @@ import ../rules/projection
 import ../rules/vector { Vector }
 import ../rules/wording
 import ../state/camera
+import ../state/selection
 import ../state/session
 import ./scenery
 import ./tracks
 
+const tap_pixels = 24.0
+
 var pointers = gestures.Pointers.new()
 
 fn size_of(event: PointerEvent) -> Vector { Vector { x: event.width, y: event.height } }
+
+fn tap(event: PointerEvent) {
+  spot = projection.from_screen(Vector { x: event.x, y: event.y }, size_of(event))
+  match tracks.track_near(spot, tap_pixels / projection.pixels_per_unit(size_of(event))) {
+    some(track) => selection.select(track)
+    none => selection.clear()
+  }
+}
 
 pub view Overhead() {
   live place = camera.placement
@@ -25,13 +36,14 @@ pub view Overhead() {
       on.pointermove={
         if @pointers.move(event) is some(motion) { camera.follow(motion, size_of(event)) }
       }
-      on.pointerup={@pointers.lift(event)}
+      on.pointerup={if @pointers.lift(event) { tap(event) }}
       on.pointercancel={@pointers.cancel(event)}
       on.wheel.prevent={camera.follow(gestures.wheel(event, always_zooms: true), size_of(event))}
     >
       <g transform="translate({@place.x} {@place.y}) scale({@place.scale})">
         <scenery.Ground/>
         if session.current.is_sample { <scenery.Pond/> }
+        <tracks.WholePaths/>
         <tracks.Trails/>
         if session.current.is_sample { <scenery.Bushes/> }
       </g>

@@ -1,9 +1,11 @@
 // The animals on the map, and the trails behind them.
 import ../rules/herd { Track }
 import ../rules/replay { Pose }
+import ../rules/vector { Vector }
 import ../rules/wording
 import ../state/camera
 import ../state/playback
+import ../state/selection
 import ../state/session
 import ./coats { coat }
 
@@ -24,6 +26,24 @@ fn trail(figure: Figure) -> Text {
   "{camera.ground.line(session.recording, recent)} {camera.ground.spot(figure.pose.place)}"
 }
 
+// Every track from end to end, faintly, with the selected one on top.
+pub view WholePaths() {
+  live ground = camera.ground
+
+  for track, path in session.paths key track {
+    <polyline class="whole coat-{coat(track)}" points={@ground.line(session.recording, path)}/>
+  }
+  if selection.track is some(track) and session.paths.get(track) is some(path) {
+    <polyline class="chosen coat-{coat(track)}" points={@ground.line(session.recording, path)}/>
+  }
+}
+
+// The track whose marker is nearest to a spot in the picture, if any is within `reach`.
+pub fn track_near(spot: Vector, reach: F64) -> Track? {
+  nearest = try @figures.min_by(figure => camera.spot_of(figure.pose.place).distance_to(spot))
+  if camera.spot_of(nearest.pose.place).distance_to(spot) <= reach { nearest.track } else { none }
+}
+
 pub view Trails() {
   for figure in @figures {
     <polyline class="trail coat-{coat(figure.track)}" points={trail(figure)}/>
@@ -39,6 +59,7 @@ pub view Markers() {
       transform="translate({spot.x.round_to(1)} {spot.y.round_to(1)})"
     >
       <g class="sized">
+        if selection.track == figure.track { <circle class="halo" r="17"/> }
         <Body degrees={figure.pose.degrees}/>
         <text y="-14">{figure.label}</text>
       </g>

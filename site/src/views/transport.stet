@@ -3,6 +3,7 @@ import icons { Icon }
 import ../rules/wording
 import ../state/playback
 import ../state/session
+import ../state/timeline
 
 pub view Transport() {
   <div class="transport" role="group" aria-label="Replay">
@@ -38,5 +39,21 @@ pub view Transport() {
     >
       for times in [1, 2, 4, 16, 64] { <option value="{times}">"{times}×"</option> }
     </select>
+    <button
+      class="ghost icon"
+      aria-label="Stretch the lanes"
+      disabled={timeline.zoom >= timeline.most_zoom}
+      on.click={timeline.zoom_by(2.0)}
+    >
+      <Icon name={icons.zoom_in}/>
+    </button>
+    <button
+      class="ghost icon"
+      aria-label="Shrink the lanes"
+      disabled={timeline.zoom <= 1.0}
+      on.click={timeline.zoom_by(0.5)}
+    >
+      <Icon name={icons.zoom_out}/>
+    </button>
   </div>
 }

@@ -1,0 +1,66 @@
+// Each track as a strip along the timeline.
+import ./herd { Herd, Track }
+import ./paths { Path }
+import ./recording { Frame, PointId, Recording, Span }
+import ./speed { TopSpeed, is_reachable }
+
+// `pieces` are the stretches between gaps and confirmed joins. `leaps` are the frames that the
+// track reaches faster than the top speed, which is a sign of two animals in one track.
+pub data Strip { key track: Track, span: Span, pieces: List<Span>, leaps: List<Frame> }
+
+pub fn strips_of(herd: Herd, paths: Map<Track, Path>, top_speed: TopSpeed) -> Map<Track, Strip> {
+  joined = Set.of(herd.confirmed.map(join => join.to))
+  recording = herd.recording
+  var strips = Map<Track, Strip>()
+  for track, path in paths {
+    strips[track] = Strip {
+      track,
+      span: recording.span_of(path),
+      pieces: pieces_of(recording, path, joined),
+      leaps: leaps_of(recording, path, top_speed),
+    }
+  }
+
+  strips
+}
+
+fn pieces_of(recording: Recording, path: [PointId], joined: Set<PointId>) -> List<Span> {
+  var pieces = List<Span>()
+  for id in path {
+    frame = recording.points[id].frame
+    if edit pieces.last() is some(piece)
+        and frame - piece.last <= recording.stride
+        and not joined.has(id) {
+      piece.last = frame
+    } else {
+      pieces.push(Span { first: frame, last: frame })
+    }
+  }
+
+  pieces
+}
+
+fn leaps_of(recording: Recording, path: [PointId], top_speed: TopSpeed) -> List<Frame> {
+  var leaps = List<Frame>()
+  for i in 1..path.size {
+    (from, to) = (recording.points[path[i - 1]], recording.points[path[i]])
+    if not is_reachable(from, to, recording.rate, top_speed) { leaps.push(to.frame) }
+  }
+
+  leaps
+}
+
+// Lays the pile out in rows, each strip in the first row that has room for it.
+pub fn pack(take pile: List<Strip>) -> List<List<Strip>> {
+  pile.sort_by(strip => strip.span.first)
+  var rows = List<List<Strip>>()
+  for strip in take pile {
+    first = strip.span.first
+    match rows.find_where(row => row[row.size - 1].span.last < first) {
+      some(free) => rows[free].push(strip)
+      none => rows.push([strip])
+    }
+  }
+
+  rows
+}
