@@ -32,15 +32,8 @@
   height: 100dvh;
 }
 
-.top {
-  grid-area: top;
-  display: flex;
-  align-items: center;
-  gap: 6px;
-  padding: 8px 14px;
-  border-bottom: 1px solid var(--border);
-}
-
-.top h1 { margin: 0; font-size: 1.25rem; white-space: nowrap }
 .stage { grid-area: stage; min-width: 0; min-height: 0 }
 .timeline { display: grid; grid-template: auto minmax(0, 1fr) / minmax(0, 1fr); height: 100% }
+
+/* Notices go over the pile, and not over the panel that she's working in. */
+.toasts { --toasts-inset: auto auto 12px 12px }

@@ -1,15 +1,18 @@
 // Mending Animal Tracks. rules/ has the pure code and its claims, state/ has what the page knows,
 // and views/ draws it.
 import extra/panes { Pane, Panes }
+import widgets/toasts
+import widgets/tooltips
 import ./views/lanes
 import ./views/map
+import ./views/top_bar
 import ./views/transport
 
 const layout = [Pane { label: "Map", least: 160 }, Pane { label: "Lanes", size: 330, least: 110 }]
 
 view Page() {
   <div class="app">
-    <header class="top"><h1>"Mending Animal Tracks"</h1></header>
+    <top_bar.TopBar/>
     <main class="stage">
       <Panes panes={layout} is_stacked={true}>
         view pane(index) {
@@ -21,5 +24,7 @@ view Page() {
         }
       </Panes>
     </main>
+    <toasts.ToastList/>
+    <tooltips.Tooltips/>
   </div>
 }

@@ -32,3 +32,9 @@ pub fn zoom(times: F64) {
 }
 
 pub fn show_all() { @placement = Placement {} }
+
+task open_recording {
+  restart on session.recording
+
+  show_all()
+}

@@ -2,7 +2,7 @@
 import ../rules/recording { Frame }
 import ./session
 
-var position = F64(session.current.opening_frame())
+var position = 0.0
 pub var is_playing = false
 pub var speed = 2
 
@@ -25,6 +25,12 @@ pub fn toggle() {
   if @is_playing { return seek(@frame) }
   if @moment == @last { @position = @first }
   @is_playing = true
+}
+
+task open_recording {
+  restart on session.recording
+
+  seek(session.current.opening_frame())
 }
 
 task play {

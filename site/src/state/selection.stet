@@ -10,3 +10,9 @@ pub live track: Track? = if @anchor is some(id) { session.herd.tracks.get(id) } 
 
 pub fn select(chosen: Track) { @anchor = session.paths.get(chosen)?.first() }
 pub fn clear() { @anchor = none }
+
+task open_recording {
+  restart on session.recording
+
+  clear()
+}

@@ -1,11 +1,15 @@
 // The study that's open, and what follows from it.
+import extra/undo { History }
 import ../rules/herd { Track }
 import ../rules/paths { paths_of }
 import ../rules/strips { strips_of }
 import ../rules/study { Study }
 import ../rules/wording
 
+const most_undo_steps = 100
+
 pub var current = Study.sample()
+pub var history = History<Study>.new(most_undo_steps)
 
 pub live herd = @current.herd
 pub live recording = @current.herd.recording
@@ -17,3 +21,12 @@ pub live pile = @strips.values().filter(strip => not @herd.is_animal(strip.track
 pub live pile_points = @pile.sum(strip => @paths[strip.track].size)
 
 pub fn label(track: Track) -> Text { wording.label(@herd, (@paths.get(track) else return "")[0]) }
+
+// Every change to the study comes through here, as one step to undo.
+pub fn commit(take next: Study) {
+  if next == @current { return }
+  @history.record(replace(edit @current, next))
+}
+
+pub fn undo() { @history.undo(edit @current) }
+pub fn redo() { @history.redo(edit @current) }

@@ -42,6 +42,12 @@ pub fn zoom_by(times: F64) {
   @wanted_start = playback.moment - share * @length
 }
 
+task open_recording {
+  restart on session.recording
+
+  @wanted_zoom = 1.0
+}
+
 task follow_playhead {
   restart on playback.frame
 

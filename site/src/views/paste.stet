@@ -1,0 +1,136 @@
+// The dialog that takes in a tracker's table.
+import icons { Icon }
+import uploads
+import widgets/dialog
+import ../rules/reading { Reading, Scale }
+import ../rules/recording { FrameRate }
+import ../rules/study { Study }
+import ../rules/wording
+import ../state/session
+
+const example = "frame,id,x,y\n0,1,12.40,3.15\n0,2,14.02,3.60\n1,1,12.46,3.19\n1,2,13.95,3.58"
+
+// A file's text isn't shown, since a browser takes seconds to lay out so many lines.
+data Chosen { name: Text, text: Text }
+
+type Outcome = waiting | ready(Reading) | refused(Text)
+
+// These outlast the dialog, so that closing it by accident loses nothing.
+var typed = ""
+var chosen: Chosen? = none
+var file_problem = ""
+var rate: FrameRate? = 25
+var scale: Scale? = 1
+
+fn attempt() -> Outcome {
+  text: Str = if @chosen is some(file) { file.text } else { @typed }
+  if text.is_blank() and @chosen is none { return :waiting }
+  frames_a_second = @rate else return :refused("Give the frames a second, from 0.001 to 1,000.")
+  units = @scale else return :refused("Give the units in a meter, from 0.001 to 1,000,000.")
+  :ready(reading.read(text, frames_a_second, units) catch e { return :refused(e.message) })
+}
+
+action choose(files: List<File>) {
+  restart if running
+
+  file = files.first() else return
+  text = await Files.read_text(file)
+  @chosen = text.map(it => Chosen { name: Files.name(file), text: it })
+  @file_problem = if text is none {
+    "That file isn't UTF-8 text. Save it as CSV, and try again."
+  } else {
+    ""
+  }
+}
+
+// The size of the ground shows at a glance whether the scale is right.
+fn describe(found: Reading) -> Text {
+  recording = found.recording
+  (low, high) = recording.bounds()
+  counts = "{recording.points.size.with_noun("point", "points")} in {found.fragments.with_noun("fragment", "fragments")}"
+  time = wording.time_of(recording, recording.last_frame() - recording.first_frame())
+  ground = "{wording.length(high.x - low.x)} by {wording.length(high.y - low.y)}"
+  blanks = if found.blank_rows == 0 {
+    ""
+  } else {
+    " {found.blank_rows.with_noun("row has", "rows have")} no position."
+  }
+
+  "{counts}, over {time} and {ground}.{blanks}"
+}
+
+pub view PasteDialog(on.close) {
+  live outcome = attempt()
+
+  fn open(next: Study) {
+    session.commit(next)
+    (@typed, @chosen, @file_problem) = ("", none, "")
+    on.close()
+  }
+
+  <dialog.Dialog class="paste" aria-label="Paste timed positions" on.close={on.close()}>
+    <form on.submit={if @outcome is :ready(found) { open(Study(found.recording)) }}>
+      <h2>"Paste timed positions"</h2>
+      <p class="muted">
+        "One row for each sighting, under the headings "
+        <code>"frame"</code>
+        " (or "
+        <code>"time"</code>
+        ", in seconds), " <code>"id"</code> ", " <code>"x"</code> " and " <code>"y"</code>
+        ". They stay in this browser."
+      </p>
+      <Source/>
+      <div class="fields">
+        <label>"Frames a second" <input inputmode="decimal" value={edit @rate}/></label>
+        <label>"Units in a meter" <input inputmode="decimal" value={edit @scale}/></label>
+      </div>
+      <div role="status">
+        if @file_problem != "" { <p class="alert danger">{@file_problem}</p> }
+        match @outcome {
+          :waiting => <p class="muted">"If x and y are in pixels, give the pixels in a meter."</p>
+          :ready(found) => <p class="alert success">{describe(found)}</p>
+          :refused(message) => <p class="alert danger">{message}</p>
+        }
+      </div>
+      if not session.current.is_sample {
+        <p class="muted">
+          "This replaces the recording that's open. Undo brings it back, until you reload."
+        </p>
+      }
+      <footer>
+        <button type="button" class="ghost sample" on.click={open(Study.sample())}>
+          "Start the sample afresh"
+        </button>
+        <button type="button" on.click={on.close()}>"Cancel"</button>
+        <button class="primary" disabled={@outcome is not :ready(_)}>"Open"</button>
+      </footer>
+    </form>
+  </dialog.Dialog>
+}
+
+view Source() {
+  <uploads.DropZone class="source" on.files={choose(value)}>
+    if @chosen is some(file) {
+      <p class="row">
+        <Icon name={icons.file_text}/>
+        <strong>{file.name}</strong>
+        <button type="button" class="ghost small" on.click={@chosen = none}>
+          "Remove the file"
+        </button>
+      </p>
+    } else {
+      <textarea
+        aria-label="Positions"
+        placeholder={example}
+        wrap="off"
+        spellcheck="false"
+        autofocus
+        value={edit @typed}
+        on.input={@file_problem = ""}
+      ></textarea>
+      <uploads.FileButton class="small" multiple={false} on.files={choose(value)}>
+        "Choose a file"
+      </uploads.FileButton>
+    }
+  </uploads.DropZone>
+}

@@ -1,0 +1,53 @@
+import test_tabs { css, open_tab, role }
+import ../page_helpers { lane_names, open_with }
+import ../rules/helpers { walk }
+
+with test_tabs
+
+test "a table is described before it's opened, at the rate and scale that she gives" {
+  tab = open_tab("/")
+  tab.click("Paste positions")
+  expect tab.is_disabled("Open")
+  tab.paste("Positions", "frame,id,x,y\n10,a,0,0\n10,b,300,50\n35,a,,\n60,a,100,0")
+  tab.type("Units in a meter", "100")
+  expect tab.is_visible(
+    "3 points in 2 fragments, over 0:02.0 and 3 m by 0.5 m. 1 row has no position."
+  )
+  tab.click("Open")
+  expect tab.is_visible("Your recording · 0:02 · 3 points")
+  expect lane_names(tab) == ["Asha", "Bahati"] and tab.count(css(".bush")) == 0
+}
+
+test "a mistake is pointed out, and the text outlasts closing the dialog" {
+  tab = open_tab("/")
+  tab.click("Paste positions")
+  tab.paste("Positions", "frame,id,x,y\n0,a,1,north")
+  expect tab.is_visible("Line 2: “north” isn't a number.") and tab.is_disabled("Open")
+  tab.press("escape")
+  expect tab.count(role(:dialog)) == 0 and tab.is_disabled("Undo")
+  tab.click("Paste positions")
+  expect tab.value("Positions") == "frame,id,x,y\n0,a,1,north"
+  tab.type("Frames a second", "")
+  expect tab.is_visible("Give the frames a second, from 0.001 to 1,000.")
+}
+
+test "a file can be dropped in, if it's text" {
+  tab = open_tab("/")
+  tab.add_file("clip.mp4", "video/mp4", [0xff, 0xfe, 0])
+  tab.add_file("herd.csv", "text/csv", "time,id,x,y\n0.04,7,1,1".bytes)
+  tab.click("Paste positions")
+  tab.drop_files(css(".source"), ["clip.mp4"])
+  expect tab.is_visible("That file isn't UTF-8 text. Save it as CSV, and try again.")
+  tab.drop_files(css(".source"), ["herd.csv"])
+  tab.click("Open")
+  expect tab.is_visible("Your recording · 0:00 · 1 point") and tab.is_visible("frame 1")
+}
+
+test "Undo brings back the recording that was replaced" {
+  tab = open_with(walk("a", 0, 9, 0.0, 0.0, dx: 1.0))
+  tab.click("Asha")
+  tab.click("Undo")
+  expect lane_names(tab).size == 8 and tab.count(css(".selected")) == 0
+  tab.click("Redo")
+  expect lane_names(tab) == ["Asha"] and tab.is_disabled("Redo")
+}
