@@ -18,3 +18,22 @@ pub fn open_with(points: [Point]) -> BrowserTab {
 }
 
 pub fn lane_names(tab: BrowserTab) -> List<Text> { tab.texts(css(".name")) }
+
+// The bars that match a selector, each as the frames that it covers, as in "0-4". The recording
+// has to run from frame 0 to frame 19.
+pub fn bars(tab: BrowserTab, selector: Str) -> List<Text> {
+  film = tab.bounding_box(css(".film"))
+  tab.bounding_boxes(css(selector)).map(bar => {
+    (left, width) = (20.0 * (bar.x - film.x) / film.width, 20.0 * bar.width / film.width)
+    "{left.round()}-{(left + width).round() - 1.0}"
+  })
+}
+
+// The places that a line on the map goes through, in the picture's units.
+pub fn line(tab: BrowserTab, selector: Str) -> List<Text> {
+  (tab.attribute(css(selector), "points") else "").words().list().map(spot => Text(spot))
+}
+
+pub fn latest_notice(tab: BrowserTab) -> Text {
+  (tab.texts(css(".toast")).first() else "").replace(" ×", "")
+}

@@ -1,5 +1,6 @@
 // How times, lengths and tracks are written on the page.
-import ./herd { Herd }
+import ./herd { Herd, Join }
+import ./paths
 import ./recording { PointId, Recording }
 
 // As in "1:05.2", or "1:00:05.2" from an hour on.
@@ -20,6 +21,17 @@ pub fn time_of(recording: Recording, frames: Int) -> Text { clock(recording.seco
 pub fn length(meters: F64) -> Text {
   if meters < 0.0995 { return "{(meters * 1000.0).to_fixed(0)} mm" }
   if meters < 999.95 { "{meters.round_to(1)} m" } else { "{(meters / 1000.0).round_to(1)} km" }
+}
+
+pub fn gap(herd: Herd, join: Join) -> Text {
+  seconds = herd.recording.seconds(herd.point(join.to).frame - herd.point(join.from).frame)
+  "{seconds.round_to(if seconds < 1.0 { 2 } else { 1 })} s"
+}
+
+// The speed that a join implies, on a straight line.
+pub fn speed(herd: Herd, join: Join) -> Text {
+  meters = paths.velocity(herd.recording, join.from, join.to).length()
+  "{length(meters)}/s"
 }
 
 // What to call a point's track: the animal's name, or else the tracker's name for the fragment.

@@ -18,11 +18,12 @@ pub fn seek(to: Int) {
   @position = F64(to).clamp(@first, @last)
 }
 
+pub fn pause() { seek(@frame) }
 pub fn step(strides: Int) { seek(@frame + strides * session.recording.stride) }
 pub fn set_speed(times: Int) { @speed = times }
 
 pub fn toggle() {
-  if @is_playing { return seek(@frame) }
+  if @is_playing { return pause() }
   if @moment == @last { @position = @first }
   @is_playing = true
 }

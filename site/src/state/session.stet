@@ -1,6 +1,6 @@
 // The study that's open, and what follows from it.
 import extra/undo { History }
-import ../rules/herd { Track }
+import ../rules/herd { Herd, Track }
 import ../rules/paths { paths_of }
 import ../rules/strips { strips_of }
 import ../rules/study { Study }
@@ -27,6 +27,8 @@ pub fn commit(take next: Study) {
   if next == @current { return }
   @history.record(replace(edit @current, next))
 }
+
+pub fn commit_herd(take next: Herd) { commit(Study { ..@current, herd: next }) }
 
 pub fn undo() { @history.undo(edit @current) }
 pub fn redo() { @history.redo(edit @current) }

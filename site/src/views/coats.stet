@@ -9,3 +9,8 @@ pub fn coat(track: Track) -> Int {
   animal = session.herd.animals.get(track) else return 0
   1 + Int(animal.number) % coat_count
 }
+
+// A track's name, beside a dot of its color.
+pub view Tag(track: Track) {
+  <span class="tag coat-{coat(track)}">{session.label(track)}</span>
+}

@@ -8,6 +8,7 @@ import ../state/camera
 import ../state/selection
 import ../state/session
 import ./scenery
+import ./toolbar
 import ./tracks
 
 const tap_pixels = 24.0
@@ -49,6 +50,7 @@ pub view Overhead() {
       </g>
       <tracks.Markers/>
     </svg>
+    <toolbar.Toolbar/>
     <p class="grid-note">"Grid: {wording.length(scenery.grid_meters)}"</p>
     <Buttons
       can_zoom_in={@place.scale < camera.most_zoom}
