@@ -5,6 +5,7 @@ import widgets/toasts
 import widgets/tooltips
 import ./views/lanes
 import ./views/map
+import ./views/side
 import ./views/top_bar
 import ./views/transport
 
@@ -24,6 +25,7 @@ view Page() {
         }
       </Panes>
     </main>
+    <side.Side/>
     <toasts.ToastList/>
     <tooltips.Tooltips/>
   </div>

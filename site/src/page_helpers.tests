@@ -37,3 +37,11 @@ pub fn line(tab: BrowserTab, selector: Str) -> List<Text> {
 pub fn latest_notice(tab: BrowserTab) -> Text {
   (tab.texts(css(".toast")).first() else "").replace(" ×", "")
 }
+
+// The rows of the open panel's list, each as one line.
+pub fn entries(tab: BrowserTab) -> List<Text> {
+  tab.texts(css(".entry .when, .entry .tag, .entry .badge"))
+    .chunks(4)
+    .list()
+    .map(row => row.join(" "))
+}

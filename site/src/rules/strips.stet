@@ -6,7 +6,13 @@ import ./speed { TopSpeed, is_reachable }
 
 // `pieces` are the stretches between gaps and confirmed joins. `leaps` are the frames that the
 // track reaches faster than the top speed, which is a sign of two animals in one track.
-pub data Strip { key track: Track, span: Span, pieces: List<Span>, leaps: List<Frame> }
+pub data Strip {
+  key track: Track,
+  points: Size,
+  span: Span,
+  pieces: List<Span>,
+  leaps: List<Frame>,
+}
 
 pub fn strips_of(herd: Herd, paths: Map<Track, Path>, top_speed: TopSpeed) -> Map<Track, Strip> {
   joined = Set.of(herd.confirmed.map(join => join.to))
@@ -15,6 +21,7 @@ pub fn strips_of(herd: Herd, paths: Map<Track, Path>, top_speed: TopSpeed) -> Ma
   for track, path in paths {
     strips[track] = Strip {
       track,
+      points: path.size,
       span: recording.span_of(path),
       pieces: pieces_of(recording, path, joined),
       leaps: leaps_of(recording, path, top_speed),

@@ -31,6 +31,13 @@ pub fn zoom(times: F64) {
   @placement.follow(motion, min_scale: least_zoom, max_scale: most_zoom)
 }
 
+// Centers the map on a place, with about this many meters from top to bottom.
+pub fn look_at(place: Vector, meters: F64) {
+  times = (projection.height / (meters * @ground.scale)).clamp(1.0, most_zoom)
+  corner = middle - @ground.to_picture(place) * times
+  @placement = Placement { x: corner.x, y: corner.y, scale: times }
+}
+
 pub fn show_all() { @placement = Placement {} }
 
 task open_recording {

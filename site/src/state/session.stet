@@ -18,7 +18,7 @@ pub live paths = paths_of(@herd)
 pub live strips = strips_of(@herd, @paths, @limits.top_speed)
 pub live lanes = study.lanes(@herd).filter_map(track => @strips.get(track))
 pub live pile = @strips.values().filter(strip => not @herd.is_animal(strip.track))
-pub live pile_points = @pile.sum(strip => @paths[strip.track].size)
+pub live pile_points = @pile.sum(strip => strip.points)
 
 pub fn label(track: Track) -> Text { wording.label(@herd, (@paths.get(track) else return "")[0]) }
 

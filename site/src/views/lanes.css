@@ -5,6 +5,7 @@
   grid-template: 1fr / 108px minmax(0, 1fr);
   padding-inline-end: 14px;
   overflow-y: auto;
+  isolation: isolate;
   user-select: none;
 }
 

@@ -1,9 +1,11 @@
 // The timeline, with a lane for each animal and the unassigned pile below them.
+import ../rules/herd { Track }
 import ../rules/recording { Span }
 import ../rules/strips { Strip }
 import ../rules/water
 import ../rules/wording
 import ../state/playback
+import ../state/review
 import ../state/selection
 import ../state/session
 import ../state/timeline
@@ -17,6 +19,8 @@ var is_scrubbing = false
 fn scrub(event: PointerEvent) {
   playback.seek(timeline.frame_at(event.x / max(event.width, 1.0)))
 }
+
+fn is_marked(track: Track) -> Bool { selection.track == track or review.is_about(track) }
 
 pub view Lanes() {
   live rows = strips.pack(session.pile)
@@ -78,7 +82,7 @@ view Lane(strip: Strip) {
 
   <div
     class="lane coat-{coat(strip.track)}"
-    class.selected={selection.track == strip.track}
+    class.selected={is_marked(strip.track)}
     on.pointerdown={selection.select(strip.track)}
   >
     for i, visit in @visits key i { <Bar class="visit" span={visit}/> }
@@ -90,7 +94,7 @@ view Lane(strip: Strip) {
 view Loose(strip: Strip) {
   live span = strip.span
 
-  <div class="loose coat-0" class.selected={selection.track == strip.track}>
+  <div class="loose coat-0" class.selected={is_marked(strip.track)}>
     <Pieces strip={strip}/>
     <Bar
       class="grip"

@@ -16,3 +16,8 @@ svg { display: block; width: 100%; height: 100%; touch-action: none; user-select
   opacity: 0.7;
   pointer-events: none;
 }
+
+/* Everything else steps back while a proposal is open. */
+.reviewing :global(.whole) { opacity: 0.08 }
+.reviewing :global(.trail) { opacity: 0.3 }
+.reviewing :global(.bush) { opacity: 0.5 }

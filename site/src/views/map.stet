@@ -5,9 +5,11 @@ import ../rules/projection
 import ../rules/vector { Vector }
 import ../rules/wording
 import ../state/camera
+import ../state/review
 import ../state/selection
 import ../state/session
 import ./scenery
+import ./spotlight
 import ./toolbar
 import ./tracks
 
@@ -28,7 +30,7 @@ fn tap(event: PointerEvent) {
 pub view Overhead() {
   live place = camera.placement
 
-  <div class="map">
+  <div class="map" class.reviewing={review.place is not none}>
     <svg
       viewBox="0 0 {projection.width} {projection.height}"
       role="img"
@@ -47,6 +49,7 @@ pub view Overhead() {
         <tracks.WholePaths/>
         <tracks.Trails/>
         if session.current.is_sample { <scenery.Bushes/> }
+        <spotlight.Spotlight/>
       </g>
       <tracks.Markers/>
     </svg>

@@ -1,10 +1,12 @@
 // The animals on the map, and the trails behind them.
 import ../rules/herd { Track }
+import ../rules/recording { PointId }
 import ../rules/replay { Pose }
 import ../rules/vector { Vector }
 import ../rules/wording
 import ../state/camera
 import ../state/playback
+import ../state/review
 import ../state/selection
 import ../state/session
 import ./coats { coat }
@@ -15,9 +17,18 @@ data Figure { key track: Track, pose: Pose, label: Text }
 
 // The tracks that are under way at the playhead.
 live figures = session.paths.filter_map((track, path) => {
-  pose = try replay.pose_at(session.recording, path, playback.moment)
+  pose =
+    try (replay.pose_at(session.recording, path, playback.moment) else waiting_pose(track, path))
   Figure { track, pose, label: wording.label(session.herd, path[0]) }
 })
+
+// Both sides of the open proposal stay on the map, each as an outline while it's out of sight.
+fn waiting_pose(track: Track, path: [PointId]) -> Pose? {
+  if not review.is_about(track) { return none }
+  span = session.recording.span_of(path)
+  moment = playback.moment.clamp(F64(span.first), F64(span.last))
+  Pose { ..try replay.pose_at(session.recording, path, moment), is_seen: false }
+}
 
 fn trail(figure: Figure) -> Text {
   path = session.paths.get(figure.track) else return ""

@@ -1,0 +1,88 @@
+import test_tabs { BrowserTab, css, open_tab, wait }
+import ../page_helpers { bars, entries, latest_notice, line, open_with }
+import ../rules/helpers { walk }
+
+with test_tabs
+
+// Two animals walk side by side and vanish together, so their joins are close calls. Far off, a
+// third is lost for a moment.
+fn open_three() -> BrowserTab {
+  open_with(
+    [
+      walk("a", 0, 9, 0.0, 0.0, dx: 1.0),
+      walk("b", 0, 9, 0.0, 0.4, dx: 1.0),
+      walk("c", 0, 12, 0.0, 20.0, dx: 1.0),
+      walk("p", 13, 19, 13.0, 0.0, dx: 1.0),
+      walk("q", 13, 19, 13.0, 0.4, dx: 1.0),
+      walk("r", 14, 19, 14.0, 20.0, dx: 1.0),
+    ].flatten()
+  )
+}
+
+test "the clear joins are accepted together, and the doubtful ones are left" {
+  tab = open_three()
+  expect entries(tab)
+    == ["0:13.0 Asha #p Close call", "0:13.0 Bahati #q Close call", "0:14.0 Chiku #r Clear"]
+  expect tab.texts(css(".progress p > *")) == ["33 points with 3 animals", "20 unassigned"]
+  tab.double_click("Accept 1 clear join")
+  expect latest_notice(tab) == "Made 1 join." and entries(tab).size == 2
+  expect tab.texts(css(".progress p > *")) == ["39 points with 3 animals", "14 unassigned"]
+  expect bars(tab, ".coat-3 .piece") == ["0-12", "14-19"]
+}
+
+test "a proposal is shown on the map, with its figures and its rivals" {
+  tab = open_three()
+  tab.click("Review 2 doubtful joins")
+  expect tab.texts(css(".facts dd")) == ["4 s", "1 m/s", "0°"] and tab.value("Frame") == "9"
+  expect line(tab, ".proposed .link") == ["390.8,16", "464.4,16"]
+  expect tab.count(css(".rival")) == 2 and tab.texts(css(".marker.unseen")) == ["#p"]
+  tab.set_frame_rate(5)
+  tab.click("Watch it")
+  expect tab.value("Frame") == "7"
+  wait(10s)
+  expect tab.value("Frame") == "15"
+}
+
+test "a double click answers one proposal, and the review ends with the doubtful ones" {
+  tab = open_three()
+  tab.click("Review 2 doubtful joins")
+  tab.double_click("Yes, join them")
+  expect entries(tab) == ["0:13.0 Bahati #q Clear", "0:14.0 Chiku #r Clear"]
+  expect tab.is_visible("Accept 2 clear joins")
+}
+
+test "a forbidden join isn't proposed again until she allows it" {
+  tab = open_three()
+  tab.click(css(".entry", showing: "Chiku"))
+  tab.click("No, forbid it")
+  expect entries(tab) == ["0:13.0 Asha #p Close call", "0:13.0 Bahati #q Close call"]
+  tab.click("1 forbidden join")
+  expect tab.texts(css(".forbidden .tag")) == ["Chiku", "#r"]
+  tab.click("Allow")
+  expect entries(tab).size == 3
+}
+
+test "the proposals follow the top speed and the longest gap" {
+  tab = open_three()
+  tab.type("Longest gap (s)", "3")
+  tab.press("enter")
+  expect entries(tab) == ["0:14.0 Chiku #r Clear"]
+  tab.type("Top speed (m/s)", "0")
+  tab.press("enter")
+  expect latest_notice(tab) == "The top speed has to be from 0.001 to 1,000."
+  expect entries(tab).size == 1 and tab.value("Top speed (m/s)") == "3"
+  tab.type("Top speed (m/s)", "0.9")
+  tab.press("enter")
+  expect tab.is_visible("No joins to propose")
+}
+
+test "Skip goes round the list, and changes nothing" {
+  tab = open_three()
+  tab.click("Review 2 doubtful joins")
+  for next in ["Bahati", "Chiku", "Asha"] {
+    tab.click("Skip")
+    expect tab.texts(css(".question .tag"))[0] == next
+  }
+
+  expect entries(tab).size == 3
+}
