@@ -90,7 +90,7 @@ fn best_of_each_encounter(herd: Herd, paths: Map<Track, Path>) -> List<Crossing>
 // The pairs of points that are in one frame, and less than a beat's brisk walk apart.
 fn near_points(recording: Recording) -> List<(PointId, PointId)> {
   points = recording.points
-  range = F64(recording.pace) * recording.seconds(recording.beat())
+  range = 1000.0 * recording.brisk_walk()
   var pairs = List<(PointId, PointId)>()
   for p, point in points {
     for q in p + 1..points.size {

@@ -79,6 +79,9 @@ pub fn Recording.bounds(self) -> (Vector, Vector) {
   (low, high)
 }
 
+// The meters that an animal covers in a beat, at a brisk pace.
+pub fn Recording.brisk_walk(self) -> F64 { F64(@pace) / 1000.0 * @seconds(@beat()) }
+
 pub fn thousandths(number: F64) -> Thousandths {
   Thousandths.units((number * 1000.0).round().to_int_clamped())
 }

@@ -26,7 +26,7 @@ pub fn pose_at(recording: Recording, path: [PointId], moment: F64) -> Pose? {
 // A standing animal's points only jitter, so it faces the way that it last walked.
 fn heading(recording: Recording, path: [PointId], at: Size) -> F64 {
   here = recording.points[path[at]].place()
-  stride = 0.3 * F64(recording.pace) / 1000.0 * recording.seconds(recording.beat())
+  stride = 0.3 * recording.brisk_walk()
   if path[..at].last_items(500)
         .last_where(id => recording.points[id].place().distance_to(here) > stride)
       is some(id) {

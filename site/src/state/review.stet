@@ -1,7 +1,8 @@
 // The page's proposals, and the one that she's looking at.
 import widgets/toasts
+import ../rules/crossings { Crossing }
 import ../rules/herd { Join, Track }
-import ../rules/proposals { Limits, LongestGap }
+import ../rules/proposals { Limits, LongestGap, Proposal }
 import ../rules/recording { PointId, thousandths }
 import ../rules/speed { TopSpeed }
 import ../rules/study { Study }
@@ -14,37 +15,48 @@ pub type Panel = joins | crossings
 
 pub var panel = Panel.joins
 
-// A proposal is known by its join, and a crossing by its first step.
-var asked: Join? = none
+// A question is known by the steps that it's about: a proposal's join, or a crossing's two steps.
+var asked: List<Join> = []
 
 // The doubtful ones come first, and then those that would make a lane longer.
 pub live joins = proposals.propose(session.herd, session.limits)
   .sorted_by(proposal => (proposal.verdict() == :clear, not extends_a_lane(proposal.join)))
 
 pub live clear_count = @joins.count(proposal => proposal.verdict() == :clear)
-pub live open_join = @joins.first_where(it => @panel == :joins and @asked == it.join)
+pub live open_join = @joins.first_where(it => @asked == [it.join])
+
+pub live doubtful_crossings =
+  crossings.doubtful(session.herd, session.paths, session.limits.top_speed)
+
+pub live open_crossing = @doubtful_crossings.first_where(it => @asked == [it.a, it.b])
 
 fn extends_a_lane(join: Join) -> Bool {
   [join.from, join.to].any(id => session.herd.is_animal(session.herd.tracks[id]))
 }
 
-// The steps that the open panel lists.
-live queue = @joins.map(proposal => proposal.join)
-pub live place = @queue.find_where(join => @asked == join)
+// The questions that the open panel lists.
+live queue: List<List<Join>> = match @panel {
+  :joins => @joins.map(it => [it.join].list())
+  :crossings => @doubtful_crossings.map(it => [it.a, it.b].list())
+}
 
-// The points that the open proposal is about.
-pub live ends: List<PointId> = if @open_join is some(it) { [it.join.from, it.join.to] } else { [] }
+// This is none if no question is open, as when an edit or an Undo has done away with it.
+pub live place = @queue.find(@asked)
 
-pub fn is_about(track: Track) -> Bool { @ends.any(id => session.herd.tracks[id] == track) }
+pub fn is_about(track: Track) -> Bool {
+  @place is not none
+    and @asked.any(step => [step.from, step.to].any(id => session.herd.tracks[id] == track))
+}
 
 pub fn show_panel(chosen: Panel) {
   close()
   @panel = chosen
 }
 
-// Takes the map and the playhead to a join.
-pub fn ask(join: Join) {
-  @asked = join
+// Takes the map and the playhead to a question.
+pub fn ask(take steps: List<Join>) {
+  join = copy steps[0]
+  @asked = steps
   (from, to) = (session.herd.point(join.from), session.herd.point(join.to))
   context =
     7.0 * F64(session.recording.pace) / 1000.0 * session.recording.seconds(session.recording.beat())
@@ -54,19 +66,19 @@ pub fn ask(join: Join) {
 }
 
 pub fn close() {
-  if @asked is not none { camera.show_all() }
-  @asked = none
+  if not @asked.is_empty() { camera.show_all() }
+  @asked = []
 }
 
 // Goes on to the next in the list, or to the first.
 pub fn skip() {
   next = if @place is some(place) { place + 1 } else { 0 }
-  if (@queue.get(next) else @queue.first()) is some(join) { ask(join) }
+  if (@queue.get(next) else @queue.first()) is some(steps) { ask(steps) }
 }
 
 // Plays the moments round the open proposal.
 pub fn watch() {
-  join = @queue.get(@place else return) else return
+  join = @queue[@place else return][0]
   margin = 2 * session.recording.beat()
   playback.play_between(
     session.herd.point(join.from).frame - margin,
@@ -74,21 +86,30 @@ pub fn watch() {
   )
 }
 
-pub fn answer_join(is_same: Bool) {
-  proposal = copy (@open_join else return)
-  answered = @place else return
-  var next = copy session.herd
-  if is_same {
-    proposals.accept(edit next, proposal.join, session.limits.top_speed)
-  } else {
-    next.forbid(proposal.join)
+// Takes or refuses the open proposal, and opens the next.
+pub fn answer(is_yes: Bool) {
+  answered = copy (@place else return)
+  var next = copy session.herd, is_doubtful_join = false
+  top_speed = session.limits.top_speed
+  if @open_join is some(proposal) {
+    is_doubtful_join = proposal.verdict() != :clear
+    if is_yes {
+      proposals.accept(edit next, proposal.join, top_speed)
+    } else {
+      next.forbid(proposal.join)
+    }
+  } else if @open_crossing is some(crossing) {
+    if is_yes {
+      crossings.swap(edit next, crossing, top_speed)
+    } else {
+      crossings.keep(edit next, crossing)
+    }
   }
 
   session.commit_herd(next)
 
   // Going through the doubtful joins doesn't run on into the clear ones.
-  left = if proposal.verdict() == :clear { @joins.size } else { @joins.size - @clear_count }
-  ask_near(answered, left)
+  ask_near(answered, @queue.size - (if is_doubtful_join { @clear_count } else { 0 }))
 }
 
 // Opens the one that has moved up into a place, or the first, among the list's first `count`.
@@ -132,5 +153,5 @@ pub fn set_longest_gap(typed: F64) {
 task open_recording {
   restart on session.recording
 
-  @asked = none
+  @asked = []
 }

@@ -18,7 +18,7 @@ pub view JoinsPanel() {
     if review.open_join is some(proposal) { <OpenJoin proposal={proposal}/> } else { <Summary/> }
     <ul class="entries" aria-label="Proposed joins">
       for place, proposal in review.joins key proposal.join.from row_height 32 {
-        <Row step={proposal.join} is_open={review.place == place}>
+        <Row steps={[proposal.join]} is_open={review.place == place}>
           <Pair first={proposal.join.from} second={proposal.join.to} link="→"/>
           <Badge verdict={proposal.verdict()}/>
         </Row>
@@ -82,7 +82,7 @@ view OpenJoin(proposal: Proposal) {
     yes="Yes, join them"
     no="No, forbid it"
     reason={reason(proposal)}
-    on.answer={review.answer_join(value)}
+    on.answer={review.answer(value)}
   >
     <div class="row">
       <Pair first={@join.from} second={@join.to} link="→"/>

@@ -21,3 +21,4 @@ svg { display: block; width: 100%; height: 100%; touch-action: none; user-select
 .reviewing :global(.whole) { opacity: 0.08 }
 .reviewing :global(.trail) { opacity: 0.3 }
 .reviewing :global(.bush) { opacity: 0.5 }
+.reviewing :global(.hint) { display: none }

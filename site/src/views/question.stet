@@ -57,11 +57,11 @@ pub view When(id: PointId) {
   </span>
 }
 
-// One row of a list of proposals, which opens the one that has this step.
-pub view Row(step: Join, is_open: Bool, children: view()) {
+// One row of a list of proposals, which opens the one that's about these steps.
+pub view Row(steps: List<Join>, is_open: Bool, children: view()) {
   <li>
-    <button class="plain entry" aria-current={is_open} on.click={review.ask(step)}>
-      <When id={step.to}/>
+    <button class="plain entry" aria-current={is_open} on.click={review.ask(steps)}>
+      <When id={steps[0].to}/>
       children()
     </button>
   </li>

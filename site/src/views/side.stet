@@ -3,6 +3,7 @@ import widgets/tabs
 import ../state/review { Panel }
 import ../state/session
 import ./coats
+import ./crossings_panel
 import ./joins_panel
 
 pub view Side() {
@@ -11,14 +12,28 @@ pub view Side() {
     <tabs.Tabs
       id="panels"
       aria-label="Panels"
-      items={[Panel.joins]}
+      items={Panel.all}
       selected={review.panel}
       on.select={review.show_panel(value)}
     >
-      view label(panel) { "Joins " <span class="count">{review.joins.size}</span> }
+      view label(panel) {
+        match panel {
+          :joins => <Counted label="Joins" count={review.joins.size}/>
+          :crossings => <Counted label="Crossings" count={review.doubtful_crossings.size}/>
+        }
+      }
     </tabs.Tabs>
-    <tabs.Panel id="panels" class="content"><joins_panel.JoinsPanel/></tabs.Panel>
+    <tabs.Panel id="panels" class="content">
+      match review.panel {
+        :joins => <joins_panel.JoinsPanel/>
+        :crossings => <crossings_panel.CrossingsPanel/>
+      }
+    </tabs.Panel>
   </aside>
+}
+
+view Counted(label: Str, count: Int) {
+  <span>"{label} "<span class="count">{count}</span></span>
 }
 
 // Every point is counted once here, with an animal or in the pile.

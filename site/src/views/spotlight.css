@@ -6,3 +6,4 @@ polyline { fill: none; stroke: var(--ink); stroke-linecap: round; stroke-linejoi
 .rival .stretch { stroke-width: 3 }
 .rival .link { stroke-width: 2.5; stroke-dasharray: 0.1 6 }
 .rival .dot { stroke-width: 6 }
+.swapped { stroke-width: 1.5; stroke-dasharray: 6 5 }

@@ -7,7 +7,7 @@ import ../state/review
 import ../state/session
 import ./coats { coat }
 
-const beats_shown = 4
+const beats_shown = 3
 
 pub view Spotlight() {
   if review.open_join is some(proposal) {
@@ -23,22 +23,38 @@ pub view Spotlight() {
       <Link join={proposal.join}/>
     </g>
   }
+  if review.open_crossing is some(crossing) {
+    <g class="proposed">
+      <Stretch id={crossing.a.to}/>
+      <Stretch id={crossing.b.to}/>
+      <Swapped head={crossing.a.from} tail={crossing.b.to}/>
+      <Swapped head={crossing.b.from} tail={crossing.a.to}/>
+    </g>
+  }
 }
 
-// A track for a few beats on each side of one of its points.
-view Stretch(id: PointId) {
-  track = session.herd.tracks.get(id) else return
-  (frame, reach) = (session.herd.point(id).frame, beats_shown * session.recording.beat())
-  near = replay.between(session.recording, session.paths[track], frame - reach, frame + reach)
+// The way that a track would go with another's tail.
+view Swapped(head: PointId, tail: PointId) {
+  live way = around(head).filter(id => id <= head) + around(tail).filter(id => id >= tail)
 
+  <polyline class="swapped" points={camera.ground.line(session.recording, @way)}/>
+}
+
+// A track's points for a few beats on each side of one of them.
+fn around(id: PointId) -> List<PointId> {
+  (frame, reach) = (session.herd.point(id).frame, beats_shown * session.recording.beat())
+  path = session.paths[session.herd.tracks[id]]
+  replay.between(session.recording, path, frame - reach, frame + reach).list()
+}
+
+view Stretch(id: PointId) {
   <polyline
-    class="stretch coat-{coat(track)}"
-    points={camera.ground.line(session.recording, near)}
+    class="stretch coat-{coat(session.herd.tracks[id])}"
+    points={camera.ground.line(session.recording, around(id))}
   />
 }
 
 view Link(join: Join) {
-  if max(join.from, join.to) >= session.herd.tracks.size { return }
   <polyline class="link" points={camera.ground.line(session.recording, [join.from, join.to])}/>
   for id in [join.from, join.to] {
     <polyline class="dot" points={camera.ground.line(session.recording, [id, id])}/>
