@@ -18,6 +18,11 @@ pub fn spot_of(place: Vector) -> Vector {
   Vector { x: @placement.x, y: @placement.y } + @ground.to_picture(place) * @placement.scale
 }
 
+pub fn place_under(spot: Vector) -> Vector {
+  (x, y) = @placement.point_under(spot.x, spot.y)
+  @ground.to_ground(Vector { x, y })
+}
+
 // Takes a gesture in screen pixels, on a map of this size.
 pub fn follow(motion: Motion, element: Vector) {
   at = projection.from_screen(Vector { x: motion.x, y: motion.y }, element)

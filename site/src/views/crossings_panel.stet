@@ -42,12 +42,13 @@ view Summary() {
       <p class="muted">
         "If you see two animals trade places in the replay, pick one and swap their tails."
       </p>
+      <button class="primary" on.click={review.show_panel(:water)}>"See the results"</button>
     } else {
       <h2>"{@count.with_noun("crossing", "crossings")} to check"</h2>
       <p class="muted">
         "Where two animals pass close together, a tracker can carry on with each as the other."
       </p>
-      <button class="primary" on.click={if event.click_count < 2 { review.skip() }}>
+      <button class="primary" on.click={review.skip()}>
         <Icon name={icons.eye}/>"Review the crossings"
       </button>
     }

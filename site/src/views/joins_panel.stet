@@ -47,6 +47,11 @@ view Summary() {
           "Nothing in the pile fits within the limits below. It may be birds or shadows, or animals that need a lane of their own."
         }
       </p>
+      if not review.doubtful_crossings.is_empty() {
+        <button class="primary" on.click={review.show_panel(:crossings)}>
+          "Next, check the crossings"
+        </button>
+      }
     } else {
       <h2>"{review.joins.size.with_noun("gap", "gaps")} to mend"</h2>
       <p class="muted">
@@ -58,7 +63,7 @@ view Summary() {
         </button>
       }
       if @doubtful > 0 {
-        <button class.primary={@clear == 0} on.click={if event.click_count < 2 { review.skip() }}>
+        <button class.primary={@clear == 0} on.click={review.skip()}>
           <Icon name={icons.eye}/>"Review {@doubtful.with_noun("doubtful join", "doubtful joins")}"
         </button>
       }

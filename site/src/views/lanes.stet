@@ -9,6 +9,7 @@ import ../state/review
 import ../state/selection
 import ../state/session
 import ../state/timeline
+import ../state/watering
 import ./coats { coat }
 
 // More than this would only be a red smear.
@@ -78,7 +79,7 @@ pub view Lanes() {
 
 view Lane(strip: Strip) {
   live visits =
-    water.visits(session.recording, session.paths.get(strip.track) else [], session.current.water)
+    water.visits(session.recording, session.paths.get(strip.track) else [], watering.hole)
 
   <div
     class="lane coat-{coat(strip.track)}"

@@ -8,6 +8,8 @@ import ../state/camera
 import ../state/review
 import ../state/selection
 import ../state/session
+import ../state/watering
+import ./ring
 import ./scenery
 import ./spotlight
 import ./toolbar
@@ -19,9 +21,23 @@ var pointers = gestures.Pointers.new()
 
 fn size_of(event: PointerEvent) -> Vector { Vector { x: event.width, y: event.height } }
 
+fn spot_of(event: PointerEvent) -> Vector {
+  projection.from_screen(Vector { x: event.x, y: event.y }, size_of(event))
+}
+
+fn move(event: PointerEvent) {
+  motion = @pointers.move(event) else return
+  if watering.is_dragging { return watering.drag_to(camera.place_under(spot_of(event))) }
+  camera.follow(motion, size_of(event))
+}
+
+fn lift(event: PointerEvent) {
+  if @pointers.lift(event) { tap(event) }
+  watering.release()
+}
+
 fn tap(event: PointerEvent) {
-  spot = projection.from_screen(Vector { x: event.x, y: event.y }, size_of(event))
-  match tracks.track_near(spot, tap_pixels / projection.pixels_per_unit(size_of(event))) {
+  match tracks.track_near(spot_of(event), tap_pixels / projection.pixels_per_unit(size_of(event))) {
     some(track) => selection.select(track)
     none => selection.clear()
   }
@@ -36,11 +52,12 @@ pub view Overhead() {
       role="img"
       aria-label="The herd from above"
       on.pointerdown={@pointers.press(event)}
-      on.pointermove={
-        if @pointers.move(event) is some(motion) { camera.follow(motion, size_of(event)) }
+      on.pointermove={move(event)}
+      on.pointerup={lift(event)}
+      on.pointercancel={
+        @pointers.cancel(event)
+        watering.cancel()
       }
-      on.pointerup={if @pointers.lift(event) { tap(event) }}
-      on.pointercancel={@pointers.cancel(event)}
       on.wheel.prevent={camera.follow(gestures.wheel(event, always_zooms: true), size_of(event))}
     >
       <g transform="translate({@place.x} {@place.y}) scale({@place.scale})">
@@ -51,7 +68,9 @@ pub view Overhead() {
         if session.current.is_sample { <scenery.Bushes/> }
         <spotlight.Spotlight/>
       </g>
+      <ring.Ring/>
       <tracks.Markers/>
+      <ring.Handles/>
     </svg>
     <toolbar.Toolbar/>
     <p class="grid-note">"Grid: {wording.length(scenery.grid_meters)}"</p>

@@ -5,6 +5,7 @@ import ../state/session
 import ./coats
 import ./crossings_panel
 import ./joins_panel
+import ./water_panel
 
 pub view Side() {
   <aside>
@@ -20,6 +21,7 @@ pub view Side() {
         match panel {
           :joins => <Counted label="Joins" count={review.joins.size}/>
           :crossings => <Counted label="Crossings" count={review.doubtful_crossings.size}/>
+          :water => "Results"
         }
       }
     </tabs.Tabs>
@@ -27,6 +29,7 @@ pub view Side() {
       match review.panel {
         :joins => <joins_panel.JoinsPanel/>
         :crossings => <crossings_panel.CrossingsPanel/>
+        :water => <water_panel.WaterPanel/>
       }
     </tabs.Panel>
   </aside>

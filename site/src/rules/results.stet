@@ -1,0 +1,94 @@
+// What she takes away: each animal's continuous path, and its time at the water.
+import csv
+import fields
+import ./herd { Herd, Track }
+import ./paths { Path }
+import ./recording { Point, Recording }
+import ./study
+import ./vector { Vector }
+import ./water { WaterHole }
+
+// A straight line across a longer gap would be fiction, and could make the file enormous.
+const most_filled_strides = 1000
+
+// The times are in seconds. `tracked` runs from the first sighting to the last.
+pub data Total { track: Track, name: Text, at_water: F64, unseen: F64, tracked: F64 }
+pub Total is fields.Fields
+
+pub fn totals(herd: Herd, paths: Map<Track, Path>, hole: WaterHole) -> List<Total> {
+  recording = herd.recording
+  study.lanes(herd).map(track => {
+    (stay, span) = (water.stay(recording, paths[track], hole), recording.span_of(paths[track]))
+    Total {
+      track,
+      name: herd.animals[track].name,
+      at_water: recording.seconds(stay.frames),
+      unseen: recording.seconds(stay.unseen),
+      tracked: recording.seconds(span.last - span.first),
+    }
+  })
+}
+
+// The seconds at the water that no animal has yet been given.
+pub fn left_in_pile(herd: Herd, paths: Map<Track, Path>, hole: WaterHole) -> F64 {
+  loose = paths.keys().filter(track => not herd.is_animal(track))
+  herd.recording.seconds(loose.sum(track => water.stay(herd.recording, paths[track], hole).frames))
+}
+
+pub fn water_csv(all: [Total]) -> Text {
+  var out = csv.Writer.for_people(',', [:words], line_ending: :lf)
+  out.write_row(["animal", "seconds_at_water", "of_which_unseen", "seconds_tracked"])
+  for total in all {
+    out.write_row([
+      total.name,
+      decimal(total.at_water),
+      decimal(total.unseen),
+      decimal(total.tracked),
+    ])
+  }
+
+  out.take_text()
+}
+
+// Every observed point is here once, marked "seen". An animal's gaps have rows marked "filled", and
+// the pile comes last, with no animal's name.
+pub fn paths_csv(herd: Herd, paths: Map<Track, Path>) -> Text {
+  recording = herd.recording
+  var out = csv.Writer.for_people(',', [:words], line_ending: :lf)
+  out.write_row(["animal", "frame", "seconds", "x_m", "y_m", "source", "fragment"])
+  for track in study.lanes(herd) {
+    (name, path) = (herd.animals[track].name, paths[track])
+    for i, id in path {
+      if i > 0 {
+        write_gap(edit out, recording, name, herd.point(path[i - 1]), herd.point(id))
+      }
+
+      write_point(edit out, recording, name, herd.point(id))
+    }
+  }
+
+  for id, track in herd.tracks {
+    if not herd.is_animal(track) { write_point(edit out, recording, "", herd.point(id)) }
+  }
+
+  out.take_text()
+}
+
+fn write_point(edit out: csv.Writer, recording: Recording, name: Str, point: Point) {
+  out.write_row(first_cells(recording, name, point.frame, point.place()) + ["seen", point.fragment])
+}
+
+fn write_gap(edit out: csv.Writer, recording: Recording, name: Str, from: Point, to: Point) {
+  frames = to.frame - from.frame
+  if frames > most_filled_strides * recording.stride { return }
+  for passed in recording.stride..frames by recording.stride {
+    place = from.place() + (to.place() - from.place()) * (F64(passed) / F64(frames))
+    out.write_row(first_cells(recording, name, from.frame + passed, place) + ["filled", ""])
+  }
+}
+
+fn first_cells(recording: Recording, name: Str, frame: Int, place: Vector) -> List<Text> {
+  [name, "{frame}", decimal(recording.seconds(frame)), decimal(place.x), decimal(place.y)]
+}
+
+fn decimal(number: F64) -> Text { "{number.round_to(3)}" }

@@ -1,0 +1,38 @@
+// The circle that counts as the water, and the times that follow from it.
+import ../rules/results
+import ../rules/study { Study }
+import ../rules/vector { Vector }
+import ../rules/water { WaterHole }
+import ./session
+
+pub type Handle = center | edge
+
+// A drag shows at once, but is only a step to undo when it's let go.
+data Drag { handle: Handle, hole: WaterHole }
+
+var drag: Drag? = none
+
+pub live is_dragging = @drag is not none
+pub live hole = @drag?.hole else session.current.water
+pub live totals = results.totals(session.herd, session.paths, @hole)
+pub live left_in_pile = results.left_in_pile(session.herd, session.paths, @hole)
+
+pub fn set(center: Vector, meters: F64) { commit(WaterHole.around(center, meters)) }
+fn commit(water: WaterHole) { session.commit(Study { ..session.current, water }) }
+
+pub fn grab(handle: Handle) { @drag = Drag { handle, hole: @hole } }
+pub fn cancel() { @drag = none }
+
+pub fn drag_to(place: Vector) {
+  handle = @drag?.handle else return
+  moved = match handle {
+    :center => WaterHole.around(place, @hole.meters())
+    :edge => WaterHole.around(@hole.center(), @hole.center().distance_to(place))
+  }
+
+  @drag = Drag { handle, hole: moved }
+}
+
+pub fn release() {
+  if @drag.take() is some(ended) { commit(ended.hole) }
+}

@@ -1,0 +1,118 @@
+// Each animal's time at the water, and the files that she takes away.
+import browser
+import icons { Icon }
+import extra/data_table
+import ../rules/results { Total }
+import ../rules/vector { Vector }
+import ../rules/wording { clock }
+import ../state/review
+import ../state/session
+import ../state/watering
+import ./coats { Tag, coat }
+
+const columns = [
+  data_table.column("name", "Animal", width: 100),
+  data_table.column("at_water", "At water", width: 124, numeric: true),
+  data_table.column("unseen", "Unseen", width: 84, numeric: true),
+]
+
+fn download(text: Str, name: Str) { Files.download(File([text], name)) }
+
+pub view WaterPanel() {
+  <div class="panel">
+    <section class="stack summary">
+      <h2>"Time at the water"</h2>
+      <p class="muted">
+        "Time inside the ring, which you can drag. It's the blue line under each lane. Unseen is the part that bridges gaps."
+      </p>
+    </section>
+    <Times/>
+    if watering.left_in_pile > 0.0 {
+      <p class="muted left">
+        "Another {clock(watering.left_in_pile)} at the water is still in the pile."
+      </p>
+    }
+    <Unanswered/>
+    <div class="downloads">
+      <button
+        class="primary"
+        aria-label="Download the paths"
+        on.click={download(results.paths_csv(session.herd, session.paths), "paths.csv")}
+      >
+        <Icon name={icons.download}/>"Paths"
+      </button>
+      <button
+        aria-label="Download the times"
+        on.click={download(results.water_csv(watering.totals), "time-at-water.csv")}
+      >
+        <Icon name={icons.download}/>"Times"
+      </button>
+    </div>
+    <RingFields/>
+  </div>
+}
+
+view Times() {
+  live table = data_table.table(watering.totals, total => "{total.track}", columns, is_paged: false)
+  live longest =
+    watering.totals.map(total => total.at_water).max_by(time => time.ordered_bits()) else 0.0
+
+  <data_table.Table
+    table={@table}
+    label="Time at the water"
+    empty="No fragment is an animal yet."
+    cards={false}
+    class="times"
+  >
+    view cell(total, field) {
+      match field {
+        "name" => <Tag track={total.track}/>
+        "at_water" => {
+          <span class="time">
+            <span
+              class="bar coat-{coat(total.track)}"
+              style.width="{46.0 * total.at_water / max(@longest, 0.001)}px"
+            ></span>
+            {clock(total.at_water)}
+          </span>
+        }
+        else => <span class="muted">{clock(total.unseen)}</span>
+      }
+    }
+  </data_table.Table>
+}
+
+// The times can look finished while two animals still have each other's.
+view Unanswered() {
+  live count = review.joins.size + review.doubtful_crossings.size
+
+  if @count > 0 {
+    <p class="warning unanswered">
+      "These may change: {@count.with_noun("proposal is", "proposals are")} unanswered."
+    </p>
+  }
+}
+
+view RingFields() {
+  live center = watering.hole.center()
+  live radius = watering.hole.meters()
+
+  <div class="fields">
+    <label>
+      "Center x (m)"
+      <input value={@center.x} on.change={watering.set(Vector { ..@center, x: value }, @radius)}/>
+    </label>
+    <label>
+      "Center y (m)"
+      <input value={@center.y} on.change={watering.set(Vector { ..@center, y: value }, @radius)}/>
+    </label>
+    <label>
+      "Radius (m)"
+      <input
+        inputmode="decimal"
+        value={@radius}
+        on.change={if value > 0.0 { watering.set(@center, value) }}
+      />
+    </label>
+  </div>
+}

@@ -1,0 +1,82 @@
+import test_tabs { BrowserTab, css, role }
+import ../page_helpers { bars, open_with }
+import ../rules/helpers { walk }
+
+with test_tabs
+
+fn set_field(tab: BrowserTab, label: Str, text: Str) {
+  tab.type(label, text)
+  tab.press("enter")
+}
+
+// The ring is 4 m round (10, 0). Asha walks through it. Bahati stands in it, and comes back after a
+// gap as c.
+fn open_results() -> BrowserTab {
+  tab = open_with(
+    walk("a", 0, 19, 0.0, 0.0, dx: 1.0) + walk("b", 0, 11, 10.0, 3.0) + walk("c", 15, 19, 10.0, 3.0)
+  )
+  tab.click(role(:tab, "Results"))
+  set_field(tab, "Center x (m)", "10")
+  set_field(tab, "Center y (m)", "0")
+  set_field(tab, "Radius (m)", "4")
+  tab
+}
+
+fn times(tab: BrowserTab) -> Text { tab.texts(css("tbody td")).join(" ") }
+
+test "time in the pile goes to an animal when it's joined, along with the gap" {
+  tab = open_results()
+  expect times(tab) == "Asha 0:08.0 0:00.0 Bahati 0:11.0 0:00.0"
+  expect tab.texts(css(".left")) == ["Another 0:04.0 at the water is still in the pile."]
+  expect bars(tab, ".visit") == ["6-14", "0-11"]
+  expect tab.texts(css(".unanswered")) == ["These may change: 1 proposal is unanswered."]
+  tab.click(role(:tab, "Joins 1"))
+  tab.click("Accept 1 clear join")
+  tab.click(role(:tab, "Results"))
+  expect times(tab) == "Asha 0:08.0 0:00.0 Bahati 0:19.0 0:03.0"
+    and tab.count(css(".left, .unanswered")) == 0
+}
+
+test "the files have the times, and every point" {
+  tab = open_results()
+  tab.click("Download the times")
+  tab.click("Download the paths")
+  [totals, paths] = tab.downloads().map(file => file.text().lines().map(line => Text(line)))
+    else panic("she pressed both")
+  expect totals
+    == ["animal,seconds_at_water,of_which_unseen,seconds_tracked", "Asha,8,0,19", "Bahati,11,0,11"]
+  expect paths.size == 1 + 37
+    and paths[4] == "Asha,3,3,3,0,seen,a"
+    and paths[37] == ",19,19,10,3,seen,c"
+}
+
+// Takes the ring's edge from 4 m out to about 6.5 m.
+fn widen_ring(tab: BrowserTab) {
+  (map, ring) = (tab.bounding_box(css(".map")), tab.bounding_box(css(".ring")))
+  tab.hover(css(".knob-edge .disc"))
+  tab.pointer_down()
+  tab.point_at(
+    css(".map"),
+    ring.x - map.x + ring.width * 10.5 / 8.0,
+    ring.y - map.y + ring.height / 2.0,
+  )
+}
+
+test "dragging the ring changes the times at once, and is one step to undo" {
+  tab = open_results()
+  widen_ring(tab)
+  expect times(tab).starts_with("Asha 0:12.0")
+  tab.pointer_up()
+  expect times(tab).starts_with("Asha 0:12.0")
+  tab.click("Undo")
+  expect tab.value("Radius (m)") == "4"
+}
+
+test "a drag that's interrupted leaves the ring where it was" {
+  tab = open_results()
+  tab.finger_down(css(".knob-center .disc"), 5.0, 5.0)
+  tab.finger_move(css(".map"), 100.0, 100.0)
+  expect tab.value("Center x (m)") != "10"
+  tab.cancel_touch()
+  expect tab.value("Center x (m)") == "10"
+}
