@@ -26,6 +26,8 @@
 .coat-11 { --coat: light-dark(#5d7a0d, #b4dc4f) }
 .coat-12 { --coat: light-dark(#7c1e55, #e3a3c6) }
 
+.loading { margin-top: 40vh; text-align: center }
+
 .app {
   display: grid;
   grid-template: "top top" auto "stage side" minmax(0, 1fr) / minmax(0, 1fr) 340px;

@@ -3,6 +3,7 @@
 import extra/panes { Pane, Panes }
 import widgets/toasts
 import widgets/tooltips
+import ./state/store
 import ./views/lanes
 import ./views/map
 import ./views/side
@@ -12,6 +13,17 @@ import ./views/transport
 const layout = [Pane { label: "Map", least: 160 }, Pane { label: "Lanes", size: 330, least: 110 }]
 
 view Page() {
+  // Until the saved work has been read, an edit would go to the sample and replace it.
+  if store.is_loading {
+    <p class="loading muted" role="status">"Opening your work…"</p>
+  } else {
+    <Editor/>
+  }
+  <toasts.ToastList/>
+  <tooltips.Tooltips/>
+}
+
+view Editor() {
   <div class="app">
     <top_bar.TopBar/>
     <main class="stage">
@@ -26,7 +38,5 @@ view Page() {
       </Panes>
     </main>
     <side.Side/>
-    <toasts.ToastList/>
-    <tooltips.Tooltips/>
   </div>
 }

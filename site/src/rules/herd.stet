@@ -70,6 +70,41 @@ pub fn Herd.new(take recording: Frozen<Recording>) -> Herd {
   Herd { recording, tracks, next_track }
 }
 
+// Puts a saved herd back together, unless it breaks a rule.
+pub fn Herd.restore(
+  take recording: Frozen<Recording>,
+  take tracks: List<Track>,
+  take animals: Map<Track, Animal>,
+  take confirmed: List<Join>,
+  take forbidden: List<Join>,
+) -> Herd? {
+  if tracks.size != recording.points.size or not is_clash_free(recording.points, tracks) {
+    return none
+  }
+
+  if not confirmed.all(join => is_made(tracks, join)) { return none }
+  if not forbidden.all(join => is_unmade(tracks, join)) { return none }
+  if not animals.all((track, _) => tracks.has(track)) { return none }
+  next_track = try (try tracks.max()).checked_add(1)
+  Herd { recording, tracks, animals, confirmed, forbidden, next_track }
+}
+
+fn is_clash_free(points: [Point], tracks: [Track]) -> Bool {
+  proved require points.size == tracks.size
+  claim if result { has_no_clash(points, tracks) }
+
+  var taken = Set<(Track, Int)>()
+  for id, track in tracks {
+    invariant has_no_clash(points, tracks[..id])
+    invariant every earlier in 0..id { taken.has((tracks[earlier], points[earlier].frame)) }
+
+    if taken.has((track, points[id].frame)) { return false }
+    taken.add((track, points[id].frame))
+  }
+
+  true
+}
+
 pub fn Herd.point(self, id: PointId) -> read Point { @recording.points[id] }
 pub fn Herd.is_animal(self, track: Track) -> Bool { @animals.has(track) }
 

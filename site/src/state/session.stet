@@ -5,6 +5,7 @@ import ../rules/paths { paths_of }
 import ../rules/strips { strips_of }
 import ../rules/study { Study }
 import ../rules/wording
+import ./store
 
 const most_undo_steps = 100
 
@@ -22,13 +23,30 @@ pub live pile_points = @pile.sum(strip => strip.points)
 
 pub fn label(track: Track) -> Text { wording.label(@herd, (@paths.get(track) else return "")[0]) }
 
-// Every change to the study comes through here, as one step to undo.
+// Every change that she makes comes through here, as one step to undo.
 pub fn commit(take next: Study) {
-  if next == @current { return }
-  @history.record(replace(edit @current, next))
+  if next != @current { saving(() => @history.record(replace(edit @current, next))) }
 }
 
 pub fn commit_herd(take next: Herd) { commit(Study { ..@current, herd: next }) }
 
-pub fn undo() { @history.undo(edit @current) }
-pub fn redo() { @history.redo(edit @current) }
+pub fn undo() {
+  if @history.can_undo() { saving(() => @history.undo(edit @current)) }
+}
+
+pub fn redo() {
+  if @history.can_redo() { saving(() => @history.redo(edit @current)) }
+}
+
+fn saving(change: fn()) {
+  before = copy @recording
+  change()
+  store.save(@current, @recording != before)
+}
+
+// Takes a study from an earlier visit or another tab. Undo mustn't reach back past it, or it would
+// erase that work.
+pub fn take_over(take stored: Study) {
+  @current = stored
+  @history.clear()
+}

@@ -1,0 +1,35 @@
+import ./helpers { muddled_cross }
+
+fn edited() -> Study {
+  var study = Study(muddled_cross().recording.value)
+  _ = study.herd.swap_tails(0, 1, 5)
+  _ = study.herd.cut(1, 8)
+  study
+}
+
+test "a study comes back from JSON as it was" {
+  study = edited()
+  :footage(footage) =
+    json.decode<Part>(json.encode(Part.footage(footage_of(study)))) else panic("it's footage")
+  :work(work) = json.decode<Part>(json.encode(Part.work(work_of(study)))) else panic("it's work")
+  expect restore(footage, work) == study
+}
+
+test "work that breaks a rule isn't restored" {
+  (footage, work) = (footage_of(edited()), work_of(edited()))
+  plain = Work { ..work, animals: Map(), confirmed: [], forbidden: [] }
+  expect restore(footage, plain) is not none
+  expect restore(footage, Work { ..plain, tracks: work.tracks[1..].list() }) is none
+  expect restore(footage, Work { ..plain, tracks: work.tracks.map(_ => 0) }) is none
+  expect restore(footage, Work {
+    ..plain,
+    tracks: work.tracks.map(track => Int.max_value() - track),
+  }) is none
+
+  expect restore(footage, Work { ..plain, confirmed: work.forbidden }) is none
+  expect restore(footage, Work { ..plain, forbidden: work.confirmed }) is none
+  expect restore(footage, Work {
+    ..plain,
+    animals: Map.of([9], track => (track, Animal { number: 0, name: "Nobody" })),
+  }) is none
+}

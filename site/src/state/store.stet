@@ -1,0 +1,50 @@
+// Keeps the study in the browser between visits, and the same in every tab.
+import storage
+import widgets/toasts
+import ../rules/saving { Part }
+import ../rules/study { Study }
+import ./session
+
+live parts = storage.records<Part>("study", on.outside_change: load())
+
+pub live is_loading = @parts.is_loading
+
+// Whether the store has the points of the study that's open.
+var has_footage = false
+
+task open_page {
+  await until not @is_loading
+  load()
+}
+
+fn load() {
+  @has_footage = false
+  if @parts.all.is_empty() and @parts.unreadable.is_empty() { return }
+  study = stored() else {
+    toasts.show(
+      "The saved work couldn't be read. Your next edit will replace it.",
+      kind: :error,
+      duration: 0s,
+    )
+    return
+  }
+
+  @has_footage = true
+  session.take_over(study)
+}
+
+fn stored() -> Study? {
+  :footage(footage) = try @parts.all.get("footage") else return none
+  :work(work) = try @parts.all.get("work") else return none
+  saving.restore(footage, work)
+}
+
+// The two parts are stored together or not at all, since there's no wait between them.
+pub fn save(study: Study, has_new_recording: Bool) {
+  if has_new_recording or not @has_footage or @parts.has_failed {
+    @parts.set("footage", :footage(saving.footage_of(study)))
+  }
+
+  @parts.set("work", :work(saving.work_of(study)))
+  @has_footage = true
+}
