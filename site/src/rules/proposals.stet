@@ -25,6 +25,9 @@ pub data Proposal { join: Join, surprise: F64, turn: F64?, rivals: List<Join> = 
 const most_clear_surprise = 6.5
 const most_surprise = 16.0
 
+// For each loose end. Without a limit, a very long gap would make millions of candidates.
+const most_choices = 20
+
 pub fn Proposal.verdict(self) -> Verdict {
   if not @rivals.is_empty() { return :close_call }
   if @surprise <= most_clear_surprise { :clear } else { :long_shot }
@@ -78,19 +81,29 @@ fn candidates(herd: Herd, limits: Limits) -> List<Proposal> {
   claim every proposal in result { is_proposable(herd, proposal.join, limits.top_speed) }
 
   (stops, starts) = loose_ends(herd)
-  longest_gap = herd.recording.frames(to_float(limits.longest_gap))
   var found = List<Proposal>()
-  for stop in stops {
-    frame = herd.point(stop.id).frame
-    for i in starts.partition_point(start => herd.point(start.id).frame <= frame)..starts.size {
-      if herd.point(starts[i].id).frame - frame > longest_gap { break }
-      if candidate(herd, stop, starts[i], limits.top_speed) is some(proposal) {
-        found.push(proposal)
-      }
+  for stop in stops { found.append(choices_for(herd, stop, starts, limits)) }
+  found
+}
+
+fn choices_for(herd: Herd, stop: End, starts: [End], limits: Limits) -> List<Proposal> {
+  proved require is_last(herd.tracks, stop.id)
+    and every start in starts { is_first(herd.tracks, start.id) }
+  claim every proposal in result { is_proposable(herd, proposal.join, limits.top_speed) }
+
+  frame = herd.point(stop.id).frame
+  longest_gap = herd.recording.frames(to_float(limits.longest_gap))
+  var choices = List<Proposal>()
+  for i in starts.partition_point(start => herd.point(start.id).frame <= frame)..starts.size {
+    if herd.point(starts[i].id).frame - frame > longest_gap { break }
+    if candidate(herd, stop, starts[i], limits.top_speed) is some(proposal) {
+      choices.push(proposal)
     }
   }
 
-  found
+  choices.sort_by(proposal => proposal.surprise.ordered_bits())
+  choices.truncate(most_choices)
+  choices
 }
 
 fn candidate(herd: Herd, stop: End, start: End, top_speed: TopSpeed) -> Proposal? {

@@ -13,6 +13,9 @@ import ./session
 
 pub type Panel = joins | crossings | water
 
+const points_per_batch = 20_000_000
+
+pub var percent_accepted = 0
 pub var panel = Panel.joins
 
 // A question is known by the steps that it's about: a proposal's join, or a crossing's two steps.
@@ -122,15 +125,30 @@ fn ask_near(index: Size, count: Int) {
   }
 }
 
-pub fn accept_clear() {
-  var next = copy session.herd, count = 0
-  for proposal in @joins {
-    if proposal.verdict() != :clear { continue }
-    if proposals.accept(edit next, proposal.join, session.limits.top_speed) { count += 1 }
+// Each join goes over every point, so thousands of them in a long recording take a while. They're
+// made on a copy, in batches between which the page stays alive.
+pub action accept_clear() {
+  skip if running
+
+  before = copy session.current
+  clear = @joins.filter(proposal => proposal.verdict() == :clear)
+  batch = points_per_batch.ceil_div(before.herd.tracks.size)
+  var next = copy before.herd, made = 0
+  for i, proposal in clear {
+    if proposals.accept(edit next, proposal.join, before.limits.top_speed) { made += 1 }
+    if (i + 1) % batch != 0 { continue }
+    @percent_accepted = 100 * i / clear.size
+    await sleep(1ms)
+    if session.current != before {
+      return toasts.show(
+        "No joins were made, because you changed something meanwhile.",
+        kind: :warning,
+      )
+    }
   }
 
   session.commit_herd(next)
-  toasts.show("Made {count.with_noun("join", "joins")}.", kind: :success)
+  toasts.show("Made {made.with_noun("join", "joins")}.", kind: :success)
 }
 
 pub fn allow(join: Join) {

@@ -57,7 +57,13 @@ view Summary() {
       <p class="muted">
         "Each join is proposed from speed and heading. None is made until you say so."
       </p>
-      if @clear > 0 {
+      if review.accept_clear.running {
+        <progress
+          aria-label="Making the joins"
+          max="100"
+          value={review.percent_accepted}
+        ></progress>
+      } else if @clear > 0 {
         <button class="primary" on.click={if event.click_count < 2 { review.accept_clear() }}>
           <Icon name={icons.check_check}/>"Accept {@clear.with_noun("clear join", "clear joins")}"
         </button>
