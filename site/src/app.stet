@@ -3,7 +3,9 @@
 import extra/panes { Pane, Panes }
 import widgets/toasts
 import widgets/tooltips
+import ./state/commands
 import ./state/store
+import ./views/help
 import ./views/lanes
 import ./views/map
 import ./views/side
@@ -14,13 +16,16 @@ const layout = [Pane { label: "Map", least: 160 }, Pane { label: "Lanes", size: 
 
 view Page() {
   // Until the saved work has been read, an edit would go to the sample and replace it.
-  if store.is_loading {
-    <p class="loading muted" role="status">"Opening your work…"</p>
-  } else {
-    <Editor/>
-  }
-  <toasts.ToastList/>
-  <tooltips.Tooltips/>
+  <div on.keydown={if not store.is_loading { commands.press(event) }}>
+    if store.is_loading {
+      <p class="loading muted" role="status">"Opening your work…"</p>
+    } else {
+      <Editor/>
+    }
+    if commands.shows_help { <help.Help/> }
+    <toasts.ToastList/>
+    <tooltips.Tooltips/>
+  </div>
 }
 
 view Editor() {

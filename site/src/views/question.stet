@@ -19,10 +19,14 @@ pub view Question(title: Str, yes: Str, no: Str, reason: Str, children: view(), 
     children()
     // The next proposal opens in the same place, so a double click mustn't answer it unseen.
     <div class="answers">
-      <button class="primary" on.click={if event.click_count < 2 { on.answer(true) }}>
+      <button
+        class="primary"
+        aria-keyshortcuts="Y"
+        on.click={if event.click_count < 2 { on.answer(true) }}
+      >
         {yes}
       </button>
-      <button on.click={if event.click_count < 2 { on.answer(false) }}>
+      <button aria-keyshortcuts="N" on.click={if event.click_count < 2 { on.answer(false) }}>
         {no}
       </button>
     </div>

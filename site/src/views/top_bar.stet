@@ -1,6 +1,7 @@
 // The page's title, and the buttons that act on the whole study.
 import icons { Icon }
 import ../rules/wording
+import ../state/commands
 import ../state/session
 import ./paste
 
@@ -34,6 +35,15 @@ pub view TopBar() {
       on.click={session.redo()}
     >
       <Icon name={icons.redo_2}/>
+    </button>
+    <button
+      class="ghost icon"
+      aria-label="Help"
+      data-tip="Help"
+      data-tip-keys="?"
+      on.click={commands.set_help(true)}
+    >
+      <Icon name={icons.circle_help}/>
     </button>
     <button on.click={@is_pasting = true}>
       <Icon name={icons.clipboard_paste}/>"Paste positions"

@@ -1,0 +1,108 @@
+// The keyboard's shortcuts. One list gives both the keys and the help, so they can't disagree.
+import widgets/shortcuts { Command }
+import ./editing
+import ./playback
+import ./review
+import ./selection
+import ./session
+import ./watering
+
+pub type Action =
+  | play
+  | back
+  | forward
+  | far_back
+  | far_forward
+  | next_track
+  | previous_track
+  | cut
+  | swap
+  | yes
+  | no
+  | skip
+  | watch
+  | undo
+  | redo
+  | escape
+  | help
+
+pub const all: List<Command<Action>> = [
+  Command { id: :play, label: "Play or pause", keys: "space" },
+  Command { id: :back, label: "Step back", keys: "left" },
+  Command { id: :forward, label: "Step forward", keys: "right" },
+  Command { id: :far_back, label: "Ten steps back", keys: "shift+left" },
+  Command { id: :far_forward, label: "Ten steps forward", keys: "shift+right" },
+  Command { id: :next_track, label: "Pick the next track in sight", keys: "down" },
+  Command { id: :previous_track, label: "Pick the previous one", keys: "up" },
+  Command { id: :cut, label: "Cut here", keys: "c" },
+  Command { id: :swap, label: "Swap tails with the nearest", keys: "s" },
+  Command { id: :yes, label: "Take the open proposal", keys: "y" },
+  Command { id: :no, label: "Refuse it", keys: "n" },
+  Command { id: :watch, label: "Watch it", keys: "w" },
+  Command { id: :skip, label: "Open the next proposal", keys: "j" },
+  Command { id: :undo, label: "Undo", keys: "mod+z" },
+  Command { id: :redo, label: "Redo", keys: "mod+shift+z" },
+  Command { id: :escape, label: "Let go", keys: "escape" },
+  Command { id: :help, label: "Help", keys: "?" },
+]
+
+var listener = shortcuts.Listener()
+pub var shows_help = false
+
+pub fn set_help(is_shown: Bool) { @shows_help = is_shown }
+
+pub fn press(event: KeyEvent) {
+  action = @listener.press(event, all) else return
+
+  // A key that's held a moment too long mustn't answer proposals that she hasn't seen.
+  if event.repeat and action is :yes | :no | :swap | :play { return }
+  run(action)
+}
+
+fn run(action: Action) {
+  match action {
+    :play => playback.toggle()
+    :back => playback.step(-1)
+    :forward => playback.step(1)
+    :far_back => playback.step(-10)
+    :far_forward => playback.step(10)
+    :next_track => pick_in_sight(1)
+    :previous_track => pick_in_sight(-1)
+    :cut => editing.cut()
+    :swap => swap_with_nearest()
+    :yes => review.answer(true)
+    :no => review.answer(false)
+    :skip => review.skip()
+    :watch => review.watch()
+    :undo => session.undo()
+    :redo => session.redo()
+    :escape => let_go()
+    :help => @shows_help = true
+  }
+}
+
+// Goes down or up the lanes, and then the pile, among the tracks that are under way.
+fn pick_in_sight(step: Int) {
+  in_sight = (session.lanes + session.pile).filter(
+    strip => strip.span.first <= playback.frame <= strip.span.last
+  )
+  if in_sight.is_empty() { return }
+  next = match in_sight.find_where(strip => selection.track == strip.track) {
+    some(place) => place + step
+    none => min(step, 0)
+  }
+
+  selection.select(in_sight[next.floor_mod(in_sight.size)].track)
+}
+
+fn swap_with_nearest() {
+  track = copy (selection.track else return)
+  if editing.swap_partners(track).first() is some(nearest) { editing.swap(track, nearest.track) }
+}
+
+// Each press of Escape ends one thing, the most recent first.
+fn let_go() {
+  if watering.is_dragging { return watering.cancel() }
+  if selection.track is not none { return selection.clear() }
+  review.close()
+}

@@ -1,0 +1,68 @@
+import test_tabs { BrowserTab, css, open_tab, role }
+import ../page_helpers { entries, lane_names, latest_notice, open_with }
+import ../rules/helpers { walk }
+
+with test_tabs
+
+fn open_pair() -> BrowserTab {
+  tab = open_with(walk("a", 0, 19, 0.0, 0.0, dx: 1.0) + walk("b", 0, 19, 0.0, 2.0, dx: 1.0))
+  tab.type("Frame", "0")
+  tab
+}
+
+test "a track can be picked, swapped, cut and put back from the keyboard" {
+  tab = open_pair()
+  for key in ["up", "shift+right", "left", "s"] { tab.press(key) }
+  expect latest_notice(tab) == "Swapped the tails of Bahati and Asha at 0:09.0."
+  for key in ["down", "right", "c"] { tab.press(key) }
+  expect latest_notice(tab) == "Cut Asha at 0:10.0. The rest is in the pile."
+  tab.press("ctrl+z")
+  expect tab.is_visible("0 fragments")
+  tab.press("ctrl+shift+z")
+  expect tab.is_visible("1 fragment")
+  tab.press("escape")
+  expect tab.count(css(".tools")) == 0
+}
+
+test "Y answers only a proposal that's open, and only one while it's held" {
+  tab = open_tab("/")
+  tab.press("y")
+  expect tab.is_disabled("Undo")
+  tab.press("j")
+  tab.key_down("y")
+  tab.key_repeat("y")
+  tab.key_up("y")
+  expect tab.is_visible("216 fragments")
+}
+
+test "typing in a field or a dialog runs no shortcut" {
+  tab = open_pair()
+  tab.press("shift+right")
+  tab.click("Asha")
+  tab.press_in("Top speed (m/s)", "c")
+  tab.click("Rename")
+  tab.type("Name", "Scar neck")
+  tab.press_in("Save", "c")
+  tab.click("Save")
+  expect lane_names(tab) == ["Scar neck", "Bahati"] and tab.is_visible("0 fragments")
+}
+
+test "the arrow keys in the tabs or a menu leave the playhead and the selection alone" {
+  tab = open_pair()
+  tab.press("shift+right")
+  tab.press_in(role(:tab, "Joins 0"), "right")
+  expect tab.is_visible("No crossings in doubt") and tab.value("Frame") == "10"
+  tab.click("Asha")
+  tab.click("Swap tails with")
+  tab.press("down")
+  expect tab.texts(css(".tools > .tag")) == ["Asha"]
+}
+
+test "Space plays and pauses, and ? opens the help" {
+  tab = open_tab("/")
+  tab.press("space")
+  expect tab.is_visible("Pause")
+  tab.press("space")
+  tab.press("?")
+  expect tab.is_visible("Play") and tab.is_visible("How to mend tracks")
+}

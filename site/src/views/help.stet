@@ -1,0 +1,38 @@
+// How to use the page.
+import widgets/dialog
+import widgets/shortcuts
+import ../state/commands
+
+pub view Help() {
+  <dialog.Dialog class="help" aria-label="How to mend tracks" on.close={commands.set_help(false)}>
+    <h2>"How to mend tracks"</h2>
+    <div class="halves">
+      <div>
+        <ol>
+          <li>
+            <strong>"Join. "</strong>
+            "Accept the clear joins, and then watch and answer the doubtful ones. A join that you forbid is never proposed again."
+          </li>
+          <li>
+            <strong>"Untangle. "</strong>
+            "Check the crossings, where the tracker may have taken one animal for another."
+          </li>
+          <li>
+            <strong>"Mend by hand. "</strong>
+            "Pick a track, and cut it or swap its tail at the playhead. A cut says that its two sides are different animals."
+          </li>
+          <li>
+            <strong>"Take the results. "</strong>
+            "Put the ring on the water, and download the paths and the times."
+          </li>
+        </ol>
+        <p class="muted">
+          "In a lane, a thin line is a gap that has been bridged, a blue line is time at the water, and a red dot is a step that's faster than the top speed."
+        </p>
+        <p class="muted">"Your work is saved in this browser as you go."</p>
+      </div>
+      <shortcuts.Sheet commands={commands.all}/>
+    </div>
+    <footer><button class="primary" on.click={commands.set_help(false)}>"Close"</button></footer>
+  </dialog.Dialog>
+}
