@@ -1,5 +1,6 @@
 // The keyboard's shortcuts. One list gives both the keys and the help, so they can't disagree.
 import widgets/shortcuts { Command }
+import ./carrying
 import ./editing
 import ./playback
 import ./review
@@ -102,6 +103,7 @@ fn swap_with_nearest() {
 
 // Each press of Escape ends one thing, the most recent first.
 fn let_go() {
+  if carrying.is_held { return carrying.cancel() }
   if watering.is_dragging { return watering.cancel() }
   if selection.track is not none { return selection.clear() }
   review.close()

@@ -19,7 +19,7 @@ pub view Help() {
           </li>
           <li>
             <strong>"Mend by hand. "</strong>
-            "Pick a track, and cut it or swap its tail at the playhead. A cut says that its two sides are different animals."
+            "Pick a track, and cut it or swap its tail at the playhead, or drag a fragment from the pile onto a lane. A cut says that its two sides are different animals."
           </li>
           <li>
             <strong>"Take the results. "</strong>

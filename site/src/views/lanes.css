@@ -27,15 +27,15 @@
 }
 
 .name::before { content: ""; display: inline-block; width: 8px; height: 8px; margin-inline-end: 7px; border-radius: 50%; background: var(--coat) }
-.name[aria-pressed="true"], .lane.selected { background: color-mix(in srgb, var(--coat) 15%, transparent); font-weight: 650 }
+.name[aria-pressed="true"] { background: color-mix(in srgb, var(--coat) 15%, transparent); font-weight: 650 }
 .pile-name { display: grid; margin: 5px 0 0; padding: 4px 0 0 14px; border-top: 1px solid var(--border); font-size: 12.5px; line-height: 1.35 }
 
 .window { overflow: clip; cursor: col-resize; touch-action: pan-y }
 .film { position: relative; min-height: 100% }
-.film span { position: absolute; min-width: 2px }
 .ruler { position: sticky; top: 0; z-index: 1; height: var(--ruler); background: var(--background) }
 
 .ruler span {
+  position: absolute;
   bottom: 2px;
   padding-inline-start: 4px;
   border-inline-start: 1px solid var(--input);
@@ -44,19 +44,8 @@
   line-height: 15px;
 }
 
-.lane { position: relative; height: var(--lane); background: linear-gradient(var(--muted) 0 0) 0 3px / 100% 11px no-repeat }
-.piece { top: 3px; height: 11px; border-radius: 3px; background: var(--coat); box-shadow: -1px 0 var(--background) }
-.thread { top: 7.5px; height: 2px; background: var(--coat); opacity: 0.55 }
-.visit { top: 15px; height: 3px; border-radius: 2px; background: var(--water) }
-.leap { top: 0; width: 7px; height: 7px; translate: -50%; border: 1px solid var(--background); border-radius: 50%; background: var(--destructive) }
-
 .pile { margin-top: 5px; padding-block: 6px; border-top: 1px solid var(--border) }
 .pile-row { position: relative; height: 10px }
-.loose .piece { top: 1px; height: 8px; opacity: 0.6 }
-.loose .thread { top: 4px }
-.grip { top: 0; height: 10px; border-radius: 3px; cursor: pointer }
-.grip:hover, .selected .grip { outline: 1.5px solid var(--foreground) }
-.loose.selected .piece { opacity: 1 }
 
 .playhead { position: absolute; inset-block: 0; z-index: 2; width: 2px; margin-inline-start: -1px; background: var(--foreground); pointer-events: none }
 

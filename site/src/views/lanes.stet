@@ -1,27 +1,42 @@
 // The timeline, with a lane for each animal and the unassigned pile below them.
+import page
 import ../rules/herd { Track }
-import ../rules/recording { Span }
-import ../rules/strips { Strip }
-import ../rules/water
-import ../rules/wording
+import ../rules/strips
+import ../state/carrying
 import ../state/playback
 import ../state/review
 import ../state/selection
 import ../state/session
 import ../state/timeline
 import ../state/watering
+import ./bars { Lane, Loose }
 import ./coats { coat }
 
-// More than this would only be a red smear.
-const most_leaps_drawn = 200
+var is_pressed = false
 
-var is_scrubbing = false
+fn press(event: PointerEvent) {
+  @is_pressed = event.button == 0
+  if @is_pressed { scrub(event) }
+}
+
+fn move(event: PointerEvent) {
+  if not @is_pressed { return }
+  if carrying.is_held { carrying.move_over(lane_at(event.client_y)) } else { scrub(event) }
+}
+
+fn release(is_dropped: Bool) {
+  @is_pressed = false
+  if is_dropped { carrying.drop() } else { carrying.cancel() }
+}
 
 fn scrub(event: PointerEvent) {
   playback.seek(timeline.frame_at(event.x / max(event.width, 1.0)))
 }
 
-fn is_marked(track: Track) -> Bool { selection.track == track or review.is_about(track) }
+fn lane_at(client_y: F64) -> Track? {
+  top = try page.rect(".lane")
+  session.lanes.get(((client_y - top.y) / top.height).floor().to_int_clamped())?.track
+}
 
 pub view Lanes() {
   live rows = strips.pack(session.pile)
@@ -45,13 +60,10 @@ pub view Lanes() {
     </div>
     <div
       class="window"
-      on.pointerdown={
-        @is_scrubbing = event.button == 0
-        if @is_scrubbing { scrub(event) }
-      }
-      on.pointermove={if @is_scrubbing { scrub(event) }}
-      on.pointerup={@is_scrubbing = false}
-      on.pointercancel={@is_scrubbing = false}
+      on.pointerdown={press(event)}
+      on.pointermove={move(event)}
+      on.pointerup={release(true)}
+      on.pointercancel={release(false)}
     >
       <div
         class="film"
@@ -75,49 +87,4 @@ pub view Lanes() {
       </div>
     </div>
   </section>
-}
-
-view Lane(strip: Strip) {
-  live visits =
-    water.visits(session.recording, session.paths.get(strip.track) else [], watering.hole)
-
-  <div
-    class="lane coat-{coat(strip.track)}"
-    class.selected={is_marked(strip.track)}
-    on.pointerdown={selection.select(strip.track)}
-  >
-    for i, visit in @visits key i { <Bar class="visit" span={visit}/> }
-    <Pieces strip={strip}/>
-  </div>
-}
-
-// A track in the pile.
-view Loose(strip: Strip) {
-  live span = strip.span
-
-  <div class="loose coat-0" class.selected={is_marked(strip.track)}>
-    <Pieces strip={strip}/>
-    <Bar
-      class="grip"
-      span={@span}
-      title="{session.label(strip.track)}, {wording.time_of(session.recording, @span.first)} to {wording.time_of(session.recording, @span.last)}"
-      on.pointerdown={selection.select(strip.track)}
-    />
-  </div>
-}
-
-view Pieces(strip: Strip) {
-  if strip.pieces.size > 1 { <Bar class="thread" span={strip.span}/> }
-  for i, piece in strip.pieces key i { <Bar class="piece" span={piece}/> }
-  for frame in strip.leaps.first_items(most_leaps_drawn) {
-    <span class="leap" style.left="{timeline.left(F64(frame))}%"></span>
-  }
-}
-
-view Bar(span: Span, ...span) {
-  <span
-    style.left="{timeline.left(F64(span.first))}%"
-    style.width="{timeline.width(span)}%"
-    ...
-  ></span>
 }
