@@ -50,3 +50,10 @@
 .entries li { margin: 0 }
 .panel .fields { display: grid; grid-auto-columns: 1fr; grid-auto-flow: column; gap: 10px; padding-top: 10px; border-top: 1px solid var(--border) }
 .panel .fields label { font-size: 12.5px }
+
+/* On a phone, the map stays in sight while the panels scroll under it. */
+@media (max-width: 760px) {
+  .app { grid-template: "top" auto "stage" 52dvh "side" auto / minmax(0, 1fr); height: auto }
+  .stage { position: sticky; top: 0; z-index: 5; border-bottom: 1px solid var(--border); background: var(--background) }
+  .entries { flex: none; min-height: 0; max-height: 14rem }
+}

@@ -12,7 +12,15 @@ import ./views/side
 import ./views/top_bar
 import ./views/transport
 
-const layout = [Pane { label: "Map", least: 160 }, Pane { label: "Lanes", size: 330, least: 110 }]
+// On a narrow screen the panels go below the lanes, which leaves those less room.
+fn first_layout() -> List<Pane> {
+  (width, height) = Window.size()
+  lanes_height = min(330, height * (if width <= 760 { 21 } else { 42 }) / 100)
+  [
+    Pane { label: "Map", least: 120 },
+    Pane { label: "Lanes", size: max(lanes_height, 100), least: 100 },
+  ]
+}
 
 view Page() {
   // Until the saved work has been read, an edit would go to the sample and replace it.
@@ -29,10 +37,12 @@ view Page() {
 }
 
 view Editor() {
+  var layout = first_layout()
+
   <div class="app">
     <top_bar.TopBar/>
     <main class="stage">
-      <Panes panes={layout} is_stacked={true}>
+      <Panes panes={@layout} is_stacked={true}>
         view pane(index) {
           if index == 0 {
             <map.Overhead/>

@@ -1,4 +1,4 @@
-import test_tabs { css, open_tab, wait }
+import test_tabs { css, open_blank_tab, open_tab, role, wait }
 
 with test_tabs
 
@@ -53,4 +53,15 @@ test "stretched lanes follow the playhead" {
   for _ in 0..3 { tab.click("Stretch the lanes") }
   tab.type("Frame", "600")
   expect tab.texts(css(".ruler span")) == ["1:50", "1:55", "2:00", "2:05", "2:10"]
+}
+
+test "the page fits a phone" {
+  tab = open_blank_tab()
+  tab.resize(360, 740)
+  tab.visit("/")
+  tab.click("Asha")
+  for panel in ["Joins 212", "Crossings 7", "Results"] {
+    tab.click(role(:tab, panel))
+    expect not tab.overflows_horizontally(css("html"))
+  }
 }

@@ -1,6 +1,7 @@
 .map {
   position: relative;
   height: 100%;
+  container-type: size;
   overflow: hidden;
   background: radial-gradient(ellipse at center, transparent 45%, rgb(110 75 20 / 0.16)), var(--sand);
 }

@@ -45,8 +45,8 @@ pub view TopBar() {
     >
       <Icon name={icons.circle_help}/>
     </button>
-    <button on.click={@is_pasting = true}>
-      <Icon name={icons.clipboard_paste}/>"Paste positions"
+    <button aria-label="Paste positions" on.click={@is_pasting = true}>
+      <Icon name={icons.clipboard_paste}/><span>"Paste"<span class="long">" positions"</span></span>
     </button>
     if @is_pasting { <paste.PasteDialog on.close={@is_pasting = false}/> }
   </header>

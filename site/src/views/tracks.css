@@ -28,6 +28,11 @@ text {
   text-anchor: middle;
 }
 
-@media (max-width: 560px) {
+/* The picture shrinks with the map, and the animals would get too small to read. */
+@container (width < 660px) or (height < 330px) {
+  .sized { scale: 1.4 }
+}
+
+@container (width < 480px) or (height < 240px) {
   .sized { scale: 1.8 }
 }

@@ -14,5 +14,7 @@ input { flex: 1; min-width: 3rem; margin-inline-end: 8px }
 select { width: auto }
 
 @media (max-width: 560px) {
-  .clock small { display: none }
+  .transport { gap: 0; padding: 4px 6px 4px 10px }
+  .clock small, input { display: none }
+  .clock { flex: 1 }
 }
