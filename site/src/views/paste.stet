@@ -3,14 +3,16 @@ import icons { Icon }
 import uploads
 import widgets/dialog
 import ../rules/reading { Reading, Scale }
-import ../rules/recording { FrameRate }
+import ../rules/recording { FrameRate, thousandths }
 import ../rules/study { Study }
 import ../rules/wording
 import ../state/session
 
 const example = "frame,id,x,y\n0,1,12.40,3.15\n0,2,14.02,3.60\n1,1,12.46,3.19\n1,2,13.95,3.58"
 
-// A file's text isn't shown, since a browser takes seconds to lay out so many lines.
+const most_bytes_shown = 50_000
+
+// A file or a long paste isn't shown, since a browser takes seconds to lay out so many lines.
 data Chosen { name: Text, text: Text }
 
 type Outcome = waiting | ready(Reading) | refused(Text)
@@ -19,14 +21,16 @@ type Outcome = waiting | ready(Reading) | refused(Text)
 var typed = ""
 var chosen: Chosen? = none
 var file_problem = ""
-var rate: FrameRate? = 25
-var scale: Scale? = 1
+var rate: F64? = 25.0
+var scale: F64? = 1.0
 
 fn attempt() -> Outcome {
   text: Str = if @chosen is some(file) { file.text } else { @typed }
   if text.is_blank() and @chosen is none { return :waiting }
-  frames_a_second = @rate else return :refused("Give the frames a second, from 0.001 to 1,000.")
-  units = @scale else return :refused("Give the units in a meter, from 0.001 to 1,000,000.")
+  frames_a_second = FrameRate.of(thousandths(@rate else 0.0))
+    else return :refused("Give the frames a second, from 0.001 to 1,000.")
+  units = Scale.of(thousandths(@scale else 0.0))
+    else return :refused("Give the units in a meter, from 0.001 to 1,000,000.")
   :ready(reading.read(text, frames_a_second, units) catch e { return :refused(e.message) })
 }
 
@@ -41,6 +45,16 @@ action choose(files: List<File>) {
   } else {
     ""
   }
+}
+
+fn take_long_paste(event: TextEvent) {
+  if event.text.size <= most_bytes_shown { return }
+  event.prevent_default()
+
+  // Whatever is in the field already, such as a line of headings, goes first.
+  text = if @typed.is_blank() { copy event.text } else { "{@typed.trim()}\n{event.text}" }
+  (@chosen, @file_problem) =
+    (Chosen { name: "{text.lines().size.with_commas()} pasted lines", text }, "")
 }
 
 // The size of the ground shows at a glance whether the scale is right.
@@ -114,9 +128,7 @@ view Source() {
       <p class="row">
         <Icon name={icons.file_text}/>
         <strong>{file.name}</strong>
-        <button type="button" class="ghost small" on.click={@chosen = none}>
-          "Remove the file"
-        </button>
+        <button type="button" class="ghost small" on.click={@chosen = none}>"Remove it"</button>
       </p>
     } else {
       <textarea
@@ -127,6 +139,7 @@ view Source() {
         autofocus
         value={edit @typed}
         on.input={@file_problem = ""}
+        on.paste={take_long_paste(event)}
       ></textarea>
       <uploads.FileButton class="small" multiple={false} on.files={choose(value)}>
         "Choose a file"

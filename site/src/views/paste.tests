@@ -43,6 +43,16 @@ test "a file can be dropped in, if it's text" {
   expect tab.is_visible("Your recording · 0:00 · 1 point") and tab.is_visible("frame 1")
 }
 
+test "a long paste is taken whole, without filling the field" {
+  tab = open_tab("/")
+  tab.click("Paste positions")
+  tab.type("Positions", "id,frame,x,y")
+  tab.paste("Positions", List.filled_by(5000, i => "zebra,{i},1,1").join("\n"))
+  expect tab.is_visible("5,001 pasted lines")
+  tab.click("Open")
+  expect tab.is_visible("Your recording · 3:20 · 5,000 points")
+}
+
 test "Undo brings back the recording that was replaced" {
   tab = open_with(walk("a", 0, 9, 0.0, 0.0, dx: 1.0))
   tab.click("Asha")
