@@ -62,6 +62,10 @@ pub fn Recording.frames(self, seconds: F64) -> Int {
 // The number of frames over which a heading is judged. That's a second, unless sightings are rarer.
 pub fn Recording.beat(self) -> Int { max(@stride, @frames(1.0)) }
 
+// Whether a step of so many frames missed a sighting. Times that were rounded to frames make some
+// steps a little longer than the stride, and those aren't gaps.
+pub fn Recording.is_gap(self, frames: Int) -> Bool { 2 * frames > 3 * @stride }
+
 // The frames from the first of some points to the last.
 pub fn Recording.span_of(self, ids: [PointId]) -> Span {
   Span { first: @points[ids[0]].frame, last: @points[ids[ids.size - 1]].frame }
@@ -114,5 +118,8 @@ fn brisk_pace(points: [Point], rate: FrameRate) -> Int {
   }
 
   speeds.sort()
-  max(1, speeds.get(speeds.size * 4 / 5) else 1000)
+  if speeds.is_empty() { return 1000 }
+
+  // A herd may stand and drink nearly all the time, and then only the fastest moments are walking.
+  max(1, max(speeds[speeds.size * 4 / 5], speeds[speeds.size * 49 / 50] * 2 / 3))
 }

@@ -12,3 +12,8 @@ test "one point is a recording" {
   recording = herd_of([walk("a", 7, 7, 0.0, 0.0)]).recording
   expect recording.stride == 1 and recording.first_frame() == 7 and recording.last_frame() == 7
 }
+
+test "a herd that mostly stands still is judged by how it walks" {
+  points = walk("standing", 0, 95, 0.0, 0.0, dx: 0.01) + walk("walking", 0, 5, 0.0, 5.0, dx: 1.5)
+  expect herd_of([points]).recording.pace == 1000
+}

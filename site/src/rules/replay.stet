@@ -12,15 +12,17 @@ pub fn pose_at(recording: Recording, path: [PointId], moment: F64) -> Pose? {
   passed = count_before(recording, path, frame + 1)
   if passed == 0 { return none }
   latest = recording.points[path[passed - 1]]
-  is_seen = frame - latest.frame < recording.stride
+  is_fresh = frame - latest.frame < recording.stride
+  if passed == path.size and not is_fresh { return none }
   degrees = heading(recording, path, passed - 1)
   if passed == path.size {
-    return if is_seen { Pose { place: latest.place(), degrees, is_seen } } else { none }
+    return Pose { place: latest.place(), degrees, is_seen: true }
   }
 
   next = recording.points[path[passed]]
   share = (moment - F64(latest.frame)) / F64(next.frame - latest.frame)
-  Pose { place: latest.place() + (next.place() - latest.place()) * share, degrees, is_seen }
+  place = latest.place() + (next.place() - latest.place()) * share
+  Pose { place, degrees, is_seen: is_fresh or not recording.is_gap(next.frame - latest.frame) }
 }
 
 // A standing animal's points only jitter, so it faces the way that it last walked.

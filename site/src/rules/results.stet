@@ -80,7 +80,7 @@ fn write_point(edit out: csv.Writer, recording: Recording, name: Str, point: Poi
 
 fn write_gap(edit out: csv.Writer, recording: Recording, name: Str, from: Point, to: Point) {
   frames = to.frame - from.frame
-  if frames > most_filled_strides * recording.stride { return }
+  if not recording.is_gap(frames) or frames > most_filled_strides * recording.stride { return }
   for passed in recording.stride..frames by recording.stride {
     place = from.place() + (to.place() - from.place()) * (F64(passed) / F64(frames))
     out.write_row(first_cells(recording, name, from.frame + passed, place) + ["filled", ""])

@@ -1,5 +1,6 @@
 import ./helpers { herd_of, name, walk }
 import ./paths { paths_of }
+import ./reading
 
 fn rows(herd: Herd) -> List<List<Text>> {
   csv.rows(paths_csv(herd, paths_of(herd)), ',')[1..].list()
@@ -28,6 +29,13 @@ test "a very long gap is left empty" {
   ])
   name(edit herd, 0, "Asha")
   expect rows(herd).count(row => row[5] == "filled") == 999
+}
+
+test "ten sightings a second, read at 25 frames a second, have no gaps" {
+  rows_pasted = List.filled_by(20, i => "{F64(i) / 10.0},a,0,0").join("\n")
+  herd = study.Study(reading.read("time,id,x,y\n{rows_pasted}", 25, 1).recording).herd
+  expect rows(herd).all(row => row[5] == "seen")
+  expect totals(herd, paths_of(herd), WaterHole { x: 0, y: 0, radius: 1 })[0].unseen == 0.0
 }
 
 type Few = Int where 0 <= it <= 7

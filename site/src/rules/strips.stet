@@ -36,7 +36,7 @@ fn pieces_of(recording: Recording, path: [PointId], joined: Set<PointId>) -> Lis
   for id in path {
     frame = recording.points[id].frame
     if edit pieces.last() is some(piece)
-        and frame - piece.last <= recording.stride
+        and not recording.is_gap(frame - piece.last)
         and not joined.has(id) {
       piece.last = frame
     } else {

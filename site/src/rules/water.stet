@@ -50,7 +50,7 @@ pub fn stay(recording: Recording, path: [PointId], water: WaterHole) -> Stay {
 
     frames = frames_in_step(recording.points[path[i - 1]], recording.points[path[i]], water)
     total.frames += frames
-    total.unseen += max(0, frames - recording.stride)
+    if recording.is_gap(frames) { total.unseen += frames - recording.stride }
   }
 
   total
