@@ -1,4 +1,6 @@
 import test_tabs { css, open_blank_tab, open_tab, role, wait }
+import ./page_helpers { open_with }
+import ./rules/helpers { muddled_cross, walk }
 
 with test_tabs
 
@@ -64,4 +66,11 @@ test "the page fits a phone" {
     tab.click(role(:tab, panel))
     expect not tab.overflows_horizontally(css("html"))
   }
+}
+
+test "nothing that she might click or type breaks the page" {
+  set_time_limit(120s)
+  tab = open_with(muddled_cross().recording.points + walk("c", 11, 14, 11.0, 5.5, dx: 1.0, dy: 0.5))
+  tab.set_frame_rate(4)
+  tab.run_random_steps(150)
 }

@@ -62,9 +62,8 @@ pub fn ask(take steps: List<Join>) {
   join = copy steps[0]
   @asked = steps
   (from, to) = (session.herd.point(join.from), session.herd.point(join.to))
-  context =
-    7.0 * F64(session.recording.pace) / 1000.0 * session.recording.seconds(session.recording.beat())
-  camera.look_at((from.place() + to.place()) / 2.0, from.place().distance_to(to.place()) + context)
+  meters = 1.5 * from.place().distance_to(to.place()) + 3.5 * session.recording.brisk_walk()
+  camera.look_at((from.place() + to.place()) / 2.0, meters)
   playback.seek(from.frame)
   selection.clear()
 }
@@ -130,6 +129,7 @@ fn ask_near(index: Size, count: Int) {
 pub action accept_clear() {
   skip if running
 
+  @percent_accepted = 0
   before = copy session.current
   clear = @joins.filter(proposal => proposal.verdict() == :clear)
   batch = points_per_batch.ceil_div(before.herd.tracks.size)

@@ -53,7 +53,7 @@ view JoinChoices(track: Track) {
   live choices = partners.to_join(session.herd, session.paths, track)
 
   for choice in @choices {
-    <menus.MenuItem on.click={editing.join(track, choice.track)}>
+    <menus.MenuItem on.click={editing.join(choice.track, track)}>
       <Tag track={choice.track}/>
       <small class="detail">
         "{wording.gap(session.herd, choice.join)} gap, at {wording.speed(session.herd, choice.join)}"

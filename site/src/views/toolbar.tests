@@ -66,6 +66,14 @@ test "a fragment is offered only the tracks that it shares no frame with" {
   expect tab.texts(css(".marker.unseen")) == ["Bahati"]
 }
 
+test "an animal that's joined to another takes that one's lane" {
+  tab = open_pair()
+  tab.click(css(".grip"))
+  tab.click("Make it an animal")
+  pick(tab, "Join to", "Bahati")
+  expect latest_notice(tab) == "Joined Chiku to Bahati." and lane_names(tab) == ["Asha", "Bahati"]
+}
+
 test "joining a cut again says that it withdrew her ruling" {
   tab = open_pair()
   tab.click("Asha")

@@ -61,6 +61,14 @@ pub view Trails() {
   }
 }
 
+// Where two animals meet, the lower one's name goes beneath it, so that both can be read.
+fn is_crowded_from_above(figure: Figure) -> Bool {
+  @figures.any(other => {
+    offset = (other.pose.place - figure.pose.place) * camera.scale
+    offset.x.abs() < 40.0 and -28.0 < offset.y < 0.0
+  })
+}
+
 pub view Markers() {
   for figure in @figures {
     spot = camera.spot_of(figure.pose.place)
@@ -72,7 +80,9 @@ pub view Markers() {
       <g class="sized">
         if selection.track == figure.track { <circle class="halo" r="17"/> }
         <Body degrees={figure.pose.degrees}/>
-        <text y="-14">{figure.label}</text>
+        <text y={if is_crowded_from_above(figure) { 22 } else { -14 }}>
+          {figure.label}
+        </text>
       </g>
     </g>
   }
