@@ -138,6 +138,13 @@ fn is_settled(herd: Herd, crossing: Crossing) -> Bool {
 // Makes a swap that was proposed, unless the herd has changed so that it no longer would be.
 pub fn swap(edit herd: Herd, crossing: Crossing, top_speed: TopSpeed) -> ignorable Bool {
   claim if result { is_swappable(old herd, crossing, top_speed) } else { identical(herd, old herd) }
+  claim if result {
+    every join in crossing.swapped() {
+      herd.tracks[join.from] == herd.tracks[join.to]
+        and is_reachable(herd.point(join.from), herd.point(join.to), herd.recording.rate, top_speed)
+    }
+  }
+
   claim every ruling in (old herd).confirmed { herd.confirmed.has(ruling) }
   claim every ruling in (old herd).forbidden { herd.forbidden.has(ruling) }
 

@@ -27,6 +27,8 @@ pub type Herd {
   // The two ends of a confirmed join are on one track, and those of a forbidden join never are.
   claim every join in @confirmed { is_made(@tracks, join) }
   claim every join in @forbidden { is_unmade(@tracks, join) }
+  // No lane is ever empty.
+  claim every track, _ in @animals { @tracks.has(track) }
   claim every track in @tracks { track < @next_track }
   claim every track, _ in @animals { track < @next_track }
 
@@ -110,6 +112,14 @@ pub fn Herd.is_animal(self, track: Track) -> Bool { @animals.has(track) }
 
 // A track's last point before a frame.
 pub fn Herd.last_before(self, track: Track, frame: Frame) -> PointId? {
+  claim if result is some(id) {
+    id < @tracks.size and @tracks[id] == track and @point(id).frame < frame
+  }
+
+  claim every id in 0..@tracks.size {
+    if @tracks[id] == track and @point(id).frame < frame { result is some(last) and id <= last }
+  }
+
   for id in reverse 0..@tracks.size {
     if @tracks[id] == track and @point(id).frame < frame { return id }
   }
@@ -119,6 +129,14 @@ pub fn Herd.last_before(self, track: Track, frame: Frame) -> PointId? {
 
 // A track's first point in a frame or after it, which is where its tail begins.
 pub fn Herd.first_from(self, track: Track, frame: Frame) -> PointId? {
+  claim if result is some(id) {
+    id < @tracks.size and @tracks[id] == track and @point(id).frame >= frame
+  }
+
+  claim every id in 0..@tracks.size {
+    if @tracks[id] == track and @point(id).frame >= frame { result is some(first) and first <= id }
+  }
+
   for id in 0..@tracks.size {
     if @tracks[id] == track and @point(id).frame >= frame { return id }
   }

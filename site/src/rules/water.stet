@@ -20,6 +20,8 @@ pub fn WaterHole.meters(self) -> F64 { F64(@radius) / 1000.0 }
 
 pub fn WaterHole.contains(self, point: Point) -> Bool {
   claim never panics
+  claim result
+    == ((point.x - @x) * (point.x - @x) + (point.y - @y) * (point.y - @y) <= @radius * @radius)
 
   (dx, dy) = (point.x - @x, point.y - @y)
   -@radius <= dx <= @radius and -@radius <= dy <= @radius and dx * dx + dy * dy <= @radius * @radius
