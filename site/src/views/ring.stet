@@ -10,9 +10,9 @@ pub view Ring() {
   <circle
     class="ring"
     class.open={review.panel == :water}
-    cx={@center.x}
-    cy={@center.y}
-    r={@radius}
+    cx={@center.x.round_to(2)}
+    cy={@center.y.round_to(2)}
+    r={@radius.round_to(2)}
   />
 }
 

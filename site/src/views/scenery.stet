@@ -8,7 +8,7 @@ import ../state/camera
 pub live grid_meters = wording.round_step(50.0 / camera.scale)
 
 pub view Ground() {
-  live side = @grid_meters * camera.ground.scale
+  live side = (@grid_meters * camera.ground.scale).round_to(6)
 
   <pattern id="grid" width={@side} height={@side} patternUnits="userSpaceOnUse">
     <path class="grid" d="M 0 {@side} V 0 H {@side}" stroke-width={1.5 / camera.placement.scale}/>
