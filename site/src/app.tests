@@ -57,6 +57,21 @@ test "stretched lanes follow the playhead" {
   expect tab.texts(css(".ruler span")) == ["1:50", "1:55", "2:00", "2:05", "2:10"]
 }
 
+test "in stretched lanes, the playhead stays in sight and a press goes to the frame under it" {
+  tab = open_with(walk("a", 0, 79, 0.0, 0.0, dx: 1.0))
+  tab.type("Frame", "0")
+  for _ in 0..2 { tab.click("Stretch the lanes") }
+  tab.type("Frame", "50")
+
+  // The lanes now show frames 40 to 59.
+  (window, playhead) = (tab.bounding_box(css(".window")), tab.bounding_box(css(".playhead")))
+  expect (playhead.x + playhead.width / 2.0).is_near(window.x + window.width / 2.0, 1.0)
+  tab.point_at(css(".window"), window.width * 5.5 / 20.0, 10.0)
+  tab.pointer_down()
+  tab.pointer_up()
+  expect tab.value("Frame") == "45"
+}
+
 test "the page fits a phone" {
   tab = open_blank_tab()
   tab.resize(360, 740)

@@ -7,13 +7,17 @@ pub fn table_of(points: [Point]) -> Text {
   "frame,id,x,y\n{rows.join("\n")}"
 }
 
-// Opens the page, and pastes these points at one frame a second.
-pub fn open_with(points: [Point]) -> BrowserTab {
-  tab = open_tab("/")
+// Pastes these points at one frame a second.
+pub fn paste(tab: BrowserTab, points: [Point]) {
   tab.click("Paste positions")
   tab.paste("Positions", table_of(points))
   tab.type("Frames a second", "1")
   tab.click("Open")
+}
+
+pub fn open_with(points: [Point]) -> BrowserTab {
+  tab = open_tab("/")
+  paste(tab, points)
   tab
 }
 

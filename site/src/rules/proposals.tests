@@ -49,6 +49,14 @@ test "an animal that comes back the way it went is a long shot" {
   expect propose(herd, limits)[0].turn == 180.0
 }
 
+test "a small turn is small when it's heading west too" {
+  herd = herd_of([
+    walk("a", 0, 4, 0.0, 0.0, dx: -1.0, dy: 0.1),
+    walk("b", 6, 9, -6.0, 0.4, dx: -1.0, dy: -0.1),
+  ])
+  expect propose(herd, limits)[0].turn?.round() == 11.0
+}
+
 test "a join may need the top speed and the longest gap, but no more" {
   herd = in_three_pieces()
   expect propose(herd, Limits { top_speed: 1, longest_gap: 2 }).size == 2

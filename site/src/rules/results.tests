@@ -38,6 +38,18 @@ test "ten sightings a second, read at 25 frames a second, have no gaps" {
   expect totals(herd, paths_of(herd), WaterHole { x: 0, y: 0, radius: 1 })[0].unseen == 0.0
 }
 
+test "times are in seconds, and not in frames" {
+  table = "10,a,0,0\n11,a,0,0\n12,a,0,0\n15,a,0,0\n16,a,9,0"
+  herd = study.Study(reading.read(table, 4, 1).recording).herd
+  hole = WaterHole { x: 0, y: 0, radius: 1000 }
+  expect water_csv(totals(herd, paths_of(herd), hole)).lines()[1] == "Asha,1.25,0.5,1.5"
+  expect rows(herd).map(row => row[2]) == ["2.5", "2.75", "3", "3.25", "3.5", "3.75", "4"]
+
+  var loose = copy herd
+  loose.send_to_pile(0)
+  expect left_in_pile(loose, paths_of(loose), hole) == 1.25
+}
+
 type Few = Int where 0 <= it <= 7
 type Edit = cut(Few, Few) | swap(Few, Few, Few) | join(Few, Few) | lane(Few) | pile(Few)
 

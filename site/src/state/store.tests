@@ -1,5 +1,5 @@
 import test_tabs { css, open_tab, wait }
-import ../page_helpers { entries, lane_names, latest_notice, open_with }
+import ../page_helpers { entries, lane_names, latest_notice, open_with, paste }
 import ../rules/helpers { walk }
 import ../rules/recording { Point }
 
@@ -26,6 +26,13 @@ test "undoing a paste is saved too" {
   tab.click("Undo")
   tab.reload()
   expect lane_names(tab).size == 8
+
+  // The sample also shows if nothing could be read, so this has to be an edited one.
+  tab.click("Accept 183 clear joins")
+  paste(tab, lost_twice())
+  tab.click("Undo")
+  tab.reload()
+  expect tab.is_visible("34 fragments")
 }
 
 test "two tabs take turns, and neither's Undo erases the other's work" {
