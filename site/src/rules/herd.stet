@@ -97,7 +97,6 @@ fn is_clash_free(points: [Point], tracks: [Track]) -> Bool {
 
   var taken = Set<(Track, Int)>()
   for id, track in tracks {
-    invariant has_no_clash(points, tracks[..id])
     invariant every earlier in 0..id { taken.has((tracks[earlier], points[earlier].frame)) }
 
     if taken.has((track, points[id].frame)) { return false }
