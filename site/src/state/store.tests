@@ -35,6 +35,13 @@ test "undoing a paste is saved too" {
   expect tab.is_visible("34 fragments")
 }
 
+test "a second recording takes the place of the one that was saved" {
+  tab = open_with(walk("z", 0, 4, 0.0, 0.0))
+  paste(tab, lost_twice())
+  tab.reload()
+  expect tab.is_visible("Your recording · 0:19 · 18 points")
+}
+
 test "two tabs take turns, and neither's Undo erases the other's work" {
   first = open_with(lost_twice())
   second = open_tab("/")
