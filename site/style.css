@@ -46,9 +46,27 @@
 .panel > .summary { --gap: 8px }
 .panel > .summary > button { width: 100% }
 .panel > .summary h2 { font-size: 1.3rem }
-.entries { flex: 1; min-height: 6rem; margin: 0 -8px; padding: 0; overflow-y: auto; list-style: none }
+
+.entries {
+  flex: 1;
+  min-height: 6rem;
+  margin: 0 -8px;
+  padding: 0;
+  overflow-y: auto;
+  list-style: none;
+}
+
 .entries li { margin: 0 }
-.panel .fields { display: grid; grid-auto-columns: 1fr; grid-auto-flow: column; gap: 10px; padding-top: 10px; border-top: 1px solid var(--border) }
+
+.panel .fields {
+  display: grid;
+  grid-auto-columns: 1fr;
+  grid-auto-flow: column;
+  gap: 10px;
+  padding-top: 10px;
+  border-top: 1px solid var(--border);
+}
+
 .panel .fields label { font-size: 12.5px }
 
 /* On a phone, the map stays in sight while the panels scroll under it. */

@@ -6,7 +6,14 @@
   background: radial-gradient(ellipse at center, transparent 45%, rgb(110 75 20 / 0.16)), var(--sand);
 }
 
-svg { display: block; width: 100%; height: 100%; touch-action: none; user-select: none; cursor: grab }
+svg {
+  display: block;
+  width: 100%;
+  height: 100%;
+  touch-action: none;
+  user-select: none;
+  cursor: grab;
+}
 
 .grid-note {
   position: absolute;

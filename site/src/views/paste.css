@@ -2,6 +2,14 @@
 form { max-width: none }
 h2, p { margin: 0 }
 .source { display: grid; justify-items: start; gap: 8px }
-textarea { width: 100%; height: 10rem; field-sizing: fixed; font-family: ui-monospace, monospace; font-size: 13px }
+
+textarea {
+  width: 100%;
+  height: 10rem;
+  field-sizing: fixed;
+  font-family: ui-monospace, monospace;
+  font-size: 13px;
+}
+
 .fields { display: grid; grid-template-columns: 1fr 1fr; gap: 12px }
 .sample { margin-inline-end: auto }

@@ -9,6 +9,18 @@ h2 { margin: 0; font-size: 1.1rem }
 
 .pair { display: flex; flex: 1; align-items: center; gap: 6px; min-width: 0 }
 .when { min-width: 3.1em; color: var(--muted-foreground); font-variant-numeric: tabular-nums }
-.entry { display: flex; align-items: center; gap: 8px; width: 100%; height: 32px; padding: 0 8px; border-radius: 6px; font-size: 13px; text-align: start }
+
+.entry {
+  display: flex;
+  align-items: center;
+  gap: 8px;
+  width: 100%;
+  height: 32px;
+  padding: 0 8px;
+  border-radius: 6px;
+  font-size: 13px;
+  text-align: start;
+}
+
 .entry:hover { background: var(--muted) }
 .entry[aria-current="true"] { background: color-mix(in srgb, var(--primary) 15%, transparent) }

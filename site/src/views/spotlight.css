@@ -1,4 +1,11 @@
-polyline { fill: none; stroke: var(--ink); stroke-linecap: round; stroke-linejoin: round; vector-effect: non-scaling-stroke }
+polyline {
+  fill: none;
+  stroke: var(--ink);
+  stroke-linecap: round;
+  stroke-linejoin: round;
+  vector-effect: non-scaling-stroke;
+}
+
 .stretch { stroke: var(--coat); stroke-width: 6; opacity: 0.8 }
 .link { stroke-width: 2.5; stroke-dasharray: 7 6 }
 .dot { stroke-width: 9 }

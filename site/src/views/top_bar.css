@@ -8,7 +8,14 @@ header {
 }
 
 h1 { margin: 0; font-size: 1.35rem; white-space: nowrap }
-.summary { flex: 1; margin: 3px 10px 0; overflow: hidden; text-overflow: ellipsis; white-space: nowrap }
+
+.summary {
+  flex: 1;
+  margin: 3px 10px 0;
+  overflow: hidden;
+  text-overflow: ellipsis;
+  white-space: nowrap;
+}
 
 @media (max-width: 760px) {
   header { gap: 0; padding-inline: 12px 8px }

@@ -14,7 +14,16 @@ polyline {
 .marker { cursor: pointer }
 .body { fill: var(--coat); stroke: var(--sand); stroke-width: 2; paint-order: stroke }
 .stripes { fill: none; stroke: var(--sand); stroke-width: 1.2; stroke-linecap: round }
-.unseen .body { fill: var(--sand); fill-opacity: 0.7; stroke: var(--coat); stroke-width: 1.3; stroke-dasharray: 2.5 2; paint-order: normal }
+
+.unseen .body {
+  fill: var(--sand);
+  fill-opacity: 0.7;
+  stroke: var(--coat);
+  stroke-width: 1.3;
+  stroke-dasharray: 2.5 2;
+  paint-order: normal;
+}
+
 .unseen .stripes { display: none }
 
 text {

@@ -7,7 +7,16 @@
 }
 
 .play { border: 0; border-radius: 50%; background: var(--foreground); color: var(--background) }
-.clock { display: flex; align-items: baseline; gap: 8px; margin: 0 6px; font-variant-numeric: tabular-nums; white-space: nowrap }
+
+.clock {
+  display: flex;
+  align-items: baseline;
+  gap: 8px;
+  margin: 0 6px;
+  font-variant-numeric: tabular-nums;
+  white-space: nowrap;
+}
+
 .clock strong { font-size: 1.05rem }
 .clock small { min-width: 5.2em }
 input { flex: 1; min-width: 3rem; margin-inline-end: 8px }
