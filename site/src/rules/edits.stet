@@ -15,7 +15,17 @@ pub fn Herd.cut(edit self, track: Track, frame: Frame) -> Track? {
     identical(self, old self)
   }
 
-  claim if (old self).step_across(track, track, frame) is some(step) { @forbidden.has(step) }
+  // It forbids the step that it cuts, and she keeps every join that she forbade before.
+  claim if (old self).step_across(track, track, frame) is some(step) {
+    @forbidden == old @forbidden + [step]
+  }
+
+  // She keeps every confirmed join too, unless it's on this track and the cut runs through it.
+  claim every join: Join {
+    @confirmed.has(join)
+      == ((old @confirmed).has(join)
+        and not ((old @tracks)[join.from] == track and spans(@recording.points, join, frame)))
+  }
 
   step = try @step_across(track, track, frame)
   tail = @next_track
@@ -24,6 +34,11 @@ pub fn Herd.cut(edit self, track: Track, frame: Frame) -> Track? {
   @confirmed.retain(join => is_made(@tracks, join))
   @forbidden.push(step)
   tail
+}
+
+// Whether a join has one end before a frame, and the other in it or after it.
+spec fn spans(points: [Point], join: Join, frame: Frame) -> Bool {
+  (points[join.from].frame < frame) != (points[join.to].frame < frame)
 }
 
 // Gives each of two tracks the other's points from `frame` on, and confirms the joins that this
@@ -38,12 +53,18 @@ pub fn Herd.swap_tails(edit self, a: Track, b: Track, frame: Frame) -> Bool {
     identical(self, old self)
   }
 
-  claim every join in old @confirmed {
-    if is_made(@tracks, join) { @confirmed.has(join) }
+  // The rulings are the earlier ones that still hold, and the joins that it made.
+  claim if result {
+    every join: Join {
+      @confirmed.has(join)
+        == (((old @confirmed).has(join) and has_ends_together(@tracks, join))
+          or (old self).step_across(a, b, frame) == join
+          or (old self).step_across(b, a, frame) == join)
+    }
   }
 
-  claim every join in old @forbidden {
-    if is_unmade(@tracks, join) { @forbidden.has(join) }
+  claim every join: Join {
+    @forbidden.has(join) == ((old @forbidden).has(join) and has_ends_apart(@tracks, join))
   }
 
   if not @can_swap(a, b, frame) { return false }
@@ -109,9 +130,21 @@ pub fn Herd.join(edit self, a: Track, b: Track) -> Track? {
     identical(self, old self)
   }
 
-  claim every join in old @confirmed { @confirmed.has(join) }
-  claim every join in old @forbidden {
-    if is_unmade(@tracks, join) { @forbidden.has(join) }
+  // The track that's kept keeps its name, and no other animal changes.
+  claim if result is some(kept) { @animals.get(kept) == (old @animals).get(kept) }
+  claim every track: Track {
+    if track != a and track != b { @animals.get(track) == (old @animals).get(track) }
+  }
+
+  // It confirms each step that it makes, and the earlier rulings stay if they still hold.
+  claim if result is not none {
+    every join: Join {
+      @confirmed.has(join) == ((old @confirmed).has(join) or is_seam(old @tracks, join, a, b))
+    }
+  }
+
+  claim every join: Join {
+    @forbidden.has(join) == ((old @forbidden).has(join) and has_ends_apart(@tracks, join))
   }
 
   if a == b or not @tracks.has(a) or not @tracks.has(b) or @are_seen_together(a, b) { return none }
@@ -153,12 +186,29 @@ pub fn Herd.are_seen_together(self, a: Track, b: Track) -> Bool {
   false
 }
 
-// Each step at which the two tracks' points, taken together, pass from one track to the other.
+// Whether the two tracks' points, taken together, pass from one track to the other at this step.
+pub spec fn is_seam(tracks: [Track], step: Join, a: Track, b: Track) -> Bool {
+  step.from < step.to < tracks.size
+    and (tracks[step.from] == a or tracks[step.from] == b)
+    and (tracks[step.to] == a or tracks[step.to] == b)
+    and tracks[step.from] != tracks[step.to]
+    and every id in step.from + 1..step.to { tracks[id] != a and tracks[id] != b }
+}
+
 fn steps_between(tracks: [Track], a: Track, b: Track) -> List<Join> {
-  claim every step in result { is_between(tracks, step, a, b) }
+  claim every step: Join { result.has(step) == is_seam(tracks, step, a, b) }
 
   var steps = List<Join>(), latest: PointId? = none
   for id, track in tracks {
+    invariant every step: Join {
+      steps.has(step) == (step.to < id and is_seam(tracks, step, a, b))
+    }
+
+    invariant if latest is some(last) { last < id and (tracks[last] == a or tracks[last] == b) }
+    invariant every earlier in 0..id {
+      if tracks[earlier] == a or tracks[earlier] == b { latest is some(last) and earlier <= last }
+    }
+
     if track != a and track != b { continue }
     if latest is some(from) and tracks[from] != track { steps.push(Join { from, to: id }) }
     latest = id

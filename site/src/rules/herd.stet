@@ -25,8 +25,10 @@ pub type Herd {
   // No track is in two places in one frame.
   claim has_no_clash(@recording.points, @tracks)
   // The two ends of a confirmed join are on one track, and those of a forbidden join never are.
-  claim every join in @confirmed { is_made(@tracks, join) }
-  claim every join in @forbidden { is_unmade(@tracks, join) }
+  claim every join in @confirmed { has_ends_together(@tracks, join) }
+  claim every join in @forbidden { has_ends_apart(@tracks, join) }
+  // No edit adds, drops or moves a point.
+  claim every method { identical(@recording, old @recording) }
   // No lane is ever empty.
   claim every track, _ in @animals { @tracks.has(track) }
   claim every track in @tracks { track < @next_track }
@@ -38,6 +40,15 @@ spec fn has_no_clash(points: [Point], tracks: [Track]) -> Bool {
       if i != j and tracks[i] == tracks[j] { points[i].frame != points[j].frame }
     }
   }
+}
+
+// The claims use these two, and the code uses the next two, so that one slip can't change both.
+pub spec fn has_ends_together(tracks: [Track], join: Join) -> Bool {
+  tracks.get(join.from) is some(from) and tracks.get(join.to) is some(to) and from == to
+}
+
+pub spec fn has_ends_apart(tracks: [Track], join: Join) -> Bool {
+  tracks.get(join.from) is some(from) and tracks.get(join.to) is some(to) and from != to
 }
 
 fn is_made(tracks: [Track], join: Join) -> Bool {
@@ -145,14 +156,35 @@ pub fn Herd.first_from(self, track: Track, frame: Frame) -> PointId? {
 
 // The step from where one track was last seen before a frame, to where another is next seen.
 pub fn Herd.step_across(self, from: Track, to: Track, frame: Frame) -> Join? {
+  claim (result is not none)
+    == (is_seen_before(self, from, frame) and is_seen_from(self, to, frame))
+  claim if result is some(step) { is_step_across(self, step, from, to, frame) }
+
   Join { from: try @last_before(from, frame), to: try @first_from(to, frame) }
+}
+
+spec fn is_seen_before(herd: Herd, track: Track, frame: Frame) -> Bool {
+  any id in 0..herd.tracks.size { herd.tracks[id] == track and herd.point(id).frame < frame }
+}
+
+spec fn is_seen_from(herd: Herd, track: Track, frame: Frame) -> Bool {
+  any id in 0..herd.tracks.size { herd.tracks[id] == track and herd.point(id).frame >= frame }
+}
+
+pub spec fn is_step_across(herd: Herd, step: Join, from: Track, to: Track, frame: Frame) -> Bool {
+  herd.tracks.get(step.from) == from
+    and herd.tracks.get(step.to) == to
+    and herd.point(step.from).frame < frame <= herd.point(step.to).frame
+    and every id in step.from + 1..step.to {
+      herd.tracks[id] != (if herd.point(id).frame < frame { from } else { to })
+    }
 }
 
 // Records that a step within a track is right as it is.
 pub fn Herd.confirm(edit self, join: Join) {
   claim identical(self, Herd { ..old self, confirmed: @confirmed })
-  claim @confirmed.has(join) == is_made(@tracks, join)
-  claim every other in old @confirmed { @confirmed.has(other) }
+  claim @confirmed.has(join) == has_ends_together(@tracks, join)
+  claim @confirmed == old @confirmed or @confirmed == old @confirmed + [join]
 
   if is_made(@tracks, join) and not @confirmed.has(join) { @confirmed.push(join) }
 }
@@ -160,8 +192,8 @@ pub fn Herd.confirm(edit self, join: Join) {
 // Records that two points on different tracks are different animals.
 pub fn Herd.forbid(edit self, join: Join) {
   claim identical(self, Herd { ..old self, forbidden: @forbidden })
-  claim @forbidden.has(join) == is_unmade(@tracks, join)
-  claim every other in old @forbidden { @forbidden.has(other) }
+  claim @forbidden.has(join) == has_ends_apart(@tracks, join)
+  claim @forbidden == old @forbidden or @forbidden == old @forbidden + [join]
 
   if is_unmade(@tracks, join) and not @forbidden.has(join) { @forbidden.push(join) }
 }

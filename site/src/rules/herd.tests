@@ -92,3 +92,15 @@ test "a forbidden join can be allowed again" {
   herd.allow(join)
   expect herd.forbidden.is_empty()
 }
+
+test "a cut keeps her other rulings, and withdraws only a confirmed join that it runs through" {
+  var herd = side_by_side()
+  (early, across) = (step(herd, ("a", 0), ("a", 1)), step(herd, ("a", 0), ("a", 3)))
+  (late, beside) = (step(herd, ("a", 2), ("a", 3)), step(herd, ("b", 1), ("b", 2)))
+  for join in [early, across, late, beside] { herd.confirm(join) }
+  apart = step(herd, ("b", 0), ("a", 3))
+  herd.forbid(apart)
+  expect herd.cut(0, 2) is not none
+  expect herd.confirmed == [early, late, beside]
+  expect herd.forbidden == [apart, step(herd, ("a", 1), ("a", 2))]
+}
