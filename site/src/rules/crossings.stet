@@ -1,6 +1,6 @@
 // Finds where two tracks pass close together, and would run more smoothly with their tails swapped.
 import ./fit { End }
-import ./herd { Herd, Join, Track }
+import ./herd { Herd, Join, Track, are_swapped, has_ends_together }
 import ./paths { Path, count_before }
 import ./recording { Frame, PointId, Recording }
 import ./speed { TopSpeed, is_reachable }
@@ -22,9 +22,41 @@ pub fn Crossing.swapped(self) -> [Join; 2] {
 
 // A swap is two proposed joins, so it's held to the same rules. Both keep to the top speed, and it
 // neither parts the ends of a confirmed join nor brings together those of a forbidden one.
-pub fn is_swappable(herd: Herd, crossing: Crossing, top_speed: TopSpeed) -> Bool {
+pub spec fn is_proposable(herd: Herd, crossing: Crossing, top_speed: TopSpeed) -> Bool {
+  (a, b) = (herd.tracks[crossing.a.to], herd.tracks[crossing.b.to])
+  frame = herd.point(crossing.a.to).frame
+  a != b
+    and is_new_step(herd, Join { from: crossing.a.from, to: crossing.b.to }, a, b, frame, top_speed)
+    and is_new_step(herd, Join { from: crossing.b.from, to: crossing.a.to }, b, a, frame, top_speed)
+    and every ruling in herd.confirmed { would_share_track(herd, ruling, a, b, frame) }
+    and every ruling in herd.forbidden { not would_share_track(herd, ruling, a, b, frame) }
+}
+
+spec fn is_new_step(
+  herd: Herd,
+  step: Join,
+  from: Track,
+  to: Track,
+  frame: Frame,
+  top_speed: TopSpeed,
+) -> Bool {
+  herd.step_across(from, to, frame) == step
+    and is_reachable(herd.point(step.from), herd.point(step.to), herd.recording.rate, top_speed)
+}
+
+// After a swap, each track's head goes with the other's tail.
+spec fn would_share_track(herd: Herd, join: Join, a: Track, b: Track, frame: Frame) -> Bool {
+  (from, to) = (herd.tracks[join.from], herd.tracks[join.to])
+  is_across = (herd.point(join.from).frame < frame) != (herd.point(join.to).frame < frame)
+  if is_across and (from == a or from == b) { to == a + b - from } else { to == from }
+}
+
+fn is_swappable(herd: Herd, crossing: Crossing, top_speed: TopSpeed) -> Bool {
+  claim result == is_proposable(herd, crossing, top_speed)
+
   (a, b, frame) = (herd.tracks[crossing.a.to], herd.tracks[crossing.b.to], crossing.frame(herd))
-  herd.step_across(a, b, frame) == crossing.swapped()[0]
+  a != b
+    and herd.step_across(a, b, frame) == crossing.swapped()[0]
     and herd.step_across(b, a, frame) == crossing.swapped()[1]
     and crossing.swapped().all(
       join => is_reachable(
@@ -58,7 +90,7 @@ fn track_after(herd: Herd, id: PointId, a: Track, b: Track, frame: Frame) -> Tra
 
 // The crossings that she hasn't yet ruled on, in order of time.
 pub fn doubtful(herd: Herd, paths: Map<Track, Path>, top_speed: TopSpeed) -> List<Crossing> {
-  claim every crossing in result { is_swappable(herd, crossing, top_speed) }
+  claim every crossing in result { is_proposable(herd, crossing, top_speed) }
 
   best_of_each_encounter(herd, paths)
     .filter(crossing => crossing.gain >= least_gain and not is_settled(herd, crossing))
@@ -137,7 +169,8 @@ fn is_settled(herd: Herd, crossing: Crossing) -> Bool {
 
 // Makes a swap that was proposed, unless the herd has changed so that it no longer would be.
 pub fn swap(edit herd: Herd, crossing: Crossing, top_speed: TopSpeed) -> ignorable Bool {
-  claim if result { is_swappable(old herd, crossing, top_speed) } else { identical(herd, old herd) }
+  claim result == is_proposable(old herd, crossing, top_speed)
+  claim if not result { identical(herd, old herd) }
   claim if result {
     every join in crossing.swapped() {
       herd.tracks[join.from] == herd.tracks[join.to]
@@ -145,8 +178,30 @@ pub fn swap(edit herd: Herd, crossing: Crossing, top_speed: TopSpeed) -> ignorab
     }
   }
 
-  claim every ruling in (old herd).confirmed { herd.confirmed.has(ruling) }
-  claim every ruling in (old herd).forbidden { herd.forbidden.has(ruling) }
+  // No point is added, dropped or moved, and only these two tracks' tails change hands.
+  claim identical(herd.recording, (old herd).recording) and herd.animals == (old herd).animals
+  spec before = (old herd).tracks
+  claim if result {
+    are_swapped(
+      herd.recording.points,
+      before,
+      herd.tracks,
+      before[crossing.a.to],
+      before[crossing.b.to],
+      herd.point(crossing.a.to).frame,
+    )
+  }
+
+  // Both joins are confirmed, which protects them from later proposals. No other ruling comes or
+  // goes.
+  claim every ruling: Join {
+    herd.confirmed.has(ruling)
+      == ((old herd).confirmed.has(ruling) or (result and crossing.swapped().has(ruling)))
+  }
+
+  claim every ruling: Join {
+    herd.forbidden.has(ruling) == (old herd).forbidden.has(ruling)
+  }
 
   if not is_swappable(herd, crossing, top_speed) { return false }
   herd.swap_tails(herd.tracks[crossing.a.to], herd.tracks[crossing.b.to], crossing.frame(herd))
@@ -154,6 +209,15 @@ pub fn swap(edit herd: Herd, crossing: Crossing, top_speed: TopSpeed) -> ignorab
 
 // Confirms that the tracker got a crossing right.
 pub fn keep(edit herd: Herd, crossing: Crossing) {
+  claim identical(herd.recording, (old herd).recording) and herd.tracks == (old herd).tracks
+  claim herd.animals == (old herd).animals and herd.forbidden == (old herd).forbidden
+  claim every ruling: Join {
+    herd.confirmed.has(ruling)
+      == ((old herd).confirmed.has(ruling)
+        or ((ruling == crossing.a or ruling == crossing.b)
+          and has_ends_together(herd.tracks, ruling)))
+  }
+
   herd.confirm(crossing.a)
   herd.confirm(crossing.b)
 }

@@ -42,3 +42,11 @@ test "a swap isn't proposed against a ruling, however far off its ends are" {
   forbidden.forbid(Join { from: point_of(forbidden, "a", 0), to: point_of(forbidden, "b", 9) })
   expect found(confirmed).is_empty() and found(forbidden).is_empty()
 }
+
+test "a swap that she has taken is confirmed, so no proposal can swap it back" {
+  var herd = muddled_cross()
+  crossing = found(herd)[0]
+  expect swap(edit herd, crossing, 5) and herd.confirmed == crossing.swapped().list()
+  back = Crossing { a: crossing.swapped()[0], b: crossing.swapped()[1], gain: 9.0 }
+  expect not swap(edit herd, back, 5)
+}

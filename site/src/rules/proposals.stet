@@ -1,7 +1,7 @@
 // The joins that the page proposes. `is_proposable` is the rule for what may be proposed, and the
 // rest of this file only chooses among the joins that pass it.
 import ./fit { End }
-import ./herd { Herd, Join, Track, is_between }
+import ./herd { Herd, Join, Track, has_ends_apart, is_between }
 import ./paths { paths_of }
 import ./recording { PointId, Thousandths, to_float }
 import ./speed { TopSpeed, is_reachable }
@@ -39,7 +39,15 @@ pub spec fn is_proposable(herd: Herd, join: Join, top_speed: TopSpeed) -> Bool {
   is_last(herd.tracks, join.from)
     and is_first(herd.tracks, join.to)
     and is_reachable(herd.point(join.from), herd.point(join.to), herd.recording.rate, top_speed)
-    and not are_kept_apart(herd, herd.tracks[join.from], herd.tracks[join.to])
+    and not (herd.is_animal(herd.tracks[join.from]) and herd.is_animal(herd.tracks[join.to]))
+    and every ruling in herd.forbidden { has_ends_apart(tracks_after(herd, join), ruling) }
+}
+
+// The track that each point would be on after a join. An animal takes in a piece from the pile.
+spec fn tracks_after(herd: Herd, join: Join) -> [Track] {
+  (a, b) = (herd.tracks[join.from], herd.tracks[join.to])
+  kept = if herd.is_animal(b) { b } else { a }
+  herd.tracks.map(track => if track == a or track == b { kept } else { track })
 }
 
 spec fn is_last(tracks: [Track], id: PointId) -> Bool {
@@ -150,10 +158,21 @@ pub fn accept(edit herd: Herd, join: Join, top_speed: TopSpeed) -> ignorable Boo
     identical(herd, old herd)
   }
 
-  // None of her rulings is lost, and no animal loses its lane or its name.
-  claim every ruling in (old herd).confirmed { herd.confirmed.has(ruling) }
-  claim every ruling in (old herd).forbidden { herd.forbidden.has(ruling) }
-  claim every track, animal in (old herd).animals { herd.animals.get(track) == animal }
+  // No point is added, dropped or moved, and no other track changes.
+  claim identical(herd.recording, (old herd).recording)
+  claim if result { herd.tracks == tracks_after(old herd, join) }
+
+  // The join is confirmed, which protects it from later proposals. No other ruling comes or goes.
+  claim every ruling: Join {
+    herd.confirmed.has(ruling) == ((old herd).confirmed.has(ruling) or (result and ruling == join))
+  }
+
+  claim every ruling: Join {
+    herd.forbidden.has(ruling) == (old herd).forbidden.has(ruling)
+  }
+
+  // No animal gains or loses a lane or a name.
+  claim every track: Track { herd.animals.get(track) == (old herd).animals.get(track) }
 
   (a, b) =
     (herd.tracks.get(join.from) else return false, herd.tracks.get(join.to) else return false)

@@ -99,3 +99,9 @@ test "a join is made once, however often it's accepted" {
   expect accept(edit herd, join, 5) and not accept(edit herd, join, 5)
   expect spelled(herd, 0) == "a0 a1 a2 a3 a4 b6 b7 b8 b9" and herd.confirmed == [join]
 }
+
+test "a join that was proposed is refused once the top speed is lowered" {
+  var herd = in_three_pieces()
+  join = propose(herd, limits)[0].join
+  expect not accept(edit herd, join, 0.999) and herd == in_three_pieces()
+}
