@@ -3,7 +3,12 @@
 import extra/panes { Pane, Panes }
 import widgets/toasts
 import widgets/tooltips
+import ./rules/crossings
+import ./rules/herd { Herd }
+import ./rules/proposals
 import ./state/commands
+import ./state/editing
+import ./state/review
 import ./state/store
 import ./views/help
 import ./views/lanes
@@ -11,6 +16,15 @@ import ./views/map
 import ./views/side
 import ./views/top_bar
 import ./views/transport
+
+// Only an edit by hand may go against a ruling or the top speed. Everything else on the page has to
+// move points through the two functions that check a proposal as it's taken.
+claim never uses Herd.join except [editing.join, proposals.accept]
+claim never uses Herd.swap_tails except [editing.swap, crossings.swap]
+claim never uses Herd.cut except [editing.cut]
+
+// A forbidden join is allowed again only when she asks for that.
+claim never uses Herd.allow except [review.allow]
 
 // On a narrow screen the panels go below the lanes, which leaves those less room.
 fn first_layout() -> List<Pane> {

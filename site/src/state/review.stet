@@ -4,7 +4,7 @@ import ../rules/crossings { Crossing }
 import ../rules/herd { Join, Track }
 import ../rules/proposals { Limits, LongestGap, Proposal }
 import ../rules/recording { PointId, thousandths }
-import ../rules/speed { TopSpeed }
+import ../rules/speed { TopSpeed, is_reachable }
 import ../rules/study { Study }
 import ./camera
 import ./playback
@@ -32,6 +32,18 @@ pub live doubtful_crossings =
   crossings.doubtful(session.herd, session.paths, session.limits.top_speed)
 
 pub live open_crossing = @doubtful_crossings.first_where(it => @asked == [it.a, it.b])
+
+// The rules are proved for whatever limit they're given, so these check that they were given hers.
+tested claim @joins.all(proposal => keeps_to_her_speed(session.current, proposal.join))
+
+tested claim @doubtful_crossings.all(
+  crossing => crossing.swapped().all(join => keeps_to_her_speed(session.current, join))
+)
+
+fn keeps_to_her_speed(study: Study, join: Join) -> Bool {
+  (from, to) = (study.herd.point(join.from), study.herd.point(join.to))
+  is_reachable(from, to, study.herd.recording.rate, study.limits.top_speed)
+}
 
 fn extends_a_lane(join: Join) -> Bool {
   [join.from, join.to].any(id => session.herd.is_animal(session.herd.tracks[id]))

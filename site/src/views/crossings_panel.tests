@@ -12,6 +12,12 @@ fn open_crossing() -> BrowserTab {
   tab
 }
 
+fn set_top_speed(tab: BrowserTab, typed: Str) {
+  tab.click(role(:tab, "Joins 0"))
+  tab.type("Top speed (m/s)", typed)
+  tab.press("enter")
+}
+
 test "swapping a muddled crossing sends each animal along the dashes" {
   tab = open_crossing()
   expect tab.is_visible("They pass 0.5 m apart, and would run more smoothly along the dashes.")
@@ -37,4 +43,17 @@ test "an open question goes when its recording does" {
   tab.click("Review the crossings")
   tab.click("Redo")
   expect tab.count(css(".question, .proposed")) == 0 and entries(tab).size == 1
+}
+
+// Each step of the swap is just over 1.118 m, in a second.
+test "a crossing is listed only while its swap keeps to her top speed" {
+  tab = open_crossing()
+  set_top_speed(tab, "1.118")
+  tab.click(role(:tab, "Crossings 0"))
+  expect tab.is_visible("No crossings in doubt") and entries(tab).is_empty()
+  set_top_speed(tab, "1.119")
+  tab.click(role(:tab, "Crossings 1"))
+  tab.click("Review the crossings")
+  tab.click("Yes, swap tails")
+  expect tab.count(css(".coat-1 .piece")) == 2
 }
