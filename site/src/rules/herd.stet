@@ -91,6 +91,18 @@ pub fn Herd.restore(
   take confirmed: List<Join>,
   take forbidden: List<Join>,
 ) -> Herd? {
+  claim if result is some(herd) {
+    identical(herd.recording, old recording)
+      and herd.tracks == old tracks
+      and identical(herd.animals, old animals)
+      and herd.confirmed == old confirmed
+      and herd.forbidden == old forbidden
+  }
+
+  // Sound work is never refused.
+  claim (result is not none)
+    == is_sound((old recording).points, old tracks, old animals, old confirmed, old forbidden)
+
   if tracks.size != recording.points.size or not is_clash_free(recording.points, tracks) {
     return none
   }
@@ -102,13 +114,31 @@ pub fn Herd.restore(
   Herd { recording, tracks, animals, confirmed, forbidden, next_track }
 }
 
+spec fn is_sound(
+  points: [Point],
+  tracks: [Track],
+  animals: Map<Track, Animal>,
+  confirmed: [Join],
+  forbidden: [Join],
+) -> Bool {
+  tracks.size == points.size
+    and has_no_clash(points, tracks)
+    and every join in confirmed { has_ends_together(tracks, join) }
+    and every join in forbidden { has_ends_apart(tracks, join) }
+    and every track, _ in animals { tracks.has(track) }
+    and every track in tracks { track < Int.max_value() }
+}
+
 fn is_clash_free(points: [Point], tracks: [Track]) -> Bool {
   proved require points.size == tracks.size
-  claim if result { has_no_clash(points, tracks) }
+  claim result == has_no_clash(points, tracks)
 
   var taken = Set<(Track, Int)>()
   for id, track in tracks {
     invariant every earlier in 0..id { taken.has((tracks[earlier], points[earlier].frame)) }
+    invariant every pair in taken {
+      any earlier in 0..id { pair == (tracks[earlier], Int(points[earlier].frame)) }
+    }
 
     if taken.has((track, points[id].frame)) { return false }
     taken.add((track, points[id].frame))

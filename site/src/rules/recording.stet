@@ -35,14 +35,25 @@ pub type Recording {
   pub readonly pace: Int,       // A brisk speed for these animals, in millimeters a second.
 }
   claim @points.size > 0
-  claim every later in 0..@points.size {
-    every earlier in 0..later { @points[earlier].frame <= @points[later].frame }
+  claim is_in_order(@points)
+  // The stride isn't saved, so it has to follow from what is.
+  claim @stride == usual_stride(@points)
+
+spec fn is_in_order(points: [Point]) -> Bool {
+  every later in 0..points.size {
+    every earlier in 0..later { points[earlier].frame <= points[later].frame }
   }
+}
 
 // Puts the points in order of time. Returns none if there aren't any.
 pub fn Recording.of(take points: List<Point>, rate: FrameRate) -> Recording? {
   claim (result is none) == (old points).is_empty()
-  claim if result is some(recording) { is_permutation(recording.points, old points) }
+  claim if result is some(recording) {
+    is_permutation(recording.points, old points) and recording.rate == rate
+  }
+
+  // A point is known by its place in the list, so points that were saved keep their order.
+  claim if result is some(recording) and is_in_order(old points) { recording.points == old points }
 
   if points.is_empty() { return none }
   points.sort_by(point => point.frame)

@@ -45,3 +45,24 @@ pub fn restore(footage: Footage, work: Work) -> Study? {
   herd = try Herd.restore(recording, work.tracks, work.animals, work.confirmed, work.forbidden)
   Study { herd, water: work.water, limits: work.limits, is_sample: work.is_sample }
 }
+
+// Whatever study is saved, it's restored, and with all that she had done.
+pub proof fn comes_back(study: Study) {
+  claim if restore(footage_of(study), work_of(study)) returns restored {
+    restored is some(back) and is_same_work(back, study)
+  }
+}
+
+// This leaves out the pace, which is worked out afresh, and the number for the next cut's track.
+spec fn is_same_work(a: Study, b: Study) -> Bool {
+  a.herd.recording.points == b.herd.recording.points
+    and a.herd.recording.rate == b.herd.recording.rate
+    and a.herd.recording.stride == b.herd.recording.stride
+    and a.herd.tracks == b.herd.tracks
+    and a.herd.animals == b.herd.animals
+    and a.herd.confirmed == b.herd.confirmed
+    and a.herd.forbidden == b.herd.forbidden
+    and Study { ..a, herd: b.herd } == b
+}
+
+pub proof fn reads_back(part: Part) { claim json.try_decode<Part>(json.encode(part)) == part }

@@ -1,5 +1,6 @@
-import test_tabs { css, open_tab, wait }
-import ../page_helpers { entries, lane_names, latest_notice, open_with, paste }
+import tasks
+import test_tabs { BrowserTab, css, open_tab, role, wait }
+import ../page_helpers { bars, entries, lane_names, latest_notice, open_with, paste, table_of }
 import ../rules/helpers { walk }
 import ../rules/recording { Point }
 
@@ -63,4 +64,88 @@ test "damaged work is reported, and the page still works" {
   tab.click("Accept 183 clear joins")
   tab.reload()
   expect tab.is_visible("34 fragments")
+}
+
+fn set_field(tab: BrowserTab, label: Str, text: Str) {
+  tab.type(label, text)
+  tab.press("enter")
+}
+
+test "every ruling, name and setting outlasts a reload" {
+  tab = open_with(lost_twice())
+  tab.click("Accept 2 clear joins")
+  tab.click("Asha")
+  for frame in ["18", "3"] {
+    tab.type("Frame", frame)
+    tab.click("Cut here")
+  }
+
+  tab.click("Rename")
+  set_field(tab, "Name", "Torn ear")
+  set_field(tab, "Top speed (m/s)", "2.5")
+  set_field(tab, "Longest gap (s)", "7")
+  tab.click(role(:tab, "Results"))
+  set_field(tab, "Radius (m)", "6.5")
+  saved = tab.stored_file("study/work")?.text()
+
+  tab.reload()
+  expect lane_names(tab) == ["Torn ear"] and bars(tab, ".coat-1 .piece") == ["0-2"]
+  expect entries(tab).is_empty() and tab.is_visible("2 forbidden joins")
+  expect tab.value("Top speed (m/s)") == "2.5" and tab.value("Longest gap (s)") == "7"
+  tab.click(role(:tab, "Results"))
+  expect tab.value("Radius (m)") == "6.5"
+
+  // Saving again shows that what isn't on the screen, such as a confirmed join, came back too.
+  set_field(tab, "Radius (m)", "1")
+  expect tab.stored_file("study/work")?.text() != saved
+  set_field(tab, "Radius (m)", "6.5")
+  expect tab.stored_file("study/work")?.text() == saved
+}
+
+test "a paste that couldn't be saved is saved with the next edit" {
+  tab = open_with(walk("z", 0, 4, 0.0, 0.0))
+  tab.set_storage_full(true)
+  paste(tab, lost_twice())
+  tab.set_storage_full(false)
+  tab.click("Accept 2 clear joins")
+  tab.reload()
+  expect tab.texts(css(".progress p > *")) == ["18 points with 1 animal", "0 unassigned"]
+}
+
+test "work whose points are missing is reported, and the next edit saves both" {
+  tab = open_with(lost_twice())
+  tab.store_file("study/footage", none)
+  tab.reload()
+  expect latest_notice(tab) == "The saved work couldn't be read. Your next edit will replace it."
+  tab.click("Accept 183 clear joins")
+  tab.reload()
+  expect tab.is_visible("34 fragments")
+}
+
+test "work that was saved for another recording is reported, and isn't put on this one" {
+  tab = open_with(lost_twice())
+  work = tab.stored_file("study/work") else panic("a paste is saved")
+  paste(tab, walk("z", 0, 4, 0.0, 0.0))
+  tab.store_file("study/work", work.body)
+  expect latest_notice(tab) == "The saved work couldn't be read. Your next edit will replace it."
+  expect tab.texts(css(".progress p > *")) == ["5 points with 1 animal", "0 unassigned"]
+}
+
+test "when one tab pastes as another edits, both end up with the new recording" {
+  first = open_with(lost_twice())
+  second = open_tab("/")
+  first.type("Top speed (m/s)", "2")
+  second.click("Paste positions")
+  second.paste("Positions", table_of(walk("z", 0, 4, 0.0, 0.0)))
+  _ = tasks.map([first, second], tab => {
+    if tab == first { tab.press("enter") } else { tab.click("Open") }
+  })
+
+  wait(1s)
+  second.reload()
+  for tab in [first, second] {
+    expect tab.texts(css(".progress p > *")) == ["5 points with 1 animal", "0 unassigned"]
+  }
+
+  expect first.value("Top speed (m/s)") == second.value("Top speed (m/s)")
 }
