@@ -1,12 +1,7 @@
 #!/usr/bin/env node
 // Takes the largest table that the page allows through the built site, in Chromium: 200,000 points
 // in 5,000 fragments. It checks the figures at each stage, and prints how long each took.
-import assert from "node:assert/strict";
-import { spawn } from "node:child_process";
-import fs from "node:fs";
-import http from "node:http";
-import os from "node:os";
-import path from "node:path";
+import { startBrowser } from "./chromium.mjs";
 
 // Twenty animals walk round circles of their own, and each is lost for 2 frames in every 42.
 function table() {
@@ -23,43 +18,6 @@ function table() {
   }
   return rows.join("\n");
 }
-
-function serve(site) {
-  const types = { ".html": "text/html", ".js": "text/javascript", ".css": "text/css" };
-  return http
-    .createServer((request, response) => {
-      if (request.url === "/table.csv") return response.end(table());
-      const file = path.join(site, request.url === "/" ? "index.html" : request.url);
-      if (!fs.existsSync(file)) return response.writeHead(404).end();
-      response.setHeader("content-type", types[path.extname(file)] ?? "text/plain");
-      response.end(fs.readFileSync(file));
-    })
-    .listen(0, "127.0.0.1");
-}
-
-// Returns a function that sends Chromium a DevTools command, and waits for its result.
-function connect(browser) {
-  const waiting = new Map();
-  let received = "";
-  browser.stdio[4].on("data", (chunk) => {
-    const messages = (received + chunk).split("\0");
-    received = messages.pop();
-    for (const reply of messages.map((text) => JSON.parse(text))) waiting.get(reply.id)?.(reply);
-  });
-  return (method, params = {}, sessionId) =>
-    new Promise((resolve) => {
-      const id = waiting.size + 1;
-      waiting.set(id, (reply) => resolve(reply.result));
-      browser.stdio[3].write(JSON.stringify({ id, method, params, sessionId }) + "\0");
-    });
-}
-
-// These run in the page.
-const helpers = `
-  const frame = () => new Promise((done) => requestAnimationFrame(() => setTimeout(done)));
-  const shows = async (text) => { while (!document.body?.textContent.includes(text)) await frame(); await frame() };
-  const click = (text) => [...document.querySelectorAll("button")]
-    .find((button) => (button.ariaLabel ?? button.textContent).trim().startsWith(text)).click();`;
 
 const stages = {
   "open the page": `await shows("Paste positions")`,
@@ -83,29 +41,7 @@ const stages = {
   "undo that": `click("Undo"); await shows("200,000 points with 20 animals")`,
 };
 
-const server = serve(process.env.SITE);
-const profile = fs.mkdtempSync(path.join(os.tmpdir(), "largest-"));
-const flags = ["--headless", "--no-sandbox", "--remote-debugging-pipe", `--user-data-dir=${profile}`];
-const browser = spawn(process.env.CHROME_PATH ?? "chromium", [...flags, "--window-size=1280,800"], {
-  stdio: ["ignore", "ignore", "ignore", "pipe", "pipe"],
-});
-process.on("exit", () => browser.kill());
-setTimeout(() => assert.fail("a stage never finished"), 300_000).unref();
-
-await new Promise((listening) => server.once("listening", listening));
-const send = connect(browser);
-const { targetId } = await send("Target.createTarget", { url: "about:blank" });
-const { sessionId } = await send("Target.attachToTarget", { targetId, flatten: true });
-await send("Page.navigate", { url: `http://127.0.0.1:${server.address().port}/` }, sessionId);
-
-for (const [name, steps] of Object.entries(stages)) {
-  const started = Date.now();
-  const expression = `(async () => { ${helpers} ${steps} })()`;
-  const result = await send("Runtime.evaluate", { expression, awaitPromise: true }, sessionId);
-  assert.equal(result.exceptionDetails?.exception?.description, undefined, name);
-  console.log(`${name}: ${Date.now() - started} ms`);
-}
-
-server.close();
-browser.once("exit", () => fs.rmSync(profile, { recursive: true, force: true, maxRetries: 5 }));
-send("Browser.close");
+const browser = await startBrowser(table());
+const run = await browser.openTab();
+for (const [name, steps] of Object.entries(stages)) await run(name, steps);
+browser.close();
