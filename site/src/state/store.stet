@@ -19,19 +19,20 @@ task open_page {
 
 fn load() {
   @has_footage = false
-  if @parts.all.is_empty() and @parts.unreadable.is_empty() { return }
-  study = stored() else {
-    toasts.show(
-      "The saved work couldn't be read. Your next edit will replace it.",
-      kind: :error,
-      duration: 0s,
+  if @parts.is_unavailable {
+    return warn(
+      "The browser wouldn't open your saved work. Reload to try again, or your next edit may replace it."
     )
-    return
   }
 
+  if @parts.all.is_empty() and @parts.unreadable.is_empty() { return }
+  study =
+    stored() else return warn("The saved work couldn't be read. Your next edit will replace it.")
   @has_footage = true
   session.take_over(study)
 }
+
+fn warn(message: Str) { toasts.show(message, kind: :error, duration: 0s) }
 
 fn stored() -> Study? {
   :footage(footage) = try @parts.all.get("footage") else return none
