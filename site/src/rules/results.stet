@@ -16,6 +16,10 @@ pub data Total { track: Track, name: Text, at_water: F64, unseen: F64, tracked: 
 pub Total is fields.Fields
 
 pub fn totals(herd: Herd, paths: Map<Track, Path>, hole: WaterHole) -> List<Total> {
+  // Each animal has one row, with its own name and its own path's times.
+  claim is_permutation(result.map(total => total.track), herd.animals.keys())
+  claim every total in result { is_total_of(herd, paths[total.track], hole, total) }
+
   recording = herd.recording
   study.lanes(herd).map(track => {
     (stay, span) = (water.stay(recording, paths[track], hole), recording.span_of(paths[track]))
@@ -29,8 +33,27 @@ pub fn totals(herd: Herd, paths: Map<Track, Path>, hole: WaterHole) -> List<Tota
   })
 }
 
+spec fn is_total_of(herd: Herd, path: Path, hole: WaterHole, total: Total) -> Bool {
+  recording = herd.recording
+  tracked = herd.point(path[path.size - 1]).frame - herd.point(path[0]).frame
+  total.name == herd.animals[total.track].name
+    and is_in_seconds(total.at_water, water.frames_at_water(recording, path, hole), recording)
+    and is_in_seconds(total.unseen, water.frames_unseen(recording, path, hole), recording)
+    and is_in_seconds(total.tracked, tracked, recording)
+}
+
+// The rate is kept in thousandths of a frame a second.
+spec fn is_in_seconds(seconds: F64, frames: Int, recording: Recording) -> Bool {
+  identical(seconds, F64(frames) / (F64(recording.rate.units) / 1000.0))
+}
+
 // The seconds at the water that no animal has yet been given.
 pub fn left_in_pile(herd: Herd, paths: Map<Track, Path>, hole: WaterHole) -> F64 {
+  spec frames = paths.keys()
+    .filter(track => not herd.animals.has(track))
+    .sum(track => water.frames_at_water(herd.recording, paths[track], hole))
+  claim is_in_seconds(result, frames, herd.recording)
+
   loose = paths.keys().filter(track => not herd.is_animal(track))
   herd.recording.seconds(loose.sum(track => water.stay(herd.recording, paths[track], hole).frames))
 }

@@ -1,6 +1,7 @@
-import ./helpers { herd_of, name, walk }
+import ./helpers { herd_of, name, spelled, walk }
 import ./paths { paths_of }
 import ./reading
+import ./recording { Millimeters }
 
 fn rows(herd: Herd) -> List<List<Text>> {
   csv.rows(paths_csv(herd, paths_of(herd)), ',')[1..].list()
@@ -53,13 +54,7 @@ test "times are in seconds, and not in frames" {
 type Few = Int where 0 <= it <= 7
 type Edit = cut(Few, Few) | swap(Few, Few, Few) | join(Few, Few) | lane(Few) | pile(Few)
 
-test "after any edits, the file has each point once, and no animal twice in a frame" (
-  seen: List<(Few, Few)>,
-  edits: List<Edit>,
-) {
-  if seen.is_empty() { return }
-  var herd =
-    herd_of(List.filled_by(seen.size, i => walk("f{seen[i].0}", seen[i].1, seen[i].1, F64(i), 0.0)))
+fn apply(edit herd: Herd, edits: [Edit]) {
   for step in edits {
     match step {
       :cut(track, frame) => _ = herd.cut(track, frame)
@@ -69,10 +64,85 @@ test "after any edits, the file has each point once, and no animal twice in a fr
       :pile(track) => herd.send_to_pile(track)
     }
   }
+}
 
+test "after any edits, the file has each point once, and no animal twice in a frame" (
+  seen: List<(Few, Few)>,
+  edits: List<Edit>,
+) {
+  if seen.is_empty() { return }
+  var herd =
+    herd_of(List.filled_by(seen.size, i => walk("f{seen[i].0}", seen[i].1, seen[i].1, F64(i), 0.0)))
+  apply(edit herd, edits)
   all = rows(herd)
   expect all.filter(row => row[5] == "seen").map(row => row[3].to_int() else -1).sorted()
     == List.filled_by(seen.size, i => i)
   sightings = all.filter(row => row[0] != "").map(row => (row[0], row[1]))
   expect Set.of(sightings).size == sightings.size
+}
+
+// Reads a table at four frames a second, and edits it.
+fn mended(table: Str, edits: [Edit]) -> Herd {
+  var herd = study.Study(reading.read("frame,id,x,y\n{table}", 4, 1000).recording).herd
+  apply(edit herd, edits)
+  herd
+}
+
+fn number(cell: Str) -> F64 { cell.to_float() else panic("{cell} isn't a number") }
+
+test "each point is written where it was seen, to the millimeter, under its animal's name" (
+  seen: List<(Few, Few, Millimeters, Millimeters)>,
+  edits: List<Edit>,
+) {
+  if seen.is_empty() { return }
+  herd = mended(seen.map(((frame, id, x, y)) => "{frame},f{id},{x},{y}").join("\n"), edits)
+  written = rows(herd).filter(row => row[5] == "seen")
+  expect written
+      .map(row => (number(row[1]), row[6], number(row[3]), number(row[4])))
+      .map(it => "{it}")
+      .sorted()
+    == seen
+      .map(((frame, id, x, y)) => (F64(frame), "f{id}", F64(x) / 1000.0, F64(y) / 1000.0))
+      .map(it => "{it}")
+      .sorted()
+  for track, animal in herd.animals {
+    own = written.filter(row => row[0] == animal.name).map(row => "{row[6]}{row[1]}")
+    expect own.join(" ") == spelled(herd, track)
+  }
+}
+
+// This is the check that a reader of her paper could make. The ring is 4 m round (0, 0).
+test "the times that she downloads can be worked out from the paths that she downloads" (
+  seen: List<(Few, Few, Few)>,
+  edits: List<Edit>,
+) {
+  if seen.is_empty() { return }
+  herd = mended(seen.map(((frame, id, x)) => "{frame},f{id % 3},{1000 * x},0").join("\n"), edits)
+  hole = WaterHole { x: 0, y: 0, radius: 4000 }
+  times = csv.rows(water_csv(totals(herd, paths_of(herd), hole)), ',')[1..].list()
+  sightings = rows(herd).filter(row => row[5] == "seen" and row[0] != "")
+  expect Set.of(times.map(row => row[0])) == Set.of(sightings.map(row => row[0]))
+  for total in times {
+    own = sightings.filter(row => row[0] == total[0])
+    var seconds = 0.0
+    for i in 1..own.size {
+      if number(own[i - 1][3]) <= 4.0 and number(own[i][3]) <= 4.0 {
+        seconds += number(own[i][2]) - number(own[i - 1][2])
+      }
+    }
+
+    expect number(total[1]) == seconds
+    expect number(total[3]) == number(own[own.size - 1][2]) - number(own[0][2])
+  }
+}
+
+test "a tracker that reports every fifth frame has gaps only where it missed a report" {
+  table = [0, 5, 10, 25, 30].map(frame => "{frame},a,{frame},0").join("\n")
+  herd = mended(table, [])
+  expect rows(herd).map(row => "{row[1]} {row[3]} {row[5]}") == [
+    "0 0 seen", "5 0.005 seen", "10 0.01 seen", "15 0.015 filled", "20 0.02 filled",
+    "25 0.025 seen", "30 0.03 seen",
+  ]
+  hole = WaterHole { x: 0, y: 0, radius: 1000 }
+  expect water_csv(totals(herd, paths_of(herd), hole)).lines()[1] == "Asha,7.5,2.5,7.5"
 }

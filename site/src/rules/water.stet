@@ -32,6 +32,16 @@ pub data Stay { frames: Int = 0, unseen: Int = 0 }
 
 // The time from one sighting to the next counts if both are at the water.
 pub fn stay(recording: Recording, path: [PointId], water: WaterHole) -> Stay {
+  claim result.frames == frames_at_water(recording, path, water)
+  claim result.unseen == frames_unseen(recording, path, water)
+
+  // An animal that never leaves gets all of its time, and one that never comes gets none.
+  claim if path.size > 0 and every id in path { is_at(recording, id, water) } {
+    result.frames == recording.points[path[path.size - 1]].frame - recording.points[path[0]].frame
+  }
+
+  claim if every id in path { not is_at(recording, id, water) } { result == Stay {} }
+
   // No moment is counted twice, so she's never told that an animal drank for longer than it was
   // tracked.
   claim if is_in_order(recording, path) and path.size > 0 {
@@ -43,6 +53,9 @@ pub fn stay(recording: Recording, path: [PointId], water: WaterHole) -> Stay {
 
   var total = Stay {}
   for i in 1..path.size {
+    invariant total.frames == range_list(1, i).sum(j => counted(recording, path, water, j))
+    invariant total.unseen == range_list(1, i)
+      .sum(j => unseen_part(counted(recording, path, water, j), recording.stride))
     invariant if is_in_order(recording, path) and path.size > 0 {
       0
         <= total.unseen
@@ -56,6 +69,32 @@ pub fn stay(recording: Recording, path: [PointId], water: WaterHole) -> Stay {
   }
 
   total
+}
+
+spec fn is_at(recording: Recording, id: PointId, water: WaterHole) -> Bool {
+  recording.points.get(id) is some(point) and water.contains(point)
+}
+
+// The length of the step to a path's ith point, if it begins and ends at the water, or else zero.
+spec fn counted(recording: Recording, path: [PointId], water: WaterHole, i: Int) -> Int {
+  from = path.get(i - 1) else return 0
+  to = path.get(i) else return 0
+  if not is_at(recording, from, water) or not is_at(recording, to, water) { return 0 }
+  recording.points[to].frame - recording.points[from].frame
+}
+
+pub spec fn frames_at_water(recording: Recording, path: [PointId], water: WaterHole) -> Int {
+  range_list(1, path.size).sum(i => counted(recording, path, water, i))
+}
+
+pub spec fn frames_unseen(recording: Recording, path: [PointId], water: WaterHole) -> Int {
+  range_list(1, path.size)
+    .sum(i => unseen_part(counted(recording, path, water, i), recording.stride))
+}
+
+// A step of over one and a half strides is a gap, and all but one stride of it is unseen.
+spec fn unseen_part(frames: Int, stride: Int) -> Int {
+  if 2 * frames > 3 * stride { frames - stride } else { 0 }
 }
 
 spec fn is_in_order(recording: Recording, path: [PointId]) -> Bool {
