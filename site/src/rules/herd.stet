@@ -29,6 +29,9 @@ pub type Herd {
   claim every join in @forbidden { has_ends_apart(@tracks, join) }
   // No edit adds, drops or moves a point.
   claim every method { identical(@recording, old @recording) }
+  // The exported paths are told apart by name, and the pile's have none. If two animals shared a
+  // name, the file would have one animal in two places.
+  claim has_distinct_names(@animals)
   // No lane is ever empty.
   claim every track, _ in @animals { @tracks.has(track) }
   claim every track in @tracks { track < @next_track }
@@ -40,6 +43,15 @@ spec fn has_no_clash(points: [Point], tracks: [Track]) -> Bool {
       if i != j and tracks[i] == tracks[j] { points[i].frame != points[j].frame }
     }
   }
+}
+
+spec fn has_distinct_names(animals: Map<Track, Animal>) -> Bool {
+  every track, animal in animals { is_free(animals, track, animal.name) }
+}
+
+// Whether a track's animal may have this name.
+pub spec fn is_free(animals: Map<Track, Animal>, track: Track, name: Str) -> Bool {
+  name != "" and every other, animal in animals { other == track or animal.name != name }
 }
 
 // The claims use these two, and the code uses the next two, so that one slip can't change both.
@@ -63,6 +75,7 @@ fn is_unmade(tracks: [Track], join: Join) -> Bool {
 // in one frame, the second gets a track of its own, and so does a point that has no fragment.
 pub fn Herd.new(take recording: Frozen<Recording>) -> Herd {
   claim result.recording == old recording
+  claim result.animals.is_empty() and result.confirmed.is_empty() and result.forbidden.is_empty()
 
   var tracks = List<Track>(), next_track = 0
   var numbers = Map<Text, Track>(), taken = Set<(Track, Int)>()
@@ -110,6 +123,7 @@ pub fn Herd.restore(
   if not confirmed.all(join => is_made(tracks, join)) { return none }
   if not forbidden.all(join => is_unmade(tracks, join)) { return none }
   if not animals.all((track, _) => tracks.has(track)) { return none }
+  if not are_names_distinct(animals) { return none }
   next_track = try (try tracks.max()).checked_add(1)
   Herd { recording, tracks, animals, confirmed, forbidden, next_track }
 }
@@ -126,6 +140,7 @@ spec fn is_sound(
     and every join in confirmed { has_ends_together(tracks, join) }
     and every join in forbidden { has_ends_apart(tracks, join) }
     and every track, _ in animals { tracks.has(track) }
+    and has_distinct_names(animals)
     and every track in tracks { track < Int.max_value() }
 }
 
@@ -145,6 +160,15 @@ fn is_clash_free(points: [Point], tracks: [Track]) -> Bool {
   }
 
   true
+}
+
+fn are_names_distinct(animals: Map<Track, Animal>) -> Bool {
+  claim result == has_distinct_names(animals)
+
+  animals.all(
+    (track, animal) => animal.name != ""
+      and animals.all((other, it) => other == track or it.name != animal.name)
+  )
 }
 
 pub fn Herd.point(self, id: PointId) -> read Point { @recording.points[id] }
@@ -237,7 +261,12 @@ pub fn Herd.allow(edit self, join: Join) {
 
 // Makes a track an animal, or renames the one that it is.
 pub fn Herd.set_animal(edit self, track: Track, take animal: Animal) {
+  proved require is_free(@animals, track, animal.name)
   claim identical(self, Herd { ..old self, animals: @animals })
+  claim if @tracks.has(track) { @animals.get(track) == old animal }
+  claim every other: Track {
+    other == track or @animals.get(other) == (old @animals).get(other)
+  }
 
   if @tracks.has(track) { @animals[track] = animal }
 }
@@ -245,6 +274,9 @@ pub fn Herd.set_animal(edit self, track: Track, take animal: Animal) {
 pub fn Herd.send_to_pile(edit self, track: Track) {
   claim identical(self, Herd { ..old self, animals: @animals })
   claim not @is_animal(track)
+  claim every other: Track {
+    other == track or @animals.get(other) == (old @animals).get(other)
+  }
 
   _ = @animals.swap_remove(track)
 }

@@ -33,3 +33,12 @@ test "work that breaks a rule isn't restored" {
     animals: Map.of([9], track => (track, Animal { number: 0, name: "Nobody" })),
   }) is none
 }
+
+test "work in which two animals share a name, or one has none, isn't restored" {
+  (footage, work) = (footage_of(edited()), work_of(edited()))
+  for (name, is_sound) in [("Kito", true), ("Asha", false), ("", false)] {
+    var animals = copy work.animals
+    animals[1].name = name
+    expect (restore(footage, Work { ..work, animals }) is not none) == is_sound
+  }
+}

@@ -11,6 +11,8 @@ import ./water { WaterHole }
 pub data Study { herd: Herd, water: WaterHole, limits: Limits, is_sample: Bool = false }
 
 pub fn Study.new(take recording: Recording) -> Study {
+  claim result.herd.recording.value == old recording
+
   (hole, limits) = (water.guess(recording), first_limits(recording))
   var herd = Herd(Frozen.of(recording))
   for track in first_animals(herd) { add_animal(edit herd, track) }
@@ -60,6 +62,9 @@ const names: List<Text> = [
 
 // Gives a track from the pile a lane, with the first number and name that aren't in use.
 pub fn add_animal(edit herd: Herd, track: Track) {
+  claim if herd.tracks.has(track) { herd.is_animal(track) }
+  claim differs_only_in_lane(old herd, herd, track)
+
   if herd.is_animal(track) { return }
   var number: u32 = 0
   while herd.animals.any(
@@ -71,12 +76,24 @@ pub fn add_animal(edit herd: Herd, track: Track) {
   herd.set_animal(track, Animal { number, name: name_for(number) })
 }
 
+spec fn differs_only_in_lane(before: Herd, after: Herd, track: Track) -> Bool {
+  identical(after.recording, before.recording)
+    and after.tracks == before.tracks
+    and after.confirmed == before.confirmed
+    and after.forbidden == before.forbidden
+    and every other: Track {
+      other == track or after.animals.get(other) == before.animals.get(other)
+    }
+}
+
 fn name_for(number: u32) -> Text { names.get(number) else "Animal {number + 1}" }
 
 pub type NameRefusal = blank | taken
 
 // Names have to differ, since the exported paths are told apart by them.
 pub fn rename(edit herd: Herd, track: Track, typed: Str) fails NameRefusal {
+  claim differs_only_in_lane(old herd, herd, track)
+
   number = herd.animals.get(track)?.number else return
   name = unicode.trim(typed)
   if name.is_empty() { fail NameRefusal.blank }
