@@ -3,6 +3,7 @@ import widgets/toasts
 import ../rules/herd { Herd, Track }
 import ../rules/partners
 import ../rules/study { Study }
+import ../rules/warnings
 import ../rules/wording
 import ./playback
 import ./selection
@@ -64,23 +65,14 @@ pub fn rename(track: Track, name: Str) {
 
 // Her own edit may go against her earlier rulings or the top speed. It stands, but she's told.
 fn apply(take next: Herd, take notice: Text) {
-  withdrawn = count_withdrawn(session.herd, next)
-  leaps_before = count_leaps()
+  withdrawn = warnings.count_withdrawn(session.herd, next)
+  is_too_fast = warnings.has_new_leap(session.herd, next, session.limits.top_speed)
   playback.pause()
   session.commit_herd(next)
-  is_too_fast = count_leaps() > leaps_before
   if withdrawn > 0 {
     notice.add(" That withdrew {withdrawn.with_noun("earlier ruling", "earlier rulings")}.")
   }
 
   if is_too_fast { notice.add(" The new step is faster than the top speed.") }
   toasts.show(notice, kind: if withdrawn > 0 or is_too_fast { :warning } else { :success })
-}
-
-fn count_leaps() -> Int { session.strips.values().sum(strip => strip.leaps.size) }
-
-fn count_withdrawn(before: Herd, after: Herd) -> Int {
-  (confirmed, forbidden) = (Set.of(after.confirmed), Set.of(after.forbidden))
-  before.confirmed.count(ruling => not confirmed.has(ruling))
-    + before.forbidden.count(ruling => not forbidden.has(ruling))
 }

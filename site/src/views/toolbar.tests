@@ -116,3 +116,33 @@ test "a tap on the map picks an animal, and a tap on bare ground lets it go" {
   tab.pointer_up()
   expect tab.count(css(".tools")) == 0
 }
+
+test "a step that's too fast is pointed out, though it takes the place of another" {
+  tab = open_with(
+    walk("a", 0, 11, 0.0, 0.0, dx: 1.0)
+      + walk("b", 13, 14, 90.0, 0.0, dx: 1.0)
+      + walk("a", 16, 19, 93.0, 0.0, dx: 1.0)
+  )
+  tab.type("Top speed (m/s)", "3")
+  tab.press("enter")
+  tab.click("Asha")
+  expect tab.is_visible("1 step too fast")
+  pick(tab, "Join to", "#b")
+  expect latest_notice(tab) == "Joined #b to Asha. The new step is faster than the top speed."
+  tab.type("Frame", "17")
+  tab.click("Cut here")
+  expect latest_notice(tab) == "Cut Asha at 0:17.0. The rest is in the pile."
+}
+
+test "a swap or a cut through a confirmed join says that it withdrew her ruling" {
+  tab = open_pair()
+  tab.click("Accept 1 clear join")
+  tab.click("Bahati")
+  tab.type("Frame", "13")
+  pick(tab, "Swap tails with", "Asha")
+  expect latest_notice(tab)
+    == "Swapped the tails of Bahati and Asha at 0:13.0. That withdrew 1 earlier ruling."
+  tab.click("Cut here")
+  expect latest_notice(tab)
+    == "Cut Bahati at 0:13.0. The rest is in the pile. That withdrew 1 earlier ruling."
+}
