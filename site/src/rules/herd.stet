@@ -77,10 +77,22 @@ pub fn Herd.new(take recording: Frozen<Recording>) -> Herd {
   claim result.recording == old recording
   claim result.animals.is_empty() and result.confirmed.is_empty() and result.forbidden.is_empty()
 
+  // It never takes two of the tracker's fragments for one animal.
+  claim has_one_fragment_each(result.recording.points, result.tracks)
+
   var tracks = List<Track>(), next_track = 0
   var numbers = Map<Text, Track>(), taken = Set<(Track, Int)>()
   for id, point in recording.points {
     invariant tracks.size == id and has_no_clash(recording.points, tracks)
+    invariant has_one_fragment_each(recording.points, tracks)
+    invariant every name, track in numbers {
+      track < next_track
+        and every earlier in 0..id {
+          if tracks[earlier] == track { recording.points[earlier].fragment == name }
+        }
+        and every other, it in numbers { it != track or other == name }
+    }
+
     invariant every earlier, track in tracks {
       track < next_track and taken.has((track, recording.points[earlier].frame))
     }
@@ -94,6 +106,14 @@ pub fn Herd.new(take recording: Frozen<Recording>) -> Herd {
   }
 
   Herd { recording, tracks, next_track }
+}
+
+spec fn has_one_fragment_each(points: [Point], tracks: [Track]) -> Bool {
+  every i in 0..tracks.size {
+    every j in 0..tracks.size {
+      if tracks[i] == tracks[j] { points[i].fragment == points[j].fragment }
+    }
+  }
 }
 
 // Puts a saved herd back together, unless it breaks a rule.

@@ -48,6 +48,11 @@ test "too many fragments are refused" {
   expect complaint(rows.join("\n")) == "There are 5,001 fragments, and the page can take 5,000."
 }
 
+test "the point after the 200,000th is refused, and not dropped" {
+  rows = List.filled_by(200_001, i => "{i},a,0,0")
+  expect complaint(rows.join("\n")) == "Line 200001: the page can't take more than 200,000 points."
+}
+
 type Few = Int where 0 <= it <= 3
 
 test "every row becomes a point, even one that's repeated" (rows: List<(Few, Few, i32, i32)>) {

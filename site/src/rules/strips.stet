@@ -15,6 +15,9 @@ pub data Strip {
 }
 
 pub fn strips_of(herd: Herd, paths: Map<Track, Path>, top_speed: TopSpeed) -> Map<Track, Strip> {
+  claim every track: Track { result.has(track) == paths.has(track) }
+  claim every track, strip in result { strip.track == track and strip.points == paths[track].size }
+
   joined = Set.of(herd.confirmed.map(join => join.to))
   recording = herd.recording
   var strips = Map<Track, Strip>()

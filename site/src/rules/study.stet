@@ -106,6 +106,8 @@ pub fn rename(edit herd: Herd, track: Track, typed: Str) fails NameRefusal {
 
 // The animals' tracks, in the order of their lanes.
 pub fn lanes(herd: Herd) -> List<Track> {
+  claim is_permutation(result, herd.animals.keys())
+
   herd.animals.keys().sorted_by(track => herd.animals[track].number)
 }
 

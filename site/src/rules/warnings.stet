@@ -16,12 +16,22 @@ pub fn count_withdrawn(before: Herd, after: Herd) -> Int {
 pub fn has_new_leap(before: Herd, after: Herd, top_speed: TopSpeed) -> Bool {
   claim result == any join in after.confirmed {
     not before.confirmed.has(join)
-      and not is_reachable(after.point(join.from), after.point(join.to), after.recording.rate, top_speed)
+      and not is_reachable(
+        after.point(join.from),
+        after.point(join.to),
+        after.recording.rate,
+        top_speed,
+      )
   }
 
   earlier = Set.of(before.confirmed)
   after.confirmed.any(
     join => not earlier.has(join)
-      and not is_reachable(after.point(join.from), after.point(join.to), after.recording.rate, top_speed)
+      and not is_reachable(
+        after.point(join.from),
+        after.point(join.to),
+        after.recording.rate,
+        top_speed,
+      )
   )
 }

@@ -66,3 +66,15 @@ test "Space plays and pauses, and ? opens the help" {
   tab.press("?")
   expect tab.is_visible("Play") and tab.is_visible("How to mend tracks")
 }
+
+test "the last 100 steps can be undone" {
+  set_time_limit(120s)
+  tab = open_with(walk("a", 0, 1, 0.0, 0.0) + walk("b", 0, 1, 0.0, 2.0))
+  tab.type("Frame", "0")
+  for key in ["down", "right"] { tab.press(key) }
+  for _ in 0..100 { tab.press("s") }
+  for _ in 0..99 { tab.press("ctrl+z") }
+  expect tab.is_enabled("Undo")
+  tab.press("ctrl+z")
+  expect tab.is_disabled("Undo") and lane_names(tab) == ["Asha", "Bahati"]
+}

@@ -21,6 +21,12 @@ pub live lanes = study.lanes(@herd).filter_map(track => @strips.get(track))
 pub live pile = @strips.values().filter(strip => not @herd.is_animal(strip.track))
 pub live pile_points = @pile.sum(strip => strip.points)
 
+// Each track is shown once, in a lane or in the pile, and between them they have every point.
+tested claim (@lanes + @pile).map(strip => strip.track).sorted()
+  == Set.of(@herd.tracks).keys().sorted()
+
+tested claim @lanes.sum(strip => strip.points) + @pile_points == @recording.points.size
+
 pub fn label(track: Track) -> Text { wording.label(@herd, (@paths.get(track) else return "")[0]) }
 
 // Every change that she makes comes through here, as one step to undo.
