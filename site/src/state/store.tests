@@ -149,3 +149,10 @@ test "when one tab pastes as another edits, both end up with the new recording" 
 
   expect first.value("Top speed (m/s)") == second.value("Top speed (m/s)")
 }
+
+test "a Redo is saved too" {
+  tab = open_with(lost_twice())
+  for button in ["Accept 2 clear joins", "Undo", "Redo"] { tab.click(button) }
+  tab.reload()
+  expect tab.texts(css(".progress p > *")) == ["18 points with 1 animal", "0 unassigned"]
+}

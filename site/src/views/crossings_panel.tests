@@ -33,6 +33,9 @@ test "keeping a crossing changes no path, and Undo asks again" {
   asha = line(tab, ".whole.coat-1")
   tab.click("No, keep them")
   expect line(tab, ".whole.coat-1") == asha and tab.is_visible("No crossings in doubt")
+
+  // A lane's bar breaks at a confirmed join, and she has confirmed one for each animal.
+  expect tab.count(css(".coat-1 .piece")) == 2 and tab.count(css(".coat-2 .piece")) == 2
   tab.click("Undo")
   expect entries(tab).size == 1
 }

@@ -1,4 +1,4 @@
-import test_tabs { BrowserTab, css, open_tab, wait }
+import test_tabs { BrowserTab, css, in_row, open_tab, wait }
 import ../page_helpers { bars, entries, latest_notice, line, open_with }
 import ../rules/helpers { walk }
 
@@ -85,4 +85,16 @@ test "Skip goes round the list, and changes nothing" {
   }
 
   expect entries(tab).size == 3
+}
+
+test "allowing one forbidden join leaves the others forbidden" {
+  tab = open_three()
+  for name in ["Chiku", "Asha"] {
+    tab.click(css(".entry", showing: name))
+    tab.click("No, forbid it")
+  }
+
+  tab.click("2 forbidden joins")
+  tab.click(in_row("Chiku", "Allow"))
+  expect tab.texts(css(".forbidden .tag")) == ["Asha", "#p"]
 }

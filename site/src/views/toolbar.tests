@@ -146,3 +146,16 @@ test "a swap or a cut through a confirmed join says that it withdrew her ruling"
   expect latest_notice(tab)
     == "Cut Bahati at 0:13.0. The rest is in the pile. That withdrew 1 earlier ruling."
 }
+
+test "what's too fast goes by the top speed that she has set" {
+  tab = open_with(walk("a", 0, 11, 0.0, 0.0, dx: 1.0) + walk("b", 12, 19, 13.0, 0.0, dx: 1.0))
+  tab.type("Top speed (m/s)", "1.999")
+  tab.press("enter")
+  tab.click("Asha")
+  pick(tab, "Join to", "#b")
+  expect latest_notice(tab) == "Joined #b to Asha. The new step is faster than the top speed."
+  expect tab.count(css(".leap")) == 1
+  tab.type("Top speed (m/s)", "2")
+  tab.press("enter")
+  expect tab.count(css(".leap")) == 0
+}

@@ -1,4 +1,5 @@
-import test_tabs { BrowserTab, css, role }
+import csv
+import test_tabs { BrowserTab, css, open_tab, role }
 import ../page_helpers { bars, open_with }
 import ../rules/helpers { walk }
 
@@ -79,4 +80,17 @@ test "a drag that's interrupted leaves the ring where it was" {
   expect tab.value("Center x (m)") != "10"
   tab.cancel_touch()
   expect tab.value("Center x (m)") == "10"
+}
+
+test "the file has the times that the table shows, for every animal of the sample" {
+  tab = open_tab("/")
+  tab.click("Accept 183 clear joins")
+  tab.click(role(:tab, "Results"))
+  tab.click("Download the times")
+  rows = csv.rows(tab.downloads()[0].text(), ',')[1..].map(row => {
+    (at_water, unseen) = (row[1].to_float() else -1.0, row[2].to_float() else -1.0)
+    "{row[0]} {clock(at_water)} {clock(unseen)}"
+  })
+
+  expect rows.size == 8 and rows.join(" ") == times(tab)
 }
