@@ -200,6 +200,7 @@ fn steps_between(tracks: [Track], a: Track, b: Track) -> List<Join> {
 
   var steps = List<Join>(), latest: PointId? = none
   for id, track in tracks {
+    // `steps` has the seams so far, and `latest` is the last point so far on either track.
     invariant every step: Join {
       steps.has(step) == (step.to < id and is_seam(tracks, step, a, b))
     }

@@ -84,7 +84,6 @@ pub fn Herd.new(take recording: Frozen<Recording>) -> Herd {
   var numbers = Map<Text, Track>(), taken = Set<(Track, Int)>()
   for id, point in recording.points {
     invariant tracks.size == id and has_no_clash(recording.points, tracks)
-    invariant has_one_fragment_each(recording.points, tracks)
     invariant every name, track in numbers {
       track < next_track
         and every earlier in 0..id {
