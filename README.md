@@ -29,29 +29,49 @@ The page opens on a simulated herd of zebra, in 225 fragments. Press `?` for hel
 
 ## The rules
 
-These are proved for every input, in site/src/rules.
+These are proved for every input, in site/src/rules. A proof says nothing about a call that panics,
+which on this page ends that one edit.
 
 - **No animal is in two places in one frame.** That holds for every edit, for the pile's fragments
   too, and for work that's read back from storage. A join by hand is checked against it on every
-  call, and two tracks are refused only if they share a frame.
+  call, and two tracks are refused only if they share a frame. No two animals share a name, which is
+  what tells them apart in the exported files.
 - **Every observed point belongs to exactly one animal, or to the pile.** No edit adds, drops or
-  moves a point, and each is in exactly one of the paths that the page draws from. Reading the
-  points from a table, drawing them and writing them to a file are only tested.
+  moves a point. A cut, swap or join, whether it's hers or a proposal's, changes just the tracks that
+  it names. Each point is in exactly one of the paths that the page draws from. Reading the points
+  from a table, drawing them and writing them to a file are only tested.
 - **A proposed join keeps to the top speed,** on a straight line, in exact whole numbers. So do both
-  joins of a proposed swap.
+  joins of a proposed swap. That the page passes these rules the speed that she set is only tested.
 - **A proposal never overrides a ruling.** The ends of a confirmed join are always on one track, and
-  those of a forbidden join never are, even by way of a third fragment. Taking a proposal loses no
-  ruling, and a proposed join runs only from the end of one track to the start of another. Each
-  proposal is checked again as it's taken.
-- **A track's time at the water is never more than the time that it was tracked.** The figure itself
-  is only tested.
+  those of a forbidden join never are, even by way of a third fragment. A proposed join runs only
+  from the end of one track to the start of another, and never makes one animal of two. Each proposal
+  is checked again as it's taken, and is refused only if it no longer passes. Taking it confirms the
+  joins that it makes, and adds or loses no other ruling.
+- **Her own edit withdraws only the rulings that it goes against.** A cut forbids the step that it
+  cuts, and a swap or a join confirms the steps that it makes. Naming an animal, or sending it to the
+  pile, changes no track, no confirmed or forbidden join, and no other animal.
+- **Saved work comes back as it was,** with the same points, tracks, animals, rulings, ring and
+  limits, and is never refused if it's whole. Its JSON reads back as it was written. That the page
+  saves each change, and that the browser keeps it, are only tested.
+- **Each animal has one row of results, with its own time at the water.** That's the sum of its steps
+  that begin and end in the ring, divided by the frame rate. The unseen part, the time tracked and the
+  time left in the pile are proved in the same way. An animal that never leaves the ring gets all of
+  its time, and none gets more than it was tracked for. Finding the usual step between sightings,
+  which decides what's unseen, is only tested. So are rounding the times, showing them and writing
+  them to a file.
+
+The compiler also checks that the page can cut, swap or join only through her edits by hand, or
+through the two functions that check a proposal.
 
 It isn't proved that the page proposes anything, or that what it proposes is right. That's tested on
 hand-made cases and on simulated herds, where over three quarters of the joins are called clear, and
-at most one in a hundred of those is wrong. It hasn't been tried on a real tracker's output.
+at most one in a hundred of those is wrong. It hasn't been tried on a real tracker's output. The
+longest gap is only tested too.
 
-Everything that the page shows, and its gestures, keys, Undo and saving, are only tested.
-test/largest.mjs takes the largest table through the built site, and needs node and Chromium.
+Everything that the page shows, and its gestures, keys and Undo, are only tested. After every event in
+a page test, each listed proposal is held to her top speed, and the lanes and the pile have to hold
+every point once. The scripts in test/ run the built site, and need node and Chromium. One takes the
+largest table through it, and the other has the browser refuse its storage.
 
 ## What the brief left open
 
@@ -69,6 +89,10 @@ test/largest.mjs takes the largest table through the built site, and needs node 
 - **A table** may have 200,000 points in 5,000 fragments. At that size, an edit takes up to a second,
   and accepting every join at once about 15.
 - **One recording is kept at a time.** Pasting another can be undone until the page is reloaded.
+- **Saved work that can't be read** is reported, whether it's damaged or the browser won't open it.
+  The next edit then replaces it.
+- **Tabs share the work,** and if two save at the same moment, the later one wins. If one pastes just
+  as another edits the old recording, the saved work may not fit the saved points, and be lost.
 
 ## The code
 
