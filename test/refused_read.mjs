@@ -4,8 +4,12 @@
 import assert from "node:assert/strict";
 import { startBrowser } from "./chromium.mjs";
 
-const refuse = `IDBFactory.prototype.open = () => { throw new DOMException("", "UnknownError") }`;
+const refuse = `
+  const works = IDBFactory.prototype.open;
+  IDBFactory.prototype.open = () => { throw new DOMException("", "UnknownError") };
+  window.relent = () => { IDBFactory.prototype.open = works }`;
 const notices = `return [...document.querySelectorAll(".toast")].map((it) => it.textContent).join()`;
+const pile = `return document.querySelector(".pile-name small").textContent`;
 
 const browser = await startBrowser();
 const first = await browser.openTab();
@@ -20,6 +24,13 @@ assert.match(
   /The browser wouldn't open your saved work\. Reload to try again, or your next edit may replace it\./,
 );
 
+await refused(
+  "edit the sample once the storage is back",
+  `relent(); click("Asha"); await shows("Cut here"); click("Send to pile"); await shows("218 fragments");
+  await new Promise((saved) => setTimeout(saved, 1000))`,
+);
+
 const again = await browser.openTab();
-assert.equal(await again("open it again", `await shows("34 fragments"); ${notices}`), "");
+assert.equal(await again("open it again", `await shows("Unassigned"); ${notices}`), "");
+assert.equal(await again("count the pile", pile), "34 fragments");
 browser.close();
