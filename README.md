@@ -89,8 +89,8 @@ largest table through it, and the other has the browser refuse its storage.
 - **A table** may have 200,000 points in 5,000 fragments. At that size, an edit takes up to a second,
   and accepting every join at once about 15.
 - **One recording is kept at a time.** Pasting another can be undone until the page is reloaded.
-- **Saved work that can't be read** is reported, whether it's damaged or the browser won't open it.
-  The next edit then replaces it.
+- **Saved work that can't be read** is reported. If it's damaged, the next edit replaces it. If the
+  browser won't open it, nothing is saved until it does.
 - **Tabs share the work,** and if two save at the same moment, the later one wins. If one pastes just
   as another edits the old recording, the saved work may not fit the saved points, and be lost.
 

@@ -33,7 +33,7 @@ for (const method of ["IDBFactory.prototype.open", "IDBDatabase.prototype.transa
     const refused = await browser.openTab(refuse(method));
     assert.match(
       await refused(`open without ${method}`, `await shows("217 fragments"); ${notices}`),
-      /The browser wouldn't open your saved work\. Reload to try again, or your next edit may replace it\./,
+      /The browser wouldn't open your saved work, so changes here aren't saved\. Reload to try again\./,
     );
     await refused(change, `relent(); ${steps}; await new Promise((saved) => setTimeout(saved, 500))`);
 

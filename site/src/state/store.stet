@@ -21,7 +21,7 @@ fn load() {
   @has_footage = false
   if @parts.is_unavailable {
     return warn(
-      "The browser wouldn't open your saved work. Reload to try again, or your next edit may replace it."
+      "The browser wouldn't open your saved work, so changes here aren't saved. Reload to try again."
     )
   }
 
@@ -42,6 +42,8 @@ fn stored() -> Study? {
 
 // The two parts are stored together or not at all, since there's no wait between them.
 pub fn save(study: Study, has_new_recording: Bool) {
+  // The browser may still have work that it wouldn't read, and a save would replace that.
+  if @parts.is_unavailable { return }
   if has_new_recording or not @has_footage or @parts.has_failed {
     @parts.set("footage", :footage(saving.footage_of(study)))
   }
