@@ -156,3 +156,17 @@ test "a Redo is saved too" {
   tab.reload()
   expect tab.texts(css(".progress p > *")) == ["18 points with 1 animal", "0 unassigned"]
 }
+
+// A full store holds the first tab's save back until after the second tab's.
+test "joins that are saved late aren't put on a recording that another tab has pasted" {
+  first = open_with(lost_twice())
+  second = open_tab("/")
+  first.set_storage_full(true)
+  first.click("Accept 2 clear joins")
+  first.set_storage_full(false)
+  paste(second, walk("y", 0, 9, 0.0, 0.0) + walk("z", 12, 19, 900.0, 0.0))
+  wait(1s)
+  set_field(first, "Longest gap (s)", "7")
+  second.reload()
+  expect second.texts(css(".progress p > *")) == ["10 points with 1 animal", "8 unassigned"]
+}
