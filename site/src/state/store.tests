@@ -170,3 +170,35 @@ test "joins that are saved late aren't put on a recording that another tab has p
   second.reload()
   expect second.texts(css(".progress p > *")) == ["10 points with 1 animal", "8 unassigned"]
 }
+
+fn shown(tab: BrowserTab) -> List<Text> {
+  tab.texts(css("header .summary, .progress p > *, .grid-note"))
+}
+
+type Change = join | undo | paste
+
+test "whichever tab saves last, what's kept is a study that one of them had" (
+  late_change: Change,
+  has_as_many_points: Bool,
+) {
+  set_time_limit(120s)
+  late = open_with(lost_twice())
+  prompt = open_tab("/")
+  late.set_storage_full(true)
+  match late_change {
+    :join => late.click("Accept 2 clear joins")
+    :undo => late.click("Undo")
+    :paste => paste(late, walk("w", 0, 17, 0.0, 0.0))
+  }
+
+  late.set_storage_full(false)
+  unsaved = shown(late)
+  first_frame = if has_as_many_points { 12 } else { 15 }
+  paste(prompt, walk("y", 0, 8, 0.0, 0.0) + walk("z", first_frame, 20, 900.0, 0.0))
+  had = [unsaved, shown(prompt)]
+  wait(1s)
+  set_field(late, "Longest gap (s)", "7")
+  prompt.reload()
+  expect had.has(shown(prompt)) and shown(late) == shown(prompt)
+  expect prompt.value("Longest gap (s)") == "7" and latest_notice(prompt) == ""
+}
