@@ -92,7 +92,7 @@ largest table through it, and the other has the browser refuse its storage.
 - **Saved work that can't be read** is reported. If it's damaged, the next edit replaces it. If the
   browser won't open it, nothing is saved until it does.
 - **Tabs share the work,** and if two save at the same moment, the later one wins. If one pastes just
-  as another edits the old recording, the saved work may not fit the saved points, and be lost.
+  as another edits the old recording, the paste wins. Undo doesn't go back past another tab's change.
 
 ## The code
 

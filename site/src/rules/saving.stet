@@ -7,7 +7,12 @@ import ./recording { FrameRate, Point, Recording }
 import ./study { Study }
 import ./water { WaterHole }
 
-pub data Footage { points: List<Point>, rate: FrameRate }
+// `id` is new each time that points are saved. Those that an earlier version saved have none.
+pub data Footage { points: List<Point>, rate: FrameRate, id: Text = "" }
+
+// Work is kept under its points' id, so a tab that hasn't yet heard of a new recording can't put
+// its own work on that.
+pub fn work_key(footage_id: Str) -> Text { "work{footage_id}" }
 
 pub data Work {
   tracks: List<Int>,
@@ -22,8 +27,8 @@ pub data Work {
 pub type Part = footage(Footage) | work(Work)
 pub Part is Json
 
-pub fn footage_of(study: Study) -> Footage {
-  Footage { points: study.herd.recording.points, rate: study.herd.recording.rate }
+pub fn footage_of(study: Study, id: Str) -> Footage {
+  Footage { points: study.herd.recording.points, rate: study.herd.recording.rate, id }
 }
 
 pub fn work_of(study: Study) -> Work {
@@ -47,8 +52,8 @@ pub fn restore(footage: Footage, work: Work) -> Study? {
 }
 
 // Whatever study is saved, it's restored, and with all that she had done.
-pub proof fn comes_back(study: Study) {
-  claim if restore(footage_of(study), work_of(study)) returns restored {
+pub proof fn comes_back(study: Study, id: Str) {
+  claim if restore(footage_of(study, id), work_of(study)) returns restored {
     restored is some(back) and is_same_work(back, study)
   }
 }

@@ -10,13 +10,13 @@ fn edited() -> Study {
 test "a study comes back from JSON as it was" {
   study = edited()
   :footage(footage) =
-    json.decode<Part>(json.encode(Part.footage(footage_of(study)))) else panic("it's footage")
+    json.decode<Part>(json.encode(Part.footage(footage_of(study, "1")))) else panic("it's footage")
   :work(work) = json.decode<Part>(json.encode(Part.work(work_of(study)))) else panic("it's work")
   expect restore(footage, work) == study
 }
 
 test "work that breaks a rule isn't restored" {
-  (footage, work) = (footage_of(edited()), work_of(edited()))
+  (footage, work) = (footage_of(edited(), "1"), work_of(edited()))
   plain = Work { ..work, animals: Map(), confirmed: [], forbidden: [] }
   expect restore(footage, plain) is not none
   expect restore(footage, Work { ..plain, tracks: work.tracks[1..].list() }) is none
@@ -35,7 +35,7 @@ test "work that breaks a rule isn't restored" {
 }
 
 test "work in which two animals share a name, or one has none, isn't restored" {
-  (footage, work) = (footage_of(edited()), work_of(edited()))
+  (footage, work) = (footage_of(edited(), "1"), work_of(edited()))
   for (name, is_sound) in [("Kito", true), ("Asha", false), ("", false)] {
     var animals = copy work.animals
     animals[1].name = name

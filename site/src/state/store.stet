@@ -1,4 +1,5 @@
 // Keeps the study in the browser between visits, and the same in every tab.
+import page
 import storage
 import widgets/toasts
 import ../rules/saving { Part }
@@ -9,8 +10,8 @@ live parts = storage.records<Part>("study", on.outside_change: load())
 
 pub live is_loading = @parts.is_loading
 
-// Whether the store has the points of the study that's open.
-var has_footage = false
+// The id under which the store has the points of the study that's open, if it has them.
+var footage_id: Text? = none
 
 task open_page {
   await until not @is_loading
@@ -18,7 +19,7 @@ task open_page {
 }
 
 fn load() {
-  @has_footage = false
+  @footage_id = none
   if @parts.is_unavailable {
     return warn(
       "The browser wouldn't open your saved work, so changes here aren't saved. Reload to try again."
@@ -26,28 +27,37 @@ fn load() {
   }
 
   if @parts.all.is_empty() and @parts.unreadable.is_empty() { return }
-  study =
+  (id, study) =
     stored() else return warn("The saved work couldn't be read. Your next edit will replace it.")
-  @has_footage = true
+  @footage_id = id
   session.take_over(study)
 }
 
 fn warn(message: Str) { toasts.show(message, kind: :error, duration: 0s) }
 
-fn stored() -> Study? {
+fn stored() -> (Text, Study)? {
   :footage(footage) = try @parts.all.get("footage") else return none
-  :work(work) = try @parts.all.get("work") else return none
-  saving.restore(footage, work)
+  :work(work) = try @parts.all.get(saving.work_key(footage.id)) else return none
+  (footage.id, try saving.restore(footage, work))
 }
 
 // The two parts are stored together or not at all, since there's no wait between them.
 pub fn save(study: Study, has_new_recording: Bool) {
   // The browser may still have work that it wouldn't read, and a save would replace that.
   if @parts.is_unavailable { return }
-  if has_new_recording or not @has_footage or @parts.has_failed {
-    @parts.set("footage", :footage(saving.footage_of(study)))
+  if has_new_recording { @footage_id = none }
+  id = copy (@footage_id else replace_footage(study))
+  @parts.set(saving.work_key(id), :work(saving.work_of(study)))
+  @footage_id = id
+}
+
+// Returns the new id.
+fn replace_footage(study: Study) -> Text {
+  for key in @parts.all.keys() + @parts.unreadable {
+    if key != "footage" { @parts.remove(key) }
   }
 
-  @parts.set("work", :work(saving.work_of(study)))
-  @has_footage = true
+  id = page.uuid()
+  @parts.set("footage", :footage(saving.footage_of(study, id)))
+  id
 }

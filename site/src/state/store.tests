@@ -1,3 +1,4 @@
+import json
 import tasks
 import test_tabs { BrowserTab, css, open_tab, role, wait }
 import ../page_helpers { bars, entries, lane_names, latest_notice, open_with, paste, table_of }
@@ -11,6 +12,14 @@ fn lost_twice() -> List<Point> {
     + walk("b", 11, 14, 11.0, 0.0, dx: 1.0)
     + walk("c", 16, 19, 16.0, 0.0, dx: 1.0)
 }
+
+fn stored_footage(tab: BrowserTab) -> saving.Footage {
+  file = tab.stored_file("study/footage") else panic("a paste is saved")
+  :footage(footage) = json.decode<Part>(file.text()) else panic("it's footage")
+  footage
+}
+
+fn work_file(tab: BrowserTab) -> Text { "study/{saving.work_key(stored_footage(tab).id)}" }
 
 test "the recording, the joins and the rulings outlast a reload" {
   tab = open_with(lost_twice())
@@ -58,7 +67,7 @@ test "two tabs take turns, and neither's Undo erases the other's work" {
 
 test "damaged work is reported, and the page still works" {
   tab = open_with(lost_twice())
-  tab.store_file("study/work", "[".bytes)
+  tab.store_file(work_file(tab), "[".bytes)
   tab.reload()
   expect latest_notice(tab) == "The saved work couldn't be read. Your next edit will replace it."
   tab.click("Accept 183 clear joins")
@@ -86,7 +95,7 @@ test "every ruling, name and setting outlasts a reload" {
   set_field(tab, "Longest gap (s)", "7")
   tab.click(role(:tab, "Results"))
   set_field(tab, "Radius (m)", "6.5")
-  saved = tab.stored_file("study/work")?.text()
+  saved = tab.stored_file(work_file(tab))?.text()
 
   tab.reload()
   expect lane_names(tab) == ["Torn ear"] and bars(tab, ".coat-1 .piece") == ["0-2"]
@@ -97,9 +106,9 @@ test "every ruling, name and setting outlasts a reload" {
 
   // Saving again shows that what isn't on the screen, such as a confirmed join, came back too.
   set_field(tab, "Radius (m)", "1")
-  expect tab.stored_file("study/work")?.text() != saved
+  expect tab.stored_file(work_file(tab))?.text() != saved
   set_field(tab, "Radius (m)", "6.5")
-  expect tab.stored_file("study/work")?.text() == saved
+  expect tab.stored_file(work_file(tab))?.text() == saved
 }
 
 test "a paste that couldn't be saved is saved with the next edit" {
@@ -124,9 +133,9 @@ test "work whose points are missing is reported, and the next edit saves both" {
 
 test "work that was saved for another recording is reported, and isn't put on this one" {
   tab = open_with(lost_twice())
-  work = tab.stored_file("study/work") else panic("a paste is saved")
+  work = tab.stored_file(work_file(tab)) else panic("a paste is saved")
   paste(tab, walk("z", 0, 4, 0.0, 0.0))
-  tab.store_file("study/work", work.body)
+  tab.store_file(work_file(tab), work.body)
   expect latest_notice(tab) == "The saved work couldn't be read. Your next edit will replace it."
   expect tab.texts(css(".progress p > *")) == ["5 points with 1 animal", "0 unassigned"]
 }
@@ -177,13 +186,18 @@ fn shown(tab: BrowserTab) -> List<Text> {
 
 type Change = join | undo | paste
 
-test "whichever tab saves last, what's kept is a study that one of them had" (
-  late_change: Change,
-  has_as_many_points: Bool,
-) {
-  set_time_limit(120s)
-  late = open_with(lost_twice())
-  prompt = open_tab("/")
+test "whichever tab saves last, what's kept is a study that one of them had" {
+  set_time_limit(5m)
+  for late_change in Change.all {
+    for has_as_many_points in [true, false] { race(late_change, has_as_many_points) }
+  }
+}
+
+fn race(late_change: Change, has_as_many_points: Bool) {
+  browser = "{late_change.name}-{has_as_many_points}"
+  late = open_tab("/", browser: browser)
+  paste(late, lost_twice())
+  prompt = open_tab("/", browser: browser)
   late.set_storage_full(true)
   match late_change {
     :join => late.click("Accept 2 clear joins")
@@ -201,4 +215,20 @@ test "whichever tab saves last, what's kept is a study that one of them had" (
   prompt.reload()
   expect had.has(shown(prompt)) and shown(late) == shown(prompt)
   expect prompt.value("Longest gap (s)") == "7" and latest_notice(prompt) == ""
+  for tab in [late, prompt] { tab.close() }
+}
+
+test "work that was saved with no id is opened and edited, and goes when it's replaced" {
+  tab = open_with(lost_twice())
+  work = tab.stored_file(work_file(tab)) else panic("a paste is saved")
+  footage = tab.stored_file("study/footage") else panic("a paste is saved")
+  without_id = footage.text().replace(",\"id\":\"{stored_footage(tab).id}\"", "")
+  tab.store_file("study/work", work.body)
+  tab.store_file("study/footage", without_id.bytes)
+  tab.reload()
+  tab.click("Accept 2 clear joins")
+  tab.reload()
+  expect tab.is_visible("0 unassigned") and work_file(tab) == "study/work"
+  paste(tab, walk("z", 0, 4, 0.0, 0.0))
+  expect tab.stored_file("study/work") is none
 }
