@@ -65,3 +65,9 @@ test "every row becomes a point, even one that's repeated" (rows: List<(Few, Few
 }
 
 test "any text is read or refused" (text: Text) { _ = complaint(text) }
+
+test "a thousands separator isn't taken for a decimal mark" {
+  expect complaint("frame\tid\tx\ty\n999\ta\t5\t0\n1,000\ta\t5\t0").starts_with("Line 3: “1,000”")
+  expect complaint("frame\tid\tx\ty\n1\ta\t998.5\t0\n2\ta\t1,002\t0").starts_with("Line 3: “1,002”")
+  expect complaint("frame;id;x;y\n1;a;1.002;0\n2;a;998,5;0").starts_with("Line 2: “1.002”")
+}
