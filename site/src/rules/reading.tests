@@ -71,3 +71,26 @@ test "a thousands separator isn't taken for a decimal mark" {
   expect complaint("frame\tid\tx\ty\n1\ta\t998.5\t0\n2\ta\t1,002\t0").starts_with("Line 3: “1,002”")
   expect complaint("frame;id;x;y\n1;a;1.002;0\n2;a;998,5;0").starts_with("Line 2: “1.002”")
 }
+
+table Style        | thousands: Str | decimals: Str {
+  plain            | ""             | ""
+  points           | ""             | ".000"
+  commas           | ""             | ",000"
+  english          | ","            | ""
+  english_decimals | ","            | ".0"
+  german           | "."            | ""
+  german_decimals  | "."            | ",0"
+}
+
+test "however a spreadsheet writes its numbers, they're read as they were meant, or refused" (
+  style: Style,
+  has_tabs: Bool,
+  drawn: List<i16>,
+) {
+  places = [Int(998), 1002].list() + drawn.map(x => Int(x))
+  cells = places.map(x => x.with_commas().replace(",", style.thousands) + style.decimals)
+  rows = List.filled_by(cells.size, i => "{i};a;{cells[i]};0").join("\n")
+  text = "frame;id;x;y\n{rows}".replace(";", if has_tabs { "\t" } else { ";" })
+  if style.thousands != "" and complaint(text) != "none" { return }
+  expect read(text, 10, 1).recording.points.map(it => Int(it.x)) == places.map(x => 1000 * x)
+}
