@@ -85,6 +85,8 @@ largest table through it, and the other has the browser refuse its storage.
   A gap of over 1,000 sightings is left empty. The pile's points are in the file too, with no name.
 - **No row is dropped silently.** A bad row stops the paste, with its line. Rows with no position are
   counted. If an id has two points in one frame, the second becomes a fragment of its own.
+- **A number such as 1,002** is refused if the table leaves it in doubt whether that's a decimal. If
+  a whole column is written so, it's taken to have three decimals.
 - **Positions** are rounded to a millimeter, and y points down, as in a video.
 - **A table** may have 200,000 points in 5,000 fragments. At that size, an edit takes up to a second,
   and accepting every join at once about 15.

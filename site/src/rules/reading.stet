@@ -1,5 +1,6 @@
 // Reads a tracker's table of timed positions.
 import csv
+import ./marks { Mark }
 import ./recording { Frame, FrameRate, Millimeters, Point, Recording, Thousandths, to_float }
 
 // Past these, each edit would keep her waiting.
@@ -17,6 +18,12 @@ pub data Unreadable { message: Text }
 
 type Timing = frames(column: Size) | seconds(column: Size)
 type Columns { timing: Timing, fragment: Size, x: Size, y: Size }
+
+fn Timing.column(self) -> Size {
+  match self {
+    :frames(column) | :seconds(column) => column
+  }
+}
 
 // Either every row with a position becomes a point, or this fails and says which line is at fault.
 pub fn read(text: Str, rate: FrameRate, scale: Scale) -> Reading fails Unreadable {
@@ -41,7 +48,9 @@ pub fn read(text: Str, rate: FrameRate, scale: Scale) -> Reading fails Unreadabl
     }
 
     if edit sheet is some(started) {
-      started.add(rows.row) catch e { fail Unreadable { message: "Line {rows.line}: {e.message}" } }
+      started.add(rows.row, rows.line) catch e {
+        fail Unreadable { message: "Line {rows.line}: {e.message}" }
+      }
     }
   }
 
@@ -103,12 +112,13 @@ type Sheet {
   rate: FrameRate,
   scale: Scale,
   has_decimal_commas: Bool,
+  marks: List<Mark> = [Mark(','), Mark('.')],
   points: List<Point> = [],
   blank_rows: Int = 0,
   times: Map<(Text, Int), F64> = Map(),  // The time that each fragment has in each frame.
 }
 
-fn Sheet.add(edit self, row: [Text]) fails Unreadable {
+fn Sheet.add(edit self, row: [Text], line: Size) fails Unreadable {
   // A stray separator would shift the cells, and put the animal somewhere else.
   if row.size != @width {
     fail Unreadable {
@@ -133,6 +143,10 @@ fn Sheet.add(edit self, row: [Text]) fails Unreadable {
   }
 
   @points.push(Point { frame, x: @coordinate(x), y: @coordinate(y), fragment })
+  if not @has_decimal_commas { return }
+  for column in [@columns.timing.column(), @columns.x, @columns.y] {
+    for edit mark in @marks { mark.see(row[column].trim(), column, line) }
+  }
 }
 
 fn is_missing(cell: Str) -> Bool { cell.trim().lower_ascii() is "" | "na" | "nan" | "null" }
@@ -170,6 +184,12 @@ fn Sheet.frame_timed(edit self, cell: Str, fragment: Str) -> Frame fails Unreada
 }
 
 fn Sheet.finish(take self) -> Reading fails Unreadable {
+  if @marks.filter_map(mark => mark.doubt()).first() is some(doubt) {
+    fail Unreadable {
+      message: "Line {doubt.line}: “{doubt.cell}” could be thousands or a decimal. Leave out thousands separators, or give every number its decimals.",
+    }
+  }
+
   fragments = count_fragments(@points)
   if fragments > most_fragments {
     fail Unreadable {

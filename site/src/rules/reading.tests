@@ -72,6 +72,15 @@ test "a thousands separator isn't taken for a decimal mark" {
   expect complaint("frame;id;x;y\n1;a;1.002;0\n2;a;998,5;0").starts_with("Line 2: “1.002”")
 }
 
+test "three decimals are read as decimals, if the rest of the table shows that they are" {
+  expect points("frame;id;x;y\n1;a;12,345;1\n2;a;12,400;1") == ["1 a 12345 1000", "2 a 12400 1000"]
+  for other in ["0,125", "-0,125", "1,5", "1234,567"] {
+    expect points("frame;id;x;y\n1;a;12,345;1\n2;a;12;{other}")[0] == "1 a 12345 1000"
+  }
+
+  expect points("frame,id,x,y\n1,a,12.345,1\n2,a,12,1")[0] == "1 a 12345 1000"
+}
+
 table Style        | thousands: Str | decimals: Str {
   plain            | ""             | ""
   points           | ""             | ".000"
