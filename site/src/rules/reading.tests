@@ -103,3 +103,13 @@ test "however a spreadsheet writes its numbers, they're read as they were meant,
   if style.thousands != "" and complaint(text) != "none" { return }
   expect read(text, 10, 1).recording.points.map(it => Int(it.x)) == places.map(x => 1000 * x)
 }
+
+test "a time in milliseconds isn't taken for seconds" {
+  expect complaint("Time (ms),id,x,y\n0,a,0,0\n100,a,0,0")
+    == "Times have to be in seconds, and the column “Time (ms)” has another unit."
+}
+
+test "a table that numbers both its spots and its tracks is read by track" {
+  expect points("ID,TRACK_ID,POSITION_X,POSITION_Y,FRAME\n100,7,0,0,0\n101,7,1,0,1")
+    == ["0 7 0 0", "1 7 1000 0"]
+}
