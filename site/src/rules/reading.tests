@@ -113,3 +113,18 @@ test "a table that numbers both its spots and its tracks is read by track" {
   expect points("ID,TRACK_ID,POSITION_X,POSITION_Y,FRAME\n100,7,0,0,0\n101,7,1,0,1")
     == ["0 7 0 0", "1 7 1000 0"]
 }
+
+test "under any headings, in any order, a point has its true time and track, or is refused" {
+  units = [("", 1), (" (s)", 1), ("(Sec)", 1), (" (seconds)", 1), (" (min)", 60), (" (h)", 3600)]
+  for (unit, seconds) in units {
+    for track in ["Track", "Track ID", "tracklet"] {
+      columns = [("Time{unit}", "2"), (Text(track), "7"), ("ID", "100"), ("x", "1"), ("y", "3")]
+      for first in 0..columns.size {
+        turned = columns[first..].list() + columns[..first].list()
+        text = "{turned.map(it => it.0).join(",")}\n{turned.map(it => it.1).join(",")}"
+        if seconds != 1 and complaint(text) != "none" { continue }
+        expect points(text) == ["{20 * seconds} 7 1000 3000"]
+      }
+    }
+  }
+}
