@@ -78,12 +78,20 @@ fn columns_named(header: [Text]) -> Columns fails Unreadable {
   timing: Timing = if find_column(names, "frame frames frame_idx frame_index") is some(column) {
     :frames(column)
   } else {
-    :seconds(find_column(names, "time seconds t time_s") else fail missing("frame or time"))
+    column = find_column(names, "time seconds t time_s") else fail missing("frame or time")
+    if not is_in_seconds(header[column]) {
+      fail Unreadable {
+        message: "Times have to be in seconds, and the column “{header[column].first_bytes(30)}” has another unit.",
+      }
+    }
+
+    :seconds(column)
   }
 
+  // Beside a track, a plain id numbers the sightings.
   Columns {
     timing,
-    fragment: find_column(names, "id track track_id tracklet animal individual identity fragment")
+    fragment: find_column(names, "track_id track tracklet id animal individual identity fragment")
       else fail missing("id"),
     x: find_column(names, "x pos_x position_x x_m") else fail missing("x"),
     y: find_column(names, "y pos_y position_y y_m") else fail missing("y"),
@@ -92,6 +100,11 @@ fn columns_named(header: [Text]) -> Columns fails Unreadable {
 
 // "Track ID" becomes "track_id", and "X (px)" becomes "x".
 fn plain_name(heading: Text) -> Text { heading.cut('(').0.trim().lower_ascii().replace(" ", "_") }
+
+fn is_in_seconds(heading: Str) -> Bool {
+  unit = heading.cut('(').1 else return true
+  unit.cut(')').0.trim().lower_ascii() is "s" | "sec" | "secs" | "second" | "seconds"
+}
 
 fn find_column(names: [Text], choices: Str) -> Size? {
   for choice in choices.words() {
