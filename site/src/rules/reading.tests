@@ -128,3 +128,7 @@ test "under any headings, in any order, a point has its true time and track, or 
     }
   }
 }
+
+test "points whose id is NA aren't taken for one animal" {
+  expect read("frame,id,x,y\n0,NA,0,0\n1,NA,30,0\n200,NA,0,1", 10, 1).fragments == 3
+}
