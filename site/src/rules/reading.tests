@@ -132,3 +132,16 @@ test "under any headings, in any order, a point has its true time and track, or 
 test "points whose id is NA aren't taken for one animal" {
   expect read("frame,id,x,y\n0,NA,0,0\n1,NA,30,0\n200,NA,0,1", 10, 1).fragments == 3
 }
+
+test "a table means the same, however it spells a missing value" (rows: List<(Few, Few?, Few?)>) {
+  readings = ["", "NA", "NaN", "null"].map(missing => {
+    lines = rows.map(((frame, id, place)) => {
+      cells = [id, place, place].map(cell => cell.map(it => "{it}") else Text(missing))
+      "{frame},{cells.join(",")}"
+    })
+
+    read("frame,id,x,y\n0,a,0,0\n{lines.join("\n")}", 10, 1)
+  })
+
+  expect readings.all(reading => reading == readings[0])
+}
