@@ -84,7 +84,8 @@ largest table through it, and the other has the browser refuse its storage.
 - **Gaps in an exported path** are filled along a straight line, and those rows are marked `filled`.
   A gap of over 1,000 sightings is left empty. The pile's points are in the file too, with no name.
 - **No row is dropped silently.** A bad row stops the paste, with its line. Rows with no position are
-  counted. If an id has two points in one frame, the second becomes a fragment of its own.
+  counted. If an id has two points in one frame, the second becomes a fragment of its own. So does
+  a point whose id is blank, NA, NaN or null.
 - **Headings.** A time in another unit, as in `Time (ms)`, is refused. If there's both an `id` and a
   `track_id`, the track is what's followed.
 - **A number such as 1,002** is refused if the table leaves it in doubt whether that's a decimal. If

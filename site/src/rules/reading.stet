@@ -149,7 +149,8 @@ fn Sheet.add(edit self, row: [Text], line: Size) fails Unreadable {
     fail Unreadable { message: "the page can't take more than {most_points.with_commas()} points." }
   }
 
-  fragment: Text = row[@columns.fragment].trim()
+  id = row[@columns.fragment]
+  fragment: Text = if is_missing(id) { "" } else { id.trim() }
   frame = match @columns.timing {
     :frames(column) => @frame_numbered(row[column])
     :seconds(column) => @frame_timed(row[column], fragment)
