@@ -146,3 +146,9 @@ test "a tracker that reports every fifth frame has gaps only where it missed a r
   hole = WaterHole { x: 0, y: 0, radius: 1000 }
   expect water_csv(totals(herd, paths_of(herd), hole)).lines()[1] == "Asha,7.5,2.5,7.5"
 }
+
+test "filled rows don't become sightings when she pastes her paths back in" {
+  herd = mended("0,a,0,0\n1,a,0,0\n2,a,0,0\n8,a,6000,0", [])
+  again = reading.read(paths_csv(herd, paths_of(herd)), 4, 1)
+  expect again.recording.points.map(point => point.frame) == [0, 1, 2, 8] and again.blank_rows == 5
+}
