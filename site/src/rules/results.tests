@@ -152,3 +152,14 @@ test "filled rows don't become sightings when she pastes her paths back in" {
   again = reading.read(paths_csv(herd, paths_of(herd)), 4, 1)
   expect again.recording.points.map(point => point.frame) == [0, 1, 2, 8] and again.blank_rows == 5
 }
+
+test "after any edits, the paths read back as just the points that were observed" (
+  seen: List<(Few, Few, Millimeters)>,
+  edits: List<Edit>,
+) {
+  if seen.is_empty() { return }
+  herd = mended(seen.map(((frame, id, x)) => "{frame},f{id},{x},0").join("\n"), edits)
+  again = reading.read(paths_csv(herd, paths_of(herd)), 4, 1).recording
+  expect again.points.map(point => (Int(point.frame), Int(point.x))).sorted()
+    == seen.map(((frame, _, x)) => (Int(frame), Int(x))).sorted()
+}
