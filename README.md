@@ -82,7 +82,8 @@ largest table through it, and the other has the browser refuse its storage.
 - **Time at the water** runs from one sighting to the next when both are in the ring. A gap between
   two such sightings counts, and is also reported as unseen.
 - **Gaps in an exported path** are filled along a straight line, and those rows are marked `filled`.
-  A gap of over 1,000 sightings is left empty. The pile's points are in the file too, with no name.
+  A gap of over 1,000 sightings is left empty. The pile's points are in the file too, with no name. If
+  the file is pasted back, its filled rows count as having no position.
 - **No row is dropped silently.** A bad row stops the paste, with its line. Rows with no position are
   counted. If an id has two points in one frame, the second becomes a fragment of its own. So does
   a point whose id is blank, NA, NaN or null.

@@ -10,14 +10,15 @@ const most_fragments = 5000
 // How many of the table's units make a meter, as when positions are in pixels.
 pub type Scale = Thousandths where 0.001 <= it <= 1_000_000, "Give from 0.001 to 1,000,000 units."
 
-// `blank_rows` counts those with no position, which trackers write while an animal is lost.
+// `blank_rows` counts those with no position, which trackers write while an animal is lost. The
+// rows that this page filled in, when it wrote the table, have no observed position either.
 pub data Reading { recording: Recording, fragments: Int, blank_rows: Int }
 
 // The message is a sentence for the person who pasted the table.
 pub data Unreadable { message: Text }
 
 type Timing = frames(column: Size) | seconds(column: Size)
-type Columns { timing: Timing, fragment: Size, x: Size, y: Size }
+type Columns { timing: Timing, fragment: Size, x: Size, y: Size, source: Size? = none }
 
 fn Timing.column(self) -> Size {
   match self {
@@ -95,6 +96,7 @@ fn columns_named(header: [Text]) -> Columns fails Unreadable {
       else fail missing("id"),
     x: find_column(names, "x pos_x position_x x_m") else fail missing("x"),
     y: find_column(names, "y pos_y position_y y_m") else fail missing("y"),
+    source: find_column(names, "source"),
   }
 }
 
@@ -140,7 +142,8 @@ fn Sheet.add(edit self, row: [Text], line: Size) fails Unreadable {
   }
 
   (x, y) = (row[@columns.x], row[@columns.y])
-  if is_missing(x) and is_missing(y) {
+  is_filled = @columns.source is some(source) and row[source].trim() == "filled"
+  if is_filled or (is_missing(x) and is_missing(y)) {
     @blank_rows += 1
     return
   }
