@@ -163,3 +163,9 @@ test "after any edits, the paths read back as just the points that were observed
   expect again.points.map(point => (Int(point.frame), Int(point.x))).sorted()
     == seen.map(((frame, _, x)) => (Int(frame), Int(x))).sorted()
 }
+
+test "two animals that are reported in turn are never unseen" {
+  herd = mended("0,a,0,0\n1,b,0,0\n10,a,0,0\n11,b,0,0\n20,a,0,0\n21,b,0,0", [])
+  hole = WaterHole { x: 0, y: 0, radius: 1000 }
+  expect water_csv(totals(herd, paths_of(herd), hole)).lines()[1] == "Asha,5,0,5"
+}
