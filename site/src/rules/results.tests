@@ -169,3 +169,23 @@ test "two animals that are reported in turn are never unseen" {
   hole = WaterHole { x: 0, y: 0, radius: 1000 }
   expect water_csv(totals(herd, paths_of(herd), hole)).lines()[1] == "Asha,5,0,5"
 }
+
+test "just the reports that were missed are unseen, whenever each animal's turn comes" (
+  turns: List<Few>,
+  skipped: Few,
+  missed: Few,
+) {
+  if turns.is_empty() { return }
+  period = skipped + 1
+  var table = ""
+  for animal, turn in turns {
+    for report in [0, 1, 2, 3 + missed] { table.add("{turn + report * period},f{animal},0,0\n") }
+  }
+
+  herd = mended(table, [])
+  for total in totals(herd, paths_of(herd), WaterHole { x: 0, y: 0, radius: 1000 }) {
+    expect total.unseen == F64(missed * period) / 4.0
+  }
+
+  expect rows(herd).count(row => row[5] == "filled") == missed * herd.animals.size
+}
