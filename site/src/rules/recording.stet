@@ -111,7 +111,22 @@ fn usual_stride(points: [Point]) -> Stride {
   }
 
   strides.sort()
-  strides.get((strides.size - 1) / 2) else 1
+  max(strides.get((strides.size - 1) / 2) else 1, short_step(points))
+}
+
+// Others report the animals in turn, so each is seen less often than the herd is. This is the step
+// within a fragment that only a quarter are shorter than, since the longer ones may be gaps.
+fn short_step(points: [Point]) -> Int {
+  var steps = List<Int>(), latest = Map<Text, Frame>()
+  for point in points {
+    if point.fragment == "" { continue }
+    edit frame = latest.get_or_insert(point.fragment, point.frame)
+    if point.frame > frame { steps.push(point.frame - frame) }
+    frame = point.frame
+  }
+
+  steps.sort()
+  steps.get((steps.size - 1) / 4) else 1
 }
 
 // The speed that's passed a fifth of the time. It's measured over a second or more, so that the
