@@ -62,6 +62,7 @@ test "a join may need the top speed and the longest gap, but no more" {
   expect propose(herd, Limits { top_speed: 1, longest_gap: 2 }).size == 2
   expect propose(herd, Limits { top_speed: 0.999, longest_gap: 2 }).is_empty()
   expect propose(herd, Limits { top_speed: 1, longest_gap: 1 }).is_empty()
+  expect propose(herd, Limits { top_speed: 1, longest_gap: 1.5 }).is_empty()
 }
 
 test "a forbidden join gives way to the next best" {
