@@ -43,6 +43,12 @@ pub spec fn is_proposable(herd: Herd, join: Join, top_speed: TopSpeed) -> Bool {
     and every ruling in herd.forbidden { has_ends_apart(tracks_after(herd, join), ruling) }
 }
 
+// This is frames ÷ rate ≤ seconds, where the rate and the seconds are both kept in thousandths.
+spec fn is_within(herd: Herd, join: Join, longest_gap: LongestGap) -> Bool {
+  frames = herd.point(join.to).frame - herd.point(join.from).frame
+  frames * 1_000_000 <= longest_gap.units * herd.recording.rate.units
+}
+
 // The track that each point would be on after a join. An animal takes in a piece from the pile.
 spec fn tracks_after(herd: Herd, join: Join) -> [Track] {
   (a, b) = (herd.tracks[join.from], herd.tracks[join.to])
@@ -68,6 +74,7 @@ fn are_kept_apart(herd: Herd, a: Track, b: Track) -> Bool {
 // The best join for each loose end, in order of time. No end is in two of them.
 pub fn propose(herd: Herd, limits: Limits) -> List<Proposal> {
   claim every proposal in result { is_proposable(herd, proposal.join, limits.top_speed) }
+  claim every proposal in result { is_within(herd, proposal.join, limits.longest_gap) }
 
   var all = candidates(herd, limits)
   all.sort_by(proposal => proposal.surprise.ordered_bits())
@@ -87,6 +94,7 @@ pub fn propose(herd: Herd, limits: Limits) -> List<Proposal> {
 
 fn candidates(herd: Herd, limits: Limits) -> List<Proposal> {
   claim every proposal in result { is_proposable(herd, proposal.join, limits.top_speed) }
+  claim every proposal in result { is_within(herd, proposal.join, limits.longest_gap) }
 
   (stops, starts) = loose_ends(herd)
   var found = List<Proposal>()
@@ -98,6 +106,7 @@ fn choices_for(herd: Herd, stop: End, starts: [End], limits: Limits) -> List<Pro
   proved require is_last(herd.tracks, stop.id)
     and every start in starts { is_first(herd.tracks, start.id) }
   claim every proposal in result { is_proposable(herd, proposal.join, limits.top_speed) }
+  claim every proposal in result { is_within(herd, proposal.join, limits.longest_gap) }
 
   frame = herd.point(stop.id).frame
   longest_gap = herd.recording.frames(to_float(limits.longest_gap))
