@@ -41,7 +41,8 @@ which on this page ends that one edit.
   it names. Each point is in exactly one of the paths that the page draws from. Reading the points
   from a table, drawing them and writing them to a file are only tested.
 - **A proposed join keeps to the top speed,** on a straight line, in exact whole numbers. So do both
-  joins of a proposed swap. That the page passes these rules the speed that she set is only tested.
+  joins of a proposed swap. A proposed join also keeps to the longest gap. That the page passes these
+  rules the limits that she set is only tested.
 - **A proposal never overrides a ruling.** The ends of a confirmed join are always on one track, and
   those of a forbidden join never are, even by way of a third fragment. A proposed join runs only
   from the end of one track to the start of another, and never makes one animal of two. Each proposal
@@ -65,8 +66,7 @@ through the two functions that check a proposal.
 
 It isn't proved that the page proposes anything, or that what it proposes is right. That's tested on
 hand-made cases and on simulated herds, where over three quarters of the joins are called clear, and
-at most one in a hundred of those is wrong. It hasn't been tried on a real tracker's output. The
-longest gap is only tested too.
+at most one in a hundred of those is wrong. It hasn't been tried on a real tracker's output.
 
 Everything that the page shows, and its gestures, keys and Undo, are only tested. After every event in
 a page test, each listed proposal is held to her top speed, and the lanes and the pile have to hold

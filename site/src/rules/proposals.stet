@@ -3,7 +3,7 @@
 import ./fit { End }
 import ./herd { Herd, Join, Track, has_ends_apart, is_between }
 import ./paths { paths_of }
-import ./recording { PointId, Thousandths, to_float }
+import ./recording { PointId, Thousandths }
 import ./speed { TopSpeed, is_reachable }
 
 part rivals
@@ -109,7 +109,7 @@ fn choices_for(herd: Herd, stop: End, starts: [End], limits: Limits) -> List<Pro
   claim every proposal in result { is_within(herd, proposal.join, limits.longest_gap) }
 
   frame = herd.point(stop.id).frame
-  longest_gap = herd.recording.frames(to_float(limits.longest_gap))
+  longest_gap = limits.longest_gap.units * herd.recording.rate.units / 1_000_000
   var choices = List<Proposal>()
   for i in starts.partition_point(start => herd.point(start.id).frame <= frame)..starts.size {
     if herd.point(starts[i].id).frame - frame > longest_gap { break }
