@@ -61,3 +61,17 @@ test "Undo brings back the recording that was replaced" {
   tab.click("Redo")
   expect lane_names(tab) == ["Asha"] and tab.is_disabled("Redo")
 }
+
+test "she's warned when the frame rate changes her table's times" {
+  tab = open_tab("/")
+  tab.click("Paste positions")
+  for table in [
+    "time,id,x,y\n0.2,a,0.2,0\n0.3,b,0.3,0", "frame,time,id,x,y\n0,0,a,0,0\n20,2,a,0,0",
+  ] {
+    tab.type("Positions", table)
+    tab.type("Frames a second", "25")
+    expect tab.count(css(".alert.warning")) == 1
+    tab.type("Frames a second", "10")
+    expect tab.count(css(".alert.warning")) == 0 and tab.is_enabled("Open")
+  }
+}
