@@ -12,7 +12,8 @@ pub type Scale = Thousandths where 0.001 <= it <= 1_000_000, "Give from 0.001 to
 
 // `blank_rows` counts those with no position, which trackers write while an animal is lost. The
 // rows that this page filled in, when it wrote the table, have no observed position either.
-pub data Reading { recording: Recording, fragments: Int, blank_rows: Int }
+// `time_error` is the most seconds by which the frame rate changes the time between two rows.
+pub data Reading { recording: Recording, fragments: Int, blank_rows: Int, time_error: F64 = 0.0 }
 
 // The message is a sentence for the person who pasted the table.
 pub data Unreadable { message: Text }
