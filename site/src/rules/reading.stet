@@ -13,13 +13,24 @@ pub type Scale = Thousandths where 0.001 <= it <= 1_000_000, "Give from 0.001 to
 // `blank_rows` counts those with no position, which trackers write while an animal is lost. The
 // rows that this page filled in, when it wrote the table, have no observed position either.
 // `time_error` is the most seconds by which the frame rate changes the time between two rows.
-pub data Reading { recording: Recording, fragments: Int, blank_rows: Int, time_error: F64 = 0.0 }
+pub data Reading { recording: Recording, fragments: Int, blank_rows: Int, time_error: F64 }
+
+// Times that are written to a hundredth of a second are that far out even at the right rate.
+pub fn Reading.is_mistimed(self) -> Bool { @time_error > 0.011 }
 
 // The message is a sentence for the person who pasted the table.
 pub data Unreadable { message: Text }
 
 type Timing = frames(column: Size) | seconds(column: Size)
-type Columns { timing: Timing, fragment: Size, x: Size, y: Size, source: Size? = none }
+
+type Columns {
+  timing: Timing,
+  fragment: Size,
+  x: Size,
+  y: Size,
+  seconds: Size? = none,  // A table that's timed by frames may have these too.
+  source: Size? = none,
+}
 
 fn Timing.column(self) -> Size {
   match self {
@@ -77,10 +88,11 @@ fn usual_columns(row: [Text]) -> Columns fails Unreadable {
 
 fn columns_named(header: [Text]) -> Columns fails Unreadable {
   names = header.map(plain_name)
+  time = find_column(names, "time seconds t time_s")
   timing: Timing = if find_column(names, "frame frames frame_idx frame_index") is some(column) {
     :frames(column)
   } else {
-    column = find_column(names, "time seconds t time_s") else fail missing("frame or time")
+    column = time else fail missing("frame or time")
     if not is_in_seconds(header[column]) {
       fail Unreadable {
         message: "Times have to be in seconds, and the column “{header[column].first_bytes(30)}” has another unit.",
@@ -97,6 +109,7 @@ fn columns_named(header: [Text]) -> Columns fails Unreadable {
       else fail missing("id"),
     x: find_column(names, "x pos_x position_x x_m") else fail missing("x"),
     y: find_column(names, "y pos_y position_y y_m") else fail missing("y"),
+    seconds: if time is some(column) and is_in_seconds(header[column]) { column } else { none },
     source: find_column(names, "source"),
   }
 }
@@ -132,6 +145,7 @@ type Sheet {
   points: List<Point> = [],
   blank_rows: Int = 0,
   times: Map<(Text, Int), F64> = Map(),  // The time that each fragment has in each frame.
+  shifts: (F64, F64)? = none,  // The least and the most that a frame's time is after its row's.
 }
 
 fn Sheet.add(edit self, row: [Text], line: Size) fails Unreadable {
@@ -161,10 +175,19 @@ fn Sheet.add(edit self, row: [Text], line: Size) fails Unreadable {
   }
 
   @points.push(Point { frame, x: @coordinate(x), y: @coordinate(y), fragment })
+  if @columns.seconds is some(column) { @compare_time(frame, row[column]) }
   if not @has_decimal_commas { return }
   for column in [@columns.timing.column(), @columns.x, @columns.y] {
     for edit mark in @marks { mark.see(row[column].trim(), column, line) }
   }
+}
+
+fn Sheet.compare_time(edit self, frame: Frame, cell: Str) {
+  // Beside frames, a time needn't be a number. It may be the time of day.
+  seconds = @number(cell) catch _ { return }
+  shift = F64(frame) / to_float(@rate) - seconds
+  (least, most) = @shifts else (shift, shift)
+  @shifts = (min(least, shift), max(most, shift))
 }
 
 fn is_missing(cell: Str) -> Bool { cell.trim().lower_ascii() is "" | "na" | "nan" | "null" }
@@ -216,7 +239,13 @@ fn Sheet.finish(take self) -> Reading fails Unreadable {
   }
 
   blank_rows = @blank_rows
-  Reading { recording: Recording.of(@points, @rate) else fail no_positions, fragments, blank_rows }
+  time_error = if @shifts is some((least, most)) { most - least } else { 0.0 }
+  Reading {
+    recording: Recording.of(@points, @rate) else fail no_positions,
+    fragments,
+    blank_rows,
+    time_error,
+  }
 }
 
 // As in a new herd, a point with no fragment, or a fragment's second point in a frame, counts as a

@@ -152,7 +152,7 @@ test "a reading owns up to the most that it changed the time between two rows" (
   has_frames: Bool,
 ) {
   if ticks.is_empty() { return }
-  rows = ticks.map(tick => "{tick},{F64(tick) / 10.0},{tick},0,0").join("\n")
+  rows = Set.of(ticks).keys().map(tick => "{tick},{F64(tick) / 10.0},{tick},0,0").join("\n")
   reading = read("{if has_frames { "frame" } else { "note" }},time,id,x,y\n{rows}", rate, 1)
   var most = 0.0
   for from in reading.recording.points {
