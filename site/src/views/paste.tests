@@ -75,3 +75,12 @@ test "she's warned when the frame rate changes her table's times" {
     expect tab.count(css(".alert.warning")) == 0 and tab.is_enabled("Open")
   }
 }
+
+test "a frame every five minutes isn't rounded to 0.003 a second" {
+  tab = open_tab("/")
+  tab.click("Paste positions")
+  tab.type("Positions", "0,a,0,0\n12,a,1,1")
+  tab.type("Frames a second", "0.003333")
+  expect tab.is_disabled("Open")
+    and tab.has_text(css(".alert"), "That rate needs over three decimals.")
+}
