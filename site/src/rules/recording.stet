@@ -101,6 +101,8 @@ pub fn thousandths(number: F64) -> Thousandths {
   Thousandths.units((number * 1000.0).round().to_int_clamped())
 }
 
+pub fn close_thousandths(number: F64) -> Thousandths? { thousandths(number) }
+
 pub fn to_float(number: Thousandths) -> F64 { F64(number.units) / 1000.0 }
 
 // Some trackers report only every fifth frame, say, and the frames between aren't gaps.
