@@ -92,7 +92,8 @@ largest table through it, and the other has the browser refuse its storage.
 - **A number such as 1,002** is refused if the table leaves it in doubt whether that's a decimal. If
   a whole column is written so, it's taken to have three decimals.
 - **Speeds and times go by frames.** A table's times are rounded to frames, or ignored if it has
-  frames too. She's warned if that changes any interval by over 0.011 s.
+  frames too. She's warned if that changes any interval by over 0.011 s. A rate or a scale keeps
+  three decimals, and is refused if that would change it by over 0.1%.
 - **Positions** are rounded to a millimeter, and y points down, as in a video.
 - **A table** may have 200,000 points in 5,000 fragments. At that size, an edit takes up to a second,
   and accepting every join at once about 15.

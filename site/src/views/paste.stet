@@ -27,14 +27,15 @@ var scale: F64? = 1.0
 fn attempt() -> Outcome {
   text: Str = if @chosen is some(file) { file.text } else { @typed }
   if text.is_blank() and @chosen is none { return :waiting }
-  kept_rate = close_thousandths(@rate else 0.0)
-    else return :refused("That rate needs over three decimals. Give times in seconds in place of frames, at 1 frame a second.")
+  kept_rate = close_thousandths(@rate else 0.0) else return :refused(
+    "That rate needs over three decimals. Give times in seconds in place of frames, at 1 frame a second."
+  )
   kept_scale = close_thousandths(@scale else 0.0)
     else return :refused("That scale needs over three decimals. Give x and y in meters.")
-  frames_a_second = FrameRate.of(kept_rate)
-    else return :refused("Give the frames a second, from 0.001 to 1,000.")
-  units = Scale.of(kept_scale)
-    else return :refused("Give the units in a meter, from 0.001 to 1,000,000.")
+  frames_a_second =
+    FrameRate.of(kept_rate) else return :refused("Give the frames a second, from 0.001 to 1,000.")
+  units =
+    Scale.of(kept_scale) else return :refused("Give the units in a meter, from 0.001 to 1,000,000.")
   :ready(reading.read(text, frames_a_second, units) catch e { return :refused(e.message) })
 }
 
