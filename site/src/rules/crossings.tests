@@ -1,5 +1,7 @@
 import ./helpers { herd_of, muddled_cross, point_of, spelled, walk }
 import ./paths { paths_of }
+import ./proposals { Limits }
+import ./recording { Point }
 
 fn found(herd: Herd, top_speed: TopSpeed = 5) -> List<Crossing> {
   doubtful(herd, paths_of(herd), top_speed)
@@ -49,4 +51,35 @@ test "a swap that she has taken is confirmed, so no proposal can swap it back" {
   expect swap(edit herd, crossing, 5) and herd.confirmed == crossing.swapped().list()
   back = Crossing { a: crossing.swapped()[0], b: crossing.swapped()[1], gain: 9.0 }
   expect not swap(edit herd, back, 5)
+}
+
+// Two animals walk side by side for 40 frames, 0.8 m apart. The tracker takes each for the other
+// at every one of `muddles`, and gives both a new id at `renamed`.
+fn side_by_side(muddles: [Int], renamed: Int = 40) -> Herd {
+  herd_of([0, 1].map(side => List.filled_by(40, frame => Point {
+    frame,
+    x: 1000 * frame,
+    y: 800 * side,
+    fragment: "{(side + muddles.count(it => it <= frame)) % 2} {frame >= renamed}",
+  })))
+}
+
+fn accept_joins(edit herd: Herd) {
+  for proposal in proposals.propose(herd, Limits { top_speed: 5, longest_gap: 10 }) {
+    proposals.accept(edit herd, proposal.join, 5)
+  }
+}
+
+fn muddled_frames(herd: Herd) -> List<Int> {
+  found(herd).filter(it => it.is_likely_swap()).map(it => Int(it.frame(herd)))
+}
+
+test "two animals that stay close can be muddled twice" {
+  expect muddled_frames(side_by_side([10, 30])) == [10, 30]
+}
+
+test "accepting the joins beside a muddle doesn't hide it" {
+  var herd = side_by_side([10], renamed: 9)
+  accept_joins(edit herd)
+  expect herd.confirmed.size == 2 and muddled_frames(herd) == [10]
 }
