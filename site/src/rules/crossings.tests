@@ -83,3 +83,20 @@ test "accepting the joins beside a muddle doesn't hide it" {
   accept_joins(edit herd)
   expect herd.confirmed.size == 2 and muddled_frames(herd) == [10]
 }
+
+test "wherever a pair is muddled or lost, taking the proposals gives each its own path" {
+  for first in 5..12 {
+    for second in first + 3..18 {
+      for renamed in 3..20 {
+        var herd = side_by_side([first, second], renamed: renamed)
+        accept_joins(edit herd)
+        while found(herd).first_where(it => it.is_likely_swap()) is some(crossing) {
+          expect swap(edit herd, crossing, 5)
+        }
+
+        sides = paths_of(herd).values().map(path => Set.of(path.map(id => herd.point(id).y)).size)
+        expect (first, second, renamed, sides) == (first, second, renamed, [1, 1].list())
+      }
+    }
+  }
+}
