@@ -107,7 +107,9 @@ fn best_of_each_encounter(herd: Herd, paths: Map<Track, Path>) -> List<Crossing>
     crossing = crossing_at(herd, paths, p, q) else continue
     (a, b, frame) = (herd.tracks[p], herd.tracks[q], herd.point(p).frame)
     pair = (min(a, b), max(a, b))
-    if latest.get(pair) is some((place, last)) and frame - last <= herd.recording.beat() {
+    if latest.get(pair) is some((place, last))
+        and frame - last <= herd.recording.beat()
+        and not are_two_muddles(herd, found[place], crossing) {
       if crossing.gain > found[place].gain { found[place] = crossing }
       latest[pair] = (place, frame)
     } else {
@@ -117,6 +119,13 @@ fn best_of_each_encounter(herd: Herd, paths: Map<Track, Path>) -> List<Crossing>
   }
 
   found.sorted_by(crossing => crossing.a.to)
+}
+
+// A pair that stays close for long may be muddled again.
+fn are_two_muddles(herd: Herd, earlier: Crossing, later: Crossing) -> Bool {
+  earlier.is_likely_swap()
+    and later.is_likely_swap()
+    and later.frame(herd) - earlier.frame(herd) > herd.recording.beat()
 }
 
 // The pairs of points that are in one frame, and less than a beat's brisk walk apart.
@@ -156,15 +165,21 @@ fn ends_at(recording: Recording, path: [PointId], frame: Frame) -> (End, End)? {
 }
 
 // She has ruled on a crossing if both tracks have a confirmed join that ends within a beat of it.
-// That needn't be at the very frame, since she may have swapped the tails by hand.
+// That needn't be at the very frame, since she may have swapped the tails by hand. A join that
+// only mends a break between fragments isn't enough to set a likely muddle aside.
 fn is_settled(herd: Herd, crossing: Crossing) -> Bool {
   frame = crossing.frame(herd)
   [crossing.a.to, crossing.b.to].all(
     id => herd.confirmed.any(
       join => herd.tracks[join.to] == herd.tracks[id]
         and (herd.point(join.to).frame - frame).abs() <= herd.recording.beat()
+        and not (crossing.is_likely_swap() and starts_fragment(herd, join.to))
     )
   )
+}
+
+fn starts_fragment(herd: Herd, id: PointId) -> Bool {
+  herd.recording.points[..id].last_where(point => point.fragment == herd.point(id).fragment) is none
 }
 
 // Makes a swap that was proposed, unless the herd has changed so that it no longer would be.
