@@ -98,3 +98,13 @@ test "allowing one forbidden join leaves the others forbidden" {
   tab.click(in_row("Chiku", "Allow"))
   expect tab.texts(css(".forbidden .tag")) == ["Asha", "#p"]
 }
+
+test "a double click on Allow allows one forbidden join" {
+  tab = open_tab("/")
+  tab.press("j")
+  for _ in 0..10 { tab.press("n") }
+  tab.click("10 forbidden joins")
+  wait(1s)
+  tab.double_click(css(".forbidden li:first-child button"))
+  expect tab.is_visible("9 forbidden joins")
+}
