@@ -1,4 +1,4 @@
-import test_tabs { css, open_blank_tab, open_tab, role, wait }
+import test_tabs { BrowserTab, css, open_blank_tab, open_tab, role, wait }
 import ./page_helpers { open_with }
 import ./rules/helpers { muddled_cross, walk }
 
@@ -88,4 +88,36 @@ test "nothing that she might click or type breaks the page" {
   tab = open_with(muddled_cross().recording.points + walk("c", 11, 14, 11.0, 5.5, dx: 1.0, dy: 0.5))
   tab.set_frame_rate(4)
   tab.run_random_steps(150)
+}
+
+test "a double click on any button that edits is one step" {
+  set_time_limit(120s)
+  tab = open_tab("/")
+  tab.press("j")
+  for _ in 0..10 { tab.press("n") }
+  tab.click("10 forbidden joins")
+  for button in [css(".forbidden li:first-child button"), "Yes, join them", "No, forbid it"] {
+    expect_one_step(tab, button)
+  }
+
+  tab.click("Close the proposal")
+  expect_one_step(tab, css("button", showing: "clear joins"))
+  tab.type("Frame", "1")
+  tab.click(css(".name.coat-1"))
+  for button in ["Cut here", "Send to pile"] { expect_one_step(tab, button) }
+  tab.click("Send to pile")
+  expect_one_step(tab, "Make it an animal")
+  tab.click(css("[role=tab]", showing: "Crossings"))
+  tab.press("j")
+  for button in ["Yes, swap tails", "No, keep them"] { expect_one_step(tab, button) }
+}
+
+fn expect_one_step(tab: BrowserTab, button: Str) {
+  counts = css(".progress p, .count, summary")
+  before = tab.texts(counts)
+  wait(1s)
+  tab.double_click(button)
+  expect tab.texts(counts) != before
+  tab.press("ctrl+z")
+  expect tab.texts(counts) == before
 }
