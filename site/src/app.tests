@@ -93,6 +93,7 @@ test "nothing that she might click or type breaks the page" {
 test "a double click on any button that edits is one step" {
   set_time_limit(120s)
   tab = open_tab("/")
+  in_sight = tab.value("Frame")
   tab.press("j")
   for _ in 0..10 { tab.press("n") }
   tab.click("10 forbidden joins")
@@ -102,9 +103,12 @@ test "a double click on any button that edits is one step" {
 
   tab.click("Close the proposal")
   expect_one_step(tab, css("button", showing: "clear joins"))
-  tab.type("Frame", "1")
+  tab.type("Frame", in_sight)
   tab.click(css(".name.coat-1"))
   for button in ["Cut here", "Send to pile"] { expect_one_step(tab, button) }
+
+  // The toolbar shrank, so the second click went to the map, and let go of the track.
+  tab.click(css(".name.coat-1"))
   tab.click("Send to pile")
   expect_one_step(tab, "Make it an animal")
   tab.click(css("[role=tab]", showing: "Crossings"))

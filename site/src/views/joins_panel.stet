@@ -123,7 +123,10 @@ view Forbidden() {
           <li>
             <When id={join.to}/>
             <Pair first={join.from} second={join.to} link="isn't"/>
-            <button class="ghost small" on.click={review.allow(join)}>"Allow"</button>
+            // The next row moves up into this place, so a double click mustn't allow that too.
+            <button class="ghost small" on.click={if event.click_count < 2 { review.allow(join) }}>
+              "Allow"
+            </button>
           </li>
         }
       </ul>
