@@ -84,3 +84,12 @@ test "a frame every five minutes isn't rounded to 0.003 a second" {
   expect tab.is_disabled("Open")
     and tab.has_text(css(".alert"), "That rate needs over three decimals.")
 }
+
+test "a long paste replaces the rows that she has selected" {
+  tab = open_tab("/")
+  tab.click("Paste positions")
+  tab.type("Positions", "0,old,9,9")
+  tab.press("ctrl+a")
+  tab.paste("Positions", List.filled_by(5000, i => "{i},zebra,1,1").join("\n"))
+  expect tab.texts(css(".source strong")) == ["5,000 pasted lines"]
+}
