@@ -56,8 +56,10 @@ fn take_long_paste(event: TextEvent) {
   if event.text.size <= most_bytes_shown { return }
   event.prevent_default()
 
-  // Whatever is in the field already, such as a line of headings, goes first.
-  text = if @typed.is_blank() { copy event.text } else { "{@typed.trim()}\n{event.text}" }
+  // It replaces the selection. The rest of the field, such as a line of headings, goes first.
+  (from, to) = event.selection else (0, 0)
+  kept = "{@typed[..from]}{@typed[to..]}"
+  text = if kept.is_blank() { copy event.text } else { "{kept.trim()}\n{event.text}" }
   (@chosen, @file_problem) =
     (Chosen { name: "{text.lines().size.with_commas()} pasted lines", text }, "")
 }
