@@ -78,3 +78,25 @@ test "the last 100 steps can be undone" {
   tab.press("ctrl+z")
   expect tab.is_disabled("Undo") and lane_names(tab) == ["Asha", "Bahati"]
 }
+
+test "the keys reach a fragment that lies between the usual frames" {
+  every_fifth = walk("a", 0, 200, 0.0, 0.0).filter(point => point.frame % 5 == 0)
+  tab = open_with(every_fifth + walk("b", 12, 12, 1.0, 1.0))
+  tab.type("Frame", "10")
+  for key in ["right", "right", "right", "left", "down", "down"] { tab.press_in("Frame", key) }
+  expect tab.texts(css(".tools > .tag")) == ["#b"]
+}
+
+fn ring_place(tab: BrowserTab) -> List<F64> {
+  ["cx", "cy"].map(name => tab.attribute(css(".ring"), name)?.to_float() else panic("it's drawn"))
+}
+
+test "the keys move the map" {
+  tab = open_pair()
+  start = ring_place(tab)
+  for (key, dx, dy) in [("j", 80, 0), ("i", 80, 80), ("l", 0, 80), ("k", 0, 0)] {
+    tab.press("shift+{key}")
+    now = ring_place(tab)
+    expect (now[0] - start[0]).round() == F64(dx) and (now[1] - start[1]).round() == F64(dy)
+  }
+}
