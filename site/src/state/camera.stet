@@ -6,6 +6,7 @@ import ./session
 
 pub const least_zoom = 0.5
 pub const most_zoom = 200.0
+const key_step = projection.height / 5.0
 
 pub var placement = Placement {}
 pub live ground = Projection(session.recording)
@@ -34,6 +35,11 @@ pub fn follow(motion: Motion, element: Vector) {
 pub fn zoom(times: F64) {
   motion = Motion { x: middle.x, y: middle.y, scale: times }
   @placement.follow(motion, min_scale: least_zoom, max_scale: most_zoom)
+}
+
+pub fn look_toward(direction: Vector) {
+  @placement.x -= key_step * direction.x
+  @placement.y -= key_step * direction.y
 }
 
 // Centers the map on a place, with about this many meters from top to bottom.

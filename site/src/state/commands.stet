@@ -1,5 +1,7 @@
 // The keyboard's shortcuts. One list gives both the keys and the help, so they can't disagree.
 import widgets/shortcuts { Command }
+import ../rules/vector { Vector }
+import ./camera
 import ./carrying
 import ./editing
 import ./playback
@@ -16,6 +18,10 @@ pub type Action =
   | far_forward
   | next_track
   | previous_track
+  | look_up
+  | look_left
+  | look_down
+  | look_right
   | cut
   | swap
   | yes
@@ -35,6 +41,10 @@ pub const all: List<Command<Action>> = [
   Command { id: :far_forward, label: "Ten steps forward", keys: "shift+right" },
   Command { id: :next_track, label: "Pick the next track in sight", keys: "down" },
   Command { id: :previous_track, label: "Pick the previous one", keys: "up" },
+  Command { id: :look_up, label: "Look up the map", keys: "shift+i" },
+  Command { id: :look_left, label: "Look left", keys: "shift+j" },
+  Command { id: :look_down, label: "Look down", keys: "shift+k" },
+  Command { id: :look_right, label: "Look right", keys: "shift+l" },
   Command { id: :cut, label: "Cut here", keys: "c" },
   Command { id: :swap, label: "Swap tails with the nearest", keys: "s" },
   Command { id: :yes, label: "Take the open proposal", keys: "y" },
@@ -69,6 +79,10 @@ fn run(action: Action) {
     :far_forward => playback.step(10)
     :next_track => pick_in_sight(1)
     :previous_track => pick_in_sight(-1)
+    :look_up => camera.look_toward(Vector { y: -1.0 })
+    :look_left => camera.look_toward(Vector { x: -1.0 })
+    :look_down => camera.look_toward(Vector { y: 1.0 })
+    :look_right => camera.look_toward(Vector { x: 1.0 })
     :cut => editing.cut()
     :swap => swap_with_nearest()
     :yes => review.answer(true)

@@ -24,6 +24,7 @@ pub view Transport() {
       <strong>{wording.time_of(session.recording, playback.frame)}</strong>
       <small>"frame {playback.frame}"</small>
     </p>
+    // Here the arrows go a frame at a time, and elsewhere a sighting at a time.
     <input
       type="range"
       aria-label="Frame"
@@ -31,6 +32,8 @@ pub view Transport() {
       max={session.recording.last_frame()}
       value={Int(playback.frame)}
       on.input={playback.seek(value)}
+      on.keydown.left={event.stop_propagation()}
+      on.keydown.right={event.stop_propagation()}
     />
     <select
       aria-label="Speed of the replay"
