@@ -29,3 +29,14 @@ test "names are never blank, and never shared" {
   expect rename(edit herd, 1, "Bahati") fails NameRefusal.taken
   expect rename(edit herd, 1, " ") fails NameRefusal.blank
 }
+
+test "names that differ only in case, or in how an accent was typed, are the same name" {
+  var herd = herd_of([walk("a", 0, 1, 0.0, 0.0), walk("b", 0, 1, 0.0, 1.0)])
+  add_animal(edit herd, 0)
+  rename(edit herd, 0, "bahati")
+  add_animal(edit herd, 1)
+  expect lane_names(herd) == ["bahati", "Chiku"]
+  expect rename(edit herd, 1, "BAHATI") fails NameRefusal.taken
+  rename(edit herd, 0, "Zo\u{e9}")
+  expect rename(edit herd, 1, "Zoe\u{301}") fails NameRefusal.taken
+}
