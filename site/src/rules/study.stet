@@ -68,7 +68,7 @@ pub fn add_animal(edit herd: Herd, track: Track) {
   if herd.is_animal(track) { return }
   var number: u32 = 0
   while herd.animals.any(
-    (_, animal) => animal.number == number or animal.name == name_for(number)
+    (_, animal) => animal.number == number or animal.name.equals_no_case_ascii(name_for(number))
   ) {
     number += 1
   }
@@ -97,7 +97,8 @@ pub fn rename(edit herd: Herd, track: Track, typed: Str) fails NameRefusal {
   number = herd.animals.get(track)?.number else return
   name = unicode.trim(typed)
   if name.is_empty() { fail NameRefusal.blank }
-  if herd.animals.any((other, animal) => other != track and animal.name == name) {
+  key = unicode.name_key(name)
+  if herd.animals.any((other, animal) => other != track and unicode.name_key(animal.name) == key) {
     fail NameRefusal.taken
   }
 
