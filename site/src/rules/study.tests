@@ -40,3 +40,8 @@ test "names that differ only in case, or in how an accent was typed, are the sam
   rename(edit herd, 0, "Zo\u{e9}")
   expect rename(edit herd, 1, "Zoe\u{301}") fails NameRefusal.taken
 }
+
+test "a frame with as many tracks as a table may have gives each a lane" {
+  herd = herd_of(List.filled_by(5000, i => walk("{i}", 0, 0, F64(i), 0.0)))
+  expect lane_names(Study(herd.recording.value).herd)[4999] == "Animal 5000"
+}
