@@ -66,14 +66,15 @@ pub fn add_animal(edit herd: Herd, track: Track) {
   claim differs_only_in_lane(old herd, herd, track)
 
   if herd.is_animal(track) { return }
+  numbers = Set.of(herd.animals.map((_, animal) => animal.number))
   var number: u32 = 0
-  while herd.animals.any(
-    (_, animal) => animal.number == number or animal.name.equals_no_case_ascii(name_for(number))
-  ) {
-    number += 1
-  }
+  while numbers.has(number) or has_name(herd, name_for(number)) { number += 1 }
 
   herd.set_animal(track, Animal { number, name: name_for(number) })
+}
+
+fn has_name(herd: Herd, ascii_name: Str) -> Bool {
+  herd.animals.any((_, animal) => animal.name.equals_no_case_ascii(ascii_name))
 }
 
 spec fn differs_only_in_lane(before: Herd, after: Herd, track: Track) -> Bool {
