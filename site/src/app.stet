@@ -6,6 +6,7 @@ import widgets/tooltips
 import ./rules/crossings
 import ./rules/herd { Herd }
 import ./rules/proposals
+import ./rules/saving
 import ./state/commands
 import ./state/editing
 import ./state/review
@@ -22,6 +23,7 @@ import ./views/transport
 claim never uses Herd.join except [editing.join, proposals.accept]
 claim never uses Herd.swap_tails except [editing.swap, crossings.swap]
 claim never uses Herd.cut except [editing.cut]
+claim never uses Herd.restore except [saving.restore]
 
 // A forbidden join is allowed again only when she asks for that.
 claim never uses Herd.allow except [review.allow]

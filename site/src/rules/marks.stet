@@ -1,5 +1,5 @@
-// In a spreadsheet, 1,002 is a thousand and two in one country, and just over one in another, and so
-// is 1.002. Only the rest of the table can say which.
+// In a spreadsheet, 1,002 is a thousand and two in one country, and just over one in another, and
+// so is 1.002. Only the rest of the table can say which.
 
 pub data Doubt { line: Size, cell: Text }
 
@@ -8,7 +8,7 @@ pub type Mark {
   sign: u8,
   is_decimal: Bool = false,
   doubts: Map<Size, Doubt> = Map(),  // Each column's first number that could be read both ways.
-  unmarked: Set<Size> = Set(),  // The columns that have a number without the mark.
+  unmarked: Set<Size> = Set(),       // The columns that have a number without the mark.
 }
 
 pub fn Mark.new(sign: u8) -> Mark { Mark { sign } }

@@ -94,6 +94,12 @@ pub type NameRefusal = blank | taken
 // Names have to differ, since the exported paths are told apart by them.
 pub fn rename(edit herd: Herd, track: Track, typed: Str) fails NameRefusal {
   claim differs_only_in_lane(old herd, herd, track)
+  claim if fails { identical(herd, old herd) }
+  claim if succeeds and (old herd).animals.get(track) is some(animal) {
+    herd.animals.get(track) is some(named)
+      and named.number == animal.number
+      and named.name == unicode.trim(typed)
+  }
 
   number = herd.animals.get(track)?.number else return
   name = unicode.trim(typed)

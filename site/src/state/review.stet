@@ -1,7 +1,7 @@
 // The page's proposals, and the one that she's looking at.
 import widgets/toasts
 import ../rules/crossings { Crossing }
-import ../rules/herd { Join, Track }
+import ../rules/herd { Herd, Join, Track }
 import ../rules/proposals { Limits, LongestGap, Proposal }
 import ../rules/recording { PointId, thousandths }
 import ../rules/speed { TopSpeed, is_reachable }
@@ -103,6 +103,10 @@ pub fn watch() {
 
 // Takes or refuses the open proposal, and opens the next.
 pub fn answer(is_yes: Bool) {
+  // An edit by hand would withdraw the rulings in its way, so a proposal mustn't be taken as one.
+  claim never uses Herd.join except [proposals.accept]
+  claim never uses Herd.swap_tails except [crossings.swap]
+
   answered = copy (@place else return)
   var next = copy session.herd, is_doubtful_join = false
   top_speed = session.limits.top_speed
@@ -140,6 +144,8 @@ fn ask_near(index: Size, count: Int) {
 // made on a copy, in batches between which the page stays alive.
 pub action accept_clear() {
   skip if running
+
+  claim never uses Herd.join except [proposals.accept]
 
   @percent_accepted = 0
   before = copy session.current
