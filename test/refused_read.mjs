@@ -42,4 +42,15 @@ for (const method of ["IDBFactory.prototype.open", "IDBDatabase.prototype.transa
     assert.equal(await again("count the pile", pile), "34 fragments");
   }
 }
+
+// A tab that's already open reads again when another saves, and can be refused then.
+const pause = `await new Promise((done) => setTimeout(done, 2000))`;
+const open = await browser.openTab();
+await open("lose the storage", `await shows("34 fragments"); ${refuse("IDBDatabase.prototype.transaction")}`);
+const other = await browser.openTab();
+await other(
+  "save in another tab",
+  `await shows("34 fragments"); click("Asha"); await shows("Cut here"); click("Send to pile"); ${pause}`,
+);
+assert.match(await open("hear of it", `${pause}; ${notices}`), /changes here aren't saved/);
 browser.close();
