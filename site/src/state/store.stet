@@ -18,14 +18,17 @@ task open_page {
   load()
 }
 
+task warn_of_refusal {
+  run while @parts.is_unavailable
+
+  warn(
+    "The browser wouldn't open your saved work, so changes here aren't saved. Reload to try again."
+  )
+}
+
 fn load() {
   @footage_id = none
-  if @parts.is_unavailable {
-    return warn(
-      "The browser wouldn't open your saved work, so changes here aren't saved. Reload to try again."
-    )
-  }
-
+  if @parts.is_unavailable { return }
   if @parts.all.is_empty() and @parts.unreadable.is_empty() { return }
   (id, study) =
     stored() else return warn("The saved work couldn't be read. Your next edit will replace it.")
@@ -43,9 +46,10 @@ fn stored() -> (Text, Study)? {
 
 // The two parts are stored together or not at all, since there's no wait between them.
 pub fn save(study: Study, has_new_recording: Bool) {
+  if has_new_recording { @footage_id = none }
+
   // The browser may still have work that it wouldn't read, and a save would replace that.
   if @parts.is_unavailable { return }
-  if has_new_recording { @footage_id = none }
   id = copy (@footage_id else replace_footage(study))
   @parts.set(saving.work_key(id), :work(saving.work_of(study)))
   @footage_id = id
