@@ -35,7 +35,7 @@ which on this page ends that one edit.
 - **No animal is in two places in one frame.** That holds for every edit, for the pile's fragments
   too, and for work that's read back from storage. A join by hand is checked against it on every
   call, and two tracks are refused only if they share a frame. No two animals share a name, which is
-  what tells them apart in the exported files.
+  what tells them apart in the exported files. Refusing one that differs only in case is only tested.
 - **Every observed point belongs to exactly one animal, or to the pile.** No edit adds, drops or
   moves a point. A cut, swap or join, whether it's hers or a proposal's, changes just the tracks that
   it names. Each point is in exactly one of the paths that the page draws from. Reading the points
@@ -62,16 +62,30 @@ which on this page ends that one edit.
   them to a file.
 
 The compiler also checks that the page can cut, swap or join only through her edits by hand, or
-through the two functions that check a proposal.
+through the two functions that check a proposal, and that answering a proposal uses only the latter.
 
 It isn't proved that the page proposes anything, or that what it proposes is right. That's tested on
 hand-made cases and on simulated herds, where over three quarters of the joins are called clear, and
 at most one in a hundred of those is wrong. It hasn't been tried on a real tracker's output.
+The proofs about speed and time take the frames and the frame rate as given.
 
 Everything that the page shows, and its gestures, keys and Undo, are only tested. After every event in
 a page test, each listed proposal is held to her top speed, and the lanes and the pile have to hold
 every point once. The scripts in test/ run the built site, and need node and Chromium. One takes the
 largest table through it, and the other has the browser refuse its storage.
+
+## Questions for the owner
+
+Each of these can cost her work, or give a wrong figure. They should be settled before a release.
+
+- **Should a replaced recording be kept?** A paste, or starting the sample afresh, is final after a
+  reload or an edit in another tab. So is an edit after damaged work has been reported. The page could
+  keep several studies, or save one to a file. The paths file has no rulings, so it isn't a backup.
+- **Should only one tab edit at a time?** If two edit at once, the earlier edit is lost.
+- **Should a long gap count as time at the water?** An animal that's seen in the ring at dawn, and next
+  at dusk, gets the whole day, marked as unseen. Gaps over the longest gap could be left out.
+- **Should a frame rate that doesn't fit the table's times be refused?** She's only warned. If she goes
+  on, a proposed join may pass the top speed by the table's own times.
 
 ## What the brief left open
 
