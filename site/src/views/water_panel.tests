@@ -2,6 +2,7 @@ import csv
 import test_tabs { BrowserTab, css, open_tab, role }
 import ../page_helpers { bars, open_with }
 import ../rules/helpers { walk }
+import ../rules/recording { Frame }
 
 with test_tabs
 
@@ -93,4 +94,47 @@ test "the file has the times that the table shows, for every animal of the sampl
   })
 
   expect rows.size == 8 and rows.join(" ") == times(tab)
+}
+
+fn set_longest_gap(tab: BrowserTab, seconds: Str) {
+  tab.click(css("[role=tab]", showing: "Joins"))
+  set_field(tab, "Longest gap (s)", seconds)
+  tab.click(role(:tab, "Results"))
+}
+
+// One animal is seen in these frames, in the middle of a ring of 5 m.
+fn open_standing(frames: [Frame]) -> BrowserTab {
+  tab = open_with(frames.flat_map(frame => walk("a", frame, frame, 0.0, 0.0)))
+  tab.click(role(:tab, "Results"))
+  set_field(tab, "Radius (m)", "5")
+  tab
+}
+
+test "an hour out of sight isn't time at the water, for an animal or for the pile" {
+  tab = open_standing([0, 1, 2, 12, 13, 24, 25, 3625, 3626])
+  for (longest_gap, row) in [
+    ("11", "Asha,26,19,3626,3600"), ("0.5", "Asha,5,0,3626,3621"), ("10", "Asha,15,9,3626,3611"),
+  ] {
+    set_longest_gap(tab, longest_gap)
+    tab.click("Download the times")
+    expect tab.downloads().last()?.text()
+      == "animal,seconds_at_water,of_which_unseen,seconds_tracked,seconds_left_out\n{row}\n"
+  }
+
+  expect times(tab) == "Asha 0:15.0 0:09.0 1:00:11.0"
+  expect tab.has_text(css(".panel .summary"), "over the longest gap, 10 s")
+  tab.click(css(".name"))
+  tab.click("Send to pile")
+  expect tab.texts(css(".left")) == ["Another 0:15.0 at the water is still in the pile."]
+}
+
+test "the blue line breaks at a gap that's left out, and the paths file keeps its rows" {
+  tab = open_standing([0, 1, 2, 6, 7, 12, 17, 18, 19])
+  for (longest_gap, lines) in [("5", "0-19"), ("4.999", "0-7 17-19")] {
+    set_longest_gap(tab, longest_gap)
+    expect bars(tab, ".visit").join(" ") == lines
+    tab.click("Download the paths")
+  }
+
+  expect tab.downloads()[0] == tab.downloads()[1]
 }
