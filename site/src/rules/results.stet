@@ -3,6 +3,7 @@ import csv
 import fields
 import ./herd { Herd, Track }
 import ./paths { Path }
+import ./proposals { LongestGap }
 import ./recording { Point, Recording }
 import ./study
 import ./vector { Vector }
@@ -12,34 +13,62 @@ import ./water { WaterHole }
 const most_filled_strides = 1000
 
 // The times are in seconds. `tracked` runs from the first sighting to the last.
-pub data Total { track: Track, name: Text, at_water: F64, unseen: F64, tracked: F64 }
+pub data Total { track: Track, name: Text, at_water: F64, unseen: F64, tracked: F64, left_out: F64 }
 pub Total is fields.Fields
 
-pub fn totals(herd: Herd, paths: Map<Track, Path>, hole: WaterHole) -> List<Total> {
+pub fn totals(
+  herd: Herd,
+  paths: Map<Track, Path>,
+  hole: WaterHole,
+  longest_gap: LongestGap,
+) -> List<Total> {
   // Each animal has one row, with its own name and its own path's times.
   claim is_permutation(result.map(total => total.track), herd.animals.keys())
-  claim every total in result { is_total_of(herd, paths[total.track], hole, total) }
+  claim every total in result {
+    is_total_of(herd, paths[total.track], hole, longest_gap, total)
+  }
 
   recording = herd.recording
   study.lanes(herd).map(track => {
-    (stay, span) = (water.stay(recording, paths[track], hole), recording.span_of(paths[track]))
+    (stay, span) =
+      (water.stay(recording, paths[track], hole, longest_gap), recording.span_of(paths[track]))
     Total {
       track,
       name: herd.animals[track].name,
       at_water: recording.seconds(stay.frames),
       unseen: recording.seconds(stay.unseen),
       tracked: recording.seconds(span.last - span.first),
+      left_out: recording.seconds(stay.left_out),
     }
   })
 }
 
-spec fn is_total_of(herd: Herd, path: Path, hole: WaterHole, total: Total) -> Bool {
+spec fn is_total_of(
+  herd: Herd,
+  path: Path,
+  hole: WaterHole,
+  longest_gap: LongestGap,
+  total: Total,
+) -> Bool {
   recording = herd.recording
   tracked = herd.point(path[path.size - 1]).frame - herd.point(path[0]).frame
   total.name == herd.animals[total.track].name
-    and is_in_seconds(total.at_water, water.frames_at_water(recording, path, hole), recording)
-    and is_in_seconds(total.unseen, water.frames_unseen(recording, path, hole), recording)
+    and is_in_seconds(
+      total.at_water,
+      water.frames_at_water(recording, path, hole, longest_gap),
+      recording,
+    )
+    and is_in_seconds(
+      total.unseen,
+      water.frames_unseen(recording, path, hole, longest_gap),
+      recording,
+    )
     and is_in_seconds(total.tracked, tracked, recording)
+    and is_in_seconds(
+      total.left_out,
+      water.frames_left_out(recording, path, hole, longest_gap),
+      recording,
+    )
 }
 
 // The rate is kept in thousandths of a frame a second.
@@ -48,14 +77,21 @@ spec fn is_in_seconds(seconds: F64, frames: Int, recording: Recording) -> Bool {
 }
 
 // The seconds at the water that no animal has yet been given.
-pub fn left_in_pile(herd: Herd, paths: Map<Track, Path>, hole: WaterHole) -> F64 {
+pub fn left_in_pile(
+  herd: Herd,
+  paths: Map<Track, Path>,
+  hole: WaterHole,
+  longest_gap: LongestGap,
+) -> F64 {
   spec frames = paths.keys()
     .filter(track => not herd.animals.has(track))
-    .sum(track => water.frames_at_water(herd.recording, paths[track], hole))
+    .sum(track => water.frames_at_water(herd.recording, paths[track], hole, longest_gap))
   claim is_in_seconds(result, frames, herd.recording)
 
   loose = paths.keys().filter(track => not herd.is_animal(track))
-  herd.recording.seconds(loose.sum(track => water.stay(herd.recording, paths[track], hole).frames))
+  herd.recording.seconds(
+    loose.sum(track => water.stay(herd.recording, paths[track], hole, longest_gap).frames)
+  )
 }
 
 pub fn water_csv(all: [Total]) -> Text {

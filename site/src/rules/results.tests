@@ -36,19 +36,19 @@ test "ten sightings a second, read at 25 frames a second, have no gaps" {
   rows_pasted = List.filled_by(20, i => "{F64(i) / 10.0},a,0,0").join("\n")
   herd = study.Study(reading.read("time,id,x,y\n{rows_pasted}", 25, 1).recording).herd
   expect rows(herd).all(row => row[5] == "seen")
-  expect totals(herd, paths_of(herd), WaterHole { x: 0, y: 0, radius: 1 })[0].unseen == 0.0
+  expect totals(herd, paths_of(herd), WaterHole { x: 0, y: 0, radius: 1 }, 10)[0].unseen == 0.0
 }
 
 test "times are in seconds, and not in frames" {
   table = "10,a,0,0\n11,a,0,0\n12,a,0,0\n15,a,0,0\n16,a,9,0"
   herd = study.Study(reading.read(table, 4, 1).recording).herd
   hole = WaterHole { x: 0, y: 0, radius: 1000 }
-  expect water_csv(totals(herd, paths_of(herd), hole)).lines()[1] == "Asha,1.25,0.5,1.5"
+  expect water_csv(totals(herd, paths_of(herd), hole, 10)).lines()[1] == "Asha,1.25,0.5,1.5"
   expect rows(herd).map(row => row[2]) == ["2.5", "2.75", "3", "3.25", "3.5", "3.75", "4"]
 
   var loose = copy herd
   loose.send_to_pile(0)
-  expect left_in_pile(loose, paths_of(loose), hole) == 1.25
+  expect left_in_pile(loose, paths_of(loose), hole, 10) == 1.25
 }
 
 type Few = Int where 0 <= it <= 7
@@ -119,7 +119,7 @@ test "the times that she downloads can be worked out from the paths that she dow
   if seen.is_empty() { return }
   herd = mended(seen.map(((frame, id, x)) => "{frame},f{id % 3},{1000 * x},0").join("\n"), edits)
   hole = WaterHole { x: 0, y: 0, radius: 4000 }
-  times = csv.rows(water_csv(totals(herd, paths_of(herd), hole)), ',')[1..].list()
+  times = csv.rows(water_csv(totals(herd, paths_of(herd), hole, 10)), ',')[1..].list()
   sightings = rows(herd).filter(row => row[5] == "seen" and row[0] != "")
   expect Set.of(times.map(row => row[0])) == Set.of(sightings.map(row => row[0]))
   for total in times {
@@ -144,7 +144,7 @@ test "a tracker that reports every fifth frame has gaps only where it missed a r
     "25 0.025 seen", "30 0.03 seen",
   ]
   hole = WaterHole { x: 0, y: 0, radius: 1000 }
-  expect water_csv(totals(herd, paths_of(herd), hole)).lines()[1] == "Asha,7.5,2.5,7.5"
+  expect water_csv(totals(herd, paths_of(herd), hole, 10)).lines()[1] == "Asha,7.5,2.5,7.5"
 }
 
 test "filled rows don't become sightings when she pastes her paths back in" {
@@ -167,7 +167,7 @@ test "after any edits, the paths read back as just the points that were observed
 test "two animals that are reported in turn are never unseen" {
   herd = mended("0,a,0,0\n1,b,0,0\n10,a,0,0\n11,b,0,0\n20,a,0,0\n21,b,0,0", [])
   hole = WaterHole { x: 0, y: 0, radius: 1000 }
-  expect water_csv(totals(herd, paths_of(herd), hole)).lines()[1] == "Asha,5,0,5"
+  expect water_csv(totals(herd, paths_of(herd), hole, 10)).lines()[1] == "Asha,5,0,5"
 }
 
 test "just the reports that were missed are unseen, whenever each animal's turn comes" (
@@ -183,7 +183,7 @@ test "just the reports that were missed are unseen, whenever each animal's turn 
   }
 
   herd = mended(table, [])
-  for total in totals(herd, paths_of(herd), WaterHole { x: 0, y: 0, radius: 1000 }) {
+  for total in totals(herd, paths_of(herd), WaterHole { x: 0, y: 0, radius: 1000 }, 60) {
     expect total.unseen == F64(missed * period) / 4.0
   }
 

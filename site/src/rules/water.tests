@@ -3,11 +3,14 @@ import ./paths { paths_of }
 
 const hole = WaterHole { x: 10_000, y: 0, radius: 5000 }
 
-fn stay_and_visits(fragments: [List<Point>]) -> (Stay, List<(Int, Int)>) {
+fn stay_and_visits(
+  fragments: [List<Point>],
+  longest_gap: LongestGap = 10,
+) -> (Stay, List<(Int, Int)>) {
   herd = herd_of(fragments)
   path = paths_of(herd)[0]
   (
-    stay(herd.recording, path, hole),
+    stay(herd.recording, path, hole, longest_gap),
     visits(herd.recording, path, hole).map(it => (Int(it.first), Int(it.last))),
   )
 }

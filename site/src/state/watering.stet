@@ -14,8 +14,10 @@ var drag: Drag? = none
 
 pub live is_dragging = @drag is not none
 pub live hole = @drag?.hole else session.current.water
-pub live totals = results.totals(session.herd, session.paths, @hole)
-pub live left_in_pile = results.left_in_pile(session.herd, session.paths, @hole)
+pub live totals = results.totals(session.herd, session.paths, @hole, session.limits.longest_gap)
+
+pub live left_in_pile =
+  results.left_in_pile(session.herd, session.paths, @hole, session.limits.longest_gap)
 
 pub fn set(center: Vector, meters: F64) { commit(WaterHole.around(center, meters)) }
 fn commit(water: WaterHole) { session.commit(Study { ..session.current, water }) }
