@@ -55,11 +55,12 @@ which on this page ends that one edit.
   limits, and is never refused if it's whole. Its JSON reads back as it was written. That the page
   saves each change, and that the browser keeps it, are only tested.
 - **Each animal has one row of results, with its own time at the water.** That's the sum of its steps
-  that begin and end in the ring, divided by the frame rate. The unseen part, the time tracked and the
-  time left in the pile are proved in the same way. An animal that never leaves the ring gets all of
-  its time, and none gets more than it was tracked for. Finding the usual step between sightings,
-  which decides what's unseen, is only tested. So are rounding the times, showing them and writing
-  them to a file.
+  that begin and end in the ring, divided by the frame rate, and a gap over the longest gap is never
+  part of it. The time at the water and the time left out add up to all of its steps in the ring. The
+  unseen part, the time tracked and the time left in the pile are proved in the same way, and no
+  animal gets more than it was tracked for. Finding the usual step between sightings, which decides
+  what's a gap, is only tested. So are the blue line, passing these rules her ring and her longest
+  gap, rounding the times, showing them and writing them to a file.
 
 The compiler also checks that the page can cut, swap or join only through her edits by hand, or
 through the two functions that check a proposal, and that answering a proposal uses only the latter.
@@ -82,8 +83,6 @@ Each of these can cost her work, or give a wrong figure. They should be settled 
   reload or an edit in another tab. So is an edit after damaged work has been reported. The page could
   keep several studies, or save one to a file. The paths file has no rulings, so it isn't a backup.
 - **Should only one tab edit at a time?** If two edit at once, the earlier edit is lost.
-- **Should a long gap count as time at the water?** An animal that's seen in the ring at dawn, and next
-  at dusk, gets the whole day, marked as unseen. Gaps over the longest gap could be left out.
 - **Should a frame rate that doesn't fit the table's times be refused?** She's only warned. If she goes
   on, a proposed join may pass the top speed by the table's own times.
 
@@ -94,7 +93,9 @@ Each of these can cost her work, or give a wrong figure. They should be settled 
 - **Her own edit wins.** A cut, swap or join by hand may pass the top speed, or go against an earlier
   ruling, which it withdraws. The page says so, and marks a step that's too fast in red.
 - **Time at the water** runs from one sighting to the next when both are in the ring. A gap between
-  two such sightings counts, and is also reported as unseen.
+  two such sightings counts if it's no longer than the Longest gap, and is also reported as unseen. A
+  longer one is left out whole, and reported as that. A step of up to one and a half times the usual
+  one missed no sighting, and always counts. The blue line and the pile's figure go by the same rule.
 - **Gaps in an exported path** are filled along a straight line, and those rows are marked `filled`.
   A gap of over 1,000 sightings is left empty. The pile's points are in the file too, with no name. If
   the file is pasted back, its filled rows count as having no position.

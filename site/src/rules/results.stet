@@ -96,13 +96,16 @@ pub fn left_in_pile(
 
 pub fn water_csv(all: [Total]) -> Text {
   var out = csv.Writer.for_people(',', [:words], line_ending: :lf)
-  out.write_row(["animal", "seconds_at_water", "of_which_unseen", "seconds_tracked"])
+  out.write_row([
+    "animal", "seconds_at_water", "of_which_unseen", "seconds_tracked", "seconds_left_out",
+  ])
   for total in all {
     out.write_row([
       total.name,
       decimal(total.at_water),
       decimal(total.unseen),
       decimal(total.tracked),
+      decimal(total.left_out),
     ])
   }
 

@@ -43,7 +43,7 @@ test "times are in seconds, and not in frames" {
   table = "10,a,0,0\n11,a,0,0\n12,a,0,0\n15,a,0,0\n16,a,9,0"
   herd = study.Study(reading.read(table, 4, 1).recording).herd
   hole = WaterHole { x: 0, y: 0, radius: 1000 }
-  expect water_csv(totals(herd, paths_of(herd), hole, 10)).lines()[1] == "Asha,1.25,0.5,1.5"
+  expect water_csv(totals(herd, paths_of(herd), hole, 10)).lines()[1] == "Asha,1.25,0.5,1.5,0"
   expect rows(herd).map(row => row[2]) == ["2.5", "2.75", "3", "3.25", "3.5", "3.75", "4"]
 
   var loose = copy herd
@@ -115,23 +115,27 @@ test "each point is written where it was seen, to the millimeter, under its anim
 test "the times that she downloads can be worked out from the paths that she downloads" (
   seen: List<(Few, Few, Few)>,
   edits: List<Edit>,
+  fifths: Few,
 ) {
   if seen.is_empty() { return }
   herd = mended(seen.map(((frame, id, x)) => "{frame},f{id % 3},{1000 * x},0").join("\n"), edits)
   hole = WaterHole { x: 0, y: 0, radius: 4000 }
-  times = csv.rows(water_csv(totals(herd, paths_of(herd), hole, 10)), ',')[1..].list()
+  longest_gap = LongestGap.units(200 * (fifths + 1))
+  longest_step = max(F64(fifths + 1) / 5.0, 1.5 * F64(herd.recording.stride) / 4.0)
+  times = csv.rows(water_csv(totals(herd, paths_of(herd), hole, longest_gap)), ',')[1..].list()
   sightings = rows(herd).filter(row => row[5] == "seen" and row[0] != "")
   expect Set.of(times.map(row => row[0])) == Set.of(sightings.map(row => row[0]))
   for total in times {
     own = sightings.filter(row => row[0] == total[0])
-    var seconds = 0.0
+    var seconds = 0.0, left_out = 0.0
     for i in 1..own.size {
       if number(own[i - 1][3]) <= 4.0 and number(own[i][3]) <= 4.0 {
-        seconds += number(own[i][2]) - number(own[i - 1][2])
+        step = number(own[i][2]) - number(own[i - 1][2])
+        if step <= longest_step { seconds += step } else { left_out += step }
       }
     }
 
-    expect number(total[1]) == seconds
+    expect number(total[1]) == seconds and number(total[4]) == left_out
     expect number(total[3]) == number(own[own.size - 1][2]) - number(own[0][2])
   }
 }
@@ -144,7 +148,7 @@ test "a tracker that reports every fifth frame has gaps only where it missed a r
     "25 0.025 seen", "30 0.03 seen",
   ]
   hole = WaterHole { x: 0, y: 0, radius: 1000 }
-  expect water_csv(totals(herd, paths_of(herd), hole, 10)).lines()[1] == "Asha,7.5,2.5,7.5"
+  expect water_csv(totals(herd, paths_of(herd), hole, 10)).lines()[1] == "Asha,7.5,2.5,7.5,0"
 }
 
 test "filled rows don't become sightings when she pastes her paths back in" {
@@ -167,7 +171,7 @@ test "after any edits, the paths read back as just the points that were observed
 test "two animals that are reported in turn are never unseen" {
   herd = mended("0,a,0,0\n1,b,0,0\n10,a,0,0\n11,b,0,0\n20,a,0,0\n21,b,0,0", [])
   hole = WaterHole { x: 0, y: 0, radius: 1000 }
-  expect water_csv(totals(herd, paths_of(herd), hole, 10)).lines()[1] == "Asha,5,0,5"
+  expect water_csv(totals(herd, paths_of(herd), hole, 10)).lines()[1] == "Asha,5,0,5,0"
 }
 
 test "just the reports that were missed are unseen, whenever each animal's turn comes" (

@@ -89,8 +89,12 @@ pub fn stay(
     }
 
     frames = frames_in_step(recording.points[path[i - 1]], recording.points[path[i]], water)
-    total.frames += frames
-    if recording.is_gap(frames) { total.unseen += frames - recording.stride }
+    if is_too_long(recording, frames, longest_gap) {
+      total.left_out += frames
+    } else {
+      total.frames += frames
+      if recording.is_gap(frames) { total.unseen += frames - recording.stride }
+    }
   }
 
   total
@@ -178,12 +182,31 @@ fn frames_in_step(from: Point, to: Point, water: WaterHole) -> Int {
   if water.contains(from) and water.contains(to) { to.frame - from.frame } else { 0 }
 }
 
-// Each unbroken run of sightings at the water.
-pub fn visits(recording: Recording, path: [PointId], water: WaterHole) -> List<Span> {
-  path
-    .chunks_by(id => water.contains(recording.points[id]))
-    .filter(run => run.size > 1 and water.contains(recording.points[run[0]]))
-    .map(run => recording.span_of(run))
+// A step that missed no sighting is never too long, however rare the sightings are.
+fn is_too_long(recording: Recording, frames: Int, longest_gap: LongestGap) -> Bool {
+  recording.is_gap(frames) and frames > longest_gap.units * recording.rate.units / 1_000_000
+}
+
+// Each unbroken run of the steps that count as time at the water.
+pub fn visits(
+  recording: Recording,
+  path: [PointId],
+  water: WaterHole,
+  longest_gap: LongestGap,
+) -> List<Span> {
+  var spans = List<Span>()
+  for i in 1..path.size {
+    (from, to) = (recording.points[path[i - 1]], recording.points[path[i]])
+    frames = frames_in_step(from, to, water)
+    if frames == 0 or is_too_long(recording, frames, longest_gap) { continue }
+    if edit spans.last() is some(visit) and visit.last == from.frame {
+      visit.last = to.frame
+    } else {
+      spans.push(Span { first: from.frame, last: to.frame })
+    }
+  }
+
+  spans
 }
 
 // A first guess for a pasted recording: the water is where the sightings are thickest.

@@ -11,7 +11,7 @@ fn stay_and_visits(
   path = paths_of(herd)[0]
   (
     stay(herd.recording, path, hole, longest_gap),
-    visits(herd.recording, path, hole).map(it => (Int(it.first), Int(it.last))),
+    visits(herd.recording, path, hole, longest_gap).map(it => (Int(it.first), Int(it.last))),
   )
 }
 
@@ -32,18 +32,23 @@ test "a gap counts only if the animal was at the water on both sides of it" {
   expect stay_and_visits(lost_there) == (Stay { frames: 7, unseen: 3 }, [(0, 7)])
 }
 
+test "a step that missed no sighting counts, even if it's over the longest gap" {
+  once_a_minute = [0, 60, 120, 210, 301].map(frame => walk("a", frame, frame, 10.0, 0.0))
+  expect stay_and_visits(once_a_minute) == (Stay { frames: 210, left_out: 91 }, [(0, 210)])
+}
+
 test "one sighting at the water takes no time" {
   expect stay_and_visits([walk("a", 0, 2, 0.0, 0.0, dx: 10.0)]) == (Stay {}, [])
 }
 
-test "the visits add up to the stay" (steps: List<(u8, u8)>) {
+test "the visits add up to the stay" (steps: List<(u8, u8)>, seconds: u8) {
   var points = walk("a", 0, 0, 0.0, 0.0)
   for (gap, x) in steps {
     frame = points[points.size - 1].frame + 1 + gap
     points.append(walk("a", frame, frame, F64(x % 20), 0.0))
   }
 
-  (total, spans) = stay_and_visits([points])
+  (total, spans) = stay_and_visits([points], LongestGap.units(1000 * seconds + 500))
   expect total.frames == spans.sum(((first, last)) => last - first)
 }
 

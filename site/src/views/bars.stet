@@ -20,7 +20,7 @@ fn is_marked(track: Track) -> Bool { selection.track == track or review.is_about
 
 pub view Lane(strip: Strip) {
   live visits =
-    water.visits(session.recording, session.paths.get(strip.track) else [], watering.hole)
+    water.visits(session.recording, session.paths.get(strip.track) else [], watering.hole, session.limits.longest_gap)
 
   <div
     class="lane coat-{coat(strip.track)}"

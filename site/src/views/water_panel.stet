@@ -2,6 +2,7 @@
 import browser
 import icons { Icon }
 import extra/data_table
+import ../rules/recording { to_float }
 import ../rules/results { Total }
 import ../rules/vector { Vector }
 import ../rules/wording { clock }
@@ -14,6 +15,7 @@ const columns = [
   data_table.column("name", "Animal", width: 100),
   data_table.column("at_water", "At water", width: 124, numeric: true),
   data_table.column("unseen", "Unseen", width: 84, numeric: true),
+  data_table.column("left_out", "Left out", width: 84, numeric: true),
 ]
 
 fn download(text: Str, name: Str) { Files.download(File([text], name)) }
@@ -23,7 +25,7 @@ pub view WaterPanel() {
     <section class="stack summary">
       <h2>"Time at the water"</h2>
       <p class="muted">
-        "Time inside the ring, which you can drag. It's the blue line under each lane. Unseen is the part that bridges gaps."
+        "Time inside the ring, which you can drag. It's the blue line under each lane. Unseen is the part that bridges gaps. A gap over the Longest gap, {to_float(session.limits.longest_gap)} s under Joins, is left out."
       </p>
     </section>
     <Times/>
@@ -76,7 +78,8 @@ view Times() {
             {clock(total.at_water)}
           </span>
         }
-        else => <span class="muted">{clock(total.unseen)}</span>
+        "unseen" => <span class="muted">{clock(total.unseen)}</span>
+        else => <span class="muted">{clock(total.left_out)}</span>
       }
     }
   </data_table.Table>

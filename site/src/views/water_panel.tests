@@ -28,14 +28,14 @@ fn times(tab: BrowserTab) -> Text { tab.texts(css("tbody td")).join(" ") }
 
 test "time in the pile goes to an animal when it's joined, along with the gap" {
   tab = open_results()
-  expect times(tab) == "Asha 0:08.0 0:00.0 Bahati 0:11.0 0:00.0"
+  expect times(tab) == "Asha 0:08.0 0:00.0 0:00.0 Bahati 0:11.0 0:00.0 0:00.0"
   expect tab.texts(css(".left")) == ["Another 0:04.0 at the water is still in the pile."]
   expect bars(tab, ".visit") == ["6-14", "0-11"]
   expect tab.texts(css(".unanswered")) == ["These may change: 1 proposal is unanswered."]
   tab.click(role(:tab, "Joins 1"))
   tab.click("Accept 1 clear join")
   tab.click(role(:tab, "Results"))
-  expect times(tab) == "Asha 0:08.0 0:00.0 Bahati 0:19.0 0:03.0"
+  expect times(tab) == "Asha 0:08.0 0:00.0 0:00.0 Bahati 0:19.0 0:03.0 0:00.0"
     and tab.count(css(".left, .unanswered")) == 0
 }
 
@@ -45,8 +45,10 @@ test "the files have the times, and every point" {
   tab.click("Download the paths")
   [totals, paths] = tab.downloads().map(file => file.text().lines().map(line => Text(line)))
     else panic("she pressed both")
-  expect totals
-    == ["animal,seconds_at_water,of_which_unseen,seconds_tracked", "Asha,8,0,19", "Bahati,11,0,11"]
+  expect totals == [
+    "animal,seconds_at_water,of_which_unseen,seconds_tracked,seconds_left_out", "Asha,8,0,19,0",
+    "Bahati,11,0,11,0",
+  ]
   expect paths.size == 1 + 37
     and paths[4] == "Asha,3,3,3,0,seen,a"
     and paths[37] == ",19,19,10,3,seen,c"
@@ -89,8 +91,8 @@ test "the file has the times that the table shows, for every animal of the sampl
   tab.click(role(:tab, "Results"))
   tab.click("Download the times")
   rows = csv.rows(tab.downloads()[0].text(), ',')[1..].map(row => {
-    (at_water, unseen) = (row[1].to_float() else -1.0, row[2].to_float() else -1.0)
-    "{row[0]} {clock(at_water)} {clock(unseen)}"
+    figures = [1, 2, 4].map(column => clock(row[column].to_float() else -1.0))
+    "{row[0]} {figures.join(" ")}"
   })
 
   expect rows.size == 8 and rows.join(" ") == times(tab)
@@ -122,7 +124,10 @@ test "an hour out of sight isn't time at the water, for an animal or for the pil
   }
 
   expect times(tab) == "Asha 0:15.0 0:09.0 1:00:11.0"
-  expect tab.has_text(css(".panel .summary"), "over the longest gap, 10 s")
+  expect tab.has_text(
+    css(".panel .summary"),
+    "A gap over the Longest gap, 10 s under Joins, is left out.",
+  )
   tab.click(css(".name"))
   tab.click("Send to pile")
   expect tab.texts(css(".left")) == ["Another 0:15.0 at the water is still in the pile."]
