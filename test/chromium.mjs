@@ -48,7 +48,7 @@ export async function startBrowser(table = "") {
   const server = serve(process.env.SITE, table);
   const profile = fs.mkdtempSync(path.join(os.tmpdir(), "tracks-"));
   const flags = ["--headless", "--no-sandbox", "--remote-debugging-pipe", `--user-data-dir=${profile}`];
-  const browser = spawn(process.env.CHROME_PATH ?? "chromium", [...flags, "--window-size=1280,800"], {
+  const browser = spawn(process.env.CHROME_PATH ?? "chromium", flags, {
     stdio: ["ignore", "ignore", "ignore", "pipe", "pipe"],
   });
   process.on("exit", () => browser.kill());
@@ -63,6 +63,8 @@ export async function startBrowser(table = "") {
       const { targetId } = await send("Target.createTarget", { url: "about:blank" });
       const { sessionId } = await send("Target.attachToTarget", { targetId, flatten: true });
       await send("Page.enable", {}, sessionId);
+      const screen = { width: 1280, height: 800, deviceScaleFactor: 1, mobile: false };
+      await send("Emulation.setDeviceMetricsOverride", screen, sessionId);
       await send("Page.addScriptToEvaluateOnNewDocument", { source: setup }, sessionId);
       await send("Page.navigate", { url: `http://127.0.0.1:${server.address().port}/` }, sessionId);
 

@@ -1,0 +1,46 @@
+#!/usr/bin/env node
+// No column of Results may be cut off in a window of 1280 by 800. A page test can't see that, since
+// its scroll bars take up no room.
+import assert from "node:assert/strict";
+import { startBrowser } from "./chromium.mjs";
+
+// The animals stand together for ten sightings, and are then lost for as long again.
+function table(animals, stride) {
+  const rows = [];
+  for (let animal = 0; animal < animals; animal++) {
+    for (const step of [0, 1, 2, 3, 4, 5, 6, 7, 8, 9, 18]) rows.push(`${step * stride},${animal},0,0`);
+  }
+  return rows.join("\n");
+}
+
+const open = (text) => `
+  click("Paste positions"); await shows("Choose a file");
+  document.execCommand("insertText", false, ${JSON.stringify(text)});
+  await shows("points in"); click("Open"); await frame(); click("Results"); await shows("At water")`;
+
+// The headings and cells whose words don't all show.
+const cutOff = `
+  const box = document.querySelector(".times");
+  const { left } = box.getBoundingClientRect();
+  const isWhole = (cell) => {
+    const words = document.createTreeWalker(cell, NodeFilter.SHOW_TEXT);
+    const range = document.createRange();
+    const edges = cell.getBoundingClientRect();
+    while (words.nextNode()) {
+      range.selectNode(words.currentNode);
+      const drawn = range.getBoundingClientRect();
+      if (drawn.width === 0) continue;
+      if (drawn.left < Math.max(left, edges.left) - 0.5) return false;
+      if (drawn.right > Math.min(left + box.clientWidth, edges.right) + 0.5) return false;
+    }
+    return [cell, ...cell.querySelectorAll(":not(svg, svg *)")].every((it) => it.scrollWidth <= it.clientWidth + 1);
+  };
+  const cut = [...box.querySelectorAll("th, td")].filter((cell) => !isWhole(cell)).map((cell) => cell.textContent);
+  if (box.scrollWidth > box.clientWidth) cut.push("the table scrolls sideways");
+  return [...new Set(cut)].join(", ")`;
+
+const browser = await startBrowser();
+const run = await browser.openTab();
+await run("open the page", `await shows("Paste positions")`);
+assert.equal(await run("12 animals", `${open(table(12, 1))}; ${cutOff}`), "");
+browser.close();
