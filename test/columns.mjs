@@ -4,11 +4,11 @@
 import assert from "node:assert/strict";
 import { startBrowser } from "./chromium.mjs";
 
-// The animals stand together for ten sightings, and are then lost for as long again.
+// The animals stand together, and are lost twice.
 function table(animals, stride) {
   const rows = [];
   for (let animal = 0; animal < animals; animal++) {
-    for (const step of [0, 1, 2, 3, 4, 5, 6, 7, 8, 9, 18]) rows.push(`${step * stride},${animal},0,0`);
+    for (const step of [0, 1, 2, 3, 4, 5, 12, 40]) rows.push(`${step * stride},${animal},0,0`);
   }
   return rows.join("\n");
 }
@@ -42,5 +42,16 @@ const cutOff = `
 const browser = await startBrowser();
 const run = await browser.openTab();
 await run("open the page", `await shows("Paste positions")`);
-assert.equal(await run("12 animals", `${open(table(12, 1))}; ${cutOff}`), "");
+
+// At 25 frames a second, these give times of under a second, of hours and of weeks.
+for (const stride of [1, 100_000, 10_000_000]) {
+  for (const animals of [1, 12, 19]) {
+    const name = `${animals} animals, seen every ${stride} frames`;
+    assert.equal(await run(name, `${open(table(animals, stride))}; ${cutOff}`), "", name);
+    for (const heading of ["At water", "Unseen", "Left out"]) {
+      assert.equal(await run(`sort by ${heading}`, `click("${heading}"); await frame(); ${cutOff}`), "", name);
+    }
+  }
+}
+
 browser.close();
