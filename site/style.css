@@ -30,7 +30,7 @@
 
 .app {
   display: grid;
-  grid-template: "top top" auto "stage side" minmax(0, 1fr) / minmax(0, 1fr) 340px;
+  grid-template: "top top" auto "stage side" minmax(0, 1fr) / minmax(0, 1fr) clamp(340px, 30vw, 384px);
   height: 100dvh;
 }
 

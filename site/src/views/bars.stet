@@ -19,8 +19,12 @@ const most_leaps_drawn = 200
 fn is_marked(track: Track) -> Bool { selection.track == track or review.is_about(track) }
 
 pub view Lane(strip: Strip) {
-  live visits =
-    water.visits(session.recording, session.paths.get(strip.track) else [], watering.hole, session.limits.longest_gap)
+  live visits = water.visits(
+    session.recording,
+    session.paths.get(strip.track) else [],
+    watering.hole,
+    session.limits.longest_gap,
+  )
 
   <div
     class="lane coat-{coat(strip.track)}"

@@ -12,10 +12,10 @@ import ../state/watering
 import ./coats { Tag, coat }
 
 const columns = [
-  data_table.column("name", "Animal", width: 100),
-  data_table.column("at_water", "At water", width: 124, numeric: true),
-  data_table.column("unseen", "Unseen", width: 84, numeric: true),
-  data_table.column("left_out", "Left out", width: 84, numeric: true),
+  data_table.column("name", "Animal"),
+  data_table.column("at_water", "At water", numeric: true),
+  data_table.column("unseen", "Unseen", numeric: true),
+  data_table.column("left_out", "Left out", numeric: true),
 ]
 
 fn download(text: Str, name: Str) { Files.download(File([text], name)) }
