@@ -164,3 +164,31 @@ test "a reading owns up to the most that it changed the time between two rows" (
 
   expect reading.time_error.is_near(most, 0.000001)
 }
+
+fn is_mistimed(text: Str, rate: FrameRate) -> Bool {
+  _ = read(text, rate, 1) catch e {
+    expect e.message.starts_with("This frame rate changes the table's times.")
+    return true
+  }
+
+  false
+}
+
+test "a minute at 30 frames a second isn't read at 25" {
+  rows = List.filled_by(1801, frame => "{frame},{(F64(frame) / 30.0).to_fixed(3)},a,0,0")
+  text = "frame,time,id,x,y\n{rows.join("\n")}"
+  expect is_mistimed(text, 25)
+  recording = read(text, 30, 1).recording
+  expect recording.seconds(recording.last_frame()) == 60.0
+}
+
+test "four hours of video may drift by 0.014 s at 29.97 frames a second" {
+  rows = List.filled_by(14_400, i => "{30 * i},{(F64(i) * 1.001).to_fixed(4)},a,0,0")
+  expect not is_mistimed("frame,time,id,x,y\n{rows.join("\n")}", 29.97)
+}
+
+test "beside frames, a time that isn't a number is ignored, and the others aren't" {
+  text = "frame,time,id,x,y\n0,06:00:00,a,0,0\n1,1799000000.5,a,0,0\n2,NaN,a,0,0\n3,,a,0,0"
+  expect not is_mistimed(text, 1) and not is_mistimed("{text}\n4,1799000003.5,a,0,0", 1)
+  expect is_mistimed("{text}\n4,1799000003.6,a,0,0", 1) and is_mistimed("{text}\n4,1e300,a,0,0", 1)
+}

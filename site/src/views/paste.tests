@@ -62,7 +62,7 @@ test "Undo brings back the recording that was replaced" {
   expect lane_names(tab) == ["Asha"] and tab.is_disabled("Redo")
 }
 
-test "she's warned when the frame rate changes her table's times" {
+test "a frame rate that changes her table's times is refused, and she's told what to do" {
   tab = open_tab("/")
   tab.click("Paste positions")
   for table in [
@@ -70,10 +70,27 @@ test "she's warned when the frame rate changes her table's times" {
   ] {
     tab.type("Positions", table)
     tab.type("Frames a second", "25")
-    expect tab.count(css(".alert.warning")) == 1
+    expect tab.is_disabled("Open")
+    expect tab.texts(css(".alert")) == [
+      "This frame rate changes the table's times. Give the recording's rate. If the times are uneven or coarse, use 1,000 frames a second, or drop one of the frame and time columns.",
+    ]
     tab.type("Frames a second", "10")
-    expect tab.count(css(".alert.warning")) == 0 and tab.is_enabled("Open")
+    expect tab.count(css(".alert.danger")) == 0 and tab.is_enabled("Open")
   }
+}
+
+test "a wrong frame rate can't pass a step of 5 m/s off as under a top speed of 2" {
+  tab = open_tab("/")
+  tab.click("Paste positions")
+  tab.type("Positions", "time,id,x,y\n0,a,0,0\n1,a,1,0\n2.4,a,2,0\n2.6,b,3,0\n4,b,4,0\n5,b,5,0")
+  tab.type("Frames a second", "1")
+  expect tab.is_disabled("Open")
+  tab.type("Frames a second", "5")
+  tab.click("Open")
+  tab.type("Top speed (m/s)", "2")
+  tab.press("enter")
+  expect tab.is_visible("Your recording · 0:05 · 6 points")
+    and tab.is_visible("No joins to propose")
 }
 
 test "a frame every five minutes isn't rounded to 0.003 a second" {
