@@ -192,3 +192,46 @@ test "beside frames, a time that isn't a number is ignored, and the others aren'
   expect not is_mistimed(text, 1) and not is_mistimed("{text}\n4,1799000003.5,a,0,0", 1)
   expect is_mistimed("{text}\n4,1799000003.6,a,0,0", 1) and is_mistimed("{text}\n4,1e300,a,0,0", 1)
 }
+
+type Jitter = Int where -9 <= it <= 9
+
+// Each row is in its own fragment, and its time is within a few milliseconds of its frame's.
+test "a table opens just if the rate changes no time between two rows by over the allowance" (
+  drawn: List<(u8, Jitter)>,
+  rate: FrameRate,
+  has_frames: Bool,
+) {
+  if drawn.is_empty() { return }
+  times = drawn.map(((frame, jitter)) => max(0, 1_000_000 * Int(frame) / rate.units + jitter))
+  rows = List.filled_by(drawn.size, i => "{drawn[i].0},{F64(times[i]) / 1000.0},{i},0,0")
+  text = "{if has_frames { "frame" } else { "note" }},time,id,x,y\n{rows.join("\n")}"
+
+  // The times are in milliseconds, and the rate is in thousandths.
+  frames = if has_frames {
+    drawn.map(row => Int(row.0))
+  } else {
+    times.map(time => (F64(time) / 1000.0 * to_float(rate)).round().to_int_clamped())
+  }
+
+  var is_allowed = true
+  for i in 0..times.size {
+    for j in 0..i {
+      written = times[i] - times[j]
+      change = (1_000_000 * (frames[i] - frames[j]) - written * rate.units).abs()
+      if 1000 * change > (11_000 + written.abs()) * rate.units { is_allowed = false }
+    }
+  }
+
+  expect is_mistimed(text, rate) == not is_allowed
+}
+
+test "the allowance is 0.011 s and 0.1%, either way, between any two rows, and no more" {
+  for (frame, time, is_allowed) in [
+    (1012, "1", true), (1012, "0.999999", false), (988, "1", true), (988, "1.000001", false),
+    (100_111, "100", true), (100_112, "100", false), (11, "0", true), (12, "0", false),
+  ] {
+    // A row that's far off has a wide allowance, which mustn't excuse these two.
+    rows = ["9000000,9000,z,0,0", "{frame},{time},b,0,0", "0,0,a,0,0"]
+    expect is_mistimed("frame,time,id,x,y\n{rows.join("\n")}", 1000) == not is_allowed
+  }
+}
