@@ -83,8 +83,6 @@ Each of these can cost her work, or give a wrong figure. They should be settled 
   reload or an edit in another tab. So is an edit after damaged work has been reported. The page could
   keep several studies, or save one to a file. The paths file has no rulings, so it isn't a backup.
 - **Should only one tab edit at a time?** If two edit at once, the earlier edit is lost.
-- **Should a frame rate that doesn't fit the table's times be refused?** She's only warned. If she goes
-  on, a proposed join may pass the top speed by the table's own times.
 
 ## What the brief left open
 
@@ -106,9 +104,12 @@ Each of these can cost her work, or give a wrong figure. They should be settled 
   `track_id`, the track is what's followed.
 - **A number such as 1,002** is refused if the table leaves it in doubt whether that's a decimal. If
   a whole column is written so, it's taken to have three decimals.
-- **Speeds and times go by frames.** A table's times are rounded to frames, or ignored if it has
-  frames too. She's warned if that changes any interval by over 0.011 s. A rate or a scale keeps
-  three decimals, and is refused if that would change it by over 0.1%.
+- **Speeds and times go by frames.** A table's times go to their nearest frames, unless it has frames
+  too. Either way, it's refused if the rate changes the time between any two rows by more than
+  0.011 s plus 0.1% of that time. Times are compared to the microsecond, in the rows that have a
+  position. Beside frames, a time that isn't a number is ignored. A saved study isn't checked, since
+  it has no times. A rate or a scale keeps three decimals, and is refused if that would change it by
+  over 0.1%.
 - **Positions** are rounded to a millimeter, and y points down, as in a video.
 - **A table** may have 200,000 points in 5,000 fragments. At that size, an edit takes up to a second,
   and accepting every join at once about 15.

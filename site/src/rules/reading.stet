@@ -2,6 +2,7 @@
 import csv
 import ./marks { Mark }
 import ./recording { Frame, FrameRate, Millimeters, Point, Recording, Thousandths, to_float }
+import ./timing { Stamp }
 
 // Past these, each edit would keep her waiting.
 const most_points = 200_000
@@ -12,11 +13,7 @@ pub type Scale = Thousandths where 0.001 <= it <= 1_000_000, "Give from 0.001 to
 
 // `blank_rows` counts those with no position, which trackers write while an animal is lost. The
 // rows that this page filled in, when it wrote the table, have no observed position either.
-// `time_error` is the most seconds by which the frame rate changes the time between two rows.
-pub data Reading { recording: Recording, fragments: Int, blank_rows: Int, time_error: F64 }
-
-// Times that are written to a hundredth of a second are that far out even at the right rate.
-pub fn Reading.is_mistimed(self) -> Bool { @time_error > 0.011 }
+pub data Reading { recording: Recording, fragments: Int, blank_rows: Int }
 
 // The message is a sentence for the person who pasted the table.
 pub data Unreadable { message: Text }
@@ -71,6 +68,10 @@ pub fn read(text: Str, rate: FrameRate, scale: Scale) -> Reading fails Unreadabl
 }
 
 const no_positions = Unreadable { message: "There are no positions here yet." }
+
+const mistimed = Unreadable {
+  message: "This frame rate changes the table's times. Give the recording's rate. If the times are uneven or coarse, use 1,000 frames a second, or drop one of the frame and time columns.",
+}
 
 fn next_row(edit rows: csv.Reader) -> Bool fails Unreadable {
   rows.next() catch e {
@@ -145,7 +146,8 @@ type Sheet {
   points: List<Point> = [],
   blank_rows: Int = 0,
   times: Map<(Text, Int), F64> = Map(),  // The time that each fragment has in each frame.
-  shifts: (F64, F64)? = none,  // The least and the most that a frame's time is after its row's.
+  first_time: F64? = none,
+  stamps: List<Stamp> = [],  // Their times are from the first, which may be far from zero.
 }
 
 fn Sheet.add(edit self, row: [Text], line: Size) fails Unreadable {
@@ -175,19 +177,22 @@ fn Sheet.add(edit self, row: [Text], line: Size) fails Unreadable {
   }
 
   @points.push(Point { frame, x: @coordinate(x), y: @coordinate(y), fragment })
-  if @columns.seconds is some(column) { @compare_time(frame, row[column]) }
+  if @columns.seconds is some(column) { @keep_time(frame, row[column]) }
   if not @has_decimal_commas { return }
   for column in [@columns.timing.column(), @columns.x, @columns.y] {
     for edit mark in @marks { mark.see(row[column].trim(), column, line) }
   }
 }
 
-fn Sheet.compare_time(edit self, frame: Frame, cell: Str) {
+fn Sheet.keep_time(edit self, frame: Frame, cell: Str) fails Unreadable {
   // Beside frames, a time needn't be a number. It may be the time of day.
   seconds = @number(cell) catch _ { return }
-  shift = F64(frame) / to_float(@rate) - seconds
-  (least, most) = @shifts else (shift, shift)
-  @shifts = (min(least, shift), max(most, shift))
+  first = @first_time else seconds
+  @first_time = first
+
+  // No two frames are so far apart, at any rate, that an Int can't hold their microseconds.
+  microseconds = ((seconds - first) * 1_000_000.0).round().to_int() else fail mistimed
+  @stamps.push(Stamp { frame, microseconds })
 }
 
 fn is_missing(cell: Str) -> Bool { cell.trim().lower_ascii() is "" | "na" | "nan" | "null" }
@@ -238,14 +243,9 @@ fn Sheet.finish(take self) -> Reading fails Unreadable {
     }
   }
 
+  if not timing.fits(@stamps, @rate) { fail mistimed }
   blank_rows = @blank_rows
-  time_error = if @shifts is some((least, most)) { most - least } else { 0.0 }
-  Reading {
-    recording: Recording.of(@points, @rate) else fail no_positions,
-    fragments,
-    blank_rows,
-    time_error,
-  }
+  Reading { recording: Recording.of(@points, @rate) else fail no_positions, fragments, blank_rows }
 }
 
 // As in a new herd, a point with no fragment, or a fragment's second point in a frame, counts as a

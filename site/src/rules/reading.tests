@@ -146,28 +146,9 @@ test "a table means the same, however it spells a missing value" (rows: List<(Fe
   expect readings.all(reading => reading == readings[0])
 }
 
-test "a reading owns up to the most that it changed the time between two rows" (
-  ticks: List<u8>,
-  rate: FrameRate,
-  has_frames: Bool,
-) {
-  if ticks.is_empty() { return }
-  rows = Set.of(ticks).keys().map(tick => "{tick},{F64(tick) / 10.0},{tick},0,0").join("\n")
-  reading = read("{if has_frames { "frame" } else { "note" }},time,id,x,y\n{rows}", rate, 1)
-  var most = 0.0
-  for from in reading.recording.points {
-    for to in reading.recording.points {
-      tenths = (to.fragment.to_float() else 0.0) - (from.fragment.to_float() else 0.0)
-      most = max(most, reading.recording.seconds(to.frame - from.frame) - tenths / 10.0)
-    }
-  }
-
-  expect reading.time_error.is_near(most, 0.000001)
-}
-
 fn is_mistimed(text: Str, rate: FrameRate) -> Bool {
   _ = read(text, rate, 1) catch e {
-    expect e.message.starts_with("This frame rate changes the table's times.")
+    expect e.message.ends_with(mistimed.message)
     return true
   }
 

@@ -32,9 +32,9 @@ test "a very long gap is left empty" {
   expect rows(herd).count(row => row[5] == "filled") == 999
 }
 
-test "ten sightings a second, read at 25 frames a second, have no gaps" {
-  rows_pasted = List.filled_by(20, i => "{F64(i) / 10.0},a,0,0").join("\n")
-  herd = study.Study(reading.read("time,id,x,y\n{rows_pasted}", 25, 1).recording).herd
+test "ten sightings a second, numbered at 25 frames a second, have no gaps" {
+  rows_pasted = List.filled_by(20, i => "{(2.5 * F64(i)).round()},a,0,0").join("\n")
+  herd = study.Study(reading.read("frame,id,x,y\n{rows_pasted}", 25, 1).recording).herd
   expect rows(herd).all(row => row[5] == "seen")
   expect totals(herd, paths_of(herd), WaterHole { x: 0, y: 0, radius: 1 }, 10)[0].unseen == 0.0
 }

@@ -109,14 +109,7 @@ pub view PasteDialog(on.close) {
         if @file_problem != "" { <p class="alert danger">{@file_problem}</p> }
         match @outcome {
           :waiting => <p class="muted">"If x and y are in pixels, give the pixels in a meter."</p>
-          :ready(found) => {
-            <p class="alert success">{describe(found)}</p>
-            if found.is_mistimed() {
-              <p class="alert warning">
-                "This frame rate changes the table's times by up to {found.time_error.round_to(2)} s, so speeds and times at the water will be off. Give the rate that it was recorded at."
-              </p>
-            }
-          }
+          :ready(found) => <p class="alert success">{describe(found)}</p>
           :refused(message) => <p class="alert danger">{message}</p>
         }
       </div>
