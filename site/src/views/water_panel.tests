@@ -143,3 +143,29 @@ test "the blue line breaks at a gap that's left out, and the paths file keeps it
 
   expect tab.downloads()[0] == tab.downloads()[1]
 }
+
+test "a file with Zoé in it is marked as UTF-8, and the paths still paste back" {
+  tab = open_with(walk("a", 0, 1, 0.0, 0.0) + walk("b", 2, 3, 0.0, 0.0))
+  for button in ["Asha", "Rename"] { tab.click(button) }
+  set_field(tab, "Name", "Zoé")
+  tab.click("Accept 1 clear join")
+  tab.click(role(:tab, "Results"))
+  for button in ["Download the paths", "Download the times"] { tab.click(button) }
+  expect tab.downloads().map(file => file.body.starts_with([0xef, 0xbb, 0xbf, 'a'])) == [true, true]
+
+  // It's one fragment only if the first heading is still read as animal.
+  paths = tab.downloads()[0]
+  tab.add_file(paths.name, "text/csv", paths.body)
+  tab.click("Paste positions")
+  tab.paste("Positions", paths.text())
+  expect tab.has_text(css(".alert"), "4 points in 1 fragment,")
+  tab.drop_files(css(".source"), [paths.name])
+  expect tab.is_visible("paths.csv") and tab.has_text(css(".alert"), "4 points in 1 fragment,")
+}
+
+test "the sample's files have no byte-order mark" {
+  tab = open_tab("/")
+  tab.click(role(:tab, "Results"))
+  for button in ["Download the paths", "Download the times"] { tab.click(button) }
+  expect tab.downloads().map(file => file.body.starts_with("animal,")) == [true, true]
+}
