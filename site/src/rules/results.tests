@@ -193,3 +193,15 @@ test "just the reports that were missed are unseen, whenever each animal's turn 
 
   expect rows(herd).count(row => row[5] == "filled") == missed * herd.animals.size
 }
+
+test "a file begins with a byte-order mark just if it has a character outside ASCII" (
+  animal: Text,
+  fragment: Text,
+) {
+  var herd = herd_of([walk(fragment, 0, 0, 0.0, 0.0)])
+  name(edit herd, 0, "A{animal}")
+  times = water_csv(totals(herd, paths_of(herd), WaterHole { x: 0, y: 0, radius: 1 }, 10))
+  for (file, words) in [(times, animal), (paths_csv(herd, paths_of(herd)), animal + fragment)] {
+    expect file.starts_with(if words.bytes.is_ascii() { "animal," } else { "\u{feff}animal," })
+  }
+}
