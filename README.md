@@ -97,6 +97,7 @@ Each of these can cost her work, or give a wrong figure. They should be settled 
 - **Gaps in an exported path** are filled along a straight line, and those rows are marked `filled`.
   A gap of over 1,000 sightings is left empty. The pile's points are in the file too, with no name. If
   the file is pasted back, its filled rows count as having no position.
+- **A CSV file** begins with a byte-order mark only if it has a character outside ASCII.
 - **No row is dropped silently.** A bad row stops the paste, with its line. Rows with no position are
   counted. If an id has two points in one frame, the second becomes a fragment of its own. So does
   a point whose id is blank, NA, NaN or null.

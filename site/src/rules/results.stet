@@ -109,7 +109,7 @@ pub fn water_csv(all: [Total]) -> Text {
     ])
   }
 
-  out.take_text()
+  marked(out.take_text())
 }
 
 // Every observed point is here once, marked "seen". An animal's gaps have rows marked "filled", and
@@ -133,7 +133,12 @@ pub fn paths_csv(herd: Herd, paths: Map<Track, Path>) -> Text {
     if not herd.is_animal(track) { write_point(edit out, recording, "", herd.point(id)) }
   }
 
-  out.take_text()
+  marked(out.take_text())
+}
+
+// A spreadsheet may need a byte-order mark to read Zoé, and other programs may trip over one.
+fn marked(take file: Text) -> Text {
+  if file.bytes.is_ascii() { file } else { "\u{feff}{file}" }
 }
 
 fn write_point(edit out: csv.Writer, recording: Recording, name: Str, point: Point) {
