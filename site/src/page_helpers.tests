@@ -21,6 +21,11 @@ pub fn open_with(points: [Point]) -> BrowserTab {
   tab
 }
 
+pub fn set_field(tab: BrowserTab, label: Str, text: Str) {
+  tab.type(label, text)
+  tab.press("enter")
+}
+
 pub fn lane_names(tab: BrowserTab) -> List<Text> { tab.texts(css(".name")) }
 
 // The bars that match a selector, each as the frames that it covers, as in "0-4". The recording

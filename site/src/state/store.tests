@@ -1,7 +1,7 @@
 import json
 import tasks
 import test_tabs { BrowserTab, css, open_tab, role, wait }
-import ../page_helpers { bars, entries, lane_names, latest_notice, open_with, paste, table_of }
+import ../page_helpers { bars, entries, lane_names, latest_notice, open_with, paste, set_field, table_of }
 import ../rules/helpers { walk }
 import ../rules/recording { Point }
 
@@ -73,11 +73,6 @@ test "damaged work is reported, and the page still works" {
   tab.click("Accept 183 clear joins")
   tab.reload()
   expect tab.is_visible("34 fragments")
-}
-
-fn set_field(tab: BrowserTab, label: Str, text: Str) {
-  tab.type(label, text)
-  tab.press("enter")
 }
 
 test "every ruling, name and setting outlasts a reload" {

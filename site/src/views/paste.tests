@@ -1,5 +1,5 @@
-import test_tabs { css, open_tab, role }
-import ../page_helpers { lane_names, open_with }
+import test_tabs { BrowserTab, TestFile, css, open_tab, role }
+import ../page_helpers { entries, lane_names, open_with, set_field, table_of }
 import ../rules/helpers { walk }
 
 with test_tabs
@@ -109,4 +109,108 @@ test "a long paste replaces the rows that she has selected" {
   tab.press("ctrl+a")
   tab.paste("Positions", List.filled_by(5000, i => "{i},zebra,1,1").join("\n"))
   expect tab.texts(css(".source strong")) == ["5,000 pasted lines"]
+}
+
+fn download(tab: BrowserTab, what: Str) -> TestFile {
+  tab.click("Download the {what}")
+  copy (tab.downloads().last() else panic("nothing was downloaded"))
+}
+
+fn drop_in(tab: BrowserTab, name: Str, body: [u8]) {
+  tab.add_file(name, "application/json", body)
+  tab.drop_files(css(".source"), [name])
+}
+
+// This has a cut, a confirmed join, a forbidden one, a name, a ring and limits, all of her own.
+fn open_worked_study() -> BrowserTab {
+  tab = open_tab("/")
+  tab.click("Paste positions")
+  tab.paste(
+    "Positions",
+    table_of(
+      [
+        walk("a", 0, 9, 0.0, 0.0, dx: 0.25), walk("p", 12, 19, 3.0, 0.0, dx: 0.25),
+        walk("b", 0, 9, 0.0, 9.0, dx: 0.25), walk("q", 12, 19, 3.0, 9.0, dx: 0.25),
+        walk("c", 0, 9, 0.0, 18.0, dx: 0.25), walk("r", 12, 19, 3.0, 18.0, dx: 0.25),
+      ].flatten()
+    ),
+  )
+  tab.type("Frames a second", "4")
+  tab.click("Open")
+  for (name, answer) in [("Asha", "Yes, join them"), ("Bahati", "No, forbid it")] {
+    tab.click(css(".entry", showing: name))
+    tab.click(answer)
+  }
+
+  tab.click("Close the proposal")
+  tab.click(css(".name", text: "Asha"))
+  tab.type("Frame", "17")
+  tab.click("Cut here")
+  tab.click("Rename")
+  set_field(tab, "Name", "Zoé")
+  set_field(tab, "Top speed (m/s)", "2.5")
+  set_field(tab, "Longest gap (s)", "7")
+  tab.click(role(:tab, "Results"))
+  for (label, meters) in [("Center x (m)", "2"), ("Center y (m)", "1"), ("Radius (m)", "1.75")] {
+    set_field(tab, label, meters)
+  }
+
+  tab
+}
+
+// What the page shows of a study, and the three files that it writes.
+fn everything(tab: BrowserTab) -> (List<Text>, List<TestFile>) {
+  tab.click(css("[role=tab]", showing: "Joins"))
+  var shown = lane_names(tab) + entries(tab) + tab.texts(css("summary, .progress p > *"))
+  for label in ["Top speed (m/s)", "Longest gap (s)"] { shown.push(tab.value(label)) }
+  tab.click(role(:tab, "Results"))
+  for label in ["Center x (m)", "Center y (m)", "Radius (m)"] { shown.push(tab.value(label)) }
+  (shown, ["study", "paths", "times"].map(what => download(tab, what)).list())
+}
+
+test "a study that she downloaded comes back after the sample has replaced it" {
+  set_time_limit(120s)
+  tab = open_worked_study()
+  (shown, files) = everything(tab)
+  expect shown == [
+    "Zoé", "Bahati", "Chiku", "0:03.0 Chiku #r Clear", "35 points with 3 animals", "19 unassigned",
+    "2 forbidden joins", "2.5", "7", "2", "1", "1.75",
+  ]
+  expect files[1..].all(file => file.body.starts_with([0xef, 0xbb, 0xbf]))
+
+  tab.click("Paste positions")
+  tab.click("Start the sample afresh")
+  tab.reload()
+  tab.click("Paste positions")
+  drop_in(tab, "study.json", files[0].body)
+  expect tab.value("Frames a second") == "25"
+  expect tab.texts(css(".alert")) == [
+    "A study of 54 points, over 0:04.8 at 4 frames a second, with 3 animals and 3 rulings. It keeps its own rate and scale.",
+  ]
+  tab.click("Open")
+  expect everything(tab) == (shown, files)
+
+  tab.click("Undo")
+  expect lane_names(tab).size == 8 and tab.is_disabled("Undo")
+  tab.click("Redo")
+  tab.reload()
+  expect everything(tab) == (shown, files)
+}
+
+test "the dialog offers the study whenever she has something to lose, even on the sample" {
+  tab = open_tab("/")
+  tab.click("Paste positions")
+  expect not tab.is_visible("Download the study")
+  tab.click("Cancel")
+  for button in ["Asha", "Cut here", "Paste positions"] { tab.click(button) }
+  study = download(tab, "study")
+  tab.click("Start the sample afresh")
+  tab.reload()
+  expect tab.is_visible("217 fragments")
+
+  tab.click("Paste positions")
+  drop_in(tab, study.name, study.body)
+  tab.click("Open")
+  tab.reload()
+  expect tab.is_visible("218 fragments") and tab.is_visible("1 forbidden join")
 }

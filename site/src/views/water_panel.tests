@@ -1,15 +1,10 @@
 import csv
 import test_tabs { BrowserTab, css, open_tab, role }
-import ../page_helpers { bars, open_with }
+import ../page_helpers { bars, open_with, set_field }
 import ../rules/helpers { walk }
 import ../rules/recording { Frame }
 
 with test_tabs
-
-fn set_field(tab: BrowserTab, label: Str, text: Str) {
-  tab.type(label, text)
-  tab.press("enter")
-}
 
 // The ring is 4 m round (10, 0). Asha walks through it. Bahati stands in it, and comes back after a
 // gap as c.
