@@ -46,6 +46,18 @@ pub fn work_of(study: Study) -> Work {
 
 // This is none if what was saved breaks a rule, as it might if it was damaged.
 pub fn restore(footage: Footage, work: Work) -> Study? {
+  // Nothing is mended or rearranged, so each point is on the track that was saved for it.
+  claim if result is some(study) {
+    study.herd.recording.points == footage.points
+      and study.herd.recording.rate == footage.rate
+      and study.herd.tracks == work.tracks
+      and study.herd.animals == work.animals
+      and study.herd.confirmed == work.confirmed
+      and study.herd.forbidden == work.forbidden
+      and study.water == work.water
+      and study.limits == work.limits
+  }
+
   recording = Frozen.of(try Recording.of(footage.points, footage.rate))
   herd = try Herd.restore(recording, work.tracks, work.animals, work.confirmed, work.forbidden)
   Study { herd, water: work.water, limits: work.limits, is_sample: work.is_sample }
@@ -59,7 +71,7 @@ pub proof fn comes_back(study: Study, id: Str) {
 }
 
 // This leaves out the pace, which is worked out afresh, and the number for the next cut's track.
-spec fn is_same_work(a: Study, b: Study) -> Bool {
+pub spec fn is_same_work(a: Study, b: Study) -> Bool {
   a.herd.recording.points == b.herd.recording.points
     and a.herd.recording.rate == b.herd.recording.rate
     and a.herd.recording.stride == b.herd.recording.stride
