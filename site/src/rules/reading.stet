@@ -248,6 +248,11 @@ fn Sheet.finish(take self) -> Reading fails Unreadable {
   Reading { recording: Recording.of(@points, @rate) else fail no_positions, fragments, blank_rows }
 }
 
+// Whether a table could have had so many points and fragments.
+pub fn is_small_enough(points: [Point]) -> Bool {
+  points.size <= most_points and count_fragments(points) <= most_fragments
+}
+
 // As in a new herd, a point with no fragment, or a fragment's second point in a frame, counts as a
 // fragment of its own.
 fn count_fragments(points: [Point]) -> Int {

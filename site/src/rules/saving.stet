@@ -47,20 +47,26 @@ pub fn work_of(study: Study) -> Work {
 // This is none if what was saved breaks a rule, as it might if it was damaged.
 pub fn restore(footage: Footage, work: Work) -> Study? {
   // Nothing is mended or rearranged, so each point is on the track that was saved for it.
-  claim if result is some(study) {
-    study.herd.recording.points == footage.points
-      and study.herd.recording.rate == footage.rate
-      and study.herd.tracks == work.tracks
-      and study.herd.animals == work.animals
-      and study.herd.confirmed == work.confirmed
-      and study.herd.forbidden == work.forbidden
-      and study.water == work.water
-      and study.limits == work.limits
-  }
+  claim if result is some(study) { is_made_of(study, footage, work) }
 
   recording = Frozen.of(try Recording.of(footage.points, footage.rate))
+
+  // Points that were out of order have been sorted, and no longer line up with their tracks.
+  if recording.points != footage.points { return none }
   herd = try Herd.restore(recording, work.tracks, work.animals, work.confirmed, work.forbidden)
   Study { herd, water: work.water, limits: work.limits, is_sample: work.is_sample }
+}
+
+pub spec fn is_made_of(study: Study, footage: Footage, work: Work) -> Bool {
+  study.herd.recording.points == footage.points
+    and study.herd.recording.rate == footage.rate
+    and study.herd.tracks == work.tracks
+    and study.herd.animals == work.animals
+    and study.herd.confirmed == work.confirmed
+    and study.herd.forbidden == work.forbidden
+    and study.water == work.water
+    and study.limits == work.limits
+    and study.is_sample == work.is_sample
 }
 
 // Whatever study is saved, it's restored, and with all that she had done.
