@@ -26,6 +26,8 @@ The page opens on a simulated herd of zebra, in 225 fragments. Press `?` for hel
 4. **By hand.** Scrub the lanes, pick a track, and cut it, swap its tail or join it to another. A
    fragment can also be dragged from the pile onto a lane. The last 100 steps can be undone.
 5. **Results.** Drag the ring onto the water, and download the paths and the times as CSV.
+6. **Keep a copy.** Download the whole study as one file, from Results, or from the paste dialog before
+   it replaces your work. To go back to it, drop or choose that file in the same dialog.
 
 ## The rules
 
@@ -54,6 +56,10 @@ which on this page ends that one edit.
 - **Saved work comes back as it was,** with the same points, tracks, animals, rulings, ring and
   limits, and is never refused if it's whole. Its JSON reads back as it was written. That the page
   saves each change, and that the browser keeps it, are only tested.
+- **A study file opens as the study that was downloaded,** if it has no more points and fragments than
+  a table may. No file can put an animal in two places, leave a point without a track, or go against
+  a ruling, which is checked whenever one is read. That damage is caught, and that the page downloads
+  the open study and opens the one in the file, are only tested.
 - **Each animal has one row of results, with its own time at the water.** That's the sum of its steps
   that begin and end in the ring, divided by the frame rate, and a gap over the longest gap is never
   part of it. The time at the water and the time left out add up to all of its steps in the ring. The
@@ -79,9 +85,6 @@ largest table through it, and the other has the browser refuse its storage.
 
 Each of these can cost her work, or give a wrong figure. They should be settled before a release.
 
-- **Should a replaced recording be kept?** A paste, or starting the sample afresh, is final after a
-  reload or an edit in another tab. So is an edit after damaged work has been reported. The page could
-  keep several studies, or save one to a file. The paths file has no rulings, so it isn't a backup.
 - **Should only one tab edit at a time?** If two edit at once, the earlier edit is lost.
 
 ## What the brief left open
@@ -114,7 +117,11 @@ Each of these can cost her work, or give a wrong figure. They should be settled 
 - **Positions** are rounded to a millimeter, and y points down, as in a video.
 - **A table** may have 200,000 points in 5,000 fragments. At that size, an edit takes up to a second,
   and accepting every join at once about 15.
-- **One recording is kept at a time.** Pasting another can be undone until the page is reloaded.
+- **One recording is kept at a time.** Pasting another, or opening a study file, can be undone until
+  the page is reloaded. The dialog offers the study first, unless it's the sample and is untouched.
+- **A study file** is JSON with a checksum, so one that's been edited or reformatted is refused as
+  damaged. It has the points, rate, tracks, names, rulings, ring and limits, but no Undo. Names that
+  differ only in case still open, as in saved work, since an earlier version let her give them.
 - **Saved work that can't be read** is reported. If it's damaged, the next edit replaces it. If the
   browser won't open it, nothing is saved until it does.
 - **Tabs share the work,** and if two save at the same moment, the later one wins. If one pastes just

@@ -1,9 +1,11 @@
-// Keeps the study in the browser between visits, and the same in every tab.
+// Keeps the study in the browser between visits, and the same in every tab, or in a file of hers.
+import browser
 import page
 import storage
 import widgets/toasts
 import ../rules/saving { Part }
 import ../rules/study { Study }
+import ../rules/study_file
 import ./session
 
 live parts = storage.records<Part>("study", on.outside_change: load())
@@ -65,3 +67,5 @@ fn replace_footage(study: Study) -> Text {
   @parts.set("footage", :footage(saving.footage_of(study, id)))
   id
 }
+
+pub fn download() { Files.download(File([study_file.write(session.current)], "study.json")) }

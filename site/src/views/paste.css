@@ -13,3 +13,4 @@ textarea {
 
 .fields { display: grid; grid-template-columns: 1fr 1fr; gap: 12px }
 .sample { margin-inline-end: auto }
+.keep { display: grid; grid-template-columns: 1fr auto; align-items: center; gap: 12px }

@@ -1,12 +1,14 @@
-// The dialog that takes in a tracker's table.
+// The dialog that takes in a tracker's table, or a study that she downloaded.
 import icons { Icon }
 import uploads
 import widgets/dialog
 import ../rules/reading { Reading, Scale }
-import ../rules/recording { FrameRate, close_thousandths }
+import ../rules/recording { FrameRate, close_thousandths, to_float }
 import ../rules/study { Study }
+import ../rules/study_file
 import ../rules/wording
 import ../state/session
+import ../state/store
 
 const example = "frame,id,x,y\n0,1,12.40,3.15\n0,2,14.02,3.60\n1,1,12.46,3.19\n1,2,13.95,3.58"
 
@@ -15,7 +17,7 @@ const most_bytes_shown = 50_000
 // A file or a long paste isn't shown, since a browser takes seconds to lay out so many lines.
 data Chosen { name: Text, text: Text }
 
-type Outcome = waiting | ready(Reading) | refused(Text)
+type Outcome = waiting | ready(Reading) | restored(Study) | refused(Text)
 
 // These outlast the dialog, so that closing it by accident loses nothing.
 var typed = ""
@@ -27,6 +29,10 @@ var scale: F64? = 1.0
 fn attempt() -> Outcome {
   text: Str = if @chosen is some(file) { file.text } else { @typed }
   if text.is_blank() and @chosen is none { return :waiting }
+  if study_file.is_study(text) {
+    return :restored(study_file.read(text) catch e { return :refused(e.message) })
+  }
+
   kept_rate = close_thousandths(@rate else 0.0) else return :refused(
     "That rate needs over three decimals. Give times in seconds in place of frames, at 1 frame a second."
   )
@@ -80,8 +86,19 @@ fn describe(found: Reading) -> Text {
   "{counts}, over {time} and {ground}.{blanks}"
 }
 
+fn describe_study(found: Study) -> Text {
+  (herd, recording) = (found.herd, found.herd.recording)
+  points = recording.points.size.with_noun("point", "points")
+  time = wording.time_of(recording, recording.last_frame() - recording.first_frame())
+  frames = "{to_float(recording.rate)} {if recording.rate == 1 { "frame" } else { "frames" }}"
+  animals = herd.animals.size.with_noun("animal", "animals")
+  rulings = (herd.confirmed.size + herd.forbidden.size).with_noun("ruling", "rulings")
+  "A study of {points}, over {time} at {frames} a second, with {animals} and {rulings}. It keeps its own rate and scale."
+}
+
 pub view PasteDialog(on.close) {
   live outcome = attempt()
+  live has_work = not session.current.is_sample or session.current != Study.sample()
 
   fn open(next: Study) {
     session.commit(next)
@@ -89,8 +106,17 @@ pub view PasteDialog(on.close) {
     on.close()
   }
 
+  fn submit() {
+    match @outcome {
+      :ready(found) => open(Study(found.recording))
+      :restored(found) => open(found)
+      :waiting | :refused(_) => {}
+    }
+  }
+
   <dialog.Dialog class="paste" aria-label="Paste timed positions" on.close={on.close()}>
-    <form on.submit={if @outcome is :ready(found) { open(Study(found.recording)) }}>
+    // A study doesn't use the fields, so a mistake in one mustn't hold it up.
+    <form novalidate={@outcome is :restored(_)} on.submit={submit()}>
       <h2>"Paste timed positions"</h2>
       <p class="muted">
         "One row for each sighting, under the headings "
@@ -98,7 +124,7 @@ pub view PasteDialog(on.close) {
         " (or "
         <code>"time"</code>
         ", in seconds), " <code>"id"</code> ", " <code>"x"</code> " and " <code>"y"</code>
-        ". They stay in this browser."
+        ". They stay in this browser. A study that you downloaded opens here too."
       </p>
       <Source/>
       <div class="fields">
@@ -110,20 +136,26 @@ pub view PasteDialog(on.close) {
         match @outcome {
           :waiting => <p class="muted">"If x and y are in pixels, give the pixels in a meter."</p>
           :ready(found) => <p class="alert success">{describe(found)}</p>
+          :restored(found) => <p class="alert success">{describe_study(found)}</p>
           :refused(message) => <p class="alert danger">{message}</p>
         }
       </div>
-      if not session.current.is_sample {
-        <p class="muted">
-          "This replaces the recording that's open. Undo brings it back, until you reload."
-        </p>
+      if @has_work {
+        <div class="keep">
+          <p class="muted">
+            "This replaces the recording that's open. Undo brings it back, until you reload."
+          </p>
+          <button type="button" class="small" on.click={store.download()}>
+            <Icon name={icons.download}/>"Download the study"
+          </button>
+        </div>
       }
       <footer>
         <button type="button" class="ghost sample" on.click={open(Study.sample())}>
           "Start the sample afresh"
         </button>
         <button type="button" on.click={on.close()}>"Cancel"</button>
-        <button class="primary" disabled={@outcome is not :ready(_)}>"Open"</button>
+        <button class="primary" disabled={@outcome is :waiting | :refused(_)}>"Open"</button>
       </footer>
     </form>
   </dialog.Dialog>

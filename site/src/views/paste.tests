@@ -1,3 +1,4 @@
+import crc
 import test_tabs { BrowserTab, TestFile, css, open_tab, role }
 import ../page_helpers { entries, lane_names, open_with, set_field, table_of }
 import ../rules/helpers { walk }
@@ -213,4 +214,59 @@ test "the dialog offers the study whenever she has something to lose, even on th
   tab.click("Open")
   tab.reload()
   expect tab.is_visible("218 fragments") and tab.is_visible("1 forbidden join")
+}
+
+test "a study opens whatever the rate and scale fields say" {
+  tab = open_with(walk("a", 0, 9, 0.0, 0.0, dx: 1.0))
+  tab.click("Paste positions")
+  study = download(tab, "study")
+  for nonsense in ["", "0", "fast"] {
+    tab.click("Start the sample afresh")
+    tab.click("Paste positions")
+    for label in ["Frames a second", "Units in a meter"] { tab.type(label, nonsense) }
+    drop_in(tab, study.name, study.body)
+    tab.click("Open")
+    expect tab.count(role(:dialog)) == 0 and tab.is_visible("Your recording · 0:09 · 10 points")
+    tab.click("Paste positions")
+  }
+}
+
+test "an earlier file of the recording that's open is one step to undo, and is saved" {
+  tab = open_with(walk("a", 0, 9, 0.0, 0.0, dx: 1.0))
+  tab.click(role(:tab, "Results"))
+  study = download(tab, "study")
+  for button in ["Asha", "Cut here", "Paste positions"] { tab.click(button) }
+  tab.add_file(study.name, "application/json", study.body)
+  tab.type(css("input[type=file]"), study.name)
+  tab.click("Open")
+  tab.click("Undo")
+  expect tab.is_visible("6 unassigned")
+  tab.click("Redo")
+  tab.reload()
+  expect tab.is_visible("0 unassigned")
+}
+
+test "a study file that's cut off, or has an animal in two places, changes nothing" {
+  set_time_limit(120s)
+  tab = open_worked_study()
+  (shown, files) = everything(tab)
+  whole = files[0].text()
+  clashing = whole.replace(`"tracks":[0,1,`, `"tracks":[0,0,`)
+  body = (clashing.cut(':').1 else panic("it's JSON")).cut_last(',').0
+  resealed = "{clashing.cut_last(':').0}:{crc.crc32(0, body)}\}"
+  tab.click("Paste positions")
+  for (file, message) in [
+    (Text(whole.first_bytes(whole.size / 2)), "This study file is damaged"),
+    (resealed, "This study file breaks a rule"),
+    (clashing, "This study file is damaged"),
+  ] {
+    drop_in(tab, "study.json", file)
+    expect tab.has_text(css(".alert.danger"), message) and tab.is_disabled("Open")
+    tab.press_in("Frames a second", "enter")
+  }
+
+  tab.click("Cancel")
+  expect everything(tab) == (shown, files)
+  tab.reload()
+  expect everything(tab) == (shown, files)
 }

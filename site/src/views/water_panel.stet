@@ -8,6 +8,7 @@ import ../rules/vector { Vector }
 import ../rules/wording { clock }
 import ../state/review
 import ../state/session
+import ../state/store
 import ../state/watering
 import ./coats { Tag, coat }
 
@@ -48,6 +49,9 @@ pub view WaterPanel() {
         on.click={download(results.water_csv(watering.totals), "time-at-water.csv")}
       >
         <Icon name={icons.download}/>"Times"
+      </button>
+      <button aria-label="Download the study" on.click={store.download()}>
+        <Icon name={icons.download}/>"Study"
       </button>
     </div>
     <RingFields/>
