@@ -41,7 +41,17 @@ const helpers = `
   const frame = () => new Promise((done) => requestAnimationFrame(() => setTimeout(done)));
   const shows = async (text) => { while (!document.body?.textContent.includes(text)) await frame(); await frame() };
   const click = (text) => [...document.querySelectorAll("button")]
-    .find((button) => (button.ariaLabel ?? button.textContent).trim().startsWith(text)).click();`;
+    .find((button) => (button.ariaLabel ?? button.textContent).trim().startsWith(text)).click();
+  const drop = (file) => {
+    const dataTransfer = new DataTransfer();
+    dataTransfer.items.add(file);
+    document.querySelector(".source").dispatchEvent(new DragEvent("drop", { dataTransfer, bubbles: true }));
+  };
+  const download = (what) => new Promise((done) => {
+    const works = URL.createObjectURL;
+    URL.createObjectURL = (file) => { done(file); return (URL.createObjectURL = works)(file) };
+    click("Download the " + what);
+  });`;
 
 // `table` is served at /table.csv.
 export async function startBrowser(table = "") {
@@ -56,6 +66,7 @@ export async function startBrowser(table = "") {
 
   await new Promise((listening) => server.once("listening", listening));
   const send = connect(browser);
+  await send("Browser.setDownloadBehavior", { behavior: "deny" });
 
   return {
     // Opens the page in a new tab, where `setup` runs before the page's own code does.

@@ -1,6 +1,8 @@
 #!/usr/bin/env node
 // Takes the largest table that the page allows through the built site, in Chromium: 200,000 points
-// in 5,000 fragments. It checks the figures at each stage, and prints how long each took.
+// in 5,000 fragments, and then out to a study file and back. It checks the figures at each stage, and
+// prints how long each took.
+import assert from "node:assert/strict";
 import { startBrowser } from "./chromium.mjs";
 
 // Twenty animals walk round circles of their own, and each is lost for 2 frames in every 42.
@@ -23,9 +25,7 @@ const stages = {
   "open the page": `await shows("Paste positions")`,
   "read the table": `
     click("Paste positions"); await shows("Choose a file");
-    const dataTransfer = new DataTransfer();
-    dataTransfer.items.add(new File([await (await fetch("/table.csv")).text()], "table.csv"));
-    document.querySelector(".source").dispatchEvent(new DragEvent("drop", { dataTransfer, bubbles: true }));
+    drop(new File([await (await fetch("/table.csv")).text()], "table.csv"));
     await shows("200,000 points in 5,000 fragments")`,
   "open it": `click("Open"); await shows("199,200 unassigned")`,
   "draw 30 frames": `click("Play"); for (let i = 0; i < 30; i++) await frame(); click("Pause")`,
@@ -41,7 +41,30 @@ const stages = {
   "undo that": `click("Undo"); await shows("200,000 points with 20 animals")`,
 };
 
+const roundTrip = {
+  "download the study": `window.study = await download("study")`,
+  "replace it": `
+    click("Paste positions"); await shows("Choose a file");
+    click("Start the sample afresh"); await shows("217 fragments")`,
+  "read the study": `
+    click("Paste positions"); await shows("Choose a file");
+    drop(new File([study], "study.json")); await shows("A study of 200,000 points")`,
+  "open the study": `click("Open"); await shows("200,000 points with 20 animals")`,
+};
+
+// A digest of the three files, which say all that there is to a study.
+const digest = `
+  await shows("200,000 points with 20 animals"); click("Results"); await shows("At water");
+  const files = new Blob([await download("study"), await download("paths"), await download("times")]);
+  return new Uint8Array(await crypto.subtle.digest("SHA-256", await files.arrayBuffer())).join()`;
+
 const browser = await startBrowser(table());
 const run = await browser.openTab();
 for (const [name, steps] of Object.entries(stages)) await run(name, steps);
+
+const before = await run("download everything", digest);
+for (const [name, steps] of Object.entries(roundTrip)) await run(name, steps);
+assert.equal(await run("download everything again", digest), before);
+const later = await browser.openTab();
+assert.equal(await later("download it all on a later visit", digest), before);
 browser.close();
