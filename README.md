@@ -77,8 +77,8 @@ at most one in a hundred of those is wrong. It hasn't been tried on a real track
 The proofs about speed and time take the frames and the frame rate as given.
 
 Everything that the page shows, and its gestures, keys and Undo, are only tested. After every event in
-a page test, each listed proposal is held to her top speed, and the lanes and the pile have to hold
-every point once. The scripts in test/ run the built site, and need node and Chromium. One takes the
+a page test, each listed proposal is held to her top speed, each join to her longest gap, and the lanes
+and the pile have to hold every point once. The scripts in test/ run the built site, and need node and Chromium. One takes the
 largest table through it, and the other has the browser refuse its storage.
 
 ## Questions for the owner

@@ -35,6 +35,7 @@ pub live open_crossing = @doubtful_crossings.first_where(it => @asked == [it.a, 
 
 // The rules are proved for whatever limit they're given, so these check that they were given hers.
 tested claim @joins.all(proposal => keeps_to_her_speed(session.current, proposal.join))
+tested claim @joins.all(proposal => keeps_to_her_gap(session.current, proposal.join))
 
 tested claim @doubtful_crossings.all(
   crossing => crossing.swapped().all(join => keeps_to_her_speed(session.current, join))
@@ -43,6 +44,12 @@ tested claim @doubtful_crossings.all(
 fn keeps_to_her_speed(study: Study, join: Join) -> Bool {
   (from, to) = (study.herd.point(join.from), study.herd.point(join.to))
   is_reachable(from, to, study.herd.recording.rate, study.limits.top_speed)
+}
+
+// The rate and the longest gap are both kept in thousandths.
+fn keeps_to_her_gap(study: Study, join: Join) -> Bool {
+  frames = study.herd.point(join.to).frame - study.herd.point(join.from).frame
+  frames * 1_000_000 <= study.limits.longest_gap.units * study.herd.recording.rate.units
 }
 
 fn extends_a_lane(join: Join) -> Bool {

@@ -1,5 +1,5 @@
 import test_tabs { BrowserTab, css, in_row, open_tab, wait }
-import ../page_helpers { bars, entries, latest_notice, line, open_with }
+import ../page_helpers { bars, entries, latest_notice, line, open_with, set_field }
 import ../rules/helpers { walk }
 
 with test_tabs
@@ -107,4 +107,23 @@ test "a double click on Allow allows one forbidden join" {
   wait(1s)
   tab.double_click(css(".forbidden li:first-child button"))
   expect tab.is_visible("9 forbidden joins")
+}
+
+test "a longest gap isn't rounded, up or down" {
+  tab = open_with(walk("a", 0, 4, 0.0, 0.0, dx: 1.0) + walk("b", 6, 9, 6.0, 0.0, dx: 1.0))
+  set_field(tab, "Top speed (m/s)", "2")
+  for (longest_gap, joins) in [("1.5", 0), ("2", 1), ("1.999", 0)] {
+    set_field(tab, "Longest gap (s)", longest_gap)
+    expect entries(tab).size == joins
+  }
+
+  // At 4 frames a second, the same gap is half a second.
+  tab.click("Paste positions")
+  tab.type("Positions", "0,a,0,0\n1,a,0,0\n3,b,0,0\n4,b,0,0")
+  tab.type("Frames a second", "4")
+  tab.click("Open")
+  for (longest_gap, joins) in [("0.499", 0), ("0.5", 1)] {
+    set_field(tab, "Longest gap (s)", longest_gap)
+    expect entries(tab).size == joins
+  }
 }
