@@ -216,3 +216,12 @@ test "the allowance is 0.011 s and 0.1%, either way, between any two rows, and n
     expect is_mistimed("frame,time,id,x,y\n{rows.join("\n")}", 1000) == not is_allowed
   }
 }
+
+expect points("time,id,x,y\n0,a,0,0\n0.033,a,0,0\n0.067,a,0,0", rate: 30)
+  == ["0 a 0 0", "1 a 0 0", "2 a 0 0"]
+
+// A table of one row has no time between rows to change, so it's read at any rate.
+test "a time goes to its nearest frame" (milliseconds: u16, rate: FrameRate) {
+  frame = read("time,id,x,y\n{F64(milliseconds) / 1000.0},a,0,0", rate, 1).recording.first_frame()
+  expect (1_000_000 * frame - Int(milliseconds) * rate.units).abs() <= 500_000
+}
