@@ -32,6 +32,20 @@ test "a very long gap is left empty" {
   expect rows(herd).count(row => row[5] == "filled") == 999
 }
 
+fn filled_frames(seen: [Int]) -> List<Text> {
+  herd = mended(seen.map(frame => "{frame},a,0,0").join("\n"), [])
+  rows(herd).filter(row => row[5] == "filled").map(row => row[1])
+}
+
+test "a gap of up to 1,000 sightings is filled, however many frames that is" {
+  expect filled_frames([0, 5, 10, 2010, 2015]) == List.filled_by(399, i => "{15 + 5 * i}")
+  for stride in [1, 2, 5, 30] {
+    for (sightings, filled) in [(1000, 999), (1001, 0)] {
+      expect filled_frames([0, 1, 2, 2 + sightings].map(step => step * stride)).size == filled
+    }
+  }
+}
+
 test "ten sightings a second, numbered at 25 frames a second, have no gaps" {
   rows_pasted = List.filled_by(20, i => "{(2.5 * F64(i)).round()},a,0,0").join("\n")
   herd = study.Study(reading.read("frame,id,x,y\n{rows_pasted}", 25, 1).recording).herd
