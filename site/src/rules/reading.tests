@@ -225,3 +225,12 @@ test "a time goes to its nearest frame" (milliseconds: u16, rate: FrameRate) {
   frame = read("time,id,x,y\n{F64(milliseconds) / 1000.0},a,0,0", rate, 1).recording.first_frame()
   expect (1_000_000 * frame - Int(milliseconds) * rate.units).abs() <= 500_000
 }
+
+test "beside frames, times in milliseconds, minutes or hours have to fit the rate too" {
+  for (unit, six_minutes) in [("s", "360"), ("ms", "360000"), ("Min", "6"), ("hours", "0.1")] {
+    text = "frame,Time ({unit}),id,x,y\n0,0,a,0,0\n10800,{six_minutes},a,0,0"
+    expect is_mistimed(text, 25) and not is_mistimed(text, 30)
+  }
+
+  expect not is_mistimed("frame,Time (ticks),id,x,y\n0,0,a,0,0\n1,7,a,0,0", 25)
+}
