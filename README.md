@@ -104,8 +104,9 @@ Each of these can cost her work, or give a wrong figure. They should be settled 
 - **No row is dropped silently.** A bad row stops the paste, with its line. Rows with no position are
   counted. If an id has two points in one frame, the second becomes a fragment of its own. So does
   a point whose id is blank, NA, NaN or null.
-- **Headings.** A time in another unit, as in `Time (ms)`, is refused. If there's both an `id` and a
-  `track_id`, the track is what's followed.
+- **Headings.** A time in another unit, as in `Time (ms)`, is refused if the table has no frames.
+  Beside frames, milliseconds, minutes and hours are held to the rate as seconds are, and any other
+  unit is ignored. If there's both an `id` and a `track_id`, the track is what's followed.
 - **A number such as 1,002** is refused if the table leaves it in doubt whether that's a decimal. If
   a whole column is written so, it's taken to have three decimals.
 - **Speeds and times go by frames.** A table's times go to their nearest frames, unless it has frames

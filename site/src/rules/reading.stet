@@ -20,12 +20,14 @@ pub data Unreadable { message: Text }
 
 type Timing = frames(column: Size) | seconds(column: Size)
 
+type TimeColumn { column: Size, seconds_each: F64 }
+
 type Columns {
   timing: Timing,
   fragment: Size,
   x: Size,
   y: Size,
-  seconds: Size? = none,  // A table that's timed by frames may have these too.
+  time: TimeColumn? = none,  // A table that's timed by frames may have one too.
   source: Size? = none,
 }
 
@@ -94,7 +96,7 @@ fn columns_named(header: [Text]) -> Columns fails Unreadable {
     :frames(column)
   } else {
     column = time else fail missing("frame or time")
-    if not is_in_seconds(header[column]) {
+    if seconds_in_unit(header[column]) != 1.0 {
       fail Unreadable {
         message: "Times have to be in seconds, and the column “{header[column].first_bytes(30)}” has another unit.",
       }
@@ -110,7 +112,11 @@ fn columns_named(header: [Text]) -> Columns fails Unreadable {
       else fail missing("id"),
     x: find_column(names, "x pos_x position_x x_m") else fail missing("x"),
     y: find_column(names, "y pos_y position_y y_m") else fail missing("y"),
-    seconds: if time is some(column) and is_in_seconds(header[column]) { column } else { none },
+    time: if time is some(column) and seconds_in_unit(header[column]) is some(seconds_each) {
+      TimeColumn { column, seconds_each }
+    } else {
+      none
+    },
     source: find_column(names, "source"),
   }
 }
@@ -118,9 +124,15 @@ fn columns_named(header: [Text]) -> Columns fails Unreadable {
 // "Track ID" becomes "track_id", and "X (px)" becomes "x".
 fn plain_name(heading: Text) -> Text { heading.cut('(').0.trim().lower_ascii().replace(" ", "_") }
 
-fn is_in_seconds(heading: Str) -> Bool {
-  unit = heading.cut('(').1 else return true
-  unit.cut(')').0.trim().lower_ascii() is "s" | "sec" | "secs" | "second" | "seconds"
+fn seconds_in_unit(heading: Str) -> F64? {
+  unit = heading.cut('(').1 else return 1.0
+  match unit.cut(')').0.trim().lower_ascii() {
+    "ms" | "msec" | "millisecond" | "milliseconds" => 0.001
+    "s" | "sec" | "secs" | "second" | "seconds" => 1.0
+    "min" | "mins" | "minute" | "minutes" => 60.0
+    "h" | "hr" | "hour" | "hours" => 3600.0
+    else => none
+  }
 }
 
 fn find_column(names: [Text], choices: Str) -> Size? {
@@ -177,16 +189,16 @@ fn Sheet.add(edit self, row: [Text], line: Size) fails Unreadable {
   }
 
   @points.push(Point { frame, x: @coordinate(x), y: @coordinate(y), fragment })
-  if @columns.seconds is some(column) { @keep_time(frame, row[column]) }
+  if @columns.time is some(time) { @keep_time(frame, row[time.column], time.seconds_each) }
   if not @has_decimal_commas { return }
   for column in [@columns.timing.column(), @columns.x, @columns.y] {
     for edit mark in @marks { mark.see(row[column].trim(), column, line) }
   }
 }
 
-fn Sheet.keep_time(edit self, frame: Frame, cell: Str) fails Unreadable {
+fn Sheet.keep_time(edit self, frame: Frame, cell: Str, seconds_each: F64) fails Unreadable {
   // Beside frames, a time needn't be a number. It may be the time of day.
-  seconds = @number(cell) catch _ { return }
+  seconds = seconds_each * (@number(cell) catch _ { return })
   first = @first_time else seconds
   @first_time = first
 
