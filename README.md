@@ -45,6 +45,9 @@ which on this page ends that one edit.
 - **A proposed join keeps to the top speed,** on a straight line, in exact whole numbers. So do both
   joins of a proposed swap. A proposed join also keeps to the longest gap. That the page passes these
   rules the limits that she set is only tested.
+- **A frame rate fits a table's times** just if it changes the time between no two rows by more than
+  the allowance, which is 0.011 s plus 0.1% of that time. Reading the times, putting each in its
+  nearest frame, and refusing a table that doesn't fit are only tested.
 - **A proposal never overrides a ruling.** The ends of a confirmed join are always on one track, and
   those of a forbidden join never are, even by way of a third fragment. A proposed join runs only
   from the end of one track to the start of another, and never makes one animal of two. Each proposal
@@ -78,14 +81,18 @@ The proofs about speed and time take the frames and the frame rate as given.
 
 Everything that the page shows, and its gestures, keys and Undo, are only tested. After every event in
 a page test, each listed proposal is held to her top speed, each join to her longest gap, and the lanes
-and the pile have to hold every point once. The scripts in test/ run the built site, and need node and Chromium. One takes the
-largest table through it, and the other has the browser refuse its storage.
+and the pile have to hold every point once. The scripts in test/ run the built site, and need node and
+Chromium. One takes the largest table through it, and out to a study file and back. Another has the
+browser refuse its storage, and the third checks that no column of Results is cut off at 1280 by 800.
 
-## Questions for the owner
+## Limits
 
-Each of these can cost her work, or give a wrong figure. They should be settled before a release.
-
-- **Should only one tab edit at a time?** If two edit at once, the earlier edit is lost.
+- **A table** may have 200,000 points in 5,000 fragments. At that size, with 20 animals, an edit takes
+  about a second, and accepting every join at once 8 to 15. With 5,000 tracks in a frame, opening
+  takes about 5 s and an edit about 2, and a cut has taken 2.3. The study file is about 12 MB.
+- **If two tabs save at the same moment,** the later one wins, and the earlier edit is lost.
+- **If saved work is damaged,** she's warned, and her next edit replaces it.
+- **A column that's written wholly like 1,002** is read as decimals.
 
 ## What the brief left open
 
@@ -107,26 +114,22 @@ Each of these can cost her work, or give a wrong figure. They should be settled 
 - **Headings.** A time in another unit, as in `Time (ms)`, is refused if the table has no frames.
   Beside frames, milliseconds, minutes and hours are held to the rate as seconds are, and any other
   unit is ignored. If there's both an `id` and a `track_id`, the track is what's followed.
-- **A number such as 1,002** is refused if the table leaves it in doubt whether that's a decimal. If
-  a whole column is written so, it's taken to have three decimals.
+- **A number such as 1,002** is refused if the table leaves it in doubt whether that's a decimal.
 - **Speeds and times go by frames.** A table's times go to their nearest frames, unless it has frames
-  too. Either way, it's refused if the rate changes the time between any two rows by more than
-  0.011 s plus 0.1% of that time. Times are compared to the microsecond, in the rows that have a
-  position. Beside frames, a time that isn't a number is ignored. A saved study isn't checked, since
-  it has no times. A rate or a scale keeps three decimals, and is refused if that would change it by
-  over 0.1%.
+  too. Either way, it's refused if the rate changes them by more than the allowance. They're compared
+  to the microsecond, in the rows that have a position. Beside frames, a time that isn't a number is
+  ignored. A saved study isn't checked, since it has no times. A rate or a scale keeps three decimals,
+  and is refused if that would change it by over 0.1%.
 - **Positions** are rounded to a millimeter, and y points down, as in a video.
-- **A table** may have 200,000 points in 5,000 fragments. At that size, an edit takes up to a second,
-  and accepting every join at once about 15.
 - **One recording is kept at a time.** Pasting another, or opening a study file, can be undone until
   the page is reloaded. The dialog offers the study first, unless it's the sample and is untouched.
 - **A study file** is JSON with a checksum, so one that's been edited or reformatted is refused as
   damaged. It has the points, rate, tracks, names, rulings, ring and limits, but no Undo. Names that
   differ only in case still open, as in saved work, since an earlier version let her give them.
-- **Saved work that can't be read** is reported. If it's damaged, the next edit replaces it. If the
-  browser won't open it, nothing is saved until it does.
-- **Tabs share the work,** and if two save at the same moment, the later one wins. If one pastes just
-  as another edits the old recording, the paste wins. Undo doesn't go back past another tab's change.
+- **Saved work that can't be read** is reported. If the browser won't open it, nothing is saved until
+  it does.
+- **Tabs share the work.** If one pastes just as another edits the old recording, the paste wins. Undo
+  doesn't go back past another tab's change.
 
 ## The code
 
