@@ -13,4 +13,5 @@ textarea {
 
 .fields { display: grid; grid-template-columns: 1fr 1fr; gap: 12px }
 .sample { margin-inline-end: auto }
-.keep { display: grid; grid-template-columns: 1fr auto; align-items: center; gap: 12px }
+.keep { display: flex; flex-wrap: wrap; align-items: center; gap: 8px 12px }
+.keep p { flex: 1 1 16rem }
