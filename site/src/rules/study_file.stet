@@ -36,7 +36,8 @@ const unsound = Unreadable {
 }
 
 pub fn read(file: Str) -> Study fails Unreadable {
-  // The study is just what the file says. Its herd's own claims are the rules that no file can break.
+  // The study is just what the file says. Its herd's own claims are the rules that no file can
+  // break.
   claim every contents: Contents {
     if succeeds and unsealed(file) is some(body) and json.means(body, contents) {
       saving.is_made_of(result, contents.footage, contents.work)

@@ -1,5 +1,5 @@
-// Whether a frame rate fits a table's own times. It's tested in whole numbers, so that rounding can't
-// move the edge of the allowance.
+// Whether a frame rate fits a table's own times. It's tested in whole numbers, so that rounding
+// can't move the edge of the allowance.
 import ./recording { Frame, FrameRate }
 
 // A row's frame, and the time that the table gives it.
@@ -9,7 +9,9 @@ pub data Stamp { frame: Frame, microseconds: Int }
 // written to a hundredth of a second need the first, and a rate that's kept to three decimals needs
 // the second.
 pub fn fits(stamps: [Stamp], rate: FrameRate) -> Bool {
-  claim result == every a in stamps { every b in stamps { keeps_time(a, b, rate) } }
+  claim result == every a in stamps {
+    every b in stamps { keeps_time(a, b, rate) }
+  }
 
   // From any row to a later one, the frames mustn't gain more than 0.011 s on a clock that's 0.1%
   // fast, or lose more than that to one that's 0.1% slow.
@@ -26,8 +28,8 @@ spec fn keeps_time(a: Stamp, b: Stamp, rate: FrameRate) -> Bool {
   1000 * max(change, -change) <= 1000 * 11_000 * rate.units + max(written, -written)
 }
 
-// How far a frame is ahead of a clock that runs at so many thousandths of the table's speed. It's in
-// nanoseconds, multiplied by the rate's thousandths.
+// How far a frame is ahead of a clock that runs at so many thousandths of the table's speed. It's
+// in nanoseconds, multiplied by the rate's thousandths.
 fn lead(stamp: Stamp, rate: FrameRate, speed: u16) -> i128 {
   i128(stamp.frame) * 1_000_000_000_000 - i128(stamp.microseconds) * rate.units * speed
 }

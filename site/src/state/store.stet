@@ -68,4 +68,6 @@ fn replace_footage(study: Study) -> Text {
   id
 }
 
-pub fn download() { Files.download(File([study_file.write(session.current)], "study.json")) }
+pub fn download() {
+  Files.download(File([study_file.write(session.current)], "study.json"))
+}

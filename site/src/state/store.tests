@@ -1,7 +1,9 @@
 import json
 import tasks
 import test_tabs { BrowserTab, css, open_tab, role, wait }
-import ../page_helpers { bars, entries, lane_names, latest_notice, open_with, paste, set_field, table_of }
+import ../page_helpers {
+  bars, entries, lane_names, latest_notice, open_with, paste, set_field, table_of,
+}
 import ../rules/helpers { walk }
 import ../rules/recording { Point }
 

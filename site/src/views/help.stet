@@ -29,7 +29,9 @@ pub view Help() {
         <p class="muted">
           "In a lane, a thin line is a gap that has been bridged, a blue line is time at the water, and a red dot is a step that's faster than the top speed."
         </p>
-        <p class="muted">"Your work is saved in this browser as you go, but only for one recording. To keep it, download the study from Results."</p>
+        <p class="muted">
+          "Your work is saved in this browser as you go, but only for one recording. To keep it, download the study from Results."
+        </p>
       </div>
       <shortcuts.Sheet commands={commands.all}/>
     </div>
