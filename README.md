@@ -29,6 +29,25 @@ The page opens on a simulated herd of zebra, in 225 fragments. Press `?` for hel
 6. **Keep a copy.** Download the whole study as one file, from Results, or from the paste dialog before
    it replaces your work. To go back to it, drop or choose that file in the same dialog.
 
+## Waters and visits
+
+- **A study has 1 to 8 waters,** in her order. Each is a ring, or an outline of 3 to 50 corners that
+  has some area and never crosses or touches itself. A last corner that repeats the first is dropped.
+  Their names follow the rules for animals' names. The ring of earlier work opens as "Water 1".
+- **A sighting is at the first water** that it's inside or on the edge of, to the millimeter. A step
+  counts, or is left out, only if both of its ends are at the same water.
+- **A run** is an unbroken series of counted steps at one water. Successive runs at one water are one
+  **visit** if they're no further apart than the Longest break, unless between them the animal was
+  sighted at another water, or had a gap over the Longest gap. The break isn't time at the water.
+- **A visit with less time than the Shortest visit is only passing.** It's left off the visits, the time
+  at the water, its unseen part and the blue line, but not off the pile's figure. Both settings start
+  at 0, and take 0 to 86,400 s, to three decimals.
+- **A visit is cut short** if its first or last sighting is an end of the track, or of a gap over the
+  Longest gap.
+- **The files always cover all waters,** whichever one Results shows.
+- **Each change to the waters or the settings** is one step to undo, is saved, and goes in the study
+  file. None changes a track, a ruling or a proposal. A file whose waters break a rule is refused.
+
 ## The rules
 
 These are proved for every input, in site/src/rules. A proof says nothing about a call that panics,
