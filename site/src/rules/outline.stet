@@ -1,0 +1,130 @@
+// The shore of a water, as straight edges from corner to corner. Everything here is worked out in
+// whole millimeters, so it's exact.
+import ./recording { Millimeters, millimeters }
+import ./vector { Vector }
+
+pub const fewest_corners = 3
+pub const most_corners = 50
+
+pub data Corner { x: Millimeters, y: Millimeters }
+
+pub fn Corner.at(place: Vector) -> Corner {
+  Corner { x: millimeters(place.x), y: millimeters(place.y) }
+}
+
+pub fn Corner.place(self) -> Vector { Vector { x: F64(@x), y: F64(@y) } / 1000.0 }
+
+// An edge has the number of the corner that it starts from.
+pub type Flaw = too_few | too_many | no_area | edges_meet(first: Size, second: Size)
+
+// Why some corners don't make an outline, if they don't.
+pub fn flaw_of(corners: [Corner]) -> Flaw? {
+  if corners.size < fewest_corners { return :too_few }
+  if corners.size > most_corners { return :too_many }
+  if is_flat(corners) { return :no_area }
+
+  // Neighbors needn't be compared. If one doubles back along the other, or has no length, then two
+  // edges that aren't neighbors meet as well.
+  for second in 2..corners.size {
+    for first in 0..second - 1 {
+      if first == 0 and second == corners.size - 1 { continue }
+      if meet(corners[first], corners[first + 1], corners[second], end_of(corners, second)) {
+        return :edges_meet(first, second)
+      }
+    }
+  }
+
+  none
+}
+
+fn end_of(corners: [Corner], edge: Size) -> Corner {
+  corners[if edge + 1 == corners.size { 0 } else { edge + 1 }]
+}
+
+fn is_flat(corners: [Corner]) -> Bool {
+  corners.all(b => corners.all(c => side(corners[0], b, c.x, c.y) == 0))
+}
+
+// Whether the edge from a to b crosses or touches the one from c to d.
+fn meet(a: Corner, b: Corner, c: Corner, d: Corner) -> Bool {
+  is_on(a, b, c.x, c.y)
+    or is_on(a, b, d.x, d.y)
+    or is_on(c, d, a.x, a.y)
+    or is_on(c, d, b.x, b.y)
+    or (side(a, b, c.x, c.y) * side(a, b, d.x, d.y) < 0
+      and side(c, d, a.x, a.y) * side(c, d, b.x, b.y) < 0)
+}
+
+fn is_on(a: Corner, b: Corner, x: Millimeters, y: Millimeters) -> Bool {
+  min(a.x, b.x) <= x <= max(a.x, b.x)
+    and min(a.y, b.y) <= y <= max(a.y, b.y)
+    and side(a, b, x, y) == 0
+}
+
+// Products of lengths up to this, which is 60 km, are quick in a browser.
+const near = 60_000_000
+
+// This is 1 on one side of the line from a to b, -1 on the other, and 0 on the line.
+fn side(a: Corner, b: Corner, x: Millimeters, y: Millimeters) -> Int {
+  (across, down, right, below) = (b.x - a.x, b.y - a.y, x - a.x, y - a.y)
+  if -near <= across <= near
+      and -near <= down <= near
+      and -near <= right <= near
+      and -near <= below <= near {
+    turn = across * below - down * right
+    return if turn > 0 { 1 } else if turn < 0 { -1 } else { 0 }
+  }
+
+  turn = i128(across) * below - i128(down) * right
+  if turn > 0 { 1 } else if turn < 0 { -1 } else { 0 }
+}
+
+// Whether a place is inside an outline, or on its edge. From inside, a ray to the right crosses an
+// odd number of edges.
+pub fn contains(corners: [Corner], x: Millimeters, y: Millimeters) -> Bool {
+  var is_inside = false
+  for edge, a in corners {
+    b = end_of(corners, edge)
+    if (y < a.y and y < b.y) or (y > a.y and y > b.y) or (x > a.x and x > b.x) { continue }
+    turn = side(a, b, x, y)
+    if turn == 0 and (x >= a.x or x >= b.x) { return true }
+    if (a.y <= y < b.y and turn > 0) or (b.y <= y < a.y and turn < 0) { is_inside = not is_inside }
+  }
+
+  is_inside
+}
+
+// Many programs end an outline with its first corner again.
+pub fn without_repeat(corners: [Corner]) -> [Corner] {
+  if corners.size > 1 and corners.last() == corners.first() {
+    corners[..corners.size - 1]
+  } else {
+    corners
+  }
+}
+
+pub data BadLine { number: Int }
+
+// Reads lines such as "4.5, 10", in meters. A spreadsheet's cells paste with a tab between them.
+pub fn read(text: Str) -> List<Corner> fails BadLine {
+  var corners = List<Corner>()
+  for i, line in text.lines() {
+    if line.is_blank() { continue }
+    corners.push(read_corner(line) else fail BadLine { number: i + 1 })
+  }
+
+  corners
+}
+
+fn read_corner(line: Str) -> Corner? {
+  (x, y) = line.trim().cut(if line.has(',') { ',' } else { '\t' })
+  Corner { x: try read_length(x), y: try read_length(try y) }
+}
+
+fn read_length(meters: Str) -> Millimeters? {
+  Millimeters.of(try ((try meters.trim().to_float()) * 1000.0).round().to_int())
+}
+
+pub fn write(corners: [Corner]) -> Text {
+  corners.map(corner => "{corner.place().x}, {corner.place().y}\n").join("")
+}
