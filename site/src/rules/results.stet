@@ -7,7 +7,7 @@ import ./proposals { LongestGap }
 import ./recording { Point, Recording }
 import ./study
 import ./vector { Vector }
-import ./water { WaterHole }
+import ./water { Ring }
 
 // A straight line across a longer gap would be fiction, and could make the file enormous.
 const most_filled_strides = 1000
@@ -19,7 +19,7 @@ pub Total is fields.Fields
 pub fn totals(
   herd: Herd,
   paths: Map<Track, Path>,
-  hole: WaterHole,
+  hole: Ring,
   longest_gap: LongestGap,
 ) -> List<Total> {
   // Each animal has one row, with its own name and its own path's times.
@@ -46,7 +46,7 @@ pub fn totals(
 spec fn is_total_of(
   herd: Herd,
   path: Path,
-  hole: WaterHole,
+  hole: Ring,
   longest_gap: LongestGap,
   total: Total,
 ) -> Bool {
@@ -80,7 +80,7 @@ spec fn is_in_seconds(seconds: F64, frames: Int, recording: Recording) -> Bool {
 pub fn left_in_pile(
   herd: Herd,
   paths: Map<Track, Path>,
-  hole: WaterHole,
+  hole: Ring,
   longest_gap: LongestGap,
 ) -> F64 {
   spec frames = paths.keys()

@@ -5,7 +5,7 @@ import ./herd { Animal, Herd, Join }
 import ./proposals { Limits }
 import ./recording { FrameRate, Point, Recording }
 import ./study { Study }
-import ./water { WaterHole }
+import ./water { Ring }
 
 // `id` is new each time that points are saved. Those that an earlier version saved have none.
 pub data Footage { points: List<Point>, rate: FrameRate, id: Text = "" }
@@ -19,7 +19,7 @@ pub data Work {
   animals: Map<Int, Animal>,
   confirmed: List<Join>,
   forbidden: List<Join>,
-  water: WaterHole,
+  water: Ring,
   limits: Limits,
   is_sample: Bool,
 }

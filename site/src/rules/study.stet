@@ -5,10 +5,10 @@ import ./paths { paths_of }
 import ./proposals { Limits, LongestGap }
 import ./recording { Recording, Thousandths }
 import ./sample
-import ./water { WaterHole }
+import ./water { Ring }
 
 // Only the sample has scenery to draw.
-pub data Study { herd: Herd, water: WaterHole, limits: Limits, is_sample: Bool = false }
+pub data Study { herd: Herd, water: Ring, limits: Limits, is_sample: Bool = false }
 
 pub fn Study.new(take recording: Recording) -> Study {
   claim result.herd.recording.value == old recording
@@ -20,7 +20,7 @@ pub fn Study.new(take recording: Recording) -> Study {
 }
 
 pub fn Study.sample() -> Study {
-  hole = WaterHole.around(sample.pond.center, sample.pond.radius + 1.4)
+  hole = Ring.around(sample.pond.center, sample.pond.radius + 1.4)
   Study { ..Study(sample.film().recording), water: hole, is_sample: true }
 }
 

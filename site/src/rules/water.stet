@@ -6,20 +6,20 @@ import ./vector { Vector }
 pub type Radius = Int where 1 <= it <= 1_000_000_000
 
 // An animal is at the water while it's in this circle, or on its edge.
-pub data WaterHole { x: Millimeters, y: Millimeters, radius: Radius }
+pub data Ring { x: Millimeters, y: Millimeters, radius: Radius }
 
-pub fn WaterHole.around(center: Vector, meters: F64) -> WaterHole {
-  WaterHole {
+pub fn Ring.around(center: Vector, meters: F64) -> Ring {
+  Ring {
     x: millimeters(center.x),
     y: millimeters(center.y),
     radius: (meters * 1000.0).round().to_int_clamped(1, 1_000_000_000),
   }
 }
 
-pub fn WaterHole.center(self) -> Vector { Vector { x: F64(@x), y: F64(@y) } / 1000.0 }
-pub fn WaterHole.meters(self) -> F64 { F64(@radius) / 1000.0 }
+pub fn Ring.center(self) -> Vector { Vector { x: F64(@x), y: F64(@y) } / 1000.0 }
+pub fn Ring.meters(self) -> F64 { F64(@radius) / 1000.0 }
 
-pub fn WaterHole.contains(self, point: Point) -> Bool {
+pub fn Ring.contains(self, point: Point) -> Bool {
   claim never panics
   claim result
     == ((point.x - @x) * (point.x - @x) + (point.y - @y) * (point.y - @y) <= @radius * @radius)
@@ -34,12 +34,7 @@ pub data Stay { frames: Int = 0, unseen: Int = 0, left_out: Int = 0 }
 
 // The time from one sighting to the next counts if both are at the water, unless the animal was
 // lost between them for longer than the longest gap.
-pub fn stay(
-  recording: Recording,
-  path: [PointId],
-  water: WaterHole,
-  longest_gap: LongestGap,
-) -> Stay {
+pub fn stay(recording: Recording, path: [PointId], water: Ring, longest_gap: LongestGap) -> Stay {
   claim result.frames == frames_at_water(recording, path, water, longest_gap)
   claim result.unseen == frames_unseen(recording, path, water, longest_gap)
   claim result.left_out == frames_left_out(recording, path, water, longest_gap)
@@ -100,7 +95,7 @@ pub fn stay(
   total
 }
 
-spec fn is_at(recording: Recording, id: PointId, water: WaterHole) -> Bool {
+spec fn is_at(recording: Recording, id: PointId, water: Ring) -> Bool {
   recording.points.get(id) is some(point) and water.contains(point)
 }
 
@@ -113,7 +108,7 @@ spec fn step(recording: Recording, path: [PointId], i: Int) -> Int {
 }
 
 // The same if it begins and ends at the water, or else zero.
-spec fn step_in_ring(recording: Recording, path: [PointId], water: WaterHole, i: Int) -> Int {
+spec fn step_in_ring(recording: Recording, path: [PointId], water: Ring, i: Int) -> Int {
   from = path.get(i - 1) else return 0
   to = path.get(i) else return 0
   if not is_at(recording, from, water) or not is_at(recording, to, water) { return 0 }
@@ -130,7 +125,7 @@ spec fn lost_part(frames: Int, recording: Recording, longest_gap: LongestGap) ->
 spec fn counted(
   recording: Recording,
   path: [PointId],
-  water: WaterHole,
+  water: Ring,
   longest_gap: LongestGap,
   i: Int,
 ) -> Int {
@@ -141,7 +136,7 @@ spec fn counted(
 pub spec fn frames_at_water(
   recording: Recording,
   path: [PointId],
-  water: WaterHole,
+  water: Ring,
   longest_gap: LongestGap,
 ) -> Int {
   range_list(1, path.size).sum(i => counted(recording, path, water, longest_gap, i))
@@ -150,7 +145,7 @@ pub spec fn frames_at_water(
 pub spec fn frames_unseen(
   recording: Recording,
   path: [PointId],
-  water: WaterHole,
+  water: Ring,
   longest_gap: LongestGap,
 ) -> Int {
   range_list(1, path.size)
@@ -160,7 +155,7 @@ pub spec fn frames_unseen(
 pub spec fn frames_left_out(
   recording: Recording,
   path: [PointId],
-  water: WaterHole,
+  water: Ring,
   longest_gap: LongestGap,
 ) -> Int {
   range_list(1, path.size)
@@ -178,7 +173,7 @@ spec fn is_in_order(recording: Recording, path: [PointId]) -> Bool {
   }
 }
 
-fn frames_in_step(from: Point, to: Point, water: WaterHole) -> Int {
+fn frames_in_step(from: Point, to: Point, water: Ring) -> Int {
   if water.contains(from) and water.contains(to) { to.frame - from.frame } else { 0 }
 }
 
@@ -191,7 +186,7 @@ fn is_too_long(recording: Recording, frames: Int, longest_gap: LongestGap) -> Bo
 pub fn visits(
   recording: Recording,
   path: [PointId],
-  water: WaterHole,
+  water: Ring,
   longest_gap: LongestGap,
 ) -> List<Span> {
   var spans = List<Span>()
@@ -210,11 +205,11 @@ pub fn visits(
 }
 
 // A first guess for a pasted recording: the water is where the sightings are thickest.
-pub fn guess(recording: Recording) -> WaterHole {
+pub fn guess(recording: Recording) -> Ring {
   (low, high) = recording.bounds()
   radius = max(high.x - low.x, high.y - low.y) / 8.0
   places = recording.points.map(point => point.place())
   spots = places.chunks(places.size.ceil_div(100)).list().map(chunk => chunk[0])
   busiest = spots.max_by(spot => places.count(place => place.distance_to(spot) < radius)) else low
-  WaterHole.around(busiest, radius)
+  Ring.around(busiest, radius)
 }

@@ -1,7 +1,7 @@
 import ./helpers { herd_of, walk }
 import ./paths { paths_of }
 
-const hole = WaterHole { x: 10_000, y: 0, radius: 5000 }
+const hole = Ring { x: 10_000, y: 0, radius: 5000 }
 
 fn stay_and_visits(
   fragments: [List<Point>],
@@ -54,5 +54,5 @@ test "the visits add up to the stay" (steps: List<(u8, u8)>, seconds: u8) {
 
 test "the first guess is where an animal lingered" {
   herd = herd_of([walk("a", 0, 40, 0.0, 0.0, dx: 1.0), walk("b", 0, 40, 30.0, 12.0)])
-  expect guess(herd.recording) == WaterHole { x: 30_000, y: 12_000, radius: 5000 }
+  expect guess(herd.recording) == Ring { x: 30_000, y: 12_000, radius: 5000 }
 }

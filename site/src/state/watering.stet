@@ -2,13 +2,13 @@
 import ../rules/results
 import ../rules/study { Study }
 import ../rules/vector { Vector }
-import ../rules/water { WaterHole }
+import ../rules/water { Ring }
 import ./session
 
 pub type Handle = center | edge
 
 // A drag shows at once, but is only a step to undo when it's let go.
-data Drag { handle: Handle, hole: WaterHole }
+data Drag { handle: Handle, hole: Ring }
 
 var drag: Drag? = none
 
@@ -19,8 +19,8 @@ pub live totals = results.totals(session.herd, session.paths, @hole, session.lim
 pub live left_in_pile =
   results.left_in_pile(session.herd, session.paths, @hole, session.limits.longest_gap)
 
-pub fn set(center: Vector, meters: F64) { commit(WaterHole.around(center, meters)) }
-fn commit(water: WaterHole) { session.commit(Study { ..session.current, water }) }
+pub fn set(center: Vector, meters: F64) { commit(Ring.around(center, meters)) }
+fn commit(water: Ring) { session.commit(Study { ..session.current, water }) }
 
 pub fn grab(handle: Handle) { @drag = Drag { handle, hole: @hole } }
 pub fn cancel() { @drag = none }
@@ -28,8 +28,8 @@ pub fn cancel() { @drag = none }
 pub fn drag_to(place: Vector) {
   handle = @drag?.handle else return
   moved = match handle {
-    :center => WaterHole.around(place, @hole.meters())
-    :edge => WaterHole.around(@hole.center(), @hole.center().distance_to(place))
+    :center => Ring.around(place, @hole.meters())
+    :edge => Ring.around(@hole.center(), @hole.center().distance_to(place))
   }
 
   @drag = Drag { handle, hole: moved }
