@@ -5,7 +5,9 @@ import ./herd { Animal, Herd, Join }
 import ./proposals { Limits }
 import ./recording { FrameRate, Point, Recording }
 import ./study { Study }
+import ./visits { Settings }
 import ./water { Ring }
+import ./waters { Water, Waters, first_water }
 
 // `id` is new each time that points are saved. Those that an earlier version saved have none.
 pub data Footage { points: List<Point>, rate: FrameRate, id: Text = "" }
@@ -19,8 +21,10 @@ pub data Work {
   animals: Map<Int, Animal>,
   confirmed: List<Join>,
   forbidden: List<Join>,
-  water: Ring,
+  water: Ring? = none,  // Earlier work has this, and no list of waters.
+  waters: List<Water> = [],
   limits: Limits,
+  settings: Settings = Settings {},
   is_sample: Bool,
 }
 
@@ -38,8 +42,9 @@ pub fn work_of(study: Study) -> Work {
     animals: herd.animals,
     confirmed: herd.confirmed,
     forbidden: herd.forbidden,
-    water: study.water,
+    waters: study.waters.all,
     limits: study.limits,
+    settings: study.settings,
     is_sample: study.is_sample,
   }
 }
@@ -54,7 +59,14 @@ pub fn restore(footage: Footage, work: Work) -> Study? {
   // Points that were out of order have been sorted, and no longer line up with their tracks.
   if recording.points != footage.points { return none }
   herd = try Herd.restore(recording, work.tracks, work.animals, work.confirmed, work.forbidden)
-  Study { herd, water: work.water, limits: work.limits, is_sample: work.is_sample }
+  listed = if work.water is some(ring) {
+    [first_water(ring)].list() + work.waters
+  } else {
+    work.waters
+  }
+
+  waters = Waters.of(listed) catch _ { return none }
+  Study { herd, waters, limits: work.limits, settings: work.settings, is_sample: work.is_sample }
 }
 
 pub spec fn is_made_of(study: Study, footage: Footage, work: Work) -> Bool {
@@ -64,9 +76,18 @@ pub spec fn is_made_of(study: Study, footage: Footage, work: Work) -> Bool {
     and study.herd.animals == work.animals
     and study.herd.confirmed == work.confirmed
     and study.herd.forbidden == work.forbidden
-    and study.water == work.water
+    and has_waters_of(study.waters.all, work)
+    and study.settings == work.settings
     and study.limits == work.limits
     and study.is_sample == work.is_sample
+}
+
+spec fn has_waters_of(waters: [Water], work: Work) -> Bool {
+  ring = work.water else return waters == work.waters
+  waters.size > 0
+    and waters[0].name == "Water 1"
+    and waters[0].shape == :ring(ring)
+    and waters[1..] == work.waters
 }
 
 // Whatever study is saved, it's restored, and with all that she had done.

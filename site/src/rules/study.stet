@@ -5,23 +5,31 @@ import ./paths { paths_of }
 import ./proposals { Limits, LongestGap }
 import ./recording { Recording, Thousandths }
 import ./sample
+import ./visits { Settings }
 import ./water { Ring }
+import ./waters { Waters }
 
 // Only the sample has scenery to draw.
-pub data Study { herd: Herd, water: Ring, limits: Limits, is_sample: Bool = false }
+pub data Study {
+  herd: Herd,
+  waters: Waters,
+  limits: Limits,
+  settings: Settings = Settings {},
+  is_sample: Bool = false,
+}
 
 pub fn Study.new(take recording: Recording) -> Study {
   claim result.herd.recording.value == old recording
 
-  (hole, limits) = (water.guess(recording), first_limits(recording))
+  (ring, limits) = (water.guess(recording), first_limits(recording))
   var herd = Herd(Frozen.of(recording))
   for track in first_animals(herd) { add_animal(edit herd, track) }
-  Study { herd, water: hole, limits }
+  Study { herd, waters: Waters(ring), limits }
 }
 
 pub fn Study.sample() -> Study {
-  hole = Ring.around(sample.pond.center, sample.pond.radius + 1.4)
-  Study { ..Study(sample.film().recording), water: hole, is_sample: true }
+  ring = Ring.around(sample.pond.center, sample.pond.radius + 1.4)
+  Study { ..Study(sample.film().recording), waters: Waters(ring), is_sample: true }
 }
 
 // These are only a start, since she knows her animals.

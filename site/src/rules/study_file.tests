@@ -1,5 +1,9 @@
 import ./helpers { muddled_cross, walk }
 import ./herd { Animal, Join }
+import ./outline
+import ./visits { Settings }
+import ./water { Ring }
+import ./waters { Water }
 
 fn edited() -> Study {
   var worked = Study(muddled_cross().recording.value)
@@ -16,10 +20,10 @@ test "a study opens as it was written, however an editor has ended its line" {
   }
 }
 
+const first_version = `{"mending_animal_tracks_study":{"footage":{"points":[{"frame":0,"x":0,"y":0,"fragment":"a"},{"frame":2,"x":2000,"y":0,"fragment":"b"},{"frame":3,"x":3000,"y":0,"fragment":"b"}],"rate":1.000,"id":""},"work":{"tracks":[0,0,1],"animals":[[0,{"number":0,"name":"Zoé"}]],"confirmed":[{"from":0,"to":1}],"forbidden":[{"from":1,"to":2}],"water":{"x":0,"y":0,"radius":375},"limits":{"top_speed":3.000,"longest_gap":10.000},"is_sample":false}},"crc32":1253177320}`
+
 test "a file that she downloaded from the first version still opens" {
-  opened = read(
-    `{"mending_animal_tracks_study":{"footage":{"points":[{"frame":0,"x":0,"y":0,"fragment":"a"},{"frame":2,"x":2000,"y":0,"fragment":"b"},{"frame":3,"x":3000,"y":0,"fragment":"b"}],"rate":1.000,"id":""},"work":{"tracks":[0,0,1],"animals":[[0,{"number":0,"name":"Zoé"}]],"confirmed":[{"from":0,"to":1}],"forbidden":[{"from":1,"to":2}],"water":{"x":0,"y":0,"radius":375},"limits":{"top_speed":3.000,"longest_gap":10.000},"is_sample":false}},"crc32":1253177320}`
-  )
+  opened = read(first_version)
   expect opened.herd.tracks == [0, 0, 1] and opened.herd.animals[0].name == "Zoé"
   expect opened.herd.confirmed == [Join { from: 0, to: 1 }]
   expect opened.herd.forbidden == [Join { from: 1, to: 2 }]
@@ -87,4 +91,44 @@ test "a study whose names differ only in case comes back" {
   var older = Study(muddled_cross().recording.value)
   older.herd.set_animal(1, Animal { number: 1, name: "asha" })
   expect read(write(older)) == older
+}
+
+test "the ring of an earlier file opens as Water 1" {
+  opened = read(first_version)
+  expect opened.waters.all
+    == [Water { name: "Water 1", shape: :ring(Ring { x: 0, y: 0, radius: 375 }) }]
+  expect opened.settings == Settings { longest_break: 0, shortest_visit: 0 }
+}
+
+fn outlined(name: Str, lines: Str) -> Water {
+  Water { name, shape: :outline(outline.read(lines.replace(" ", "\n"))) }
+}
+
+test "a file whose waters break a rule is refused" {
+  expect complaint(it => it.work.waters.push(outlined("Pan", "0,0 4,0 4,4"))) is none
+  for (name, lines) in [
+    ("water 1", "0,0 4,0 4,4"), (" ", "0,0 4,0 4,4"), ("Pan", "0,0 4,0"), ("Pan", "0,0 2,0 4,0"),
+    ("Pan", "0,0 4,4 4,0 0,4"),
+  ] {
+    expect complaint(it => it.work.waters.push(outlined(name, lines))) == unsound
+  }
+
+  for count in [0, 8, 9] {
+    many = List.filled_by(count, i => outlined("{i}", "0,0 4,0 4,4"))
+    expect (complaint(it => it.work.waters = copy many) is none) == (count == 8)
+  }
+}
+
+test "a file with a setting that she couldn't give is refused" {
+  body = json.encode(contents_of(edited()))
+  for setting in ["longest_break", "shortest_visit"] {
+    for (seconds, is_allowed) in [("86400", true), ("86400.001", false), ("-0.001", false)] {
+      file = sealed(body.replace("\"{setting}\":0.000", "\"{setting}\":{seconds}"))
+      if is_allowed {
+        expect read(file) != edited()
+      } else {
+        expect read(file) fails Unreadable { .. }
+      }
+    }
+  }
 }

@@ -3,6 +3,7 @@ import ../rules/results
 import ../rules/study { Study }
 import ../rules/vector { Vector }
 import ../rules/water { Ring }
+import ../rules/waters { Waters }
 import ./session
 
 pub type Handle = center | edge
@@ -13,14 +14,22 @@ data Drag { handle: Handle, hole: Ring }
 var drag: Drag? = none
 
 pub live is_dragging = @drag is not none
-pub live hole = @drag?.hole else session.current.water
+pub live hole = @drag?.hole else first_ring()
 pub live totals = results.totals(session.herd, session.paths, @hole, session.limits.longest_gap)
 
 pub live left_in_pile =
   results.left_in_pile(session.herd, session.paths, @hole, session.limits.longest_gap)
 
 pub fn set(center: Vector, meters: F64) { commit(Ring.around(center, meters)) }
-fn commit(water: Ring) { session.commit(Study { ..session.current, water }) }
+
+fn commit(ring: Ring) {
+  session.commit(Study { ..session.current, waters: Waters(ring) })
+}
+
+fn first_ring() -> Ring {
+  :ring(ring) = session.current.waters.all[0].shape else panic("nothing makes an outline yet")
+  ring
+}
 
 pub fn grab(handle: Handle) { @drag = Drag { handle, hole: @hole } }
 pub fn cancel() { @drag = none }
