@@ -1,6 +1,10 @@
 // Builds small recordings for the tests of the rules.
 import ./herd { Animal, Herd, Track }
+import ./proposals { LongestGap }
 import ./recording { Frame, Point, PointId, Recording, millimeters }
+import ./visits { Settings, Survey }
+import ./water { Ring }
+import ./waters { Waters }
 
 // A fragment that starts at (x, y) and moves by (dx, dy) in each frame. They're all in meters.
 pub fn walk(
@@ -23,6 +27,11 @@ pub fn walk(
 // A herd of these fragments, all in the pile, that was filmed at one frame a second.
 pub fn herd_of(fragments: [List<Point>]) -> Herd {
   Herd(Frozen.of(Recording.of(fragments.flatten(), 1) else panic("there are no points")))
+}
+
+pub fn in_ring(herd: Herd, ring: Ring, longest_gap: LongestGap) -> Survey {
+  sites = Waters(ring).sites_of(herd.recording.points)
+  Survey { recording: herd.recording, sites, longest_gap, settings: Settings {} }
 }
 
 pub fn point_of(herd: Herd, fragment: Str, frame: Frame) -> PointId {

@@ -3,35 +3,38 @@ import csv
 import fields
 import ./herd { Herd, Track }
 import ./paths { Path }
-import ./proposals { LongestGap }
 import ./recording { Point, Recording }
 import ./study
 import ./vector { Vector }
-import ./water { Ring }
+import ./visits { Choice, Stay, Survey }
 
 // A straight line across a longer gap would be fiction, and could make the file enormous.
 const most_filled_strides = 1000
 
 // The times are in seconds. `tracked` runs from the first sighting to the last.
-pub data Total { track: Track, name: Text, at_water: F64, unseen: F64, tracked: F64, left_out: F64 }
+pub data Total {
+  track: Track,
+  name: Text,
+  at_water: F64,
+  unseen: F64,
+  tracked: F64,
+  left_out: F64,
+  visits: Int,
+  passing: F64,
+}
+
 pub Total is fields.Fields
 
-pub fn totals(
-  herd: Herd,
-  paths: Map<Track, Path>,
-  hole: Ring,
-  longest_gap: LongestGap,
-) -> List<Total> {
+pub fn totals(herd: Herd, paths: Map<Track, Path>, survey: Survey, choice: Choice) -> List<Total> {
   // Each animal has one row, with its own name and its own path's times.
   claim is_permutation(result.map(total => total.track), herd.animals.keys())
   claim every total in result {
-    is_total_of(herd, paths[total.track], hole, longest_gap, total)
+    is_total_of(herd, paths[total.track], survey.stay(paths[total.track], choice), total)
   }
 
   recording = herd.recording
   study.lanes(herd).map(track => {
-    (stay, span) =
-      (water.stay(recording, paths[track], hole, longest_gap), recording.span_of(paths[track]))
+    (stay, span) = (survey.stay(paths[track], choice), recording.span_of(paths[track]))
     Total {
       track,
       name: herd.animals[track].name,
@@ -39,36 +42,22 @@ pub fn totals(
       unseen: recording.seconds(stay.unseen),
       tracked: recording.seconds(span.last - span.first),
       left_out: recording.seconds(stay.left_out),
+      visits: stay.visits.size,
+      passing: recording.seconds(stay.passing),
     }
   })
 }
 
-spec fn is_total_of(
-  herd: Herd,
-  path: Path,
-  hole: Ring,
-  longest_gap: LongestGap,
-  total: Total,
-) -> Bool {
+spec fn is_total_of(herd: Herd, path: Path, stay: Stay, total: Total) -> Bool {
   recording = herd.recording
   tracked = herd.point(path[path.size - 1]).frame - herd.point(path[0]).frame
   total.name == herd.animals[total.track].name
-    and is_in_seconds(
-      total.at_water,
-      water.frames_at_water(recording, path, hole, longest_gap),
-      recording,
-    )
-    and is_in_seconds(
-      total.unseen,
-      water.frames_unseen(recording, path, hole, longest_gap),
-      recording,
-    )
+    and is_in_seconds(total.at_water, stay.frames, recording)
+    and is_in_seconds(total.unseen, stay.unseen, recording)
     and is_in_seconds(total.tracked, tracked, recording)
-    and is_in_seconds(
-      total.left_out,
-      water.frames_left_out(recording, path, hole, longest_gap),
-      recording,
-    )
+    and is_in_seconds(total.left_out, stay.left_out, recording)
+    and total.visits == stay.visits.size
+    and is_in_seconds(total.passing, stay.passing, recording)
 }
 
 // The rate is kept in thousandths of a frame a second.
@@ -76,28 +65,26 @@ spec fn is_in_seconds(seconds: F64, frames: Int, recording: Recording) -> Bool {
   identical(seconds, F64(frames) / (F64(recording.rate.units) / 1000.0))
 }
 
-// The seconds at the water that no animal has yet been given.
-pub fn left_in_pile(
-  herd: Herd,
-  paths: Map<Track, Path>,
-  hole: Ring,
-  longest_gap: LongestGap,
-) -> F64 {
+// The seconds at the water that no animal has yet been given. Passing time is kept, since a
+// fragment is only a piece of a visit.
+pub fn left_in_pile(herd: Herd, paths: Map<Track, Path>, survey: Survey, choice: Choice) -> F64 {
   spec frames = paths.keys()
     .filter(track => not herd.animals.has(track))
-    .sum(track => water.frames_at_water(herd.recording, paths[track], hole, longest_gap))
+    .sum(track => survey.frames_counted(paths[track], choice))
   claim is_in_seconds(result, frames, herd.recording)
 
   loose = paths.keys().filter(track => not herd.is_animal(track))
-  herd.recording.seconds(
-    loose.sum(track => water.stay(herd.recording, paths[track], hole, longest_gap).frames)
-  )
+  herd.recording.seconds(loose.sum(track => {
+    stay = survey.stay(paths[track], choice)
+    stay.frames + stay.passing
+  }))
 }
 
 pub fn water_csv(all: [Total]) -> Text {
   var out = csv.Writer.for_people(',', [:words], line_ending: :lf)
   out.write_row([
     "animal", "seconds_at_water", "of_which_unseen", "seconds_tracked", "seconds_left_out",
+    "visits", "seconds_passing",
   ])
   for total in all {
     out.write_row([
@@ -106,6 +93,8 @@ pub fn water_csv(all: [Total]) -> Text {
       decimal(total.unseen),
       decimal(total.tracked),
       decimal(total.left_out),
+      "{total.visits}",
+      decimal(total.passing),
     ])
   }
 

@@ -1,7 +1,13 @@
-import ./helpers { herd_of, name, spelled, walk }
+import ./helpers { herd_of, in_ring, name, spelled, walk }
 import ./paths { paths_of }
+import ./proposals { LongestGap }
 import ./reading
 import ./recording { Millimeters }
+import ./water { Ring }
+
+fn totals_in(herd: Herd, ring: Ring, longest_gap: LongestGap) -> List<Total> {
+  totals(herd, paths_of(herd), in_ring(herd, ring, longest_gap), none)
+}
 
 fn rows(herd: Herd) -> List<List<Text>> {
   csv.rows(paths_csv(herd, paths_of(herd)), ',')[1..].list()
@@ -50,19 +56,19 @@ test "ten sightings a second, numbered at 25 frames a second, have no gaps" {
   rows_pasted = List.filled_by(20, i => "{(2.5 * F64(i)).round()},a,0,0").join("\n")
   herd = study.Study(reading.read("frame,id,x,y\n{rows_pasted}", 25, 1).recording).herd
   expect rows(herd).all(row => row[5] == "seen")
-  expect totals(herd, paths_of(herd), Ring { x: 0, y: 0, radius: 1 }, 10)[0].unseen == 0.0
+  expect totals_in(herd, Ring { x: 0, y: 0, radius: 1 }, 10)[0].unseen == 0.0
 }
 
 test "times are in seconds, and not in frames" {
   table = "10,a,0,0\n11,a,0,0\n12,a,0,0\n15,a,0,0\n16,a,9,0"
   herd = study.Study(reading.read(table, 4, 1).recording).herd
   hole = Ring { x: 0, y: 0, radius: 1000 }
-  expect water_csv(totals(herd, paths_of(herd), hole, 10)).lines()[1] == "Asha,1.25,0.5,1.5,0"
+  expect water_csv(totals_in(herd, hole, 10)).lines()[1] == "Asha,1.25,0.5,1.5,0,1,0"
   expect rows(herd).map(row => row[2]) == ["2.5", "2.75", "3", "3.25", "3.5", "3.75", "4"]
 
   var loose = copy herd
   loose.send_to_pile(0)
-  expect left_in_pile(loose, paths_of(loose), hole, 10) == 1.25
+  expect left_in_pile(loose, paths_of(loose), in_ring(loose, hole, 10), none) == 1.25
 }
 
 type Few = Int where 0 <= it <= 7
@@ -136,7 +142,7 @@ test "the times that she downloads can be worked out from the paths that she dow
   hole = Ring { x: 0, y: 0, radius: 4000 }
   longest_gap = LongestGap.units(200 * (fifths + 1))
   longest_step = max(F64(fifths + 1) / 5.0, 1.5 * F64(herd.recording.stride) / 4.0)
-  times = csv.rows(water_csv(totals(herd, paths_of(herd), hole, longest_gap)), ',')[1..].list()
+  times = csv.rows(water_csv(totals_in(herd, hole, longest_gap)), ',')[1..].list()
   sightings = rows(herd).filter(row => row[5] == "seen" and row[0] != "")
   expect Set.of(times.map(row => row[0])) == Set.of(sightings.map(row => row[0]))
   for total in times {
@@ -162,7 +168,7 @@ test "a tracker that reports every fifth frame has gaps only where it missed a r
     "25 0.025 seen", "30 0.03 seen",
   ]
   hole = Ring { x: 0, y: 0, radius: 1000 }
-  expect water_csv(totals(herd, paths_of(herd), hole, 10)).lines()[1] == "Asha,7.5,2.5,7.5,0"
+  expect water_csv(totals_in(herd, hole, 10)).lines()[1] == "Asha,7.5,2.5,7.5,0,1,0"
 }
 
 test "filled rows don't become sightings when she pastes her paths back in" {
@@ -185,7 +191,7 @@ test "after any edits, the paths read back as just the points that were observed
 test "two animals that are reported in turn are never unseen" {
   herd = mended("0,a,0,0\n1,b,0,0\n10,a,0,0\n11,b,0,0\n20,a,0,0\n21,b,0,0", [])
   hole = Ring { x: 0, y: 0, radius: 1000 }
-  expect water_csv(totals(herd, paths_of(herd), hole, 10)).lines()[1] == "Asha,5,0,5,0"
+  expect water_csv(totals_in(herd, hole, 10)).lines()[1] == "Asha,5,0,5,0,1,0"
 }
 
 test "just the reports that were missed are unseen, whenever each animal's turn comes" (
@@ -201,7 +207,7 @@ test "just the reports that were missed are unseen, whenever each animal's turn 
   }
 
   herd = mended(table, [])
-  for total in totals(herd, paths_of(herd), Ring { x: 0, y: 0, radius: 1000 }, 60) {
+  for total in totals_in(herd, Ring { x: 0, y: 0, radius: 1000 }, 60) {
     expect total.unseen == F64(missed * period) / 4.0
   }
 
@@ -214,7 +220,7 @@ test "a file begins with a byte-order mark just if it has a character outside AS
 ) {
   var herd = herd_of([walk(fragment, 0, 0, 0.0, 0.0)])
   name(edit herd, 0, "A{animal}")
-  times = water_csv(totals(herd, paths_of(herd), Ring { x: 0, y: 0, radius: 1 }, 10))
+  times = water_csv(totals_in(herd, Ring { x: 0, y: 0, radius: 1 }, 10))
   for (file, words) in [(times, animal), (paths_csv(herd, paths_of(herd)), animal + fragment)] {
     expect file.starts_with(if words.bytes.is_ascii() { "animal," } else { "\u{feff}animal," })
   }

@@ -27,6 +27,46 @@ pub data Visit { water: Size, first: Size, last: Size, frames: Int = 0, unseen: 
 pub data Stay { visits: List<Visit>, frames: Int, unseen: Int, passing: Int, left_out: Int }
 
 pub fn Survey.stay(self, path: [PointId], choice: Choice) -> Stay {
+  // Its visits add up to its time at the water.
+  claim result.frames == result.visits.sum(visit => visit.frames)
+  claim result.unseen == result.visits.sum(visit => visit.unseen)
+  claim result.frames + result.passing == @frames_counted(path, choice)
+  claim result.left_out == @frames_left_out(path, choice)
+  claim if @settings.shortest_visit == 0 and @is_in_order(path) {
+    result.passing == 0
+      and result.unseen == range_list(1, path.size).sum(i => @unseen(path, choice, i))
+  }
+
+  // Each step at a water is in a visit, or passing, or owned up to.
+  claim result.frames + result.passing + result.left_out
+    == range_list(1, path.size).sum(i => @step_at_water(path, choice, i))
+
+  // All the time of an animal that never leaves is accounted for, and one that never comes gets
+  // none.
+  claim if path.size > 0 and every i in 1..path.size { @stays(path, choice, i) } {
+    result.frames + result.passing + result.left_out
+      == @frame(path, path.size - 1) - @frame(path, 0)
+  }
+
+  claim if every i in 0..path.size { @site(path, i) is none } {
+    result.visits.is_empty()
+      and result.frames == 0
+      and result.unseen == 0
+      and result.passing == 0
+      and result.left_out == 0
+  }
+
+  // No moment is counted twice, so she's never told that an animal drank for longer than it was
+  // tracked, less the time for which it was long lost, wherever that was.
+  claim if @is_in_order(path) and path.size > 0 {
+    0 <= result.unseen <= result.frames
+      and 0 <= result.passing
+      and result.frames + result.passing
+        <= @frame(path, path.size - 1)
+          - @frame(path, 0)
+          - range_list(1, path.size).sum(i => @lost_part(@step(path, i)))
+  }
+
   var stay = Stay {
     visits: [],
     frames: 0,
@@ -130,4 +170,69 @@ pub fn Survey.runs(self, path: [PointId]) -> List<Span> {
   }
 
   spans
+}
+
+spec fn Survey.frame(self, path: [PointId], i: Int) -> Int {
+  id = path.get(i) else return 0
+  point = @recording.points.get(id) else return 0
+  point.frame
+}
+
+spec fn Survey.site(self, path: [PointId], i: Int) -> Site {
+  id = path.get(i) else return none
+  @sites.get(id) else none
+}
+
+// The length of the step to a path's ith point.
+spec fn Survey.step(self, path: [PointId], i: Int) -> Int { @frame(path, i) - @frame(path, i - 1) }
+
+// Whether both ends of that step are at one water, and it's one that she's asking about.
+spec fn Survey.stays(self, path: [PointId], choice: Choice, i: Int) -> Bool {
+  @site(path, i - 1) is some(water) and @site(path, i) == water and (choice else water) == water
+}
+
+spec fn Survey.step_at_water(self, path: [PointId], choice: Choice, i: Int) -> Int {
+  if @stays(path, choice, i) { @step(path, i) } else { 0 }
+}
+
+// Whether a step missed a sighting and is over the longest gap. The rate and her limits are all
+// kept in thousandths.
+spec fn Survey.is_lost(self, frames: Int) -> Bool {
+  frames * 1_000_000 > @longest_gap.units * @recording.rate.units and @unseen_part(frames) != 0
+}
+
+spec fn Survey.lost_part(self, frames: Int) -> Int {
+  if @is_lost(frames) { frames } else { 0 }
+}
+
+// A step of over one and a half strides is a gap, and all but one stride of it is unseen.
+spec fn Survey.unseen_part(self, frames: Int) -> Int {
+  if 2 * frames > 3 * @recording.stride { frames - @recording.stride } else { 0 }
+}
+
+spec fn Survey.counts(self, path: [PointId], choice: Choice, i: Int) -> Bool {
+  @stays(path, choice, i) and not @is_lost(@step(path, i))
+}
+
+spec fn Survey.counted(self, path: [PointId], choice: Choice, i: Int) -> Int {
+  if @counts(path, choice, i) { @step(path, i) } else { 0 }
+}
+
+spec fn Survey.unseen(self, path: [PointId], choice: Choice, i: Int) -> Int {
+  @unseen_part(@counted(path, choice, i))
+}
+
+// The time at the water and the passing time, together.
+pub spec fn Survey.frames_counted(self, path: [PointId], choice: Choice) -> Int {
+  range_list(1, path.size).sum(i => @counted(path, choice, i))
+}
+
+spec fn Survey.frames_left_out(self, path: [PointId], choice: Choice) -> Int {
+  range_list(1, path.size).sum(i => @lost_part(@step_at_water(path, choice, i)))
+}
+
+spec fn Survey.is_in_order(self, path: [PointId]) -> Bool {
+  every i in 0..path.size {
+    path[i] < @recording.points.size and (i == 0 or path[i - 1] < path[i])
+  }
 }

@@ -1,4 +1,55 @@
+import ./helpers { herd_of, in_ring, walk }
+import ./paths { paths_of }
 import ./recording { Frame, FrameRate, Point }
+import ./water { Ring }
+
+type Times { frames: Int = 0, unseen: Int = 0, left_out: Int = 0 }
+
+fn times_and_runs(
+  fragments: [List<Point>],
+  longest_gap: LongestGap = 10,
+) -> (Times, List<(Int, Int)>) {
+  herd = herd_of(fragments)
+  (survey, path) =
+    (in_ring(herd, Ring { x: 10_000, y: 0, radius: 5000 }, longest_gap), paths_of(herd)[0])
+  stay = survey.stay(path, none)
+  (
+    Times { frames: stay.frames, unseen: stay.unseen, left_out: stay.left_out },
+    survey.runs(path).map(it => (Int(it.first), Int(it.last))),
+  )
+}
+
+test "an animal that walks through and back visits twice" {
+  there_and_back = [walk("a", 0, 20, 0.0, 0.0, dx: 1.0), walk("a", 21, 28, 19.0, 0.0, dx: -1.0)]
+  expect times_and_runs(there_and_back) == (Times { frames: 13 }, [(5, 15), (25, 28)])
+}
+
+test "a gap counts only if the animal was at the water on both sides of it" {
+  lost_there = [
+    walk("a", 0, 2, 10.0, 0.0), walk("a", 6, 7, 11.0, 0.0), walk("a", 20, 22, 30.0, 0.0),
+  ]
+  expect times_and_runs(lost_there) == (Times { frames: 7, unseen: 3 }, [(0, 7)])
+}
+
+test "a step that missed no sighting counts, even if it's over the longest gap" {
+  once_a_minute = [0, 60, 120, 210, 301].map(frame => walk("a", frame, frame, 10.0, 0.0))
+  expect times_and_runs(once_a_minute) == (Times { frames: 210, left_out: 91 }, [(0, 210)])
+}
+
+test "one sighting at the water takes no time" {
+  expect times_and_runs([walk("a", 0, 2, 0.0, 0.0, dx: 10.0)]) == (Times {}, [])
+}
+
+test "the runs add up to the time at the water" (steps: List<(u8, u8)>, seconds: u8) {
+  var points = walk("a", 0, 0, 0.0, 0.0)
+  for (gap, x) in steps {
+    frame = points[points.size - 1].frame + 1 + gap
+    points.append(walk("a", frame, frame, F64(x % 20), 0.0))
+  }
+
+  (total, spans) = times_and_runs([points], LongestGap.units(1000 * seconds + 500))
+  expect total.frames == spans.sum(((first, last)) => last - first)
+}
 
 // One animal is seen in these frames, at these waters.
 fn survey_of(

@@ -2,6 +2,7 @@
 import ../rules/results
 import ../rules/study { Study }
 import ../rules/vector { Vector }
+import ../rules/visits { Survey }
 import ../rules/water { Ring }
 import ../rules/waters { Waters }
 import ./session
@@ -15,10 +16,19 @@ var drag: Drag? = none
 
 pub live is_dragging = @drag is not none
 pub live hole = @drag?.hole else first_ring()
-pub live totals = results.totals(session.herd, session.paths, @hole, session.limits.longest_gap)
 
-pub live left_in_pile =
-  results.left_in_pile(session.herd, session.paths, @hole, session.limits.longest_gap)
+// This is the slow part, so it's kept while only the tracks or the limits change.
+live sites = Waters(@hole).sites_of(session.recording.points)
+
+pub live survey = Survey {
+  recording: session.recording,
+  sites: @sites,
+  longest_gap: session.limits.longest_gap,
+  settings: session.current.settings,
+}
+
+pub live totals = results.totals(session.herd, session.paths, @survey, none)
+pub live left_in_pile = results.left_in_pile(session.herd, session.paths, @survey, none)
 
 pub fn set(center: Vector, meters: F64) { commit(Ring.around(center, meters)) }
 

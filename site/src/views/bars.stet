@@ -2,7 +2,6 @@
 import ../rules/herd { Track }
 import ../rules/recording { Span }
 import ../rules/strips { Strip }
-import ../rules/water
 import ../rules/wording
 import ../state/carrying
 import ../state/playback
@@ -19,12 +18,7 @@ const most_leaps_drawn = 200
 fn is_marked(track: Track) -> Bool { selection.track == track or review.is_about(track) }
 
 pub view Lane(strip: Strip) {
-  live visits = water.visits(
-    session.recording,
-    session.paths.get(strip.track) else [],
-    watering.hole,
-    session.limits.longest_gap,
-  )
+  live runs = watering.survey.runs(session.paths.get(strip.track) else [])
 
   <div
     class="lane coat-{coat(strip.track)}"
@@ -32,7 +26,7 @@ pub view Lane(strip: Strip) {
     class.blocked={carrying.lifted is not none and not carrying.fits(strip.track)}
     on.pointerdown={selection.select(strip.track)}
   >
-    for i, visit in @visits key i { <Bar class="visit" span={visit}/> }
+    for i, run in @runs key i { <Bar class="visit" span={run}/> }
     <Pieces strip={strip}/>
     if carrying.over == strip.track and carrying.lifted is some(carried) {
       <Bar class="ghost-bar" span={carried.span}/>

@@ -41,8 +41,8 @@ test "the files have the times, and every point" {
   [totals, paths] = tab.downloads().map(file => file.text().lines().map(line => Text(line)))
     else panic("she pressed both")
   expect totals == [
-    "animal,seconds_at_water,of_which_unseen,seconds_tracked,seconds_left_out", "Asha,8,0,19,0",
-    "Bahati,11,0,11,0",
+    "animal,seconds_at_water,of_which_unseen,seconds_tracked,seconds_left_out,visits,seconds_passing",
+    "Asha,8,0,19,0,1,0", "Bahati,11,0,11,0,1,0",
   ]
   expect paths.size == 1 + 37
     and paths[4] == "Asha,3,3,3,0,seen,a"
@@ -110,12 +110,13 @@ fn open_standing(frames: [Frame]) -> BrowserTab {
 test "an hour out of sight isn't time at the water, for an animal or for the pile" {
   tab = open_standing([0, 1, 2, 12, 13, 24, 25, 3625, 3626])
   for (longest_gap, row) in [
-    ("11", "Asha,26,19,3626,3600"), ("0.5", "Asha,5,0,3626,3621"), ("10", "Asha,15,9,3626,3611"),
+    ("11", "Asha,26,19,3626,3600,2,0"), ("0.5", "Asha,5,0,3626,3621,4,0"),
+    ("10", "Asha,15,9,3626,3611,3,0"),
   ] {
     set_longest_gap(tab, longest_gap)
     tab.click("Download the times")
     expect tab.downloads().last()?.text()
-      == "animal,seconds_at_water,of_which_unseen,seconds_tracked,seconds_left_out\n{row}\n"
+      == "animal,seconds_at_water,of_which_unseen,seconds_tracked,seconds_left_out,visits,seconds_passing\n{row}\n"
   }
 
   expect times(tab) == "Asha 0:15.0 0:09.0 1:00:11.0"
