@@ -1,5 +1,6 @@
 // Steps and questions that the page tests share.
-import test_tabs { BrowserTab, css, open_tab }
+import test_tabs { BrowserTab, css, open_tab, role }
+import ./rules/helpers { walk }
 import ./rules/recording { Point }
 
 pub fn table_of(points: [Point]) -> Text {
@@ -53,4 +54,23 @@ pub fn entries(tab: BrowserTab) -> List<Text> {
     .chunks(4)
     .list()
     .map(row => row.join(" "))
+}
+
+// Asha is seen at these places, a second apart. The longest gap starts at 10 s.
+pub fn open_asha(places: [(F64, F64)]) -> BrowserTab {
+  open_with(List.filled_by(places.size, i => walk("a", i, i, places[i].0, places[i].1)[0]))
+}
+
+pub fn set_ring(tab: BrowserTab, x: Str, y: Str, radius: Str) {
+  tab.click(role(:tab, "Results"))
+  for (label, meters) in [("Center x (m)", x), ("Center y (m)", y), ("Radius (m)", radius)] {
+    set_field(tab, label, meters)
+  }
+}
+
+// The lines of the times or the visits file, below its headings. This opens Results.
+pub fn rows_of(tab: BrowserTab, file: Str) -> List<Text> {
+  tab.click(role(:tab, "Results"))
+  tab.click("Download the {file}")
+  (tab.downloads().last() else panic("it's downloaded")).text().lines()[1..].map(row => Text(row))
 }

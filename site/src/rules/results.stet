@@ -1,12 +1,13 @@
-// What she takes away: each animal's continuous path, and its time at the water.
+// What she takes away: each animal's continuous path, its time at the water and its visits.
 import csv
 import fields
 import ./herd { Herd, Track }
 import ./paths { Path }
-import ./recording { Point, Recording }
+import ./recording { Frame, Point, PointId, Recording }
 import ./study
 import ./vector { Vector }
 import ./visits { Choice, Stay, Survey }
+import ./waters { Waters }
 
 // A straight line across a longer gap would be fiction, and could make the file enormous.
 const most_filled_strides = 1000
@@ -96,6 +97,62 @@ pub fn water_csv(all: [Total]) -> Text {
       "{total.visits}",
       decimal(total.passing),
     ])
+  }
+
+  marked(out.take_text())
+}
+
+// `frame` is that of the arrival, and the times are in seconds.
+pub data VisitRow {
+  water: Text,
+  frame: Frame,
+  arrival: F64,
+  departure: F64,
+  at_water: F64,
+  unseen: F64,
+  is_cut_short: Bool,
+}
+
+pub VisitRow is fields.Fields
+
+pub fn visit_rows(
+  path: [PointId],
+  survey: Survey,
+  waters: Waters,
+  choice: Choice,
+) -> List<VisitRow> {
+  recording = survey.recording
+  survey.stay(path, choice).visits.map(visit => {
+    span = recording.span_of(path[visit.first..=visit.last])
+    VisitRow {
+      water: waters.all[visit.water].name,
+      frame: span.first,
+      arrival: recording.seconds(span.first),
+      departure: recording.seconds(span.last),
+      at_water: recording.seconds(visit.frames),
+      unseen: recording.seconds(visit.unseen),
+      is_cut_short: survey.is_cut_short(path, visit),
+    }
+  })
+}
+
+pub fn visits_csv(herd: Herd, paths: Map<Track, Path>, survey: Survey, waters: Waters) -> Text {
+  var out = csv.Writer.for_people(',', [:words], line_ending: :lf)
+  out.write_row([
+    "animal", "water", "arrival", "departure", "seconds_at_water", "of_which_unseen", "cut_short",
+  ])
+  for track in study.lanes(herd) {
+    for visit in visit_rows(paths[track], survey, waters, none) {
+      out.write_row([
+        herd.animals[track].name,
+        visit.water,
+        decimal(visit.arrival),
+        decimal(visit.departure),
+        decimal(visit.at_water),
+        decimal(visit.unseen),
+        if visit.is_cut_short { "yes" } else { "no" },
+      ])
+    }
   }
 
   marked(out.take_text())

@@ -214,6 +214,16 @@ test "just the reports that were missed are unseen, whenever each animal's turn 
   expect rows(herd).count(row => row[5] == "filled") == missed * herd.animals.size
 }
 
+test "a visit's times are in seconds, and its names are written as in the other files" {
+  var herd = mended("10,a,0,0\n11,a,0,0\n12,a,0,0\n15,a,0,0\n16,a,9000,0", [])
+  study.rename(edit herd, 0, "=1+1")
+  ring = Ring { x: 0, y: 0, radius: 1000 }
+  waters = Waters(ring).renamed(0, "=1+1")
+  name_cell = rows(herd)[0][0]
+  expect csv.rows(visits_csv(herd, paths_of(herd), in_ring(herd, ring, 10), waters), ',')[1]
+    == [name_cell, name_cell, "2.5", "3.75", "1.25", "0.5", "yes"]
+}
+
 test "a file begins with a byte-order mark just if it has a character outside ASCII" (
   animal: Text,
   fragment: Text,

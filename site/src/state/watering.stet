@@ -1,8 +1,10 @@
 // The circle that counts as the water, and the times that follow from it.
+import widgets/toasts
+import ../rules/recording { thousandths }
 import ../rules/results
 import ../rules/study { Study }
 import ../rules/vector { Vector }
-import ../rules/visits { Survey }
+import ../rules/visits { Seconds, Settings, Survey }
 import ../rules/water { Ring }
 import ../rules/waters { Waters }
 import ./session
@@ -57,3 +59,17 @@ pub fn drag_to(place: Vector) {
 pub fn release() {
   if @drag.take() is some(ended) { commit(ended.hole) }
 }
+
+pub fn set_longest_break(typed: F64) {
+  longest_break = Seconds.of(thousandths(typed))
+    else return toasts.show("The longest break has to be from 0 to 86,400.", kind: :warning)
+  commit_settings(Settings { ..session.current.settings, longest_break })
+}
+
+pub fn set_shortest_visit(typed: F64) {
+  shortest_visit = Seconds.of(thousandths(typed))
+    else return toasts.show("The shortest visit has to be from 0 to 86,400.", kind: :warning)
+  commit_settings(Settings { ..session.current.settings, shortest_visit })
+}
+
+fn commit_settings(settings: Settings) { session.commit(Study { ..session.current, settings }) }

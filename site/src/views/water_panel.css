@@ -9,4 +9,5 @@
 .time { position: relative; font-weight: 600 }
 .bar { position: absolute; inset-inline-end: 0; top: 100%; height: 4px; border-radius: 2px; background: var(--coat) }
 .left, .unanswered { font-size: 13px }
-.downloads { display: grid; grid-template-columns: repeat(3, 1fr); gap: 8px; margin-bottom: auto }
+.downloads { display: grid; grid-template-columns: repeat(4, 1fr); gap: 8px; margin-bottom: auto }
+.downloads button { padding-inline: 6px }

@@ -21,6 +21,11 @@ const columns = [
 
 fn download(text: Str, name: Str) { Files.download(File([text], name)) }
 
+fn download_visits() {
+  file = results.visits_csv(session.herd, session.paths, watering.survey, session.current.waters)
+  download(file, "visits.csv")
+}
+
 pub view WaterPanel() {
   <div class="panel">
     <section class="stack summary">
@@ -50,10 +55,14 @@ pub view WaterPanel() {
       >
         <Icon name={icons.download}/>"Times"
       </button>
+      <button aria-label="Download the visits" on.click={download_visits()}>
+        <Icon name={icons.download}/>"Visits"
+      </button>
       <button aria-label="Download the study" on.click={store.download()}>
         <Icon name={icons.download}/>"Study"
       </button>
     </div>
+    <SettingFields/>
     <RingFields/>
   </div>
 }
@@ -98,6 +107,27 @@ view Unanswered() {
       "These may change: {@count.with_noun("proposal is", "proposals are")} unanswered."
     </p>
   }
+}
+
+view SettingFields() {
+  <div class="fields">
+    <label>
+      "Longest break (s)"
+      <input
+        inputmode="decimal"
+        value={to_float(session.current.settings.longest_break)}
+        on.change={watering.set_longest_break(value)}
+      />
+    </label>
+    <label>
+      "Shortest visit (s)"
+      <input
+        inputmode="decimal"
+        value={to_float(session.current.settings.shortest_visit)}
+        on.change={watering.set_shortest_visit(value)}
+      />
+    </label>
+  </div>
 }
 
 view RingFields() {

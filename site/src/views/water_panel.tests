@@ -1,6 +1,6 @@
 import csv
 import test_tabs { BrowserTab, css, open_tab, role }
-import ../page_helpers { bars, open_with, set_field }
+import ../page_helpers { bars, latest_notice, open_asha, open_with, rows_of, set_field, set_ring }
 import ../rules/helpers { walk }
 import ../rules/recording { Frame }
 
@@ -12,10 +12,7 @@ fn open_results() -> BrowserTab {
   tab = open_with(
     walk("a", 0, 19, 0.0, 0.0, dx: 1.0) + walk("b", 0, 11, 10.0, 3.0) + walk("c", 15, 19, 10.0, 3.0)
   )
-  tab.click(role(:tab, "Results"))
-  set_field(tab, "Center x (m)", "10")
-  set_field(tab, "Center y (m)", "0")
-  set_field(tab, "Radius (m)", "4")
+  set_ring(tab, "10", "0", "4")
   tab
 }
 
@@ -102,8 +99,7 @@ fn set_longest_gap(tab: BrowserTab, seconds: Str) {
 // One animal is seen in these frames, in the middle of a ring of 5 m.
 fn open_standing(frames: [Frame]) -> BrowserTab {
   tab = open_with(frames.flat_map(frame => walk("a", frame, frame, 0.0, 0.0)))
-  tab.click(role(:tab, "Results"))
-  set_field(tab, "Radius (m)", "5")
+  set_ring(tab, "0", "0", "5")
   tab
 }
 
@@ -164,4 +160,111 @@ test "the sample's files have no byte-order mark" {
   tab.click(role(:tab, "Results"))
   for button in ["Download the paths", "Download the times"] { tab.click(button) }
   expect tab.downloads().map(file => file.body.starts_with("animal,")) == [true, true]
+}
+
+// Asha steps in and out of a ring of 5 m. She's in it in frames 1 to 4, 7 to 9, 15 and 16.
+fn open_jittering(frames: Size) -> BrowserTab {
+  tab = open_asha(
+    List.filled_by(frames, i => (if i is 1..=4 | 7..=9 | 15..=16 { 4.0 } else { 6.0 }, 0.0))
+  )
+  set_ring(tab, "0", "0", "5")
+  tab.click(role(:tab, "Results"))
+  tab
+}
+
+test "the longest break joins runs, and then the shortest visit leaves out what's only passing" {
+  tab = open_jittering(18)
+  expect ["Longest break (s)", "Shortest visit (s)"].map(label => tab.value(label)) == ["0", "0"]
+  expect rows_of(tab, "times") == ["Asha,6,0,17,0,3,0"]
+  set_field(tab, "Longest break (s)", "2.999")
+  expect rows_of(tab, "times") == ["Asha,6,0,17,0,3,0"]
+  set_field(tab, "Longest break (s)", "3")
+  expect rows_of(tab, "times") == ["Asha,6,0,17,0,2,0"]
+  set_field(tab, "Shortest visit (s)", "5")
+  expect rows_of(tab, "times") == ["Asha,5,0,17,0,1,1"]
+  expect rows_of(tab, "visits") == ["Asha,Water 1,1,9,5,0,no"]
+
+  set_field(tab, "Shortest visit (s)", "5.001")
+  expect rows_of(tab, "times") == ["Asha,0,0,17,0,0,6"] and tab.count(css(".visit")) == 0
+  tab.click("Download the visits")
+  expect tab.downloads().last()?.text()
+    == "animal,water,arrival,departure,seconds_at_water,of_which_unseen,cut_short\n"
+  tab.click(css(".name"))
+  tab.click("Send to pile")
+  expect tab.texts(css(".left")) == ["Another 0:06.0 at the water is still in the pile."]
+}
+
+test "the blue line has neither a visit's breaks nor passing time, and a setting is one step" {
+  tab = open_jittering(20)
+  set_field(tab, "Longest break (s)", "3")
+  set_field(tab, "Shortest visit (s)", "5")
+  expect bars(tab, ".visit") == ["1-4", "7-9"]
+  tab.click("Undo")
+  expect bars(tab, ".visit") == ["1-4", "7-9", "15-16"] and tab.value("Longest break (s)") == "3"
+}
+
+test "each setting takes 0 to 86,400 seconds" {
+  tab = open_jittering(18)
+  for label in ["Longest break (s)", "Shortest visit (s)"] {
+    for (typed, kept) in [("86400", "86400"), ("0", "0"), ("-0.001", "0"), ("86400.001", "0")] {
+      set_field(tab, label, typed)
+      expect tab.value(label) == kept
+    }
+
+    expect latest_notice(tab) == "The {label.cut('(').0.lower_ascii()}has to be from 0 to 86,400."
+  }
+}
+
+test "the visits are listed by lane, and then by arrival" {
+  tab = open_with(
+    walk("a", 0, 9, 9.0, 0.0, dx: -1.0)
+      + walk("a", 10, 19, 9.0, 0.0, dx: -1.0)
+      + walk("b", 0, 19, 0.0, 1.0)
+  )
+  set_ring(tab, "0", "0", "5")
+  expect rows_of(tab, "visits")
+    == ["Asha,Water 1,4,9,5,0,no", "Asha,Water 1,14,19,5,0,yes", "Bahati,Water 1,0,19,19,0,yes"]
+}
+
+// The last version wrote these, for Asha standing in a ring of 5 m.
+const earlier_points = `"points":[{"frame":0,"x":0,"y":0,"fragment":"a"},{"frame":1,"x":0,"y":0,"fragment":"a"},{"frame":2,"x":0,"y":0,"fragment":"a"},{"frame":12,"x":0,"y":0,"fragment":"a"},{"frame":13,"x":0,"y":0,"fragment":"a"},{"frame":24,"x":0,"y":0,"fragment":"a"},{"frame":25,"x":0,"y":0,"fragment":"a"},{"frame":3625,"x":0,"y":0,"fragment":"a"},{"frame":3626,"x":0,"y":0,"fragment":"a"}],"rate":1.000`
+const earlier_work = `"work":{"tracks":[0,0,0,0,0,0,0,0,0],"animals":[[0,{"number":0,"name":"Asha"}]],"confirmed":[],"forbidden":[],"water":{"x":0,"y":0,"radius":5000},"limits":{"top_speed":0.003,"longest_gap":10.000},"is_sample":false}`
+
+fn expect_earlier_times(tab: BrowserTab) {
+  expect rows_of(tab, "times") == ["Asha,15,9,3626,3611,3,0"]
+  for seconds in ["0", "60"] {
+    set_field(tab, "Longest break (s)", seconds)
+    expect rows_of(tab, "visits") == [
+      "Asha,Water 1,0,13,13,9,yes",
+      "Asha,Water 1,24,25,1,0,yes",
+      "Asha,Water 1,3625,3626,1,0,yes",
+    ]
+  }
+
+  set_field(tab, "Shortest visit (s)", "2")
+  tab.reload()
+  expect rows_of(tab, "times") == ["Asha,13,9,3626,3611,1,2"]
+}
+
+test "an earlier study file opens with the same times" {
+  tab = open_tab("/")
+  tab.click("Paste positions")
+  tab.paste(
+    "Positions",
+    `{"mending_animal_tracks_study":{"footage":{`
+      + earlier_points
+      + `,"id":""},`
+      + earlier_work
+      + `},"crc32":1393717398}`,
+  )
+  tab.click("Open")
+  expect_earlier_times(tab)
+}
+
+test "earlier work in the browser opens with the same times" {
+  tab = open_tab("/")
+  tab.store_file("study/work-a", "\{{earlier_work}\}".bytes)
+  tab.store_file("study/footage", (`{"footage":{` + earlier_points + `,"id":"-a"}}`).bytes)
+  tab.reload()
+  expect_earlier_times(tab)
 }
