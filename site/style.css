@@ -40,7 +40,7 @@
 /* Notices go over the pile, and not over the panel that she's working in. */
 .toasts { --toasts-inset: auto auto 12px 12px }
 
-/* The three side panels have the same parts. */
+/* The side panels have the same parts. */
 .panel { display: flex; flex-direction: column; gap: 12px; height: 100% }
 .panel :is(h2, p) { margin: 0 }
 .panel > .summary { --gap: 8px }

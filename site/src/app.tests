@@ -77,7 +77,7 @@ test "the page fits a phone" {
   tab.resize(360, 740)
   tab.visit("/")
   tab.click("Asha")
-  for panel in ["Joins 212", "Crossings 7", "Results"] {
+  for panel in ["Joins 212", "Crossings 7", "Waters", "Results"] {
     tab.click(role(:tab, panel))
     expect not tab.overflows_horizontally(css("html"))
   }

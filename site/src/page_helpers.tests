@@ -62,7 +62,7 @@ pub fn open_asha(places: [(F64, F64)]) -> BrowserTab {
 }
 
 pub fn set_ring(tab: BrowserTab, x: Str, y: Str, radius: Str) {
-  tab.click(role(:tab, "Results"))
+  tab.click(role(:tab, "Waters"))
   for (label, meters) in [("Center x (m)", x), ("Center y (m)", y), ("Radius (m)", radius)] {
     set_field(tab, label, meters)
   }

@@ -1,7 +1,9 @@
-// How times, lengths and tracks are written on the page.
+// How times, lengths, tracks and refusals are written on the page.
 import ./herd { Herd, Join }
+import ./outline { fewest_corners, most_corners }
 import ./paths
 import ./recording { PointId, Recording }
+import ./waters { Refusal, most_waters }
 
 // As in "1:05.2", or "1:00:05.2" from an hour on.
 pub fn clock(seconds: F64) -> Text {
@@ -39,6 +41,19 @@ pub fn label(herd: Herd, id: PointId) -> Text {
   if herd.animals.get(herd.tracks[id]) is some(animal) { return animal.name }
   fragment = herd.point(id).fragment
   if fragment == "" { "A stray point" } else { "#{fragment}" }
+}
+
+pub fn refusal(reason: Refusal) -> Text {
+  match reason {
+    :none_left => "A study needs at least one water."
+    :too_many => "A study can't have more than {most_waters} waters."
+    :blank_name => "Give the water a name."
+    :taken_name => "Another water has that name."
+    :flawed(:too_few) => "An outline needs at least {fewest_corners} corners."
+    :flawed(:too_many) => "An outline can't have more than {most_corners} corners."
+    :flawed(:no_area) => "That outline has no area, since its corners are all on one line."
+    :flawed(:edges_meet(first, second)) => "That outline crosses or touches itself, on the edges after corners {first + 1} and {second + 1}."
+  }
 }
 
 // The smallest of 1, 2, 5, 10, 20 and so on, or of their tenths, that's at least `least`.

@@ -8,7 +8,7 @@ import ./playback
 import ./review
 import ./selection
 import ./session
-import ./watering
+import ./shaping
 
 pub type Action =
   | play
@@ -118,7 +118,7 @@ fn swap_with_nearest() {
 // Each press of Escape ends one thing, the most recent first.
 fn let_go() {
   if carrying.is_held { return carrying.cancel() }
-  if watering.is_dragging { return watering.cancel() }
+  if shaping.is_dragging { return shaping.cancel() }
   if selection.track is not none { return selection.clear() }
   review.close()
 }

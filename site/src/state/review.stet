@@ -11,7 +11,7 @@ import ./playback
 import ./selection
 import ./session
 
-pub type Panel = joins | crossings | water
+pub type Panel = joins | crossings | waters | results
 
 const points_per_batch = 20_000_000
 
@@ -60,7 +60,7 @@ fn extends_a_lane(join: Join) -> Bool {
 live queue: List<List<Join>> = match @panel {
   :joins => @joins.map(it => [it.join].list())
   :crossings => @doubtful_crossings.map(it => [it.a, it.b].list())
-  :water => []
+  :waters | :results => []
 }
 
 // This is none if no question is open, as when an edit or an Undo has done away with it.

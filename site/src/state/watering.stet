@@ -1,26 +1,14 @@
-// The circle that counts as the water, and the times that follow from it.
+// The times and the visits that follow from the waters and her settings.
 import widgets/toasts
 import ../rules/recording { thousandths }
 import ../rules/results
 import ../rules/study { Study }
-import ../rules/vector { Vector }
 import ../rules/visits { Seconds, Settings, Survey }
-import ../rules/water { Ring }
-import ../rules/waters { Waters }
 import ./session
-
-pub type Handle = center | edge
-
-// A drag shows at once, but is only a step to undo when it's let go.
-data Drag { handle: Handle, hole: Ring }
-
-var drag: Drag? = none
-
-pub live is_dragging = @drag is not none
-pub live hole = @drag?.hole else first_ring()
+import ./shaping
 
 // This is the slow part, so it's kept while only the tracks or the limits change.
-live sites = Waters(@hole).sites_of(session.recording.points)
+live sites = shaping.current.sites_of(session.recording.points)
 
 pub live survey = Survey {
   recording: session.recording,
@@ -31,34 +19,6 @@ pub live survey = Survey {
 
 pub live totals = results.totals(session.herd, session.paths, @survey, none)
 pub live left_in_pile = results.left_in_pile(session.herd, session.paths, @survey, none)
-
-pub fn set(center: Vector, meters: F64) { commit(Ring.around(center, meters)) }
-
-fn commit(ring: Ring) {
-  session.commit(Study { ..session.current, waters: Waters(ring) })
-}
-
-fn first_ring() -> Ring {
-  :ring(ring) = session.current.waters.all[0].shape else panic("nothing makes an outline yet")
-  ring
-}
-
-pub fn grab(handle: Handle) { @drag = Drag { handle, hole: @hole } }
-pub fn cancel() { @drag = none }
-
-pub fn drag_to(place: Vector) {
-  handle = @drag?.handle else return
-  moved = match handle {
-    :center => Ring.around(place, @hole.meters())
-    :edge => Ring.around(@hole.center(), @hole.center().distance_to(place))
-  }
-
-  @drag = Drag { handle, hole: moved }
-}
-
-pub fn release() {
-  if @drag.take() is some(ended) { commit(ended.hole) }
-}
 
 pub fn set_longest_break(typed: F64) {
   longest_break = Seconds.of(thousandths(typed))

@@ -42,7 +42,7 @@ view Summary() {
       <p class="muted">
         "If you see two animals trade places in the replay, pick one and swap their tails."
       </p>
-      <button class="primary" on.click={review.show_panel(:water)}>"See the results"</button>
+      <button class="primary" on.click={review.show_panel(:results)}>"See the results"</button>
     } else {
       <h2>"{@count.with_noun("crossing", "crossings")} to check"</h2>
       <p class="muted">

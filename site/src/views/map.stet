@@ -8,9 +8,9 @@ import ../state/camera
 import ../state/review
 import ../state/selection
 import ../state/session
-import ../state/watering
-import ./ring
+import ../state/shaping
 import ./scenery
+import ./shores
 import ./spotlight
 import ./toolbar
 import ./tracks
@@ -27,13 +27,13 @@ fn spot_of(event: PointerEvent) -> Vector {
 
 fn move(event: PointerEvent) {
   motion = @pointers.move(event) else return
-  if watering.is_dragging { return watering.drag_to(camera.place_under(spot_of(event))) }
+  if shaping.is_dragging { return shaping.drag_to(camera.place_under(spot_of(event))) }
   camera.follow(motion, size_of(event))
 }
 
 fn lift(event: PointerEvent) {
   if @pointers.lift(event) { tap(event) }
-  watering.release()
+  shaping.release()
 }
 
 fn tap(event: PointerEvent) {
@@ -56,7 +56,7 @@ pub view Overhead() {
       on.pointerup={lift(event)}
       on.pointercancel={
         @pointers.cancel(event)
-        watering.cancel()
+        shaping.cancel()
       }
       on.wheel.prevent={camera.follow(gestures.wheel(event, always_zooms: true), size_of(event))}
     >
@@ -68,9 +68,9 @@ pub view Overhead() {
         if session.current.is_sample { <scenery.Bushes/> }
         <spotlight.Spotlight/>
       </g>
-      <ring.Ring/>
+      <shores.Shores/>
       <tracks.Markers/>
-      <ring.Handles/>
+      <shores.Handles/>
     </svg>
     <toolbar.Toolbar/>
     <p class="grid-note">"Grid: {wording.length(scenery.grid_meters)}"</p>

@@ -24,7 +24,7 @@ test "an animal is drawn at its place, facing its way, with its last eight secon
 
 test "the ring is drawn where its fields say" {
   tab = open_diagonal()
-  tab.click(role(:tab, "Results"))
+  tab.click(role(:tab, "Waters"))
   for (label, text) in [("Center x (m)", "30"), ("Center y (m)", "5"), ("Radius (m)", "2.5")] {
     tab.type(label, text)
     tab.press("enter")

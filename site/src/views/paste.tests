@@ -151,7 +151,7 @@ fn open_worked_study() -> BrowserTab {
   set_field(tab, "Name", "Zoé")
   set_field(tab, "Top speed (m/s)", "2.5")
   set_field(tab, "Longest gap (s)", "7")
-  tab.click(role(:tab, "Results"))
+  tab.click(role(:tab, "Waters"))
   for (label, meters) in [("Center x (m)", "2"), ("Center y (m)", "1"), ("Radius (m)", "1.75")] {
     set_field(tab, label, meters)
   }
@@ -164,8 +164,9 @@ fn everything(tab: BrowserTab) -> (List<Text>, List<TestFile>) {
   tab.click(css("[role=tab]", showing: "Joins"))
   var shown = lane_names(tab) + entries(tab) + tab.texts(css("summary, .progress p > *"))
   for label in ["Top speed (m/s)", "Longest gap (s)"] { shown.push(tab.value(label)) }
-  tab.click(role(:tab, "Results"))
+  tab.click(role(:tab, "Waters"))
   for label in ["Center x (m)", "Center y (m)", "Radius (m)"] { shown.push(tab.value(label)) }
+  tab.click(role(:tab, "Results"))
   (shown, ["study", "paths", "times"].map(what => download(tab, what)).list())
 }
 

@@ -5,7 +5,8 @@ import ../state/session
 import ./coats
 import ./crossings_panel
 import ./joins_panel
-import ./water_panel
+import ./results_panel
+import ./waters_panel
 
 pub view Side() {
   <aside>
@@ -21,7 +22,8 @@ pub view Side() {
         match panel {
           :joins => <Counted label="Joins" count={review.joins.size}/>
           :crossings => <Counted label="Crossings" count={review.doubtful_crossings.size}/>
-          :water => "Results"
+          :waters => "Waters"
+          :results => "Results"
         }
       }
     </tabs.Tabs>
@@ -29,7 +31,8 @@ pub view Side() {
       match review.panel {
         :joins => <joins_panel.JoinsPanel/>
         :crossings => <crossings_panel.CrossingsPanel/>
-        :water => <water_panel.WaterPanel/>
+        :waters => <waters_panel.WatersPanel/>
+        :results => <results_panel.ResultsPanel/>
       }
     </tabs.Panel>
   </aside>

@@ -13,6 +13,7 @@ fn open_results() -> BrowserTab {
     walk("a", 0, 19, 0.0, 0.0, dx: 1.0) + walk("b", 0, 11, 10.0, 3.0) + walk("c", 15, 19, 10.0, 3.0)
   )
   set_ring(tab, "10", "0", "4")
+  tab.click(role(:tab, "Results"))
   tab
 }
 
@@ -65,11 +66,13 @@ test "dragging the ring changes the times at once, and is one step to undo" {
   tab.pointer_up()
   expect times(tab).starts_with("Asha 0:12.0")
   tab.click("Undo")
+  tab.click(role(:tab, "Waters"))
   expect tab.value("Radius (m)") == "4"
 }
 
 test "a drag that's interrupted leaves the ring where it was" {
   tab = open_results()
+  tab.click(role(:tab, "Waters"))
   tab.finger_down(css(".knob-center .disc"), 5.0, 5.0)
   tab.finger_move(css(".map"), 100.0, 100.0)
   expect tab.value("Center x (m)") != "10"
@@ -100,6 +103,7 @@ fn set_longest_gap(tab: BrowserTab, seconds: Str) {
 fn open_standing(frames: [Frame]) -> BrowserTab {
   tab = open_with(frames.flat_map(frame => walk("a", frame, frame, 0.0, 0.0)))
   set_ring(tab, "0", "0", "5")
+  tab.click(role(:tab, "Results"))
   tab
 }
 

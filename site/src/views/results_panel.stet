@@ -4,10 +4,10 @@ import icons { Icon }
 import extra/data_table
 import ../rules/recording { to_float }
 import ../rules/results { Total }
-import ../rules/vector { Vector }
 import ../rules/wording { clock }
 import ../state/review
 import ../state/session
+import ../state/shaping
 import ../state/store
 import ../state/watering
 import ./coats { Tag, coat }
@@ -22,16 +22,16 @@ const columns = [
 fn download(text: Str, name: Str) { Files.download(File([text], name)) }
 
 fn download_visits() {
-  file = results.visits_csv(session.herd, session.paths, watering.survey, session.current.waters)
+  file = results.visits_csv(session.herd, session.paths, watering.survey, shaping.current)
   download(file, "visits.csv")
 }
 
-pub view WaterPanel() {
+pub view ResultsPanel() {
   <div class="panel">
     <section class="stack summary">
       <h2>"Time at the water"</h2>
       <p class="muted">
-        "Time inside the ring, which you can drag. It's the blue line under each lane. Unseen is the part that bridges gaps. A gap over the Longest gap, {to_float(session.limits.longest_gap)} s under Joins, is left out."
+        "It's the blue line under each lane. Unseen is the part that bridges gaps. A gap over the Longest gap, {to_float(session.limits.longest_gap)} s under Joins, is left out."
       </p>
     </section>
     <Times/>
@@ -63,7 +63,6 @@ pub view WaterPanel() {
       </button>
     </div>
     <SettingFields/>
-    <RingFields/>
   </div>
 }
 
@@ -125,30 +124,6 @@ view SettingFields() {
         inputmode="decimal"
         value={to_float(session.current.settings.shortest_visit)}
         on.change={watering.set_shortest_visit(value)}
-      />
-    </label>
-  </div>
-}
-
-view RingFields() {
-  live center = watering.hole.center()
-  live radius = watering.hole.meters()
-
-  <div class="fields">
-    <label>
-      "Center x (m)"
-      <input value={@center.x} on.change={watering.set(Vector { ..@center, x: value }, @radius)}/>
-    </label>
-    <label>
-      "Center y (m)"
-      <input value={@center.y} on.change={watering.set(Vector { ..@center, y: value }, @radius)}/>
-    </label>
-    <label>
-      "Radius (m)"
-      <input
-        inputmode="decimal"
-        value={@radius}
-        on.change={if value > 0.0 { watering.set(@center, value) }}
       />
     </label>
   </div>
