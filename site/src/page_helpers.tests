@@ -74,3 +74,21 @@ pub fn rows_of(tab: BrowserTab, file: Str) -> List<Text> {
   tab.click("Download the {file}")
   (tab.downloads().last() else panic("it's downloaded")).text().lines()[1..].map(row => Text(row))
 }
+
+// Presses a button that opens the editor, and saves these corners, which have spaces between them.
+pub fn set_outline(tab: BrowserTab, button: Str, corners: Str) {
+  tab.click(role(:tab, "Waters"))
+  tab.click(button)
+  tab.type(css("textarea"), corners.replace(" ", "\n"))
+  tab.click("Save the outline")
+}
+
+// Asha is seen at each x, and Pond, a ring of 5 m, overlaps Trough.
+pub fn open_pond_and_trough(xs: [Int]) -> BrowserTab {
+  tab = open_asha(xs.map(x => (F64(x), 0.0)))
+  set_ring(tab, "0", "0", "5")
+  set_field(tab, "Name of the water", "Pond")
+  set_outline(tab, "Add an outline", "3,-1 9,-1 9,1 3,1")
+  set_field(tab, "Name of the water", "Trough")
+  tab
+}

@@ -4,6 +4,7 @@ import ../rules/vector { Vector }
 import ./camera
 import ./carrying
 import ./editing
+import ./outlining
 import ./playback
 import ./review
 import ./selection
@@ -119,6 +120,7 @@ fn swap_with_nearest() {
 fn let_go() {
   if carrying.is_held { return carrying.cancel() }
   if shaping.is_dragging { return shaping.cancel() }
+  if outlining.draft is not none { return outlining.cancel() }
   if selection.track is not none { return selection.clear() }
   review.close()
 }

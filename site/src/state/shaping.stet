@@ -1,15 +1,16 @@
 // Her changes to the waters. Each is one step to undo, or else a notice says why it's refused.
 import widgets/toasts
+import ../rules/outline { Corner }
 import ../rules/projection
 import ../rules/study { Study }
 import ../rules/vector { Vector }
 import ../rules/water { Ring }
-import ../rules/waters { Refusal, Shape, Waters }
+import ../rules/waters { Refusal, Shape, Water, Waters }
 import ../rules/wording
 import ./camera
 import ./session
 
-pub type Handle = center | edge
+pub type Handle = center | edge | corner(Size)
 
 // A drag shows at once, but is only a step to undo when it's let go.
 data Drag { name: Text, handle: Handle, shape: Shape }
@@ -21,15 +22,21 @@ live kept = session.current.waters
 
 pub live is_dragging = @drag is not none
 
-pub live current = if @drag is some(held) and @kept.find(held.name) is some(index) {
-  @kept.reshaped(index, held.shape) catch _ { @kept }
-} else {
-  @kept
-}
+// What's drawn may break a rule in the middle of a drag, and then the times don't follow it.
+pub live shown = @kept.all.map(water => {
+  if @drag is some(held) and held.name == water.name {
+    Water { ..water, shape: held.shape }
+  } else {
+    water
+  }
+})
+
+pub live current = Waters.of(@shown) catch _ { @kept }
+pub live is_refused = @current.all != @shown
 
 // The water that has the handles and the fields.
 live index: Size = @kept.find(@picked_name) else 0
-pub live picked = @current.all[@index]
+pub live picked = @shown[@index]
 
 pub fn pick(name: Str) { @picked_name = name }
 
@@ -68,6 +75,18 @@ fn reshape(index: Size, shape: Shape) {
 
 pub fn set_ring(center: Vector, meters: F64) { reshape(@index, :ring(Ring.around(center, meters))) }
 
+pub fn make_ring() { reshape(@index, ring_in_view()) }
+
+// This adds a water if there's none of that name, as when an Undo has taken it away meanwhile.
+pub fn set_outline(name: Text?, corners: [Corner]) fails Refusal {
+  shape = Shape.outline(corners.list())
+  if name is some(known) and @kept.find(known) is some(index) {
+    commit(@kept.reshaped(index, shape), index)
+  } else {
+    commit(@kept.added(shape), @kept.all.size)
+  }
+}
+
 pub fn grab(handle: Handle) {
   @drag = Drag { name: @picked.name, handle, shape: @picked.shape }
 }
@@ -75,14 +94,15 @@ pub fn grab(handle: Handle) {
 pub fn cancel() { @drag = none }
 
 pub fn drag_to(place: Vector) {
-  held = copy (@drag else return)
-  :ring(ring) = held.shape else return
-  moved = match held.handle {
-    :center => Ring.around(place, ring.meters())
-    :edge => Ring.around(ring.center(), ring.center().distance_to(place))
-  }
+  if edit @drag is some(held) { move_handle(edit held.shape, held.handle, place) }
+}
 
-  @drag = Drag { ..held, shape: :ring(moved) }
+fn move_handle(edit shape: Shape, handle: Handle, place: Vector) {
+  match edit shape {
+    :ring(ring) if handle == :center => ring = Ring.around(place, ring.meters())
+    :ring(ring) => ring = Ring.around(ring.center(), ring.center().distance_to(place))
+    :outline(corners) => if handle is :corner(i) { corners[i] = Corner.at(place) }
+  }
 }
 
 pub fn release() {

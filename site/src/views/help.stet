@@ -23,7 +23,7 @@ pub view Help() {
           </li>
           <li>
             <strong>"Take the results. "</strong>
-            "Put the ring on the water, and download the paths and the times."
+            "Put a ring or an outline on each water, and download the paths, the times and the visits."
           </li>
         </ol>
         <p class="muted">

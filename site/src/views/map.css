@@ -15,6 +15,8 @@ svg {
   cursor: grab;
 }
 
+.outlining > svg, .outlining > svg :global(*) { cursor: crosshair }
+
 .grid-note {
   position: absolute;
   inset: auto auto 8px 12px;

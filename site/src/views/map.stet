@@ -1,10 +1,12 @@
 // The overhead replay.
 import extra/gestures
 import extra/zoomable/buttons { Buttons }
+import ../rules/outline
 import ../rules/projection
 import ../rules/vector { Vector }
 import ../rules/wording
 import ../state/camera
+import ../state/outlining
 import ../state/review
 import ../state/selection
 import ../state/session
@@ -16,6 +18,7 @@ import ./toolbar
 import ./tracks
 
 const tap_pixels = 24.0
+const corner_pixels = 8.0
 
 var pointers = gestures.Pointers.new()
 
@@ -32,7 +35,10 @@ fn move(event: PointerEvent) {
 }
 
 fn lift(event: PointerEvent) {
-  if @pointers.lift(event) { tap(event) }
+  if @pointers.lift(event) {
+    if outlining.draft is none { tap(event) } else { place_corner(event) }
+  }
+
   shaping.release()
 }
 
@@ -43,10 +49,24 @@ fn tap(event: PointerEvent) {
   }
 }
 
+// A click on the first corner closes the outline, and a second click on the last does nothing.
+fn place_corner(event: PointerEvent) {
+  reach = corner_pixels / projection.pixels_per_unit(size_of(event))
+  is_under = outlining.corners.map(
+    corner => camera.spot_of(corner.place()).distance_to(spot_of(event)) <= reach
+  )
+  if is_under.size >= outline.fewest_corners and is_under[0] { return outlining.save() }
+  if is_under.last() != true { outlining.add_corner(camera.place_under(spot_of(event))) }
+}
+
 pub view Overhead() {
   live place = camera.placement
 
-  <div class="map" class.reviewing={review.place is not none}>
+  <div
+    class="map"
+    class.reviewing={review.place is not none}
+    class.outlining={outlining.draft is not none}
+  >
     <svg
       viewBox="0 0 {projection.width} {projection.height}"
       role="img"
@@ -72,7 +92,8 @@ pub view Overhead() {
       <tracks.Markers/>
       <shores.Handles/>
     </svg>
-    <toolbar.Toolbar/>
+    // The toolbar would cover ground that she may need to click on.
+    if outlining.draft is none { <toolbar.Toolbar/> }
     <p class="grid-note">"Grid: {wording.length(scenery.grid_meters)}"</p>
     <Buttons
       can_zoom_in={@place.scale < camera.most_zoom}

@@ -5,7 +5,9 @@ import ../rules/vector { Vector }
 import ../rules/water { Ring }
 import ../rules/waters { Shape, most_waters }
 import ../rules/wording
+import ../state/outlining
 import ../state/shaping
+import ./outline_editor { OutlineEditor }
 
 fn describe(shape: Shape) -> Text {
   match shape {
@@ -15,6 +17,10 @@ fn describe(shape: Shape) -> Text {
 }
 
 pub view WatersPanel() {
+  if outlining.draft is some(draft) { <OutlineEditor draft={draft}/> } else { <Listing/> }
+}
+
+view Listing() {
   live is_full = shaping.current.all.size == most_waters
 
   <div class="panel">
@@ -51,6 +57,9 @@ pub view WatersPanel() {
       <button disabled={@is_full} on.click={if event.click_count < 2 { shaping.add_ring() }}>
         <Icon name={icons.circle}/>"Add a ring"
       </button>
+      <button disabled={@is_full} on.click={outlining.begin_new()}>
+        <Icon name={icons.pentagon}/>"Add an outline"
+      </button>
     </div>
     <Picked/>
   </div>
@@ -70,7 +79,21 @@ view Picked() {
       <Icon name={icons.trash_2}/>"Remove it"
     </button>
   </div>
-  if shaping.picked.shape is :ring(ring) { <RingFields ring={ring}/> }
+  match shaping.picked.shape {
+    :ring(ring) => {
+      <RingFields ring={ring}/>
+      <div class="buttons">
+        <button on.click={outlining.begin_picked()}>"Make it an outline"</button>
+      </div>
+    }
+    :outline(_) => {
+      <p class="muted">"Drag its corners on the map, or edit them as x,y lines."</p>
+      <div class="buttons">
+        <button on.click={outlining.begin_picked()}>"Edit the corners"</button>
+        <button on.click={shaping.make_ring()}>"Make it a ring"</button>
+      </div>
+    }
+  }
 }
 
 view RingFields(ring: Ring) {

@@ -1,5 +1,8 @@
-import test_tabs { BrowserTab, css, role }
-import ../page_helpers { latest_notice, open_asha, rows_of, set_field, set_ring }
+import test_tabs { BrowserTab, css, open_tab, role }
+import ../page_helpers {
+  entries, latest_notice, open_asha, open_pond_and_trough, rows_of, set_field, set_outline,
+  set_ring,
+}
 
 with test_tabs
 
@@ -61,4 +64,87 @@ test "a name that's blank or taken is refused, with the reason" {
     rename(tab, name)
     expect latest_notice(tab) == reason and tab.value("Name of the water") == "Water 2"
   }
+}
+
+test "where an outline overlaps a ring, the first in the list has the sighting" {
+  tab = open_pond_and_trough(List.filled_by(11, x => x))
+  pond_first: List<Text> = ["Asha,Pond,0,5,5,0,yes", "Asha,Trough,6,9,3,0,no"]
+  expect rows_of(tab, "visits") == pond_first and rows_of(tab, "times") == ["Asha,8,0,10,0,2,0"]
+  move_up(tab, "Trough")
+  expect rows_of(tab, "visits") == ["Asha,Pond,0,2,2,0,yes", "Asha,Trough,3,9,6,0,no"]
+  tab.click("Undo")
+  expect rows_of(tab, "visits") == pond_first
+}
+
+test "a sighting at another water parts two visits, until that water is removed" {
+  tab = open_pond_and_trough([0, 0, 0, 8, 0, 0, 0])
+  tab.click(role(:tab, "Results"))
+  set_field(tab, "Longest break (s)", "60")
+  expect rows_of(tab, "visits") == ["Asha,Pond,0,2,2,0,yes", "Asha,Pond,4,6,2,0,yes"]
+  tab.click(role(:tab, "Waters"))
+  tab.click("Remove it")
+  expect tab.is_disabled("Remove it")
+  expect rows_of(tab, "visits") == ["Asha,Pond,0,6,4,0,yes"]
+}
+
+// The waters in order, both settings and the three CSV files.
+fn everything(tab: BrowserTab) -> (List<Text>, List<List<u8>>) {
+  var shown = names(tab) + tab.texts(css(".water .muted"))
+  tab.click(role(:tab, "Results"))
+  for label in ["Longest break (s)", "Shortest visit (s)"] { shown.push(tab.value(label)) }
+  for file in ["paths", "times", "visits"] { tab.click("Download the {file}") }
+  (shown, tab.downloads().last_items(3).map(file => file.body))
+}
+
+test "the waters and the settings outlast a reload, and go in the study file" {
+  set_time_limit(120s)
+  tab = open_pond_and_trough(List.filled_by(11, x => x))
+  rename(tab, "pond")
+  expect names(tab) == ["Pond", "Trough"]
+  rename(tab, "Étang, east")
+  tab.click(role(:tab, "Results"))
+  set_field(tab, "Longest break (s)", "3")
+  set_field(tab, "Shortest visit (s)", "2")
+  (shown, files) = everything(tab)
+  expect shown == ["Pond", "Étang, east", "Ring of 5 m", "4 corners", "3", "2"]
+  expect files[2].starts_with([0xef, 0xbb, 0xbf, 'a'])
+  expect files[2].ends_with("Asha,\"Étang, east\",6,9,3,0,no\n")
+  tab.reload()
+  expect everything(tab) == (shown, files)
+
+  tab.click("Download the study")
+  study = copy (tab.downloads().last() else panic("it's downloaded"))
+  for button in ["Paste positions", "Start the sample afresh"] { tab.click(button) }
+  expect names(tab) == ["Water 1"]
+  tab.click("Paste positions")
+  tab.add_file(study.name, "application/json", study.body)
+  tab.drop_files(css(".source"), [study.name])
+  tab.click("Open")
+  expect everything(tab) == (shown, files)
+}
+
+test "no change to the waters or the settings changes a track, a ruling or a proposal" {
+  set_time_limit(120s)
+  tab = open_tab("/")
+  tab.press("j")
+  for key in ["y", "n"] { tab.press(key) }
+  before = mending(tab)
+  set_outline(tab, "Add an outline", "0,0 40,0 40,10 0,10")
+  rename(tab, "Pan")
+  move_up(tab, "Pan")
+  tab.click(css(".water", showing: "Water 1"))
+  tab.click("Remove it")
+  tab.click(role(:tab, "Results"))
+  for label in ["Longest break (s)", "Shortest visit (s)"] { set_field(tab, label, "4") }
+  expect names(tab) == ["Pan"] and mending(tab) == before
+}
+
+// The study file as far as its waters, and the proposals.
+fn mending(tab: BrowserTab) -> List<Text> {
+  tab.click(role(:tab, "Results"))
+  tab.click("Download the study")
+  file = tab.downloads().last()?.text() else panic("it's downloaded")
+  (herd, some(_)) = file.cut_text(`"waters"`) else panic("it has waters")
+  tab.click(css("[role=tab]", showing: "Joins"))
+  [Text(herd)].list() + tab.texts(css(".count")) + entries(tab)
 }

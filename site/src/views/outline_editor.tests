@@ -1,0 +1,139 @@
+import test_tabs { BrowserTab, css, role }
+import ../page_helpers {
+  latest_notice, line, open_asha, open_with, rows_of, set_field, set_outline,
+}
+import ../rules/helpers { walk }
+import ../rules/outline
+
+with test_tabs
+
+const pan = "0,0 10,0 10,4 4,4 4,10 0,10"
+
+fn open_pan() -> BrowserTab {
+  tab = open_asha([
+    (-1.0, 4.0), (0.0, 4.0), (2.0, 4.0), (4.0, 4.0), (4.001, 4.001), (7.0, 7.0), (7.0, 4.0),
+    (10.0, 0.0), (10.001, 0.0),
+  ])
+  set_outline(tab, "Make it an outline", pan)
+  set_field(tab, "Name of the water", "Pan")
+  tab
+}
+
+// The picked outline's corners, as the editor has them.
+fn corners(tab: BrowserTab) -> Text {
+  tab.click("Edit the corners")
+  lines = tab.value(css("textarea"))
+  tab.click("Cancel")
+  lines.trim().replace(" ", "").replace("\n", " ")
+}
+
+test "a concave outline gives the same visits whichever way it runs, and closed or not" {
+  tab = open_pan()
+  for lines in [pan, "0,10 4,10 4,4 10,4 10,0 0,0", "{pan} 0,0"] {
+    set_outline(tab, "Edit the corners", lines)
+    expect tab.texts(css(".water .muted")) == ["6 corners"]
+    expect rows_of(tab, "visits") == ["Asha,Pan,1,3,2,0,no", "Asha,Pan,6,7,1,0,no"]
+    expect rows_of(tab, "times") == ["Asha,3,0,8,0,2,0"]
+  }
+}
+
+test "an outline that's refused leaves the water as it was, and she's told why" {
+  tab = open_pan()
+  touches = "That outline crosses or touches itself, on the edges after corners 1 and 3."
+  for (lines, reason) in [
+    ("0,0 4,4 4,0 0,4", touches),
+    ("0,0 2,0 4,0", "That outline has no area, since its corners are all on one line."),
+    ("0,0 4,0 4,4 2,0 0,4", touches),
+    ("0,0 4,0 0,0", "An outline needs at least 3 corners."),
+    ("0,0 4;0 4,4", "Line 2 has to be x,y in meters, and within 10,000 km of zero."),
+  ] {
+    set_outline(tab, "Edit the corners", lines)
+    expect tab.texts(css("form .alert")) == [reason]
+    tab.click("Cancel")
+    expect corners(tab) == pan
+  }
+
+  set_outline(tab, "Edit the corners", "0,0 2,0 4,0 4,4")
+  expect corners(tab) == "0,0 2,0 4,0 4,4"
+  tab.click("Undo")
+  expect corners(tab) == pan
+}
+
+// Asha walks from (-10, -2) to (30, 18), and Pan is the only water.
+fn open_wide_pan() -> BrowserTab {
+  tab = open_with(walk("a", 0, 20, -10.0, -2.0, dx: 2.0, dy: 1.0))
+  set_outline(tab, "Make it an outline", pan)
+  tab
+}
+
+// That ground is drawn at 18.4 units a meter, with (10, 8) in the middle.
+fn point_at(tab: BrowserTab, x: F64, y: F64) {
+  map = tab.bounding_box(css(".map"))
+  pixels = 18.4 * min(map.width / 800.0, map.height / 400.0)
+  tab.point_at(
+    css(".map"),
+    map.width / 2.0 + (x - 10.0) * pixels,
+    map.height / 2.0 + (y - 8.0) * pixels,
+  )
+}
+
+// A pointer is only good to a pixel, so this rounds to meters.
+fn rounded_corners(tab: BrowserTab) -> Text {
+  exact = outline.read(corners(tab).replace(" ", "\n"))
+  exact.map(it => "{(it.x + 500).floor_div(1000)},{(it.y + 500).floor_div(1000)}").join(" ")
+}
+
+fn drag_corner(tab: BrowserTab, x: F64, y: F64) {
+  point_at(tab, 4.0, 4.0)
+  tab.pointer_down()
+  point_at(tab, 5.0, 5.0)
+  point_at(tab, x, y)
+}
+
+test "a corner can be dragged, as one step, but not across an edge" {
+  tab = open_wide_pan()
+  expect line(tab, ".outline")[..2] == ["216,52.8", "400,52.8"]
+  drag_corner(tab, -2.0, 5.0)
+  expect tab.count(css(".shore.refused")) == 1
+  tab.pointer_up()
+  expect latest_notice(tab).starts_with("That outline crosses or touches itself")
+  expect corners(tab) == pan and tab.count(css(".shore.refused")) == 0
+
+  drag_corner(tab, 9.0, 9.0)
+  tab.pointer_up()
+  expect rounded_corners(tab) == "0,0 10,0 10,4 9,9 4,10 0,10"
+  tab.click("Undo")
+  expect corners(tab) == pan
+}
+
+fn click_at(tab: BrowserTab, x: F64, y: F64) {
+  point_at(tab, x, y)
+  tab.pointer_down()
+  tab.pointer_up()
+}
+
+test "she clicks out an outline, takes back a slip, and closes it at its first corner" {
+  tab = open_wide_pan()
+  tab.click("Add an outline")
+  for (x, y) in [(14.0, 2.0), (14.0, 2.0), (24.0, 2.0), (20.0, 7.0)] { click_at(tab, x, y) }
+  tab.click("Take back a corner")
+  for (x, y) in [(24.0, 16.0), (14.0, 16.0)] { click_at(tab, x, y) }
+  expect line(tab, ".draft").size == 4 and tab.count(css(".outline")) == 1
+  click_at(tab, 14.1, 2.0)
+  expect rounded_corners(tab) == "14,2 24,2 24,16 14,16" and tab.count(css(".outline")) == 2
+  tab.click("Undo")
+  expect tab.count(css(".outline")) == 1
+}
+
+test "a draft waits while she looks at Results, and Escape drops it" {
+  tab = open_wide_pan()
+  tab.click("Add an outline")
+  click_at(tab, 14.0, 2.0)
+  tab.click(role(:tab, "Results"))
+  click_at(tab, 24.0, 2.0)
+  tab.click(role(:tab, "Waters"))
+  expect line(tab, ".draft").size == 1
+  tab.press("escape")
+  tab.click("Make it a ring")
+  expect tab.texts(css(".water .muted")) == ["Ring of 2.7 m"] and tab.count(css(".draft")) == 0
+}
