@@ -28,9 +28,11 @@
 
 .loading { margin-top: 40vh; text-align: center }
 
+/* Results has four times in a row, so the panel is wider for a recording whose times are long. */
 .app {
+  --side: clamp(340px, 100vw - 580px, max(470px, 220px + 29px * var(--time-length)));
   display: grid;
-  grid-template: "top top" auto "stage side" minmax(0, 1fr) / minmax(0, 1fr) clamp(340px, 30vw, 384px);
+  grid-template: "top top" auto "stage side" minmax(0, 1fr) / minmax(0, 1fr) var(--side);
   height: 100dvh;
 }
 
@@ -46,6 +48,16 @@
 .panel > .summary { --gap: 8px }
 .panel > .summary > button { width: 100% }
 .panel > .summary h2 { font-size: 1.3rem }
+
+.panel .times { flex: 0 1 auto; min-height: 7rem; overflow-y: auto; font-size: 13px }
+
+/* Each time takes the width that it needs, and the names wrap in the rest. */
+.times table { table-layout: auto; width: 100%; min-width: 0 }
+.times :is(td, th) { height: 32px; padding-block: 0; padding-inline: 10px 0; white-space: nowrap }
+.times :is(td, th):first-child { width: 100%; min-width: 5rem; max-width: 0; padding-inline: 0 }
+.times td:first-child, .times td .tag { white-space: normal; overflow-wrap: anywhere }
+.times th { padding-inline: 0 }
+.times .table-sort { margin-inline: 0; padding-inline: 0 }
 
 .entries {
   flex: 1;

@@ -42,6 +42,12 @@ const helpers = `
   const shows = async (text) => { while (!document.body?.textContent.includes(text)) await frame(); await frame() };
   const click = (text) => [...document.querySelectorAll("button")]
     .find((button) => (button.ariaLabel ?? button.textContent).trim().startsWith(text)).click();
+  const fill = async (label, text) => {
+    const field = [...document.querySelectorAll("label")].find((it) => it.textContent.startsWith(label)).control;
+    field.value = text;
+    for (const kind of ["input", "change"]) field.dispatchEvent(new Event(kind, { bubbles: true }));
+    await frame();
+  };
   const drop = (file) => {
     const dataTransfer = new DataTransfer();
     dataTransfer.items.add(file);

@@ -8,7 +8,7 @@ import { startBrowser } from "./chromium.mjs";
 function table(animals, stride) {
   const rows = [];
   for (let animal = 0; animal < animals; animal++) {
-    for (const step of [0, 1, 2, 3, 4, 5, 12, 40]) rows.push(`${step * stride},${animal},0,0`);
+    for (const step of [0, 1, 2, 3, 4, 5, 12, 40, 41]) rows.push(`${step * stride},${animal},0,0`);
   }
   return rows.join("\n");
 }
@@ -16,7 +16,9 @@ function table(animals, stride) {
 const open = (text) => `
   click("Paste positions"); await shows("Choose a file");
   document.execCommand("insertText", false, ${JSON.stringify(text)});
-  await shows("points in"); click("Open"); await frame(); click("Results"); await shows("At water")`;
+  await shows("points in"); click("Open"); await frame(); click("Waters"); await shows("The waters");
+  await fill("Name of the water", "The long trough by the north-east gate");
+  click("Results"); await shows("At water"); await fill("Shortest visit", "86400")`;
 
 // The headings and cells whose words don't all show.
 const cutOff = `
@@ -43,14 +45,23 @@ const browser = await startBrowser();
 const run = await browser.openTab();
 await run("open the page", `await shows("Paste positions")`);
 
-// At 25 frames a second, these give times of under a second, of hours and of weeks.
-for (const stride of [1, 100_000, 10_000_000]) {
+async function sortByEach(name, headings) {
+  for (const heading of headings) {
+    const sort = `[...document.querySelectorAll("th button")].find((it) => it.textContent.includes("${heading}")).click()`;
+    assert.equal(await run(`sort by ${heading}`, `${sort}; await frame(); ${cutOff}`), "", name);
+  }
+}
+
+// At 25 frames a second, these give times of under a second, of minutes, of hours and of weeks.
+for (const stride of [1, 2000, 100_000, 10_000_000]) {
   for (const animals of [1, 12, 19]) {
     const name = `${animals} animals, seen every ${stride} frames`;
     assert.equal(await run(name, `${open(table(animals, stride))}; ${cutOff}`), "", name);
-    for (const heading of ["At water", "Unseen", "Left out"]) {
-      assert.equal(await run(`sort by ${heading}`, `click("${heading}"); await frame(); ${cutOff}`), "", name);
-    }
+    await sortByEach(name, ["At water", "Unseen", "Left out", "Passing", "Visits"]);
+    assert.equal(await run("count every visit", `await fill("Shortest visit", "0"); ${cutOff}`), "", name);
+    await sortByEach(name, ["At water", "Unseen", "Left out"]);
+    assert.equal(await run("list the visits", `click("List the"); await shows("Arrival"); ${cutOff}`), "", name);
+    await sortByEach(name, ["Arrival", "Departure", "At water", "Unseen", "Cut short"]);
   }
 }
 

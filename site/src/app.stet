@@ -7,9 +7,11 @@ import ./rules/crossings
 import ./rules/herd { Herd }
 import ./rules/proposals
 import ./rules/saving
+import ./rules/wording
 import ./state/commands
 import ./state/editing
 import ./state/review
+import ./state/session
 import ./state/store
 import ./views/help
 import ./views/lanes
@@ -54,8 +56,9 @@ view Page() {
 
 view Editor() {
   var layout = first_layout()
+  live latest_time = wording.time_of(session.recording, session.recording.last_frame())
 
-  <div class="app">
+  <div class="app" style.--time-length={@latest_time.size}>
     <top_bar.TopBar/>
     <main class="stage">
       <Panes panes={@layout} is_stacked={true}>

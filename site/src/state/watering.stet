@@ -1,9 +1,10 @@
 // The times and the visits that follow from the waters and her settings.
 import widgets/toasts
+import ../rules/herd { Track }
 import ../rules/recording { thousandths }
 import ../rules/results
 import ../rules/study { Study }
-import ../rules/visits { Seconds, Settings, Survey }
+import ../rules/visits { Choice, Seconds, Settings, Survey }
 import ./session
 import ./shaping
 
@@ -17,8 +18,28 @@ pub live survey = Survey {
   settings: session.current.settings,
 }
 
-pub live totals = results.totals(session.herd, session.paths, @survey, none)
-pub live left_in_pile = results.left_in_pile(session.herd, session.paths, @survey, none)
+var chosen_name = ""
+var asked_about: Track? = none
+
+// Results shows all waters unless the one that she chose is still there.
+pub live choice: Choice = shaping.current.find(@chosen_name)
+pub live totals = results.totals(session.herd, session.paths, @survey, @choice)
+pub live left_in_pile = results.left_in_pile(session.herd, session.paths, @survey, @choice)
+
+// The animal whose visits are listed.
+pub live listed: Track? = if @asked_about is some(track) and session.herd.is_animal(track) {
+  track
+} else {
+  none
+}
+
+// No water has an empty name, so that stands for them all.
+pub fn choose(name: Str) {
+  @chosen_name = name
+  if name != "" { shaping.pick(name) }
+}
+
+pub fn list_visits(track: Track?) { @asked_about = track }
 
 pub fn set_longest_break(typed: F64) {
   longest_break = Seconds.of(thousandths(typed))
@@ -33,3 +54,9 @@ pub fn set_shortest_visit(typed: F64) {
 }
 
 fn commit_settings(settings: Settings) { session.commit(Study { ..session.current, settings }) }
+
+task open_recording {
+  restart on session.recording
+
+  (@chosen_name, @asked_about) = ("", none)
+}

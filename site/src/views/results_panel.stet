@@ -11,15 +11,24 @@ import ../state/shaping
 import ../state/store
 import ../state/watering
 import ./coats { Tag, coat }
+import ./visit_list { VisitList }
 
 const columns = [
   data_table.column("name", "Animal"),
   data_table.column("at_water", "At water", numeric: true),
   data_table.column("unseen", "Unseen", numeric: true),
   data_table.column("left_out", "Left out", numeric: true),
+  data_table.column("passing", "Passing", numeric: true),
+  data_table.column("visits", "Visits", numeric: true),
 ]
 
 fn download(text: Str, name: Str) { Files.download(File([text], name)) }
+
+// The files cover all waters, whichever one is shown.
+fn download_times() {
+  totals = results.totals(session.herd, session.paths, watering.survey, none)
+  download(results.water_csv(totals), "time-at-water.csv")
+}
 
 fn download_visits() {
   file = results.visits_csv(session.herd, session.paths, watering.survey, shaping.current)
@@ -29,12 +38,15 @@ fn download_visits() {
 pub view ResultsPanel() {
   <div class="panel">
     <section class="stack summary">
-      <h2>"Time at the water"</h2>
+      <div class="heading">
+        <h2>"Time at the water"</h2>
+        <WaterChoice/>
+      </div>
       <p class="muted">
-        "It's the blue line under each lane. Unseen is the part that bridges gaps. A gap over the Longest gap, {to_float(session.limits.longest_gap)} s under Joins, is left out."
+        "It's the blue line under each lane. Unseen is the part that bridges gaps. A gap over the Longest gap, {to_float(session.limits.longest_gap)} s under Joins, is left out. A visit under the Shortest visit is only passing."
       </p>
     </section>
-    <Times/>
+    if watering.listed is some(track) { <VisitList track={track}/> } else { <Times/> }
     if watering.left_in_pile > 0.0 {
       <p class="muted left">
         "Another {clock(watering.left_in_pile)} at the water is still in the pile."
@@ -49,10 +61,7 @@ pub view ResultsPanel() {
       >
         <Icon name={icons.download}/>"Paths"
       </button>
-      <button
-        aria-label="Download the times"
-        on.click={download(results.water_csv(watering.totals), "time-at-water.csv")}
-      >
+      <button aria-label="Download the times" on.click={download_times()}>
         <Icon name={icons.download}/>"Times"
       </button>
       <button aria-label="Download the visits" on.click={download_visits()}>
@@ -64,6 +73,19 @@ pub view ResultsPanel() {
     </div>
     <SettingFields/>
   </div>
+}
+
+view WaterChoice() {
+  live chosen: Text = if watering.choice is some(index) {
+    shaping.current.all[index].name
+  } else {
+    ""
+  }
+
+  <select aria-label="Results for" value={@chosen} on.change={watering.choose(value)}>
+    <option value="">"All waters"</option>
+    for water in shaping.current.all { <option value={water.name}>{water.name}</option> }
+  </select>
 }
 
 view Times() {
@@ -91,7 +113,15 @@ view Times() {
           </span>
         }
         "unseen" => <span class="muted">{clock(total.unseen)}</span>
-        else => <span class="muted">{clock(total.left_out)}</span>
+        "left_out" => <span class="muted">{clock(total.left_out)}</span>
+        "passing" => <span class="muted">{clock(total.passing)}</span>
+        else => <button
+          class="small visits"
+          aria-label="List the {total.visits.with_noun("visit", "visits")} of {total.name}"
+          on.click={watering.list_visits(total.track)}
+        >
+          {total.visits}
+        </button>
       }
     }
   </data_table.Table>

@@ -21,14 +21,14 @@ fn times(tab: BrowserTab) -> Text { tab.texts(css("tbody td")).join(" ") }
 
 test "time in the pile goes to an animal when it's joined, along with the gap" {
   tab = open_results()
-  expect times(tab) == "Asha 0:08.0 0:00.0 0:00.0 Bahati 0:11.0 0:00.0 0:00.0"
+  expect times(tab) == "Asha 0:08.0 0:00.0 0:00.0 0:00.0 1 Bahati 0:11.0 0:00.0 0:00.0 0:00.0 1"
   expect tab.texts(css(".left")) == ["Another 0:04.0 at the water is still in the pile."]
   expect bars(tab, ".visit") == ["6-14", "0-11"]
   expect tab.texts(css(".unanswered")) == ["These may change: 1 proposal is unanswered."]
   tab.click(role(:tab, "Joins 1"))
   tab.click("Accept 1 clear join")
   tab.click(role(:tab, "Results"))
-  expect times(tab) == "Asha 0:08.0 0:00.0 0:00.0 Bahati 0:19.0 0:03.0 0:00.0"
+  expect times(tab) == "Asha 0:08.0 0:00.0 0:00.0 0:00.0 1 Bahati 0:19.0 0:03.0 0:00.0 0:00.0 1"
     and tab.count(css(".left, .unanswered")) == 0
 }
 
@@ -84,10 +84,11 @@ test "the file has the times that the table shows, for every animal of the sampl
   tab = open_tab("/")
   tab.click("Accept 183 clear joins")
   tab.click(role(:tab, "Results"))
+  set_field(tab, "Shortest visit (s)", "5")
   tab.click("Download the times")
   rows = csv.rows(tab.downloads()[0].text(), ',')[1..].map(row => {
-    figures = [1, 2, 4].map(column => clock(row[column].to_float() else -1.0))
-    "{row[0]} {figures.join(" ")}"
+    figures = [1, 2, 4, 6].map(column => clock(row[column].to_float() else -1.0))
+    "{row[0]} {figures.join(" ")} {row[5]}"
   })
 
   expect rows.size == 8 and rows.join(" ") == times(tab)
@@ -119,7 +120,7 @@ test "an hour out of sight isn't time at the water, for an animal or for the pil
       == "animal,seconds_at_water,of_which_unseen,seconds_tracked,seconds_left_out,visits,seconds_passing\n{row}\n"
   }
 
-  expect times(tab) == "Asha 0:15.0 0:09.0 1:00:11.0"
+  expect times(tab) == "Asha 0:15.0 0:09.0 1:00:11.0 0:00.0 3"
   expect tab.has_text(
     css(".panel .summary"),
     "A gap over the Longest gap, 10 s under Joins, is left out.",
