@@ -39,8 +39,24 @@
 .stage { grid-area: stage; min-width: 0; min-height: 0 }
 .timeline { display: grid; grid-template: auto minmax(0, 1fr) / minmax(0, 1fr); height: 100% }
 
-/* Notices go over the pile, and not over the panel that she's working in. */
-.toasts { --toasts-inset: auto auto 12px 12px }
+/* Notices stack up from the foot of the map, as far as its toolbar, so they're clear of the lanes and
+   of the panel that she's working in. If there are too many, the older ones scroll away. */
+.toasts {
+  --toasts-inset: 100px auto auto 0;
+  --room: 30dvh;
+  justify-content: flex-start;
+  width: min(360px, 100vw);
+  max-height: var(--room) !important; /* The list has an inline one. */
+  padding: 8px 12px;
+  overflow-y: auto;
+}
+
+@supports (anchor-name: --map) {
+  .toasts {
+    --toasts-inset: auto auto anchor(--map bottom, 0px) 0;
+    --room: max(anchor-size(--map height, 100dvh) - 48px, 100px);
+  }
+}
 
 /* The side panels have the same parts. */
 .panel { display: flex; flex-direction: column; gap: 12px; height: 100% }
@@ -86,4 +102,7 @@
   .app { grid-template: "top" auto "stage" 52dvh "side" auto / minmax(0, 1fr); height: auto }
   .stage { position: sticky; top: 0; z-index: 5; border-bottom: 1px solid var(--border); background: var(--background) }
   .entries { flex: none; min-height: 0; max-height: 14rem }
+
+  /* The map is too small to share, so notices go below the lanes. */
+  .toasts { --toasts-inset: auto auto 0 0; --room: calc(48dvh - 70px) }
 }

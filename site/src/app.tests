@@ -1,5 +1,5 @@
 import test_tabs { BrowserTab, css, open_blank_tab, open_tab, role, wait }
-import ./page_helpers { open_with }
+import ./page_helpers { open_with, set_field }
 import ./rules/helpers { muddled_cross, walk }
 
 with test_tabs
@@ -80,6 +80,25 @@ test "the page fits a phone" {
   for panel in ["Joins 212", "Crossings 7", "Waters", "Results"] {
     tab.click(role(:tab, panel))
     expect not tab.overflows_horizontally(css("html"))
+  }
+}
+
+test "notices keep off the lanes' names and the pile, however many there are" {
+  set_time_limit(120s)
+  for (width, height) in [(1280, 800), (1024, 560), (360, 740)] {
+    tab = open_blank_tab(browser: "{width}")
+    tab.resize(width, height)
+    tab.visit("/")
+    for count in 1..=7 {
+      set_field(tab, "Longest gap (s)", "-{count}")
+      (lanes, notices) = (tab.bounding_box(css(".lanes")), tab.bounding_box(css(".toasts")))
+      expect tab.count(css(".toast")) == count
+      expect notices.y + notices.height <= lanes.y or notices.y >= lanes.y + lanes.height
+      newest = tab.bounding_boxes(css(".toast"))[0]
+      expect 0.0 <= newest.y and newest.y + newest.height <= F64(height)
+    }
+
+    tab.close()
   }
 }
 

@@ -1,5 +1,6 @@
 .map {
   position: relative;
+  anchor-name: --map;
   height: 100%;
   container-type: size;
   overflow: hidden;
