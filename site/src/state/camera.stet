@@ -14,6 +14,20 @@ pub live ground = Projection(session.recording)
 // The picture's units in a meter, at this zoom.
 pub live scale = @ground.scale * @placement.scale
 
+// The size of the map on the screen.
+pub var pixels = Vector { x: projection.width, y: projection.height }
+
+// The picture shrinks with the map, and the animals and the names would get too small to read.
+pub live magnification = if @pixels.x < 480.0 or @pixels.y < 240.0 {
+  1.8
+} else if @pixels.x < 660.0 or @pixels.y < 330.0 {
+  1.4
+} else {
+  1.0
+}
+
+pub fn resize(size: Vector) { @pixels = size }
+
 // Where a place on the ground is drawn.
 pub fn spot_of(place: Vector) -> Vector {
   Vector { x: @placement.x, y: @placement.y } + @ground.to_picture(place) * @placement.scale
@@ -27,8 +41,8 @@ pub fn place_under(spot: Vector) -> Vector {
 // Takes a gesture in screen pixels, on a map of this size.
 pub fn follow(motion: Motion, element: Vector) {
   at = projection.from_screen(Vector { x: motion.x, y: motion.y }, element)
-  pixels = projection.pixels_per_unit(element)
-  scaled = Motion { ..motion, x: at.x, y: at.y, dx: motion.dx / pixels, dy: motion.dy / pixels }
+  unit = projection.pixels_per_unit(element)
+  scaled = Motion { ..motion, x: at.x, y: at.y, dx: motion.dx / unit, dy: motion.dy / unit }
   @placement.follow(scaled, min_scale: least_zoom, max_scale: most_zoom)
 }
 

@@ -35,7 +35,9 @@ test "a proposal is shown on the map, with its figures and its rivals" {
   tab.click("Review 2 doubtful joins")
   expect tab.texts(css(".facts dd")) == ["4 s", "1 m/s", "0°"] and tab.value("Frame") == "9"
   expect line(tab, ".proposed .link") == ["390.8,16", "464.4,16"]
-  expect tab.count(css(".rival")) == 2 and tab.texts(css(".marker.unseen")) == ["#p"]
+  expect tab.count(css(".rival")) == 2
+  expect tab.attribute(css(".marker.unseen"), "aria-label") == "#p"
+    and tab.texts(css(".map text")).has("#p")
   tab.set_frame_rate(5)
   tab.click("Watch it")
   expect tab.value("Frame") == "7"

@@ -1,4 +1,5 @@
 // The overhead replay.
+import browser
 import extra/gestures
 import extra/zoomable/buttons { Buttons }
 import ../rules/outline
@@ -11,6 +12,7 @@ import ../state/review
 import ../state/selection
 import ../state/session
 import ../state/shaping
+import ./names
 import ./scenery
 import ./shores
 import ./spotlight
@@ -59,11 +61,19 @@ fn place_corner(event: PointerEvent) {
   if is_under.last() != true { outlining.add_corner(camera.place_under(spot_of(event))) }
 }
 
+fn follow_size(element: HTMLElement) {
+  ResizeObserver(_ => {
+    box = element.get_bounding_client_rect()
+    camera.resize(Vector { x: box.width, y: box.height })
+  }).observe(element)
+}
+
 pub view Overhead() {
   live place = camera.placement
 
   <div
     class="map"
+    on.mount={follow_size(element)}
     class.reviewing={review.place is not none}
     class.outlining={outlining.draft is not none}
   >
@@ -91,6 +101,7 @@ pub view Overhead() {
       <shores.Shores/>
       <tracks.Markers/>
       <shores.Handles/>
+      <names.Names/>
     </svg>
     // The toolbar would cover ground that she may need to click on.
     if outlining.draft is none { <toolbar.Toolbar/> }

@@ -63,7 +63,8 @@ test "a fragment is offered only the tracks that it shares no frame with" {
   expect latest_notice(tab) == "Joined #c to Bahati."
   expect bars(tab, ".coat-2 .piece") == ["0-11", "14-19"] and tab.is_visible("0 fragments")
   tab.type("Frame", "12")
-  expect tab.texts(css(".marker.unseen")) == ["Bahati"]
+  expect tab.attribute(css(".marker.unseen"), "aria-label") == "Bahati"
+  expect tab.texts(css(".map text.coat-2")) == ["Bahati"]
 }
 
 test "an animal that's joined to another takes that one's lane" {

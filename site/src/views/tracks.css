@@ -25,23 +25,3 @@ polyline {
 }
 
 .unseen .stripes { display: none }
-
-text {
-  fill: color-mix(in oklab, var(--coat) 70%, var(--ink));
-  stroke: var(--sand);
-  stroke-width: 3;
-  stroke-linejoin: round;
-  paint-order: stroke;
-  font-size: 11px;
-  font-weight: 650;
-  text-anchor: middle;
-}
-
-/* The picture shrinks with the map, and the animals would get too small to read. */
-@container (width < 660px) or (height < 330px) {
-  .sized { scale: 1.4 }
-}
-
-@container (width < 480px) or (height < 240px) {
-  .sized { scale: 1.8 }
-}

@@ -13,10 +13,10 @@ import ./coats { coat }
 
 const trail_beats = 8
 
-data Figure { key track: Track, pose: Pose, label: Text }
+pub data Figure { key track: Track, pose: Pose, label: Text }
 
 // The tracks that are under way at the playhead.
-live figures = session.paths.filter_map((track, path) => {
+pub live figures = session.paths.filter_map((track, path) => {
   pose =
     try (replay.pose_at(session.recording, path, playback.moment) else waiting_pose(track, path))
   Figure { track, pose, label: wording.label(session.herd, path[0]) }
@@ -61,28 +61,19 @@ pub view Trails() {
   }
 }
 
-// Where two animals meet, the lower one's name goes beneath it, so that both can be read.
-fn is_crowded_from_above(figure: Figure) -> Bool {
-  @figures.any(other => {
-    offset = (other.pose.place - figure.pose.place) * camera.scale
-    offset.x.abs() < 40.0 and -28.0 < offset.y < 0.0
-  })
-}
-
 pub view Markers() {
   for figure in @figures {
     spot = camera.spot_of(figure.pose.place)
     <g
       class="marker coat-{coat(figure.track)}"
+      aria-label={figure.label}
       class.unseen={not figure.pose.is_seen}
       transform="translate({spot.x.round_to(1)} {spot.y.round_to(1)})"
     >
-      <g class="sized">
+      <title>{figure.label}</title>
+      <g class="sized" transform="scale({camera.magnification})">
         if selection.track == figure.track { <circle class="halo" r="17"/> }
         <Body degrees={figure.pose.degrees}/>
-        <text y={if is_crowded_from_above(figure) { 22 } else { -14 }}>
-          {figure.label}
-        </text>
       </g>
     </g>
   }
