@@ -1,7 +1,7 @@
 #!/usr/bin/env node
 // Takes the largest table that the page allows through the built site, in Chromium: 200,000 points
-// in 5,000 fragments, and then out to a study file and back. It checks the figures at each stage, and
-// prints how long each took.
+// in 5,000 fragments, with 8 outlines of 50 corners, and then out to a study file and back. It checks
+// the figures at each stage, and prints how long each took.
 import assert from "node:assert/strict";
 import { startBrowser } from "./chromium.mjs";
 
@@ -41,6 +41,38 @@ const stages = {
   "undo that": `click("Undo"); await shows("200,000 points with 20 animals")`,
 };
 
+// Each water is a thin zigzag of 50 corners, which slants to and fro over all the ground. That's the
+// slowest kind, since a sighting is level with every edge, and is seldom in an earlier water.
+function zigzag(water) {
+  const bends = Array.from({ length: 25 }, (_, i) => [-50 + 2.5 * i + water / 3 + (i % 2) * 60, i % 2 ? 42 : -6]);
+  return [...bends, ...bends.map(([x, y]) => [x + 0.5, y + 0.4]).reverse()].join("\n");
+}
+
+const watering = {};
+for (let water = 1; water <= 8; water++) {
+  watering[`outline water ${water}`] = `
+    click("Waters"); await shows("The waters");
+    click("${water === 1 ? "Make it an outline" : "Add an outline"}"); await shows("Corners, as");
+    await fill("Corners", ${JSON.stringify(zigzag(water))}); click("Save the outline"); await shows("50 corners")`;
+}
+
+Object.assign(watering, {
+  "rename one": `await fill("Name of the water", "Pan"); await shows("Pan")`,
+  "remove it": `click("Remove it"); await frame()`,
+  "bring it back": `click("Undo"); await shows("Pan")`,
+  "open Results": `click("Results"); await shows("At water")`,
+  "set the longest break": `await fill("Longest break", "2")`,
+  "set the shortest visit": `await fill("Shortest visit", "0.1")`,
+  "list an animal's visits": `click("List the"); await shows("Arrival"); click("All animals"); await frame()`,
+  "cut a lane again": `click("Bahati"); await frame(); click("Cut here"); await shows("Cut Bahati")`,
+  "undo that again": `click("Undo"); await shows("200,000 points with 20 animals")`,
+  "check that the visits add up": `
+    const total = async (file, column) => (await (await download(file)).text())
+      .trim().split("\\n").slice(1).reduce((sum, row) => sum + Math.round(1000 * row.split(",")[column]), 0);
+    const [times, visits] = [await total("times", 1), await total("visits", 4)];
+    if (times === 0 || times !== visits) throw new Error(times + " ms, but visits of " + visits)`,
+});
+
 const roundTrip = {
   "download the study": `window.study = await download("study")`,
   "replace it": `
@@ -52,15 +84,15 @@ const roundTrip = {
   "open the study": `click("Open"); await shows("200,000 points with 20 animals")`,
 };
 
-// A digest of the three files, which say all that there is to a study.
+// A digest of the four files, which say all that there is to a study.
 const digest = `
   await shows("200,000 points with 20 animals"); click("Results"); await shows("At water");
-  const files = new Blob([await download("study"), await download("paths"), await download("times")]);
+  const files = new Blob([await download("study"), await download("paths"), await download("times"), await download("visits")]);
   return new Uint8Array(await crypto.subtle.digest("SHA-256", await files.arrayBuffer())).join()`;
 
 const browser = await startBrowser(table());
 const run = await browser.openTab();
-for (const [name, steps] of Object.entries(stages)) await run(name, steps);
+for (const [name, steps] of Object.entries({ ...stages, ...watering })) await run(name, steps);
 
 const before = await run("download everything", digest);
 for (const [name, steps] of Object.entries(roundTrip)) await run(name, steps);

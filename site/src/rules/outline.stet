@@ -63,6 +63,7 @@ fn is_on(a: Corner, b: Corner, x: Millimeters, y: Millimeters) -> Bool {
 
 // Products of lengths up to this, which is 60 km, are quick in a browser.
 const near = 60_000_000
+const split = 131_072
 
 // This is 1 on one side of the line from a to b, -1 on the other, and 0 on the line.
 fn side(a: Corner, b: Corner, x: Millimeters, y: Millimeters) -> Int {
@@ -71,12 +72,20 @@ fn side(a: Corner, b: Corner, x: Millimeters, y: Millimeters) -> Int {
       and -near <= down <= near
       and -near <= right <= near
       and -near <= below <= near {
-    turn = across * below - down * right
-    return if turn > 0 { 1 } else if turn < 0 { -1 } else { 0 }
+    return compare(across * below, down * right)
   }
 
-  turn = i128(across) * below - i128(down) * right
-  if turn > 0 { 1 } else if turn < 0 { -1 } else { 0 }
+  // Longer ones may not fit an Int, and an i128 is slow, so each product is taken in two parts.
+  (far_across, far_down) = (across / split, down / split)
+  high = far_across * below - far_down * right
+  if high > 50_000_000_000 { return 1 }
+  if high < -50_000_000_000 { return -1 }
+  low = (down - far_down * split) * right - (across - far_across * split) * below
+  compare(high * split, low)
+}
+
+fn compare(a: Int, b: Int) -> Int {
+  if a > b { 1 } else if a < b { -1 } else { 0 }
 }
 
 // Whether a place is inside an outline, or on its edge. From inside, a ray to the right crosses an
