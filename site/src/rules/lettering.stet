@@ -47,7 +47,11 @@ pub fn Sheet.new() -> Sheet { Sheet { taken: [] } }
 
 // Takes the first of these areas that's free, if any is.
 pub fn Sheet.reserve(edit self, wishes: [Area]) -> Area? {
-  claim if result is some(area) { @taken == old @taken + [area] } else { @taken == old @taken }
+  claim if result is some(area) {
+    identical(@taken, old @taken + [area])
+  } else {
+    identical(self, old self)
+  }
 
   free = try wishes.first_where(wish => not @taken.any(area => area.overlaps(wish)))
   @taken.push(free)

@@ -19,6 +19,8 @@ pub type Flaw = too_few | too_many | no_area | edges_meet(first: Size, second: S
 
 // Why some corners don't make an outline, if they don't.
 pub fn flaw_of(corners: [Corner]) -> Flaw? {
+  claim (result is none) == is_outline(corners)
+
   if corners.size < fewest_corners { return :too_few }
   if corners.size > most_corners { return :too_many }
   if is_flat(corners) { return :no_area }
@@ -26,7 +28,11 @@ pub fn flaw_of(corners: [Corner]) -> Flaw? {
   // Neighbors needn't be compared. If one doubles back along the other, or has no length, then two
   // edges that aren't neighbors meet as well.
   for second in 2..corners.size {
+    invariant every earlier in 0..second { is_clear(corners, earlier, earlier - 1) }
+
     for first in 0..second - 1 {
+      invariant is_clear(corners, second, first)
+
       if first == 0 and second == corners.size - 1 { continue }
       if meet(corners[first], corners[first + 1], corners[second], end_of(corners, second)) {
         return :edges_meet(first, second)
@@ -35,6 +41,57 @@ pub fn flaw_of(corners: [Corner]) -> Flaw? {
   }
 
   none
+}
+
+// It has some area, and an edge meets only the two that are next to it.
+pub spec fn is_outline(corners: [Corner]) -> Bool {
+  3 <= corners.size <= 50
+    and (any b in corners {
+      any c in corners { cross(corners[0], b, c.x, c.y) != 0 }
+    })
+    and every edge in 0..corners.size { is_clear(corners, edge, edge - 1) }
+}
+
+// Whether an edge keeps clear of the first so many. The last edge is next to the first.
+spec fn is_clear(corners: [Corner], edge: Int, count: Int) -> Bool {
+  every other in 0..count {
+    (other == 0 and edge == corners.size - 1)
+      or not edges_meet(
+        corner(corners, other),
+        corner(corners, other + 1),
+        corner(corners, edge),
+        corner(corners, edge + 1),
+      )
+  }
+}
+
+// After the last corner comes the first again.
+spec fn corner(corners: [Corner], i: Int) -> Corner {
+  corners.get(i) else (corners.first() else Corner { x: 0, y: 0 })
+}
+
+// Twice the area of the triangle that a place makes with a and b, with a sign for its side.
+spec fn cross(a: Corner, b: Corner, x: Int, y: Int) -> Int {
+  (b.x - a.x) * (y - a.y) - (b.y - a.y) * (x - a.x)
+}
+
+spec fn lies_on(a: Corner, b: Corner, x: Int, y: Int) -> Bool {
+  cross(a, b, x, y) == 0
+    and (a.x <= x <= b.x or b.x <= x <= a.x)
+    and (a.y <= y <= b.y or b.y <= y <= a.y)
+}
+
+spec fn parts(a: Corner, b: Corner, c: Corner, d: Corner) -> Bool {
+  cross(a, b, c.x, c.y) < 0 < cross(a, b, d.x, d.y)
+    or cross(a, b, d.x, d.y) < 0 < cross(a, b, c.x, c.y)
+}
+
+spec fn edges_meet(a: Corner, b: Corner, c: Corner, d: Corner) -> Bool {
+  (parts(a, b, c, d) and parts(c, d, a, b))
+    or lies_on(a, b, c.x, c.y)
+    or lies_on(a, b, d.x, d.y)
+    or lies_on(c, d, a.x, a.y)
+    or lies_on(c, d, b.x, b.y)
 }
 
 fn end_of(corners: [Corner], edge: Size) -> Corner {
@@ -47,6 +104,8 @@ fn is_flat(corners: [Corner]) -> Bool {
 
 // Whether the edge from a to b crosses or touches the one from c to d.
 fn meet(a: Corner, b: Corner, c: Corner, d: Corner) -> Bool {
+  claim result == edges_meet(a, b, c, d)
+
   is_on(a, b, c.x, c.y)
     or is_on(a, b, d.x, d.y)
     or is_on(c, d, a.x, a.y)
@@ -67,6 +126,9 @@ const split = 131_072
 
 // This is 1 on one side of the line from a to b, -1 on the other, and 0 on the line.
 fn side(a: Corner, b: Corner, x: Millimeters, y: Millimeters) -> Int {
+  claim never panics
+  claim result == (if cross(a, b, x, y) > 0 { 1 } else if cross(a, b, x, y) < 0 { -1 } else { 0 })
+
   (across, down, right, below) = (b.x - a.x, b.y - a.y, x - a.x, y - a.y)
   if -near <= across <= near
       and -near <= down <= near
@@ -91,8 +153,13 @@ fn compare(a: Int, b: Int) -> Int {
 // Whether a place is inside an outline, or on its edge. From inside, a ray to the right crosses an
 // odd number of edges.
 pub fn contains(corners: [Corner], x: Millimeters, y: Millimeters) -> Bool {
+  claim result == encloses(corners, x, y)
+
   var is_inside = false
   for edge, a in corners {
+    invariant every i in 0..edge { not lies_on(corners[i], corner(corners, i + 1), x, y) }
+    invariant is_inside == (crossings(corners, edge, x, y) % 2 == 1)
+
     b = end_of(corners, edge)
     if (y < a.y and y < b.y) or (y > a.y and y > b.y) or (x > a.x and x > b.x) { continue }
     turn = side(a, b, x, y)
@@ -101,6 +168,21 @@ pub fn contains(corners: [Corner], x: Millimeters, y: Millimeters) -> Bool {
   }
 
   is_inside
+}
+
+pub spec fn encloses(corners: [Corner], x: Int, y: Int) -> Bool {
+  (any i in 0..corners.size { lies_on(corners[i], corner(corners, i + 1), x, y) })
+    or crossings(corners, corners.size, x, y) % 2 == 1
+}
+
+// How many of the first so many edges are level with a place, and to its right.
+spec fn crossings(corners: [Corner], edges: Int, x: Int, y: Int) -> Int {
+  range_list(0, edges)
+    .count(i => corners.get(i) is some(a) and is_to_the_right(a, corner(corners, i + 1), x, y))
+}
+
+spec fn is_to_the_right(a: Corner, b: Corner, x: Int, y: Int) -> Bool {
+  (a.y <= y < b.y and cross(a, b, x, y) > 0) or (b.y <= y < a.y and cross(a, b, x, y) < 0)
 }
 
 // Many programs end an outline with its first corner again.
@@ -135,5 +217,5 @@ fn read_length(meters: Str) -> Millimeters? {
 }
 
 pub fn write(corners: [Corner]) -> Text {
-  corners.map(corner => "{corner.place().x}, {corner.place().y}\n").join("")
+  corners.map(it => "{it.place().x}, {it.place().y}\n").join("")
 }

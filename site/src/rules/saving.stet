@@ -7,7 +7,7 @@ import ./recording { FrameRate, Point, Recording }
 import ./study { Study }
 import ./visits { Settings }
 import ./water { Ring }
-import ./waters { Water, Waters, first_water }
+import ./waters { Water, Waters, first_water, keeps_the_rules }
 
 // `id` is new each time that points are saved. Those that an earlier version saved have none.
 pub data Footage { points: List<Point>, rate: FrameRate, id: Text = "" }
@@ -59,14 +59,17 @@ pub fn restore(footage: Footage, work: Work) -> Study? {
   // Points that were out of order have been sorted, and no longer line up with their tracks.
   if recording.points != footage.points { return none }
   herd = try Herd.restore(recording, work.tracks, work.animals, work.confirmed, work.forbidden)
-  listed = if work.water is some(ring) {
-    [first_water(ring)].list() + work.waters
-  } else {
-    work.waters
-  }
-
-  waters = Waters.of(listed) catch _ { return none }
+  waters = try waters_of(work)
   Study { herd, waters, limits: work.limits, settings: work.settings, is_sample: work.is_sample }
+}
+
+fn waters_of(work: Work) -> Waters? {
+  claim if result is some(waters) { has_waters_of(waters.all, work) }
+  claim if work.water is none and keeps_the_rules(work.waters) { result is not none }
+
+  var all = copy work.waters
+  if work.water is some(ring) { all.insert(0, first_water(ring)) }
+  Waters.of(all) catch _ { none }
 }
 
 pub spec fn is_made_of(study: Study, footage: Footage, work: Work) -> Bool {

@@ -20,14 +20,17 @@ pub type Choice = Size?
 
 // `first` and `last` are positions in the path. `frames` leaves out the breaks, and `unseen` is the
 // part of it for which the tracker had lost the animal.
-pub data Visit { water: Size, first: Size, last: Size, frames: Int = 0, unseen: Int = 0 }
+pub data Visit { water: Size, first: Size, last: Size, frames: Int, unseen: Int }
 
 // `frames` and `unseen` are the visits' own. `passing` and `left_out` are no part of them: those
 // are the visits that were too short, and the gaps at a water that were too long.
 pub data Stay { visits: List<Visit>, frames: Int, unseen: Int, passing: Int, left_out: Int }
 
 pub fn Survey.stay(self, path: [PointId], choice: Choice) -> Stay {
-  // Its visits add up to its time at the water.
+  claim result.visits == @stops(path, choice).filter(stop => not @is_passing(stop))
+
+  // No moment is in two visits, and its visits add up to its time at the water.
+  claim are_apart(result.visits)
   claim result.frames == result.visits.sum(visit => visit.frames)
   claim result.unseen == result.visits.sum(visit => visit.unseen)
   claim result.frames + result.passing == @frames_counted(path, choice)
@@ -75,7 +78,20 @@ pub fn Survey.stay(self, path: [PointId], choice: Choice) -> Stay {
     left_out: @left_out(path, choice),
   }
 
-  for stop in @stops(path, choice) {
+  proof adds_up(self, path, choice, path.size)
+
+  stops = @stops(path, choice)
+  for i, stop in stops {
+    invariant stay.visits == stops[..i].filter(it => not @is_passing(it))
+    invariant stay.frames + stay.passing == stops[..i].sum(it => it.frames)
+    invariant if @is_in_order(path) {
+      0 <= stay.unseen <= stay.frames
+        and 0 <= stay.passing
+        and if @settings.shortest_visit == 0 {
+          stay.passing == 0 and stay.unseen == stops[..i].sum(it => it.unseen)
+        }
+    }
+
     if stop.frames * 1_000_000 < @settings.shortest_visit.units * @recording.rate.units {
       stay.passing += stop.frames
     } else {
@@ -90,9 +106,36 @@ pub fn Survey.stay(self, path: [PointId], choice: Choice) -> Stay {
 
 // The runs, joined across their breaks. Each is a visit, unless it's only passing.
 fn Survey.stops(self, path: [PointId], choice: Choice) -> List<Visit> {
+  claim every stop in result { @is_stop(path, choice, stop) }
+  claim every i in 1..result.size { not @are_one(path, result[i - 1], result[i]) }
+  claim are_apart(result)
+  claim if @is_in_order(path) {
+    every stop in result { 0 <= stop.unseen <= stop.frames }
+  }
+
+  claim result.sum(stop => stop.frames) == @frames_counted(path, choice)
+  claim result.sum(stop => stop.unseen)
+    == range_list(1, path.size).sum(i => @unseen(path, choice, i))
+
   var stops = List<Visit>()
   var can_resume = false  // Whether the animal has been neither lost nor elsewhere since the last.
   for i in 1..path.size {
+    invariant every stop in stops { stop.last < i and @is_stop(path, choice, stop) }
+    invariant every k in 1..stops.size { not @are_one(path, stops[k - 1], stops[k]) }
+    invariant are_apart(stops)
+    invariant if @is_in_order(path) {
+      every stop in stops { 0 <= stop.unseen <= stop.frames }
+    }
+
+    invariant stops.sum(stop => stop.frames) == range_list(1, i).sum(j => @counted(path, choice, j))
+    invariant stops.sum(stop => stop.unseen) == range_list(1, i).sum(j => @unseen(path, choice, j))
+    invariant if stops.last() is some(stop) {
+      can_resume == @keeps_near(path, stop.water, stop.last, i - 1)
+        and @is_break(path, choice, stop.last, i - 1)
+    } else {
+      not can_resume
+    }
+
     frames = @frames_between(path, i - 1, i)
     is_lost = @is_too_long(frames)
     if is_lost
@@ -102,15 +145,20 @@ fn Survey.stops(self, path: [PointId], choice: Choice) -> List<Visit> {
 
     water = @water_of_step(path, i, choice) else continue
     if is_lost { continue }
-    if not (can_resume
-        and @is_short_break(@frames_between(path, stops[stops.size - 1].last, i - 1))) {
-      stops.push(Visit { water, first: i - 1, last: i })
+    unseen = if @recording.is_gap(frames) { frames - @recording.stride } else { 0 }
+    prove frames == @counted(path, choice, i) and unseen == @unseen(path, choice, i)
+    if can_resume and @is_short_break(@frames_between(path, stops[stops.size - 1].last, i - 1)) {
+      stop = stops.pop() else panic("there's one to resume")
+      proof skips_a_break(self, path, choice, stop.first, stop.last, i - 1)
+      longer = Visit { ..stop, last: i, frames: stop.frames + frames, unseen: stop.unseen + unseen }
+      prove @is_stop(path, choice, longer)
+      stops.push(longer)
+    } else {
+      begun = Visit { water, first: i - 1, last: i, frames, unseen }
+      prove @is_stop(path, choice, begun)
+      stops.push(begun)
     }
 
-    edit stop = stops[stops.size - 1]
-    stop.last = i
-    stop.frames += frames
-    if @recording.is_gap(frames) { stop.unseen += frames - @recording.stride }
     can_resume = true
   }
 
@@ -118,8 +166,12 @@ fn Survey.stops(self, path: [PointId], choice: Choice) -> List<Visit> {
 }
 
 fn Survey.left_out(self, path: [PointId], choice: Choice) -> Int {
+  claim result == @frames_left_out(path, choice)
+
   var total = 0
   for i in 1..path.size {
+    invariant total == range_list(1, i).sum(j => @lost_part(@step_at_water(path, choice, j)))
+
     frames = @frames_between(path, i - 1, i)
     if @water_of_step(path, i, choice) is not none and @is_too_long(frames) { total += frames }
   }
@@ -148,6 +200,12 @@ fn Survey.is_short_break(self, frames: Int) -> Bool {
 
 // Whether the animal may have come sooner, or left later, than it was seen to.
 pub fn Survey.is_cut_short(self, path: [PointId], visit: Visit) -> Bool {
+  require visit.first < visit.last < path.size
+  claim result
+    == ([visit.first, visit.last].any(end => end == 0 or end == path.size - 1)
+      or @is_lost(@step(path, visit.first))
+      or @is_lost(@step(path, visit.last + 1)))
+
   visit.first == 0
     or visit.last == path.size - 1
     or @is_too_long(@frames_between(path, visit.first - 1, visit.first))
@@ -170,6 +228,70 @@ pub fn Survey.runs(self, path: [PointId]) -> List<Span> {
   }
 
   spans
+}
+
+spec fn are_apart(visits: [Visit]) -> Bool {
+  every later in 0..visits.size {
+    every earlier in 0..later { visits[earlier].last < visits[later].first }
+  }
+}
+
+// It begins and ends with a counted step at its water, has the time of the counted steps between,
+// and has no break that's too long.
+spec fn Survey.is_stop(self, path: [PointId], choice: Choice, stop: Visit) -> Bool {
+  stop.first < stop.last < path.size
+    and @counts(path, choice, stop.first + 1)
+    and @counts(path, choice, stop.last)
+    and @site(path, stop.first) == stop.water
+    and @keeps_near(path, stop.water, stop.first, stop.last)
+    and stop.frames == range_list(stop.first + 1, stop.last + 1).sum(i => @counted(path, choice, i))
+    and stop.unseen == range_list(stop.first + 1, stop.last + 1).sum(i => @unseen(path, choice, i))
+    and @has_short_breaks(path, choice, stop.first, stop.last)
+}
+
+spec fn Survey.has_short_breaks(
+  self,
+  path: [PointId],
+  choice: Choice,
+  first: Int,
+  last: Int,
+) -> Bool {
+  every to in first..last {
+    every from in first + 1..to {
+      if @counts(path, choice, from)
+          and @is_break(path, choice, from, to)
+          and @counts(path, choice, to + 1) {
+        @is_within_break(path, from, to)
+      }
+    }
+  }
+}
+
+// Whether two stops ought to have been joined.
+spec fn Survey.are_one(self, path: [PointId], earlier: Visit, later: Visit) -> Bool {
+  earlier.water == later.water
+    and @keeps_near(path, earlier.water, earlier.last, later.first)
+    and @is_within_break(path, earlier.last, later.first)
+}
+
+// Between these points, the animal is neither sighted at another water nor long lost.
+spec fn Survey.keeps_near(self, path: [PointId], water: Size, from: Int, to: Int) -> Bool {
+  every i in from + 1..=to {
+    (@site(path, i) else water) == water and not @is_lost(@step(path, i))
+  }
+}
+
+spec fn Survey.is_break(self, path: [PointId], choice: Choice, from: Int, to: Int) -> Bool {
+  every i in from + 1..=to { not @counts(path, choice, i) }
+}
+
+spec fn Survey.is_within_break(self, path: [PointId], from: Int, to: Int) -> Bool {
+  (@frame(path, to) - @frame(path, from)) * 1_000_000
+    <= @settings.longest_break.units * @recording.rate.units
+}
+
+spec fn Survey.is_passing(self, stop: Visit) -> Bool {
+  stop.frames * 1_000_000 < @settings.shortest_visit.units * @recording.rate.units
 }
 
 spec fn Survey.frame(self, path: [PointId], i: Int) -> Int {
@@ -235,4 +357,42 @@ spec fn Survey.is_in_order(self, path: [PointId]) -> Bool {
   every i in 0..path.size {
     path[i] < @recording.points.size and (i == 0 or path[i - 1] < path[i])
   }
+}
+
+// A break adds nothing to a visit's times.
+proof fn skips_a_break(
+  survey: Survey,
+  path: [PointId],
+  choice: Choice,
+  first: Int,
+  from: Int,
+  to: Int,
+) {
+  require 0 <= first <= from <= to and survey.is_break(path, choice, from, to)
+  claim range_list(first + 1, to + 1).sum(i => survey.counted(path, choice, i))
+    == range_list(first + 1, from + 1).sum(i => survey.counted(path, choice, i))
+  claim range_list(first + 1, to + 1).sum(i => survey.unseen(path, choice, i))
+    == range_list(first + 1, from + 1).sum(i => survey.unseen(path, choice, i))
+  decreases to - from
+
+  if from < to { skips_a_break(survey, path, choice, first, from, to - 1) }
+}
+
+// The steps among a path's first points add up to the time between its ends.
+proof fn adds_up(survey: Survey, path: [PointId], choice: Choice, points: Int) {
+  require 0 <= points <= path.size
+
+  spec tracked = survey.frame(path, points - 1) - survey.frame(path, 0)
+  claim if points > 0 and every i in 1..points { survey.stays(path, choice, i) } {
+    range_list(1, points).sum(i => survey.step_at_water(path, choice, i)) == tracked
+  }
+
+  claim if points > 0 and survey.is_in_order(path) {
+    range_list(1, points).sum(i => survey.counted(path, choice, i))
+      <= tracked - range_list(1, points).sum(i => survey.lost_part(survey.step(path, i)))
+  }
+
+  decreases points
+
+  if points > 1 { adds_up(survey, path, choice, points - 1) }
 }

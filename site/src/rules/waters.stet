@@ -21,9 +21,24 @@ pub type Refusal = none_left | too_many | blank_name | taken_name | flawed(Flaw)
 
 // Every edit, and whatever is read back from storage or a file, comes through `Waters.of`.
 pub type Waters { pub readonly all: List<Water> }
-  claim refusal_of(@all) is none
+  claim keeps_the_rules(@all)
+
+pub spec fn keeps_the_rules(all: [Water]) -> Bool {
+  1 <= all.size <= 8 and every i in 0..all.size { is_sound(all, i) }
+}
+
+spec fn is_sound(all: [Water], i: Int) -> Bool {
+  water = all.get(i) else return false
+  unicode.trim(water.name) != ""
+    and (every earlier in 0..i {
+      unicode.name_key(all[earlier].name) != unicode.name_key(water.name)
+    })
+    and if water.shape is :outline(corners) { outline.is_outline(corners) }
+}
 
 fn refusal_of(all: [Water]) -> Refusal? {
+  claim (result is none) == keeps_the_rules(all)
+
   if all.is_empty() { return :none_left }
   if all.size > most_waters { return :too_many }
   for i, water in all {
@@ -39,6 +54,9 @@ fn refusal_of(all: [Water]) -> Refusal? {
 }
 
 pub fn Waters.of(take all: List<Water>) -> Waters fails Refusal {
+  claim succeeds == keeps_the_rules(old all)
+  claim if succeeds { result.all == old all }
+
   if refusal_of(all) is some(refusal) { fail refusal }
   Waters { all }
 }
@@ -87,5 +105,19 @@ pub fn Waters.reshaped(self, index: Size, shape: Shape) -> Waters fails Refusal 
 pub type Site = Size?
 
 pub fn Waters.sites_of(self, points: [Point]) -> List<Site> {
+  // Each sighting is at the first water that has it, and at no other.
+  claim result.size == points.size
+  claim every id, site in result {
+    (if site is some(index) { index < @all.size and has(@all[index].shape, points[id]) })
+      and every earlier in 0..(site else @all.size) { not has(@all[earlier].shape, points[id]) }
+  }
+
   points.map(point => @all.find_where(water => water.shape.contains(point)))
+}
+
+spec fn has(shape: Shape, point: Point) -> Bool {
+  match shape {
+    :ring(ring) => ring.contains(point)
+    :outline(corners) => outline.encloses(corners, point.x, point.y)
+  }
 }
