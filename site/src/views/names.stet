@@ -21,6 +21,12 @@ data Label { track: Track?, text: Text, area: Area }
 live in_view =
   Area.around(projection.middle, camera.pixels / projection.pixels_per_unit(camera.pixels))
 
+data Wish { track: Track, text: Text, places: List<Area> }
+
+// These take a while in a crowd, so they're kept while she drags a water or picks a track.
+live wishes =
+  tracks.figures.map(it => Wish { track: it.track, text: it.label, places: places_for_figure(it) })
+
 // The waters go first, and then the tracks that she's working on, the animals and the pile.
 live labels = {
   var sheet = Sheet(), placed = List<Label>()
@@ -29,9 +35,9 @@ live labels = {
     placed.push(Label { track: none, text: water.name, area })
   }
 
-  for figure in tracks.figures.sorted_by(figure => rank(figure.track)) {
-    area = sheet.reserve(places_for_figure(figure)) else continue
-    placed.push(Label { track: figure.track, text: figure.label, area })
+  for wish in @wishes.sorted_by(wish => rank(wish.track)) {
+    area = sheet.reserve(wish.places) else continue
+    placed.push(Label { track: wish.track, text: wish.text, area })
   }
 
   placed
@@ -43,9 +49,10 @@ fn rank(track: Track) -> (Bool, Bool, Bool) {
 
 // Where two animals meet, the lower one's name goes beneath it, so that it's clear whose each is.
 fn is_crowded_from_above(figure: Figure) -> Bool {
+  (here, scale) = (figure.pose.place, camera.scale)
   tracks.figures.any(other => {
-    offset = (other.pose.place - figure.pose.place) * camera.scale
-    offset.x.abs() < 40.0 and -28.0 < offset.y < 0.0
+    -28.0 < (other.pose.place.y - here.y) * scale < 0.0
+      and (other.pose.place.x - here.x).abs() * scale < 40.0
   })
 }
 
