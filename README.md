@@ -25,8 +25,12 @@ The page opens on a simulated herd of zebra, in 225 fragments. Press `?` for hel
    tails swapped.
 4. **By hand.** Scrub the lanes, pick a track, and cut it, swap its tail or join it to another. A
    fragment can also be dragged from the pile onto a lane. The last 100 steps can be undone.
-5. **Results.** Drag the ring onto the water, and download the paths and the times as CSV.
-6. **Keep a copy.** Download the whole study as one file, from Results, or from the paste dialog before
+5. **Waters.** Drag the ring onto the water, or make it an outline: click along the shore, or type or
+   paste x,y lines. Add more waters, and drag them into order.
+6. **Results.** Set the Longest break and the Shortest visit, and read the times for all waters or
+   one. Press an animal's count to list its visits, and a visit to take the replay there. Download
+   the paths, the times and the visits as CSV.
+7. **Keep a copy.** Download the whole study as one file, from Results, or from the paste dialog before
    it replaces your work. To go back to it, drop or choose that file in the same dialog.
 
 ## Waters and visits
@@ -75,20 +79,31 @@ which on this page ends that one edit.
 - **Her own edit withdraws only the rulings that it goes against.** A cut forbids the step that it
   cuts, and a swap or a join confirms the steps that it makes. Naming an animal, or sending it to the
   pile, changes no track, no confirmed or forbidden join, and no other animal.
-- **Saved work comes back as it was,** with the same points, tracks, animals, rulings, ring and
-  limits, and is never refused if it's whole. Its JSON reads back as it was written. That the page
-  saves each change, and that the browser keeps it, are only tested.
+- **Saved work comes back as it was,** with the same points, tracks, animals, rulings, waters,
+  limits and settings, and is never refused if it's whole. Its JSON reads back as it was written. That
+  the page saves each change, that the browser keeps it, and that earlier work opens with the same
+  times, are only tested.
 - **A study file opens as the study that was downloaded,** if it has no more points and fragments than
   a table may. No file can put an animal in two places, leave a point without a track, or go against
   a ruling, which is checked whenever one is read. That damage is caught, and that the page downloads
   the open study and opens the one in the file, are only tested.
-- **Each animal has one row of results, with its own time at the water.** That's the sum of its steps
-  that begin and end in the ring, divided by the frame rate, and a gap over the longest gap is never
-  part of it. The time at the water and the time left out add up to all of its steps in the ring. The
-  unseen part, the time tracked and the time left in the pile are proved in the same way, and no
-  animal gets more than it was tracked for. Finding the usual step between sightings, which decides
-  what's a gap, is only tested. So are the blue line, passing these rules her ring and her longest
-  gap, rounding the times, showing them and writing them to a file.
+- **Every study's waters keep their rules,** whether she made them or they were read back: 1 to 8, no
+  name blank or shared, and each outline with 3 to 50 corners, not all on one line, whose edges meet
+  only their neighbors. That's checked at each change, and waters that keep the rules are never
+  refused. That this rules out every outline that touches itself is only tested, against a slow model.
+  So are reading x,y lines, and that adding, renaming, moving or removing does just what she asked.
+- **A sighting is at the first water that has it, and no other,** in exact whole numbers. An outline has
+  it if it's on an edge, or if a ray from it crosses an odd number of edges.
+- **No moment of an animal's is in two visits, and its visits add up to its time at the water.** That,
+  its passing time and its left-out time add up to all of its steps with both ends at one water. A
+  gap over the longest gap is never part of a visit, and no animal gets more than it was tracked for.
+  This holds for all waters and for any one. The sums are in frames, before any rounding.
+- **Runs are joined, left out as passing, and called cut short just as the rules above say.**
+- **Each animal has one row of results, with its own times and number of visits.** They're its frames
+  divided by the frame rate, and so is the time left in the pile, which keeps passing time. Finding
+  the usual step between sightings, which decides what's a gap, is only tested. So are the list of
+  visits, the blue line, passing these rules her waters and her settings, rounding the times, showing
+  them and writing them to a file.
 
 The compiler also checks that the page can cut, swap or join only through her edits by hand, or
 through the two functions that check a proposal, and that answering a proposal uses only the latter.
@@ -98,17 +113,24 @@ hand-made cases and on simulated herds, where over three quarters of the joins a
 at most one in a hundred of those is wrong. It hasn't been tried on a real tracker's output.
 The proofs about speed and time take the frames and the frame rate as given.
 
-Everything that the page shows, and its gestures, keys and Undo, are only tested. After every event in
-a page test, each listed proposal is held to her top speed, each join to her longest gap, and the lanes
-and the pile have to hold every point once. The scripts in test/ run the built site, and need node and
-Chromium. One takes the largest table through it, and out to a study file and back. Another has the
-browser refuse its storage, and the third checks that no column of Results is cut off at 1280 by 800.
+Everything that the page shows, and its gestures, keys and Undo, are only tested. So is that changing
+the waters or the settings changes no track, ruling or proposal. After every event in a page test,
+each listed proposal is held to her top speed, each join to her longest gap, and the lanes and the
+pile have to hold every point once. The scripts in test/ run the built site, and need node and
+Chromium. One takes the largest table through it, with 8 outlines, and out to a study file and back.
+Another has the browser refuse its storage, and the third checks that no column of Results is cut off
+at 1280 by 800.
 
 ## Limits
 
 - **A table** may have 200,000 points in 5,000 fragments. At that size, with 20 animals, an edit takes
   about a second, and accepting every join at once 8 to 15. With 5,000 tracks in a frame, opening
-  takes about 5 s and an edit about 2, and a cut has taken 2.3. The study file is about 12 MB.
+  takes about 4 s and an edit about 2. Cutting one animal that has 66,000 runs takes 5. The study file
+  is about 12 MB.
+- **With 8 outlines of 50 corners** on that table, a change to the waters, or each move of a drag, takes
+  up to 0.6 s. Saving an outline has taken 2.5 s when they were all thousands of kilometers across.
+- **In a window narrower than 1280,** Results may scroll sideways.
+- **A tab that still has the earlier page** can't read work that this one saves, and should be reloaded.
 - **If two tabs save at the same moment,** the later one wins, and the earlier edit is lost.
 - **If saved work is damaged,** she's warned, and her next edit replaces it.
 - **A column that's written wholly like 1,002** is read as decimals.
@@ -119,10 +141,20 @@ browser refuse its storage, and the third checks that no column of Results is cu
   two tracks a lane each. A forbidden join can be allowed again.
 - **Her own edit wins.** A cut, swap or join by hand may pass the top speed, or go against an earlier
   ruling, which it withdraws. The page says so, and marks a step that's too fast in red.
-- **Time at the water** runs from one sighting to the next when both are in the ring. A gap between
+- **Time at the water** runs from one sighting to the next when both are at one water. A gap between
   two such sightings counts if it's no longer than the Longest gap, and is also reported as unseen. A
   longer one is left out whole, and reported as that. A step of up to one and a half times the usual
   one missed no sighting, and always counts. The blue line and the pile's figure go by the same rule.
+  Such a step never parts two runs or cuts a visit short, either.
+- **A break** is measured from one run's last sighting to the next one's first. The blue line shows a
+  visit's runs, and not its breaks, for all waters. The pile's figure is for the water that's chosen.
+- **Each time in a file** is rounded to a thousandth by itself, so at a rate such as 30 an animal's
+  visits may not add up to its total in the last digit.
+- **Corners** are rounded to a millimeter, and may have a tab in place of the comma. Two in one place
+  count as the outline touching itself. While a drag would be refused, the outline is red.
+- **Notices** go over the foot of the map, or below the lanes on a phone.
+- **In a crowd, a name with no room is left off the map,** and shows on hover. The waters' names go first,
+  and then those of the picked track, the open proposal, the other animals and the pile.
 - **Gaps in an exported path** are filled along a straight line, and those rows are marked `filled`.
   A gap of over 1,000 sightings is left empty. The pile's points are in the file too, with no name. If
   the file is pasted back, its filled rows count as having no position.
@@ -143,8 +175,9 @@ browser refuse its storage, and the third checks that no column of Results is cu
 - **One recording is kept at a time.** Pasting another, or opening a study file, can be undone until
   the page is reloaded. The dialog offers the study first, unless it's the sample and is untouched.
 - **A study file** is JSON with a checksum, so one that's been edited or reformatted is refused as
-  damaged. It has the points, rate, tracks, names, rulings, ring and limits, but no Undo. Names that
-  differ only in case still open, as in saved work, since an earlier version let her give them.
+  damaged. It has the points, rate, tracks, names, rulings, waters, limits and settings, but no Undo.
+  Animals' names that differ only in case still open, as in saved work, since an earlier version let
+  her give them. Waters' names that do are refused.
 - **Saved work that can't be read** is reported. If the browser won't open it, nothing is saved until
   it does.
 - **Tabs share the work.** If one pastes just as another edits the old recording, the paste wins. Undo
@@ -155,7 +188,7 @@ browser refuse its storage, and the third checks that no column of Results is cu
 site/src/rules has the pure code and its claims, and herd.stet is the place to start. state/ has
 what the page knows, and views/ draws it.
 
-The page uses Stet's look, panes, data table, tabs, menus, dialogs, toasts, tooltips, shortcuts, drop
-zone, undo and gestures. It leaves out two parts that might seem to fit. extra/zoomable is for a
-picture that has edges, and the ground has none, so the map takes only its buttons. extra/sortable
-puts a list in order, while a fragment that's dragged to a lane keeps its place in time.
+The page uses Stet's look, panes, data table, sortable list, tabs, menus, dialogs, toasts, tooltips,
+shortcuts, drop zone, undo and gestures. It leaves out extra/zoomable, which is for a picture that has
+edges. The ground has none, so the map takes only its buttons. extra/sortable orders the waters, but
+isn't used for the lanes, since a fragment that's dragged to one keeps its place in time.

@@ -43,7 +43,7 @@ pub view ResultsPanel() {
         <WaterChoice/>
       </div>
       <p class="muted">
-        "It's the blue line under each lane. Unseen is the part that bridges gaps. A gap over the Longest gap, {to_float(session.limits.longest_gap)} s under Joins, is left out. A visit under the Shortest visit is only passing."
+        "It's the blue line under each lane. Unseen is the part that bridges gaps. A gap over the Longest gap, {to_float(session.limits.longest_gap)} s under Joins, is left out. A visit under the Shortest visit is only passing. Press a count to list the visits."
       </p>
     </section>
     if watering.listed is some(track) { <VisitList track={track}/> } else { <Times/> }
