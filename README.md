@@ -33,6 +33,22 @@ The page opens on a simulated herd of zebra, in 225 fragments. Press `?` for hel
 7. **Keep a copy.** Download the whole study as one file, from Results, or from the paste dialog before
    it replaces your work. To go back to it, drop or choose that file in the same dialog.
 
+## Steps that are too fast
+
+A step that's too fast is a sign that the tracker has changed animals. But a tracker's positions also
+wobble, and between video frames that looks like speed. **Jitter (m)**, beside the top speed, allows
+for the wobble: raise it until only the real jumps are left.
+
+- **A step is too fast** only if its straight length is more than the top speed times its time, plus
+  the Jitter. The Jitter is added once, however long the step takes, and a step of exactly that length
+  isn't too fast. The red marks, a track's count of them, the button that goes to the next, and the
+  notice after an edit by hand all go by this.
+- **The Jitter** starts at 0 for each new table, and takes 0 to 100 m, to three decimals. A number
+  outside that is refused. Earlier saved work and study files open with 0.
+- **A change** is one step to undo, is saved, and goes in the study file. It never moves a point, or
+  changes a track, a ruling or a time at the water.
+- **Proposed joins and swaps get no allowance.** They keep to the top speed itself, whatever the Jitter.
+
 ## Waters and visits
 
 - **A study has 1 to 8 waters,** in her order. Each is a ring, or an outline of 3 to 50 corners that
