@@ -4,15 +4,33 @@ import ./recording { FrameRate, Point, Thousandths }
 // In meters a second.
 pub type TopSpeed = Thousandths where 0.001 <= it <= 1000, "Give a speed from 0.001 to 1,000."
 
+// How far a tracker's wobble may lengthen a step, in meters.
+pub type Jitter = Thousandths where 0 <= it <= 100, "Give from 0 to 100 meters."
+
 // Whether an animal could get from one point to a later one without passing the top speed.
 pub fn is_reachable(from: Point, to: Point, rate: FrameRate, top_speed: TopSpeed) -> Bool {
   claim never panics
   claim result == (from.frame < to.frame and keeps_to(from, to, rate, top_speed))
 
+  not is_leap(from, to, rate, top_speed, 0)
+}
+
+// Whether a step is too fast, even with the tracker's jitter allowed for. One that takes no time
+// is.
+pub fn is_leap(
+  from: Point,
+  to: Point,
+  rate: FrameRate,
+  top_speed: TopSpeed,
+  jitter: Jitter,
+) -> Bool {
+  claim never panics
+  claim result == (to.frame <= from.frame or overshoots(from, to, rate, top_speed, jitter))
+
   (dx, dy) = (i128(to.x - from.x), i128(to.y - from.y))
-  reach = i128(top_speed.units) * (to.frame - from.frame) * 1000
   per_frame = i128(rate.units)
-  from.frame < to.frame and (dx * dx + dy * dy) * (per_frame * per_frame) <= reach * reach
+  reach = i128(top_speed.units) * (to.frame - from.frame) * 1000 + per_frame * jitter.units
+  to.frame <= from.frame or (dx * dx + dy * dy) * (per_frame * per_frame) > reach * reach
 }
 
 // This is distance ≤ speed × frames ÷ rate, with both sides multiplied by the rate and squared.
@@ -20,6 +38,18 @@ pub fn is_reachable(from: Point, to: Point, rate: FrameRate, top_speed: TopSpeed
 spec fn keeps_to(from: Point, to: Point, rate: FrameRate, top_speed: TopSpeed) -> Bool {
   squared(to.x - from.x) * squared(rate.units) + squared(to.y - from.y) * squared(rate.units)
     <= squared(top_speed.units * (to.frame - from.frame) * 1000)
+}
+
+// This is distance > speed × frames ÷ rate + jitter, worked in the same way.
+spec fn overshoots(
+  from: Point,
+  to: Point,
+  rate: FrameRate,
+  top_speed: TopSpeed,
+  jitter: Jitter,
+) -> Bool {
+  (squared(to.x - from.x) + squared(to.y - from.y)) * squared(rate.units)
+    > squared(top_speed.units * (to.frame - from.frame) * 1000 + jitter.units * rate.units)
 }
 
 spec fn squared(n: Int) -> Int { n * n }
