@@ -4,6 +4,7 @@ import json { Json }
 import ./herd { Animal, Herd, Join }
 import ./proposals { Limits }
 import ./recording { FrameRate, Point, Recording }
+import ./speed { Jitter }
 import ./study { Study }
 import ./visits { Settings }
 import ./water { Ring }
@@ -24,6 +25,7 @@ pub data Work {
   water: Ring? = none,  // Earlier work has this, and no list of waters.
   waters: List<Water> = [],
   limits: Limits,
+  jitter: Jitter = 0,
   settings: Settings = Settings {},
   is_sample: Bool,
 }
@@ -44,6 +46,7 @@ pub fn work_of(study: Study) -> Work {
     forbidden: herd.forbidden,
     waters: study.waters.all,
     limits: study.limits,
+    jitter: study.jitter,
     settings: study.settings,
     is_sample: study.is_sample,
   }
@@ -60,7 +63,14 @@ pub fn restore(footage: Footage, work: Work) -> Study? {
   if recording.points != footage.points { return none }
   herd = try Herd.restore(recording, work.tracks, work.animals, work.confirmed, work.forbidden)
   waters = try waters_of(work)
-  Study { herd, waters, limits: work.limits, settings: work.settings, is_sample: work.is_sample }
+  Study {
+    herd,
+    waters,
+    limits: work.limits,
+    jitter: work.jitter,
+    settings: work.settings,
+    is_sample: work.is_sample,
+  }
 }
 
 fn waters_of(work: Work) -> Waters? {
@@ -82,6 +92,7 @@ pub spec fn is_made_of(study: Study, footage: Footage, work: Work) -> Bool {
     and has_waters_of(study.waters.all, work)
     and study.settings == work.settings
     and study.limits == work.limits
+    and study.jitter == work.jitter
     and study.is_sample == work.is_sample
 }
 

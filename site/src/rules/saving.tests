@@ -4,6 +4,7 @@ fn edited() -> Study {
   var study = Study(muddled_cross().recording.value)
   _ = study.herd.swap_tails(0, 1, 5)
   _ = study.herd.cut(1, 8)
+  study.jitter = 0.125
   study
 }
 

@@ -5,21 +5,25 @@ import ./paths { paths_of }
 import ./proposals { Limits, LongestGap }
 import ./recording { Recording, Thousandths }
 import ./sample
+import ./speed { Jitter }
 import ./visits { Settings }
 import ./water { Ring }
 import ./waters { Waters }
 
-// Only the sample has scenery to draw.
+// The jitter isn't among the limits, since proposals get no allowance for it. Only the sample has
+// scenery to draw.
 pub data Study {
   herd: Herd,
   waters: Waters,
   limits: Limits,
+  jitter: Jitter = 0,
   settings: Settings = Settings {},
   is_sample: Bool = false,
 }
 
 pub fn Study.new(take recording: Recording) -> Study {
   claim result.herd.recording.value == old recording
+  claim result.jitter == 0
 
   (ring, limits) = (water.guess(recording), first_limits(recording))
   var herd = Herd(Frozen.of(recording))

@@ -1,6 +1,7 @@
 import ./helpers { muddled_cross, walk }
 import ./herd { Animal, Join }
 import ./outline
+import ./speed { Jitter }
 import ./visits { Settings }
 import ./water { Ring }
 import ./waters { Water }
@@ -129,6 +130,23 @@ test "a file with a setting that she couldn't give is refused" {
       } else {
         expect read(file) fails Unreadable { .. }
       }
+    }
+  }
+}
+
+test "a file keeps any jitter that she can set, and an earlier one opens with none" (
+  jitter: Jitter,
+) {
+  expect read(write(Study { ..edited(), jitter })).jitter == jitter
+  expect read(first_version).jitter == 0
+}
+
+test "a file with a jitter that she couldn't set is refused" {
+  body = json.encode(contents_of(edited()))
+  expect read(sealed(body.replace(`"jitter":0.000`, `"jitter":100`))).jitter == 100
+  for meters in ["100.001", "-0.001"] {
+    expect read(sealed(body.replace(`"jitter":0.000`, "\"jitter\":{meters}"))) fails Unreadable {
+      ..,
     }
   }
 }
