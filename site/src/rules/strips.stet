@@ -2,10 +2,10 @@
 import ./herd { Herd, Track }
 import ./paths { Path }
 import ./recording { Frame, PointId, Recording, Span }
-import ./speed { TopSpeed, is_reachable }
+import ./speed { Jitter, TopSpeed, is_leap }
 
 // `pieces` are the stretches between gaps and confirmed joins. `leaps` are the frames that the
-// track reaches faster than the top speed, which is a sign of two animals in one track.
+// track reaches by a step that's too fast, which is a sign of two animals in one track.
 pub data Strip {
   key track: Track,
   points: Size,
@@ -14,7 +14,12 @@ pub data Strip {
   leaps: List<Frame>,
 }
 
-pub fn strips_of(herd: Herd, paths: Map<Track, Path>, top_speed: TopSpeed) -> Map<Track, Strip> {
+pub fn strips_of(
+  herd: Herd,
+  paths: Map<Track, Path>,
+  top_speed: TopSpeed,
+  jitter: Jitter,
+) -> Map<Track, Strip> {
   claim every track: Track { result.has(track) == paths.has(track) }
   claim every track, strip in result { strip.track == track and strip.points == paths[track].size }
 
@@ -27,7 +32,7 @@ pub fn strips_of(herd: Herd, paths: Map<Track, Path>, top_speed: TopSpeed) -> Ma
       points: path.size,
       span: recording.span_of(path),
       pieces: pieces_of(recording, path, joined),
-      leaps: leaps_of(recording, path, top_speed),
+      leaps: leaps_of(recording, path, top_speed, jitter),
     }
   }
 
@@ -50,11 +55,16 @@ fn pieces_of(recording: Recording, path: [PointId], joined: Set<PointId>) -> Lis
   pieces
 }
 
-fn leaps_of(recording: Recording, path: [PointId], top_speed: TopSpeed) -> List<Frame> {
+fn leaps_of(
+  recording: Recording,
+  path: [PointId],
+  top_speed: TopSpeed,
+  jitter: Jitter,
+) -> List<Frame> {
   var leaps = List<Frame>()
   for i in 1..path.size {
     (from, to) = (recording.points[path[i - 1]], recording.points[path[i]])
-    if not is_reachable(from, to, recording.rate, top_speed) { leaps.push(to.frame) }
+    if is_leap(from, to, recording.rate, top_speed, jitter) { leaps.push(to.frame) }
   }
 
   leaps

@@ -2,7 +2,7 @@ import ./helpers { herd_of, walk }
 import ./herd { Join }
 import ./paths { paths_of }
 
-fn strips(herd: Herd) -> List<Strip> { strips_of(herd, paths_of(herd), 2).values() }
+fn strips(herd: Herd) -> List<Strip> { strips_of(herd, paths_of(herd), 2, 0).values() }
 
 test "a strip breaks at a gap and at a confirmed join, and marks a leap" {
   var herd = herd_of([walk("a", 0, 5, 0.0, 0.0, dx: 2.0), walk("a", 8, 9, 16.1, 0.0)])

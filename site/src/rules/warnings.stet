@@ -1,6 +1,6 @@
 // What she has to be told after an edit by hand, which may go against a ruling or the top speed.
 import ./herd { Herd }
-import ./speed { TopSpeed, is_reachable }
+import ./speed { Jitter, TopSpeed, is_leap }
 
 pub fn count_withdrawn(before: Herd, after: Herd) -> Int {
   claim result
@@ -13,25 +13,27 @@ pub fn count_withdrawn(before: Herd, after: Herd) -> Int {
 }
 
 // An edit confirms each step that it makes, so the new steps are the newly confirmed joins.
-pub fn has_new_leap(before: Herd, after: Herd, top_speed: TopSpeed) -> Bool {
+pub fn has_new_leap(before: Herd, after: Herd, top_speed: TopSpeed, jitter: Jitter) -> Bool {
   claim result == any join in after.confirmed {
     not before.confirmed.has(join)
-      and not is_reachable(
+      and is_leap(
         after.point(join.from),
         after.point(join.to),
         after.recording.rate,
         top_speed,
+        jitter,
       )
   }
 
   earlier = Set.of(before.confirmed)
   after.confirmed.any(
     join => not earlier.has(join)
-      and not is_reachable(
+      and is_leap(
         after.point(join.from),
         after.point(join.to),
         after.recording.rate,
         top_speed,
+        jitter,
       )
   )
 }

@@ -66,7 +66,7 @@ pub fn rename(track: Track, name: Str) {
 // Her own edit may go against her earlier rulings or the top speed. It stands, but she's told.
 fn apply(take next: Herd, take notice: Text) {
   withdrawn = warnings.count_withdrawn(session.herd, next)
-  is_too_fast = warnings.has_new_leap(session.herd, next, session.limits.top_speed)
+  is_too_fast = warnings.has_new_leap(session.herd, next, session.limits.top_speed, session.jitter)
   playback.pause()
   session.commit_herd(next)
   if withdrawn > 0 {

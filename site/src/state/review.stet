@@ -188,6 +188,15 @@ pub fn set_top_speed(typed: F64) {
   session.commit(Study { ..session.current, limits: Limits { ..session.limits, top_speed } })
 }
 
+pub fn set_jitter(typed: F64) {
+  // The range is tested before rounding, which would take -0.0004 for 0.
+  if not (0.0 <= typed <= 100.0) {
+    return toasts.show("The Jitter has to be from 0 to 100 m.", kind: :warning)
+  }
+
+  session.commit(Study { ..session.current, jitter: thousandths(typed) })
+}
+
 pub fn set_longest_gap(typed: F64) {
   longest_gap = LongestGap.of(thousandths(typed))
     else return toasts.show("The longest gap has to be from 0.001 to 86,400.", kind: :warning)

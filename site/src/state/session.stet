@@ -15,8 +15,9 @@ pub var history = History<Study>.new(most_undo_steps)
 pub live herd = @current.herd
 pub live recording = @current.herd.recording
 pub live limits = @current.limits
+pub live jitter = @current.jitter
 pub live paths = paths_of(@herd)
-pub live strips = strips_of(@herd, @paths, @limits.top_speed)
+pub live strips = strips_of(@herd, @paths, @limits.top_speed, @jitter)
 pub live lanes = study.lanes(@herd).filter_map(track => @strips.get(track))
 pub live pile = @strips.values().filter(strip => not @herd.is_animal(strip.track))
 pub live pile_points = @pile.sum(strip => strip.points)

@@ -27,7 +27,10 @@ pub view Help() {
           </li>
         </ol>
         <p class="muted">
-          "In a lane, a thin line is a gap that has been bridged, a blue line is time at the water, and a red dot is a step that's faster than the top speed."
+          "In a lane, a thin line is a gap that has been bridged, a blue line is time at the water, and a red dot is a step that's too fast."
+        </p>
+        <p class="muted">
+          "A tracker's positions wobble, which looks like speed. Jitter, under Joins, allows for that: a step is too fast only if it's longer than the top speed allows, plus the Jitter. Proposals still keep to the top speed itself."
         </p>
         <p class="muted">
           "Your work is saved in this browser as you go, but only for one recording. To keep it, download the study from Results."

@@ -145,6 +145,14 @@ view LimitFields() {
       />
     </label>
     <label>
+      "Jitter (m)"
+      <input
+        inputmode="decimal"
+        value={to_float(session.jitter)}
+        on.change={review.set_jitter(value)}
+      />
+    </label>
+    <label>
       "Longest gap (s)"
       <input
         inputmode="decimal"

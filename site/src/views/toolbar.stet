@@ -118,7 +118,7 @@ view RenameDialog(track: Track, on.close) {
   </dialog.Dialog>
 }
 
-// Each press goes to the next step that's faster than the top speed, where a cut may be due.
+// Each press goes to the next step that's too fast, where a cut may be due.
 view Leaps(track: Track) {
   live leaps = session.strips.get(track)?.leaps else []
 
