@@ -1,6 +1,6 @@
 // The Jitter, and all that goes by it.
-import test_tabs { BrowserTab, css, open_tab }
-import ../page_helpers { latest_notice, open_with, set_field }
+import test_tabs { BrowserTab, css, open_tab, role }
+import ../page_helpers { entries, latest_notice, open_with, paste, set_field }
 import ../rules/helpers { walk }
 import ../rules/recording { Point }
 
@@ -106,4 +106,107 @@ test "a Jitter outside 0 to 100 is refused, and the old one stays" {
   expect tab.value("Jitter (m)") == "0"
   set_meters(tab, "0.4996")
   expect tab.value("Jitter (m)") == "0.5"
+}
+
+fn download(tab: BrowserTab, what: Str) -> List<u8> {
+  tab.click(role(:tab, "Results"))
+  tab.click("Download the {what}")
+  tab.click(css("[role=tab]", showing: "Joins"))
+  copy (tab.downloads().last() else panic("nothing was downloaded")).body
+}
+
+fn exports(tab: BrowserTab) -> List<List<u8>> {
+  ["paths", "times", "visits"].map(what => download(tab, what)).list()
+}
+
+test "the paths, the times and the visits are the same to the byte, whatever the Jitter" {
+  tab = open_slow(wobbly())
+  before = exports(tab)
+  expect before[2].utf8_lossy().lines()[1..] == ["Asha,Water 1,1,2,1,0,no"]
+  for typed in ["100", "-1", "100.001"] { set_meters(tab, typed) }
+  expect tab.value("Jitter (m)") == "100" and exports(tab) == before
+}
+
+// A study file has every point, track and ruling. This leaves off its checksum.
+fn study_text(tab: BrowserTab) -> Text { download(tab, "study").utf8_lossy().cut_last(',').0 }
+
+test "in a study with rulings, a new Jitter changes nothing else" {
+  set_time_limit(120s)
+  tab = open_tab("/")
+  for key in ["j", "y", "n", "escape"] { tab.press(key) }
+  expect tab.is_visible("1 forbidden join") and tab.is_visible("216 fragments")
+  (study, files, counts) = (study_text(tab), exports(tab), tab.texts(css(".count")))
+  set_meters(tab, "100")
+  expect study_text(tab) == study.replace(`"jitter":0.000`, `"jitter":100.000`)
+  expect exports(tab) == files and tab.texts(css(".count")) == counts
+}
+
+test "a join that only the Jitter would allow isn't proposed" {
+  tab = open_slow(walk("a", 0, 4, 0.0, 0.0, dx: 1.0) + walk("b", 6, 9, 6.1, 0.0, dx: 1.0))
+  set_meters(tab, "0.5")
+  expect entries(tab).is_empty()
+  set_field(tab, "Top speed (m/s)", "1.05")
+  expect entries(tab).size == 1
+}
+
+fn expect_opened_with(tab: BrowserTab, meters: Str, leaps: [Int]) {
+  expect tab.value("Jitter (m)") == meters
+  tab.click("Asha")
+  expect_leaps(tab, leaps)
+}
+
+fn open_file(tab: BrowserTab, file: Str) {
+  tab.click("Paste positions")
+  tab.paste("Positions", file)
+  tab.click("Open")
+}
+
+test "the Jitter outlasts a reload and a study file, but not a new table" {
+  tab = open_slow(wobbly())
+  set_meters(tab, "0.5")
+  tab.reload()
+  expect_opened_with(tab, "0.5", [5])
+
+  file = download(tab, "study")
+  tab.click("Paste positions")
+  tab.click("Start the sample afresh")
+  expect tab.value("Jitter (m)") == "0"
+  open_file(tab, file.utf8_lossy())
+  expect_opened_with(tab, "0.5", [5])
+
+  paste(tab, wobbly())
+  expect tab.value("Jitter (m)") == "0"
+}
+
+// The last version, which had no Jitter, wrote these for the wobbly table at a top speed of 1.
+const earlier_points = `"points":[{"frame":0,"x":0,"y":0,"fragment":"a"},{"frame":1,"x":1200,"y":0,"fragment":"a"},{"frame":2,"x":1200,"y":0,"fragment":"a"},{"frame":3,"x":2700,"y":0,"fragment":"a"},{"frame":4,"x":2700,"y":0,"fragment":"a"},{"frame":5,"x":4201,"y":0,"fragment":"a"}],"rate":1.000`
+const earlier_work = `"work":{"tracks":[0,0,0,0,0,0],"animals":[[0,{"number":0,"name":"Asha"}]],"confirmed":[],"forbidden":[],"waters":[{"name":"Water 1","shape":{"ring":{"x":1200,"y":0,"radius":525}}}],"limits":{"top_speed":1.000,"longest_gap":10.000},"settings":{"longest_break":0.000,"shortest_visit":0.000},"is_sample":false}`
+
+test "an earlier study file opens with a Jitter of 0, whatever the open study had" {
+  tab = open_tab("/")
+  set_meters(tab, "0.5")
+  open_file(
+    tab,
+    `{"mending_animal_tracks_study":{"footage":{`
+      + earlier_points
+      + `,"id":""},`
+      + earlier_work
+      + `},"crc32":2193027761}`,
+  )
+  expect_opened_with(tab, "0", [1, 3, 5])
+}
+
+test "earlier work in the browser opens with a Jitter of 0" {
+  tab = open_tab("/")
+  tab.store_file("study/work-a", "\{{earlier_work}\}".bytes)
+  tab.store_file("study/footage", (`{"footage":{` + earlier_points + `,"id":"-a"}}`).bytes)
+  tab.reload()
+  expect_opened_with(tab, "0", [1, 3, 5])
+}
+
+test "a Jitter that's set in one tab shows in another" {
+  first = open_slow(wobbly())
+  second = open_tab("/")
+  set_meters(first, "0.5")
+  expect_opened_with(second, "0.5", [5])
 }
