@@ -106,9 +106,10 @@ pub view Overhead() {
     // The toolbar would cover ground that she may need to click on.
     if outlining.draft is none { <toolbar.Toolbar/> }
     <p class="grid-note">"Grid: {wording.length(scenery.grid_meters)}"</p>
+    // `can_zoom_out` turns Show all on and off too, and one of the two always has somewhere to go.
     <Buttons
       can_zoom_in={@place.scale < camera.most_zoom}
-      can_zoom_out={@place != gestures.Placement {}}
+      can_zoom_out={true}
       on.zoom={if value == 0.0 { camera.show_all() } else { camera.zoom(value) }}
     />
   </div>

@@ -47,3 +47,17 @@ test "the map zooms about its middle, and stays under a dragging pointer" {
   after = tab.bounding_box(css(".body"))
   expect (after.x - before.x).round() == -100.0 and (after.y - before.y).round() == -40.0
 }
+
+test "Zoom out works in the opening view, goes as far as the wheel, and Show all comes back" {
+  tab = open_diagonal()
+  for _ in 0..2 {
+    tab.click("Zoom out")
+    expect marker(tab) == "translate(492 246)"
+  }
+
+  size = tab.bounding_box(css(".ring")).width
+  tab.click("Show all")
+  expect marker(tab) == "translate(584 292)"
+  for _ in 0..20 { tab.scroll_by(role(:img, "The herd from above"), 0.0, 500.0) }
+  expect tab.bounding_box(css(".ring")).width.is_near(size, 0.01)
+}
