@@ -26,6 +26,9 @@
 .coat-11 { --coat: light-dark(#5d7a0d, #b4dc4f) }
 .coat-12 { --coat: light-dark(#7c1e55, #e3a3c6) }
 
+/* On a phone the map has at least 240px and the lanes 100, and each has a line below it. */
+:root { --least-stage: 342px; --phone-stage: max(52dvh, var(--least-stage)) }
+
 .loading { margin-top: 40vh; text-align: center }
 
 /* Results has four times in a row, so the panel is wider for a recording whose times are long. */
@@ -99,10 +102,16 @@
 
 /* On a phone, the map stays in sight while the panels scroll under it. */
 @media (max-width: 760px) {
-  .app { grid-template: "top" auto "stage" 52dvh "side" auto / minmax(0, 1fr); height: auto }
+  .app { grid-template: "top" auto "stage" var(--phone-stage) "side" auto / minmax(0, 1fr); height: auto }
   .stage { position: sticky; top: 0; z-index: 5; border-bottom: 1px solid var(--border); background: var(--background) }
   .entries { flex: none; min-height: 0; max-height: 14rem }
 
   /* The map is too small to share, so notices go below the lanes. */
-  .toasts { --toasts-inset: auto auto 0 0; --room: calc(48dvh - 70px) }
+  .toasts { --toasts-inset: auto auto 0 0; --room: max(100dvh - var(--phone-stage) - 70px, 100px) }
+}
+
+/* On its side, a phone has no room for that, so the whole page scrolls. */
+@media (max-height: 500px) {
+  .app { min-height: calc(48px + var(--least-stage)) }
+  .stage { position: static }
 }

@@ -31,13 +31,14 @@ claim never uses Herd.restore except [saving.restore]
 claim never uses Herd.allow except [review.allow]
 
 // On a narrow screen the panels go below the lanes, which leaves those less room.
-fn first_layout() -> List<Pane> {
+fn first_lanes_height() -> Int {
   (width, height) = Window.size()
-  lanes_height = min(330, height * (if width <= 760 { 21 } else { 42 }) / 100)
-  [
-    Pane { label: "Map", least: 120 },
-    Pane { label: "Lanes", size: max(lanes_height, 100), least: 100 },
-  ]
+  (height * (if width <= 760 { 21 } else { 42 }) / 100).clamp(100, 330)
+}
+
+// Upright or on its side. style.css makes room for the map at the same sizes.
+fn is_phone() -> Bool {
+  Window.matches_media("(max-width: 760px), (max-height: 500px)")
 }
 
 view Page() {
@@ -55,8 +56,20 @@ view Page() {
 }
 
 view Editor() {
-  var layout = first_layout()
+  var lanes_height = first_lanes_height()
+  var is_on_phone = is_phone()
+  live layout: List<Pane> = [
+    Pane { label: "Map", least: if @is_on_phone { 240 } else { 120 } },
+    Pane { label: "Lanes", size: @lanes_height, least: 100 },
+  ]
   live latest_time = wording.time_of(session.recording, session.recording.last_frame())
+
+  task follow_window {
+    loop {
+      await Window.wait_for(["resize"])
+      @is_on_phone = is_phone()
+    }
+  }
 
   <div class="app" style.--time-length={@latest_time.size}>
     <top_bar.TopBar/>

@@ -83,9 +83,41 @@ test "the page fits a phone" {
   }
 }
 
+fn map_height(tab: BrowserTab) -> F64 { tab.bounding_box(css(".map")).height }
+
+test "on a phone the map is at least 240 px high, however the window came to that size" {
+  set_time_limit(120s)
+  for (width, height) in [(390, 800), (320, 568), (667, 375), (800, 360)] {
+    for was_wide in [false, true] {
+      tab = open_blank_tab(browser: "{width}-{was_wide}")
+      if was_wide { tab.resize(1280, 800) } else { tab.resize(width, height) }
+      tab.visit("/")
+      tab.resize(width, height)
+      expect map_height(tab) >= 240.0
+
+      // The lanes keep their room too, and the panels can still be reached.
+      (lanes, stage) = (tab.bounding_box(css(".timeline")), tab.bounding_box(css(".stage")))
+      expect lanes.height >= 100.0 and lanes.y + lanes.height <= stage.y + stage.height
+      tab.click(role(:tab, "Results"))
+      tab.click("Download the times")
+      expect tab.downloads().size == 1
+      tab.close()
+    }
+  }
+}
+
+test "the divider leaves the map 240 px on a phone, and 120 on a larger screen" {
+  tab = open_tab("/")
+  for (width, least) in [(1280, 120.0), (390, 240.0)] {
+    tab.resize(width, 800)
+    tab.press_in(css("[role=separator]"), "home")
+    expect map_height(tab) == least
+  }
+}
+
 test "notices keep off the lanes' names and the pile, however many there are" {
   set_time_limit(120s)
-  for (width, height) in [(1280, 800), (1024, 560), (360, 740)] {
+  for (width, height) in [(1280, 800), (1024, 560), (360, 740), (320, 568)] {
     tab = open_blank_tab(browser: "{width}")
     tab.resize(width, height)
     tab.visit("/")
