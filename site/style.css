@@ -98,7 +98,7 @@
   border-top: 1px solid var(--border);
 }
 
-.panel .fields label { font-size: 12.5px }
+.panel .fields label { min-width: min-content; font-size: 12.5px; white-space: nowrap }
 
 /* On a phone, the map stays in sight while the panels scroll under it. */
 @media (max-width: 760px) {

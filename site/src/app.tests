@@ -83,6 +83,16 @@ test "the page fits a phone" {
   }
 }
 
+test "the top speed, the Jitter and the longest gap stay in line in a narrow panel" {
+  tab = open_tab("/")
+  for width in [800, 320] {
+    tab.resize(width, 800)
+    [speed, jitter, gap] = tab.bounding_boxes(css(".fields input")) else panic("there are three")
+    expect speed.y == jitter.y and jitter.y == gap.y and gap.x + gap.width <= F64(width)
+    expect not tab.overflows_horizontally(css(".fields"))
+  }
+}
+
 fn map_height(tab: BrowserTab) -> F64 { tab.bounding_box(css(".map")).height }
 
 test "on a phone the map is at least 240 px high, however the window came to that size" {
