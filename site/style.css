@@ -75,8 +75,11 @@
 .times :is(td, th) { height: 32px; padding-block: 0; padding-inline: 10px 0; white-space: nowrap }
 .times :is(td, th):first-child { width: 100%; min-width: 5rem; max-width: 0; padding-inline: 0 }
 .times td:first-child, .times td .tag { white-space: normal; overflow-wrap: anywhere }
-.times th { padding-inline: 0 }
-.times .table-sort { margin-inline: 0; padding-inline: 0 }
+
+/* A heading's sort arrows sit against it, with the space on their other side. */
+.times th { padding-inline: 8px 0 }
+.times .table-sort { gap: 0; margin-inline: 0; padding-inline: 0 }
+.times .table-icon { width: 12px }
 
 .entries {
   flex: 1;

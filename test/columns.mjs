@@ -1,6 +1,6 @@
 #!/usr/bin/env node
 // No column of Results may be cut off in a window of 1280 by 800. A page test can't see that, since
-// its scroll bars take up no room.
+// its scroll bars take up no room. Nor may a heading's sort arrows seem to belong to its neighbor.
 import assert from "node:assert/strict";
 import { startBrowser } from "./chromium.mjs";
 
@@ -20,7 +20,7 @@ const open = (text) => `
   await fill("Name of the water", "The long trough by the north-east gate");
   click("Results"); await shows("At water"); await fill("Shortest visit", "86400")`;
 
-// The headings and cells whose words don't all show.
+// The headings and cells whose words don't all show, and the arrows that are too near another heading.
 const cutOff = `
   const box = document.querySelector(".times");
   const { left } = box.getBoundingClientRect();
@@ -39,6 +39,16 @@ const cutOff = `
   };
   const cut = [...box.querySelectorAll("th, td")].filter((cell) => !isWhole(cell)).map((cell) => cell.textContent);
   if (box.scrollWidth > box.clientWidth) cut.push("the table scrolls sideways");
+  const apart = (a, b) => {
+    const [first, second] = [a, b].map((it) => it.getBoundingClientRect());
+    return Math.max(first.left - second.right, second.left - first.right);
+  };
+  const sorters = [...box.querySelectorAll("th button")];
+  for (const sorter of sorters) {
+    const arrows = sorter.querySelector("svg");
+    const own = apart(arrows, sorter.querySelector("span"));
+    if (sorters.some((other) => other !== sorter && apart(arrows, other) < own + 6)) cut.push("the arrows of " + sorter.textContent);
+  }
   return [...new Set(cut)].join(", ")`;
 
 const browser = await startBrowser();
