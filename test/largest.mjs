@@ -73,6 +73,14 @@ Object.assign(watering, {
     if (times === 0 || times !== visits) throw new Error(times + " ms, but visits of " + visits)`,
 });
 
+// At 25 frames a second, each step is 0.04 m and is allowed 0.02, or three times those over a gap.
+const jittering = {
+  "make every step too fast": `
+    click("Joins"); await shows("Jitter (m)"); click("Chiku");
+    await fill("Top speed", "0.5"); await shows("9,999 steps too fast")`,
+  "set the Jitter": `await fill("Jitter", "0.03"); await shows("249 steps too fast")`,
+};
+
 const roundTrip = {
   "download the study": `window.study = await download("study")`,
   "replace it": `
@@ -92,7 +100,7 @@ const digest = `
 
 const browser = await startBrowser(table());
 const run = await browser.openTab();
-for (const [name, steps] of Object.entries({ ...stages, ...watering })) await run(name, steps);
+for (const [name, steps] of Object.entries({ ...stages, ...watering, ...jittering })) await run(name, steps);
 
 const before = await run("download everything", digest);
 for (const [name, steps] of Object.entries(roundTrip)) await run(name, steps);
