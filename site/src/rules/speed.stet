@@ -27,6 +27,12 @@ pub fn is_leap(
   claim never panics
   claim result == (to.frame <= from.frame or overshoots(from, to, rate, top_speed, jitter))
 
+  // Wobble alone is never marked, however low the top speed and however quick the frames.
+  claim if from.frame < to.frame
+      and squared(to.x - from.x) + squared(to.y - from.y) <= squared(jitter.units) {
+    not result
+  }
+
   (dx, dy) = (i128(to.x - from.x), i128(to.y - from.y))
   per_frame = i128(rate.units)
   reach = i128(top_speed.units) * (to.frame - from.frame) * 1000 + per_frame * jitter.units
@@ -50,6 +56,31 @@ spec fn overshoots(
 ) -> Bool {
   (squared(to.x - from.x) + squared(to.y - from.y)) * squared(rate.units)
     > squared(top_speed.units * (to.frame - from.frame) * 1000 + jitter.units * rate.units)
+}
+
+// More jitter never marks a step that less would pass, and a join that may be proposed isn't
+// marked.
+pub proof fn only_forgives(
+  from: Point,
+  to: Point,
+  rate: FrameRate,
+  top_speed: TopSpeed,
+  less: Jitter,
+  more: Jitter,
+) {
+  require less <= more
+  claim if is_leap(from, to, rate, top_speed, more) { is_leap(from, to, rate, top_speed, less) }
+  claim if is_reachable(from, to, rate, top_speed) { not is_leap(from, to, rate, top_speed, more) }
+  claim is_leap(from, to, rate, top_speed, 0) == not is_reachable(from, to, rate, top_speed)
+
+  if to.frame <= from.frame { return }
+  reach = top_speed.units * (to.frame - from.frame) * 1000
+  squares_grow(reach + less.units * rate.units, reach + more.units * rate.units)
+}
+
+proof fn squares_grow(small: Int, large: Int) {
+  require 0 <= small <= large
+  claim squared(small) <= squared(large)
 }
 
 spec fn squared(n: Int) -> Int { n * n }

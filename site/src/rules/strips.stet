@@ -22,6 +22,9 @@ pub fn strips_of(
 ) -> Map<Track, Strip> {
   claim every track: Track { result.has(track) == paths.has(track) }
   claim every track, strip in result { strip.track == track and strip.points == paths[track].size }
+  claim every track, strip in result {
+    strip.leaps == leaps_of(herd.recording, paths[track], top_speed, jitter)
+  }
 
   joined = Set.of(herd.confirmed.map(join => join.to))
   recording = herd.recording
@@ -61,6 +64,20 @@ fn leaps_of(
   top_speed: TopSpeed,
   jitter: Jitter,
 ) -> List<Frame> {
+  // Every step that's too fast is marked, and no other.
+  claim result
+    == range_list(1, path.size)
+      .filter(
+        i => is_leap(
+          recording.points[path[i - 1]],
+          recording.points[path[i]],
+          recording.rate,
+          top_speed,
+          jitter,
+        )
+      )
+      .map(i => recording.points[path[i]].frame)
+
   var leaps = List<Frame>()
   for i in 1..path.size {
     (from, to) = (recording.points[path[i - 1]], recording.points[path[i]])
