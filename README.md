@@ -24,7 +24,8 @@ The page opens on a simulated herd of zebra, in 225 fragments. Press `?` for hel
 3. **Crossings.** The page lists the places where two tracks would run more smoothly with their
    tails swapped.
 4. **By hand.** Scrub the lanes, pick a track, and cut it, swap its tail or join it to another. A
-   fragment can also be dragged from the pile onto a lane. The last 100 steps can be undone.
+   fragment can also be dragged from the pile onto a lane. The last 100 steps can be undone. A red mark
+   is a step that's too fast. If the tracker's wobble gives too many, set the Jitter, under Joins.
 5. **Waters.** Drag the ring onto the water, or make it an outline: click along the shore, or type or
    paste x,y lines. Add more waters, and drag them into order.
 6. **Results.** Set the Longest break and the Shortest visit, and read the times for all waters or
@@ -84,6 +85,11 @@ which on this page ends that one edit.
 - **A proposed join keeps to the top speed,** on a straight line, in exact whole numbers. So do both
   joins of a proposed swap. A proposed join also keeps to the longest gap. That the page passes these
   rules the limits that she set is only tested.
+- **A track's list of steps too fast has just those that pass the top speed plus the Jitter,** in exact
+  whole numbers, and the warning after her edit goes by the same rule. A step no longer than the Jitter
+  is never too fast. Raising the Jitter never adds one, and at 0 the rule is the top speed alone. A new
+  table starts at 0. Passing the rule her Jitter, drawing the marks and the notice, and refusing a
+  number outside the range are only tested.
 - **A frame rate fits a table's times** just if it changes the time between no two rows by more than
   the allowance, which is 0.011 s plus 0.1% of that time. Reading the times, putting each in its
   nearest frame, and refusing a table that doesn't fit are only tested.
@@ -96,9 +102,9 @@ which on this page ends that one edit.
   cuts, and a swap or a join confirms the steps that it makes. Naming an animal, or sending it to the
   pile, changes no track, no confirmed or forbidden join, and no other animal.
 - **Saved work comes back as it was,** with the same points, tracks, animals, rulings, waters,
-  limits and settings, and is never refused if it's whole. Its JSON reads back as it was written. That
-  the page saves each change, that the browser keeps it, and that earlier work opens with the same
-  times, are only tested.
+  limits, Jitter and settings, and is never refused if it's whole. Its JSON reads back as it was written.
+  That the page saves each change, that the browser keeps it, and that earlier work opens with the same
+  times and a Jitter of 0, are only tested.
 - **A study file opens as the study that was downloaded,** if it has no more points and fragments than
   a table may. No file can put an animal in two places, leave a point without a track, or go against
   a ruling, which is checked whenever one is read. That damage is caught, and that the page downloads
@@ -130,23 +136,26 @@ at most one in a hundred of those is wrong. It hasn't been tried on a real track
 The proofs about speed and time take the frames and the frame rate as given.
 
 Everything that the page shows, and its gestures, keys and Undo, are only tested. So is that changing
-the waters or the settings changes no track, ruling or proposal. After every event in a page test,
-each listed proposal is held to her top speed, each join to her longest gap, and the lanes and the
-pile have to hold every point once. The scripts in test/ run the built site, and need node and
-Chromium. One takes the largest table through it, with 8 outlines, and out to a study file and back.
-Another has the browser refuse its storage, and the third checks that no column of Results is cut off
-at 1280 by 800.
+the waters, the settings or the Jitter changes no track, ruling or proposal, and that the Jitter
+changes no point or time at the water. After every event in a page test, each listed proposal is held
+to her top speed, each join to her longest gap, and the lanes and the pile have to hold every point
+once. The scripts in test/ run the built site, and need node and Chromium. One takes the largest table
+through it, with 8 outlines, and out to a study file and back. Another has the browser refuse its
+storage, and the third checks that no column of Results is cut off at 1280 by 800, and that each sort
+arrow is nearest its own heading.
 
 ## Limits
 
 - **A table** may have 200,000 points in 5,000 fragments. At that size, with 20 animals, an edit takes
   about a second, and accepting every join at once 8 to 15. With 5,000 tracks in a frame, opening
   takes about 4 s and an edit about 2. Cutting one animal that has 66,000 runs takes 5. The study file
-  is about 12 MB.
+  is about 12 MB. Changing the Jitter takes about 0.3 s.
+- **Only a track's first 200 red marks are drawn.** Its count and its button cover them all.
 - **With 8 outlines of 50 corners** on that table, a change to the waters, or each move of a drag, takes
   up to 0.6 s. Saving an outline has taken 2.5 s when they were all thousands of kilometers across.
 - **In a window narrower than 1280,** Results may scroll sideways.
-- **A tab that still has the earlier page** can't read work that this one saves, and should be reloaded.
+- **A tab that still has the earlier page** should be reloaded. One from before the Jitter sets it back
+  to 0 at its next edit, and one from before the waters can't read work that this one saves.
 - **If two tabs save at the same moment,** the later one wins, and the earlier edit is lost.
 - **If saved work is damaged,** she's warned, and her next edit replaces it.
 - **A column that's written wholly like 1,002** is read as decimals.
@@ -168,7 +177,12 @@ at 1280 by 800.
   visits may not add up to its total in the last digit.
 - **Corners** are rounded to a millimeter, and may have a tab in place of the comma. Two in one place
   count as the outline touching itself. While a drag would be refused, the outline is red.
-- **Notices** go over the foot of the map, or below the lanes on a phone.
+- **A Jitter** with more than three decimals is rounded, if it's within 0 to 100 as typed.
+- **Notices** go over the foot of the map, or at the foot of the window on a phone.
+- **On a phone the map is at least 240 px high.** That's any window up to 760 wide or 500 high. In one
+  that low, the map scrolls away with the page, so that it doesn't cover the panels.
+- **Zoom out** goes to half the opening size, as the wheel does. It and Show all are always on, since
+  Stet's zoom buttons have one switch for the two.
 - **In a crowd, a name with no room is left off the map,** and shows on hover. The waters' names go first,
   and then those of the picked track, the open proposal, the other animals and the pile.
 - **Gaps in an exported path** are filled along a straight line, and those rows are marked `filled`.
@@ -191,9 +205,9 @@ at 1280 by 800.
 - **One recording is kept at a time.** Pasting another, or opening a study file, can be undone until
   the page is reloaded. The dialog offers the study first, unless it's the sample and is untouched.
 - **A study file** is JSON with a checksum, so one that's been edited or reformatted is refused as
-  damaged. It has the points, rate, tracks, names, rulings, waters, limits and settings, but no Undo.
-  Animals' names that differ only in case still open, as in saved work, since an earlier version let
-  her give them. Waters' names that do are refused.
+  damaged. It has the points, rate, tracks, names, rulings, waters, limits, Jitter and settings, but
+  no Undo. Animals' names that differ only in case still open, as in saved work, since an earlier
+  version let her give them. Waters' names that do are refused.
 - **Saved work that can't be read** is reported. If the browser won't open it, nothing is saved until
   it does.
 - **Tabs share the work.** If one pastes just as another edits the old recording, the paste wins. Undo
