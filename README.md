@@ -71,78 +71,83 @@ for the wobble: raise it until only the real jumps are left.
 
 ## The rules
 
-These are proved for every input, in site/src/rules. A proof says nothing about a call that panics,
-which on this page ends that one edit.
+### Proved
 
-- **No animal is in two places in one frame.** That holds for every edit, for the pile's fragments
-  too, and for work that's read back from storage. A join by hand is checked against it on every
-  call, and two tracks are refused only if they share a frame. No two animals share a name, which is
-  what tells them apart in the exported files. Refusing one that differs only in case is only tested.
-- **Every observed point belongs to exactly one animal, or to the pile.** No edit adds, drops or
-  moves a point. A cut, swap or join, whether it's hers or a proposal's, changes just the tracks that
-  it names. Each point is in exactly one of the paths that the page draws from. Reading the points
-  from a table, drawing them and writing them to a file are only tested.
-- **A proposed join keeps to the top speed,** on a straight line, in exact whole numbers. So do both
-  joins of a proposed swap. A proposed join also keeps to the longest gap. That the page passes these
-  rules the limits that she set is only tested.
-- **A track's list of steps too fast has just those that pass the top speed plus the Jitter,** in exact
-  whole numbers, and the warning after her edit goes by the same rule. A step no longer than the Jitter
-  is never too fast. Raising the Jitter never adds one, and at 0 the rule is the top speed alone. A new
-  table starts at 0. Passing the rule her Jitter, drawing the marks and the notice, and refusing a
-  number outside the range are only tested.
-- **A frame rate fits a table's times** just if it changes the time between no two rows by more than
-  the allowance, which is 0.011 s plus 0.1% of that time. Reading the times, putting each in its
-  nearest frame, and refusing a table that doesn't fit are only tested.
-- **A proposal never overrides a ruling.** The ends of a confirmed join are always on one track, and
-  those of a forbidden join never are, even by way of a third fragment. A proposed join runs only
-  from the end of one track to the start of another, and never makes one animal of two. Each proposal
-  is checked again as it's taken, and is refused only if it no longer passes. Taking it confirms the
-  joins that it makes, and adds or loses no other ruling.
+These are proved for every input, of the code in site/src/rules. A proof says nothing about a call
+that panics, which on this page ends that one edit. The next section says where the proofs stop.
+
+- **No animal is in two places in one frame,** and nor is a fragment in the pile. That holds after
+  every edit, and for work that's read back. A join by hand is checked on every call, and is refused
+  only if the two tracks share a frame. No two animals have exactly the same name.
+- **Every point in a study belongs to exactly one animal, or to the pile.** No edit adds, drops or moves
+  a point. A cut, swap or join changes only the tracks that it's given.
+- **A proposed join keeps to the top speed and the Longest gap.** Both joins of a proposed swap keep to
+  the top speed. Speed is measured on a straight line, with no rounding.
+- **A track lists just the steps that are too fast:** those longer than the top speed times their time,
+  plus the Jitter. The warning after her edit goes by the same rule. A step no longer than the Jitter
+  is never too fast, and raising the Jitter never adds one. A new table's Jitter is 0, and then the top
+  speed alone decides.
+- **A proposal never overrides a ruling,** which is a join that she has confirmed or forbidden. A
+  confirmed join's ends are always on one track. A forbidden one's never are, even by way of a third
+  fragment. A proposed join runs from the end of one track to the start of another, and never makes
+  one animal of two.
+- **Taking a proposal confirms its joins, and changes no other ruling.** It's checked again as it's
+  taken, for all but the Longest gap, and is refused only if it no longer passes.
 - **Her own edit withdraws only the rulings that it goes against.** A cut forbids the step that it
   cuts, and a swap or a join confirms the steps that it makes. Naming an animal, or sending it to the
-  pile, changes no track, no confirmed or forbidden join, and no other animal.
-- **Saved work comes back as it was,** with the same points, tracks, animals, rulings, waters,
-  limits, Jitter and settings, and is never refused if it's whole. Its JSON reads back as it was written.
-  That the page saves each change, that the browser keeps it, and that earlier work opens with the same
-  times and a Jitter of 0, are only tested.
-- **A study file opens as the study that was downloaded,** if it has no more points and fragments than
-  a table may. No file can put an animal in two places, leave a point without a track, or go against
-  a ruling, which is checked whenever one is read. That damage is caught, and that the page downloads
-  the open study and opens the one in the file, are only tested.
-- **Every study's waters keep their rules,** whether she made them or they were read back: 1 to 8, no
-  name blank or shared, and each outline with 3 to 50 corners, not all on one line, whose edges meet
-  only their neighbors. That's checked at each change, and waters that keep the rules are never
-  refused. That this rules out every outline that touches itself is only tested, against a slow model.
-  So are reading x,y lines, and that adding, renaming, moving or removing does just what she asked.
-- **A sighting is at the first water that has it, and no other,** in exact whole numbers. An outline has
-  it if it's on an edge, or if a ray from it crosses an odd number of edges.
+  pile, changes no track, no ruling and no other animal.
+- **A frame rate fits the times that were read** just if it changes the time between no two rows by
+  more than the allowance, which is 0.011 s plus 0.1% of that time.
+- **Saved work that's whole comes back as it was,** with the same points, tracks, animals, rulings,
+  waters, limits, Jitter and settings. So does a study file, if it has no more points and fragments
+  than a table may. Each is checked as it's read, so none can put an animal in two places, leave a
+  point without a track, or go against a ruling.
+- **A study has 1 to 8 waters, and no name is blank or shared.** Each outline has 3 to 50 corners, not
+  all on one line, and each edge meets only its two neighbors. That's checked at each change and each
+  reading, and waters that keep these rules are never refused.
+- **A sighting is at the first water that it's inside or on the edge of,** to the millimeter.
 - **No moment of an animal's is in two visits, and its visits add up to its time at the water.** That,
-  its passing time and its left-out time add up to all of its steps with both ends at one water. A
-  gap over the longest gap is never part of a visit, and no animal gets more than it was tracked for.
-  This holds for all waters and for any one. The sums are in frames, before any rounding.
-- **Runs are joined, left out as passing, and called cut short just as the rules above say.**
-- **Each animal has one row of results, with its own times and number of visits.** They're its frames
-  divided by the frame rate, and so is the time left in the pile, which keeps passing time. Finding
-  the usual step between sightings, which decides what's a gap, is only tested. So are the list of
-  visits, the blue line, passing these rules her waters and her settings, rounding the times, showing
-  them and writing them to a file.
+  its passing time and its left-out time add up to all of its steps with both ends at one water. No
+  animal gets more time than it was tracked for. This holds for all waters and for any one. The sums
+  are in frames, before any rounding.
+- **A gap over the Longest gap is never part of a visit.** But a step is a gap only if it's over one and
+  a half times the table's usual step. Where sightings are usually a minute apart, a step of 80 s
+  counts, whatever the Longest gap.
+- **Runs are joined, left out as passing, and called cut short just as "Waters and visits" says.**
+- **Each animal has one row of results, with its own times and number of visits.** Each time is a
+  number of frames divided by the frame rate. So is the pile's, which includes passing time.
 
-The compiler also checks that the page can cut, swap or join only through her edits by hand, or
-through the two functions that check a proposal, and that answering a proposal uses only the latter.
+The compiler also checks that the page cuts, swaps and joins only through her edits by hand, or through
+the two functions that check a proposal. Answering a proposal joins or swaps only through those two.
 
-It isn't proved that the page proposes anything, or that what it proposes is right. That's tested on
-hand-made cases and on simulated herds, where over three quarters of the joins are called clear, and
-at most one in a hundred of those is wrong. It hasn't been tried on a real tracker's output.
-The proofs about speed and time take the frames and the frame rate as given.
+### Only tested
 
-Everything that the page shows, and its gestures, keys and Undo, are only tested. So is that changing
-the waters, the settings or the Jitter changes no track, ruling or proposal, and that the Jitter
-changes no point or time at the water. After every event in a page test, each listed proposal is held
-to her top speed, each join to her longest gap, and the lanes and the pile have to hold every point
-once. The scripts in test/ run the built site, and need node and Chromium. One takes the largest table
-through it, with 8 outlines, and out to a study file and back. Another has the browser refuse its
-storage, and the third checks that no column of Results is cut off at 1280 by 800, and that each sort
-arrow is nearest its own heading.
+- **Reading a table.** The proofs start from the points, the frames and the rate. They don't show that
+  every row became a point, that the right columns were found, or that a table whose times don't fit
+  is refused. Times are found only under `time`, `seconds`, `t` or `time_s`, with any unit in
+  parentheses. Beside frames, a column such as `time_ms` isn't held to the rate.
+- **Finding the table's usual step,** which decides what's a gap.
+- **That the page gives each rule what she chose:** her tracks, limits, Jitter, waters and settings.
+- **All that the page shows or writes to a CSV file,** such as the red marks, the notices, the blue line,
+  the list of visits and the rounding of times. So are its gestures, keys and Undo.
+- **That the page proposes anything, or that what it proposes is right.** That's tested on hand-made
+  cases and on simulated herds, where over three quarters of the joins are called clear, and at most
+  one in a hundred of those is wrong. It hasn't been tried on a real tracker's output.
+- **Keeping the work:** that each change is saved, that the browser keeps it, and that the page downloads
+  the open study and opens the one in the file. So are catching damage, judging that a file is small
+  enough, and that earlier work opens with the same times and a Jitter of 0.
+- **Changing the waters:** reading x,y lines, and that adding, renaming, moving or removing does just
+  what she asked. That the rule for edges refuses every outline that touches itself is tested against
+  a slow model.
+- **That the waters, the settings and the Jitter change no track, ruling or proposal,** and that the
+  Jitter changes no point or time at the water.
+- **Refusing a number that's out of range,** or an animal's name that differs from another only in case.
+
+After every event in a page test, each listed proposal is held to her top speed, each join to her
+Longest gap, and the lanes and the pile have to hold every point once. The scripts in test/ run the
+built site, and need node and Chromium. One takes the largest table through it, with 8 outlines, and
+out to a study file and back. Another has the browser refuse its storage. The third checks that no
+column of Results is cut off at 1280 by 800, and that each sort arrow is nearest its own heading.
 
 ## Limits
 
