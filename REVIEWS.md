@@ -90,3 +90,100 @@ README.md names the first two as deliberate.
   couldn't match. Such points are strung into one track, which can become an animal.
 
 A column written wholly like 1,002 is still read as decimals, as the owner has already accepted.
+
+## 2027-01-09, a second review, at 5b85fee
+
+Three more bugs, none of them in a proved rule. Each was seen in the built site, in Chromium at 1280
+by 800. The code is as the first review found it, and I didn't try its four bugs again.
+
+### What I tried
+
+- Recordings of other shapes: a herd that mostly stands, sightings in bursts, and a month of them.
+- The page's own paths file, pasted back at several stages of the work, and 14 more odd tables.
+- 20,000 random clicks, keys, drags and touches, on a desktop and a phone, with keys pressed in the
+  middle of a drag. Nothing panicked. At 79 reloads, the study and the times came back the same, and
+  no animal was in two places.
+- 909 sightings at or near the edges of rings and outlines, from meters to thousands of kilometers
+  across. Each was at the water just when exact arithmetic says so.
+- Keeping the work: closing the tab straight after opening the largest table, going Back to the page,
+  a frozen tab, and the site's data cleared while the page is open. No work was lost.
+- Space and a held Enter after an answer, decimal commas in the fields, and a field left half typed.
+
+### Bugs, worst first
+
+**1. If the herd goes on to stand for half an hour, plain joins and muddles in its walk aren't proposed,
+and the page says that there are none.**
+
+- Input: this table, at 1 frame a second, with the top speed set to 3. Six animals walk straight, 5 m
+  apart, for 30 s, and each is lost twice for one frame. Then they stand, with 2 cm of wobble.
+
+      import random
+      random.seed(1); stand = 1800
+      print("frame,id,x,y")
+      for a in range(6):
+          x = 0
+          for f in range(30 + stand):
+              if f < 30: x += random.uniform(1.0, 1.4)
+              if f not in (9, 19):
+                  print(f"{f},{a}-{min(f // 10, 2)},{x + random.gauss(0, .02):.2f},{5 * a + random.gauss(0, .02):.2f}")
+
+- Right: 12 joins. Each is a gap of 2 s at 1.1 to 1.4 m/s, on the same heading, with no other animal
+  near. SPEC.md says that "the page proposes joins from speed and heading", and with `stand = 600` it
+  lists all 12 as Clear.
+- Seen: 4 joins, all Long shots. With those taken, 8 fragments are left, and the page says "Nothing in
+  the pile fits within the limits below. It may be birds or shadows". All 8 are within her limits. A top
+  speed of 1,000 and a Longest gap of 600 list only 5 of the 12.
+- Crossings go the same way. Add u and v in frames 0 to 19, with x = 1.2 × frame. Let u's y be
+  50.2 - 0.6 × |frame - 10|, and v's be 100 less that, so that they seem to bounce off each other. With
+  `stand = 600` that's listed as Muddled. With 1800 the page says "No crossings in doubt".
+
+**2. Downloading the paths crashes the tab, if the sightings come in bursts.**
+
+- Input: this table, at 1 frame a second. It's 10 animals, seen for 5 s in every 15 minutes for two
+  weeks, as by a collar or a camera on a timer. Open it, and press Paths under Results.
+
+      import math
+      print("time,id,x,y")
+      for burst in range(14 * 96):
+          for t in range(900 * burst, 900 * burst + 5):
+              for a in range(10): print(f"{t},{a},{100 * a + 30 * math.sin(t / 500):.2f},{30 * math.cos(t / 500):.2f}")
+
+- Right: the file, or a message that says why not. It has 67,200 points, a third of the limit, and
+  opens in about a second. The paths are the result that SPEC.md asks for.
+- Seen: the page froze for 54 s, and then the tab crashed, with no file. Video does it too: 10 animals
+  in 5 frames of every 750, at 25 frames a second for a day, crashed it after 61 s. One week of the
+  table above is 0.7 MB, and gave a file of 303 MB in 17 s.
+
+**3. A paths file that's pasted back can be refused, or give one animal another's name.**
+
+- Input: on the untouched sample, download the paths, and drop that file in at 5 frames a second.
+- Right: it opens, with its 225 fragments. README.md speaks of pasting the file back, an earlier ticket
+  says that it "still pastes back", and the file names each pile point's fragment.
+- Seen: "There are 5,251 fragments, and the page can take 5,000." After accepting the clear joins it
+  opens, but the pile's 34 fragments come back as 3,865 lone points. README.md does say that a point with
+  a blank id becomes a fragment of its own, but here it's the page that left them blank.
+- Input: open this at 1 frame a second, send Asha to the pile, download the paths, and paste them back.
+
+      frame,id,x,y
+      0,a,0,0
+      0,b,0,10
+      0,c,0,20
+      1,a,1,0
+      1,b,1,10
+      1,c,1,20
+
+- Right: the file's Bahati, at y = 10, is still Bahati, or at least no other animal is.
+- Seen: the file's Bahati is now Asha, its Chiku is now Bahati, and Chiku is one point from the pile.
+  Nothing says so, and the next files that she downloads have those names.
+
+### For the owner to decide
+
+- **Should Ctrl+Z take back a corner while she's clicking out an outline?** On the sample, I accepted
+  the 183 clear joins, clicked four corners and pressed it. The corners stayed, and the joins were
+  undone with no notice. Saving the outline then emptied Redo. Answers given by hand would be lost so.
+- **Should the paths file fill gaps that are over the Longest gap?** README.md says that it fills up to
+  1,000 sightings. In bug 2's table the Longest gap is 10 s, and over 99% of the file's rows are filled.
+- **Is 6 s an edit acceptable with a long Longest gap?** On the largest table, forbidding a join took
+  0.4 s with a Longest gap of 10, and 5.9 s with 600. A cut took as long. README.md says about a second.
+- **Should a ring's numbers be refused with a reason, as the others are?** A radius of 0 or -2 is put
+  back with no message, and a center of 99,999,999 becomes 10,000,000.
