@@ -234,3 +234,12 @@ test "beside frames, times in milliseconds, minutes or hours have to fit the rat
 
   expect not is_mistimed("frame,Time (ticks),id,x,y\n0,0,a,0,0\n1,7,a,0,0", 25)
 }
+
+test "with no frames, a time is read only if it's in seconds, however its unit is written" {
+  expect points("Time [s],id,x,y\n2,a,0,0") == ["20 a 0 0"]
+  expect complaint("time_ms,id,x,y\n2000,a,0,0")
+    == "Times have to be in seconds, and the column “time_ms” has another unit."
+  for other in ["time_ms", "Time [s]"] {
+    expect points("{other},time,id,x,y\n7000,2,a,0,0") == ["20 a 0 0"]
+  }
+}

@@ -1,6 +1,6 @@
 import crc
 import test_tabs { BrowserTab, TestFile, css, open_tab, role }
-import ../page_helpers { entries, lane_names, open_with, set_field, table_of }
+import ../page_helpers { entries, lane_names, open_with, rows_of, set_field, set_ring, table_of }
 import ../rules/helpers { walk }
 
 with test_tabs
@@ -270,4 +270,54 @@ test "a study file that's cut off, or has an animal in two places, changes nothi
   expect everything(tab) == (shown, files)
   tab.reload()
   expect everything(tab) == (shown, files)
+}
+
+// Asha stands at (0, 0) for a minute. `cells` gives each second's cells, up to the id.
+fn paste_minute(tab: BrowserTab, headings: Str, cells: fn(Int) -> Text) {
+  rows = List.filled_by(61, i => "{cells(i)},a,0,0")
+  tab.type("Positions", "")
+  tab.paste("Positions", "{headings},id,x,y\n{rows.join("\n")}")
+}
+
+fn expect_only_opens_at_one_frame_a_second(tab: BrowserTab) {
+  tab.type("Frames a second", "25")
+  expect tab.is_disabled("Open") and tab.count(css(".alert")) == 1
+  expect tab.texts(css(".alert.danger"))[0].starts_with("This frame rate changes the table's times")
+  tab.type("Frames a second", "1")
+  expect tab.texts(css(".alert")) == ["61 points in 1 fragment, over 1:00.0 and 0 mm by 0 mm."]
+}
+
+test "a minute at the water stays a minute, however the heading gives its unit" {
+  set_time_limit(120s)
+  tab = open_tab("/")
+  for (heading, each_second) in [
+    ("time_ms", 1000), ("Time [ms]", 1000), ("Time ms", 1000), ("Time [s]", 1), ("time_sec", 1),
+  ] {
+    tab.click("Paste positions")
+    paste_minute(tab, "frame,{heading}", i => "{i},{each_second * i}")
+    expect_only_opens_at_one_frame_a_second(tab)
+    tab.click("Open")
+    set_ring(tab, "0", "0", "5")
+    expect rows_of(tab, "times") == ["Asha,60,0,60,0,1,0"]
+  }
+}
+
+test "before she opens a table, she's told which times the rate wasn't checked against" {
+  tab = open_tab("/")
+  tab.click("Paste positions")
+  for heading in ["timestamp", "time (ticks)"] {
+    paste_minute(tab, "frame,{heading}", i => "{i},{1000 * i}")
+    expect tab.is_enabled("Open")
+    expect tab.texts(css(".alert")) == [
+      "61 points in 1 fragment, over 0:02.4 and 0 mm by 0 mm.",
+      "The frame rate wasn't checked against the column “{heading}”. Make sure that it's the recording's rate.",
+    ]
+  }
+
+  paste_minute(tab, "frame,timestamp,Local time", i => "{i},{1000 * i},06:00")
+  expect tab.texts(css(".alert.warning"))[0].contains("the columns “timestamp” and “Local time”.")
+  paste_minute(tab, "frame", i => "{i}")
+  expect tab.texts(css(".alert")) == ["61 points in 1 fragment, over 0:02.4 and 0 mm by 0 mm."]
+  paste_minute(tab, "frame,time,timestamp", i => "{i},{i},{1000 * i}")
+  expect_only_opens_at_one_frame_a_second(tab)
 }
