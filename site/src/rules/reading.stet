@@ -13,7 +13,8 @@ pub type Scale = Thousandths where 0.001 <= it <= 1_000_000, "Give from 0.001 to
 
 // `blank_rows` counts those with no position, which trackers write while an animal is lost. The
 // rows that this page filled in, when it wrote the table, have no observed position either.
-pub data Reading { recording: Recording, fragments: Int, blank_rows: Int }
+// If no times could check the rate, `unchecked` has the headings that seem to be of times.
+pub data Reading { recording: Recording, fragments: Int, blank_rows: Int, unchecked: List<Text> }
 
 // The message is a sentence for the person who pasted the table.
 pub data Unreadable { message: Text }
@@ -257,7 +258,12 @@ fn Sheet.finish(take self) -> Reading fails Unreadable {
 
   if not timing.fits(@stamps, @rate) { fail mistimed }
   blank_rows = @blank_rows
-  Reading { recording: Recording.of(@points, @rate) else fail no_positions, fragments, blank_rows }
+  Reading {
+    recording: Recording.of(@points, @rate) else fail no_positions,
+    fragments,
+    blank_rows,
+    unchecked: [],
+  }
 }
 
 // Whether a table could have had so many points and fragments.

@@ -243,3 +243,77 @@ test "with no frames, a time is read only if it's in seconds, however its unit i
     expect points("{other},time,id,x,y\n7000,2,a,0,0") == ["20 a 0 0"]
   }
 }
+
+table Unit | word: Str | each_hour: Int {
+  seconds  | "Sec"     | 3600
+  milli    | "ms"      | 3_600_000
+  minutes  | "minutes" | 60
+  hours    | "h"       | 1
+}
+
+table Spelling | before: Str | after: Str {
+  round        | " ("        | ")"
+  square       | " ["        | "]"
+  tight        | "["         | "]"
+  underscore   | "_"         | ""
+  space        | " "         | ""
+}
+
+table TimeWord | word: Str {
+  lower        | "time"
+  upper        | "TIME"
+  short        | "t"
+}
+
+// A column beside the frames. Only the first kind has times that can check a rate.
+type Beside =
+  | timed(TimeWord, Spelling, Unit)
+  | ticks(Spelling)
+  | time_of_day(TimeWord)
+  | first_row_only(Spelling)
+  | timestamp
+  | time_spent
+  | note
+
+// The column's heading, and its cells in two rows that are an hour apart.
+fn Beside.cells(self) -> (Text, Text, Text) {
+  match self {
+    :timed(name, way, unit) =>
+      ("{name.word}{way.before}{unit.word}{way.after}", "0", "{unit.each_hour}")
+    :ticks(way) => ("Time{way.before}ticks{way.after}", "0", "7")
+    :time_of_day(name) => (name.word, "06:00", "07:00")
+    :first_row_only(way) => ("time{way.before}s{way.after}", "0", "")
+    :timestamp => ("Unix Timestamp", "0", "7")
+    :time_spent => ("time spent (s)", "0", "7")
+    :note => ("note_ms", "0", "7")
+  }
+}
+
+test "a wrong rate is refused, or else she's told of every column of times that couldn't check it" (
+  beside: List<Beside>,
+) {
+  columns = beside.map(column => column.cells())
+  text = [
+    "frame,id,x,y{columns.map(it => ",{it.0}").join("")}",
+    "0,a,0,0{columns.map(it => ",{it.1}").join("")}",
+    "3600,a,0,0{columns.map(it => ",{it.2}").join("")}",
+  ].join("\n")
+  can_check = beside.any(column => column is :timed(_, _, _))
+  expect is_mistimed(text, 25) == can_check
+  untold = beside.filter(column => not can_check and column != :note)
+  expect read(text, 1, 1).unchecked == untold.map(column => column.cells().0)
+}
+
+test "with no frames, a unit means the same however it's written" (
+  name: TimeWord,
+  way: Spelling,
+  unit: Unit,
+) {
+  (heading, _, hour) = Beside.timed(name, way, unit).cells()
+  text = "{heading},id,x,y\n{hour},a,0,0"
+  if unit == :seconds {
+    expect points(text) == ["36000 a 0 0"]
+  } else {
+    expect complaint(text).ends_with("“{heading}” has another unit.")
+  }
+}
