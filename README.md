@@ -124,8 +124,7 @@ the two functions that check a proposal. Answering a proposal joins or swaps onl
 
 - **Reading a table.** The proofs start from the points, the frames and the rate. They don't show that
   every row became a point, that the right columns were found, or that a table whose times don't fit
-  is refused. Times are found only under `time`, `seconds`, `t` or `time_s`, with any unit in
-  parentheses. Beside frames, a column such as `time_ms` isn't held to the rate.
+  is refused. Nor do they show that she's told when a table's times couldn't check its rate.
 - **Finding the table's usual step,** which decides what's a gap.
 - **That the page gives each rule what she chose:** her tracks, limits, Jitter, waters and settings.
 - **All that the page shows or writes to a CSV file,** such as the red marks, the notices, the blue line,
@@ -197,9 +196,14 @@ column of Results is cut off at 1280 by 800, and that each sort arrow is nearest
 - **No row is dropped silently.** A bad row stops the paste, with its line. Rows with no position are
   counted. If an id has two points in one frame, the second becomes a fragment of its own. So does
   a point whose id is blank, NA, NaN or null.
-- **Headings.** A time in another unit, as in `Time (ms)`, is refused if the table has no frames.
-  Beside frames, milliseconds, minutes and hours are held to the rate as seconds are, and any other
-  unit is ignored. If there's both an `id` and a `track_id`, the track is what's followed.
+- **Headings.** Times are found under `time`, `seconds` or `t`. A unit may follow, as in `Time (ms)`,
+  `Time [ms]`, `time_ms` or `Time ms`, and without one they're seconds. No other heading's unit is
+  guessed. A table with no frames is refused unless it has times in seconds. If there's both an `id`
+  and a `track_id`, the track is what's followed.
+- **Beside frames, one column of times checks the rate.** It has to be in seconds, milliseconds, minutes
+  or hours, and have numbers in at least two frames. Of several, `time` comes first. If there's none,
+  the dialog names each column that's headed as a time or whose heading contains "time", such as
+  `timestamp`, and says that the rate wasn't checked against it. The table still opens.
 - **A number such as 1,002** is refused if the table leaves it in doubt whether that's a decimal.
 - **Speeds and times go by frames.** A table's times go to their nearest frames, unless it has frames
   too. Either way, it's refused if the rate changes them by more than the allowance. They're compared

@@ -21,14 +21,21 @@ pub data Unreadable { message: Text }
 
 type Timing = frames(column: Size) | seconds(column: Size)
 
-type TimeColumn { column: Size, seconds_each: F64 }
+// A column of times whose unit is known, with those that have been read from it.
+type TimeColumn {
+  column: Size,
+  seconds_each: F64,
+  first_time: F64? = none,
+  stamps: List<Stamp> = [],  // Their times are from the first, which may be far from zero.
+}
 
 type Columns {
   timing: Timing,
   fragment: Size,
   x: Size,
   y: Size,
-  time: TimeColumn? = none,  // A table that's timed by frames may have one too.
+  times: List<TimeColumn> = [],    // A table that's timed by frames may have some too.
+  time_headings: List<Text> = [],  // Beside frames, all that seem to be of times.
   source: Size? = none,
 }
 
@@ -92,18 +99,18 @@ fn usual_columns(row: [Text]) -> Columns fails Unreadable {
 
 fn columns_named(header: [Text]) -> Columns fails Unreadable {
   names = header.map(plain_name)
-  time = find_column(names, "time seconds t time_s")
-  timing: Timing = if find_column(names, "frame frames frame_idx frame_index") is some(column) {
+  frames = find_column(names, "frame frames frame_idx frame_index")
+  headed = headed_as_times(header)
+  known = headed.filter_map(column => time_column(header, column))
+  timing: Timing = if frames is some(column) {
     :frames(column)
+  } else if known.first_where(time => time.seconds_each == 1.0) is some(time) {
+    :seconds(time.column)
   } else {
-    column = time else fail missing("frame or time")
-    if seconds_in_unit(header[column]) != 1.0 {
-      fail Unreadable {
-        message: "Times have to be in seconds, and the column “{header[column].first_bytes(30)}” has another unit.",
-      }
+    column = headed.first() else fail missing("frame or time")
+    fail Unreadable {
+      message: "Times have to be in seconds, and the column “{header[column].first_bytes(30)}” has another unit.",
     }
-
-    :seconds(column)
   }
 
   // Beside a track, a plain id numbers the sightings.
@@ -113,11 +120,8 @@ fn columns_named(header: [Text]) -> Columns fails Unreadable {
       else fail missing("id"),
     x: find_column(names, "x pos_x position_x x_m") else fail missing("x"),
     y: find_column(names, "y pos_y position_y y_m") else fail missing("y"),
-    time: if time is some(column) and seconds_in_unit(header[column]) is some(seconds_each) {
-      TimeColumn { column, seconds_each }
-    } else {
-      none
-    },
+    times: known.filter(time => frames is not none or time.column == timing.column()),
+    time_headings: header.filter(heading => frames is not none and seems_timed(heading)),
     source: find_column(names, "source"),
   }
 }
@@ -125,9 +129,37 @@ fn columns_named(header: [Text]) -> Columns fails Unreadable {
 // "Track ID" becomes "track_id", and "X (px)" becomes "x".
 fn plain_name(heading: Text) -> Text { heading.cut('(').0.trim().lower_ascii().replace(" ", "_") }
 
-fn seconds_in_unit(heading: Str) -> F64? {
-  unit = heading.cut('(').1 else return 1.0
-  match unit.cut(')').0.trim().lower_ascii() {
+// The unit of a heading such as "Time (ms)", "Time [ms]", "time_ms" or "Time ms". It's seconds if
+// none is given, and none if the heading isn't a time's.
+fn time_unit(heading: Str) -> Text? {
+  spelled = heading.lower_ascii().replace("[", "(").replace("]", ")").replace("_", " ")
+  (words, bracketed) = spelled.cut('(')
+  (name, rest) = words.trim().cut(' ')
+  if name is not "time" | "seconds" | "t" { return none }
+  last = (rest else "s").trim()
+  unit = bracketed else return last
+  if last == "s" { unit.cut(')').0.trim() } else { none }
+}
+
+fn seems_timed(heading: Text) -> Bool {
+  heading.lower_ascii().contains("time") or time_unit(heading) is not none
+}
+
+// The columns that are headed as times, with the usual headings first.
+fn headed_as_times(header: [Text]) -> List<Size> {
+  usual: List<Text> = ["time", "seconds", "t", "time_s"]
+  List
+    .filled_by(header.size, column => Size(column))
+    .filter(column => time_unit(header[column]) is not none)
+    .sorted_by(column => usual.find(plain_name(header[column])) else usual.size)
+}
+
+fn time_column(header: [Text], column: Size) -> TimeColumn? {
+  TimeColumn { column, seconds_each: try seconds_in_unit(try time_unit(header[column])) }
+}
+
+fn seconds_in_unit(unit: Str) -> F64? {
+  match unit {
     "ms" | "msec" | "millisecond" | "milliseconds" => 0.001
     "s" | "sec" | "secs" | "second" | "seconds" => 1.0
     "min" | "mins" | "minute" | "minutes" => 60.0
@@ -159,8 +191,6 @@ type Sheet {
   points: List<Point> = [],
   blank_rows: Int = 0,
   times: Map<(Text, Int), F64> = Map(),  // The time that each fragment has in each frame.
-  first_time: F64? = none,
-  stamps: List<Stamp> = [],  // Their times are from the first, which may be far from zero.
 }
 
 fn Sheet.add(edit self, row: [Text], line: Size) fails Unreadable {
@@ -190,22 +220,40 @@ fn Sheet.add(edit self, row: [Text], line: Size) fails Unreadable {
   }
 
   @points.push(Point { frame, x: @coordinate(x), y: @coordinate(y), fragment })
-  if @columns.time is some(time) { @keep_time(frame, row[time.column], time.seconds_each) }
+  @keep_times(frame, row)
   if not @has_decimal_commas { return }
   for column in [@columns.timing.column(), @columns.x, @columns.y] {
     for edit mark in @marks { mark.see(row[column].trim(), column, line) }
   }
 }
 
-fn Sheet.keep_time(edit self, frame: Frame, cell: Str, seconds_each: F64) fails Unreadable {
-  // Beside frames, a time needn't be a number. It may be the time of day.
-  seconds = seconds_each * (@number(cell) catch _ { return })
+fn Sheet.keep_times(edit self, frame: Frame, row: [Text]) fails Unreadable {
+  for i in 0..@columns.times.size {
+    // Beside frames, a time needn't be a number. It may be the time of day.
+    time = @number(row[@columns.times[i].column]) catch _ { continue }
+    @columns.times[i].keep(frame, time)
+  }
+}
+
+fn TimeColumn.keep(edit self, frame: Frame, time: F64) fails Unreadable {
+  seconds = @seconds_each * time
   first = @first_time else seconds
   @first_time = first
 
   // No two frames are so far apart, at any rate, that an Int can't hold their microseconds.
   microseconds = ((seconds - first) * 1_000_000.0).round().to_int() else fail mistimed
   @stamps.push(Stamp { frame, microseconds })
+}
+
+// Holds the rate to the first column that can check it, which takes times in two frames. Returns
+// false if there's no such column.
+fn Sheet.check_rate(self) -> Bool fails Unreadable {
+  for time in @columns.times {
+    if not timing.fits(time.stamps, @rate) { fail mistimed }
+    if time.stamps.any(stamp => stamp.frame != time.stamps[0].frame) { return true }
+  }
+
+  false
 }
 
 fn is_missing(cell: Str) -> Bool { cell.trim().lower_ascii() is "" | "na" | "nan" | "null" }
@@ -256,13 +304,13 @@ fn Sheet.finish(take self) -> Reading fails Unreadable {
     }
   }
 
-  if not timing.fits(@stamps, @rate) { fail mistimed }
+  unchecked: List<Text> = if @check_rate() { [] } else { @columns.time_headings }
   blank_rows = @blank_rows
   Reading {
     recording: Recording.of(@points, @rate) else fail no_positions,
     fragments,
     blank_rows,
-    unchecked: [],
+    unchecked,
   }
 }
 

@@ -15,3 +15,4 @@ textarea {
 .sample { margin-inline-end: auto }
 .keep { display: flex; flex-wrap: wrap; align-items: center; gap: 8px 12px }
 .keep p { flex: 1 1 16rem }
+.alert + .alert { margin-top: 8px; overflow-wrap: anywhere }

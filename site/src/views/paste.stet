@@ -86,6 +86,12 @@ fn describe(found: Reading) -> Text {
   "{counts}, over {time} and {ground}.{blanks}"
 }
 
+fn describe_unchecked(headings: [Text]) -> Text {
+  names = headings.map(heading => "“{heading.trim()}”").join(" and ")
+  columns = if headings.size == 1 { "column" } else { "columns" }
+  "The frame rate wasn't checked against the {columns} {names}. Make sure that it's the recording's rate."
+}
+
 fn describe_study(found: Study) -> Text {
   (herd, recording) = (found.herd, found.herd.recording)
   points = recording.points.size.with_noun("point", "points")
@@ -135,7 +141,12 @@ pub view PasteDialog(on.close) {
         if @file_problem != "" { <p class="alert danger">{@file_problem}</p> }
         match @outcome {
           :waiting => <p class="muted">"If x and y are in pixels, give the pixels in a meter."</p>
-          :ready(found) => <p class="alert success">{describe(found)}</p>
+          :ready(found) => {
+            <p class="alert success">{describe(found)}</p>
+            if not found.unchecked.is_empty() {
+              <p class="alert warning">{describe_unchecked(found.unchecked)}</p>
+            }
+          }
           :restored(found) => <p class="alert success">{describe_study(found)}</p>
           :refused(message) => <p class="alert danger">{message}</p>
         }
