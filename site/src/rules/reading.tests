@@ -317,3 +317,19 @@ test "with no frames, a unit means the same however it's written" (
     expect complaint(text).ends_with("“{heading}” has another unit.")
   }
 }
+
+// A row for each note, under a line of headings.
+fn noted(notes: [Str], separator: Str = ",", line_end: Str = "\n") -> Text {
+  rows = List.filled_by(notes.size, i => ["{i}", "a", "{i}", "0", Text(notes[i])].join(separator))
+  "{["frame", "id", "x", "y", "note"].join(separator)}{line_end}{rows.join(line_end)}"
+}
+
+test "a quoted cell that runs past its line stops the paste, and doesn't swallow rows" {
+  for separator in [",", "\t"] {
+    expect complaint(noted(["drinking", "\"", "\"", ""], separator: separator))
+      == "Line 3: a quote isn't closed."
+  }
+
+  expect complaint(noted(["\"big one", "", "", "horn 12\""])) == "Line 2: a quote isn't closed."
+  expect points(noted(["", `"left, then ""right"""`, "", ""])).size == 4
+}
