@@ -333,3 +333,47 @@ test "a quoted cell that runs past its line stops the paste, and doesn't swallow
   expect complaint(noted(["\"big one", "", "", "horn 12\""])) == "Line 2: a quote isn't closed."
   expect points(noted(["", `"left, then ""right"""`, "", ""])).size == 4
 }
+
+// `opens` is whether it begins a quoted cell that it doesn't end.
+table Note | written: Str | opens: Bool | is_sound: Bool {
+  empty    | ""           | false       | true
+  words    | "at rest"    | false       | true
+  quoted   | `"a, ""b"""` | false       | true
+  ditto    | `"`          | true        | false
+  opening  | `"big one`   | true        | false
+  doubled  | `"a ""b""`   | true        | false
+  inches   | `horn 12"`   | false       | false
+}
+
+table Separator | written: Str {
+  comma         | ","
+  tab           | "\t"
+  semicolon     | ";"
+}
+
+table LineEnd | written: Str {
+  unix        | "\n"
+  windows     | "\r\n"
+  old_mac     | "\r"
+}
+
+test "whatever its notes, each line is a point, or the paste stops at the first that isn't a row" (
+  notes: List<Note>,
+  separator: Separator,
+  line_end: LineEnd,
+) {
+  if notes.is_empty() { return }
+  text =
+    noted(notes.map(note => note.written), separator: separator.written, line_end: line_end.written)
+  match notes.find_where(note => not note.is_sound) {
+    none => expect points(text) == List.filled_by(notes.size, i => "{i} a {1000 * i} 0")
+    some(i) if notes[i].opens => expect complaint(text) == "Line {i + 2}: a quote isn't closed."
+    some(i) => expect complaint(text) == "Line {i + 2}: an unquoted cell contains a quote."
+  }
+}
+
+test "a heading, or a row that looks blank, can't run past its line either" {
+  expect complaint("frame,id,x,y,\"\n0,a,0,0,\"\n1,a,1,0,") == "Line 1: a quote isn't closed."
+  expect complaint("frame,id,x,y\n\n0,a,0,0\n\n\"\n\"\n1,a,1,0") == "Line 5: a quote isn't closed."
+  expect complaint("frame,id,x,y\n\n0,\"a,0,0\n1,\"b\",1,0") == "Line 3: a quote isn't closed."
+}
