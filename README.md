@@ -193,9 +193,10 @@ column of Results is cut off at 1280 by 800, and that each sort arrow is nearest
   A gap of over 1,000 sightings is left empty. The pile's points are in the file too, with no name. If
   the file is pasted back, its filled rows count as having no position.
 - **A CSV file** begins with a byte-order mark only if it has a character outside ASCII.
-- **No row is dropped silently.** A bad row stops the paste, with its line. Rows with no position are
-  counted. If an id has two points in one frame, the second becomes a fragment of its own. So does
-  a point whose id is blank, NA, NaN or null.
+- **No row is dropped silently.** A bad row stops the paste, with its line. A row is one line, so a
+  quoted cell that runs past the end of its line stops it too, with the line where that cell starts.
+  Rows with no position are counted. If an id has two points in one frame, the second becomes a
+  fragment of its own. So does a point whose id is blank, NA, NaN or null.
 - **Headings.** Times are found under `time`, `seconds` or `t`. A unit may follow, as in `Time (ms)`,
   `Time [ms]`, `time_ms` or `Time ms`, and without one they're seconds. No other heading's unit is
   guessed. A table with no frames is refused unless it has times in seconds. If there's both an `id`

@@ -84,8 +84,19 @@ const mistimed = Unreadable {
 }
 
 fn next_row(edit rows: csv.Reader) -> Bool fails Unreadable {
-  rows.next() catch e {
+  has_row = rows.next() catch e {
+    keep_to_line(rows)
     fail Unreadable { message: "Line {e.line}: {e.kind.message()}." }
+  }
+
+  keep_to_line(rows)
+  has_row
+}
+
+// CSV lets a quoted cell run on over later lines, but here those are sightings.
+fn keep_to_line(rows: csv.Reader) fails Unreadable {
+  if rows.row.any(cell => cell.has('\n') or cell.has('\r')) {
+    fail Unreadable { message: "Line {rows.line}: a quote isn't closed." }
   }
 }
 
