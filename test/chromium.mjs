@@ -88,7 +88,7 @@ export async function startBrowser(table = "") {
       return async function run(name, steps) {
         const started = Date.now();
         const expression = `(async () => { ${helpers} ${steps} })()`;
-        const result = await send("Runtime.evaluate", { expression, awaitPromise: true }, sessionId);
+        const result = await send("Runtime.evaluate", { expression, awaitPromise: true, returnByValue: true }, sessionId);
         assert.equal(result.exceptionDetails?.exception?.description, undefined, name);
         console.log(`${name}: ${Date.now() - started} ms`);
         return result.result.value;
