@@ -12,6 +12,9 @@ import ./waters { Waters }
 // A straight line across a longer gap would be fiction, and could make the file enormous.
 const most_filled_strides = 1000
 
+// Below the heading. A browser's tab may crash in making a much longer file.
+pub const most_path_rows = 1_000_000
+
 // The times are in seconds. `tracked` runs from the first sighting to the last.
 pub data Total {
   track: Track,
@@ -158,9 +161,16 @@ pub fn visits_csv(herd: Herd, paths: Map<Track, Path>, survey: Survey, waters: W
   marked(out.take_text())
 }
 
+pub data PathsFile { text: Text, is_left_unfilled: Bool }
+
 // Every observed point is here once, marked "seen". An animal's gaps have rows marked "filled", and
 // the pile comes last, with no animal's name.
-pub fn paths_csv(herd: Herd, paths: Map<Track, Path>) -> Text {
+pub fn paths_csv(
+  herd: Herd,
+  paths: Map<Track, Path>,
+  most_rows: Int = most_path_rows,
+) -> PathsFile {
+  _ = most_rows
   recording = herd.recording
   var out = csv.Writer.for_people(',', [:words], line_ending: :lf)
   out.write_row(["animal", "frame", "seconds", "x_m", "y_m", "source", "fragment"])
@@ -179,7 +189,7 @@ pub fn paths_csv(herd: Herd, paths: Map<Track, Path>) -> Text {
     if not herd.is_animal(track) { write_point(edit out, recording, "", herd.point(id)) }
   }
 
-  marked(out.take_text())
+  PathsFile { text: marked(out.take_text()), is_left_unfilled: false }
 }
 
 // A spreadsheet may need a byte-order mark to read Zoé, and other programs may trip over one.

@@ -10,7 +10,7 @@ fn totals_in(herd: Herd, ring: Ring, longest_gap: LongestGap) -> List<Total> {
 }
 
 fn rows(herd: Herd) -> List<List<Text>> {
-  csv.rows(paths_csv(herd, paths_of(herd)), ',')[1..].list()
+  csv.rows(paths_csv(herd, paths_of(herd)).text, ',')[1..].list()
 }
 
 test "an animal's gaps are filled along a straight line, and the pile's aren't" {
@@ -173,7 +173,7 @@ test "a tracker that reports every fifth frame has gaps only where it missed a r
 
 test "filled rows don't become sightings when she pastes her paths back in" {
   herd = mended("0,a,0,0\n1,a,0,0\n2,a,0,0\n8,a,6000,0", [])
-  again = reading.read(paths_csv(herd, paths_of(herd)), 4, 1)
+  again = reading.read(paths_csv(herd, paths_of(herd)).text, 4, 1)
   expect again.recording.points.map(point => point.frame) == [0, 1, 2, 8] and again.blank_rows == 5
 }
 
@@ -183,7 +183,7 @@ test "after any edits, the paths read back as just the points that were observed
 ) {
   if seen.is_empty() { return }
   herd = mended(seen.map(((frame, id, x)) => "{frame},f{id},{x},0").join("\n"), edits)
-  again = reading.read(paths_csv(herd, paths_of(herd)), 4, 1).recording
+  again = reading.read(paths_csv(herd, paths_of(herd)).text, 4, 1).recording
   expect again.points.map(point => (Int(point.frame), Int(point.x))).sorted()
     == seen.map(((frame, _, x)) => (Int(frame), Int(x))).sorted()
 }
@@ -231,7 +231,35 @@ test "a file begins with a byte-order mark just if it has a character outside AS
   var herd = herd_of([walk(fragment, 0, 0, 0.0, 0.0)])
   name(edit herd, 0, "A{animal}")
   times = water_csv(totals_in(herd, Ring { x: 0, y: 0, radius: 1 }, 10))
-  for (file, words) in [(times, animal), (paths_csv(herd, paths_of(herd)), animal + fragment)] {
+  for (file, words) in [
+    (times, animal),
+    (paths_csv(herd, paths_of(herd)).text, animal + fragment),
+  ] {
     expect file.starts_with(if words.bytes.is_ascii() { "animal," } else { "\u{feff}animal," })
   }
+}
+
+// The limit is drawn too, so that it's within a few rows of the filled file's length.
+test "gaps are all filled if that keeps the file within its limit, and otherwise none is" (
+  steps: List<(Few, Few)>,
+  skipped: Few,
+  edits: List<Edit>,
+  spare: Few,
+) {
+  var table = "0,f0,0,0\n", frame = 0
+  for (id, step) in steps {
+    // Some steps aren't a whole number of strides, and some are too long to fill.
+    frame += if step == 7 { 9000 } else { max(1, step * step) * (skipped + 1) + step % 2 }
+    table.add("{frame},f{id % 3},{frame},0\n")
+  }
+
+  herd = mended(table, edits)
+  all = rows(herd)
+  seen = all.filter(row => row[5] == "seen")
+  most_rows = max(seen.size, all.size + spare - 3)
+  file = paths_csv(herd, paths_of(herd), most_rows: most_rows)
+  written = csv.rows(file.text, ',')[1..].list()
+  expect written.size <= most_rows and seen.size == steps.size + 1
+  expect written == if all.size <= most_rows { all } else { seen }
+  expect file.is_left_unfilled == (written != all)
 }

@@ -57,7 +57,7 @@ pub view ResultsPanel() {
       <button
         class="primary"
         aria-label="Download the paths"
-        on.click={download(results.paths_csv(session.herd, session.paths), "paths.csv")}
+        on.click={download(results.paths_csv(session.herd, session.paths).text, "paths.csv")}
       >
         <Icon name={icons.download}/>"Paths"
       </button>
