@@ -146,7 +146,8 @@ After every event in a page test, each listed proposal is held to her top speed,
 Longest gap, and the lanes and the pile have to hold every point once. The scripts in test/ run the
 built site, and need node and Chromium. One takes the largest table through it, with 8 outlines, and
 out to a study file and back. Another has the browser refuse its storage. The third checks that no
-column of Results is cut off at 1280 by 800, and that each sort arrow is nearest its own heading.
+column of Results is cut off at 1280 by 800, and that each sort arrow is nearest its own heading. The
+fourth downloads paths files at and past their limit.
 
 ## Limits
 
@@ -154,6 +155,8 @@ column of Results is cut off at 1280 by 800, and that each sort arrow is nearest
   about a second, and accepting every join at once 8 to 15. With 5,000 tracks in a frame, opening
   takes about 4 s and an edit about 2. Cutting one animal that has 66,000 runs takes 5. The study file
   is about 12 MB. Changing the Jitter takes about 0.3 s.
+- **The paths file** has at most 1,000,000 rows below its heading, which take about 3 s. If filling the
+  gaps would take it over, no gap is filled, and a notice says so. It always has every observed point.
 - **Only a track's first 200 red marks are drawn.** Its count and its button cover them all.
 - **With 8 outlines of 50 corners** on that table, a change to the waters, or each move of a drag, takes
   up to 0.6 s. Saving an outline has taken 2.5 s when they were all thousands of kilometers across.

@@ -163,21 +163,22 @@ pub fn visits_csv(herd: Herd, paths: Map<Track, Path>, survey: Survey, waters: W
 
 pub data PathsFile { text: Text, is_left_unfilled: Bool }
 
-// Every observed point is here once, marked "seen". An animal's gaps have rows marked "filled", and
-// the pile comes last, with no animal's name.
+// Every observed point is here once, marked "seen". The animals' gaps have rows marked "filled",
+// unless those would take the file over `most_rows`. The pile comes last, with no animal's name.
 pub fn paths_csv(
   herd: Herd,
   paths: Map<Track, Path>,
   most_rows: Int = most_path_rows,
 ) -> PathsFile {
-  _ = most_rows
   recording = herd.recording
+  filled = study.lanes(herd).sum(track => rows_to_fill(recording, paths[track]))
+  is_left_unfilled = filled > 0 and recording.points.size + filled > most_rows
   var out = csv.Writer.for_people(',', [:words], line_ending: :lf)
   out.write_row(["animal", "frame", "seconds", "x_m", "y_m", "source", "fragment"])
   for track in study.lanes(herd) {
     (name, path) = (herd.animals[track].name, paths[track])
     for i, id in path {
-      if i > 0 {
+      if i > 0 and not is_left_unfilled {
         write_gap(edit out, recording, name, herd.point(path[i - 1]), herd.point(id))
       }
 
@@ -189,7 +190,7 @@ pub fn paths_csv(
     if not herd.is_animal(track) { write_point(edit out, recording, "", herd.point(id)) }
   }
 
-  PathsFile { text: marked(out.take_text()), is_left_unfilled: false }
+  PathsFile { text: marked(out.take_text()), is_left_unfilled }
 }
 
 // A spreadsheet may need a byte-order mark to read Zoé, and other programs may trip over one.
@@ -201,10 +202,28 @@ fn write_point(edit out: csv.Writer, recording: Recording, name: Str, point: Poi
   out.write_row(first_cells(recording, name, point.frame, point.place()) + ["seen", point.fragment])
 }
 
+fn rows_to_fill(recording: Recording, path: [PointId]) -> Int {
+  var rows = 0
+  for i in 1..path.size {
+    rows += rows_in_step(
+      recording,
+      recording.points[path[i]].frame - recording.points[path[i - 1]].frame,
+    )
+  }
+
+  rows
+}
+
+// How many rows are filled in between two sightings that are so many frames apart.
+fn rows_in_step(recording: Recording, frames: Int) -> Int {
+  if not recording.is_gap(frames) or frames > most_filled_strides * recording.stride { return 0 }
+  (frames - 1) / recording.stride
+}
+
 fn write_gap(edit out: csv.Writer, recording: Recording, name: Str, from: Point, to: Point) {
   frames = to.frame - from.frame
-  if not recording.is_gap(frames) or frames > most_filled_strides * recording.stride { return }
-  for passed in recording.stride..frames by recording.stride {
+  for row in 1..=rows_in_step(recording, frames) {
+    passed = row * recording.stride
     place = from.place() + (to.place() - from.place()) * (F64(passed) / F64(frames))
     out.write_row(first_cells(recording, name, from.frame + passed, place) + ["filled", ""])
   }

@@ -2,6 +2,7 @@
 import browser
 import icons { Icon }
 import extra/data_table
+import widgets/toasts
 import ../rules/recording { to_float }
 import ../rules/results { Total }
 import ../rules/wording { clock }
@@ -23,6 +24,20 @@ const columns = [
 ]
 
 fn download(text: Str, name: Str) { Files.download(File([text], name)) }
+
+fn download_paths() {
+  file = results.paths_csv(session.herd, session.paths)
+  download(file.text, "paths.csv")
+
+  // This stays until it's dismissed, since the browser may be asking her where to save the file.
+  if file.is_left_unfilled {
+    toasts.show(
+      "No gap was filled, since that would take the paths file over {results.most_path_rows.with_commas()} rows. It has every observed point.",
+      kind: :warning,
+      duration: 0s,
+    )
+  }
+}
 
 // The files cover all waters, whichever one is shown.
 fn download_times() {
@@ -54,11 +69,7 @@ pub view ResultsPanel() {
     }
     <Unanswered/>
     <div class="downloads">
-      <button
-        class="primary"
-        aria-label="Download the paths"
-        on.click={download(results.paths_csv(session.herd, session.paths).text, "paths.csv")}
-      >
+      <button class="primary" aria-label="Download the paths" on.click={download_paths()}>
         <Icon name={icons.download}/>"Paths"
       </button>
       <button aria-label="Download the times" on.click={download_times()}>
