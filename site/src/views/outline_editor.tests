@@ -1,4 +1,4 @@
-import test_tabs { BrowserTab, css, role }
+import test_tabs { BrowserTab, css, open_tab, role }
 import ../page_helpers {
   latest_notice, line, open_asha, open_with, rows_of, set_field, set_outline,
 }
@@ -136,4 +136,31 @@ test "a draft waits while she looks at Results, and Escape drops it" {
   tab.press("escape")
   tab.click("Make it a ring")
   expect tab.texts(css(".water .muted")) == ["Ring of 2.7 m"] and tab.count(css(".draft")) == 0
+}
+
+fn click_corners(tab: BrowserTab, corners: [(F64, F64)]) {
+  for (x, y) in corners { click_at(tab, x, y) }
+}
+
+test "Undo takes back a misplaced corner, and leaves her earlier work alone" {
+  set_time_limit(120s)
+  tab = open_tab("/")
+  tab.click("Accept 183 clear joins")
+  for button in [role(:tab, "Waters"), "Add an outline"] { tab.click(button) }
+  click_corners(tab, [(4.0, 2.0), (14.0, 2.0), (14.0, 12.0), (4.0, 12.0)])
+  four = line(tab, ".draft")
+  tab.press("ctrl+z")
+  expect four.size == 4 and line(tab, ".draft") == four[..3]
+  tab.click("Undo")
+  expect line(tab, ".draft") == four[..2]
+  for _ in 0..3 { tab.press("ctrl+z") }
+  expect line(tab, ".draft").is_empty() and tab.is_visible("34 fragments")
+
+  click_corners(tab, [(4.0, 2.0), (14.0, 2.0), (14.0, 12.0)])
+  tab.click("Save the outline")
+  expect tab.count(css(".water")) == 2
+  tab.press("ctrl+z")
+  expect tab.count(css(".water")) == 1 and tab.is_visible("34 fragments")
+  tab.press("ctrl+z")
+  expect tab.is_visible("217 fragments")
 }
