@@ -1,3 +1,4 @@
+import random
 import test_tabs { BrowserTab, css, open_tab, role }
 import ../page_helpers {
   latest_notice, line, open_asha, open_with, rows_of, set_field, set_outline,
@@ -163,4 +164,61 @@ test "Undo takes back a misplaced corner, and leaves her earlier work alone" {
   expect tab.count(css(".water")) == 1 and tab.is_visible("34 fragments")
   tab.press("ctrl+z")
   expect tab.is_visible("217 fragments")
+}
+
+// Her work is a stack of Longest gaps, set under Joins, while an outline waits under Waters.
+test "in any order of steps, Undo and Redo reach her work only while no outline is showing" {
+  set_time_limit(120s)
+  tab = open_wide_pan()
+  for button in ["Add an outline", css("[role=tab]", showing: "Joins")] { tab.click(button) }
+  for gap in 11..=20 { set_field(tab, "Longest gap (s)", "{gap}") }
+  tab.click(role(:tab, "Waters"))
+  var rng = random.new(1), corners = 0, gap = 20, is_showing = true
+  for _ in 0..100 {
+    by_key = rng.chance(0.5)
+    match rng.below(4) {
+      0 => {
+        is_showing = not is_showing
+        tab.click(css("[role=tab]", showing: if is_showing { "Waters" } else { "Joins" }))
+      }
+      1 => if is_showing {
+        click_at(tab, F64(corners), 14.0)
+        corners += 1
+      }
+      2 => if is_showing or gap > 10 {
+        if by_key or tab.is_disabled("Undo") { tab.press("ctrl+z") } else { tab.click("Undo") }
+        if is_showing { corners = max(0, corners - 1) } else { gap -= 1 }
+      }
+      else => {
+        if by_key or tab.is_disabled("Redo") {
+          tab.press("ctrl+shift+z")
+        } else {
+          tab.click("Redo")
+        }
+
+        if not is_showing { gap = min(20, gap + 1) }
+      }
+    }
+
+    expect tab.is_disabled("Undo") == (is_showing and corners == 0)
+    expect tab.is_disabled("Redo") == (is_showing or gap == 20)
+    if is_showing {
+      expect line(tab, ".draft").size == corners
+    } else {
+      expect tab.value("Longest gap (s)") == "{gap}"
+    }
+  }
+}
+
+test "the box of corners keeps its own undo, until she clicks on the map" {
+  tab = open_wide_pan()
+  tab.click("Add an outline")
+  tab.paste(css("textarea"), "14,2\n24,2\n24,16")
+  expect line(tab, ".draft").size == 3
+  tab.press("ctrl+z")
+  expect tab.value(css("textarea")) == "" and line(tab, ".draft").is_empty()
+  tab.paste(css("textarea"), "14,2\n24,2")
+  click_at(tab, 24.0, 16.0)
+  tab.press("ctrl+z")
+  expect line(tab, ".draft").size == 2 and tab.count(css(".outline")) == 1
 }
