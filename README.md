@@ -55,6 +55,8 @@ for the wobble: raise it until only the real jumps are left.
 - **A study has 1 to 8 waters,** in her order. Each is a ring, or an outline of 3 to 50 corners that
   has some area and never crosses or touches itself. A last corner that repeats the first is dropped.
   Their names follow the rules for animals' names. The ring of earlier work opens as "Water 1".
+- **While an unsaved outline is showing,** Undo takes back its last corner, by key or by button, or does
+  nothing if it has none. Redo is off. Typing in the box of corners keeps its own undo.
 - **A sighting is at the first water** that it's inside or on the edge of, to the millimeter. A step
   counts, or is left out, only if both of its ends are at the same water.
 - **A run** is an unbroken series of counted steps at one water. Successive runs at one water are one

@@ -30,6 +30,10 @@ claim never uses Herd.restore except [saving.restore]
 // A forbidden join is allowed again only when she asks for that.
 claim never uses Herd.allow except [review.allow]
 
+// No key or button may undo or redo her work without first looking for an unsaved outline.
+claim never uses session.undo except [commands.undo]
+claim never uses session.redo except [commands.redo]
+
 // On a narrow screen the panels go below the lanes, which leaves those less room.
 fn first_lanes_height() -> Int {
   (width, height) = Window.size()

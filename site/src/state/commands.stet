@@ -90,11 +90,29 @@ fn run(action: Action) {
     :no => review.answer(false)
     :skip => review.skip()
     :watch => review.watch()
-    :undo => session.undo()
-    :redo => session.redo()
+    :undo => undo()
+    :redo => redo()
     :escape => let_go()
     :help => @shows_help = true
   }
+}
+
+// While an unsaved outline is showing, these belong to it, and her other work is out of their
+// reach.
+pub live can_undo = if outlining.draft is none {
+  session.history.can_undo()
+} else {
+  not outlining.corners.is_empty()
+}
+
+pub live can_redo = outlining.draft is none and session.history.can_redo()
+
+pub fn undo() {
+  if outlining.draft is none { session.undo() } else { outlining.drop_corner() }
+}
+
+pub fn redo() {
+  if @can_redo { session.redo() }
 }
 
 // Goes down or up the lanes, and then the pile, among the tracks that are under way.

@@ -22,8 +22,8 @@ pub view TopBar() {
       class="ghost icon"
       aria-label="Undo"
       data-tip="Undo"
-      disabled={not session.history.can_undo()}
-      on.click={session.undo()}
+      disabled={not commands.can_undo}
+      on.click={commands.undo()}
     >
       <Icon name={icons.undo_2}/>
     </button>
@@ -31,8 +31,8 @@ pub view TopBar() {
       class="ghost icon"
       aria-label="Redo"
       data-tip="Redo"
-      disabled={not session.history.can_redo()}
-      on.click={session.redo()}
+      disabled={not commands.can_redo}
+      on.click={commands.redo()}
     >
       <Icon name={icons.redo_2}/>
     </button>
