@@ -100,3 +100,14 @@ test "the keys move the map" {
     expect (now[0] - start[0]).round() == F64(dx) and (now[1] - start[1]).round() == F64(dy)
   }
 }
+
+test "at 1280 by 800, the help opens with its title and first step in sight" {
+  tab = open_tab("/")
+  tab.resize(1280, 800)
+  tab.press("?")
+  help = tab.bounding_box(role(:dialog))
+  for part in [css("dialog h2"), css("dialog li:first-child")] {
+    box = tab.bounding_box(part)
+    expect 0.0 <= help.y <= box.y and box.y + box.height <= min(800.0, help.y + help.height)
+  }
+}
