@@ -186,3 +186,21 @@ fn expect_one_step(tab: BrowserTab, button: Str) {
   tab.press("ctrl+z")
   expect tab.texts(counts) == before
 }
+
+test "in a window of any size, each dialog opens with its top in sight" {
+  set_time_limit(120s)
+  tab = open_with(walk("a", 0, 9, 0.0, 0.0, dx: 1.0))
+  tab.click("Asha")
+  for (width, height) in [(1280, 800), (1024, 560), (390, 800), (320, 568), (667, 375)] {
+    tab.resize(width, height)
+    for button in ["Help", "Paste positions", "Rename"] {
+      wait(1s)
+      tab.click(button)
+      (dialog, first) =
+        (tab.bounding_box(role(:dialog)), tab.bounding_boxes(css("dialog :is(h2, label)"))[0])
+      expect (button, width, 0.0 <= dialog.y <= first.y) == (button, width, true)
+      tab.press("escape")
+      expect tab.count(role(:dialog)) == 0
+    }
+  }
+}
