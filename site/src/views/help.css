@@ -1,4 +1,5 @@
 .help { width: min(50rem, 100vw - 24px); max-width: none }
+h2 { outline: none }
 
 .halves {
   display: grid;

@@ -5,7 +5,8 @@ import ../state/commands
 
 pub view Help() {
   <dialog.Dialog class="help" aria-label="How to mend tracks" on.close={commands.set_help(false)}>
-    <h2>"How to mend tracks"</h2>
+    // The focus would otherwise start at Close, and scroll the help down to it.
+    <h2 tabindex="-1" autofocus>"How to mend tracks"</h2>
     <div class="halves">
       <div>
         <ol>
