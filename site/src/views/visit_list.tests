@@ -63,3 +63,17 @@ test "the list is of the animal that she asked about, and closes with its record
   for button in ["Paste positions", "Start the sample afresh"] { tab.click(button) }
   expect rows(tab).size == 8 and not tab.is_visible("All animals")
 }
+
+test "Results stays on a water that she renames" {
+  tab = open_asha(List.filled_by(11, x => (F64(x), 0.0)))
+  set_ring(tab, "0", "0", "5")
+  tab.click("Add a ring")
+  set_ring(tab, "8", "0", "2")
+  tab.click(role(:tab, "Results"))
+  tab.type("Results for", "Water 2")
+  expect rows(tab) == ["Asha 0:04.0 0:00.0 0:00.0 0:00.0 1"]
+  tab.click(role(:tab, "Waters"))
+  set_field(tab, "Name of the water", "Pan")
+  tab.click(role(:tab, "Results"))
+  expect tab.value("Results for") == "Pan" and rows(tab) == ["Asha 0:04.0 0:00.0 0:00.0 0:00.0 1"]
+}
