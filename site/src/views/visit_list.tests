@@ -1,3 +1,4 @@
+import random
 import test_tabs { BrowserTab, css, role }
 import ../page_helpers {
   open_asha, open_pond_and_trough, open_with, rows_of, set_field, set_outline, set_ring,
@@ -76,4 +77,51 @@ test "Results stays on a water that she renames" {
   set_field(tab, "Name of the water", "Pan")
   tab.click(role(:tab, "Results"))
   expect tab.value("Results for") == "Pan" and rows(tab) == ["Asha 0:04.0 0:00.0 0:00.0 0:00.0 1"]
+}
+
+// Asha has 5 s at the water that starts as Pond, and 3 s at the one that starts as Trough.
+test "whatever is renamed, undone or redone, the water that she chose or picked stays so" {
+  set_time_limit(120s)
+  tab = open_pond_and_trough(List.filled_by(11, x => x))
+  tab.click(role(:tab, "Results"))
+  tab.type("Results for", "Trough")
+  var rng = random.new(1), picked = 1, step = 0
+  var history: List<List<Text>> = [["Pond", "Trough"]]
+  for _ in 0..30 {
+    tab.click(role(:tab, "Waters"))
+    match rng.below(4) {
+      0 if step > 0 => {
+        tab.click("Undo")
+        step -= 1
+      }
+      1 | 2 if step + 1 < history.size => {
+        tab.click("Redo")
+        step += 1
+      }
+      // There are only three names, so one water often takes what the other was called.
+      else => {
+        picked = rng.below(2)
+        var names = copy history[step]
+        tab.click(css(".water", showing: names[picked]))
+        names[picked] = ["Pond", "Trough", "Pan"].filter(name => not names.has(name))[0]
+        set_field(tab, "Name of the water", names[picked])
+        history.truncate(step + 1)
+        history.push(names)
+        step += 1
+      }
+    }
+
+    expect tab.value("Name of the water") == history[step][picked]
+    tab.click(role(:tab, "Results"))
+    expect tab.value("Results for") == history[step][1]
+    expect rows(tab) == ["Asha 0:03.0 0:00.0 0:00.0 0:00.0 1"]
+  }
+}
+
+test "an unsaved outline still replaces its own water, once that water's renaming is undone" {
+  tab = open_pond_and_trough([0, 4])
+  tab.click("Edit the corners")
+  for button in [role(:tab, "Results"), "Undo", role(:tab, "Waters")] { tab.click(button) }
+  tab.click("Save the outline")
+  expect tab.texts(css(".water strong")) == ["Pond", "Water 1"]
 }
