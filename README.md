@@ -67,7 +67,8 @@ for the wobble: raise it until only the real jumps are left.
   at 0, and take 0 to 86,400 s, to three decimals.
 - **A visit is cut short** if its first or last sighting is an end of the track, or of a gap over the
   Longest gap.
-- **The files always cover all waters,** whichever one Results shows.
+- **Results stays on its water** when that's renamed, or the renaming is undone. The files always cover
+  all waters, whichever one it shows.
 - **Each change to the waters or the settings** is one step to undo, is saved, and goes in the study
   file. None changes a track, a ruling or a proposal. A file whose waters break a rule is refused.
 

@@ -95,6 +95,14 @@ pub fn Waters.renamed(self, index: Size, typed: Str) -> Waters fails Refusal {
   Waters.of(all)
 }
 
+// A water's earlier name and its present one, if that's all that has changed.
+pub fn Waters.renaming_since(self, earlier: Waters) -> (Text, Text)? {
+  if @all.map(water => water.shape) != earlier.all.map(water => water.shape) { return none }
+  [lost] = earlier.all.filter(water => @find(water.name) is none) else return none
+  [gained] = @all.filter(water => earlier.find(water.name) is none) else return none
+  (lost.name, gained.name)
+}
+
 pub fn Waters.reshaped(self, index: Size, shape: Shape) -> Waters fails Refusal {
   var all = copy @all
   all[index].shape = shape

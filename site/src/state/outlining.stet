@@ -24,6 +24,10 @@ pub fn begin_picked() {
 
 pub fn cancel() { @begun = none }
 
+pub fn follow_renaming(from: Str, to: Str) {
+  if edit @begun is some(draft) and draft.water == from { draft.water = to }
+}
+
 pub fn set_lines(lines: Str) {
   if @begun is some(draft) { @begun = Draft { water: draft.water, lines } }
 }

@@ -8,7 +8,9 @@ import ../rules/water { Ring }
 import ../rules/waters { Refusal, Shape, Water, Waters }
 import ../rules/wording
 import ./camera
+import ./outlining
 import ./session
+import ./watering
 
 pub type Handle = center | edge | corner(Size)
 
@@ -17,6 +19,7 @@ data Drag { name: Text, handle: Handle, shape: Shape }
 
 var drag: Drag? = none
 var picked_name = ""
+var last_kept = session.current.waters
 
 live kept = session.current.waters
 
@@ -108,6 +111,16 @@ fn move_handle(edit shape: Shape, handle: Handle, place: Vector) {
 pub fn release() {
   ended = @drag.take() else return
   if @kept.find(ended.name) is some(index) { reshape(index, ended.shape) }
+}
+
+// The page knows a water by its name, which Undo, Redo or another tab may change as well as she.
+task follow_renaming {
+  restart on @kept
+
+  (from, to) = @kept.renaming_since(replace(edit @last_kept, @kept)) else return
+  if @picked_name == from { @picked_name = to }
+  watering.follow_renaming(from, to)
+  outlining.follow_renaming(from, to)
 }
 
 task open_recording {

@@ -39,6 +39,10 @@ pub fn choose(name: Str) {
   if name != "" { shaping.pick(name) }
 }
 
+pub fn follow_renaming(from: Str, to: Str) {
+  if @chosen_name == from { @chosen_name = to }
+}
+
 pub fn list_visits(track: Track?) { @asked_about = track }
 
 pub fn set_longest_break(typed: F64) {
