@@ -129,3 +129,10 @@ test "a longest gap isn't rounded, up or down" {
     expect entries(tab).size == joins
   }
 }
+
+// The join from a to b is 22.7 m in 10 s, but b has moved aside and turned round.
+test "with nothing to propose, the page says that no join looks likely, and not that none fits" {
+  tab = open_with(walk("a", 0, 9, 0.0, 0.0, dx: 1.0) + walk("b", 19, 28, -8.0, 15.0, dx: -1.0))
+  expect tab.value("Top speed (m/s)") == "3" and tab.value("Longest gap (s)") == "10"
+  expect tab.texts(css(".panel .summary > *")) == ["No joins to propose", "No join looks likely."]
+}
