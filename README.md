@@ -174,6 +174,8 @@ fourth downloads paths files at and past their limit.
 
 - **Forbidding a join says that its ends are different animals.** So does a cut, and so does giving
   two tracks a lane each. A forbidden join can be allowed again.
+- **A join within her limits isn't proposed if it's too unlikely.** So with none to propose, the page
+  says only that no join looks likely.
 - **Her own edit wins.** A cut, swap or join by hand may pass the top speed, or go against an earlier
   ruling, which it withdraws. The page says so, and marks a step that's too fast in red.
 - **Time at the water** runs from one sighting to the next when both are at one water. A gap between

@@ -44,7 +44,7 @@ view Summary() {
         if session.pile.is_empty() {
           "Every point belongs to an animal."
         } else {
-          "Nothing in the pile fits within the limits below. It may be birds or shadows, or animals that need a lane of their own."
+          "No join looks likely."
         }
       </p>
       if not review.doubtful_crossings.is_empty() {
