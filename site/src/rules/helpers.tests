@@ -67,3 +67,32 @@ pub fn muddled_cross() -> Herd {
     walk("b", 5, 9, 5.0, 2.5, dx: 1.0, dy: 0.5),
   ])
 }
+
+// Six animals walk east for 30 s, 5 m apart, and each is lost twice. Far off, u and v cross in an X,
+// where the tracker takes each for the other. Fragment "3b" is the second piece of animal 3.
+pub fn walk_to_water() -> List<Point> {
+  var points = List<Point>()
+  for animal in 0..6 {
+    for frame in 0..30 {
+      if frame is 9 | 19 { continue }
+      fragment = "{animal}{["a", "b", "c"][frame / 10]}"
+      points.push(Point { frame, x: 1200 * frame + 200 * (frame % 3), y: 5000 * animal, fragment })
+    }
+  }
+
+  for frame in 0..20 {
+    y = 50_200 - 600 * (frame - 10).abs()
+    points.push(Point { frame, x: 1200 * frame, y, fragment: "u" })
+    points.push(Point { frame, x: 1200 * frame, y: 100_000 - y, fragment: "v" })
+  }
+
+  points
+}
+
+// Then the six stand, with 2 cm of wobble.
+pub fn rest_at_water(last: Frame) -> List<Point> {
+  List.filled_by(6 * (last - 29), i => {
+    (frame, animal) = (30 + i / 6, i % 6)
+    Point { frame, x: 36_000 + 20 * (frame % 2), y: 5000 * animal, fragment: "{animal}c" }
+  })
+}
