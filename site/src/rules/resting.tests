@@ -1,11 +1,15 @@
 // What's proposed for a herd that walks for a short while, and rests for a long one.
+import random
 import ./crossings
 import ./helpers { herd_of, rest_at_water, walk_to_water }
 import ./herd { Herd }
 import ./paths { paths_of }
 import ./proposals { Limits }
+import ./recording { Point }
 import ./speed { TopSpeed }
+import ./study { Study }
 
+// The proposals for the walk. The fragments that begin in a rest have other names.
 fn proposed(herd: Herd, top_speed: TopSpeed) -> List<Text> {
   joins = proposals.propose(herd, Limits { top_speed, longest_gap: 10 }).map(
     it => "{herd.point(it.join.from).fragment}>{herd.point(it.join.to).fragment} {it.verdict().name}"
@@ -13,7 +17,7 @@ fn proposed(herd: Herd, top_speed: TopSpeed) -> List<Text> {
   swaps = crossings.doubtful(herd, paths_of(herd), top_speed).map(
     it => "{herd.point(it.a.to).fragment}×{herd.point(it.b.to).fragment} {if it.is_likely_swap() { "muddled" } else { "unsure" }}"
   )
-  (joins + swaps).sorted()
+  (joins + swaps).filter(it => not it.contains("rest")).sorted()
 }
 
 fn plain_mends() -> List<Text> {
@@ -29,5 +33,69 @@ test "a rest of ten minutes, half an hour or eight hours hides no join or muddle
   for last in [629, 1829, 30_029] {
     expect (last, proposed(herd_of([walk_to_water(), rest_at_water(last)]), 3))
       == (last, plain_mends())
+  }
+}
+
+// What a tracker makes of an animal that's standing. It may now and then take something else for
+// it.
+type Stance = frozen | flickering | wobbling | drifting | swaying | glitching
+
+type Wobble = Int where 1 <= it <= 80  // In millimeters.
+type Seconds = Int where 0 <= it <= 2400
+type Lifetime = Int where 8 <= it <= 2400  // Of a fragment.
+
+fn rest(stance: Stance, wobble: Wobble, seconds: Int, lifetime: Int, seed: Int) -> List<Point> {
+  var rng = random.new(seed), points = List<Point>()
+  for animal in 0..6 {
+    var x = 0, y = 0
+    for second in 0..seconds {
+      (dx, dy) = (rng.between(-wobble, wobble), rng.between(-wobble, wobble))
+      (x, y) = match stance {
+        :frozen => (0, 0)
+        :flickering => (if rng.chance(0.01) { wobble } else { 0 }, 0)
+        :wobbling => (dx, dy)
+        :drifting => (x + dx / 2, y + dy / 2)
+        :swaying => ((F64(wobble) * (F64(second) / 5.0).sin()).to_int_clamped(), 0)
+        :glitching =>
+          (dx + 20_000 * (second / 97 % 2) + (if rng.chance(0.002) { 9000 } else { 0 }), dy)
+      }
+
+      fragment = "rest {animal} {second / lifetime}"
+      points.push(Point { frame: 50 + second, x: 36_000 + x, y: 5000 * animal + y, fragment })
+    }
+  }
+
+  points
+}
+
+// The same holds for animals a tenth of the size, and at the top speed that the page first guesses.
+fn expect_plain_mends(resting: [Point], is_rest_first: Bool, is_small: Bool) {
+  (delay, shrink) = (if is_rest_first { 100_000 } else { 0 }, if is_small { 10 } else { 1 })
+  points = walk_to_water().map(it => Point { ..it, frame: it.frame + delay }) + resting.list()
+  herd = herd_of([points.map(it => Point { ..it, x: it.x / shrink, y: it.y / shrink })])
+  expect proposed(herd, Study(herd.recording).limits.top_speed) == plain_mends()
+}
+
+test "however a herd rests, before its walk or after, the walk gets the same proposals" (
+  stance: Stance,
+  wobble: Wobble,
+  shortfall: Seconds,
+  lifetime: Lifetime,
+  seed: u8,
+  is_rest_first: Bool,
+  is_small: Bool,
+) {
+  set_time_limit(120s)
+  expect_plain_mends(
+    rest(stance, wobble, 2400 - shortfall, lifetime, seed),
+    is_rest_first,
+    is_small,
+  )
+}
+
+test "nor does any kind of rest hide them if it fills the largest table" {
+  set_time_limit(120s)
+  for stance in Stance.all {
+    expect_plain_mends(rest(stance, 50, 33_000, 400, 1), false, false)
   }
 }
