@@ -134,7 +134,8 @@ the two functions that check a proposal. Answering a proposal joins or swaps onl
   the list of visits and the rounding of times. So are its gestures, keys and Undo.
 - **That the page proposes anything, or that what it proposes is right.** That's tested on hand-made
   cases and on simulated herds, where over three quarters of the joins are called clear, and at most
-  one in a hundred of those is wrong. It hasn't been tried on a real tracker's output.
+  one in a hundred of those is wrong, with or without hours of rest. It hasn't been tried on a real
+  tracker's output.
 - **Keeping the work:** that each change is saved, that the browser keeps it, and that the page downloads
   the open study and opens the one in the file. So are catching damage, judging that a file is small
   enough, and that earlier work opens with the same times and a Jitter of 0.
@@ -160,6 +161,12 @@ fourth downloads paths files at and past their limit.
   is about 12 MB. Changing the Jitter takes about 0.3 s.
 - **The paths file** has at most 1,000,000 rows below its heading, which take about 3 s. If filling the
   gaps would take it over, no gap is filled, and a notice says so. It always has every observed point.
+- **Joins and crossings are judged by the herd's own pace,** which the top speed is first guessed from.
+  Once the herd rests for all but about a fiftieth of the time, that pace comes from its walking alone,
+  so a longer rest changes nothing. That takes 10 s of walking in all, in fairly straight and steady
+  stretches of at least a second and four sightings. A rest can still hide a walk that's shorter or more
+  winding. So can long, steady grazing at over a thirtieth of the walking speed. And if the herd never
+  walks, 10 s of birds in flight can be taken for its walk.
 - **Only a track's first 200 red marks are drawn.** Its count and its button cover them all.
 - **With 8 outlines of 50 corners** on that table, a change to the waters, or each move of a drag, takes
   up to 0.6 s. Saving an outline has taken 2.5 s when they were all thousands of kilometers across.

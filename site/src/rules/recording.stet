@@ -1,4 +1,5 @@
 // What the tracker saw. Nothing that the biologist does changes a recording.
+import ./pace { brisk_pace }
 import ./vector { Vector }
 
 pub type Frame = Int where 0 <= it <= 1_000_000_000
@@ -133,25 +134,4 @@ fn short_step(points: [Point]) -> Int {
 
   steps.sort()
   steps.get((steps.size - 1) / 4) else 1
-}
-
-// The speed that's passed a fifth of the time. It's measured over a second or more, so that the
-// tracker's jitter doesn't count. Everything that judges a join is scaled by it, so the same code
-// suits ants and antelope.
-fn brisk_pace(points: [Point], rate: FrameRate) -> Int {
-  var speeds = List<Int>(), anchors = Map<Text, Point>()
-  for point in points {
-    if point.fragment == "" { continue }
-    edit anchor = anchors.get_or_insert(point.fragment, point)
-    seconds = F64(point.frame - anchor.frame) / to_float(rate)
-    if seconds < 1.0 { continue }
-    speeds.push((1000.0 * anchor.place().distance_to(point.place()) / seconds).to_int_clamped())
-    anchor = point
-  }
-
-  speeds.sort()
-  if speeds.is_empty() { return 1000 }
-
-  // A herd may stand and drink nearly all the time, and then only the fastest moments are walking.
-  max(1, max(speeds[speeds.size * 4 / 5], speeds[speeds.size * 49 / 50] * 2 / 3))
 }

@@ -1,11 +1,11 @@
 // What's proposed for a herd that walks for a short while, and rests for a long one.
 import random
 import ./crossings
-import ./helpers { herd_of, rest_at_water, walk_to_water }
+import ./helpers { herd_of, rest_at_water, walk, walk_to_water }
 import ./herd { Herd }
 import ./paths { paths_of }
 import ./proposals { Limits }
-import ./recording { Point }
+import ./recording { Point, Recording }
 import ./speed { TopSpeed }
 import ./study { Study }
 
@@ -98,4 +98,32 @@ test "nor does any kind of rest hide them if it fills the largest table" {
   for stance in Stance.all {
     expect_plain_mends(rest(stance, 50, 33_000, 400, 1), false, false)
   }
+}
+
+test "in video, a walk is found even in fragments of under two seconds" {
+  var rng = random.new(1), points = List<Point>()
+  for frame in 0..30_000 {
+    for animal in 0..6 {
+      if frame < 500 and frame % 50 >= 45 { continue }
+      (x, y) = (48 * min(frame, 500) + rng.between(-30, 30), 5000 * animal + rng.between(-30, 30))
+      points.push(Point { frame, x, y, fragment: "{animal}-{min(frame, 500) / 50}" })
+    }
+  }
+
+  all = proposed(Herd(Frozen.of(Recording.of(points, 25) else panic("there are points"))), 3)
+  expect all.size == 60 and all.all(it => it.ends_with("clear") and it[0] == it[4])
+}
+
+test "a bird, a bolt or a tracker's jumps aren't taken for the herd's walk" {
+  for (frames, speed) in [(20, 10.0), (60, 6.0), (15, 25.0)] {
+    expect_plain_mends(
+      rest_at_water(1829) + walk("rest", 99, 99 + frames, 0.0, 90.0, dx: speed),
+      false,
+      false,
+    )
+  }
+
+  bird = walk("bird", 99, 107, 0.0, 90.0, dx: 10.0)
+  expect herd_of([rest_at_water(1829), bird]).recording.pace == 20
+  expect herd_of([rest(:glitching, 20, 2400, 2400, 1)]).recording.pace < 50
 }

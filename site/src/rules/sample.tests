@@ -1,4 +1,5 @@
 import ./crossings
+import ./helpers { rest_at_water }
 import ./herd { Herd, Join }
 import ./paths { paths_of }
 import ./proposals { Limits }
@@ -15,9 +16,25 @@ fn is_true(sample: Sample, join: Join) -> Bool {
 }
 
 test "most joins are clear, and at most one in a hundred of those is wrong" {
+  expect_good_joins(other_seed => film(other_seed))
+}
+
+test "that holds if the recording goes on to hours of a herd that's standing" {
+  set_time_limit(120s)
+  standing = rest_at_water(30_000).map(it => Point { ..it, frame: 1000 + 5 * it.frame })
+  expect_good_joins(other_seed => {
+    sample = film(other_seed)
+    Sample {
+      ..sample,
+      recording: Recording.of(sample.recording.points + standing, 5) else panic("there are points"),
+    }
+  })
+}
+
+fn expect_good_joins(sample_of: fn(Int) -> Sample) {
   var all = 0, clear = 0, wrong = 0
   for other_seed in 1..=8 {
-    sample = film(other_seed)
+    sample = sample_of(other_seed)
     for proposal in proposals.propose(Herd(Frozen.of(sample.recording)), limits) {
       all += 1
       if proposal.verdict() != :clear { continue }
