@@ -103,7 +103,7 @@ fn best_of_each_encounter(herd: Herd, paths: Map<Track, Path>) -> List<Crossing>
 
   // Each pair's place in `found`, and its last frame.
   var latest = Map<(Track, Track), (Size, Int)>()
-  for (p, q) in near_points(herd.recording) {
+  for (p, q) in near_points(herd.recording, paths) {
     crossing = crossing_at(herd, paths, p, q) else continue
     (a, b, frame) = (herd.tracks[p], herd.tracks[q], herd.point(p).frame)
     pair = (min(a, b), max(a, b))
@@ -128,20 +128,42 @@ fn are_two_muddles(herd: Herd, earlier: Crossing, later: Crossing) -> Bool {
     and later.frame(herd) - earlier.frame(herd) > herd.recording.beat()
 }
 
-// The pairs of points that are in one frame, and less than a beat's brisk walk apart.
-fn near_points(recording: Recording) -> List<(PointId, PointId)> {
+// The pairs of points that are in one frame, and less than a beat's brisk walk apart. A herd may
+// stand close for hours, and weighing every pair of it in every frame would be slow. So two that
+// are both at rest have to be as near as the usual pace would take them.
+fn near_points(recording: Recording, paths: Map<Track, Path>) -> List<(PointId, PointId)> {
   points = recording.points
   range = 1000.0 * recording.brisk_walk()
+  resting_range = range * F64(recording.usual_pace) / F64(recording.pace)
+  is_resting = resting_points(recording, paths)
   var pairs = List<(PointId, PointId)>()
   for p, point in points {
     for q in p + 1..points.size {
       if points[q].frame != point.frame { break }
       (dx, dy) = (F64(points[q].x - point.x), F64(points[q].y - point.y))
-      if dx * dx + dy * dy < range * range { pairs.push((p, q)) }
+      squared = dx * dx + dy * dy
+      if squared >= range * range { continue }
+      if is_resting[p] and is_resting[q] and squared >= resting_range * resting_range { continue }
+      pairs.push((p, q))
     }
   }
 
   pairs
+}
+
+// For each point, whether it's in a long rest, and about where its track was a beat earlier.
+fn resting_points(recording: Recording, paths: Map<Track, Path>) -> List<Bool> {
+  var is_resting = List.filled(recording.points.size, false)
+  if recording.usual_pace == recording.pace { return is_resting }
+  (back, sway) = (recording.beat() / recording.stride, recording.brisk_walk() / 5.0)
+  for _, path in paths {
+    for i in back..path.size {
+      (earlier, now) = (recording.points[path[i - back]], recording.points[path[i]])
+      is_resting[path[i]] = earlier.place().distance_to(now.place()) < sway
+    }
+  }
+
+  is_resting
 }
 
 fn crossing_at(herd: Herd, paths: Map<Track, Path>, p: PointId, q: PointId) -> Crossing? {

@@ -1,4 +1,4 @@
-import ./helpers { herd_of, muddled_cross, point_of, spelled, walk }
+import ./helpers { herd_of, muddled_cross, point_of, rest_at_water, spelled, walk, walk_to_water }
 import ./paths { paths_of }
 import ./proposals { Limits }
 import ./recording { Point }
@@ -99,4 +99,12 @@ test "wherever a pair is muddled or lost, taking the proposals gives each its ow
       }
     }
   }
+}
+
+test "in a long rest, neighbors are weighed only where they move, as when they're muddled" {
+  (left, right) = (walk("p", 30, 999, 36.0, 80.0), walk("q", 30, 999, 36.5, 80.0))
+  swapped = walk("p", 1000, 1829, 36.5, 80.0) + walk("q", 1000, 1829, 36.0, 80.0)
+  herd = herd_of([walk_to_water(), rest_at_water(1829), left, right, swapped])
+  expect muddled_frames(herd).size == 2 and muddled_frames(herd)[1] == 1000
+  expect near_points(herd.recording, paths_of(herd)).size < 10
 }

@@ -17,8 +17,11 @@ type Step { travel: Vector, seconds: F64 }
 
 fn Step.speed(self) -> Int { (1000.0 * @travel.length() / @seconds).to_int_clamped() }
 
+// They differ only if the herd nearly always rests. `usual` is then little more than its wobble.
+pub data Paces { brisk: Int, usual: Int }
+
 // The points have to be in order of time.
-pub fn brisk_pace(points: [Point], rate: FrameRate) -> Int {
+pub fn paces_of(points: [Point], rate: FrameRate) -> Paces {
   var by_name = Map<Text, List<Point>>()
   for point in points {
     if point.fragment != "" { by_name.get_or_insert(point.fragment, []).push(point) }
@@ -27,15 +30,15 @@ pub fn brisk_pace(points: [Point], rate: FrameRate) -> Int {
   // Speeds are measured over a second or more, so that the tracker's jitter doesn't count.
   fragments = by_name.values()
   speeds = fragments.flat_map(it => steps_of(it, rate, 1.0).map(step => step.speed())).sorted()
-  if speeds.is_empty() { return 1000 }
+  if speeds.is_empty() { return Paces { brisk: 1000, usual: 1000 } }
 
   // It's the speed that's passed a fifth of the time. But a herd may stand and drink nearly all the
   // time, and then only the fastest moments are walking.
   usual = max(1, max(speeds[speeds.size * 4 / 5], speeds[speeds.size * 49 / 50] * 2 / 3))
 
   // After a long enough rest, even those are the tracker's wobble.
-  walking = walking_speed(fragments, rate) else return usual
-  if usual < walking * 2 / 3 { walking } else { usual }
+  walking = walking_speed(fragments, rate) else usual
+  Paces { brisk: if usual < walking * 2 / 3 { walking } else { usual }, usual }
 }
 
 fn steps_of(fragment: [Point], rate: FrameRate, least_seconds: F64) -> List<Step> {

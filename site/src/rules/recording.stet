@@ -1,5 +1,5 @@
 // What the tracker saw. Nothing that the biologist does changes a recording.
-import ./pace { brisk_pace }
+import ./pace { paces_of }
 import ./vector { Vector }
 
 pub type Frame = Int where 0 <= it <= 1_000_000_000
@@ -34,6 +34,7 @@ pub type Recording {
   pub readonly rate: FrameRate,
   pub readonly stride: Stride,  // The usual number of frames from one sighting to the next.
   pub readonly pace: Int,       // A brisk speed for these animals, in millimeters a second.
+  pub readonly usual_pace: Int,  // This is lower only if they nearly always rest.
 }
   claim @points.size > 0
   claim is_in_order(@points)
@@ -58,8 +59,8 @@ pub fn Recording.of(take points: List<Point>, rate: FrameRate) -> Recording? {
 
   if points.is_empty() { return none }
   points.sort_by(point => point.frame)
-  (stride, pace) = (usual_stride(points), brisk_pace(points, rate))
-  Recording { points, rate, stride, pace }
+  (stride, paces) = (usual_stride(points), paces_of(points, rate))
+  Recording { points, rate, stride, pace: paces.brisk, usual_pace: paces.usual }
 }
 
 pub fn Recording.first_frame(self) -> Frame { @points[0].frame }
