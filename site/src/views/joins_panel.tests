@@ -1,6 +1,6 @@
-import test_tabs { BrowserTab, css, in_row, open_tab, wait }
+import test_tabs { BrowserTab, css, in_row, open_tab, role, wait }
 import ../page_helpers { bars, entries, latest_notice, line, open_with, set_field }
-import ../rules/helpers { walk }
+import ../rules/helpers { rest_at_water, walk, walk_to_water }
 
 with test_tabs
 
@@ -135,4 +135,15 @@ test "with nothing to propose, the page says that no join looks likely, and not 
   tab = open_with(walk("a", 0, 9, 0.0, 0.0, dx: 1.0) + walk("b", 19, 28, -8.0, 15.0, dx: -1.0))
   expect tab.value("Top speed (m/s)") == "3" and tab.value("Longest gap (s)") == "10"
   expect tab.texts(css(".panel .summary > *")) == ["No joins to propose", "No join looks likely."]
+}
+
+test "after half an hour's rest, the walk's joins and its muddle are listed, and can be taken" {
+  set_time_limit(120s)
+  tab = open_with(walk_to_water() + rest_at_water(1829))
+  set_field(tab, "Top speed (m/s)", "3")
+  expect tab.is_visible("12 gaps to mend")
+  tab.click("Accept 12 clear joins")
+  expect latest_notice(tab) == "Made 12 joins."
+  tab.click(role(:tab, "Crossings 1"))
+  expect tab.texts(css(".entry .badge")) == ["Muddled"]
 }
