@@ -24,8 +24,9 @@ The page opens on a simulated herd of zebra, in 225 fragments. Press `?` for hel
 3. **Crossings.** The page lists the places where two tracks would run more smoothly with their
    tails swapped.
 4. **By hand.** Scrub the lanes, pick a track, and cut it, swap its tail or join it to another. A
-   fragment can also be dragged from the pile onto a lane. The last 100 steps can be undone. A red mark
-   is a step that's too fast. If the tracker's wobble gives too many, set the Jitter, under Joins.
+   fragment can also be dragged from the pile onto a lane, but see "Known faults". The last 100 steps
+   can be undone. A red mark is a step that's too fast. If the tracker's wobble gives too many, set the
+   Jitter, under Joins.
 5. **Waters.** Drag the ring onto the water, or make it an outline: click along the shore, or type or
    paste x,y lines. Add more waters, and drag them into order.
 6. **Results.** Set the Longest break and the Shortest visit, and read the times for all waters or
@@ -121,7 +122,8 @@ that panics, which on this page ends that one edit. The next section says where 
   number of frames divided by the frame rate. So is the pile's, which includes passing time.
 
 The compiler also checks that the page cuts, swaps and joins only through her edits by hand, or through
-the two functions that check a proposal. Answering a proposal joins or swaps only through those two.
+the two functions that check a proposal. Answering a proposal joins or swaps only through those two. And
+every Undo and Redo goes through the one function that first looks for an unsaved outline.
 
 ### Only tested
 
@@ -131,7 +133,8 @@ the two functions that check a proposal. Answering a proposal joins or swaps onl
 - **Finding the table's usual step,** which decides what's a gap.
 - **That the page gives each rule what she chose:** her tracks, limits, Jitter, waters and settings.
 - **All that the page shows or writes to a CSV file,** such as the red marks, the notices, the blue line,
-  the list of visits and the rounding of times. So are its gestures, keys and Undo.
+  the list of visits and the rounding of times. So are its gestures, keys and Undo, and that the paths
+  file has each point once and keeps to its limit.
 - **That the page proposes anything, or that what it proposes is right.** That's tested on hand-made
   cases and on simulated herds, where over three quarters of the joins are called clear, and at most
   one in a hundred of those is wrong, with or without hours of rest. It hasn't been tried on a real
@@ -155,10 +158,11 @@ fourth downloads paths files at and past their limit.
 
 ## Limits
 
-- **A table** may have 200,000 points in 5,000 fragments. At that size, with 20 animals, an edit takes
-  about a second, and accepting every join at once 8 to 15. With 5,000 tracks in a frame, opening
-  takes about 4 s and an edit about 2. Cutting one animal that has 66,000 runs takes 5. The study file
-  is about 12 MB. Changing the Jitter takes about 0.3 s.
+- **A table** may have 200,000 points in 5,000 fragments. At that size, with 20 animals that mostly keep
+  apart, an edit takes about a second, and accepting every join at once 8 to 15. With a Longest gap of
+  600 an edit may take 6 s, and a close herd can take far longer, as "Known faults" says. With 5,000
+  tracks in a frame, opening takes about 4 s and an edit about 2. Cutting one animal that has 66,000
+  runs takes 5. The study file is about 12 MB. Changing the Jitter takes about 0.3 s.
 - **The paths file** has at most 1,000,000 rows below its heading, which take about 3 s. If filling the
   gaps would take it over, no gap is filled, and a notice says so. It always has every observed point.
 - **Joins and crossings are judged by the herd's own pace,** which the top speed is first guessed from.
@@ -176,6 +180,31 @@ fourth downloads paths files at and past their limit.
 - **If two tabs save at the same moment,** the later one wins, and the earlier edit is lost.
 - **If saved work is damaged,** she's warned, and her next edit replaces it.
 - **A column that's written wholly like 1,002** is read as decimals.
+
+## Known faults
+
+The owner has chosen to leave these for now. REVIEWS.md has their inputs.
+
+- **A time-lapse of a close herd freezes the page,** on opening, at every edit and at every visit. With
+  200,000 points of 20 animals on 20 by 20 m, seen every 10 s, that's about two minutes each time. More
+  animals take longer.
+- **A fragment that's let go outside the lanes may still be joined,** to the animal whose lane is level
+  with the pointer, even one that's scrolled out of sight. A notice names the join, and Undo takes it back.
+- **The paths file doesn't paste back properly.** Each of the pile's points becomes a fragment of its own,
+  so the file may be refused as having too many. Animals are named afresh, and may get each other's names
+  with no warning. To go back to earlier work, use the study file.
+
+## Left as they are
+
+The reviews asked about these, and the owner has kept them.
+
+- **A step within one and a half times the usual one counts,** however long it is.
+- **The decisions on the Jitter stand,** so proposals get no allowance.
+- **A heading's unit of length isn't heeded,** so `x (cm)` goes by "Units in a meter" as `x` does. And
+  -1, N/A and None are ordinary ids.
+- **The paths file fills gaps over the Longest gap** too.
+- **An edit may take 6 s with a Longest gap of 600.**
+- **A ring's number that's out of range** is put back or brought into range, with no message.
 
 ## What the brief left open
 
@@ -205,8 +234,9 @@ fourth downloads paths files at and past their limit.
 - **In a crowd, a name with no room is left off the map,** and shows on hover. The waters' names go first,
   and then those of the picked track, the open proposal, the other animals and the pile.
 - **Gaps in an exported path** are filled along a straight line, and those rows are marked `filled`.
-  A gap of over 1,000 sightings is left empty. The pile's points are in the file too, with no name. If
-  the file is pasted back, its filled rows count as having no position.
+  A gap of over 1,000 sightings is left empty, and so is every gap if the file would be too long. The
+  pile's points are in the file too, with no name. The file isn't for pasting back (see "Known faults"),
+  though its filled rows are never read as sightings.
 - **A CSV file** begins with a byte-order mark only if it has a character outside ASCII.
 - **No row is dropped silently.** A bad row stops the paste, with its line. A row is one line, so a
   quoted cell that runs past the end of its line stops it too, with the line where that cell starts.
