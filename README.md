@@ -122,8 +122,8 @@ that panics, which on this page ends that one edit. The next section says where 
   number of frames divided by the frame rate. So is the pile's, which includes passing time.
 
 The compiler also checks that the page cuts, swaps and joins only through her edits by hand, or through
-the two functions that check a proposal. Answering a proposal joins or swaps only through those two. And
-every Undo and Redo goes through the one function that first looks for an unsaved outline.
+the two functions that check a proposal. Answering a proposal joins or swaps only through those two. Undo
+and Redo each have one way in, though that it leaves her work alone while an outline shows is only tested.
 
 ### Only tested
 

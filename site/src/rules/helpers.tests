@@ -68,8 +68,8 @@ pub fn muddled_cross() -> Herd {
   ])
 }
 
-// Six animals walk east for 30 s, 5 m apart, and each is lost twice. Far off, u and v cross in an X,
-// where the tracker takes each for the other. Fragment "3b" is the second piece of animal 3.
+// Six animals walk east for 30 s, 5 m apart, and each is lost twice. Far off, u and v cross in an
+// X, where the tracker takes each for the other. Fragment "3b" is the second piece of animal 3.
 pub fn walk_to_water() -> List<Point> {
   var points = List<Point>()
   for animal in 0..6 {

@@ -32,8 +32,8 @@ pub data Span { first: Frame, last: Frame }
 pub type Recording {
   pub readonly points: List<Point>,
   pub readonly rate: FrameRate,
-  pub readonly stride: Stride,  // The usual number of frames from one sighting to the next.
-  pub readonly pace: Int,       // A brisk speed for these animals, in millimeters a second.
+  pub readonly stride: Stride,   // The usual number of frames from one sighting to the next.
+  pub readonly pace: Int,        // A brisk speed for these animals, in millimeters a second.
   pub readonly usual_pace: Int,  // This is lower only if they nearly always rest.
 }
   claim @points.size > 0
