@@ -1,5 +1,5 @@
 import test_tabs { BrowserTab, css, open_blank_tab, open_tab, role, wait }
-import ./page_helpers { open_with, set_field }
+import ./page_helpers { open_panel, open_with, set_field }
 import ./rules/helpers { muddled_cross, walk }
 
 with test_tabs
@@ -108,7 +108,7 @@ test "on a phone the map is at least 240 px high, however the window came to tha
       // The lanes keep their room too, and the panels can still be reached.
       (lanes, stage) = (tab.bounding_box(css(".timeline")), tab.bounding_box(css(".stage")))
       expect lanes.height >= 100.0 and lanes.y + lanes.height <= stage.y + stage.height
-      tab.click(role(:tab, "Results"))
+      open_panel(tab, "Results")
       tab.click("Download the times")
       expect tab.downloads().size == 1
       tab.close()
@@ -172,7 +172,7 @@ test "a double click on any button that edits is one step" {
   tab.click(css(".name.coat-1"))
   tab.click("Send to pile")
   expect_one_step(tab, "Make it an animal")
-  tab.click(css("[role=tab]", showing: "Crossings"))
+  open_panel(tab, "Crossings")
   tab.press("j")
   for button in ["Yes, swap tails", "No, keep them"] { expect_one_step(tab, button) }
 }

@@ -1,5 +1,5 @@
 // Steps and questions that the page tests share.
-import test_tabs { BrowserTab, css, open_tab, role }
+import test_tabs { BrowserTab, TestFile, css, open_tab, role }
 import ./rules/helpers { walk }
 import ./rules/recording { Point }
 
@@ -8,12 +8,22 @@ pub fn table_of(points: [Point]) -> Text {
   "frame,id,x,y\n{rows.join("\n")}"
 }
 
-// Pastes these points at one frame a second.
-pub fn paste(tab: BrowserTab, points: [Point]) {
+// Opens a table in place of the recording, at so many frames a second.
+pub fn paste_table(tab: BrowserTab, table: Str, rate: Str = "1") {
   tab.click("Paste positions")
-  tab.paste("Positions", table_of(points))
-  tab.type("Frames a second", "1")
+  tab.paste("Positions", table)
+  tab.type("Frames a second", rate)
   tab.click("Open")
+}
+
+pub fn paste(tab: BrowserTab, points: [Point], rate: Str = "1") {
+  paste_table(tab, table_of(points), rate: rate)
+}
+
+// The paste dialog has to be open.
+pub fn drop_in(tab: BrowserTab, name: Str, body: [u8]) {
+  tab.add_file(name, "application/json", body)
+  tab.drop_files(css(".source"), [name])
 }
 
 pub fn open_with(points: [Point]) -> BrowserTab {
@@ -21,6 +31,9 @@ pub fn open_with(points: [Point]) -> BrowserTab {
   paste(tab, points)
   tab
 }
+
+// A panel's tab may have a count after its name.
+pub fn open_panel(tab: BrowserTab, name: Str) { tab.click(css("[role=tab]", showing: name)) }
 
 pub fn set_field(tab: BrowserTab, label: Str, text: Str) {
   tab.type(label, text)
@@ -62,22 +75,27 @@ pub fn open_asha(places: [(F64, F64)]) -> BrowserTab {
 }
 
 pub fn set_ring(tab: BrowserTab, x: Str, y: Str, radius: Str) {
-  tab.click(role(:tab, "Waters"))
+  open_panel(tab, "Waters")
   for (label, meters) in [("Center x (m)", x), ("Center y (m)", y), ("Radius (m)", radius)] {
     set_field(tab, label, meters)
   }
 }
 
+// Its button has to be showing, in Results or in the paste dialog.
+pub fn download(tab: BrowserTab, what: Str) -> TestFile {
+  tab.click("Download the {what}")
+  copy (tab.downloads().last() else panic("nothing was downloaded"))
+}
+
 // The lines of the times or the visits file, below its headings. This opens Results.
 pub fn rows_of(tab: BrowserTab, file: Str) -> List<Text> {
-  tab.click(role(:tab, "Results"))
-  tab.click("Download the {file}")
-  (tab.downloads().last() else panic("it's downloaded")).text().lines()[1..].map(row => Text(row))
+  open_panel(tab, "Results")
+  download(tab, file).text().lines()[1..].map(row => Text(row))
 }
 
 // Presses a button that opens the editor, and saves these corners, which have spaces between them.
 pub fn set_outline(tab: BrowserTab, button: Str, corners: Str) {
-  tab.click(role(:tab, "Waters"))
+  open_panel(tab, "Waters")
   tab.click(button)
   tab.type(css("textarea"), corners.replace(" ", "\n"))
   tab.click("Save the outline")
@@ -90,5 +108,29 @@ pub fn open_pond_and_trough(xs: [Int]) -> BrowserTab {
   set_field(tab, "Name of the water", "Pond")
   set_outline(tab, "Add an outline", "3,-1 9,-1 9,1 3,1")
   set_field(tab, "Name of the water", "Trough")
+  tab
+}
+
+// Asha walks along the top for the whole time. Bahati walks 2 m below her, and after frame 11 the
+// tracker calls her c.
+pub fn open_pair() -> BrowserTab {
+  open_with(
+    walk("a", 0, 19, 0.0, 0.0, dx: 1.0)
+      + walk("b", 0, 11, 0.0, 2.0, dx: 1.0)
+      + walk("c", 14, 19, 14.0, 2.0, dx: 1.0)
+  )
+}
+
+// An outline in the shape of an L.
+pub const pan = "0,0 10,0 10,4 4,4 4,10 0,10"
+
+// Asha visits Pan twice, and is seen on its edges and a millimeter outside them.
+pub fn open_pan() -> BrowserTab {
+  tab = open_asha([
+    (-1.0, 4.0), (0.0, 4.0), (2.0, 4.0), (4.0, 4.0), (4.001, 4.001), (7.0, 7.0), (7.0, 4.0),
+    (10.0, 0.0), (10.001, 0.0),
+  ])
+  set_outline(tab, "Make it an outline", pan)
+  set_field(tab, "Name of the water", "Pan")
   tab
 }

@@ -115,7 +115,7 @@ test "a visit is cut short by a long gap on either side, wherever its other end 
 
 type Found { water: Size, arrival: Int, departure: Int, steps: List<Int>, is_cut_short: Bool }
 
-// This follows the ticket's words, in seconds. Its rate is 4, so every time is exact.
+// This follows README.md's rules for visits, in seconds. Its rate is 4, so every time is exact.
 fn slow_stops(seen: [(Frame, Site)], lost: [Span], longest_break: F64) -> List<Found> {
   var runs = List<Found>()
   for i in 1..seen.size {

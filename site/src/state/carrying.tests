@@ -1,16 +1,11 @@
 import test_tabs { BrowserTab, css }
-import ../page_helpers { bars, latest_notice, open_with }
-import ../rules/helpers { walk }
+import ../page_helpers { bars, latest_notice, open_pair }
 
 with test_tabs
 
 // The fragment c fits after Bahati, but is seen together with Asha.
 fn carry_to(lane: Str) -> BrowserTab {
-  tab = open_with(
-    walk("a", 0, 19, 0.0, 0.0, dx: 1.0)
-      + walk("b", 0, 11, 0.0, 2.0, dx: 1.0)
-      + walk("c", 14, 19, 14.0, 2.0, dx: 1.0)
-  )
+  tab = open_pair()
   tab.hover(css(".grip"))
   tab.pointer_down()
   tab.hover(css(lane))

@@ -1,17 +1,17 @@
 import test_tabs { BrowserTab, css, open_tab, role }
-import ../page_helpers { entries, lane_names, latest_notice, open_with }
+import ../page_helpers { lane_names, latest_notice, open_with }
 import ../rules/helpers { walk }
 
 with test_tabs
 
-fn open_pair() -> BrowserTab {
+fn open_side_by_side() -> BrowserTab {
   tab = open_with(walk("a", 0, 19, 0.0, 0.0, dx: 1.0) + walk("b", 0, 19, 0.0, 2.0, dx: 1.0))
   tab.type("Frame", "0")
   tab
 }
 
 test "a track can be picked, swapped, cut and put back from the keyboard" {
-  tab = open_pair()
+  tab = open_side_by_side()
   for key in ["up", "shift+right", "left", "s"] { tab.press(key) }
   expect latest_notice(tab) == "Swapped the tails of Bahati and Asha at 0:09.0."
   for key in ["down", "right", "c"] { tab.press(key) }
@@ -36,7 +36,7 @@ test "Y answers only a proposal that's open, and only one while it's held" {
 }
 
 test "typing in a field or a dialog runs no shortcut" {
-  tab = open_pair()
+  tab = open_side_by_side()
   tab.press("shift+right")
   tab.click("Asha")
   tab.press_in("Top speed (m/s)", "c")
@@ -48,7 +48,7 @@ test "typing in a field or a dialog runs no shortcut" {
 }
 
 test "the arrow keys in the tabs or a menu leave the playhead and the selection alone" {
-  tab = open_pair()
+  tab = open_side_by_side()
   tab.press("shift+right")
   tab.press_in(role(:tab, "Joins 0"), "right")
   expect tab.is_visible("No crossings in doubt") and tab.value("Frame") == "10"
@@ -92,7 +92,7 @@ fn ring_place(tab: BrowserTab) -> List<F64> {
 }
 
 test "the keys move the map" {
-  tab = open_pair()
+  tab = open_side_by_side()
   start = ring_place(tab)
   for (key, dx, dy) in [("j", 80, 0), ("i", 80, 80), ("l", 0, 80), ("k", 0, 0)] {
     tab.press("shift+{key}")

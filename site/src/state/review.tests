@@ -1,6 +1,8 @@
 // The Jitter, and all that goes by it.
-import test_tabs { BrowserTab, css, open_tab, role }
-import ../page_helpers { entries, latest_notice, open_with, paste, set_field }
+import test_tabs { BrowserTab, TestFile, css, open_tab, role }
+import ../page_helpers {
+  download, entries, latest_notice, open_panel, open_with, paste, paste_table, set_field,
+}
 import ../rules/helpers { walk }
 import ../rules/recording { Point }
 
@@ -56,10 +58,7 @@ test "a larger Jitter leaves fewer steps too fast, and each change is one step t
 
 test "between video frames, a step of exactly the allowed length isn't too fast" {
   tab = open_tab("/")
-  tab.click("Paste positions")
-  tab.paste("Positions", "0,a,0,0\n1,a,0.3,0.4\n2,a,0.6,0.801")
-  tab.type("Frames a second", "25")
-  tab.click("Open")
+  paste_table(tab, "0,a,0,0\n1,a,0.3,0.4\n2,a,0.6,0.801", rate: "25")
   set_field(tab, "Top speed (m/s)", "4")
   tab.click("Asha")
   set_meters(tab, "0.34")
@@ -108,27 +107,26 @@ test "a Jitter outside 0 to 100 is refused, and the old one stays" {
   expect tab.value("Jitter (m)") == "0.5"
 }
 
-fn download(tab: BrowserTab, what: Str) -> List<u8> {
-  tab.click(role(:tab, "Results"))
-  tab.click("Download the {what}")
-  tab.click(css("[role=tab]", showing: "Joins"))
-  copy (tab.downloads().last() else panic("nothing was downloaded")).body
+// This comes back to Joins, where the Jitter is.
+fn exports(tab: BrowserTab, kinds: [Str] = ["paths", "times", "visits"]) -> List<TestFile> {
+  open_panel(tab, "Results")
+  files = kinds.map(what => download(tab, what))
+  open_panel(tab, "Joins")
+  files
 }
 
-fn exports(tab: BrowserTab) -> List<List<u8>> {
-  ["paths", "times", "visits"].map(what => download(tab, what)).list()
-}
+fn study_file(tab: BrowserTab) -> Text { exports(tab, kinds: ["study"])[0].text() }
 
 test "the paths, the times and the visits are the same to the byte, whatever the Jitter" {
   tab = open_slow(wobbly())
   before = exports(tab)
-  expect before[2].utf8_lossy().lines()[1..] == ["Asha,Water 1,1,2,1,0,no"]
+  expect before[2].text().lines()[1..] == ["Asha,Water 1,1,2,1,0,no"]
   for typed in ["100", "-1", "100.001"] { set_meters(tab, typed) }
   expect tab.value("Jitter (m)") == "100" and exports(tab) == before
 }
 
 // A study file has every point, track and ruling. This leaves off its checksum.
-fn study_text(tab: BrowserTab) -> Text { download(tab, "study").utf8_lossy().cut_last(',').0 }
+fn study_text(tab: BrowserTab) -> Text { study_file(tab).cut_last(',').0 }
 
 test "in a study with rulings, a new Jitter changes nothing else" {
   set_time_limit(120s)
@@ -167,11 +165,11 @@ test "the Jitter outlasts a reload and a study file, but not a new table" {
   tab.reload()
   expect_opened_with(tab, "0.5", [5])
 
-  file = download(tab, "study")
+  file = study_file(tab)
   tab.click("Paste positions")
   tab.click("Start the sample afresh")
   expect tab.value("Jitter (m)") == "0"
-  open_file(tab, file.utf8_lossy())
+  open_file(tab, file)
   expect_opened_with(tab, "0.5", [5])
 
   paste(tab, wobbly())

@@ -1,8 +1,8 @@
 import json
 import tasks
-import test_tabs { BrowserTab, css, open_tab, role, wait }
+import test_tabs { BrowserTab, css, open_tab, wait }
 import ../page_helpers {
-  bars, entries, lane_names, latest_notice, open_with, paste, set_field, table_of,
+  bars, entries, lane_names, latest_notice, open_panel, open_with, paste, set_field, table_of,
 }
 import ../rules/helpers { walk }
 import ../rules/recording { Point }
@@ -90,7 +90,7 @@ test "every ruling, name and setting outlasts a reload" {
   set_field(tab, "Name", "Torn ear")
   set_field(tab, "Top speed (m/s)", "2.5")
   set_field(tab, "Longest gap (s)", "7")
-  tab.click(role(:tab, "Waters"))
+  open_panel(tab, "Waters")
   set_field(tab, "Radius (m)", "6.5")
   saved = tab.stored_file(work_file(tab))?.text()
 
@@ -98,7 +98,7 @@ test "every ruling, name and setting outlasts a reload" {
   expect lane_names(tab) == ["Torn ear"] and bars(tab, ".coat-1 .piece") == ["0-2"]
   expect entries(tab).is_empty() and tab.is_visible("2 forbidden joins")
   expect tab.value("Top speed (m/s)") == "2.5" and tab.value("Longest gap (s)") == "7"
-  tab.click(role(:tab, "Waters"))
+  open_panel(tab, "Waters")
   expect tab.value("Radius (m)") == "6.5"
 
   // Saving again shows that what isn't on the screen, such as a confirmed join, came back too.

@@ -1,5 +1,5 @@
 import test_tabs { BrowserTab, css, role }
-import ../page_helpers { entries, line, open_with }
+import ../page_helpers { entries, line, open_with, set_field }
 import ../rules/helpers { muddled_cross }
 
 with test_tabs
@@ -14,8 +14,7 @@ fn open_crossing() -> BrowserTab {
 
 fn set_top_speed(tab: BrowserTab, typed: Str) {
   tab.click(role(:tab, "Joins 0"))
-  tab.type("Top speed (m/s)", typed)
-  tab.press("enter")
+  set_field(tab, "Top speed (m/s)", typed)
 }
 
 test "swapping a muddled crossing sends each animal along the dashes" {

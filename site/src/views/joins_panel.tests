@@ -1,5 +1,5 @@
-import test_tabs { BrowserTab, css, in_row, open_tab, role, wait }
-import ../page_helpers { bars, entries, latest_notice, line, open_with, set_field }
+import test_tabs { BrowserTab, css, in_row, role, wait }
+import ../page_helpers { bars, entries, latest_notice, line, open_with, paste_table, set_field }
 import ../rules/helpers { rest_at_water, walk, walk_to_water }
 
 with test_tabs
@@ -66,15 +66,12 @@ test "a forbidden join isn't proposed again until she allows it" {
 
 test "the proposals follow the top speed and the longest gap" {
   tab = open_three()
-  tab.type("Longest gap (s)", "3")
-  tab.press("enter")
+  set_field(tab, "Longest gap (s)", "3")
   expect entries(tab) == ["0:14.0 Chiku #r Clear"]
-  tab.type("Top speed (m/s)", "0")
-  tab.press("enter")
+  set_field(tab, "Top speed (m/s)", "0")
   expect latest_notice(tab) == "The top speed has to be from 0.001 to 1,000."
   expect entries(tab).size == 1 and tab.value("Top speed (m/s)") == "3"
-  tab.type("Top speed (m/s)", "0.9")
-  tab.press("enter")
+  set_field(tab, "Top speed (m/s)", "0.9")
   expect tab.is_visible("No joins to propose")
 }
 
@@ -101,16 +98,6 @@ test "allowing one forbidden join leaves the others forbidden" {
   expect tab.texts(css(".forbidden .tag")) == ["Asha", "#p"]
 }
 
-test "a double click on Allow allows one forbidden join" {
-  tab = open_tab("/")
-  tab.press("j")
-  for _ in 0..10 { tab.press("n") }
-  tab.click("10 forbidden joins")
-  wait(1s)
-  tab.double_click(css(".forbidden li:first-child button"))
-  expect tab.is_visible("9 forbidden joins")
-}
-
 test "a longest gap isn't rounded, up or down" {
   tab = open_with(walk("a", 0, 4, 0.0, 0.0, dx: 1.0) + walk("b", 6, 9, 6.0, 0.0, dx: 1.0))
   set_field(tab, "Top speed (m/s)", "2")
@@ -120,10 +107,7 @@ test "a longest gap isn't rounded, up or down" {
   }
 
   // At 4 frames a second, the same gap is half a second.
-  tab.click("Paste positions")
-  tab.type("Positions", "0,a,0,0\n1,a,0,0\n3,b,0,0\n4,b,0,0")
-  tab.type("Frames a second", "4")
-  tab.click("Open")
+  paste_table(tab, "0,a,0,0\n1,a,0,0\n3,b,0,0\n4,b,0,0", rate: "4")
   for (longest_gap, joins) in [("0.499", 0), ("0.5", 1)] {
     set_field(tab, "Longest gap (s)", longest_gap)
     expect entries(tab).size == joins

@@ -1,5 +1,5 @@
 import test_tabs { BrowserTab, css, role }
-import ../page_helpers { line, open_with }
+import ../page_helpers { line, open_with, set_ring }
 import ../rules/helpers { walk }
 
 with test_tabs
@@ -24,12 +24,7 @@ test "an animal is drawn at its place, facing its way, with its last eight secon
 
 test "the ring is drawn where its fields say" {
   tab = open_diagonal()
-  tab.click(role(:tab, "Waters"))
-  for (label, text) in [("Center x (m)", "30"), ("Center y (m)", "5"), ("Radius (m)", "2.5")] {
-    tab.type(label, text)
-    tab.press("enter")
-  }
-
+  set_ring(tab, "30", "5", "2.5")
   expect ["cx", "cy", "r"].map(name => tab.attribute(css(".ring"), name) else "")
     == ["584", "108", "46"]
 }

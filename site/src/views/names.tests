@@ -1,4 +1,4 @@
-import test_tabs { BrowserTab, css, role }
+import test_tabs { BrowserTab, css }
 import ../page_helpers { open_with, set_field, set_outline }
 import ../rules/helpers { walk }
 

@@ -1,24 +1,12 @@
 import random
 import test_tabs { BrowserTab, css, open_tab, role }
 import ../page_helpers {
-  latest_notice, line, open_asha, open_with, rows_of, set_field, set_outline,
+  latest_notice, line, open_pan, open_panel, open_with, pan, rows_of, set_field, set_outline,
 }
 import ../rules/helpers { walk }
 import ../rules/outline
 
 with test_tabs
-
-const pan = "0,0 10,0 10,4 4,4 4,10 0,10"
-
-fn open_pan() -> BrowserTab {
-  tab = open_asha([
-    (-1.0, 4.0), (0.0, 4.0), (2.0, 4.0), (4.0, 4.0), (4.001, 4.001), (7.0, 7.0), (7.0, 4.0),
-    (10.0, 0.0), (10.001, 0.0),
-  ])
-  set_outline(tab, "Make it an outline", pan)
-  set_field(tab, "Name of the water", "Pan")
-  tab
-}
 
 // The picked outline's corners, as the editor has them.
 fn corners(tab: BrowserTab) -> Text {
@@ -130,9 +118,9 @@ test "a draft waits while she looks at Results, and Escape drops it" {
   tab = open_wide_pan()
   tab.click("Add an outline")
   click_at(tab, 14.0, 2.0)
-  tab.click(role(:tab, "Results"))
+  open_panel(tab, "Results")
   click_at(tab, 24.0, 2.0)
-  tab.click(role(:tab, "Waters"))
+  open_panel(tab, "Waters")
   expect line(tab, ".draft").size == 1
   tab.press("escape")
   tab.click("Make it a ring")
@@ -172,14 +160,14 @@ test "in any order of steps, Undo and Redo reach her work only while no outline 
   tab = open_wide_pan()
   for button in ["Add an outline", css("[role=tab]", showing: "Joins")] { tab.click(button) }
   for gap in 11..=20 { set_field(tab, "Longest gap (s)", "{gap}") }
-  tab.click(role(:tab, "Waters"))
+  open_panel(tab, "Waters")
   var rng = random.new(1), corners = 0, gap = 20, is_showing = true
   for _ in 0..100 {
     by_key = rng.chance(0.5)
     match rng.below(4) {
       0 => {
         is_showing = not is_showing
-        tab.click(css("[role=tab]", showing: if is_showing { "Waters" } else { "Joins" }))
+        open_panel(tab, if is_showing { "Waters" } else { "Joins" })
       }
       1 => if is_showing {
         click_at(tab, F64(corners), 14.0)

@@ -1,6 +1,9 @@
 import crc
 import test_tabs { BrowserTab, TestFile, css, open_tab, role }
-import ../page_helpers { entries, lane_names, open_with, rows_of, set_field, set_ring, table_of }
+import ../page_helpers {
+  download, drop_in, entries, lane_names, open_panel, open_with, paste, rows_of, set_field,
+  set_ring,
+}
 import ../rules/helpers { walk }
 
 with test_tabs
@@ -88,8 +91,7 @@ test "a wrong frame rate can't pass a step of 5 m/s off as under a top speed of 
   expect tab.is_disabled("Open")
   tab.type("Frames a second", "5")
   tab.click("Open")
-  tab.type("Top speed (m/s)", "2")
-  tab.press("enter")
+  set_field(tab, "Top speed (m/s)", "2")
   expect tab.is_visible("Your recording · 0:05 · 6 points")
     and tab.is_visible("No joins to propose")
 }
@@ -112,32 +114,15 @@ test "a long paste replaces the rows that she has selected" {
   expect tab.texts(css(".source strong")) == ["5,000 pasted lines"]
 }
 
-fn download(tab: BrowserTab, what: Str) -> TestFile {
-  tab.click("Download the {what}")
-  copy (tab.downloads().last() else panic("nothing was downloaded"))
-}
-
-fn drop_in(tab: BrowserTab, name: Str, body: [u8]) {
-  tab.add_file(name, "application/json", body)
-  tab.drop_files(css(".source"), [name])
-}
-
 // This has a cut, a confirmed join, a forbidden one, a name, a ring and limits, all of her own.
 fn open_worked_study() -> BrowserTab {
   tab = open_tab("/")
-  tab.click("Paste positions")
-  tab.paste(
-    "Positions",
-    table_of(
-      [
-        walk("a", 0, 9, 0.0, 0.0, dx: 0.25), walk("p", 12, 19, 3.0, 0.0, dx: 0.25),
-        walk("b", 0, 9, 0.0, 9.0, dx: 0.25), walk("q", 12, 19, 3.0, 9.0, dx: 0.25),
-        walk("c", 0, 9, 0.0, 18.0, dx: 0.25), walk("r", 12, 19, 3.0, 18.0, dx: 0.25),
-      ].flatten()
-    ),
-  )
-  tab.type("Frames a second", "4")
-  tab.click("Open")
+  fragments = [
+    walk("a", 0, 9, 0.0, 0.0, dx: 0.25), walk("p", 12, 19, 3.0, 0.0, dx: 0.25),
+    walk("b", 0, 9, 0.0, 9.0, dx: 0.25), walk("q", 12, 19, 3.0, 9.0, dx: 0.25),
+    walk("c", 0, 9, 0.0, 18.0, dx: 0.25), walk("r", 12, 19, 3.0, 18.0, dx: 0.25),
+  ]
+  paste(tab, fragments.flatten(), rate: "4")
   for (name, answer) in [("Asha", "Yes, join them"), ("Bahati", "No, forbid it")] {
     tab.click(css(".entry", showing: name))
     tab.click(answer)
@@ -151,22 +136,18 @@ fn open_worked_study() -> BrowserTab {
   set_field(tab, "Name", "Zoé")
   set_field(tab, "Top speed (m/s)", "2.5")
   set_field(tab, "Longest gap (s)", "7")
-  tab.click(role(:tab, "Waters"))
-  for (label, meters) in [("Center x (m)", "2"), ("Center y (m)", "1"), ("Radius (m)", "1.75")] {
-    set_field(tab, label, meters)
-  }
-
+  set_ring(tab, "2", "1", "1.75")
   tab
 }
 
 // What the page shows of a study, and the three files that it writes.
 fn everything(tab: BrowserTab) -> (List<Text>, List<TestFile>) {
-  tab.click(css("[role=tab]", showing: "Joins"))
+  open_panel(tab, "Joins")
   var shown = lane_names(tab) + entries(tab) + tab.texts(css("summary, .progress p > *"))
   for label in ["Top speed (m/s)", "Longest gap (s)"] { shown.push(tab.value(label)) }
-  tab.click(role(:tab, "Waters"))
+  open_panel(tab, "Waters")
   for label in ["Center x (m)", "Center y (m)", "Radius (m)"] { shown.push(tab.value(label)) }
-  tab.click(role(:tab, "Results"))
+  open_panel(tab, "Results")
   (shown, ["study", "paths", "times"].map(what => download(tab, what)).list())
 }
 
@@ -234,7 +215,7 @@ test "a study opens whatever the rate and scale fields say" {
 
 test "an earlier file of the recording that's open is one step to undo, and is saved" {
   tab = open_with(walk("a", 0, 9, 0.0, 0.0, dx: 1.0))
-  tab.click(role(:tab, "Results"))
+  open_panel(tab, "Results")
   study = download(tab, "study")
   for button in ["Asha", "Cut here", "Paste positions"] { tab.click(button) }
   tab.add_file(study.name, "application/json", study.body)

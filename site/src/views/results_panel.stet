@@ -23,11 +23,11 @@ const columns = [
   data_table.column("visits", "Visits", numeric: true),
 ]
 
-fn download(text: Str, name: Str) { Files.download(File([text], name)) }
+fn save_csv(text: Str, name: Str) { Files.download(File([text], name)) }
 
 fn download_paths() {
   file = results.paths_csv(session.herd, session.paths)
-  download(file.text, "paths.csv")
+  save_csv(file.text, "paths.csv")
 
   // This stays until it's dismissed, since the browser may be asking her where to save the file.
   if file.is_left_unfilled {
@@ -42,12 +42,12 @@ fn download_paths() {
 // The files cover all waters, whichever one is shown.
 fn download_times() {
   totals = results.totals(session.herd, session.paths, watering.survey, none)
-  download(results.water_csv(totals), "time-at-water.csv")
+  save_csv(results.water_csv(totals), "time-at-water.csv")
 }
 
 fn download_visits() {
   file = results.visits_csv(session.herd, session.paths, watering.survey, shaping.current)
-  download(file, "visits.csv")
+  save_csv(file, "visits.csv")
 }
 
 pub view ResultsPanel() {

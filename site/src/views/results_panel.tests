@@ -1,6 +1,8 @@
 import csv
 import test_tabs { BrowserTab, css, open_tab, role }
-import ../page_helpers { bars, latest_notice, open_asha, open_with, rows_of, set_field, set_ring }
+import ../page_helpers {
+  bars, download, latest_notice, open_asha, open_panel, open_with, rows_of, set_field, set_ring,
+}
 import ../rules/helpers { walk }
 import ../rules/recording { Frame }
 
@@ -13,7 +15,7 @@ fn open_results() -> BrowserTab {
     walk("a", 0, 19, 0.0, 0.0, dx: 1.0) + walk("b", 0, 11, 10.0, 3.0) + walk("c", 15, 19, 10.0, 3.0)
   )
   set_ring(tab, "10", "0", "4")
-  tab.click(role(:tab, "Results"))
+  open_panel(tab, "Results")
   tab
 }
 
@@ -27,17 +29,16 @@ test "time in the pile goes to an animal when it's joined, along with the gap" {
   expect tab.texts(css(".unanswered")) == ["These may change: 1 proposal is unanswered."]
   tab.click(role(:tab, "Joins 1"))
   tab.click("Accept 1 clear join")
-  tab.click(role(:tab, "Results"))
+  open_panel(tab, "Results")
   expect times(tab) == "Asha 0:08.0 0:00.0 0:00.0 0:00.0 1 Bahati 0:19.0 0:03.0 0:00.0 0:00.0 1"
     and tab.count(css(".left, .unanswered")) == 0
 }
 
 test "the files have the times, and every point" {
   tab = open_results()
-  tab.click("Download the times")
-  tab.click("Download the paths")
-  [totals, paths] = tab.downloads().map(file => file.text().lines().map(line => Text(line)))
-    else panic("she pressed both")
+  (times_file, paths_file) = (download(tab, "times").text(), download(tab, "paths").text())
+  (totals, paths) = (times_file.lines(), paths_file.lines())
+  expect tab.downloads().size == 2
   expect totals == [
     "animal,seconds_at_water,of_which_unseen,seconds_tracked,seconds_left_out,visits,seconds_passing",
     "Asha,8,0,19,0,1,0", "Bahati,11,0,11,0,1,0",
@@ -66,13 +67,13 @@ test "dragging the ring changes the times at once, and is one step to undo" {
   tab.pointer_up()
   expect times(tab).starts_with("Asha 0:12.0")
   tab.click("Undo")
-  tab.click(role(:tab, "Waters"))
+  open_panel(tab, "Waters")
   expect tab.value("Radius (m)") == "4"
 }
 
 test "a drag that's interrupted leaves the ring where it was" {
   tab = open_results()
-  tab.click(role(:tab, "Waters"))
+  open_panel(tab, "Waters")
   tab.finger_down(css(".knob-center .disc"), 5.0, 5.0)
   tab.finger_move(css(".map"), 100.0, 100.0)
   expect tab.value("Center x (m)") != "10"
@@ -83,10 +84,9 @@ test "a drag that's interrupted leaves the ring where it was" {
 test "the file has the times that the table shows, for every animal of the sample" {
   tab = open_tab("/")
   tab.click("Accept 183 clear joins")
-  tab.click(role(:tab, "Results"))
+  open_panel(tab, "Results")
   set_field(tab, "Shortest visit (s)", "5")
-  tab.click("Download the times")
-  rows = csv.rows(tab.downloads()[0].text(), ',')[1..].map(row => {
+  rows = csv.rows(download(tab, "times").text(), ',')[1..].map(row => {
     figures = [1, 2, 4, 6].map(column => clock(row[column].to_float() else -1.0))
     "{row[0]} {figures.join(" ")} {row[5]}"
   })
@@ -95,16 +95,16 @@ test "the file has the times that the table shows, for every animal of the sampl
 }
 
 fn set_longest_gap(tab: BrowserTab, seconds: Str) {
-  tab.click(css("[role=tab]", showing: "Joins"))
+  open_panel(tab, "Joins")
   set_field(tab, "Longest gap (s)", seconds)
-  tab.click(role(:tab, "Results"))
+  open_panel(tab, "Results")
 }
 
 // One animal is seen in these frames, in the middle of a ring of 5 m.
 fn open_standing(frames: [Frame]) -> BrowserTab {
   tab = open_with(frames.flat_map(frame => walk("a", frame, frame, 0.0, 0.0)))
   set_ring(tab, "0", "0", "5")
-  tab.click(role(:tab, "Results"))
+  open_panel(tab, "Results")
   tab
 }
 
@@ -115,8 +115,7 @@ test "an hour out of sight isn't time at the water, for an animal or for the pil
     ("10", "Asha,15,9,3626,3611,3,0"),
   ] {
     set_longest_gap(tab, longest_gap)
-    tab.click("Download the times")
-    expect tab.downloads().last()?.text()
+    expect download(tab, "times").text()
       == "animal,seconds_at_water,of_which_unseen,seconds_tracked,seconds_left_out,visits,seconds_passing\n{row}\n"
   }
 
@@ -146,7 +145,7 @@ test "a file with Zoé in it is marked as UTF-8, and the paths still paste back"
   for button in ["Asha", "Rename"] { tab.click(button) }
   set_field(tab, "Name", "Zoé")
   tab.click("Accept 1 clear join")
-  tab.click(role(:tab, "Results"))
+  open_panel(tab, "Results")
   for button in ["Download the paths", "Download the times"] { tab.click(button) }
   expect tab.downloads().map(file => file.body.starts_with([0xef, 0xbb, 0xbf, 'a'])) == [true, true]
 
@@ -162,7 +161,7 @@ test "a file with Zoé in it is marked as UTF-8, and the paths still paste back"
 
 test "the sample's files have no byte-order mark" {
   tab = open_tab("/")
-  tab.click(role(:tab, "Results"))
+  open_panel(tab, "Results")
   for button in ["Download the paths", "Download the times"] { tab.click(button) }
   expect tab.downloads().map(file => file.body.starts_with("animal,")) == [true, true]
 }
@@ -173,7 +172,7 @@ fn open_jittering(frames: Size) -> BrowserTab {
     List.filled_by(frames, i => (if i is 1..=4 | 7..=9 | 15..=16 { 4.0 } else { 6.0 }, 0.0))
   )
   set_ring(tab, "0", "0", "5")
-  tab.click(role(:tab, "Results"))
+  open_panel(tab, "Results")
   tab
 }
 
@@ -191,8 +190,7 @@ test "the longest break joins runs, and then the shortest visit leaves out what'
 
   set_field(tab, "Shortest visit (s)", "5.001")
   expect rows_of(tab, "times") == ["Asha,0,0,17,0,0,6"] and tab.count(css(".visit")) == 0
-  tab.click("Download the visits")
-  expect tab.downloads().last()?.text()
+  expect download(tab, "visits").text()
     == "animal,water,arrival,departure,seconds_at_water,of_which_unseen,cut_short\n"
   tab.click(css(".name"))
   tab.click("Send to pile")

@@ -1,18 +1,8 @@
 import test_tabs { BrowserTab, css, role }
-import ../page_helpers { bars, lane_names, latest_notice, line, open_with }
+import ../page_helpers { bars, lane_names, latest_notice, line, open_pair, open_with, set_field }
 import ../rules/helpers { walk }
 
 with test_tabs
-
-// Asha walks along the top for the whole time. Bahati walks 2 m below her, and after frame 11 the
-// tracker calls her c.
-fn open_pair() -> BrowserTab {
-  open_with(
-    walk("a", 0, 19, 0.0, 0.0, dx: 1.0)
-      + walk("b", 0, 11, 0.0, 2.0, dx: 1.0)
-      + walk("c", 14, 19, 14.0, 2.0, dx: 1.0)
-  )
-}
 
 fn pick(tab: BrowserTab, menu: Str, choice: Str) {
   tab.click(menu)
@@ -98,8 +88,7 @@ test "a fragment becomes an animal, is renamed, and goes back to the pile" {
   tab.click(css(".grip"))
   tab.click("Make it an animal")
   tab.click("Rename")
-  tab.type("Name", "Asha")
-  tab.press("enter")
+  set_field(tab, "Name", "Asha")
   expect tab.is_visible("Another animal has that name.")
   tab.type("Name", "Torn ear")
   tab.click("Save")
@@ -124,8 +113,7 @@ test "a step that's too fast is pointed out, though it takes the place of anothe
       + walk("b", 13, 14, 90.0, 0.0, dx: 1.0)
       + walk("a", 16, 19, 93.0, 0.0, dx: 1.0)
   )
-  tab.type("Top speed (m/s)", "3")
-  tab.press("enter")
+  set_field(tab, "Top speed (m/s)", "3")
   tab.click("Asha")
   expect tab.is_visible("1 step too fast")
   pick(tab, "Join to", "#b")
@@ -150,13 +138,11 @@ test "a swap or a cut through a confirmed join says that it withdrew her ruling"
 
 test "what's too fast goes by the top speed that she has set" {
   tab = open_with(walk("a", 0, 11, 0.0, 0.0, dx: 1.0) + walk("b", 12, 19, 13.0, 0.0, dx: 1.0))
-  tab.type("Top speed (m/s)", "1.999")
-  tab.press("enter")
+  set_field(tab, "Top speed (m/s)", "1.999")
   tab.click("Asha")
   pick(tab, "Join to", "#b")
   expect latest_notice(tab) == "Joined #b to Asha. The new step is faster than the top speed."
   expect tab.count(css(".leap")) == 1
-  tab.type("Top speed (m/s)", "2")
-  tab.press("enter")
+  set_field(tab, "Top speed (m/s)", "2")
   expect tab.count(css(".leap")) == 0
 }

@@ -1,7 +1,7 @@
 import random
 import test_tabs { BrowserTab, css, role }
 import ../page_helpers {
-  open_asha, open_pond_and_trough, open_with, rows_of, set_field, set_outline, set_ring,
+  open_asha, open_pan, open_panel, open_pond_and_trough, open_with, rows_of, set_field, set_ring,
 }
 import ../rules/helpers { walk }
 
@@ -12,13 +12,8 @@ fn rows(tab: BrowserTab) -> List<Text> {
 }
 
 test "choosing a visit takes the replay to its arrival, with its animal picked" {
-  tab = open_asha([
-    (-1.0, 4.0), (0.0, 4.0), (2.0, 4.0), (4.0, 4.0), (4.001, 4.001), (7.0, 7.0), (7.0, 4.0),
-    (10.0, 0.0), (10.001, 0.0),
-  ])
-  set_outline(tab, "Make it an outline", "0,0 10,0 10,4 4,4 4,10 0,10")
-  set_field(tab, "Name of the water", "Pan")
-  tab.click(role(:tab, "Results"))
+  tab = open_pan()
+  open_panel(tab, "Results")
   tab.click("List the 2 visits of Asha")
   expect rows(tab) == ["Pan 0:01.0 0:03.0 0:02.0 0:00.0 No", "Pan 0:06.0 0:07.0 0:01.0 0:00.0 No"]
   tab.click("Go to the visit to Pan at 0:06.0")
@@ -56,7 +51,7 @@ test "the list is of the animal that she asked about, and closes with its record
     walk("a", 0, 19, 9.0, 0.0) + walk("b", 0, 9, 0.0, 0.0) + walk("b", 13, 19, 0.0, 0.0)
   )
   set_ring(tab, "0", "0", "5")
-  tab.click(role(:tab, "Results"))
+  open_panel(tab, "Results")
   tab.click("List the 0 visits of Asha")
   expect tab.is_visible("It made no visits.")
   for button in ["All animals", "List the 1 visit of Bahati"] { tab.click(button) }
@@ -70,12 +65,12 @@ test "Results stays on a water that she renames" {
   set_ring(tab, "0", "0", "5")
   tab.click("Add a ring")
   set_ring(tab, "8", "0", "2")
-  tab.click(role(:tab, "Results"))
+  open_panel(tab, "Results")
   tab.type("Results for", "Water 2")
   expect rows(tab) == ["Asha 0:04.0 0:00.0 0:00.0 0:00.0 1"]
-  tab.click(role(:tab, "Waters"))
+  open_panel(tab, "Waters")
   set_field(tab, "Name of the water", "Pan")
-  tab.click(role(:tab, "Results"))
+  open_panel(tab, "Results")
   expect tab.value("Results for") == "Pan" and rows(tab) == ["Asha 0:04.0 0:00.0 0:00.0 0:00.0 1"]
 }
 
@@ -83,12 +78,12 @@ test "Results stays on a water that she renames" {
 test "whatever is renamed, undone or redone, the water that she chose or picked stays so" {
   set_time_limit(120s)
   tab = open_pond_and_trough(List.filled_by(11, x => x))
-  tab.click(role(:tab, "Results"))
+  open_panel(tab, "Results")
   tab.type("Results for", "Trough")
   var rng = random.new(1), picked = 1, step = 0
   var history: List<List<Text>> = [["Pond", "Trough"]]
   for _ in 0..30 {
-    tab.click(role(:tab, "Waters"))
+    open_panel(tab, "Waters")
     match rng.below(4) {
       0 if step > 0 => {
         tab.click("Undo")
@@ -112,7 +107,7 @@ test "whatever is renamed, undone or redone, the water that she chose or picked 
     }
 
     expect tab.value("Name of the water") == history[step][picked]
-    tab.click(role(:tab, "Results"))
+    open_panel(tab, "Results")
     expect tab.value("Results for") == history[step][1]
     expect rows(tab) == ["Asha 0:03.0 0:00.0 0:00.0 0:00.0 1"]
   }

@@ -1,20 +1,20 @@
 import test_tabs { BrowserTab, css, open_tab, role }
 import ../page_helpers {
-  entries, latest_notice, open_asha, open_pond_and_trough, rows_of, set_field, set_outline,
-  set_ring,
+  download, drop_in, entries, latest_notice, open_asha, open_panel, open_pond_and_trough, rows_of,
+  set_field, set_outline, set_ring,
 }
 
 with test_tabs
 
 fn names(tab: BrowserTab) -> List<Text> {
-  tab.click(role(:tab, "Waters"))
+  open_panel(tab, "Waters")
   tab.texts(css(".water strong"))
 }
 
 fn rename(tab: BrowserTab, name: Str) { set_field(tab, "Name of the water", name) }
 
 fn move_up(tab: BrowserTab, name: Str) {
-  tab.click(role(:tab, "Waters"))
+  open_panel(tab, "Waters")
   tab.focus(role(:button, "Move {name}"))
   for key in ["space", "up", "space"] { tab.press(key) }
 }
@@ -46,7 +46,7 @@ test "she adds, renames, reorders and removes waters, and each is one step to un
 
 test "a ninth water can't be added, and a double click removes only one" {
   tab = open_walking()
-  tab.click(role(:tab, "Waters"))
+  open_panel(tab, "Waters")
   for _ in 0..7 { tab.click("Add a ring") }
   expect tab.count(css(".ring")) == 8 and tab.is_disabled("Add a ring")
   tab.double_click("Remove it")
@@ -55,7 +55,7 @@ test "a ninth water can't be added, and a double click removes only one" {
 
 test "a name that's blank or taken is refused, with the reason" {
   tab = open_walking()
-  tab.click(role(:tab, "Waters"))
+  open_panel(tab, "Waters")
   tab.click("Add a ring")
   for (name, reason) in [
     (" ", "Give the water a name."),
@@ -78,10 +78,10 @@ test "where an outline overlaps a ring, the first in the list has the sighting" 
 
 test "a sighting at another water parts two visits, until that water is removed" {
   tab = open_pond_and_trough([0, 0, 0, 8, 0, 0, 0])
-  tab.click(role(:tab, "Results"))
+  open_panel(tab, "Results")
   set_field(tab, "Longest break (s)", "60")
   expect rows_of(tab, "visits") == ["Asha,Pond,0,2,2,0,yes", "Asha,Pond,4,6,2,0,yes"]
-  tab.click(role(:tab, "Waters"))
+  open_panel(tab, "Waters")
   tab.click("Remove it")
   expect tab.is_disabled("Remove it")
   expect rows_of(tab, "visits") == ["Asha,Pond,0,6,4,0,yes"]
@@ -90,10 +90,9 @@ test "a sighting at another water parts two visits, until that water is removed"
 // The waters in order, both settings and the three CSV files.
 fn everything(tab: BrowserTab) -> (List<Text>, List<List<u8>>) {
   var shown = names(tab) + tab.texts(css(".water .muted"))
-  tab.click(role(:tab, "Results"))
+  open_panel(tab, "Results")
   for label in ["Longest break (s)", "Shortest visit (s)"] { shown.push(tab.value(label)) }
-  for file in ["paths", "times", "visits"] { tab.click("Download the {file}") }
-  (shown, tab.downloads().last_items(3).map(file => file.body))
+  (shown, ["paths", "times", "visits"].map(what => download(tab, what).body).list())
 }
 
 test "the waters and the settings outlast a reload, and go in the study file" {
@@ -102,7 +101,7 @@ test "the waters and the settings outlast a reload, and go in the study file" {
   rename(tab, "pond")
   expect names(tab) == ["Pond", "Trough"]
   rename(tab, "Étang, east")
-  tab.click(role(:tab, "Results"))
+  open_panel(tab, "Results")
   set_field(tab, "Longest break (s)", "3")
   set_field(tab, "Shortest visit (s)", "2")
   (shown, files) = everything(tab)
@@ -112,13 +111,11 @@ test "the waters and the settings outlast a reload, and go in the study file" {
   tab.reload()
   expect everything(tab) == (shown, files)
 
-  tab.click("Download the study")
-  study = copy (tab.downloads().last() else panic("it's downloaded"))
+  study = download(tab, "study")
   for button in ["Paste positions", "Start the sample afresh"] { tab.click(button) }
   expect names(tab) == ["Water 1"]
   tab.click("Paste positions")
-  tab.add_file(study.name, "application/json", study.body)
-  tab.drop_files(css(".source"), [study.name])
+  drop_in(tab, study.name, study.body)
   tab.click("Open")
   expect everything(tab) == (shown, files)
 }
@@ -134,17 +131,16 @@ test "no change to the waters or the settings changes a track, a ruling or a pro
   move_up(tab, "Pan")
   tab.click(css(".water", showing: "Water 1"))
   tab.click("Remove it")
-  tab.click(role(:tab, "Results"))
+  open_panel(tab, "Results")
   for label in ["Longest break (s)", "Shortest visit (s)"] { set_field(tab, label, "4") }
   expect names(tab) == ["Pan"] and mending(tab) == before
 }
 
 // The study file as far as its waters, and the proposals.
 fn mending(tab: BrowserTab) -> List<Text> {
-  tab.click(role(:tab, "Results"))
-  tab.click("Download the study")
-  file = tab.downloads().last()?.text() else panic("it's downloaded")
+  open_panel(tab, "Results")
+  file = download(tab, "study").text()
   (herd, some(_)) = file.cut_text(`"waters"`) else panic("it has waters")
-  tab.click(css("[role=tab]", showing: "Joins"))
+  open_panel(tab, "Joins")
   [Text(herd)].list() + tab.texts(css(".count")) + entries(tab)
 }
