@@ -20,6 +20,12 @@ pub fn paste(tab: BrowserTab, points: [Point], rate: Str = "1") {
   paste_table(tab, table_of(points), rate: rate)
 }
 
+pub fn paste_study(tab: BrowserTab, file: Str) {
+  tab.click("Paste positions")
+  tab.paste("Positions", file)
+  tab.click("Open")
+}
+
 // The paste dialog has to be open.
 pub fn drop_in(tab: BrowserTab, name: Str, body: [u8]) {
   tab.add_file(name, "application/json", body)

@@ -1,5 +1,6 @@
 import csv
 import test_tabs { BrowserTab, css, open_tab, role }
+import ../earlier_work { before_waters }
 import ../page_helpers {
   bars, download, latest_notice, open_asha, open_panel, open_with, rows_of, set_field, set_ring,
 }
@@ -229,10 +230,6 @@ test "the visits are listed by lane, and then by arrival" {
     == ["Asha,Water 1,4,9,5,0,no", "Asha,Water 1,14,19,5,0,yes", "Bahati,Water 1,0,19,19,0,yes"]
 }
 
-// The last version wrote these, for Asha standing in a ring of 5 m.
-const earlier_points = `"points":[{"frame":0,"x":0,"y":0,"fragment":"a"},{"frame":1,"x":0,"y":0,"fragment":"a"},{"frame":2,"x":0,"y":0,"fragment":"a"},{"frame":12,"x":0,"y":0,"fragment":"a"},{"frame":13,"x":0,"y":0,"fragment":"a"},{"frame":24,"x":0,"y":0,"fragment":"a"},{"frame":25,"x":0,"y":0,"fragment":"a"},{"frame":3625,"x":0,"y":0,"fragment":"a"},{"frame":3626,"x":0,"y":0,"fragment":"a"}],"rate":1.000`
-const earlier_work = `"work":{"tracks":[0,0,0,0,0,0,0,0,0],"animals":[[0,{"number":0,"name":"Asha"}]],"confirmed":[],"forbidden":[],"water":{"x":0,"y":0,"radius":5000},"limits":{"top_speed":0.003,"longest_gap":10.000},"is_sample":false}`
-
 fn expect_earlier_times(tab: BrowserTab) {
   expect rows_of(tab, "times") == ["Asha,15,9,3626,3611,3,0"]
   for seconds in ["0", "60"] {
@@ -251,23 +248,12 @@ fn expect_earlier_times(tab: BrowserTab) {
 
 test "an earlier study file opens with the same times" {
   tab = open_tab("/")
-  tab.click("Paste positions")
-  tab.paste(
-    "Positions",
-    `{"mending_animal_tracks_study":{"footage":{`
-      + earlier_points
-      + `,"id":""},`
-      + earlier_work
-      + `},"crc32":1393717398}`,
-  )
-  tab.click("Open")
+  before_waters.open_as_file(tab)
   expect_earlier_times(tab)
 }
 
 test "earlier work in the browser opens with the same times" {
   tab = open_tab("/")
-  tab.store_file("study/work-a", "\{{earlier_work}\}".bytes)
-  tab.store_file("study/footage", (`{"footage":{` + earlier_points + `,"id":"-a"}}`).bytes)
-  tab.reload()
+  before_waters.open_as_saved(tab)
   expect_earlier_times(tab)
 }

@@ -1,7 +1,6 @@
 import test_tabs { BrowserTab, css, open_tab, role }
 import ../page_helpers {
-  download, drop_in, entries, latest_notice, open_asha, open_panel, open_pond_and_trough, rows_of,
-  set_field, set_outline, set_ring,
+  download, drop_in, entries, latest_notice, open_asha, open_panel, open_pond_and_trough, rows_of, set_field, set_outline, set_ring,
 }
 
 with test_tabs

@@ -1,7 +1,9 @@
 // The Jitter, and all that goes by it.
 import test_tabs { BrowserTab, TestFile, css, open_tab, role }
+import ../earlier_work { before_jitter }
 import ../page_helpers {
-  download, entries, latest_notice, open_panel, open_with, paste, paste_table, set_field,
+  download, entries, latest_notice, open_panel, open_with, paste, paste_study, paste_table,
+  set_field,
 }
 import ../rules/helpers { walk }
 import ../rules/recording { Point }
@@ -24,7 +26,7 @@ fn open_slow(points: [Point]) -> BrowserTab {
   tab
 }
 
-fn set_meters(tab: BrowserTab, typed: Str) { set_field(tab, "Jitter (m)", typed) }
+fn set_jitter(tab: BrowserTab, typed: Str) { set_field(tab, "Jitter (m)", typed) }
 
 // The picked track's marks and its button count these frames, and the button goes to each in turn.
 fn expect_leaps(tab: BrowserTab, frames: [Int]) {
@@ -45,11 +47,11 @@ test "a larger Jitter leaves fewer steps too fast, and each change is one step t
   tab = open_slow(wobbly())
   expect tab.value("Jitter (m)") == "0"
   expect_leaps(tab, [1, 3, 5])
-  set_meters(tab, "0.2")
+  set_jitter(tab, "0.2")
   expect_leaps(tab, [3, 5])
-  set_meters(tab, "0.5")
+  set_jitter(tab, "0.5")
   expect_leaps(tab, [5])
-  set_meters(tab, "0.501")
+  set_jitter(tab, "0.501")
   expect_leaps(tab, [])
   tab.click("Undo")
   expect tab.value("Jitter (m)") == "0.5"
@@ -61,15 +63,15 @@ test "between video frames, a step of exactly the allowed length isn't too fast"
   paste_table(tab, "0,a,0,0\n1,a,0.3,0.4\n2,a,0.6,0.801", rate: "25")
   set_field(tab, "Top speed (m/s)", "4")
   tab.click("Asha")
-  set_meters(tab, "0.34")
+  set_jitter(tab, "0.34")
   expect_leaps(tab, [2])
-  set_meters(tab, "0.339")
+  set_jitter(tab, "0.339")
   expect_leaps(tab, [1, 2])
 }
 
 test "a step over a gap gets the Jitter once" {
   tab = open_slow(along_x([(0, 0.0), (1, 0.0), (2, 0.0), (6, 4.5), (10, 9.001)]))
-  set_meters(tab, "0.5")
+  set_jitter(tab, "0.5")
   expect_leaps(tab, [10])
 }
 
@@ -80,12 +82,12 @@ fn join_by_hand(tab: BrowserTab) {
 
 test "the notice after a join by hand allows for the Jitter" {
   tab = open_slow(walk("a", 0, 3, 0.0, 0.0) + walk("b", 15, 16, 12.5, 0.0))
-  set_meters(tab, "0.499")
+  set_jitter(tab, "0.499")
   join_by_hand(tab)
   expect latest_notice(tab) == "Joined #b to Asha. The new step is faster than the top speed."
   expect_leaps(tab, [15])
   tab.click("Undo")
-  set_meters(tab, "0.5")
+  set_jitter(tab, "0.5")
   join_by_hand(tab)
   expect latest_notice(tab) == "Joined #b to Asha."
   expect_leaps(tab, [])
@@ -93,17 +95,17 @@ test "the notice after a join by hand allows for the Jitter" {
 
 test "a Jitter outside 0 to 100 is refused, and the old one stays" {
   tab = open_slow(wobbly())
-  set_meters(tab, "100")
+  set_jitter(tab, "100")
   expect_leaps(tab, [])
   for count, typed in ["-1", "100.001", "-0.0004", "100.0004"] {
-    set_meters(tab, typed)
+    set_jitter(tab, typed)
     expect latest_notice(tab) == "The Jitter has to be from 0 to 100 m."
     expect tab.count(css(".toast")) == count + 1 and tab.value("Jitter (m)") == "100"
   }
 
   tab.click("Undo")
   expect tab.value("Jitter (m)") == "0"
-  set_meters(tab, "0.4996")
+  set_jitter(tab, "0.4996")
   expect tab.value("Jitter (m)") == "0.5"
 }
 
@@ -121,7 +123,7 @@ test "the paths, the times and the visits are the same to the byte, whatever the
   tab = open_slow(wobbly())
   before = exports(tab)
   expect before[2].text().lines()[1..] == ["Asha,Water 1,1,2,1,0,no"]
-  for typed in ["100", "-1", "100.001"] { set_meters(tab, typed) }
+  for typed in ["100", "-1", "100.001"] { set_jitter(tab, typed) }
   expect tab.value("Jitter (m)") == "100" and exports(tab) == before
 }
 
@@ -134,14 +136,14 @@ test "in a study with rulings, a new Jitter changes nothing else" {
   for key in ["j", "y", "n", "escape"] { tab.press(key) }
   expect tab.is_visible("1 forbidden join") and tab.is_visible("216 fragments")
   (study, files, counts) = (study_text(tab), exports(tab), tab.texts(css(".count")))
-  set_meters(tab, "100")
+  set_jitter(tab, "100")
   expect study_text(tab) == study.replace(`"jitter":0.000`, `"jitter":100.000`)
   expect exports(tab) == files and tab.texts(css(".count")) == counts
 }
 
 test "a join that only the Jitter would allow isn't proposed" {
   tab = open_slow(walk("a", 0, 4, 0.0, 0.0, dx: 1.0) + walk("b", 6, 9, 6.1, 0.0, dx: 1.0))
-  set_meters(tab, "0.5")
+  set_jitter(tab, "0.5")
   expect entries(tab).is_empty()
   set_field(tab, "Top speed (m/s)", "1.05")
   expect entries(tab).size == 1
@@ -153,15 +155,9 @@ fn expect_opened_with(tab: BrowserTab, meters: Str, leaps: [Int]) {
   expect_leaps(tab, leaps)
 }
 
-fn open_file(tab: BrowserTab, file: Str) {
-  tab.click("Paste positions")
-  tab.paste("Positions", file)
-  tab.click("Open")
-}
-
 test "the Jitter outlasts a reload and a study file, but not a new table" {
   tab = open_slow(wobbly())
-  set_meters(tab, "0.5")
+  set_jitter(tab, "0.5")
   tab.reload()
   expect_opened_with(tab, "0.5", [5])
 
@@ -169,42 +165,29 @@ test "the Jitter outlasts a reload and a study file, but not a new table" {
   tab.click("Paste positions")
   tab.click("Start the sample afresh")
   expect tab.value("Jitter (m)") == "0"
-  open_file(tab, file)
+  paste_study(tab, file)
   expect_opened_with(tab, "0.5", [5])
 
   paste(tab, wobbly())
   expect tab.value("Jitter (m)") == "0"
 }
 
-// The last version, which had no Jitter, wrote these for the wobbly table at a top speed of 1.
-const earlier_points = `"points":[{"frame":0,"x":0,"y":0,"fragment":"a"},{"frame":1,"x":1200,"y":0,"fragment":"a"},{"frame":2,"x":1200,"y":0,"fragment":"a"},{"frame":3,"x":2700,"y":0,"fragment":"a"},{"frame":4,"x":2700,"y":0,"fragment":"a"},{"frame":5,"x":4201,"y":0,"fragment":"a"}],"rate":1.000`
-const earlier_work = `"work":{"tracks":[0,0,0,0,0,0],"animals":[[0,{"number":0,"name":"Asha"}]],"confirmed":[],"forbidden":[],"waters":[{"name":"Water 1","shape":{"ring":{"x":1200,"y":0,"radius":525}}}],"limits":{"top_speed":1.000,"longest_gap":10.000},"settings":{"longest_break":0.000,"shortest_visit":0.000},"is_sample":false}`
-
 test "an earlier study file opens with a Jitter of 0, whatever the open study had" {
   tab = open_tab("/")
-  set_meters(tab, "0.5")
-  open_file(
-    tab,
-    `{"mending_animal_tracks_study":{"footage":{`
-      + earlier_points
-      + `,"id":""},`
-      + earlier_work
-      + `},"crc32":2193027761}`,
-  )
+  set_jitter(tab, "0.5")
+  before_jitter.open_as_file(tab)
   expect_opened_with(tab, "0", [1, 3, 5])
 }
 
 test "earlier work in the browser opens with a Jitter of 0" {
   tab = open_tab("/")
-  tab.store_file("study/work-a", "\{{earlier_work}\}".bytes)
-  tab.store_file("study/footage", (`{"footage":{` + earlier_points + `,"id":"-a"}}`).bytes)
-  tab.reload()
+  before_jitter.open_as_saved(tab)
   expect_opened_with(tab, "0", [1, 3, 5])
 }
 
 test "a Jitter that's set in one tab shows in another" {
   first = open_slow(wobbly())
   second = open_tab("/")
-  set_meters(first, "0.5")
+  set_jitter(first, "0.5")
   expect_opened_with(second, "0.5", [5])
 }
