@@ -140,3 +140,13 @@ pub fn open_pan() -> BrowserTab {
   set_field(tab, "Name of the water", "Pan")
   tab
 }
+
+// Asha steps in and out of a ring of 5 m. She's in it in frames 1 to 4, 7 to 9, 15 and 16.
+pub fn open_in_and_out(frames: Size) -> BrowserTab {
+  tab = open_asha(
+    List.filled_by(frames, i => (if i is 1..=4 | 7..=9 | 15..=16 { 4.0 } else { 6.0 }, 0.0))
+  )
+  set_ring(tab, "0", "0", "5")
+  open_panel(tab, "Results")
+  tab
+}

@@ -210,3 +210,22 @@ test "the box of corners keeps its own undo, until she clicks on the map" {
   tab.press("ctrl+z")
   expect line(tab, ".draft").size == 2 and tab.count(css(".outline")) == 1
 }
+
+test "an outline whose water has been undone meanwhile is saved as a new water" {
+  tab = open_tab("/")
+  open_panel(tab, "Waters")
+  for button in ["Add a ring", "Make it an outline"] { tab.click(button) }
+
+  // While a line can't be read, the outline has no corners to take back.
+  tab.type(css("textarea"), "0,0\n4,0\n4,4\nnorth")
+  expect tab.is_disabled("Undo")
+  tab.type(css("textarea"), "0,0\n4,0\n4,4")
+  expect tab.is_enabled("Undo")
+
+  open_panel(tab, "Results")
+  tab.click("Undo")
+  expect tab.count(css(".ring")) == 1
+  open_panel(tab, "Waters")
+  tab.click("Save the outline")
+  expect tab.texts(css(".water > *")) == ["Water 1", "Ring of 6 m", "Water 2", "3 corners"]
+}

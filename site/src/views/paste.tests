@@ -1,7 +1,8 @@
 import crc
 import test_tabs { BrowserTab, TestFile, css, open_tab, role }
 import ../page_helpers {
-  download, drop_in, entries, lane_names, open_panel, open_with, paste, rows_of, set_field, set_ring,
+  download, drop_in, entries, lane_names, open_panel, open_with, paste, rows_of, set_field,
+  set_ring,
 }
 import ../rules/helpers { walk }
 
@@ -252,11 +253,15 @@ test "a study file that's cut off, or has an animal in two places, changes nothi
   expect everything(tab) == (shown, files)
 }
 
+// Replaces what's in the dialog with so many rows.
+fn paste_rows(tab: BrowserTab, headings: Str, count: Size, row: fn(Int) -> Text) {
+  tab.type("Positions", "")
+  tab.paste("Positions", "{headings}\n{List.filled_by(count, i => row(i)).join("\n")}")
+}
+
 // Asha stands at (0, 0) for a minute. `cells` gives each second's cells, up to the id.
 fn paste_minute(tab: BrowserTab, headings: Str, cells: fn(Int) -> Text) {
-  rows = List.filled_by(61, i => "{cells(i)},a,0,0")
-  tab.type("Positions", "")
-  tab.paste("Positions", "{headings},id,x,y\n{rows.join("\n")}")
+  paste_rows(tab, "{headings},id,x,y", 61, i => "{cells(i)},a,0,0")
 }
 
 fn expect_only_opens_at_one_frame_a_second(tab: BrowserTab) {
@@ -300,4 +305,47 @@ test "before she opens a table, she's told which times the rate wasn't checked a
   expect tab.texts(css(".alert")) == ["61 points in 1 fragment, over 0:02.4 and 0 mm by 0 mm."]
   paste_minute(tab, "frame,time,timestamp", i => "{i},{i},{1000 * i}")
   expect_only_opens_at_one_frame_a_second(tab)
+}
+
+fn open_dialog_at_one_frame_a_second() -> BrowserTab {
+  tab = open_tab("/")
+  tab.click("Paste positions")
+  tab.type("Frames a second", "1")
+  tab
+}
+
+test "of two columns of times, the one that's headed time checks the rate" {
+  tab = open_dialog_at_one_frame_a_second()
+  paste_minute(tab, "frame,t,time", i => "{i},{2 * i},{i}")
+  expect tab.texts(css(".alert")) == ["61 points in 1 fragment, over 1:00.0 and 0 mm by 0 mm."]
+  expect tab.is_enabled("Open")
+  tab.type("Frames a second", "0.5")
+  expect tab.is_disabled("Open")
+  expect tab.has_text(css(".alert.danger"), "This frame rate changes the table's times.")
+}
+
+test "a unit of length is passed over in round brackets, and otherwise hides its column" {
+  tab = open_dialog_at_one_frame_a_second()
+  for (x, said) in [
+    ("x [cm]", "The first line has to name a column x, as in frame,id,x,y."),
+    ("x_cm", "The first line has to name a column x, as in frame,id,x,y."),
+    ("x (cm)", "10 points in 1 fragment, over 0:09.0 and 900 m by 0 mm."),
+  ] {
+    paste_rows(tab, "frame,id,{x},y (cm)", 10, i => "{i},a,{100 * i},0")
+    expect tab.texts(css(".alert")) == [Text(said)]
+  }
+
+  tab.type("Units in a meter", "0.0015")
+  expect tab.texts(css(".alert"))
+    == ["That scale needs over three decimals. Give x and y in meters."]
+}
+
+test "-1, N/A and None are ordinary ids, and NA is no id" {
+  tab = open_dialog_at_one_frame_a_second()
+  for (id, fragments) in [
+    ("-1", "1 fragment"), ("N/A", "1 fragment"), ("None", "1 fragment"), ("NA", "5 fragments"),
+  ] {
+    paste_rows(tab, "frame,id,x,y", 5, i => "{i},{id},0,0")
+    expect tab.has_text(css(".alert"), "5 points in {fragments},")
+  }
 }

@@ -2,7 +2,8 @@ import csv
 import test_tabs { BrowserTab, css, open_tab, role }
 import ../earlier_work { before_waters }
 import ../page_helpers {
-  bars, download, latest_notice, open_asha, open_panel, open_with, rows_of, set_field, set_ring,
+  bars, download, latest_notice, open_in_and_out, open_panel, open_with, rows_of, set_field,
+  set_ring,
 }
 import ../rules/helpers { walk }
 import ../rules/recording { Frame }
@@ -167,18 +168,8 @@ test "the sample's files have no byte-order mark" {
   expect tab.downloads().map(file => file.body.starts_with("animal,")) == [true, true]
 }
 
-// Asha steps in and out of a ring of 5 m. She's in it in frames 1 to 4, 7 to 9, 15 and 16.
-fn open_jittering(frames: Size) -> BrowserTab {
-  tab = open_asha(
-    List.filled_by(frames, i => (if i is 1..=4 | 7..=9 | 15..=16 { 4.0 } else { 6.0 }, 0.0))
-  )
-  set_ring(tab, "0", "0", "5")
-  open_panel(tab, "Results")
-  tab
-}
-
 test "the longest break joins runs, and then the shortest visit leaves out what's only passing" {
-  tab = open_jittering(18)
+  tab = open_in_and_out(18)
   expect ["Longest break (s)", "Shortest visit (s)"].map(label => tab.value(label)) == ["0", "0"]
   expect rows_of(tab, "times") == ["Asha,6,0,17,0,3,0"]
   set_field(tab, "Longest break (s)", "2.999")
@@ -199,7 +190,7 @@ test "the longest break joins runs, and then the shortest visit leaves out what'
 }
 
 test "the blue line has neither a visit's breaks nor passing time, and a setting is one step" {
-  tab = open_jittering(20)
+  tab = open_in_and_out(20)
   set_field(tab, "Longest break (s)", "3")
   set_field(tab, "Shortest visit (s)", "5")
   expect bars(tab, ".visit") == ["1-4", "7-9"]
@@ -208,7 +199,7 @@ test "the blue line has neither a visit's breaks nor passing time, and a setting
 }
 
 test "each setting takes 0 to 86,400 seconds" {
-  tab = open_jittering(18)
+  tab = open_in_and_out(18)
   for label in ["Longest break (s)", "Shortest visit (s)"] {
     for (typed, kept) in [("86400", "86400"), ("0", "0"), ("-0.001", "0"), ("86400.001", "0")] {
       set_field(tab, label, typed)

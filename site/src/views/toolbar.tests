@@ -146,3 +146,13 @@ test "what's too fast goes by the top speed that she has set" {
   set_field(tab, "Top speed (m/s)", "2")
   expect tab.count(css(".leap")) == 0
 }
+
+test "only 200 red marks are drawn, but the button counts and reaches every step that's too fast" {
+  tab = open_with(walk("a", 0, 250, 0.0, 0.0, dx: 2.0))
+  set_field(tab, "Top speed (m/s)", "1")
+  tab.click("Asha")
+  expect tab.count(css(".leap")) == 200
+  tab.type("Frame", "230")
+  tab.click("250 steps too fast")
+  expect tab.value("Frame") == "231"
+}

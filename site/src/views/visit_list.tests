@@ -1,7 +1,8 @@
 import random
-import test_tabs { BrowserTab, css, role }
+import test_tabs { BrowserTab, css, open_tab, role, wait }
 import ../page_helpers {
-  open_asha, open_pan, open_panel, open_pond_and_trough, open_with, rows_of, set_field, set_ring,
+  open_asha, open_pan, open_panel, open_pond_and_trough, open_with, paste, rows_of, set_field,
+  set_ring,
 }
 import ../rules/helpers { walk }
 
@@ -119,4 +120,47 @@ test "an unsaved outline still replaces its own water, once that water's renamin
   for button in [role(:tab, "Results"), "Undo", role(:tab, "Waters")] { tab.click(button) }
   tab.click("Save the outline")
   expect tab.texts(css(".water strong")) == ["Pond", "Water 1"]
+}
+
+test "Results shows all waters while its own is removed, and that one again after Undo" {
+  tab = open_tab("/")
+  for button in [role(:tab, "Waters"), "Add a ring", role(:tab, "Results")] { tab.click(button) }
+  for_all = rows(tab)
+  tab.type("Results for", "Water 2")
+  for_second = rows(tab)
+  expect for_second != for_all
+  for button in [role(:tab, "Waters"), "Remove it", role(:tab, "Results")] { tab.click(button) }
+  expect tab.value("Results for") == "" and rows(tab) == for_all
+  tab.click("Undo")
+  expect tab.value("Results for") == "Water 2" and rows(tab) == for_second
+  tab.type("Results for", "All waters")
+  expect tab.value("Results for") == "" and rows(tab) == for_all
+}
+
+test "a water that's renamed in another tab stays picked, chosen and outlined in this one" {
+  tab = open_pond_and_trough([0, 4])
+  open_panel(tab, "Results")
+  tab.type("Results for", "Trough")
+  for button in [role(:tab, "Waters"), "Edit the corners"] { tab.click(button) }
+  other = open_tab("/")
+  for button in [role(:tab, "Waters"), css(".water", showing: "Trough")] { other.click(button) }
+  set_field(other, "Name of the water", "Pan")
+  wait(1s)
+  expect tab.is_visible("The outline of Pan")
+  tab.click("Cancel")
+  expect tab.value("Name of the water") == "Pan"
+  open_panel(tab, "Results")
+  expect tab.value("Results for") == "Pan"
+}
+
+test "a water isn't picked or chosen in another recording, though one there has its name" {
+  tab = open_tab("/")
+  for button in [role(:tab, "Waters"), "Add a ring"] { tab.click(button) }
+  paste(tab, walk("a", 0, 9, 0.0, 0.0, dx: 1.0))
+  for button in ["Add a ring", role(:tab, "Results")] { tab.click(button) }
+  tab.type("Results for", "Water 2")
+  for _ in 0..2 { tab.click("Undo") }
+  expect tab.value("Results for") == ""
+  open_panel(tab, "Waters")
+  expect tab.count(css(".water")) == 2 and tab.value("Name of the water") == "Water 1"
 }

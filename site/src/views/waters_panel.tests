@@ -1,6 +1,7 @@
 import test_tabs { BrowserTab, css, open_tab, role }
 import ../page_helpers {
-  download, drop_in, entries, latest_notice, open_asha, open_panel, open_pond_and_trough, rows_of, set_field, set_outline, set_ring,
+  download, drop_in, entries, latest_notice, open_asha, open_panel, open_pond_and_trough, rows_of,
+  set_field, set_outline, set_ring,
 }
 
 with test_tabs
@@ -62,6 +63,17 @@ test "a name that's blank or taken is refused, with the reason" {
   ] {
     rename(tab, name)
     expect latest_notice(tab) == reason and tab.value("Name of the water") == "Water 2"
+  }
+}
+
+test "a ring's number that's out of range is put back or brought into range, with no notice" {
+  tab = open_walking()
+  set_ring(tab, "0", "0", "5")
+  for (label, typed, kept) in [
+    ("Radius (m)", "0", "5"), ("Radius (m)", "-2", "5"), ("Center x (m)", "99999999", "10000000"),
+  ] {
+    set_field(tab, label, typed)
+    expect tab.value(label) == kept and tab.count(css(".toast")) == 0
   }
 }
 
