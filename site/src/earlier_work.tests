@@ -1,4 +1,4 @@
-// What earlier versions of the page wrote. These are their own bytes, so don't bring them up to date.
+// What earlier versions of the page wrote. These are their own bytes, so leave them as they are.
 import test_tabs { BrowserTab }
 import ./page_helpers { paste_study }
 

@@ -1,12 +1,9 @@
 // Reads a tracker's table of timed positions.
 import csv
+import ./capacity { count_fragments, most_fragments, most_points }
 import ./marks { Mark }
 import ./recording { Frame, FrameRate, Millimeters, Point, Recording, Thousandths, to_float }
 import ./timing { Stamp }
-
-// Past these, each edit would keep her waiting.
-const most_points = 200_000
-const most_fragments = 5000
 
 // How many of the table's units make a meter, as when positions are in pixels.
 pub type Scale = Thousandths where 0.001 <= it <= 1_000_000, "Give from 0.001 to 1,000,000 units."
@@ -323,22 +320,4 @@ fn Sheet.finish(take self) -> Reading fails Unreadable {
     blank_rows,
     unchecked,
   }
-}
-
-// Whether a table could have had so many points and fragments.
-pub fn is_small_enough(points: [Point]) -> Bool {
-  points.size <= most_points and count_fragments(points) <= most_fragments
-}
-
-// As in a new herd, a point with no fragment, or a fragment's second point in a frame, counts as a
-// fragment of its own.
-fn count_fragments(points: [Point]) -> Int {
-  var names = Set<Text>(), sightings = Set<(Text, Int)>()
-  for point in points {
-    if point.fragment == "" { continue }
-    names.add(point.fragment)
-    sightings.add((point.fragment, point.frame))
-  }
-
-  names.size + points.size - sightings.size
 }

@@ -1,7 +1,7 @@
 // A whole study as one file, which she can download and open again.
 import crc
 import json { Json }
-import ./reading { Unreadable }
+import ./capacity
 import ./saving { Footage, Work }
 import ./study { Study }
 
@@ -27,15 +27,14 @@ pub fn write(study: Study) -> Text { sealed(json.encode(contents_of(study))) }
 // Whether some text is a study file, whole or not, rather than a table.
 pub fn is_study(text: Str) -> Bool { text.first_bytes(100).contains(marker) }
 
-const damaged = Unreadable {
-  message: "This study file is damaged, or has been changed since it was downloaded.",
+pub type Refusal = damaged | unsound
+
+pub table Refusal.message(self) -> Str {
+  :damaged => "This study file is damaged, or has been changed since it was downloaded."
+  :unsound => "This study file breaks a rule of the page, such as that no animal is in two places."
 }
 
-const unsound = Unreadable {
-  message: "This study file breaks a rule of the page, such as that no animal is in two places.",
-}
-
-pub fn read(file: Str) -> Study fails Unreadable {
+pub fn read(file: Str) -> Study fails Refusal {
   // The study is just what the file says. Its herd's own claims are the rules that no file can
   // break.
   claim every contents: Contents {
@@ -44,10 +43,10 @@ pub fn read(file: Str) -> Study fails Unreadable {
     }
   }
 
-  body = unsealed(file) else fail damaged
-  contents = json.try_decode<Contents>(body) else fail damaged
-  if not reading.is_small_enough(contents.footage.points) { fail unsound }
-  saving.restore(contents.footage, contents.work) else fail unsound
+  body = unsealed(file) else fail Refusal.damaged
+  contents = json.try_decode<Contents>(body) else fail Refusal.damaged
+  if not capacity.is_small_enough(contents.footage.points) { fail Refusal.unsound }
+  saving.restore(contents.footage, contents.work) else fail Refusal.unsound
 }
 
 proof fn unseals(body: Str) {
@@ -56,7 +55,7 @@ proof fn unseals(body: Str) {
 
 // Whatever study she downloads, it opens, and with all that she had done.
 pub proof fn opens_as_written(study: Study) {
-  require reading.is_small_enough(study.herd.recording.points)
+  require capacity.is_small_enough(study.herd.recording.points)
   claim if write(study) returns file and read(file) fails _ { false }
   claim if write(study) returns file and read(file) returns back {
     saving.is_same_work(back, study)

@@ -34,15 +34,15 @@ test "a file that she downloaded from the first version still opens" {
 test "a file that's cut off anywhere, or has any byte changed, is refused" (at: u16, byte: u8) {
   whole = write(edited()).trim().bytes.list()
   place = at % whole.size
-  expect read(whole[..place].utf8_lossy()) fails Unreadable { .. }
+  expect read(whole[..place].utf8_lossy()) fails Refusal.damaged
 
   var changed = copy whole
   changed[place] = byte
-  if changed != whole { expect read(changed.utf8_lossy()) fails Unreadable { .. } }
+  if changed != whole { expect read(changed.utf8_lossy()) fails Refusal.damaged }
 }
 
 // What's said of a file that has been changed, and then given the right checksum.
-fn complaint(change: fn(edit Contents)) -> Unreadable? {
+fn complaint(change: fn(edit Contents)) -> Refusal? {
   var contents = contents_of(edited())
   change(edit contents)
   _ = read(sealed(json.encode(contents))) catch e { return e }
@@ -51,21 +51,19 @@ fn complaint(change: fn(edit Contents)) -> Unreadable? {
 
 test "a file that breaks a rule is refused, even if its checksum is right" {
   expect complaint(it => it.footage.points[0].x = 7) is none
-  expect complaint(it => it.work.tracks[1] = it.work.tracks[0]) == unsound
-  expect complaint(it => it.work.tracks.truncate(19)) == unsound
-  expect complaint(it => it.work.confirmed = copy it.work.forbidden) == unsound
-  expect complaint(it => it.work.forbidden = copy it.work.confirmed) == unsound
-  expect complaint(it => it.work.forbidden.push(Join { from: 0, to: 20 })) == unsound
-  expect complaint(it => it.work.animals[1] = copy it.work.animals[0]) == unsound
-  expect complaint(it => it.footage.points.swap(0, 2)) == unsound
-  expect complaint(it => it.footage.points.clear()) == unsound
+  expect complaint(it => it.work.tracks[1] = it.work.tracks[0]) == :unsound
+  expect complaint(it => it.work.tracks.truncate(19)) == :unsound
+  expect complaint(it => it.work.confirmed = copy it.work.forbidden) == :unsound
+  expect complaint(it => it.work.forbidden = copy it.work.confirmed) == :unsound
+  expect complaint(it => it.work.forbidden.push(Join { from: 0, to: 20 })) == :unsound
+  expect complaint(it => it.work.animals[1] = copy it.work.animals[0]) == :unsound
+  expect complaint(it => it.footage.points.swap(0, 2)) == :unsound
+  expect complaint(it => it.footage.points.clear()) == :unsound
 }
 
 test "a file with a limit that she couldn't set is refused" {
   body = json.encode(contents_of(edited()))
-  expect read(sealed(body.replace(`"longest_gap":10`, `"longest_gap":86401`))) fails Unreadable {
-    ..,
-  }
+  expect read(sealed(body.replace(`"longest_gap":10`, `"longest_gap":86401`))) fails Refusal.damaged
 }
 
 test "a file may have as many points and fragments as a table, and no more" {
@@ -111,7 +109,7 @@ test "a file whose waters break a rule is refused" {
     ("water 1", "0,0 4,0 4,4"), (" ", "0,0 4,0 4,4"), ("Pan", "0,0 4,0"), ("Pan", "0,0 2,0 4,0"),
     ("Pan", "0,0 4,4 4,0 0,4"),
   ] {
-    expect complaint(it => it.work.waters.push(outlined(name, lines))) == unsound
+    expect complaint(it => it.work.waters.push(outlined(name, lines))) == :unsound
   }
 
   for count in [0, 8, 9] {
@@ -128,7 +126,7 @@ test "a file with a setting that she couldn't give is refused" {
       if is_allowed {
         expect read(file) != edited()
       } else {
-        expect read(file) fails Unreadable { .. }
+        expect read(file) fails Refusal.damaged
       }
     }
   }
@@ -145,8 +143,6 @@ test "a file with a jitter that she couldn't set is refused" {
   body = json.encode(contents_of(edited()))
   expect read(sealed(body.replace(`"jitter":0.000`, `"jitter":100`))).jitter == 100
   for meters in ["100.001", "-0.001"] {
-    expect read(sealed(body.replace(`"jitter":0.000`, "\"jitter\":{meters}"))) fails Unreadable {
-      ..,
-    }
+    expect read(sealed(body.replace(`"jitter":0.000`, "\"jitter\":{meters}"))) fails Refusal.damaged
   }
 }

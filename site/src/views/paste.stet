@@ -30,7 +30,7 @@ fn attempt() -> Outcome {
   text: Str = if @chosen is some(file) { file.text } else { @typed }
   if text.is_blank() and @chosen is none { return :waiting }
   if study_file.is_study(text) {
-    return :restored(study_file.read(text) catch e { return :refused(e.message) })
+    return :restored(study_file.read(text) catch e { return :refused(e.message()) })
   }
 
   kept_rate = close_thousandths(@rate else 0.0) else return :refused(
