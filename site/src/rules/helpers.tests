@@ -1,7 +1,8 @@
 // Builds small recordings for the tests of the rules.
 import ./herd { Animal, Herd, Track }
 import ./proposals { LongestGap }
-import ./recording { Frame, Point, PointId, Recording, millimeters }
+import ./reading { Scale }
+import ./recording { Frame, FrameRate, Point, PointId, Recording, millimeters }
 import ./visits { Settings, Survey }
 import ./water { Ring }
 import ./waters { Waters }
@@ -95,4 +96,15 @@ pub fn rest_at_water(last: Frame) -> List<Point> {
     (frame, animal) = (30 + i / 6, i % 6)
     Point { frame, x: 36_000 + 20 * (frame % 2), y: 5000 * animal, fragment: "{animal}c" }
   })
+}
+
+// The points that are read from a table, each as its frame, its fragment, and x and y in millimeters.
+pub fn points_in(text: Str, rate: FrameRate = 10, scale: Scale = 1) -> List<Text> {
+  reading.read(text, rate, scale).recording.points.map(it => "{it.frame} {it.fragment} {it.x} {it.y}")
+}
+
+// Why a table is refused, or "none".
+pub fn complaint(text: Str) -> Text {
+  _ = reading.read(text, 10, 1) catch e { return e.message }
+  "none"
 }

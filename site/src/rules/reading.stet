@@ -1,9 +1,10 @@
 // Reads a tracker's table of timed positions.
 import csv
 import ./capacity { count_fragments, most_fragments, most_points }
-import ./marks { Mark }
+import ./numerals { Numerals }
 import ./recording { Frame, FrameRate, Millimeters, Point, Recording, Thousandths, to_float }
 import ./timing { Stamp }
+import ./unreadable { Unreadable }
 
 // How many of the table's units make a meter, as when positions are in pixels.
 pub type Scale = Thousandths where 0.001 <= it <= 1_000_000, "Give from 0.001 to 1,000,000 units."
@@ -12,9 +13,6 @@ pub type Scale = Thousandths where 0.001 <= it <= 1_000_000, "Give from 0.001 to
 // rows that this page filled in, when it wrote the table, have no observed position either.
 // If no times could check the rate, `unchecked` has the headings that seem to be of times.
 pub data Reading { recording: Recording, fragments: Int, blank_rows: Int, unchecked: List<Text> }
-
-// The message is a sentence for the person who pasted the table.
-pub data Unreadable { message: Text }
 
 type Timing = frames(column: Size) | seconds(column: Size)
 
@@ -53,13 +51,7 @@ pub fn read(text: Str, rate: FrameRate, scale: Scale) -> Reading fails Unreadabl
     if sheet is none {
       has_header = rows.row.count(cell => cell.trim().to_float() is not none) < 2
       columns = if has_header { columns_named(rows.row) } else { usual_columns(rows.row) }
-      sheet = Sheet {
-        columns,
-        rate,
-        scale,
-        width: rows.row.size,
-        has_decimal_commas: separator != ',',
-      }
+      sheet = Sheet { columns, rate, scale, width: rows.row.size, numerals: Numerals(separator) }
 
       if has_header { continue }
     }
@@ -194,8 +186,7 @@ type Sheet {
   width: Size,
   rate: FrameRate,
   scale: Scale,
-  has_decimal_commas: Bool,
-  marks: List<Mark> = [Mark(','), Mark('.')],
+  numerals: Numerals,
   points: List<Point> = [],
   blank_rows: Int = 0,
   times: Map<(Text, Int), F64> = Map(),  // The time that each fragment has in each frame.
@@ -229,16 +220,13 @@ fn Sheet.add(edit self, row: [Text], line: Size) fails Unreadable {
 
   @points.push(Point { frame, x: @coordinate(x), y: @coordinate(y), fragment })
   @keep_times(frame, row)
-  if not @has_decimal_commas { return }
-  for column in [@columns.timing.column(), @columns.x, @columns.y] {
-    for edit mark in @marks { mark.see(row[column].trim(), column, line) }
-  }
+  @numerals.see(row, [@columns.timing.column(), @columns.x, @columns.y], line)
 }
 
 fn Sheet.keep_times(edit self, frame: Frame, row: [Text]) fails Unreadable {
   for i in 0..@columns.times.size {
     // Beside frames, a time needn't be a number. It may be the time of day.
-    time = @number(row[@columns.times[i].column]) catch _ { continue }
+    time = @numerals.read(row[@columns.times[i].column]) else continue
     @columns.times[i].keep(frame, time)
   }
 }
@@ -267,9 +255,7 @@ fn Sheet.check_rate(self) -> Bool fails Unreadable {
 fn is_missing(cell: Str) -> Bool { cell.trim().lower_ascii() is "" | "na" | "nan" | "null" }
 
 fn Sheet.number(self, cell: Str) -> F64 fails Unreadable {
-  digits: Text = if @has_decimal_commas { cell.trim().replace(",", ".") } else { cell.trim() }
-  if digits.to_float() is some(number) and number.is_finite() { return number }
-  fail Unreadable { message: "“{cell.first_bytes(30)}” isn't a number." }
+  @numerals.read(cell) else fail Unreadable { message: "“{cell.first_bytes(30)}” isn't a number." }
 }
 
 fn Sheet.coordinate(self, cell: Str) -> Millimeters fails Unreadable {
@@ -299,12 +285,7 @@ fn Sheet.frame_timed(edit self, cell: Str, fragment: Str) -> Frame fails Unreada
 }
 
 fn Sheet.finish(take self) -> Reading fails Unreadable {
-  if @marks.filter_map(mark => mark.doubt()).first() is some(doubt) {
-    fail Unreadable {
-      message: "Line {doubt.line}: “{doubt.cell}” could be thousands or a decimal. Leave out thousands separators, or give every number its decimals.",
-    }
-  }
-
+  @numerals.settle()
   fragments = count_fragments(@points)
   if fragments > most_fragments {
     fail Unreadable {

@@ -1,21 +1,13 @@
+import ./helpers { complaint, points_in }
 import ./herd { Herd }
 
-fn points(text: Str, rate: FrameRate = 10, scale: Scale = 1) -> List<Text> {
-  read(text, rate, scale).recording.points.map(it => "{it.frame} {it.fragment} {it.x} {it.y}")
-}
-
-fn complaint(text: Str) -> Text {
-  _ = read(text, 10, 1) catch e { return e.message }
-  "none"
-}
-
-expect points("frame,id,x,y\n1,a,1.5,-2\n0,b,0.0014,3\n") == ["0 b 1 3000", "1 a 1500 -2000"]
-expect points("Y (m),Track ID,note,X (m),Frame\r\n2,7,ok,1,3.0") == ["3 7 1000 2000"]
-expect points("0,a,1,2\n1,a,3,4") == ["0 a 1000 2000", "1 a 3000 4000"]
-expect points("time\tid\tx\ty\n0.3\ta\t1\t2") == ["3 a 1000 2000"]
-expect points("time;id;x;y\n0,5;a;1,25;2") == ["5 a 1250 2000"]
-expect points("\u{feff}frame, id, x, y\n\n,,,\n 2, a, 50, 25", scale: 100) == ["2 a 500 250"]
-expect points("frame,id,x,y\n0,a,712345.678,9876543.21") == ["0 a 712345678 9876543210"]
+expect points_in("frame,id,x,y\n1,a,1.5,-2\n0,b,0.0014,3\n") == ["0 b 1 3000", "1 a 1500 -2000"]
+expect points_in("Y (m),Track ID,note,X (m),Frame\r\n2,7,ok,1,3.0") == ["3 7 1000 2000"]
+expect points_in("0,a,1,2\n1,a,3,4") == ["0 a 1000 2000", "1 a 3000 4000"]
+expect points_in("time\tid\tx\ty\n0.3\ta\t1\t2") == ["3 a 1000 2000"]
+expect points_in("time;id;x;y\n0,5;a;1,25;2") == ["5 a 1250 2000"]
+expect points_in("\u{feff}frame, id, x, y\n\n,,,\n 2, a, 50, 25", scale: 100) == ["2 a 500 250"]
+expect points_in("frame,id,x,y\n0,a,712345.678,9876543.21") == ["0 a 712345678 9876543210"]
 
 test "rows with no position are counted, and aren't points" {
   reading = read("frame,id,x,y\n0,a,1,1\n1,a,NaN,NaN\n2,a,,\n3,a,2,2", 10, 1)
@@ -66,51 +58,13 @@ test "every row becomes a point, even one that's repeated" (rows: List<(Few, Few
 
 test "any text is read or refused" (text: Text) { _ = complaint(text) }
 
-test "a thousands separator isn't taken for a decimal mark" {
-  expect complaint("frame\tid\tx\ty\n999\ta\t5\t0\n1,000\ta\t5\t0").starts_with("Line 3: “1,000”")
-  expect complaint("frame\tid\tx\ty\n1\ta\t998.5\t0\n2\ta\t1,002\t0").starts_with("Line 3: “1,002”")
-  expect complaint("frame;id;x;y\n1;a;1.002;0\n2;a;998,5;0").starts_with("Line 2: “1.002”")
-}
-
-test "three decimals are read as decimals, if the rest of the table shows that they are" {
-  expect points("frame;id;x;y\n1;a;12,345;1\n2;a;12,400;1") == ["1 a 12345 1000", "2 a 12400 1000"]
-  for other in ["0,125", "-0,125", "1,5", "1234,567"] {
-    expect points("frame;id;x;y\n1;a;12,345;1\n2;a;12;{other}")[0] == "1 a 12345 1000"
-  }
-
-  expect points("frame,id,x,y\n1,a,12.345,1\n2,a,12,1")[0] == "1 a 12345 1000"
-}
-
-table Style        | thousands: Str | decimals: Str {
-  plain            | ""             | ""
-  points           | ""             | ".000"
-  commas           | ""             | ",000"
-  english          | ","            | ""
-  english_decimals | ","            | ".0"
-  german           | "."            | ""
-  german_decimals  | "."            | ",0"
-}
-
-test "however a spreadsheet writes its numbers, they're read as they were meant, or refused" (
-  style: Style,
-  has_tabs: Bool,
-  drawn: List<i16>,
-) {
-  places = [Int(998), 1002].list() + drawn.map(x => Int(x))
-  cells = places.map(x => x.with_commas().replace(",", style.thousands) + style.decimals)
-  rows = List.filled_by(cells.size, i => "{i};a;{cells[i]};0").join("\n")
-  text = "frame;id;x;y\n{rows}".replace(";", if has_tabs { "\t" } else { ";" })
-  if style.thousands != "" and complaint(text) != "none" { return }
-  expect read(text, 10, 1).recording.points.map(it => Int(it.x)) == places.map(x => 1000 * x)
-}
-
 test "a time in milliseconds isn't taken for seconds" {
   expect complaint("Time (ms),id,x,y\n0,a,0,0\n100,a,0,0")
     == "Times have to be in seconds, and the column “Time (ms)” has another unit."
 }
 
 test "a table that numbers both its spots and its tracks is read by track" {
-  expect points("ID,TRACK_ID,POSITION_X,POSITION_Y,FRAME\n100,7,0,0,0\n101,7,1,0,1")
+  expect points_in("ID,TRACK_ID,POSITION_X,POSITION_Y,FRAME\n100,7,0,0,0\n101,7,1,0,1")
     == ["0 7 0 0", "1 7 1000 0"]
 }
 
@@ -123,7 +77,7 @@ test "under any headings, in any order, a point has its true time and track, or 
         turned = columns[first..].list() + columns[..first].list()
         text = "{turned.map(it => it.0).join(",")}\n{turned.map(it => it.1).join(",")}"
         if seconds != 1 and complaint(text) != "none" { continue }
-        expect points(text) == ["{20 * seconds} 7 1000 3000"]
+        expect points_in(text) == ["{20 * seconds} 7 1000 3000"]
       }
     }
   }
@@ -217,7 +171,7 @@ test "the allowance is 0.011 s and 0.1%, either way, between any two rows, and n
   }
 }
 
-expect points("time,id,x,y\n0,a,0,0\n0.033,a,0,0\n0.067,a,0,0", rate: 30)
+expect points_in("time,id,x,y\n0,a,0,0\n0.033,a,0,0\n0.067,a,0,0", rate: 30)
   == ["0 a 0 0", "1 a 0 0", "2 a 0 0"]
 
 // A table of one row has no time between rows to change, so it's read at any rate.
@@ -236,11 +190,11 @@ test "beside frames, times in milliseconds, minutes or hours have to fit the rat
 }
 
 test "with no frames, a time is read only if it's in seconds, however its unit is written" {
-  expect points("Time [s],id,x,y\n2,a,0,0") == ["20 a 0 0"]
+  expect points_in("Time [s],id,x,y\n2,a,0,0") == ["20 a 0 0"]
   expect complaint("time_ms,id,x,y\n2000,a,0,0")
     == "Times have to be in seconds, and the column “time_ms” has another unit."
   for other in ["time_ms", "Time [s]"] {
-    expect points("{other},time,id,x,y\n7000,2,a,0,0") == ["20 a 0 0"]
+    expect points_in("{other},time,id,x,y\n7000,2,a,0,0") == ["20 a 0 0"]
   }
 }
 
@@ -312,7 +266,7 @@ test "with no frames, a unit means the same however it's written" (
   (heading, _, hour) = Beside.timed(name, way, unit).cells()
   text = "{heading},id,x,y\n{hour},a,0,0"
   if unit == :seconds {
-    expect points(text) == ["36000 a 0 0"]
+    expect points_in(text) == ["36000 a 0 0"]
   } else {
     expect complaint(text).ends_with("“{heading}” has another unit.")
   }
@@ -331,7 +285,7 @@ test "a quoted cell that runs past its line stops the paste, and doesn't swallow
   }
 
   expect complaint(noted(["\"big one", "", "", "horn 12\""])) == "Line 2: a quote isn't closed."
-  expect points(noted(["", `"left, then ""right"""`, "", ""])).size == 4
+  expect points_in(noted(["", `"left, then ""right"""`, "", ""])).size == 4
 }
 
 // `opens` is whether it begins a quoted cell that it doesn't end.
@@ -366,7 +320,7 @@ test "whatever its notes, each line is a point, or the paste stops at the first 
   text =
     noted(notes.map(note => note.written), separator: separator.written, line_end: line_end.written)
   match notes.find_where(note => not note.is_sound) {
-    none => expect points(text) == List.filled_by(notes.size, i => "{i} a {1000 * i} 0")
+    none => expect points_in(text) == List.filled_by(notes.size, i => "{i} a {1000 * i} 0")
     some(i) if notes[i].opens => expect complaint(text) == "Line {i + 2}: a quote isn't closed."
     some(i) => expect complaint(text) == "Line {i + 2}: an unquoted cell contains a quote."
   }
