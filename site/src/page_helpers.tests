@@ -150,3 +150,8 @@ pub fn open_in_and_out(frames: Size) -> BrowserTab {
   open_panel(tab, "Results")
   tab
 }
+
+// The rows of the table in Results, each as one line.
+pub fn results_shown(tab: BrowserTab) -> List<Text> {
+  tab.texts(css("tbody td")).chunks(6).list().map(row => row.join(" "))
+}

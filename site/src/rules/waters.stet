@@ -67,7 +67,7 @@ pub fn Waters.new(ring: Ring) -> Waters {
   Waters.of([first_water(ring)]) catch _ { panic("one ring breaks no rule") }
 }
 
-pub fn Waters.find(self, name: Str) -> Size? { @all.find_where(water => water.name == name) }
+pub fn Waters.find(self, name: Text?) -> Size? { @all.find_where(water => name == water.name) }
 
 // The new water goes last, with the first name of its kind that's free.
 pub fn Waters.added(self, shape: Shape) -> Waters fails Refusal {

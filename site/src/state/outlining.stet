@@ -2,12 +2,13 @@
 import ../rules/outline { Corner }
 import ../rules/vector { Vector }
 import ../rules/wording
+import ./bookmarks
 import ./review
 import ./session
 import ./shaping
 
-// `water` names the one whose shape it will replace. A click on the map only adds a line.
-pub data Draft { water: Text?, lines: Text = "", problem: Text = "" }
+// A click on the map only adds a line.
+pub data Draft { lines: Text = "", problem: Text = "" }
 
 var begun: Draft? = none
 
@@ -15,21 +16,21 @@ var begun: Draft? = none
 pub live draft: Draft? = if review.panel == :waters { @begun } else { none }
 pub live corners: List<Corner> = outline.read(@draft?.lines else "") catch _ { [] }
 
-pub fn begin_new() { @begun = Draft { water: none } }
+pub fn begin_new() {
+  @begun = Draft {}
+  bookmarks.outline(none)
+}
 
 pub fn begin_picked() {
   lines = if shaping.picked.shape is :outline(corners) { outline.write(corners) } else { "" }
-  @begun = Draft { water: shaping.picked.name, lines }
+  @begun = Draft { lines }
+  bookmarks.outline(shaping.picked.name)
 }
 
 pub fn cancel() { @begun = none }
 
-pub fn follow_renaming(from: Str, to: Str) {
-  if edit @begun is some(draft) and draft.water == from { draft.water = to }
-}
-
 pub fn set_lines(lines: Str) {
-  if @begun is some(draft) { @begun = Draft { water: draft.water, lines } }
+  if @begun is not none { @begun = Draft { lines } }
 }
 
 pub fn add_corner(place: Vector) {
@@ -47,7 +48,7 @@ pub fn save() {
     return refuse("Line {e.number} has to be x,y in meters, and within 10,000 km of zero.")
   }
 
-  shaping.set_outline(saved.water, outline.without_repeat(typed)) catch e {
+  shaping.set_outline(outline.without_repeat(typed)) catch e {
     return refuse(wording.refusal(e))
   }
 

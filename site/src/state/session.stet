@@ -5,6 +5,7 @@ import ../rules/paths { paths_of }
 import ../rules/strips { strips_of }
 import ../rules/study { Study }
 import ../rules/wording
+import ./bookmarks
 import ./store
 
 const most_undo_steps = 100
@@ -46,14 +47,16 @@ pub fn redo() {
 }
 
 fn saving(change: fn()) {
-  before = copy @recording
+  (earlier_recording, earlier_waters) = (copy @recording, copy @current.waters)
   change()
-  store.save(@current, @recording != before)
+  bookmarks.follow(earlier_waters, @current.waters)
+  store.save(@current, @recording != earlier_recording)
 }
 
 // Takes a study from an earlier visit or another tab. Undo mustn't reach back past it, or it would
 // erase that work.
 pub fn take_over(take stored: Study) {
+  bookmarks.follow(@current.waters, stored.waters)
   @current = stored
   @history.clear()
 }

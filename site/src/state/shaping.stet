@@ -7,10 +7,9 @@ import ../rules/vector { Vector }
 import ../rules/water { Ring }
 import ../rules/waters { Refusal, Shape, Water, Waters }
 import ../rules/wording
+import ./bookmarks
 import ./camera
-import ./outlining
 import ./session
-import ./watering
 
 pub type Handle = center | edge | corner(Size)
 
@@ -18,14 +17,16 @@ pub type Handle = center | edge | corner(Size)
 data Drag { name: Text, handle: Handle, shape: Shape }
 
 var drag: Drag? = none
-var picked_name = ""
-var last_kept = session.current.waters
-
-live kept = session.current.waters
 
 pub live is_dragging = @drag is not none
 
-// What's drawn may break a rule in the middle of a drag, and then the times don't follow it.
+// There are three versions of the waters, which differ only during a drag.
+// - `kept` is what the study has, and what every edit starts from.
+// - `shown` is what the map draws. It has the dragged shape, even if that breaks a rule.
+// - `in_effect` is what the panels and the times go by. It's `shown`, unless that breaks a rule,
+//   and then it's `kept`.
+live kept = session.current.waters
+
 pub live shown = @kept.all.map(water => {
   if @drag is some(held) and held.name == water.name {
     Water { ..water, shape: held.shape }
@@ -34,20 +35,18 @@ pub live shown = @kept.all.map(water => {
   }
 })
 
-pub live current = Waters.of(@shown) catch _ { @kept }
-pub live is_refused = @current.all != @shown
+pub live in_effect = Waters.of(@shown) catch _ { @kept }
+pub live is_refused = @in_effect.all != @shown
 
 // The water that has the handles and the fields.
-live index: Size = @kept.find(@picked_name) else 0
+live index: Size = @kept.find(bookmarks.picked) else 0
 pub live picked = @shown[@index]
 
-pub fn pick(name: Str) { @picked_name = name }
-
-// The picked water is known by its name, which an edit may change.
+// The water that an edit was about is left picked.
 fn commit(waters: Waters, picked_index: Size) {
   name = copy waters.all[picked_index].name
   session.commit(Study { ..session.current, waters })
-  @picked_name = name
+  bookmarks.pick(name)
 }
 
 fn warn(refusal: Refusal) { toasts.show(wording.refusal(refusal), kind: :warning) }
@@ -80,10 +79,10 @@ pub fn set_ring(center: Vector, meters: F64) { reshape(@index, :ring(Ring.around
 
 pub fn make_ring() { reshape(@index, ring_in_view()) }
 
-// This adds a water if there's none of that name, as when an Undo has taken it away meanwhile.
-pub fn set_outline(name: Text?, corners: [Corner]) fails Refusal {
+// This adds a water if the outline isn't for one, or if an Undo has taken that away meanwhile.
+pub fn set_outline(corners: [Corner]) fails Refusal {
   shape = Shape.outline(corners.list())
-  if name is some(known) and @kept.find(known) is some(index) {
+  if @kept.find(bookmarks.outlined) is some(index) {
     commit(@kept.reshaped(index, shape), index)
   } else {
     commit(@kept.added(shape), @kept.all.size)
@@ -113,18 +112,8 @@ pub fn release() {
   if @kept.find(ended.name) is some(index) { reshape(index, ended.shape) }
 }
 
-// The page knows a water by its name, which Undo, Redo or another tab may change as well as she.
-task follow_renaming {
-  restart on @kept
-
-  (from, to) = @kept.renaming_since(replace(edit @last_kept, @kept)) else return
-  if @picked_name == from { @picked_name = to }
-  watering.follow_renaming(from, to)
-  outlining.follow_renaming(from, to)
-}
-
 task open_recording {
   restart on session.recording
 
-  @picked_name = ""
+  bookmarks.clear()
 }

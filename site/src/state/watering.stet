@@ -5,11 +5,12 @@ import ../rules/recording { thousandths }
 import ../rules/results
 import ../rules/study { Study }
 import ../rules/visits { Choice, Seconds, Settings, Survey }
+import ./bookmarks
 import ./session
 import ./shaping
 
 // This is the slow part, so it's kept while only the tracks or the limits change.
-live sites = shaping.current.sites_of(session.recording.points)
+live sites = shaping.in_effect.sites_of(session.recording.points)
 
 pub live survey = Survey {
   recording: session.recording,
@@ -18,11 +19,10 @@ pub live survey = Survey {
   settings: session.current.settings,
 }
 
-var chosen_name = ""
 var asked_about: Track? = none
 
 // Results shows all waters unless the one that she chose is still there.
-pub live choice: Choice = shaping.current.find(@chosen_name)
+pub live choice: Choice = shaping.in_effect.find(bookmarks.chosen)
 pub live totals = results.totals(session.herd, session.paths, @survey, @choice)
 pub live left_in_pile = results.left_in_pile(session.herd, session.paths, @survey, @choice)
 
@@ -31,16 +31,6 @@ pub live listed: Track? = if @asked_about is some(track) and session.herd.is_ani
   track
 } else {
   none
-}
-
-// No water has an empty name, so that stands for them all.
-pub fn choose(name: Str) {
-  @chosen_name = name
-  if name != "" { shaping.pick(name) }
-}
-
-pub fn follow_renaming(from: Str, to: Str) {
-  if @chosen_name == from { @chosen_name = to }
 }
 
 pub fn list_visits(track: Track?) { @asked_about = track }
@@ -62,5 +52,5 @@ fn commit_settings(settings: Settings) { session.commit(Study { ..session.curren
 task open_recording {
   restart on session.recording
 
-  (@chosen_name, @asked_about) = ("", none)
+  @asked_about = none
 }

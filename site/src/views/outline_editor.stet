@@ -1,11 +1,12 @@
 // The corners of the outline that she's making, as lines to type or paste.
+import ../state/bookmarks
 import ../state/outlining { Draft }
 
 pub view OutlineEditor(draft: Draft) {
   <form class="panel" on.submit={outlining.save()}>
     <section class="stack summary">
       <h2>
-        if draft.water is some(name) { "The outline of {name}" } else { "A new outline" }
+        if bookmarks.outlined is some(name) { "The outline of {name}" } else { "A new outline" }
       </h2>
       <p class="muted">
         "Click along the shore on the map, and end at the first corner. Or type or paste the corners here."

@@ -6,6 +6,7 @@ import widgets/toasts
 import ../rules/recording { to_float }
 import ../rules/results { Total }
 import ../rules/wording { clock }
+import ../state/bookmarks
 import ../state/review
 import ../state/session
 import ../state/shaping
@@ -46,7 +47,7 @@ fn download_times() {
 }
 
 fn download_visits() {
-  file = results.visits_csv(session.herd, session.paths, watering.survey, shaping.current)
+  file = results.visits_csv(session.herd, session.paths, watering.survey, shaping.in_effect)
   save_csv(file, "visits.csv")
 }
 
@@ -88,14 +89,15 @@ pub view ResultsPanel() {
 
 view WaterChoice() {
   live chosen: Text = if watering.choice is some(index) {
-    shaping.current.all[index].name
+    shaping.in_effect.all[index].name
   } else {
     ""
   }
 
-  <select aria-label="Results for" value={@chosen} on.change={watering.choose(value)}>
+  // An option's value has to be text. No water's name is empty, so here that stands for none.
+  <select aria-label="Results for" value={@chosen} on.change={bookmarks.choose(if value == "" { none } else { value })}>
     <option value="">"All waters"</option>
-    for water in shaping.current.all { <option value={water.name}>{water.name}</option> }
+    for water in shaping.in_effect.all { <option value={water.name}>{water.name}</option> }
   </select>
 }
 

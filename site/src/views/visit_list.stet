@@ -24,7 +24,7 @@ pub view VisitList(track: Track) {
   live visits = results.visit_rows(
     session.paths.get(track) else [],
     watering.survey,
-    shaping.current,
+    shaping.in_effect,
     watering.choice,
   )
   live table = data_table.table(@visits, visit => "{visit.frame}", columns, is_paged: false)

@@ -5,6 +5,7 @@ import ../rules/vector { Vector }
 import ../rules/water { Ring }
 import ../rules/waters { Shape, most_waters }
 import ../rules/wording
+import ../state/bookmarks
 import ../state/outlining
 import ../state/shaping
 import ./outline_editor { OutlineEditor }
@@ -21,7 +22,7 @@ pub view WatersPanel() {
 }
 
 view Listing() {
-  live is_full = shaping.current.all.size == most_waters
+  live is_full = shaping.in_effect.all.size == most_waters
 
   <div class="panel">
     <section class="stack summary">
@@ -34,7 +35,7 @@ view Listing() {
     <div on.keydown={if event.key is " " | "ArrowUp" | "ArrowDown" { event.stop_propagation() }}>
       <Sortable
         class="waters"
-        items={shaping.current.all}
+        items={shaping.in_effect.all}
         id={water => water.name}
         name={water => water.name}
         label="Waters, in order"
@@ -45,7 +46,7 @@ view Listing() {
           <button
             class="plain water"
             aria-pressed={water.name == shaping.picked.name}
-            on.click={shaping.pick(water.name)}
+            on.click={bookmarks.pick(water.name)}
           >
             <strong>{water.name}</strong>
             <span class="muted">{describe(water.shape)}</span>
@@ -73,7 +74,7 @@ view Picked() {
     </label>
     // Another water is picked in its place, so a double click mustn't remove that too.
     <button
-      disabled={shaping.current.all.size == 1}
+      disabled={shaping.in_effect.all.size == 1}
       on.click={if event.click_count < 2 { shaping.remove() }}
     >
       <Icon name={icons.trash_2}/>"Remove it"
