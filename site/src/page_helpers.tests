@@ -1,7 +1,7 @@
 // Steps and questions that the page tests share.
 import test_tabs { BrowserTab, TestFile, css, open_tab, role }
 import ./rules/helpers { walk }
-import ./rules/recording { Point }
+import ./rules/point { Point }
 
 pub fn table_of(points: [Point]) -> Text {
   rows = points.map(it => "{it.frame},{it.fragment},{it.place().x},{it.place().y}")

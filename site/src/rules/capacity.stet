@@ -1,5 +1,5 @@
 // How large a recording may be, whether it comes from a table or a study file.
-import ./recording { Point }
+import ./point { Point }
 
 // Past these, each edit would keep her waiting.
 pub const most_points = 200_000

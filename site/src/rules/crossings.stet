@@ -2,7 +2,8 @@
 import ./fit { End }
 import ./herd { Herd, Join, Track, are_swapped, has_ends_together }
 import ./paths { Path, count_before }
-import ./recording { Frame, PointId, Recording }
+import ./point { Frame }
+import ./recording { PointId, Recording }
 import ./speed { TopSpeed, is_reachable }
 
 // The steps that two tracks take into the same frame. `gain` is how much less surprising the steps

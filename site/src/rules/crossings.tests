@@ -1,7 +1,7 @@
 import ./helpers { herd_of, muddled_cross, point_of, rest_at_water, spelled, walk, walk_to_water }
 import ./paths { paths_of }
+import ./point { Point }
 import ./proposals { Limits }
-import ./recording { Point }
 
 fn found(herd: Herd, top_speed: TopSpeed = 5) -> List<Crossing> {
   doubtful(herd, paths_of(herd), top_speed)

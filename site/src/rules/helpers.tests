@@ -1,8 +1,9 @@
 // Builds small recordings for the tests of the rules.
 import ./herd { Animal, Herd, Track }
+import ./point { Frame, FrameRate, Point, millimeters }
 import ./proposals { LongestGap }
 import ./reading { Scale }
-import ./recording { Frame, FrameRate, Point, PointId, Recording, millimeters }
+import ./recording { PointId, Recording }
 import ./visits { Settings, Survey }
 import ./water { Ring }
 import ./waters { Waters }
@@ -98,9 +99,11 @@ pub fn rest_at_water(last: Frame) -> List<Point> {
   })
 }
 
-// The points that are read from a table, each as its frame, its fragment, and x and y in millimeters.
+// The points that are read from a table, each as its frame, its fragment, and x and y in
+// millimeters.
 pub fn points_in(text: Str, rate: FrameRate = 10, scale: Scale = 1) -> List<Text> {
-  reading.read(text, rate, scale).recording.points.map(it => "{it.frame} {it.fragment} {it.x} {it.y}")
+  reading.read(text, rate, scale).recording.points
+    .map(it => "{it.frame} {it.fragment} {it.x} {it.y}")
 }
 
 // Why a table is refused, or "none".

@@ -1,6 +1,7 @@
 // Who is who. Every point of a recording is on one track, and a track is either an animal or a
 // loose piece in the unassigned pile. Only this module can change a herd.
-import ./recording { Frame, Point, PointId, Recording }
+import ./point { Frame, Point }
+import ./recording { PointId, Recording }
 
 part edits
 

@@ -1,6 +1,6 @@
 // The shore of a water, as straight edges from corner to corner. Everything here is worked out in
 // whole millimeters, so it's exact.
-import ./recording { Millimeters, millimeters }
+import ./point { Millimeters, millimeters }
 import ./vector { Vector }
 
 pub const fewest_corners = 3

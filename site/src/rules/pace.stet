@@ -1,6 +1,7 @@
 // How fast a recording's animals move. Everything that judges a join is scaled by that, so the same
 // code suits ants and antelope. Speeds here are in millimeters a second.
-import ./recording { FrameRate, Point, to_float }
+import ./point { FrameRate, Point }
+import ./thousandths { to_float }
 import ./vector { Vector }
 
 // A leg is a few steps of one fragment.

@@ -3,7 +3,8 @@
 import ./fit
 import ./herd { Herd, Join, Track }
 import ./paths { Path, count_before }
-import ./recording { Frame, PointId, Recording }
+import ./point { Frame }
+import ./recording { PointId, Recording }
 import ./replay
 import ./vector { Vector }
 

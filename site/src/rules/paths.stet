@@ -1,6 +1,6 @@
 // Each track as a list of its points. The lanes, the map and the totals are all drawn from these.
 import ./herd { Herd, Track }
-import ./recording { Frame, PointId, Recording }
+import ./recording { PointId, Recording }
 import ./vector { Vector }
 
 // The points of one track, in order of time.

@@ -3,8 +3,9 @@
 import ./fit { End }
 import ./herd { Herd, Join, Track, has_ends_apart, is_between }
 import ./paths { paths_of }
-import ./recording { PointId, Thousandths }
+import ./recording { PointId }
 import ./speed { TopSpeed, is_reachable }
+import ./thousandths { Thousandths }
 
 part rivals
 

@@ -2,7 +2,7 @@
 // move the edge of the allowance.
 import ./layout { TimeColumn, Timing }
 import ./numerals { Numerals }
-import ./recording { Frame, FrameRate }
+import ./point { Frame, FrameRate }
 import ./unreadable { Unreadable }
 
 const mistimed = Unreadable {

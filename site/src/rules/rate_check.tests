@@ -1,6 +1,6 @@
 import ./helpers { complaint, points_in }
 import ./reading { read }
-import ./recording { to_float }
+import ./thousandths { to_float }
 
 fn is_mistimed(text: Str, rate: FrameRate) -> Bool {
   _ = read(text, rate, 1) catch e {

@@ -4,8 +4,10 @@ import csv
 import ./capacity { count_fragments, most_fragments, most_points }
 import ./layout { Layout }
 import ./numerals { Numerals }
+import ./point { Frame, FrameRate, Millimeters, Point }
 import ./rate_check { RateCheck }
-import ./recording { Frame, FrameRate, Millimeters, Point, Recording, Thousandths, to_float }
+import ./recording { Recording }
+import ./thousandths { Thousandths, to_float }
 import ./unreadable { Unreadable }
 
 // How many of the table's units make a meter, as when positions are in pixels.

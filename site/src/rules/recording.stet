@@ -1,31 +1,12 @@
 // What the tracker saw. Nothing that the biologist does changes a recording.
 import ./pace { paces_of }
+import ./point { Frame, FrameRate, Point }
+import ./stride { Stride, usual_stride }
+import ./thousandths { to_float }
 import ./vector { Vector }
-
-pub type Frame = Int where 0 <= it <= 1_000_000_000
-
-// Positions are whole millimeters, so that rules about distance are exact. The range has room for
-// UTM coordinates.
-pub type Millimeters = Int where -10_000_000_000 <= it <= 10_000_000_000
-
-pub fn millimeters(meters: F64) -> Millimeters {
-  (meters * 1000.0).round().to_int_clamped(-10_000_000_000, 10_000_000_000)
-}
-
-pub type Thousandths = Decimal(3)
-
-pub type FrameRate = Thousandths
-  where 0.001 <= it <= 1000, "Give from 0.001 to 1,000 frames a second."
-
-// One sighting of one animal. `fragment` is the tracker's own name for what it was following.
-pub data Point { frame: Frame, x: Millimeters, y: Millimeters, fragment: Text }
-
-pub fn Point.place(self) -> Vector { Vector { x: F64(@x), y: F64(@y) } / 1000.0 }
 
 // A point's position in its recording's list.
 pub type PointId = Size
-
-pub type Stride = Int where it >= 1
 
 pub data Span { first: Frame, last: Frame }
 
@@ -98,41 +79,3 @@ pub fn Recording.bounds(self) -> (Vector, Vector) {
 
 // The meters that an animal covers in a beat, at a brisk pace.
 pub fn Recording.brisk_walk(self) -> F64 { F64(@pace) / 1000.0 * @seconds(@beat()) }
-
-pub fn thousandths(number: F64) -> Thousandths {
-  Thousandths.units((number * 1000.0).round().to_int_clamped())
-}
-
-// This is none if rounding would change the number by over 0.1%.
-pub fn close_thousandths(number: F64) -> Thousandths? {
-  kept = thousandths(number)
-  if (to_float(kept) - number).abs() <= number.abs() / 1000.0 { kept } else { none }
-}
-
-pub fn to_float(number: Thousandths) -> F64 { F64(number.units) / 1000.0 }
-
-// Some trackers report only every fifth frame, say, and the frames between aren't gaps.
-fn usual_stride(points: [Point]) -> Stride {
-  var strides = List<Int>()
-  for i in 1..points.size {
-    if points[i].frame > points[i - 1].frame { strides.push(points[i].frame - points[i - 1].frame) }
-  }
-
-  strides.sort()
-  max(strides.get((strides.size - 1) / 2) else 1, short_step(points))
-}
-
-// Others report the animals in turn, so each is seen less often than the herd is. This is the step
-// within a fragment that only a quarter are shorter than, since the longer ones may be gaps.
-fn short_step(points: [Point]) -> Int {
-  var steps = List<Int>(), latest = Map<Text, Frame>()
-  for point in points {
-    if point.fragment == "" { continue }
-    edit frame = latest.get_or_insert(point.fragment, point.frame)
-    if point.frame > frame { steps.push(point.frame - frame) }
-    frame = point.frame
-  }
-
-  steps.sort()
-  steps.get((steps.size - 1) / 4) else 1
-}

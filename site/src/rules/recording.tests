@@ -17,11 +17,3 @@ test "a herd that mostly stands still is judged by how it walks" {
   points = walk("standing", 0, 95, 0.0, 0.0, dx: 0.01) + walk("walking", 0, 5, 0.0, 5.0, dx: 1.5)
   expect herd_of([points]).recording.pace == 1000
 }
-
-test "a rate or a scale is kept to a part in a thousand, or refused" (millionths: u32) {
-  given = F64(millionths) / 1_000_000.0
-  match close_thousandths(given) {
-    some(kept) => expect (kept.units * 1000 - Int(millionths)).abs() * 1000 <= Int(millionths)
-    none => expect millionths % 1000 != 0 and given < 0.5
-  }
-}

@@ -4,8 +4,9 @@ import ./crossings
 import ./helpers { herd_of, rest_at_water, walk, walk_to_water }
 import ./herd { Herd }
 import ./paths { paths_of }
+import ./point { Point }
 import ./proposals { Limits }
-import ./recording { Point, Recording }
+import ./recording { Recording }
 import ./speed { TopSpeed }
 import ./study { Study }
 

@@ -3,7 +3,8 @@ import csv
 import fields
 import ./herd { Herd, Track }
 import ./paths { Path }
-import ./recording { Frame, Point, PointId, Recording }
+import ./point { Frame, Point }
+import ./recording { PointId, Recording }
 import ./study
 import ./vector { Vector }
 import ./visits { Choice, Stay, Survey }

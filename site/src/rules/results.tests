@@ -1,8 +1,8 @@
 import ./helpers { herd_of, in_ring, name, spelled, walk }
 import ./paths { paths_of }
+import ./point { Millimeters }
 import ./proposals { LongestGap }
 import ./reading
-import ./recording { Millimeters }
 import ./water { Ring }
 
 fn totals_in(herd: Herd, ring: Ring, longest_gap: LongestGap) -> List<Total> {

@@ -2,7 +2,8 @@
 // the page opens with, and since the truth is known, tests can score the page's proposals by it.
 import math { tau }
 import random
-import ./recording { Point, Recording, millimeters }
+import ./point { Point, millimeters }
+import ./recording { Recording }
 import ./vector { Vector }
 
 pub const seed = 1

@@ -2,8 +2,9 @@
 // apart from the work, which is saved at each edit.
 import json { Json }
 import ./herd { Animal, Herd, Join }
+import ./point { FrameRate, Point }
 import ./proposals { Limits }
-import ./recording { FrameRate, Point, Recording }
+import ./recording { Recording }
 import ./speed { Jitter }
 import ./study { Study }
 import ./visits { Settings }

@@ -1,5 +1,6 @@
 // The top speed, which is tested in whole numbers, so that rounding can't let a join through.
-import ./recording { FrameRate, Point, Thousandths }
+import ./point { FrameRate, Point }
+import ./thousandths { Thousandths }
 
 // In meters a second.
 pub type TopSpeed = Thousandths where 0.001 <= it <= 1000, "Give a speed from 0.001 to 1,000."

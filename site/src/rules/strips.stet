@@ -1,7 +1,8 @@
 // Each track as a strip along the timeline.
 import ./herd { Herd, Track }
 import ./paths { Path }
-import ./recording { Frame, PointId, Recording, Span }
+import ./point { Frame }
+import ./recording { PointId, Recording, Span }
 import ./speed { Jitter, TopSpeed, is_leap }
 
 // `pieces` are the stretches between gaps and confirmed joins. `leaps` are the frames that the

@@ -3,9 +3,10 @@ import unicode
 import ./herd { Animal, Herd, Track }
 import ./paths { paths_of }
 import ./proposals { Limits, LongestGap }
-import ./recording { Recording, Thousandths }
+import ./recording { Recording }
 import ./sample
 import ./speed { Jitter }
+import ./thousandths { Thousandths }
 import ./visits { Settings }
 import ./water { Ring }
 import ./waters { Waters }

@@ -1,5 +1,5 @@
 import ./helpers { herd_of, walk }
-import ./recording { FrameRate, Point }
+import ./point { FrameRate, Point }
 
 fn lane_names(herd: Herd) -> List<Text> { lanes(herd).map(track => herd.animals[track].name) }
 

@@ -1,6 +1,7 @@
 // An animal's visits to the waters, and the time that it spends at them.
 import ./proposals { LongestGap }
-import ./recording { PointId, Recording, Span, Thousandths }
+import ./recording { PointId, Recording, Span }
+import ./thousandths { Thousandths }
 import ./waters { Site }
 
 pub type Seconds = Thousandths where 0 <= it <= 86_400, "Give from 0 to 86,400 seconds."

@@ -1,6 +1,6 @@
 import ./helpers { herd_of, in_ring, walk }
 import ./paths { paths_of }
-import ./recording { Frame, FrameRate, Point }
+import ./point { Frame, FrameRate, Point }
 import ./water { Ring }
 
 type Times { frames: Int = 0, unseen: Int = 0, left_out: Int = 0 }

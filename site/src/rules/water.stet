@@ -1,5 +1,6 @@
 // A water that's a circle.
-import ./recording { Millimeters, Point, Recording, millimeters }
+import ./point { Millimeters, Point, millimeters }
+import ./recording { Recording }
 import ./vector { Vector }
 
 pub type Radius = Int where 1 <= it <= 1_000_000_000

@@ -1,7 +1,7 @@
 // A study's waters, in her order, and which of them each sighting is at.
 import unicode
 import ./outline { Corner, Flaw }
-import ./recording { Point }
+import ./point { Point }
 import ./water { Ring }
 
 pub const most_waters = 8

@@ -48,9 +48,7 @@ pub fn save() {
     return refuse("Line {e.number} has to be x,y in meters, and within 10,000 km of zero.")
   }
 
-  shaping.set_outline(outline.without_repeat(typed)) catch e {
-    return refuse(wording.refusal(e))
-  }
+  shaping.set_outline(outline.without_repeat(typed)) catch e { return refuse(wording.refusal(e)) }
 
   cancel()
 }

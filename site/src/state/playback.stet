@@ -1,5 +1,5 @@
 // The playhead.
-import ../rules/recording { Frame }
+import ../rules/point { Frame }
 import ./session
 
 var position = 0.0

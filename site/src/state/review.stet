@@ -3,9 +3,9 @@ import widgets/toasts
 import ../rules/crossings { Crossing }
 import ../rules/herd { Herd, Join, Track }
 import ../rules/proposals { Limits, LongestGap, Proposal }
-import ../rules/recording { PointId, thousandths }
 import ../rules/speed { TopSpeed, is_reachable }
 import ../rules/study { Study }
+import ../rules/thousandths { thousandths }
 import ./camera
 import ./playback
 import ./selection

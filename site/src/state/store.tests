@@ -5,7 +5,7 @@ import ../page_helpers {
   bars, entries, lane_names, latest_notice, open_panel, open_with, paste, set_field, table_of,
 }
 import ../rules/helpers { walk }
-import ../rules/recording { Point }
+import ../rules/point { Point }
 
 with test_tabs
 

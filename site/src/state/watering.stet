@@ -1,9 +1,9 @@
 // The times and the visits that follow from the waters and her settings.
 import widgets/toasts
 import ../rules/herd { Track }
-import ../rules/recording { thousandths }
 import ../rules/results
 import ../rules/study { Study }
+import ../rules/thousandths { thousandths }
 import ../rules/visits { Choice, Seconds, Settings, Survey }
 import ./bookmarks
 import ./session

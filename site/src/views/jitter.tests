@@ -2,10 +2,11 @@
 import test_tabs { BrowserTab, TestFile, css, open_tab, role }
 import ../earlier_work { before_jitter }
 import ../page_helpers {
-  download, entries, latest_notice, open_panel, open_with, paste, paste_study, paste_table, set_field,
+  download, entries, latest_notice, open_panel, open_with, paste, paste_study, paste_table,
+  set_field,
 }
 import ../rules/helpers { walk }
-import ../rules/recording { Point }
+import ../rules/point { Point }
 
 with test_tabs
 

@@ -1,7 +1,7 @@
 // The proposed joins, the limits that they keep to, and the joins that she has forbidden.
 import icons { Icon }
 import ../rules/proposals { Proposal, Verdict }
-import ../rules/recording { to_float }
+import ../rules/thousandths { to_float }
 import ../rules/wording
 import ../state/review
 import ../state/session

@@ -2,10 +2,11 @@
 import icons { Icon }
 import uploads
 import widgets/dialog
+import ../rules/point { FrameRate }
 import ../rules/reading { Reading, Scale }
-import ../rules/recording { FrameRate, close_thousandths, to_float }
 import ../rules/study { Study }
 import ../rules/study_file
+import ../rules/thousandths { close_thousandths, to_float }
 import ../rules/wording
 import ../state/session
 import ../state/store

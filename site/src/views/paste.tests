@@ -1,7 +1,8 @@
 import crc
 import test_tabs { BrowserTab, TestFile, css, open_tab, role }
 import ../page_helpers {
-  download, drop_in, entries, lane_names, open_panel, open_with, paste, rows_of, set_field, set_ring,
+  download, drop_in, entries, lane_names, open_panel, open_with, paste, rows_of, set_field,
+  set_ring,
 }
 import ../rules/helpers { walk }
 

@@ -3,8 +3,8 @@ import browser
 import icons { Icon }
 import extra/data_table
 import widgets/toasts
-import ../rules/recording { to_float }
 import ../rules/results { Total }
+import ../rules/thousandths { to_float }
 import ../rules/wording { clock }
 import ../state/bookmarks
 import ../state/review
@@ -95,7 +95,11 @@ view WaterChoice() {
   }
 
   // An option's value has to be text. No water's name is empty, so here that stands for none.
-  <select aria-label="Results for" value={@chosen} on.change={bookmarks.choose(if value == "" { none } else { value })}>
+  <select
+    aria-label="Results for"
+    value={@chosen}
+    on.change={bookmarks.choose(if value == "" { none } else { value })}
+  >
     <option value="">"All waters"</option>
     for water in shaping.in_effect.all { <option value={water.name}>{water.name}</option> }
   </select>

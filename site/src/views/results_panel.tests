@@ -2,10 +2,11 @@ import csv
 import test_tabs { BrowserTab, css, open_tab, role }
 import ../earlier_work { before_waters }
 import ../page_helpers {
-  bars, download, latest_notice, open_in_and_out, open_panel, open_with, rows_of, set_field, set_ring,
+  bars, download, latest_notice, open_in_and_out, open_panel, open_with, rows_of, set_field,
+  set_ring,
 }
 import ../rules/helpers { walk }
-import ../rules/recording { Frame }
+import ../rules/point { Frame }
 
 with test_tabs
 
