@@ -131,12 +131,16 @@ fn are_two_muddles(herd: Herd, earlier: Crossing, later: Crossing) -> Bool {
 
 // The pairs of points that are in one frame, and less than a beat's brisk walk apart. A herd may
 // stand close for hours, and weighing every pair of it in every frame would be slow. So two that
-// are both at rest have to be as near as the usual pace would take them.
+// are both at rest have to be as near as its pace at rest would take them.
 fn near_points(recording: Recording, paths: Map<Track, Path>) -> List<(PointId, PointId)> {
   points = recording.points
   range = 1000.0 * recording.brisk_walk()
-  resting_range = range * F64(recording.usual_pace) / F64(recording.pace)
-  is_resting = resting_points(recording, paths)
+  (is_resting, resting_range) = match recording.pace.at_rest {
+    some(at_rest) =>
+      (resting_points(recording, paths), range * F64(at_rest) / F64(recording.pace.brisk))
+    none => (List.filled(points.size, false), range)
+  }
+
   var pairs = List<(PointId, PointId)>()
   for p, point in points {
     for q in p + 1..points.size {
@@ -152,15 +156,15 @@ fn near_points(recording: Recording, paths: Map<Track, Path>) -> List<(PointId, 
   pairs
 }
 
-// For each point, whether it's in a long rest, and about where its track was a beat earlier.
+// For each point, whether it's about where its track was a beat earlier.
 fn resting_points(recording: Recording, paths: Map<Track, Path>) -> List<Bool> {
   var is_resting = List.filled(recording.points.size, false)
-  if recording.usual_pace == recording.pace { return is_resting }
-  (back, sway) = (recording.beat() / recording.stride, recording.brisk_walk() / 5.0)
+  back = recording.beat() / recording.stride
+  reach = recording.pace.standing_reach(recording.seconds(recording.beat()))
   for _, path in paths {
     for i in back..path.size {
       (earlier, now) = (recording.points[path[i - back]], recording.points[path[i]])
-      is_resting[path[i]] = earlier.place().distance_to(now.place()) < sway
+      is_resting[path[i]] = earlier.place().distance_to(now.place()) < reach
     }
   }
 

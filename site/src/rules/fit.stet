@@ -24,7 +24,7 @@ pub fn surprise(recording: Recording, from: End, to: End) -> F64 {
   miss = (start.place() + (before + after) * (seconds / 2.0)).distance_to(end.place())
 
   // The longer an animal is out of sight, the further it may stray, and the less a match proves.
-  (pace, beat) = (F64(recording.pace) / 1000.0, recording.seconds(recording.beat()))
+  (pace, beat) = (F64(recording.pace.brisk) / 1000.0, recording.seconds(recording.beat()))
   spread = 1.0 + 1.5 * seconds / beat
   penalty(miss / (0.12 * pace * beat * spread))
     + penalty(before.distance_to(after) / (pace * (0.3 + 0.05 * spread)))
@@ -37,6 +37,6 @@ fn penalty(error: F64) -> F64 { 3.0 * (1.0 + error * error / 4.0).ln() }
 // The change of heading in degrees, or none if the animal is all but still on either side.
 pub fn turn(recording: Recording, from: End, to: End) -> F64? {
   (before, after) = (try from.velocity, try to.velocity)
-  if min(before.length(), after.length()) < 0.2 * F64(recording.pace) / 1000.0 { return none }
+  if min(before.length(), after.length()) < 0.2 * F64(recording.pace.brisk) / 1000.0 { return none }
   ((after.degrees() - before.degrees() + 180.0).floor_mod(360.0) - 180.0).abs()
 }

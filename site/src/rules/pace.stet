@@ -14,32 +14,43 @@ const shortest_walk = 10
 // What's this many times slower than the fastest walking is only a standing animal's sway.
 const sway_ratio = 30
 
+// In a herd that mostly rests, an animal is standing if it's this many times slower than brisk.
+const standing_ratio = 5.0
+
+// `brisk` is a good walking speed for these animals. Only a herd that nearly always rests has
+// `at_rest`. That's what its pace would be by all of its steps, which is little more than wobble.
+pub data Pace { brisk: Int, at_rest: Int? = none }
+
+// The meters that an animal covers in so many seconds, at a brisk pace.
+pub fn Pace.walk(self, seconds: F64) -> F64 { F64(@brisk) / 1000.0 * seconds }
+
+// An animal that moves less than this many meters, in so many seconds, is standing.
+pub fn Pace.standing_reach(self, seconds: F64) -> F64 { @walk(seconds) / standing_ratio }
+
 type Step { travel: Vector, seconds: F64 }
 
 fn Step.speed(self) -> Int { (1000.0 * @travel.length() / @seconds).to_int_clamped() }
 
-// They differ only if the herd nearly always rests. `usual` is then little more than its wobble.
-pub data Paces { brisk: Int, usual: Int }
-
 // The points have to be in order of time.
-pub fn paces_of(points: [Point], rate: FrameRate) -> Paces {
+pub fn pace_of(points: [Point], rate: FrameRate) -> Pace {
   var by_name = Map<Text, List<Point>>()
   for point in points {
     if point.fragment != "" { by_name.get_or_insert(point.fragment, []).push(point) }
   }
 
-  // Speeds are measured over a second or more, so that the tracker's jitter doesn't count.
+  // Speeds are measured over a second or more, so that the tracker's wobble doesn't count.
   fragments = by_name.values()
   speeds = fragments.flat_map(it => steps_of(it, rate, 1.0).map(step => step.speed())).sorted()
-  if speeds.is_empty() { return Paces { brisk: 1000, usual: 1000 } }
+  if speeds.is_empty() { return Pace { brisk: 1000 } }
 
   // It's the speed that's passed a fifth of the time. But a herd may stand and drink nearly all the
   // time, and then only the fastest moments are walking.
-  usual = max(1, max(speeds[speeds.size * 4 / 5], speeds[speeds.size * 49 / 50] * 2 / 3))
+  overall = max(1, max(speeds[speeds.size * 4 / 5], speeds[speeds.size * 49 / 50] * 2 / 3))
 
   // After a long enough rest, even those are the tracker's wobble.
-  walking = walking_speed(fragments, rate) else usual
-  Paces { brisk: if usual < walking * 2 / 3 { walking } else { usual }, usual }
+  walking = walking_speed(fragments, rate) else overall
+  if overall < walking * 2 / 3 { return Pace { brisk: walking, at_rest: overall } }
+  Pace { brisk: overall }
 }
 
 fn steps_of(fragment: [Point], rate: FrameRate, least_seconds: F64) -> List<Step> {

@@ -1,5 +1,5 @@
 // What the tracker saw. Nothing that the biologist does changes a recording.
-import ./pace { paces_of }
+import ./pace { Pace, pace_of }
 import ./point { Frame, FrameRate, Point }
 import ./stride { Stride, usual_stride }
 import ./thousandths { to_float }
@@ -13,9 +13,8 @@ pub data Span { first: Frame, last: Frame }
 pub type Recording {
   pub readonly points: List<Point>,
   pub readonly rate: FrameRate,
-  pub readonly stride: Stride,   // The usual number of frames from one sighting to the next.
-  pub readonly pace: Int,        // A brisk speed for these animals, in millimeters a second.
-  pub readonly usual_pace: Int,  // This is lower only if they nearly always rest.
+  pub readonly stride: Stride,  // The usual number of frames from one sighting to the next.
+  pub readonly pace: Pace,
 }
   claim @points.size > 0
   claim is_in_order(@points)
@@ -40,8 +39,8 @@ pub fn Recording.of(take points: List<Point>, rate: FrameRate) -> Recording? {
 
   if points.is_empty() { return none }
   points.sort_by(point => point.frame)
-  (stride, paces) = (usual_stride(points), paces_of(points, rate))
-  Recording { points, rate, stride, pace: paces.brisk, usual_pace: paces.usual }
+  (stride, pace) = (usual_stride(points), pace_of(points, rate))
+  Recording { points, rate, stride, pace }
 }
 
 pub fn Recording.first_frame(self) -> Frame { @points[0].frame }
@@ -78,4 +77,4 @@ pub fn Recording.bounds(self) -> (Vector, Vector) {
 }
 
 // The meters that an animal covers in a beat, at a brisk pace.
-pub fn Recording.brisk_walk(self) -> F64 { F64(@pace) / 1000.0 * @seconds(@beat()) }
+pub fn Recording.brisk_walk(self) -> F64 { @pace.walk(@seconds(@beat())) }

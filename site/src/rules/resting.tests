@@ -125,6 +125,11 @@ test "a bird, a bolt or a tracker's jumps aren't taken for the herd's walk" {
   }
 
   bird = walk("bird", 99, 107, 0.0, 90.0, dx: 10.0)
-  expect herd_of([rest_at_water(1829), bird]).recording.pace == 20
-  expect herd_of([rest(:glitching, 20, 2400, 2400, 1)]).recording.pace < 50
+  expect herd_of([rest_at_water(1829), bird]).recording.pace.brisk == 20
+  expect herd_of([rest(:glitching, 20, 2400, 2400, 1)]).recording.pace.brisk < 50
+}
+
+test "only a herd that nearly always rests has a pace at rest" {
+  expect herd_of([walk_to_water()]).recording.pace.at_rest is none
+  expect herd_of([walk_to_water(), rest_at_water(1829)]).recording.pace.at_rest == 20
 }

@@ -112,7 +112,7 @@ pub proof fn comes_back(study: Study, id: Str) {
   }
 }
 
-// This leaves out the paces, which are worked out afresh, and the number for the next cut's track.
+// This leaves out the pace, which is worked out afresh, and the number for the next cut's track.
 pub spec fn is_same_work(a: Study, b: Study) -> Bool {
   a.herd.recording.points == b.herd.recording.points
     and a.herd.recording.rate == b.herd.recording.rate

@@ -39,7 +39,7 @@ pub fn Study.sample() -> Study {
 
 // These are only a start, since she knows her animals.
 fn first_limits(recording: Recording) -> Limits {
-  speed = round_up(3 * min(recording.pace, 300_000))
+  speed = round_up(3 * min(recording.pace.brisk, 300_000))
   gap = (10_000.0 * recording.seconds(recording.beat())).to_int_clamped(1, 80_000_000)
   Limits {
     top_speed: Thousandths.units(speed),
