@@ -1,7 +1,7 @@
 // Builds small recordings for the tests of the rules.
+import ./durations { LongestGap }
 import ./herd { Animal, Herd, Track }
 import ./point { Frame, FrameRate, Point, millimeters }
-import ./proposals { LongestGap }
 import ./reading { Scale }
 import ./recording { PointId, Recording }
 import ./visits { Settings, Survey }

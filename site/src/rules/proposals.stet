@@ -1,16 +1,13 @@
 // The joins that the page proposes. `is_proposable` is the rule for what may be proposed, and the
 // rest of this file only chooses among the joins that pass it.
+import ./durations { LongestGap, lasts_over }
 import ./fit { End }
 import ./herd { Herd, Join, Track, has_ends_apart, is_between }
 import ./paths { paths_of }
 import ./recording { PointId }
 import ./speed { TopSpeed, is_reachable }
-import ./thousandths { Thousandths }
 
 part rivals
-
-// In seconds.
-pub type LongestGap = Thousandths where 0.001 <= it <= 86_400, "Give from 0.001 to 86,400 seconds."
 
 pub data Limits { top_speed: TopSpeed, longest_gap: LongestGap }
 
@@ -109,11 +106,10 @@ fn choices_for(herd: Herd, stop: End, starts: [End], limits: Limits) -> List<Pro
   claim every proposal in result { is_proposable(herd, proposal.join, limits.top_speed) }
   claim every proposal in result { is_within(herd, proposal.join, limits.longest_gap) }
 
-  frame = herd.point(stop.id).frame
-  longest_gap = limits.longest_gap.units * herd.recording.rate.units / 1_000_000
+  (frame, rate) = (herd.point(stop.id).frame, herd.recording.rate)
   var choices = List<Proposal>()
   for i in starts.partition_point(start => herd.point(start.id).frame <= frame)..starts.size {
-    if herd.point(starts[i].id).frame - frame > longest_gap { break }
+    if lasts_over(herd.point(starts[i].id).frame - frame, limits.longest_gap, rate) { break }
     if candidate(herd, stop, starts[i], limits.top_speed) is some(proposal) {
       choices.push(proposal)
     }

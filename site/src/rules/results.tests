@@ -1,7 +1,7 @@
+import ./durations { LongestGap }
 import ./helpers { herd_of, in_ring, name, spelled, walk }
 import ./paths { paths_of }
 import ./point { Millimeters }
-import ./proposals { LongestGap }
 import ./reading
 import ./water { Ring }
 

@@ -2,7 +2,7 @@
 import unicode
 import ./herd { Animal, Herd, Track }
 import ./paths { paths_of }
-import ./proposals { Limits, LongestGap }
+import ./proposals { Limits }
 import ./recording { Recording }
 import ./sample
 import ./speed { Jitter }

@@ -1,10 +1,7 @@
 // An animal's visits to the waters, and the time that it spends at them.
-import ./proposals { LongestGap }
+import ./durations { LongestGap, Seconds, lasts_over, lasts_under }
 import ./recording { PointId, Recording, Span }
-import ./thousandths { Thousandths }
 import ./waters { Site }
-
-pub type Seconds = Thousandths where 0 <= it <= 86_400, "Give from 0 to 86,400 seconds."
 
 pub data Settings { longest_break: Seconds = 0, shortest_visit: Seconds = 0 }
 
@@ -93,7 +90,7 @@ pub fn Survey.stay(self, path: [PointId], choice: Choice) -> Stay {
         }
     }
 
-    if stop.frames * 1_000_000 < @settings.shortest_visit.units * @recording.rate.units {
+    if lasts_under(stop.frames, @settings.shortest_visit, @recording.rate) {
       stay.passing += stop.frames
     } else {
       stay.frames += stop.frames
@@ -192,11 +189,11 @@ fn Survey.frames_between(self, path: [PointId], from: Size, to: Size) -> Int {
 
 // A step that missed no sighting is never too long, however rare the sightings are.
 fn Survey.is_too_long(self, frames: Int) -> Bool {
-  @recording.is_gap(frames) and frames > @longest_gap.units * @recording.rate.units / 1_000_000
+  @recording.is_gap(frames) and lasts_over(frames, @longest_gap, @recording.rate)
 }
 
 fn Survey.is_short_break(self, frames: Int) -> Bool {
-  frames <= @settings.longest_break.units * @recording.rate.units / 1_000_000
+  not lasts_over(frames, @settings.longest_break, @recording.rate)
 }
 
 // Whether the animal may have come sooner, or left later, than it was seen to.

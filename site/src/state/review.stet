@@ -1,8 +1,9 @@
 // The page's proposals, and the one that she's looking at.
 import widgets/toasts
 import ../rules/crossings { Crossing }
+import ../rules/durations { LongestGap }
 import ../rules/herd { Herd, Join, Track }
-import ../rules/proposals { Limits, LongestGap, Proposal }
+import ../rules/proposals { Limits, Proposal }
 import ../rules/speed { TopSpeed, is_reachable }
 import ../rules/study { Study }
 import ../rules/thousandths { thousandths }

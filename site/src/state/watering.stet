@@ -1,10 +1,11 @@
 // The times and the visits that follow from the waters and her settings.
 import widgets/toasts
+import ../rules/durations { Seconds }
 import ../rules/herd { Track }
 import ../rules/results
 import ../rules/study { Study }
 import ../rules/thousandths { thousandths }
-import ../rules/visits { Choice, Seconds, Settings, Survey }
+import ../rules/visits { Choice, Settings, Survey }
 import ./bookmarks
 import ./session
 import ./shaping
