@@ -2,8 +2,11 @@
 import ./point { FrameRate }
 import ./thousandths { Thousandths }
 
-pub type Seconds = Thousandths where 0 <= it <= 86_400, "Give from 0 to 86,400 seconds."
-pub type LongestGap = Thousandths where 0.001 <= it <= 86_400, "Give from 0.001 to 86,400 seconds."
+pub const least_longest_gap: Thousandths = 0.001
+pub const most_seconds: Thousandths = 86_400
+
+pub type Seconds = Thousandths where 0 <= it <= most_seconds
+pub type LongestGap = Thousandths where least_longest_gap <= it <= most_seconds
 
 // The seconds and the rate are both kept in thousandths, so their product is in millionths of a
 // frame, and nothing is rounded.

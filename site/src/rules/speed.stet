@@ -2,11 +2,15 @@
 import ./point { FrameRate, Point }
 import ./thousandths { Thousandths }
 
+pub const least_top_speed: Thousandths = 0.001
+pub const most_top_speed: Thousandths = 1000
+pub const most_jitter: Thousandths = 100
+
 // In meters a second.
-pub type TopSpeed = Thousandths where 0.001 <= it <= 1000, "Give a speed from 0.001 to 1,000."
+pub type TopSpeed = Thousandths where least_top_speed <= it <= most_top_speed
 
 // How far a tracker's wobble may lengthen a step, in meters.
-pub type Jitter = Thousandths where 0 <= it <= 100, "Give from 0 to 100 meters."
+pub type Jitter = Thousandths where 0 <= it <= most_jitter
 
 // Whether an animal could get from one point to a later one without passing the top speed.
 pub fn is_reachable(from: Point, to: Point, rate: FrameRate, top_speed: TopSpeed) -> Bool {

@@ -1,12 +1,10 @@
 // The page's proposals, and the one that she's looking at.
 import widgets/toasts
-import ../rules/crossings { Crossing }
-import ../rules/durations { LongestGap }
+import ../rules/crossings
 import ../rules/herd { Herd, Join, Track }
-import ../rules/proposals { Limits, Proposal }
-import ../rules/speed { TopSpeed, is_reachable }
+import ../rules/proposals
+import ../rules/speed { is_reachable }
 import ../rules/study { Study }
-import ../rules/thousandths { thousandths }
 import ./camera
 import ./playback
 import ./selection
@@ -181,27 +179,6 @@ pub fn allow(join: Join) {
   var next = copy session.herd
   next.allow(join)
   session.commit_herd(next)
-}
-
-pub fn set_top_speed(typed: F64) {
-  top_speed = TopSpeed.of(thousandths(typed))
-    else return toasts.show("The top speed has to be from 0.001 to 1,000.", kind: :warning)
-  session.commit(Study { ..session.current, limits: Limits { ..session.limits, top_speed } })
-}
-
-pub fn set_jitter(typed: F64) {
-  // The range is tested before rounding, which would take -0.0004 for 0.
-  if not (0.0 <= typed <= 100.0) {
-    return toasts.show("The Jitter has to be from 0 to 100 m.", kind: :warning)
-  }
-
-  session.commit(Study { ..session.current, jitter: thousandths(typed) })
-}
-
-pub fn set_longest_gap(typed: F64) {
-  longest_gap = LongestGap.of(thousandths(typed))
-    else return toasts.show("The longest gap has to be from 0.001 to 86,400.", kind: :warning)
-  session.commit(Study { ..session.current, limits: Limits { ..session.limits, longest_gap } })
 }
 
 task open_recording {

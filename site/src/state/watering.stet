@@ -1,11 +1,7 @@
 // The times and the visits that follow from the waters and her settings.
-import widgets/toasts
-import ../rules/durations { Seconds }
 import ../rules/herd { Track }
 import ../rules/results
-import ../rules/study { Study }
-import ../rules/thousandths { thousandths }
-import ../rules/visits { Choice, Settings, Survey }
+import ../rules/visits { Choice, Survey }
 import ./bookmarks
 import ./session
 import ./shaping
@@ -35,20 +31,6 @@ pub live listed: Track? = if @asked_about is some(track) and session.herd.is_ani
 }
 
 pub fn list_visits(track: Track?) { @asked_about = track }
-
-pub fn set_longest_break(typed: F64) {
-  longest_break = Seconds.of(thousandths(typed))
-    else return toasts.show("The longest break has to be from 0 to 86,400.", kind: :warning)
-  commit_settings(Settings { ..session.current.settings, longest_break })
-}
-
-pub fn set_shortest_visit(typed: F64) {
-  shortest_visit = Seconds.of(thousandths(typed))
-    else return toasts.show("The shortest visit has to be from 0 to 86,400.", kind: :warning)
-  commit_settings(Settings { ..session.current.settings, shortest_visit })
-}
-
-fn commit_settings(settings: Settings) { session.commit(Study { ..session.current, settings }) }
 
 task open_recording {
   restart on session.recording

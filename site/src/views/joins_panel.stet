@@ -1,10 +1,10 @@
 // The proposed joins, the limits that they keep to, and the joins that she has forbidden.
 import icons { Icon }
 import ../rules/proposals { Proposal, Verdict }
-import ../rules/thousandths { to_float }
 import ../rules/wording
 import ../state/review
 import ../state/session
+import ./dial_fields { DialFields }
 import ./question { Pair, Question, Row, When }
 
 table tone(verdict: Verdict) -> Literal {
@@ -25,7 +25,7 @@ pub view JoinsPanel() {
       }
     </ul>
     <Forbidden/>
-    <LimitFields/>
+    <DialFields dials={[:top_speed, :jitter, :longest_gap]}/>
   </div>
 }
 
@@ -132,33 +132,4 @@ view Forbidden() {
       </ul>
     </details>
   }
-}
-
-view LimitFields() {
-  <div class="fields">
-    <label>
-      "Top speed (m/s)"
-      <input
-        inputmode="decimal"
-        value={to_float(session.limits.top_speed)}
-        on.change={review.set_top_speed(value)}
-      />
-    </label>
-    <label>
-      "Jitter (m)"
-      <input
-        inputmode="decimal"
-        value={to_float(session.jitter)}
-        on.change={review.set_jitter(value)}
-      />
-    </label>
-    <label>
-      "Longest gap (s)"
-      <input
-        inputmode="decimal"
-        value={to_float(session.limits.longest_gap)}
-        on.change={review.set_longest_gap(value)}
-      />
-    </label>
-  </div>
 }

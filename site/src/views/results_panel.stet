@@ -3,7 +3,7 @@ import browser
 import icons { Icon }
 import extra/data_table
 import widgets/toasts
-import ../rules/results { Total }
+import ../rules/results
 import ../rules/thousandths { to_float }
 import ../rules/wording { clock }
 import ../state/bookmarks
@@ -13,6 +13,7 @@ import ../state/shaping
 import ../state/store
 import ../state/watering
 import ./coats { Tag, coat }
+import ./dial_fields { DialFields }
 import ./visit_list { VisitList }
 
 const columns = [
@@ -83,7 +84,7 @@ pub view ResultsPanel() {
         <Icon name={icons.download}/>"Study"
       </button>
     </div>
-    <SettingFields/>
+    <DialFields dials={[:longest_break, :shortest_visit]}/>
   </div>
 }
 
@@ -153,25 +154,4 @@ view Unanswered() {
       "These may change: {@count.with_noun("proposal is", "proposals are")} unanswered."
     </p>
   }
-}
-
-view SettingFields() {
-  <div class="fields">
-    <label>
-      "Longest break (s)"
-      <input
-        inputmode="decimal"
-        value={to_float(session.current.settings.longest_break)}
-        on.change={watering.set_longest_break(value)}
-      />
-    </label>
-    <label>
-      "Shortest visit (s)"
-      <input
-        inputmode="decimal"
-        value={to_float(session.current.settings.shortest_visit)}
-        on.change={watering.set_shortest_visit(value)}
-      />
-    </label>
-  </div>
 }
