@@ -4,8 +4,8 @@ import ./herd { Animal, Herd, Track }
 import ./point { Frame, FrameRate, Point, millimeters }
 import ./reading { Scale }
 import ./recording { PointId, Recording }
+import ./ring { Ring }
 import ./visits { Settings, Survey }
-import ./water { Ring }
 import ./waters { Waters }
 
 // A fragment that starts at (x, y) and moves by (dx, dy) in each frame. They're all in meters.

@@ -38,15 +38,15 @@ pub fn size_of(name: Str) -> Vector {
 }
 
 // The areas that have been given to names.
-pub type Sheet { taken: List<Area> }
+pub type Reservations { taken: List<Area> }
   claim every later in 0..@taken.size {
     every earlier in 0..later { not @taken[earlier].overlaps(@taken[later]) }
   }
 
-pub fn Sheet.new() -> Sheet { Sheet { taken: [] } }
+pub fn Reservations.new() -> Reservations { Reservations { taken: [] } }
 
 // Takes the first of these areas that's free, if any is.
-pub fn Sheet.reserve(edit self, wishes: [Area]) -> Area? {
+pub fn Reservations.reserve(edit self, wishes: [Area]) -> Area? {
   claim if result is some(area) {
     identical(@taken, old @taken + [area])
   } else {

@@ -25,12 +25,12 @@ pub fn pose_at(recording: Recording, path: [PointId], moment: F64) -> Pose? {
   Pose { place, degrees, is_seen: is_fresh or not recording.is_gap(next.frame - latest.frame) }
 }
 
-// A standing animal's points only jitter, so it faces the way that it last walked.
+// A standing animal's points only wobble, so it faces the way that it last walked.
 fn heading(recording: Recording, path: [PointId], at: Size) -> F64 {
   here = recording.points[path[at]].place()
-  stride = 0.3 * recording.brisk_walk()
+  least_meters = 0.3 * recording.brisk_walk()
   if path[..at].last_items(500)
-        .last_where(id => recording.points[id].place().distance_to(here) > stride)
+        .last_where(id => recording.points[id].place().distance_to(here) > least_meters)
       is some(id) {
     return (here - recording.points[id].place()).degrees()
   }

@@ -3,7 +3,7 @@ import ./helpers { herd_of, in_ring, name, spelled, walk }
 import ./paths { paths_of }
 import ./point { Millimeters }
 import ./reading
-import ./water { Ring }
+import ./ring { Ring }
 
 fn totals_in(herd: Herd, ring: Ring, longest_gap: LongestGap) -> List<Total> {
   totals(herd, paths_of(herd), in_ring(herd, ring, longest_gap), none)

@@ -50,8 +50,8 @@ pub fn film(from_seed: Int = seed) -> Sample {
     muddle(edit herd, frame, edit rng)
     for i in 0..herd.size {
       fragment = follow(edit herd[i], frame, edit fragments, edit rng) else continue
-      jitter = Vector { x: rng.float() - 0.5, y: rng.float() - 0.5 } * 0.06
-      points.push(sighting(frame, herd[i].place + jitter, fragment))
+      wobble = Vector { x: rng.float() - 0.5, y: rng.float() - 0.5 } * 0.06
+      points.push(sighting(frame, herd[i].place + wobble, fragment))
       truth[("{fragment}", frame)] = i
     }
 

@@ -5,10 +5,10 @@ import ./herd { Animal, Herd, Join }
 import ./point { FrameRate, Point }
 import ./proposals { Limits }
 import ./recording { Recording }
+import ./ring { Ring }
 import ./speed { Jitter }
 import ./study { Study }
 import ./visits { Settings }
-import ./water { Ring }
 import ./waters { Water, Waters, first_water, keeps_the_rules }
 
 // `id` is new each time that points are saved. Those that an earlier version saved have none.

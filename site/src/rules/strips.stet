@@ -6,7 +6,8 @@ import ./recording { PointId, Recording, Span }
 import ./speed { Jitter, TopSpeed, is_leap }
 
 // `pieces` are the stretches between gaps and confirmed joins. `leaps` are the frames that the
-// track reaches by a step that's too fast, which is a sign of two animals in one track.
+// track reaches by a step that's too fast, which is a sign of two animals in one track. The lanes
+// draw them as the red marks.
 pub data Strip {
   key track: Track,
   points: Size,

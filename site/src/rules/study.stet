@@ -4,11 +4,11 @@ import ./herd { Animal, Herd, Track }
 import ./paths { paths_of }
 import ./proposals { Limits }
 import ./recording { Recording }
+import ./ring { Ring }
 import ./sample
 import ./speed { Jitter }
 import ./thousandths { Thousandths }
 import ./visits { Settings }
-import ./water { Ring }
 import ./waters { Waters }
 
 // The jitter isn't among the limits, since proposals get no allowance for it. Only the sample has
@@ -26,7 +26,7 @@ pub fn Study.new(take recording: Recording) -> Study {
   claim result.herd.recording.value == old recording
   claim result.jitter == 0
 
-  (ring, limits) = (water.guess(recording), first_limits(recording))
+  (ring, limits) = (Ring.guess(recording), first_limits(recording))
   var herd = Herd(Frozen.of(recording))
   for track in first_animals(herd) { add_animal(edit herd, track) }
   Study { herd, waters: Waters(ring), limits }

@@ -1,9 +1,9 @@
 import ./helpers { muddled_cross, walk }
 import ./herd { Animal, Join }
 import ./outline
+import ./ring { Ring }
 import ./speed { Jitter }
 import ./visits { Settings }
-import ./water { Ring }
 import ./waters { Water }
 
 fn edited() -> Study {

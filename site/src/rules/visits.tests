@@ -1,7 +1,7 @@
 import ./helpers { herd_of, in_ring, walk }
 import ./paths { paths_of }
 import ./point { Frame, FrameRate, Point }
-import ./water { Ring }
+import ./ring { Ring }
 
 type Times { frames: Int = 0, unseen: Int = 0, left_out: Int = 0 }
 
@@ -91,11 +91,12 @@ fn listed(frames: Str, settings: Settings = Settings {}) -> List<Text> {
 const patient = Settings { longest_break: 60 }
 
 test "runs are joined across a break that's no longer than the longest, which isn't time there" {
-  jitter = ".0000..000.....00."
-  expect listed(jitter, Settings { longest_break: 2.999 }) == ["0:1-4=3", "0:7-9=2", "0:15-16=1"]
-  expect listed(jitter, Settings { longest_break: 3 }) == ["0:1-9=5", "0:15-16=1"]
-  expect listed(jitter, Settings { longest_break: 3, shortest_visit: 5 }) == ["0:1-9=5"]
-  expect listed(jitter, Settings { longest_break: 3, shortest_visit: 5.001 }).is_empty()
+  in_and_out = ".0000..000.....00."
+  expect listed(in_and_out, Settings { longest_break: 2.999 })
+    == ["0:1-4=3", "0:7-9=2", "0:15-16=1"]
+  expect listed(in_and_out, Settings { longest_break: 3 }) == ["0:1-9=5", "0:15-16=1"]
+  expect listed(in_and_out, Settings { longest_break: 3, shortest_visit: 5 }) == ["0:1-9=5"]
+  expect listed(in_and_out, Settings { longest_break: 3, shortest_visit: 5.001 }).is_empty()
 }
 
 test "one sighting at another water ends a visit, and so does a long gap, even on dry land" {

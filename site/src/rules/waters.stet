@@ -2,7 +2,7 @@
 import unicode
 import ./outline { Corner, Flaw }
 import ./point { Point }
-import ./water { Ring }
+import ./ring { Ring }
 
 pub const most_waters = 8
 

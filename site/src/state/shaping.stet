@@ -2,9 +2,9 @@
 import widgets/toasts
 import ../rules/outline { Corner }
 import ../rules/projection
+import ../rules/ring { Ring }
 import ../rules/study { Study }
 import ../rules/vector { Vector }
-import ../rules/water { Ring }
 import ../rules/waters { Refusal, Shape, Water, Waters }
 import ../rules/wording
 import ./bookmarks

@@ -15,14 +15,14 @@ import ./coats { coat }
 // More than this would only be a red smear.
 const most_leaps_drawn = 200
 
-fn is_marked(track: Track) -> Bool { selection.track == track or review.is_about(track) }
+fn is_highlighted(track: Track) -> Bool { selection.track == track or review.is_about(track) }
 
 pub view Lane(strip: Strip) {
   live runs = watering.survey.runs(session.paths.get(strip.track) else [])
 
   <div
     class="lane coat-{coat(strip.track)}"
-    class.selected={is_marked(strip.track)}
+    class.selected={is_highlighted(strip.track)}
     class.blocked={carrying.lifted is not none and not carrying.fits(strip.track)}
     on.pointerdown={selection.select(strip.track)}
   >
@@ -38,7 +38,7 @@ pub view Lane(strip: Strip) {
 pub view Loose(strip: Strip) {
   live span = strip.span
 
-  <div class="loose coat-0" class.selected={is_marked(strip.track)}>
+  <div class="loose coat-0" class.selected={is_highlighted(strip.track)}>
     <Pieces strip={strip}/>
     <Bar
       class="grip"

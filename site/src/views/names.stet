@@ -1,6 +1,6 @@
 // The names on the map, over all else. A track's is left off if there's no room for it.
 import ../rules/herd { Track }
-import ../rules/lettering { Area, Sheet, line_height }
+import ../rules/lettering { Area, Reservations, line_height }
 import ../rules/projection
 import ../rules/vector { Vector }
 import ../rules/waters { Shape, Water }
@@ -29,14 +29,14 @@ live wishes =
 
 // The waters go first, and then the tracks that she's working on, the animals and the pile.
 live labels = {
-  var sheet = Sheet(), placed = List<Label>()
+  var reservations = Reservations(), placed = List<Label>()
   for water in shaping.shown {
-    area = sheet.reserve(places_for_water(water)) else continue
+    area = reservations.reserve(places_for_water(water)) else continue
     placed.push(Label { track: none, text: water.name, area })
   }
 
   for wish in @wishes.sorted_by(wish => rank(wish.track)) {
-    area = sheet.reserve(wish.places) else continue
+    area = reservations.reserve(wish.places) else continue
     placed.push(Label { track: wish.track, text: wish.text, area })
   }
 

@@ -1,7 +1,7 @@
 // The edges of the waters on the map. The picked one has handles while Waters or Results is open.
 import ../rules/outline { Corner }
+import ../rules/ring { Ring }
 import ../rules/vector { Vector }
-import ../rules/water { Ring }
 import ../state/camera
 import ../state/outlining
 import ../state/review

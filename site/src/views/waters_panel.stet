@@ -1,8 +1,8 @@
 // The waters in her order, and the name and the shape of the one that she has picked.
 import icons { Icon }
 import extra/sortable { Sortable }
+import ../rules/ring { Ring }
 import ../rules/vector { Vector }
-import ../rules/water { Ring }
 import ../rules/waters { Shape, most_waters }
 import ../rules/wording
 import ../state/bookmarks

@@ -29,7 +29,7 @@ pub fn Ring.contains(self, point: Point) -> Bool {
 }
 
 // A first guess for a pasted recording: the water is where the sightings are thickest.
-pub fn guess(recording: Recording) -> Ring {
+pub fn Ring.guess(recording: Recording) -> Ring {
   (low, high) = recording.bounds()
   radius = max(high.x - low.x, high.y - low.y) / 8.0
   places = recording.points.map(point => point.place())

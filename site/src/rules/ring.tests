@@ -9,5 +9,5 @@ test "the edge is at the water, and a corner of the square round it isn't" {
 
 test "the first guess is where an animal lingered" {
   herd = herd_of([walk("a", 0, 40, 0.0, 0.0, dx: 1.0), walk("b", 0, 40, 30.0, 12.0)])
-  expect guess(herd.recording) == Ring { x: 30_000, y: 12_000, radius: 5000 }
+  expect Ring.guess(herd.recording) == Ring { x: 30_000, y: 12_000, radius: 5000 }
 }
