@@ -3,6 +3,7 @@ import browser
 import icons { Icon }
 import extra/data_table
 import widgets/toasts
+import ../rules/csv_files
 import ../rules/results
 import ../rules/thousandths { to_float }
 import ../rules/wording { clock }
@@ -28,13 +29,13 @@ const columns = [
 fn save_csv(text: Str, name: Str) { Files.download(File([text], name)) }
 
 fn download_paths() {
-  file = results.paths_csv(session.herd, session.paths)
+  file = csv_files.paths_csv(session.herd, session.paths)
   save_csv(file.text, "paths.csv")
 
   // This stays until it's dismissed, since the browser may be asking her where to save the file.
   if file.is_left_unfilled {
     toasts.show(
-      "No gap was filled, since that would take the paths file over {results.most_path_rows.with_commas()} rows. It has every observed point.",
+      "No gap was filled, since that would take the paths file over {csv_files.most_path_rows.with_commas()} rows. It has every observed point.",
       kind: :warning,
       duration: 0s,
     )
@@ -44,11 +45,11 @@ fn download_paths() {
 // The files cover all waters, whichever one is shown.
 fn download_times() {
   totals = results.totals(session.herd, session.paths, watering.survey, none)
-  save_csv(results.water_csv(totals), "time-at-water.csv")
+  save_csv(csv_files.times_csv(totals), "time-at-water.csv")
 }
 
 fn download_visits() {
-  file = results.visits_csv(session.herd, session.paths, watering.survey, shaping.in_effect)
+  file = csv_files.visits_csv(session.herd, session.paths, watering.survey, shaping.in_effect)
   save_csv(file, "visits.csv")
 }
 

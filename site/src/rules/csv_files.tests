@@ -3,6 +3,7 @@ import ./helpers { herd_of, in_ring, name, spelled, walk }
 import ./paths { paths_of }
 import ./point { Millimeters }
 import ./reading
+import ./results { left_in_pile, totals }
 import ./ring { Ring }
 
 fn totals_in(herd: Herd, ring: Ring, longest_gap: LongestGap) -> List<Total> {
@@ -63,7 +64,7 @@ test "times are in seconds, and not in frames" {
   table = "10,a,0,0\n11,a,0,0\n12,a,0,0\n15,a,0,0\n16,a,9,0"
   herd = study.Study(reading.read(table, 4, 1).recording).herd
   hole = Ring { x: 0, y: 0, radius: 1000 }
-  expect water_csv(totals_in(herd, hole, 10)).lines()[1] == "Asha,1.25,0.5,1.5,0,1,0"
+  expect times_csv(totals_in(herd, hole, 10)).lines()[1] == "Asha,1.25,0.5,1.5,0,1,0"
   expect rows(herd).map(row => row[2]) == ["2.5", "2.75", "3", "3.25", "3.5", "3.75", "4"]
 
   var loose = copy herd
@@ -142,7 +143,7 @@ test "the times that she downloads can be worked out from the paths that she dow
   hole = Ring { x: 0, y: 0, radius: 4000 }
   longest_gap = LongestGap.units(200 * (fifths + 1))
   longest_step = max(F64(fifths + 1) / 5.0, 1.5 * F64(herd.recording.stride) / 4.0)
-  times = csv.rows(water_csv(totals_in(herd, hole, longest_gap)), ',')[1..].list()
+  times = csv.rows(times_csv(totals_in(herd, hole, longest_gap)), ',')[1..].list()
   sightings = rows(herd).filter(row => row[5] == "seen" and row[0] != "")
   expect Set.of(times.map(row => row[0])) == Set.of(sightings.map(row => row[0]))
   for total in times {
@@ -168,7 +169,7 @@ test "a tracker that reports every fifth frame has gaps only where it missed a r
     "25 0.025 seen", "30 0.03 seen",
   ]
   hole = Ring { x: 0, y: 0, radius: 1000 }
-  expect water_csv(totals_in(herd, hole, 10)).lines()[1] == "Asha,7.5,2.5,7.5,0,1,0"
+  expect times_csv(totals_in(herd, hole, 10)).lines()[1] == "Asha,7.5,2.5,7.5,0,1,0"
 }
 
 test "filled rows don't become sightings when she pastes her paths back in" {
@@ -191,7 +192,7 @@ test "after any edits, the paths read back as just the points that were observed
 test "two animals that are reported in turn are never unseen" {
   herd = mended("0,a,0,0\n1,b,0,0\n10,a,0,0\n11,b,0,0\n20,a,0,0\n21,b,0,0", [])
   hole = Ring { x: 0, y: 0, radius: 1000 }
-  expect water_csv(totals_in(herd, hole, 10)).lines()[1] == "Asha,5,0,5,0,1,0"
+  expect times_csv(totals_in(herd, hole, 10)).lines()[1] == "Asha,5,0,5,0,1,0"
 }
 
 test "just the reports that were missed are unseen, whenever each animal's turn comes" (
@@ -230,7 +231,7 @@ test "a file begins with a byte-order mark just if it has a character outside AS
 ) {
   var herd = herd_of([walk(fragment, 0, 0, 0.0, 0.0)])
   name(edit herd, 0, "A{animal}")
-  times = water_csv(totals_in(herd, Ring { x: 0, y: 0, radius: 1 }, 10))
+  times = times_csv(totals_in(herd, Ring { x: 0, y: 0, radius: 1 }, 10))
   for (file, words) in [
     (times, animal),
     (paths_csv(herd, paths_of(herd)).text, animal + fragment),
