@@ -2,7 +2,7 @@
 import widgets/toasts
 import ../rules/herd { Herd, Track }
 import ../rules/partners
-import ../rules/study { Study }
+import ../rules/study
 import ../rules/warnings
 import ../rules/wording
 import ./playback

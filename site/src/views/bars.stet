@@ -4,7 +4,6 @@ import ../rules/recording { Span }
 import ../rules/strips { Strip }
 import ../rules/wording
 import ../state/carrying
-import ../state/playback
 import ../state/review
 import ../state/selection
 import ../state/session

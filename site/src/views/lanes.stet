@@ -4,11 +4,9 @@ import ../rules/herd { Track }
 import ../rules/strips
 import ../state/carrying
 import ../state/playback
-import ../state/review
 import ../state/selection
 import ../state/session
 import ../state/timeline
-import ../state/watering
 import ./bars { Lane, Loose }
 import ./coats { coat }
 
